@@ -1,0 +1,92 @@
+// Where a grid lies on the ground, as the .hdr file beside an ESRI .bil grid gives it.
+import ./cell
+import ./mistake { mistake }
+
+// Coordinates are whole millimetres, so that geometry is exact. None is longer than the equator.
+pub type Millimetres = Int where -40_000_000_000 <= it <= 40_000_000_000
+
+// A smaller cell means that the grid is in degrees, and then its hectares would be wrong.
+pub type CellSize = Millimetres where it >= 1000
+
+// GDAL's limit on a grid's side.
+pub type Side = Int where 1 <= it < 1 << 31
+
+pub data Point { east: Millimetres, north: Millimetres }
+
+pub fn Point.from_metres(east: F64, north: F64) -> Point? {
+  Point { east: try millimetres(east), north: try millimetres(north) }
+}
+
+fn millimetres(metres: F64) -> Millimetres? {
+  Millimetres.of(try (metres * 1000.0).round().to_int())
+}
+
+// `origin` is the centre of the cell at row 0 and column 0. Rows run south and columns run east.
+pub data Grid { rows: Side, columns: Side, origin: Point, cell_size: CellSize }
+
+// Returns the row and column of the cell that holds the point, or none if it's off the grid.
+pub fn Grid.cell_at(self, point: Point) -> (Int, Int)? {
+  row = (2 * (@origin.north - point.north) + @cell_size).floor_div(2 * @cell_size)
+  column = (2 * (point.east - @origin.east) + @cell_size).floor_div(2 * @cell_size)
+  if 0 <= row < @rows and 0 <= column < @columns { (row, column) } else { none }
+}
+
+// Where a cell starts in a .bil file.
+pub fn Grid.byte_offset(self, row: Int, column: Int) -> Int {
+  require 0 <= row < @rows, 0 <= column < @columns
+
+  2 * (row * @columns + column)
+}
+
+pub fn Grid.byte_size(self) -> Int { 2 * @rows * @columns }
+
+// A header's values, by their keys in capitals.
+type Header { values: Map<Text, Text> }
+
+fn Header.parse(text: Str) -> Header {
+  var values = Map<Text, Text>()
+  for line in text.upper_ascii().lines() {
+    [key, value, ..] = line.words().list() else continue
+    if values.has(key) { fail mistake("{key} is given twice") }
+    values[key] = value
+  }
+
+  Header { values }
+}
+
+fn Header.text(self, key: Str) -> Str { @values.get(key) else fail mistake("{key} is missing") }
+
+fn Header.number(self, key: Str) -> F64 {
+  @text(key).to_float() else fail mistake("{key} isn't a number")
+}
+
+fn Header.side(self, key: Str) -> Side {
+  if @text(key).to_int() is some(number) and Side.of(number) is some(side) { return side }
+  fail mistake("{key} isn't a number of cells")
+}
+
+fn Header.cell_size(self, key: Str) -> CellSize {
+  if millimetres(@number(key)) is some(size) and size >= 1000 { return size }
+  fail mistake("{key} has to be in metres, and at least 1")
+}
+
+// Refuses a grid whose bytes would be misread as 16-bit little-endian reflectances.
+fn Header.check_encoding(self) {
+  if @text("NBITS") != "16" { fail mistake("NBITS has to be 16") }
+  if @text("BYTEORDER") != "I" { fail mistake("BYTEORDER has to be I") }
+  if @values.has("NBANDS") and @text("NBANDS") != "1" { fail mistake("NBANDS has to be 1") }
+  if @values.has("NODATA") and 1.0 <= @number("NODATA") <= F64(cell.full_reflectance) {
+    fail mistake("NODATA can't be told from a reading; use 0")
+  }
+}
+
+pub fn Grid.from_header(text: Str) -> Grid {
+  header = Header.parse(text)
+  header.check_encoding()
+  cell_size = header.cell_size("XDIM")
+  if header.cell_size("YDIM") != cell_size { fail mistake("cells have to be square") }
+
+  origin = Point.from_metres(header.number("ULXMAP"), header.number("ULYMAP"))
+    else fail mistake("ULXMAP and ULYMAP aren't a place on Earth")
+  Grid { rows: header.side("NROWS"), columns: header.side("NCOLS"), origin, cell_size }
+}

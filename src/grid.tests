@@ -1,0 +1,67 @@
+const header_text = """
+  BYTEORDER      I
+  LAYOUT         BIL
+  NROWS          3
+  NCOLS          4
+  NBANDS         1
+  NBITS          16
+  BANDROWBYTES   8
+  TOTALROWBYTES  8
+  PIXELTYPE      UNSIGNEDINT
+  ULXMAP         300005
+  ULYMAP         9700025.5
+  XDIM           10
+  YDIM           10
+  NODATA         0
+  """
+
+const expected = Grid {
+  rows: 3,
+  columns: 4,
+  origin: Point { east: 300_005_000, north: 9_700_025_500 },
+  cell_size: 10_000,
+}
+
+// Returns the complaint about the header once `key` has this value.
+fn refusal(key: Str, value: Str) -> Text {
+  _ = Grid.from_header(header_text.replace("{key} ", "{key} {value}\nUNUSED ")) catch e {
+    return e.message
+  }
+
+  "accepted"
+}
+
+test "a header gives the grid, in any case and with either line ending" {
+  expect Grid.from_header(header_text) == expected
+  expect Grid.from_header(header_text.lower_ascii().replace("\n", "\r\n")) == expected
+  expect refusal("NODATA", "-9999") == "accepted"
+}
+
+test "a grid that would be misread is refused" {
+  expect refusal("NBITS", "32") == "NBITS has to be 16"
+  expect refusal("BYTEORDER", "M") == "BYTEORDER has to be I"
+  expect refusal("NBANDS", "3") == "NBANDS has to be 1"
+  expect refusal("NODATA", "9999") == "NODATA can't be told from a reading; use 0"
+  expect refusal("XDIM", "0.00009") == "XDIM has to be in metres, and at least 1"
+  expect refusal("YDIM", "20") == "cells have to be square"
+  expect refusal("NROWS", "0") == "NROWS isn't a number of cells"
+  expect refusal("NCOLS", "") == "NCOLS is missing"
+  expect refusal("NCOLS", "4\nNCOLS 5") == "NCOLS is given twice"
+  expect refusal("ULXMAP", "east") == "ULXMAP isn't a number"
+  expect refusal("ULYMAP", "1e30") == "ULXMAP and ULYMAP aren't a place on Earth"
+}
+
+test "a point belongs to the cell around it" {
+  expect expected.cell_at(Point { east: 300_000_000, north: 9_700_030_500 }) == (0, 0)
+  expect expected.cell_at(Point { east: 300_039_999, north: 9_700_000_501 }) == (2, 3)
+  expect expected.cell_at(Point { east: 299_999_999, north: 9_700_025_000 }) is none
+  expect expected.cell_at(Point { east: 300_040_000, north: 9_700_025_000 }) is none
+  expect expected.cell_at(Point { east: 300_005_000, north: 9_700_030_501 }) is none
+  expect expected.cell_at(Point { east: 300_005_000, north: 9_700_000_500 }) is none
+}
+
+test "a damaged header never panics" (position: u16, byte: u8) {
+  var bytes = copy header_text.bytes
+  bytes[Int(position) % bytes.size] = byte
+  _ = Grid.from_header(bytes.utf8_lossy()) catch _ { return }
+}
