@@ -1,0 +1,97 @@
+// The committee's areas, read from GeoJSON whose coordinates are in the grid's own metres.
+import json { Json }
+import unicode
+import ./grid { Grid, Point }
+import ./mistake { mistake }
+import ./outline { Ring, Run }
+
+pub data Area { name: Text, runs: List<Run> }
+
+// The number of cells in the area, including any that lie off the grid.
+pub fn Area.size(self) -> Int { @runs.sum(run => run.width()) }
+
+// People type names in different ways, so case and the spaces around a name don't count.
+pub fn find(areas: [Area], name: Str) -> Size? {
+  key = unicode.name_key(name)
+  areas.find_where(area => unicode.name_key(area.name) == key)
+}
+
+data Collection is Json { features: List<Feature> }
+data Feature { properties: Properties, geometry: Geometry }
+data Properties { name: Text }
+
+type Geometry = polygon(Polygon) | multi_polygon(MultiPolygon)
+data Polygon { coordinates: Rings }
+data MultiPolygon { coordinates: List<Rings> }
+type Rings = List<List<Position>>
+type Position = List<F64> where it.size >= 2, "needs an east and a north"
+
+Geometry is Json {
+  tag = :member("type")
+  polygon as "Polygon"
+  multi_polygon as "MultiPolygon"
+}
+
+pub fn parse(geojson: Str, grid: Grid) -> List<Area> {
+  collection = json.decode<Collection>(geojson) catch e { fail mistake("{e}") }
+  if collection.features.is_empty() { fail mistake("there are no areas") }
+
+  var areas = List<Area>(), names = Set<Text>()
+  for feature in collection.features {
+    name = unicode.trim(feature.properties.name)
+    if name.is_empty() { fail mistake("area {areas.size + 1} has no name") }
+    if not names.add(unicode.name_key(name)) { fail mistake("two areas are called {name}") }
+
+    runs = feature.geometry.runs(grid) else fail mistake("{name} has a corner that's not on Earth")
+    if runs.is_empty() {
+      fail mistake("{name} covers no cell; is it in the grids' metres?")
+    }
+
+    areas.push(Area { name, runs })
+  }
+
+  check_apart(areas, grid)
+  areas
+}
+
+fn Geometry.runs(self, grid: Grid) -> List<Run>? {
+  parts: List<Rings> = match self {
+    :polygon(polygon) => [polygon.coordinates]
+    :multi_polygon(several) => several.coordinates
+  }
+
+  var runs = List<Run>()
+  for part in parts {
+    var rings = List<Ring>()
+    for positions in part { rings.push(try ring_of(positions)) }
+    runs.append(outline.enclosed(rings, grid))
+  }
+
+  runs
+}
+
+fn ring_of(positions: [Position]) -> Ring? {
+  var ring = Ring()
+  for position in positions { ring.push(try Point.from_metres(position[0], position[1])) }
+  ring
+}
+
+// If areas could overlap, reserved ground could be suggested under another area's name.
+fn check_apart(areas: [Area], grid: Grid) {
+  var owned = List<(Run, Size)>()
+  for index, area in areas {
+    for run in area.runs { owned.push((run, index)) }
+  }
+
+  owned.sort_by(((run, _)) => (run.row, run.from))
+  for i in 1..owned.size {
+    (left, left_owner) = owned[i - 1]
+    (right, right_owner) = owned[i]
+    if left.row == right.row and right.from < left.to {
+      other = if left_owner == right_owner { "itself" } else { areas[right_owner].name[..] }
+      east = (grid.origin.east + right.from * grid.cell_size) / 1000
+      north = (grid.origin.north - right.row * grid.cell_size) / 1000
+      fail mistake("{areas[left_owner].name} overlaps {other} at east {east}, north {north}")
+    }
+  }
+}
