@@ -1,4 +1,7 @@
 // Builds the text of a survey's files, for tests.
+import time { Date }
+
+pub fn date(text: Str) -> Date { Date.parse(text) else panic("that's a date") }
 
 pub fn box(west: Int, south: Int, east: Int, north: Int) -> Text {
   "[[{west}, {south}], [{east}, {south}], [{east}, {north}], [{west}, {north}], [{west}, {south}]]"

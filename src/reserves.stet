@@ -1,0 +1,55 @@
+// The dates on which the committee has closed an area.
+import csv
+import time { Date, days_between }
+import ./areas { Area }
+import ./mistake { mistake }
+import ./sheet
+
+// `area` is a position in the list of areas. Both dates are included, and with no `to` the reserve
+// lasts until the committee lifts it.
+pub data Reserve { area: Size, from: Date, to: Date? }
+
+// Whether this reserve closes the area on the day that's `day` days after today.
+pub spec fn Reserve.closes(self, area: Int, today: Date, day: Int) -> Bool {
+  @area == area
+    and days_between(today, @from) <= day
+    and if @to is some(last) { day <= days_between(today, last) }
+}
+
+// Returns how many days the area stays open, counting today, or none if no reserve lies ahead.
+pub fn open_days(reserves: [Reserve], area: Size, today: Date) -> Size? {
+  claim every day: Size {
+    if (if result is some(days) { day < days }) {
+      every reserve in reserves { not reserve.closes(area, today, day) }
+    }
+  }
+
+  claim if result is some(days) {
+    any reserve in reserves { reserve.closes(area, today, days) }
+  }
+
+  var soonest: Size? = none
+  for reserve in reserves {
+    if reserve.area != area { continue }
+    first = max(days_between(today, reserve.from), 0)
+    if reserve.to is some(last) and days_between(today, last) < first { continue }
+    soonest = min(soonest else first, first)
+  }
+
+  soonest
+}
+
+data Row { area: Text, from: Date, to: Date? }
+Row is csv.Csv
+
+pub fn parse(text: Str, known: [Area]) -> List<Reserve> {
+  var reserves = List<Reserve>()
+  sheet.each_row<Row>(text, (row, _) => {
+    // Skipping a misspelled name would open the area that it was meant to close.
+    area = areas.find(known, row.area) else fail mistake("no area is called {row.area}")
+    if row.to is some(last) and last < row.from { fail mistake("it ends before it begins") }
+    reserves.push(Reserve { area, from: row.from, to: row.to })
+  })
+
+  reserves
+}

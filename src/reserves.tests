@@ -1,0 +1,42 @@
+import ./fixtures { date }
+
+fn parse_text(text: Str) -> List<Reserve> {
+  parse(text, [Area { name: "Hill", runs: [] }, Area { name: "Plain", runs: [] }])
+}
+
+fn refusal(text: Str) -> Text {
+  _ = parse_text(text) catch e { return e.message }
+  "accepted"
+}
+
+fn hill_is_open_for(rows: Str, today: Str) -> Size? {
+  open_days(parse_text("area,from,to\n{rows}"), 0, date(today))
+}
+
+test "a reserve includes its first and last days" {
+  rows = "Hill,2027-02-01,2027-02-28"
+  expect hill_is_open_for(rows, "2027-01-31") == 1
+  expect hill_is_open_for(rows, "2027-02-01") == 0
+  expect hill_is_open_for(rows, "2027-02-28") == 0
+  expect hill_is_open_for(rows, "2027-03-01") is none
+}
+
+test "a reserve with no end lasts, and the soonest of several counts" {
+  expect hill_is_open_for("Hill,2020-01-01,", "9999-12-31") == 0
+  expect hill_is_open_for("Hill,9999-01-01,\nHill,2027-01-17,2027-01-17", "2027-01-07") == 10
+  expect hill_is_open_for("Plain,2020-01-01,", "2027-01-07") is none
+  expect hill_is_open_for("", "2027-01-07") is none
+}
+
+test "a spreadsheet's export is read as it was meant" {
+  expect parse_text("\u{feff}From, To ,Area,Why\r\n2027-01-01, , plain ,calves\r\n,,,\r\n")
+    == [Reserve { area: 1, from: date("2027-01-01"), to: none }]
+}
+
+test "a reserve is never dropped because of a mistake" {
+  expect refusal("area,from,to\nHil,2027-01-01,") == "line 2: no area is called Hil"
+  expect refusal("area,from,to\nHill,2027-02-01,2027-01-01") == "line 2: it ends before it begins"
+  expect refusal("area,from,to\nHill,1/2/27,").contains("line 2")
+  expect refusal("Hill,2027-01-01,2027-02-01") == "the first line has no column called area"
+  expect refusal("") == "the first line has no column called area"
+}
