@@ -1,0 +1,68 @@
+// Turns an area's forage into days of grazing.
+import ./grid { CellSize }
+import ./strip { Tally }
+
+pub type Head = Int where 0 <= it <= 100_000_000
+pub type Percent = Int where 1 <= it <= 100
+
+pub data Herd { cattle: Head, sheep: Head, goats: Head } where cattle + sheep + goats > 0
+
+// An animal eats 2.5% of its weight in dry grass each day. Cattle weigh 250 kg, and the others 30.
+pub fn Herd.daily_grams(self) -> Int {
+  claim result > 0
+
+  6250 * @cattle + 750 * (@sheep + @goats)
+}
+
+// `eaten` is the share of the grass that the herd may take, and `min_clear` is the share of an area
+// that has to be clear for it to get an estimate.
+pub data Terms { herd: Herd, eaten: Percent, min_clear: Percent, cell_size: CellSize }
+
+// `days` takes hidden ground to be like the rest, and `clear_days` takes it to be bare.
+pub data Estimate { kg_per_hectare: Size, days: Size, clear_days: Size }
+
+pub spec fn is_clear_enough(tally: Tally, terms: Terms) -> Bool {
+  tally.clear > 0 and 100 * tally.clear >= terms.min_clear * (tally.clear + tally.hidden)
+}
+
+// Whether the herd's share of the grass on this many cells would last this many days, if each had
+// the clear cells' mean. Both sides are multiplied out, so that nothing is rounded.
+pub spec fn lasts(days: Int, cells: Int, tally: Tally, terms: Terms) -> Bool {
+  square_mm_per_hectare = 10_000_000_000
+  needed = days * terms.herd.daily_grams() * (tally.clear * square_mm_per_hectare * 100)
+  needed <= tally.forage * 1000 * (cells * terms.cell_size * terms.cell_size) * terms.eaten
+}
+
+// Returns none if the area has too little clear ground.
+pub fn estimate(tally: Tally, terms: Terms) -> Estimate? {
+  claim (result is not none) == is_clear_enough(tally, terms)
+  claim if result is some(found) {
+    lasts(found.days, tally.clear + tally.hidden, tally, terms)
+      and not lasts(found.days + 1, tally.clear + tally.hidden, tally, terms)
+  }
+
+  claim if result is some(found) {
+    lasts(found.clear_days, tally.clear, tally, terms)
+      and not lasts(found.clear_days + 1, tally.clear, tally, terms)
+  }
+
+  size = tally.clear + tally.hidden
+  if tally.clear == 0 or 100 * i128(tally.clear) < terms.min_clear * i128(size) { return none }
+
+  Estimate {
+    kg_per_hectare: tally.forage / tally.clear,
+    days: whole_days(size, tally, terms),
+    clear_days: whole_days(tally.clear, tally, terms),
+  }
+}
+
+fn whole_days(cells: Size, tally: Tally, terms: Terms) -> Size {
+  require tally.clear > 0
+  claim lasts(result, cells, tally, terms) and not lasts(result + 1, cells, tally, terms)
+
+  // One percent of 1 kg/ha on a square millimetre is a billionth of a gram.
+  square_mm = i128(cells) * terms.cell_size * terms.cell_size
+  supply = tally.forage * square_mm * terms.eaten
+  daily_need = i128(terms.herd.daily_grams()) * tally.clear * 1_000_000_000
+  Int(supply / daily_need)
+}

@@ -1,0 +1,30 @@
+// Each cell is a hectare, and the herd eats 625 kg a day.
+const terms = Terms {
+  herd: Herd { cattle: 100, sheep: 0, goats: 0 },
+  eaten: 50,
+  min_clear: 60,
+  cell_size: 100_000,
+}
+
+test "a herd's daily need" {
+  expect Herd { cattle: 2, sheep: 3, goats: 5 }.daily_grams() == 18_500
+}
+
+test "half of 100 tonnes feeds 100 cattle for 80 days, and a kilogram less for 79" {
+  expect estimate(Tally { clear: 100, forage: 100_000 }, terms)
+    == Estimate { kg_per_hectare: 1000, days: 80, clear_days: 80 }
+  expect estimate(Tally { clear: 100, forage: 99_999 }, terms)?.days == 79
+}
+
+test "hidden ground is taken to be like the rest, until there's too much of it" {
+  expect estimate(Tally { clear: 60, hidden: 40, forage: 60_000 }, terms)
+    == Estimate { kg_per_hectare: 1000, days: 80, clear_days: 48 }
+  expect estimate(Tally { clear: 599, hidden: 401, forage: 599_000 }, terms) is none
+  expect estimate(Tally { hidden: 100 }, Terms { ..terms, min_clear: 1 }) is none
+}
+
+test "ten million hectares of 1 m cells don't overflow" {
+  cells = 100_000_000_000
+  one_goat = Terms { ..terms, herd: Herd { cattle: 0, sheep: 0, goats: 1 }, cell_size: 1000 }
+  expect estimate(Tally { clear: cells, forage: cells * 45_000 }, one_goat)?.days == 300_000_000_000
+}
