@@ -1,0 +1,69 @@
+// Compares the areas, and suggests one.
+import time { Date }
+import ./feeding { Estimate, Terms }
+import ./reserves { Reserve }
+import ./strip { Tally }
+
+// An area with no estimate is unknown, and one with no `open_days` has no reserve ahead.
+pub data Outlook { estimate: Estimate?, open_days: Size? }
+
+// How long the herd could stay from today, until the grass runs out or a reserve begins.
+pub fn Outlook.stay(self) -> Size {
+  estimate = @estimate else return 0
+  min(estimate.days, @open_days else estimate.days)
+}
+
+pub data Suggestion { area: Size, days: Size }
+
+// There's an outlook for each area, in order.
+pub data Advice { outlooks: List<Outlook>, suggestion: Suggestion? }
+
+pub fn advise(tallies: [Tally], reserved: [Reserve], today: Date, terms: Terms) -> Advice {
+  claim result.outlooks.size == tallies.size
+  claim every area, outlook in result.outlooks {
+    (outlook.estimate is not none) == feeding.is_clear_enough(tallies[area], terms)
+  }
+
+  // The herd is never sent to reserved ground, to unseen ground or to too little grass.
+  claim if result.suggestion is some(Suggestion { area, days }) {
+    days > 0 and every day in 0..days {
+      every reserve in reserved { not reserve.closes(area, today, day) }
+    }
+  }
+
+  claim if result.suggestion is some(Suggestion { area, days }) {
+    area < tallies.size
+      and feeding.is_clear_enough(tallies[area], terms)
+      and feeding.lasts(days, tallies[area].clear + tallies[area].hidden, tallies[area], terms)
+  }
+
+  // No area offers a longer stay, and there's a suggestion if any offers a day.
+  claim every outlook in result.outlooks { outlook.stay() <= (result.suggestion?.days else 0) }
+
+  var outlooks = List<Outlook>()
+  for area, tally in tallies {
+    outlooks.push(Outlook {
+      estimate: feeding.estimate(tally, terms),
+      open_days: reserves.open_days(reserved, area, today),
+    })
+  }
+
+  suggestion = longest_stay(outlooks)
+  Advice { outlooks, suggestion }
+}
+
+// Of equal stays, the first wins.
+fn longest_stay(outlooks: [Outlook]) -> Suggestion? {
+  claim if result is some(Suggestion { area, days }) {
+    area < outlooks.size and days > 0 and days == outlooks[area].stay()
+  }
+
+  claim every outlook in outlooks { outlook.stay() <= (result?.days else 0) }
+
+  var best: Suggestion? = none
+  for area, outlook in outlooks {
+    if outlook.stay() > (best?.days else 0) { best = Suggestion { area, days: outlook.stay() } }
+  }
+
+  best
+}

@@ -1,0 +1,39 @@
+import ./fixtures { date }
+
+const terms = Terms {
+  herd: feeding.Herd { cattle: 80, sheep: 0, goats: 0 },
+  eaten: 50,
+  min_clear: 60,
+  cell_size: 100_000,
+}
+
+fn feeds_for(days: Size) -> Tally { Tally { clear: 10, forage: days * 1000 } }
+
+fn reserve(area: Size, from: Str) -> Reserve { Reserve { area, from: date(from), to: none } }
+
+fn suggested(tallies: [Tally], reserved: [Reserve]) -> (Int, Int)? {
+  suggestion = try advise(tallies, reserved, date("2027-01-07"), terms).suggestion
+  (suggestion.area, suggestion.days)
+}
+
+test "the longest stay is suggested, and the first of a tie" {
+  expect suggested([feeds_for(5), feeds_for(9), feeds_for(9)], []) == (1, 9)
+}
+
+test "a reserved or an unknown area is passed over, however rich" {
+  cloudy = Tally { clear: 5, hidden: 5, forage: 200_000 }
+  expect suggested([feeds_for(90), cloudy, feeds_for(2)], [reserve(0, "2027-01-07")]) == (2, 2)
+}
+
+test "a stay ends when a reserve begins" {
+  tallies = [feeds_for(90), feeds_for(20)]
+  expect suggested(tallies, [reserve(0, "2027-02-06")]) == (0, 30)
+  expect suggested(tallies, [reserve(0, "2027-01-08")]) == (1, 20)
+  expect suggested(tallies, [reserve(0, "9999-12-31")]) == (0, 90)
+}
+
+test "nothing is suggested if no area offers a day" {
+  expect suggested([], []) is none
+  expect suggested([feeds_for(0), Tally { hidden: 9 }], []) is none
+  expect suggested([feeds_for(90)], [reserve(0, "2026-01-01")]) is none
+}
