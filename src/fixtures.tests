@@ -1,4 +1,5 @@
-// Builds the text of a survey's files, for tests.
+// Builds a survey's files, for tests.
+import io
 import time { Date }
 
 pub fn date(text: Str) -> Date { Date.parse(text) else panic("that's a date") }
@@ -16,4 +17,46 @@ pub fn polygon(name: Str, ring: Str) -> Text { feature(name, "Polygon", "[{ring}
 
 pub fn collection(features: [Text]) -> Text {
   "\{\"type\": \"FeatureCollection\", \"features\": [{features.join(", ")}]}"
+}
+
+// Cells are a hectare each, and the grid's north-west corner is at east 0, north 10,000.
+pub fn header(rows: Int, columns: Int) -> Text {
+  "BYTEORDER I\nNBITS 16\nNROWS {rows}\nNCOLS {columns}\nULXMAP 50\nULYMAP 9950\nXDIM 100\nYDIM 100"
+}
+
+// What a letter in a picture of a scene stands for. With a digit d, the greenness is 128 d.
+pub fn red_and_infrared(letter: u8) -> (u16, u16) {
+  match letter {
+    'C' => (6000, 6500)  // cloud
+    'S' => (200, 800)    // shadow, which looks green
+    '_' => (0, 0)        // no data
+    else => (u16(2000 - 250 * Int(letter - '0')), u16(2000 + 250 * Int(letter - '0')))
+  }
+}
+
+// The four files of a scene. `picture` has a word for each row, and a letter for each cell.
+pub fn scene_files(day: Str, picture: Str) -> List<(Text, List<u8>)> {
+  rows = picture.words().list()
+  var red = List<u8>(), infrared = List<u8>()
+  for row in rows {
+    for letter in row.bytes {
+      red.put_le16(red_and_infrared(letter).0)
+      infrared.put_le16(red_and_infrared(letter).1)
+    }
+  }
+
+  text = header(rows.size, rows[0].size).into_bytes()
+  [
+    ("survey/scenes/{day}-red.bil", red),
+    ("survey/scenes/{day}-infrared.bil", infrared),
+    ("survey/scenes/{day}-red.hdr", text),
+    ("survey/scenes/{day}-infrared.hdr", text),
+  ]
+}
+
+pub fn save_scene(day: Str, picture: Str) {
+  io.make_folders("survey/scenes")
+  for (name, bytes) in scene_files(day, picture) {
+    io.save("survey/scenes/{name.trim_prefix("survey/scenes/")}", bytes)
+  }
 }

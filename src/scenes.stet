@@ -1,0 +1,92 @@
+// The satellite's passes. Each is a red and an infrared grid in the survey's scenes/ folder, named
+// like 2027-01-02-red.bil, with a header beside it.
+import io
+import time { Date }
+import ./cell { Reading }
+import ./grid { Grid }
+import ./mistake { in_file, mistake }
+
+type Band = red | infrared
+
+// The scenes up to some day, newest first, and the grid that they share.
+pub type Archive { folder: Path, pub readonly grid: Grid, pub readonly dates: List<Date> }
+
+pub fn Archive.list(survey: Path, last_day: Date) -> Archive {
+  folder: Path = "{survey}/scenes"
+  dates = scene_dates(io.list_names(folder)).filter(date => date <= last_day)
+  newest = dates.first() else fail mistake("scenes: there's no scene from {last_day} or earlier")
+
+  grid = read_header(folder, newest, :red)
+  for date in dates {
+    for band in Band.all {
+      if read_header(folder, date, band) != grid {
+        fail mistake("scenes: {stem(date, band)}.hdr doesn't line up with {stem(newest, :red)}.hdr")
+      }
+    }
+  }
+
+  Archive { folder, grid, dates }
+}
+
+fn stem(date: Date, band: Band) -> Text { "{date}-{band.name}" }
+
+// Other files, such as the .prj that GDAL writes, are passed over, but a misnamed grid isn't.
+fn scene_dates(names: [Text]) -> List<Date> {
+  var dates = List<Date>()
+  for name in names {
+    if name.starts_with(".") or not name.lower_ascii().ends_with(".bil") { continue }
+    dates.push_unique(
+      date_in_name(name) else fail mistake(
+        "scenes: {name} isn't named like 2027-01-02-red.bil or 2027-01-02-infrared.bil"
+      )
+    )
+  }
+
+  dates.sorted().reversed()
+}
+
+fn date_in_name(name: Str) -> Date? {
+  date = try Date.parse(name.first_bytes(10))
+  if Band.all.any(band => name == "{stem(date, band)}.bil") { date } else { none }
+}
+
+fn read_header(folder: Path, date: Date, band: Band) -> Grid {
+  name = "{stem(date, band)}.hdr"
+  text = io.read_text("{folder}/{name}")
+  in_file("scenes/{name}", () => Grid.from_header(text))
+}
+
+pub type Scene { pub readonly date: Date, grid: Grid, red: io.File, infrared: io.File }
+
+pub fn Archive.open(self, date: Date) -> Scene {
+  Scene { date, grid: @grid, red: @open_band(date, :red), infrared: @open_band(date, :infrared) }
+}
+
+fn Archive.open_band(self, date: Date, band: Band) -> io.File {
+  name = "{stem(date, band)}.bil"
+  file = io.open("{@folder}/{name}")
+  size = file.size()
+  if size != @grid.byte_size() {
+    fail mistake("scenes/{name}: it has {size} bytes, but its header calls for {@grid.byte_size()}")
+  }
+
+  file
+}
+
+// Opens the scenes that are at most `max_age` days old, newest first.
+pub fn Archive.open_recent(self, today: Date, max_age: Size) -> List<Scene> {
+  @dates.filter(date => time.days_between(date, today) <= max_age).map(date => @open(date))
+}
+
+// Fills both buffers with the cells that go east from this one.
+pub fn Scene.read(self, row: Int, column: Int, edit red: [u8], edit infrared: [u8]) {
+  offset = @grid.byte_offset(row, column)
+  if @red.read_at(offset, edit red) < red.size { fail @red.error(:changed) }
+  if @infrared.read_at(offset, edit infrared) < infrared.size { fail @infrared.error(:changed) }
+}
+
+pub fn Scene.reading_at(self, row: Int, column: Int) -> Reading {
+  var red = [u8(0); 2], infrared = [u8(0); 2]
+  @read(row, column, edit red, edit infrared)
+  Reading { red: red.load_le16(0), infrared: infrared.load_le16(0) }
+}

@@ -1,0 +1,52 @@
+import system { FakeDisk }
+import ./fixtures { date, header, save_scene }
+import ./mistake { Mistake }
+
+with Fs, Disk, FileInfo, FileControl = FakeDisk.new()
+
+fn list_and_open() -> List<Scene> {
+  Archive.list("survey", date("2027-01-07")).open_recent(date("2027-01-07"), 30)
+}
+
+fn refusal() -> Text {
+  _ = list_and_open() catch Mistake(e) { return e.message }
+  "accepted"
+}
+
+test "recent scenes come newest first, without the stale or the future ones" {
+  for day in ["2026-12-08", "2027-01-08", "2027-01-07", "2026-12-07"] { save_scene(day, "44") }
+  io.save("survey/scenes/2027-01-07-red.prj", "")
+  expect list_and_open().map(scene => "{scene.date}") == ["2027-01-07", "2026-12-08"]
+}
+
+test "a cell is read from its own place in both bands" {
+  save_scene("2027-01-02", "012 34C")
+  scenes = list_and_open()
+  expect scenes[0].reading_at(0, 2) == Reading { red: 1500, infrared: 2500 }
+  expect scenes[0].reading_at(1, 2) == Reading { red: 6000, infrared: 6500 }
+}
+
+test "scenes that can't be trusted are refused" {
+  save_scene("2027-01-08", "44")
+  expect refusal() == "scenes: there's no scene from 2027-01-07 or earlier"
+
+  save_scene("2027-01-02", "44")
+  io.save("survey/scenes/2027-01-02-infrared.bil", "cut")
+  expect refusal() == "scenes/2027-01-02-infrared.bil: it has 3 bytes, but its header calls for 4"
+
+  io.save("survey/scenes/2027-01-02-infrared.hdr", header(2, 1))
+  expect refusal() == "scenes: 2027-01-02-infrared.hdr doesn't line up with 2027-01-02-red.hdr"
+
+  io.save("survey/scenes/2027-01-02-red.hdr", "")
+  expect refusal() == "scenes/2027-01-02-red.hdr: NBITS is missing"
+
+  io.save("survey/scenes/2027-01-03-nir.bil", "")
+  expect refusal().starts_with("scenes: 2027-01-03-nir.bil isn't named like")
+}
+
+test "a grid that shrinks while it's open is an error" {
+  save_scene("2027-01-02", "44")
+  scenes = list_and_open()
+  io.open_to_write("survey/scenes/2027-01-02-red.bil").resize(2)
+  expect scenes[0].reading_at(0, 1) fails io.Error { reason: :changed, .. }
+}
