@@ -1,0 +1,68 @@
+// The local grass measurements, and what the satellite saw where each was taken.
+import csv
+import time { Date, days_between }
+import ./calibration { Sample }
+import ./cell { Greenness, KgPerHectare, Mask }
+import ./grid { Point }
+import ./mistake { mistake }
+import ./scenes { Archive }
+import ./sheet
+
+pub data Measurement { line_number: Size, date: Date, place: Point, weight: KgPerHectare }
+
+data Row { date: Date, east: F64, north: F64, kg_per_ha: KgPerHectare }
+Row is csv.Csv
+
+pub fn parse(text: Str) -> List<Measurement> {
+  var measurements = List<Measurement>()
+  sheet.each_row<Row>(text, (row, line_number) => {
+    place = Point.from_metres(row.east, row.north) else fail mistake("that's not a place on Earth")
+    measurements.push(Measurement { line_number, date: row.date, place, weight: row.kg_per_ha })
+  })
+
+  measurements
+}
+
+// Grass changes, so a reading says little about a measurement that's more days from it than this.
+const max_days_apart = 10
+
+pub table Unusable | reason: Text {
+  too_new          | "it's dated after the report"
+  off_grid         | "it's off the grid"
+  not_seen         | "it has no clear reading within {max_days_apart} days"
+}
+
+pub data LeftOut { line_number: Size, why: Unusable }
+
+// Each measurement is in one list or the other.
+pub data Matches { samples: List<Sample> = [], left_out: List<LeftOut> = [] }
+
+pub fn match_up(measurements: [Measurement], archive: Archive, mask: Mask, today: Date) -> Matches {
+  var matches = Matches {}
+  for measurement in measurements {
+    greenness = greenness_at(measurement, archive, mask, today) catch Unusable(why) {
+      matches.left_out.push(LeftOut { line_number: measurement.line_number, why })
+      continue
+    }
+
+    matches.samples.push(Sample { greenness, weight: measurement.weight })
+  }
+
+  matches
+}
+
+// Takes the clear reading that's nearest in time. Of two, it takes the earlier.
+fn greenness_at(measurement: Measurement, archive: Archive, mask: Mask, today: Date) -> Greenness {
+  if measurement.date > today { fail Unusable.too_new }
+  (row, column) = archive.grid.cell_at(measurement.place) else fail Unusable.off_grid
+
+  for date in archive.dates.sorted_by(date => (days_apart(date, measurement.date), date)) {
+    if days_apart(date, measurement.date) > max_days_apart { break }
+    reading = archive.open(date).reading_at(row, column)
+    if mask.is_clear(reading) { return reading.greenness() }
+  }
+
+  fail Unusable.not_seen
+}
+
+fn days_apart(a: Date, b: Date) -> Size { days_between(a, b).abs() }

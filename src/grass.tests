@@ -1,0 +1,50 @@
+import system { FakeDisk }
+import ./fixtures { date, save_scene }
+
+with Fs, Disk, FileInfo, FileControl = FakeDisk.new()
+
+fn matches_for(rows: [Str]) -> Matches {
+  today = date("2027-01-31")
+  measurements = parse("date,east,north,kg_per_ha\n{rows.join("\n")}")
+  mask = Mask { cloud_red: 3000, shadow_infrared: 1200 }
+  match_up(measurements, Archive.list("survey", today), mask, today)
+}
+
+fn refusal(row: Str) -> Text {
+  _ = parse("date,east,north,kg_per_ha\n{row}") catch e { return e.message }
+  "accepted"
+}
+
+test "a measurement gets the clear reading that's nearest in time" {
+  save_scene("2027-01-01", "11")
+  save_scene("2027-01-11", "2C")
+  save_scene("2027-01-21", "33")
+  matches = matches_for([
+    "2027-01-10,50,9950,100",     // The next day's scene is the nearest.
+    "2027-01-06,50,9950,100",     // It's halfway between two.
+    "2027-01-12,150.5,9950,100",  // The nearest is under cloud.
+    "2027-01-31,50,9950,100",     // It's ten days after the last.
+  ])
+  expect matches.samples.map(sample => sample.greenness) == [256, 128, 384, 384]
+  expect matches.left_out == []
+}
+
+test "a measurement that can't be used is named" {
+  save_scene("2027-01-11", "2S")
+  matches = matches_for([
+    "2027-01-11,150,9950,100",
+    "2027-01-22,50,9950,100",
+    "2027-01-11,250,9950,100",
+    "2027-02-01,50,9950,100",
+  ])
+  expect matches.samples == []
+  expect matches.left_out.map(each => "{each.line_number} {each.why.name}")
+    == ["2 not_seen", "3 not_seen", "4 off_grid", "5 too_new"]
+}
+
+test "a number that's out of range is refused" {
+  expect refusal("2027-01-11,50,50,50000") == "accepted"
+  expect refusal("2027-01-11,50,50,50001").contains("kg_per_ha")
+  expect refusal("2027-01-11,50,50,-1").contains("kg_per_ha")
+  expect refusal("2027-01-11,1e20,50,100") == "line 2: that's not a place on Earth"
+}
