@@ -1,7 +1,7 @@
 // The local grass measurements, and what the satellite saw where each was taken.
 import csv
 import time { Date, days_between }
-import ./calibration { Sample }
+import ./calibration { Calibration, Sample }
 import ./cell { Greenness, KgPerHectare, Mask }
 import ./grid { Point }
 import ./mistake { mistake }
@@ -36,6 +36,14 @@ pub data LeftOut { line_number: Size, why: Unusable }
 
 // Each measurement is in one list or the other.
 pub data Matches { samples: List<Sample> = [], left_out: List<LeftOut> = [] }
+
+// If no line fits, the measurements that were left out are the likely reason, so it names them.
+pub fn Matches.calibrate(self) -> Calibration {
+  calibration.fit(@samples) catch e {
+    reasons = @left_out.map(each => "; line {each.line_number} is left out, as {each.why.reason}")
+    fail mistake("{e.message}{reasons.join("")}")
+  }
+}
 
 pub fn match_up(measurements: [Measurement], archive: Archive, mask: Mask, today: Date) -> Matches {
   var matches = Matches {}

@@ -1,11 +1,106 @@
+// grazing-days FOLDER --cattle N
+//
+// Reads a survey's folder, and prints the report. It exits with 1 for a mistake in the survey's
+// files, with 2 for a wrong option or a file that can't be read, and with 3 if output was lost.
 import cli
+import io
+import system
+import time { Date }
+import zone
+import ./advice
+import ./areas
+import ./cell { Mask, Reflectance }
+import ./feeding { Head, Herd, Percent, Terms }
+import ./frame { Frame }
+import ./grass
+import ./mistake { Mistake, in_file }
+import ./report { Report }
+import ./reserves
+import ./scenes { Archive }
+import ./survey { Survey }
 
-// Estimates how many days each area could feed a herd, from satellite readings.
-data Options {}
+// Estimates how many days each area could feed a herd, from satellite readings. FOLDER holds
+// scenes/, areas.geojson, reserves.csv and grass.csv.
+data Options {
+  folder: cli.File,
+  cattle: Head = 0,                     // cattle in the herd
+  sheep: Head = 0,                      // sheep in the herd
+  goats: Head = 0,                      // goats in the herd
+  on: Date?,                            // the first day of grazing, if it isn't today
+  eaten: Percent = 50,                  // how much of the grass the herd may take
+  min_clear: Percent = 60,              // an area with less clear ground is unknown
+  max_age: Size = 30,                   // older scenes aren't used
+  cloud_red: Reflectance = 3000,        // a cell with more red is cloud
+  shadow_infrared: Reflectance = 1200,  // a cell with less infrared is shadow
+} where cattle + sheep + goats > 0, "give the herd with --cattle, --sheep or --goats"
 
-Options is cli.Cli
+Options is cli.Cli {
+  folder as "FOLDER"
+  on as "--on DATE"
+  eaten as "--eaten PERCENT"
+  min_clear as "--min-clear PERCENT"
+  max_age as "--max-age DAYS"
+}
+
+fn prepare_report(options: Options, today: Date) -> Report {
+  folder = options.folder.path()
+  areas_text = io.read_text("{folder}/areas.geojson")
+  reserves_text = io.read_text("{folder}/reserves.csv")
+  grass_text = io.read_text("{folder}/grass.csv")
+  archive = Archive.list(folder, today)
+
+  all_areas = in_file("areas.geojson", () => areas.parse(areas_text, archive.grid))
+  reserved = in_file("reserves.csv", () => reserves.parse(reserves_text, all_areas))
+  measurements = in_file("grass.csv", () => grass.parse(grass_text))
+
+  mask = Mask { cloud_red: options.cloud_red, shadow_infrared: options.shadow_infrared }
+  matches = grass.match_up(measurements, archive, mask, today)
+  fitted = in_file("grass.csv", () => matches.calibrate())
+
+  recent = archive.open_recent(today, options.max_age)
+  frame = Frame.around(all_areas)
+  view = Survey { grid: archive.grid, scenes: recent, mask, line: fitted.line, frame }
+  findings = all_areas.map(area => view.of_area(area))
+
+  terms = Terms {
+    herd: Herd { cattle: options.cattle, sheep: options.sheep, goats: options.goats },
+    eaten: options.eaten,
+    min_clear: options.min_clear,
+    cell_size: archive.grid.cell_size,
+  }
+
+  Report {
+    today,
+    terms,
+    areas: all_areas,
+    findings,
+    advice: advice.advise(findings.map(each => each.tally), reserved, today, terms),
+    calibration: fitted,
+    left_out: matches.left_out,
+  }
+}
+
+// A reserve begins at the committee's midnight, and not at UTC's.
+fn local_date() -> Date { zone.local(system.time_zone()).to_local(Clock.now()).date }
+
+// Prints the message on standard error, with any control characters escaped, and returns the code.
+fn report_error(exit_code: u8, message: Str) -> u8 {
+  io.report(exit_code, "grazing-days: {system.unquoted_line(message)}")
+}
 
 fn main() -> u8 {
-  _ = cli.read<Options>("grazing-days") catch e { return cli.report(e) }
+  options = cli.read<Options>("grazing-days") catch e { return cli.report(e) }
+  today = options.on else (local_date() catch e { return report_error(2, "{e}; pass --on") })
+  prepared = prepare_report(options, today) catch failure {
+    return match failure {
+      Mistake(e) => report_error(1, e.message)
+      io.Error(e) => report_error(2, "{e.unquoted()}")
+    }
+  }
+
+  io.with_stdout(print => print(prepared.text())) catch e {
+    return report_error(3, "the output is incomplete: {e}")
+  }
+
   0
 }

@@ -1,8 +1,130 @@
 // These tests run the real main on a simulated machine.
-import server/scenarios { run_command }
+import tasks
+import server/scenarios { CommandResult, run_command, start_command, write_file }
+import ./fixtures { box, collection, polygon, scene_files }
 
-test "there's help" with scenarios {
+// There are three areas side by side, of four hectares each. The measurements make the digit d
+// stand for 500 d kg/ha, and ten cattle eat 62.5 kg a day.
+fn with_survey(scene: fn()) {
   scenarios.run(main, autostart: false, () => {
+    for (name, bytes) in scene_files("2027-01-05", "1C66CC 1166C5") { write_file(name, bytes) }
+    for (name, bytes) in scene_files("2026-12-26", "2326CS C246S3") { write_file(name, bytes) }
+    write_file("survey/areas.geojson", collection([
+      polygon("Plain", box(0, 9800, 200, 10_000)),
+      polygon("Calves", box(200, 9800, 400, 10_000)),
+      polygon("Hill", box(400, 9800, 600, 10_000)),
+    ]))
+    write_file("survey/reserves.csv", "area,from,to\nCalves,2027-01-01,2027-01-31\n")
+    write_file(
+      "survey/grass.csv",
+      """
+        date,east,north,kg_per_ha
+        2027-01-04,50,9950,500
+        2027-01-04,250,9950,3000
+        2027-01-04,450,9950,2000
+        2027-01-04,550,9850,2500
+        """,
+    )
+    scene()
+  })
+}
+
+fn run(options: Str) -> CommandResult { run_command("survey --cattle 10 {options}") }
+
+// Returns an area's line of the table, with single spaces.
+fn row_of(name: Str, options: Str) -> Text {
+  line = run(options).stdout.lines().first_where(line => line.contains("{name}  ")) else return ""
+  line.words().list().join(" ")
+}
+
+fn refused(exit_code: u8, message: Str) -> CommandResult {
+  CommandResult { exit_code, stderr: "grazing-days: {message}\n" }
+}
+
+test "the whole report" with scenarios {
+  stdout = """
+    Grazing days from 2027-01-07 for 10 cattle
+
+    Area    Cells  Clear  Hidden  Age  kg/ha     Days  Seen  Open
+    Plain       4      4       0   12    750       24    24  yes
+    Calves      4      4       0    2  3,000       96    96  reserved
+    Hill        4      1       3    2      -  unknown     -  yes
+
+    Suggested: Plain, for about 24 days.
+
+    Days takes hidden ground to be like the rest. Seen counts clear ground alone.
+    An area that's under 60% clear is unknown. A cell is 100 m across.
+    Age is how many days old an area's oldest reading is.
+    The herd eats 62.5 kg a day, and takes 50% of the grass.
+    Greenness fits 3 grass measurements to about 0 kg/ha.
+    Line 4 of grass.csv is left out, as it has no clear reading within 10 days.
+
+    """
+  with_survey(() => { expect run("--on 2027-01-07") == CommandResult { stdout } })
+}
+
+test "the options change the estimates" with scenarios {
+  with_survey(() => {
+    expect row_of("Plain", "--on 2027-01-07 --eaten 25") == "Plain 4 4 0 12 750 12 12 yes"
+    expect row_of("Plain", "--on 2027-01-07 --sheep 50") == "Plain 4 4 0 12 750 15 15 yes"
+    expect row_of("Plain", "--on 2027-01-07 --goats 50") == "Plain 4 4 0 12 750 15 15 yes"
+    expect row_of("Plain", "--on 2027-01-07 --max-age 11") == "Plain 4 3 1 2 500 16 12 yes"
+    expect row_of("Hill", "--on 2027-01-07 --min-clear 25") == "Hill 4 1 3 2 2,500 80 20 yes"
+    expect row_of("Hill", "--on 2027-01-07 --cloud-red 6000").starts_with("Hill 4 4 0 2 ")
+    expect row_of("Hill", "--on 2027-01-07 --shadow-infrared 800").starts_with("Hill 4 3 1 12 ")
+  })
+}
+
+test "the suggestion follows the reserves and the scenes' age" with scenarios {
+  with_survey(() => {
+    expect run("--on 2027-01-31").stdout.contains("Suggested: Plain, for about 16 days.")
+    expect run("--on 2027-02-01").stdout.contains("Suggested: Calves, for about 96 days.")
+    expect run("--on 2027-02-05").stdout.contains("No suggestion")
+    expect row_of("Calves", "--on 2027-02-05") == "Calves 4 0 4 - - unknown - yes"
+
+    write_file("survey/reserves.csv", "area,from,to\nCalves,2027-02-16,\n")
+    expect row_of("Calves", "--on 2027-01-07").ends_with("96 96 to 2027-02-15")
+    expect run("--on 2027-01-07").stdout
+      .contains("Suggested: Calves, for about 40 days, until its reserve begins.")
+  })
+}
+
+test "mistakes name their file, and exit with 1" with scenarios {
+  with_survey(() => {
+    write_file("survey/grass.csv", "date,east,north,kg_per_ha\n2027-01-04,36.1,-2.5,500")
+    reason = "are needed, not 0; line 2 is left out, as it's off the grid"
+    expect run("--on 2027-01-07")
+      == refused(1, "grass.csv: 3 measurements on clear ground {reason}")
+
+    write_file("survey/reserves.csv", "area,from,to\nCalfs,2027-01-01,\n")
+    expect run("--on 2027-01-07") == refused(1, "reserves.csv: line 2: no area is called Calfs")
+
+    write_file("survey/areas.geojson", collection([]))
+    expect run("--on 2027-01-07") == refused(1, "areas.geojson: there are no areas")
+  })
+}
+
+test "a missing file or a wrong option exits with 2" with scenarios {
+  with_survey(() => {
+    expect run_command("other --goats 1")
+      == refused(2, "other/areas.geojson: no such file or folder")
+    expect run_command("survey").stderr.contains("give the herd")
+    expect run(each("--eaten 0", "--min-clear 101", "--on 2027-02-30", "--goats -1")).exit_code == 2
     expect run_command("--help").stdout.contains("usage")
+  })
+}
+
+test "a reader that goes away ends the tool with 141" with scenarios {
+  with_survey(() => {
+    process = start_command("survey --cattle 10 --on 2027-01-07")
+    process.close_output()
+    expect process.wait_for_exit(1m) == 141
+  })
+}
+
+test "with no date, the report is for today" with scenarios {
+  with_survey(() => {
+    _ = tasks.sleep(fixtures.date("2027-04-09").start_of_day() + 12h - Clock.now())
+    expect run("").stdout.starts_with("Grazing days from 2027-04-09 ")
   })
 }

@@ -3,16 +3,29 @@ import cores
 import time { Date }
 import ./areas { Area }
 import ./cell { Line, Mask }
+import ./frame { Frame, Tile }
 import ./grid { Grid }
 import ./outline { Run }
 import ./scenes { Scene }
 import ./strip { Strip, Tally, Width }
 
 // `scenes` has the newest first.
-pub data Survey { grid: Grid, scenes: List<Scene>, mask: Mask, line: Line }
+pub data Survey { grid: Grid, scenes: List<Scene>, mask: Mask, line: Line, frame: Frame }
 
-// `oldest` is the date of the oldest reading that was used.
-pub data Findings { tally: Tally = Tally {}, oldest: Date? = none }
+// `tiles` has the same cells as `tally`, by where they are on the map. `oldest` is the date of the
+// oldest reading that was used.
+pub data Findings { tally: Tally = Tally {}, tiles: Map<Tile, Tally> = Map(), oldest: Date? = none }
+
+fn Findings.add(edit self, tile: Tile, tally: Tally) {
+  @tally.add(tally)
+  @tiles.get_or_insert(tile, Tally {}).add(tally)
+}
+
+fn Findings.merge(edit self, other: Findings) {
+  @tally.add(other.tally)
+  for tile, tally in other.tiles { @tiles.get_or_insert(tile, Tally {}).add(tally) }
+  @note_date(other.oldest)
+}
 
 fn Findings.note_date(edit self, date: Date?) {
   if date is some(used) and used <= (@oldest else used) { @oldest = used }
@@ -24,12 +37,10 @@ const runs_per_batch = 64
 pub fn Survey.of_area(self, area: Area) -> Findings {
   tested claim if succeeds { result.tally.clear + result.tally.hidden == area.size() }
 
+  batches = area.runs.chunks(runs_per_batch).list()
+  parts = cores.map(batches, runs => @of_runs(runs))
   var findings = Findings {}
-  for part in cores.map(area.runs.chunks(runs_per_batch).list(), runs => @of_runs(runs)) {
-    findings.tally.add(part.tally)
-    findings.note_date(part.oldest)
-  }
-
+  for part in parts { findings.merge(part) }
   findings
 }
 
@@ -49,18 +60,39 @@ fn Survey.add_run(self, edit findings: Findings, run: Run) {
       == old findings.tally.clear + old findings.tally.hidden + run.width()
   }
 
-  // No scene shows the cells that lie off the grid, so they're hidden.
-  from = run.from.clamp(0, @grid.columns)
-  to = if 0 <= run.row < @grid.rows { run.to.clamp(0, @grid.columns) } else { from }
-  findings.tally.hidden += run.width() - (to - from)
+  // The columns `from..to` are the part of the run that's on the grid.
+  from = min(max(run.from, 0), run.to)
+  to = if 0 <= run.row < @grid.rows { @grid.columns.clamp(from, run.to) } else { from }
+  @add_off_grid(edit findings, run.row, run.from, from)
+  @add_off_grid(edit findings, run.row, to, run.to)
 
   var column = from
   while column < to {
     width = min(to - column, strip.max_cells)
-    (cells, oldest) = @latest_clear(run.row, column, width)
-    findings.tally.add(cells.tally(0, width, @line))
-    findings.note_date(oldest)
+    @add_strip(edit findings, run.row, column, width)
     column += width
+  }
+}
+
+// No scene shows these cells, so they're hidden.
+fn Survey.add_off_grid(self, edit findings: Findings, row: Int, from: Int, to: Int) {
+  var column = from
+  while column < to {
+    end = min(@frame.tile_end(column), to)
+    findings.add(@frame.tile_at(row, column), Tally { hidden: end - column })
+    column = end
+  }
+}
+
+fn Survey.add_strip(self, edit findings: Findings, row: Int, from: Int, width: Width) {
+  (cells, oldest) = @latest_clear(row, from, width)
+  findings.note_date(oldest)
+
+  var at = 0
+  while at < width {
+    end = min(@frame.tile_end(from + at) - from, width)
+    findings.add(@frame.tile_at(row, from + at), cells.tally(at, end, @line))
+    at = end
   }
 }
 

@@ -16,6 +16,7 @@ fn survey_of(pictures: [Text]) -> Survey {
     scenes: archive.open_recent(date("2027-01-07"), 30),
     mask: Mask { cloud_red: 3000, shadow_infrared: 1200 },
     line: Line { base: 0, rise: 800, heaviest: 800 },
+    frame: Frame { top: -2, left: -20, tile_width: 20, rows: 3, columns: 4 },
   }
 }
 
@@ -54,19 +55,25 @@ fn any_row() -> Text {
 
 test "a survey matches a cell-by-cell model" (ends: List<(Edge, Edge)>) {
   rows = List.filled_by(3, _ => List.filled_by(2, _ => any_row()))
-  var runs = List<(Int, Int, Int)>(), expected = Tally {}
+  var runs = List<(Int, Int, Int)>(), expected = Findings {}
   for i, (from, to) in ends {
     row = i % 4 - 1
     if from < to { runs.push((row, from, to)) }
     for column in from..to {
       letters = rows.filter_map(scene => scene.get(row)?.get(column))
-      if letters.first_where(letter => letter.is_digit()) is some(digit) {
-        expected.add(Tally { clear: 1, forage: 100 * Int(digit - '0') })
-      } else {
-        expected.hidden += 1
+      digit = letters.first_where(letter => letter.is_digit())
+      forage = digit.map(letter => 100 * Int(letter - '0'))
+      one = Tally {
+        clear: Int(digit is not none),
+        hidden: Int(digit is none),
+        forage: forage else 0,
       }
+
+      expected.tally.add(one)
+      expected.tiles.get_or_insert((0, (column + 20) / 20), Tally {}).add(one)
     }
   }
 
-  expect survey_of(rows.map(scene => scene.join(" "))).of_area(area_of(runs)).tally == expected
+  found = survey_of(rows.map(scene => scene.join(" "))).of_area(area_of(runs))
+  expect found.tally == expected.tally and found.tiles == expected.tiles
 }

@@ -1,0 +1,102 @@
+// Words the results for the committee.
+import printf
+import time { Date, days_between }
+import unicode { Align }
+import ./advice { Advice, Outlook }
+import ./areas { Area }
+import ./calibration { Calibration }
+import ./feeding { Herd, Terms }
+import ./grass { LeftOut }
+import ./survey { Findings }
+
+// `areas`, `findings` and the advice's outlooks are in the same order.
+pub data Report {
+  today: Date,
+  terms: Terms,
+  areas: List<Area>,
+  findings: List<Findings>,
+  advice: Advice,
+  calibration: Calibration,
+  left_out: List<LeftOut>,
+}
+
+pub fn Report.text(self) -> Text {
+  title = "Grazing days from {@today} for {herd_words(@terms.herd)}\n"
+  [title, @comparison(), @suggestion(), @explanation()].join("\n")
+}
+
+fn herd_words(herd: Herd) -> Text {
+  var words = List<Text>()
+  if herd.cattle > 0 { words.push("{herd.cattle.with_commas()} cattle") }
+  if herd.sheep > 0 { words.push("{herd.sheep.with_commas()} sheep") }
+  if herd.goats > 0 { words.push(herd.goats.with_noun("goat", "goats")) }
+  words.join(", ")
+}
+
+table Column | title: Str | align: Align {
+  name       | "Area"     | :left
+  size       | "Cells"    | :right
+  clear      | "Clear"    | :right
+  hidden     | "Hidden"   | :right
+  age        | "Age"      | :right
+  weight     | "kg/ha"    | :right
+  days       | "Days"     | :right
+  clear_days | "Seen"     | :right
+  access     | "Open"     | :left
+}
+
+fn Report.comparison(self) -> Text {
+  var rows: List<List<Text>> = [Column.all.map(column => copy column.title)]
+  for area in 0..@areas.size { rows.push(Column.all.map(column => @entry(area, column))) }
+  unicode.format_table(rows, Column.all.map(column => column.align))
+}
+
+fn Report.entry(self, area: Size, column: Column) -> Text {
+  findings = @findings[area]
+  outlook = @advice.outlooks[area]
+  match column {
+    :name => @areas[area].name
+    :size => @areas[area].size().with_commas()
+    :clear => findings.tally.clear.with_commas()
+    :hidden => findings.tally.hidden.with_commas()
+    :age => findings.oldest.map(date => "{days_between(date, @today)}") else "-"
+    :weight => outlook.estimate?.kg_per_hectare.with_commas() else "-"
+    :days => outlook.estimate?.days.with_commas() else "unknown"
+    :clear_days => outlook.estimate?.clear_days.with_commas() else "-"
+    :access => @access(outlook)
+  }
+}
+
+fn Report.access(self, outlook: Outlook) -> Text {
+  days = outlook.open_days else return "yes"
+  if days == 0 { return "reserved" }
+  "to {@today.plus_days(days - 1) else panic("that's between today and a reserve's first day")}"
+}
+
+fn Report.suggestion(self) -> Text {
+  suggestion = @advice.suggestion
+    else return "No suggestion: each area is reserved, unknown or short of a day's grass.\n"
+  name = printf.replace_control_chars(@areas[suggestion.area].name)
+  is_cut_short = @advice.outlooks[suggestion.area].open_days == suggestion.days
+  ending = if is_cut_short { ", until its reserve begins" } else { "" }
+  "Suggested: {name}, for about {suggestion.days.with_noun("day", "days")}{ending}.\n"
+}
+
+fn Report.explanation(self) -> Text {
+  cell_metres = F64(@terms.cell_size) / 1000.0
+  daily_kg = F64(@terms.herd.daily_grams()) / 1000.0
+  samples = @calibration.sample_count
+  var text = """
+    Days takes hidden ground to be like the rest. Seen counts clear ground alone.
+    An area that's under {@terms.min_clear}% clear is unknown. A cell is {cell_metres} m across.
+    Age is how many days old an area's oldest reading is.
+    The herd eats {daily_kg} kg a day, and takes {@terms.eaten}% of the grass.
+    Greenness fits {samples} grass measurements to about {@calibration.mean_miss} kg/ha.
+
+    """
+  for each in @left_out {
+    text.add("Line {each.line_number} of grass.csv is left out, as {each.why.reason}.\n")
+  }
+
+  text
+}
