@@ -74,6 +74,7 @@ fn prepare_report(options: Options, today: Date) -> Report {
     terms,
     areas: all_areas,
     findings,
+    frame,
     advice: advice.advise(findings.map(each => each.tally), reserved, today, terms),
     calibration: fitted,
     left_out: matches.left_out,

@@ -31,10 +31,10 @@ fn with_survey(scene: fn()) {
 
 fn run(options: Str) -> CommandResult { run_command("survey --cattle 10 {options}") }
 
-// Returns an area's line of the table, with single spaces.
+// Returns an area's line of the table, with single spaces and without its mark.
 fn row_of(name: Str, options: Str) -> Text {
   line = run(options).stdout.lines().first_where(line => line.contains("{name}  ")) else return ""
-  line.words().list().join(" ")
+  line.words().list()[1..].join(" ")
 }
 
 fn refused(exit_code: u8, message: Str) -> CommandResult {
@@ -45,10 +45,14 @@ test "the whole report" with scenarios {
   stdout = """
     Grazing days from 2027-01-07 for 10 cattle
 
-    Area    Cells  Clear  Hidden  Age  kg/ha     Days  Seen  Open
-    Plain       4      4       0   12    750       24    24  yes
-    Calves      4      4       0    2  3,000       96    96  reserved
-    Hill        4      1       3    2      -  unknown     -  yes
+    Areas    Grass (north is up)
+    AABBCC   .:##~~
+    kg/ha:  . under 750   : 750 up   + 1,500 up   # 2,250 up   ~ hidden
+
+       Area    Cells  Clear  Hidden  Age  kg/ha     Days  Seen  Open
+    A  Plain       4      4       0   12    750       24    24  yes
+    B  Calves      4      4       0    2  3,000       96    96  reserved
+    C  Hill        4      1       3    2      -  unknown     -  yes
 
     Suggested: Plain, for about 24 days.
 

@@ -6,7 +6,9 @@ import ./advice { Advice, Outlook }
 import ./areas { Area }
 import ./calibration { Calibration }
 import ./feeding { Herd, Terms }
+import ./frame { Frame }
 import ./grass { LeftOut }
+import ./picture
 import ./survey { Findings }
 
 // `areas`, `findings` and the advice's outlooks are in the same order.
@@ -15,6 +17,7 @@ pub data Report {
   terms: Terms,
   areas: List<Area>,
   findings: List<Findings>,
+  frame: Frame,
   advice: Advice,
   calibration: Calibration,
   left_out: List<LeftOut>,
@@ -22,7 +25,8 @@ pub data Report {
 
 pub fn Report.text(self) -> Text {
   title = "Grazing days from {@today} for {herd_words(@terms.herd)}\n"
-  [title, @comparison(), @suggestion(), @explanation()].join("\n")
+  maps = picture.draw(@frame, @findings, @calibration.line.heaviest)
+  [title, maps, @comparison(), @suggestion(), @explanation()].join("\n")
 }
 
 fn herd_words(herd: Herd) -> Text {
@@ -34,6 +38,7 @@ fn herd_words(herd: Herd) -> Text {
 }
 
 table Column | title: Str | align: Align {
+  mark       | ""         | :left
   name       | "Area"     | :left
   size       | "Cells"    | :right
   clear      | "Clear"    | :right
@@ -55,6 +60,7 @@ fn Report.entry(self, area: Size, column: Column) -> Text {
   findings = @findings[area]
   outlook = @advice.outlooks[area]
   match column {
+    :mark => "{picture.mark(area)}"
     :name => @areas[area].name
     :size => @areas[area].size().with_commas()
     :clear => findings.tally.clear.with_commas()
