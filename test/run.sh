@@ -18,5 +18,15 @@ expect_text() {
   grep -qF -- "$2" "$1" || { echo "expected '$2' in $1, but got: $(cat "$1")"; exit 1; }
 }
 
+here=$(dirname "$0")
+expect_exit 0 "$PROGRAM" "$here/../example" --on 2027-01-07 --cattle 600 --sheep 900 --goats 700
+diff "$here/example.out" out
+
+# A survey that has lost its reserves mustn't look as if all its areas were open.
+cp -R "$here/../example" survey
+rm survey/reserves.csv
+expect_exit 2 "$PROGRAM" survey --cattle 600
+expect_text err 'survey/reserves.csv: no such file or folder'
+
 expect_exit 0 "$PROGRAM" --help
 expect_text out usage
