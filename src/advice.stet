@@ -39,6 +39,10 @@ pub fn advise(tallies: [Tally], reserved: [Reserve], today: Date, terms: Terms) 
 
   // No area offers a longer stay, and there's a suggestion if any offers a day.
   claim every outlook in result.outlooks { outlook.stay() <= (result.suggestion?.days else 0) }
+  claim every area, outlook in result.outlooks {
+    outlook.estimate == feeding.estimate(tallies[area], terms)
+      and outlook.open_days == reserves.open_days(reserved, area, today)
+  }
 
   var outlooks = List<Outlook>()
   for area, tally in tallies {

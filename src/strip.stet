@@ -22,6 +22,14 @@ pub fn Strip.fill(edit self, red: [u8], infrared: [u8], mask: Mask) -> Width {
   require red.size == 2 * @red.size, infrared.size == 2 * @red.size
   claim @red.size == old @red.size
 
+  // A cell never takes a cloud or a shadow, and never gives up a reading for an older one.
+  claim every i in 0..@red.size {
+    offered = Reading { red: red.load_le16(2 * i), infrared: infrared.load_le16(2 * i) }
+    kept = Reading { red: (old @red)[i], infrared: (old @infrared)[i] }
+    Reading { red: @red[i], infrared: @infrared[i] }
+      == if kept.infrared == 0 and mask.is_clear(offered) { offered } else { kept }
+  }
+
   simd_fill(edit @red, edit @infrared, red, infrared, mask)
 }
 

@@ -16,12 +16,16 @@ pub data Survey { grid: Grid, scenes: List<Scene>, mask: Mask, line: Line, frame
 // oldest reading that was used.
 pub data Findings { tally: Tally = Tally {}, tiles: Map<Tile, Tally> = Map(), oldest: Date? = none }
 
+spec fn Findings.cells(self) -> Int { @tally.clear + @tally.hidden }
+
 fn Findings.add(edit self, tile: Tile, tally: Tally) {
   @tally.add(tally)
   @tiles.get_or_insert(tile, Tally {}).add(tally)
 }
 
 fn Findings.merge(edit self, other: Findings) {
+  claim @cells() == (old self).cells() + other.cells()
+
   @tally.add(other.tally)
   for tile, tally in other.tiles { @tiles.get_or_insert(tile, Tally {}).add(tally) }
   @note_date(other.oldest)
@@ -35,19 +39,25 @@ fn Findings.note_date(edit self, date: Date?) {
 const runs_per_batch = 64
 
 pub fn Survey.of_area(self, area: Area) -> Findings {
-  tested claim if succeeds { result.tally.clear + result.tally.hidden == area.size() }
+  claim if succeeds { result.tally.clear + result.tally.hidden == area.size() }
 
   batches = area.runs.chunks(runs_per_batch).list()
   parts = cores.map(batches, runs => @of_runs(runs))
+  prove every i in 0..parts.size { parts[i].cells() == batches[i].sum(run => run.width()) }
+
   var findings = Findings {}
-  for part in parts { findings.merge(part) }
+  for at, part in parts {
+    invariant findings.cells() == batches[..at].sum(runs => runs.sum(run => run.width()))
+
+    findings.merge(part)
+  }
+
+  proof sum_by_pieces(area.runs, batches, run => run.width())
   findings
 }
 
 fn Survey.of_runs(self, runs: [Run]) -> Findings {
-  claim if succeeds {
-    result.tally.clear + result.tally.hidden == runs.sum(run => run.width())
-  }
+  claim if succeeds { result.cells() == runs.sum(run => run.width()) }
 
   var findings = Findings {}
   for run in runs { @add_run(edit findings, run) }
@@ -55,10 +65,7 @@ fn Survey.of_runs(self, runs: [Run]) -> Findings {
 }
 
 fn Survey.add_run(self, edit findings: Findings, run: Run) {
-  claim if succeeds {
-    findings.tally.clear + findings.tally.hidden
-      == old findings.tally.clear + old findings.tally.hidden + run.width()
-  }
+  claim if succeeds { findings.cells() == (old findings).cells() + run.width() }
 
   // The columns `from..to` are the part of the run that's on the grid.
   from = min(max(run.from, 0), run.to)
@@ -76,6 +83,9 @@ fn Survey.add_run(self, edit findings: Findings, run: Run) {
 
 // No scene shows these cells, so they're hidden.
 fn Survey.add_off_grid(self, edit findings: Findings, row: Int, from: Int, to: Int) {
+  require from <= to
+  claim findings.cells() == (old findings).cells() + (to - from)
+
   var column = from
   while column < to {
     end = min(@frame.tile_end(column), to)
@@ -85,6 +95,8 @@ fn Survey.add_off_grid(self, edit findings: Findings, row: Int, from: Int, to: I
 }
 
 fn Survey.add_strip(self, edit findings: Findings, row: Int, from: Int, width: Width) {
+  claim if succeeds { findings.cells() == (old findings).cells() + width }
+
   (cells, oldest) = @latest_clear(row, from, width)
   findings.note_date(oldest)
 
