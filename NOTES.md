@@ -17,3 +17,21 @@
 5. The SIMD estimates match the plain integer version exactly.
 6. The herd is never promised more days than the estimated forage would feed it, and no ground is
    credited with more grass than anyone measured.
+
+## Other rules
+- A cell is in an area if its centre is. A centre on a border goes to the area east or south of it.
+- The part of an area that's off the grid counts as hidden.
+- Without `--on`, the date is today's in the machine's time zone. Later scenes and measurements
+  aren't used.
+- A measurement takes the clear reading that's nearest in time, within 10 days, and the earlier of
+  two. One that can't be used is named in the report.
+- There's no report if the usable measurements span under 0.05 NDVI, or if their grass doesn't rise
+  with greenness or rises impossibly fast. A measurement is at most 50,000 kg/ha.
+- Ground under an NDVI of 0.1 is bare, and has no forage.
+- Days are rounded down, and allow for no regrowth and no other herds. Of equal stays, the area
+  that's first in areas.geojson is suggested. A stay of no days isn't.
+- Names match whatever their case. A reserve for an unknown area, a missing reserves.csv and a
+  misnamed .bil file are errors.
+- Cells have to be square and at least 1 m across, and grids little-endian.
+- A character of the map shows the area that has most of it, and is hidden unless over half of it is
+  clear. Areas after the 62nd share the mark `*`.

@@ -1,3 +1,85 @@
 # Grazing days
 
-Estimates how many days each grazing area could feed a herd, from satellite readings.
+Estimates how many days each grazing area could feed a herd, from red and infrared satellite grids
+and local grass measurements. It shows where clouds hid the ground, and suggests an area that isn't
+reserved. It's one more report to set beside the scouts'.
+
+    stet build -o tmp/grazing-days
+    tmp/grazing-days example --on 2027-01-07 --cattle 600 --sheep 900 --goats 700
+
+```text
+Grazing days from 2027-01-07 for 600 cattle, 900 sheep, 700 goats
+
+Areas                                    Grass (north is up)
+    AAAAAAAAAAAAAAAABBBBBBBBBBBB             :++++++++::::::::...~~~~~~~~
+   AAAAAAAAAAAAAAAAAABBBBBBBBBBBBB          ::++++++~~~~~~::::::~~~~~~~~~~~
+  AAAAAAAAAAAAAAAAAAABBBBBBBBBBBBBB        :::++++++~~~~~~~::::~~~~~~~~~~~~~
+  AAAAAAAAAAAAAAAAAAAABBBBBBBBBBBBBB       ::::++++++~~~~~~::::~~~~~~~~~~~~~~
+ AAAAAAAAAAAAAAAAAAAAABBBBBBBBBBBBBBB     :::::::++:::::::::::::~~~~~~~~~~~~~:
+ CCCCAAAAAAAAAAAAAEEEEEEBBBBBBBBBBBBBB    ::::::::::::::::::::::::~~~~~~~~~~:::
+CCCCCCCCCCCCCCEEEEEEEEEEEEBBBBBBBBBEEE   :::::::::::::::::::::+++++++~~~~~:::::
+CCCCCCCCDDCCCCCEEEEEEEEEEEEEEEEEEEEEEE   .:::::++++:::::::::+++++####+++++:::::
+CCCCCDDDDDDCCCCEEEEEEEEEEEEEEEEEEEEEE    ..:::++###++::::::++++########++++:::
+CCCCCCDDDDDDCCCCEEEEEEEEEEEEEEEEEEEE     ..:::+####++::::::+++##########++++:
+CCCCCCDDDCCCCCCCEEEEEEEEEEEEEEEEEEEE     ..::::+++++:::::::++++#########+++::
+  CCCCCCCCCCCCCCCEEEEEEEEEEEEEEEEEE        ..:::::::::::::::+++++#####+++++:
+    CCCCCCCCCCCCCEEEEEEEEEEEEEEEEE           ...:..::::::::::++++++++++++::
+      CCCCCCCCCCCCEEEEE                        ..:.:.::::::::::+
+kg/ha:  . under 348   : 348 up   + 696 up   # 1,044 up   ~ hidden
+
+   Area          Cells  Clear  Hidden  Age  kg/ha     Days  Seen  Open
+A  North Plain     782    627     155   14    622       49    39  yes
+B  East Hills      664    145     519   14      -  unknown     -  yes
+C  Dry Wells       737    737       0    9    470       35    35  to 2027-01-31
+D  Calf Pasture    144    144       0    9    997       14    14  reserved
+E  River Flats   1,086  1,086       0   14    860       94    94  reserved
+
+Suggested: North Plain, for about 49 days.
+```
+
+Days takes hidden ground to be like the rest, and Seen counts clear ground alone. Age is how many
+days old the area's oldest reading is. The example is made up, by example/make.py.
+
+## A survey's folder
+All coordinates are in metres, in the grids' own projection, such as UTM.
+
+| File | What it holds |
+|-|-|
+| `scenes/2027-01-03-red.bil` and `scenes/2027-01-03-infrared.bil`, each with its `.hdr` | One pair for each satellite pass, all on the same grid, in the format that GDAL calls EHdr. Values are 16-bit reflectance times 10,000, and 0 is no data. **Take off any offset first,** such as the 1,000 that Sentinel-2 has added since 2022. |
+| `areas.geojson` | A Polygon or MultiPolygon for each area, with a `name`. Areas can't overlap, so cut a hole for one that's inside another. |
+| `reserves.csv` | `area,from,to`. Both dates are included, and an empty `to` has no end. If there are no reserves, keep the heading. |
+| `grass.csv` | `date,east,north,kg_per_ha`, in whole kg of dry grass. At least three have to be on clear ground, in poor and rich places. |
+
+## How it estimates
+1. A reading is hidden if its red is over 3,000 (`--cloud-red`) or its infrared is under 1,200
+   (`--shadow-infrared`). Each cell takes its latest clear reading of the last 30 days (`--max-age`).
+2. A straight line, fitted to the measurements, turns greenness (NDVI) into kg/ha.
+3. The herd takes half of the grass (`--eaten`). Cattle eat 6.25 kg a day, and sheep and goats 0.75.
+4. An area that's under 60% clear (`--min-clear`) is unknown.
+
+Two bands can't tell everything. Bright sand passes for cloud and water for shadow, thin haze gets
+through, bush looks like grass, and dry standing grass looks poorer than it is.
+
+It exits with 1 for a mistake in the files, 2 for a wrong option or a file that can't be read, and 3
+if output was lost. A whole Sentinel-2 tile (120 million cells) with six scenes and 100 areas takes
+under a second on four cores and 13 MB, once the files are cached.
+
+## What's proved
+- No day of a suggested stay is in one of that area's reserves. The area is clear enough, and its
+  estimated grass lasts the stay.
+- An area is unknown exactly when too little of it is clear.
+- An area's clear and hidden cells add up to its size.
+- Days and Seen are the most whole days that the estimated grass would last.
+- The SIMD masking matches the plain version. A cell takes only a reading that passes the mask, and
+  then keeps it.
+- In the plain version, no cell gets more grass than the heaviest measurement, and greener ground
+  never gets less.
+
+## What's only tested
+- That the SIMD forage matches the plain integer version. It's compared on generated strips and
+  lines, and its greenness on all 100 million readings that can be clear.
+- Reading the files, including which area a reserve names, and finding the cells in a boundary.
+- The mask's rule, trying the scenes newest first, and adding up an area's forage.
+- The fit to the measurements, the choice of the longest stay, the map and the printed words.
+
+It has only been run on made-up scenes.
