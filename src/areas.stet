@@ -1,14 +1,12 @@
 // The committee's areas, read from GeoJSON whose coordinates are in the grid's own metres.
 import json { Json }
 import unicode
+import ./footprint { Footprint }
 import ./grid { Grid, Point }
 import ./mistake { mistake }
 import ./outline { Ring, Run }
 
-pub data Area { name: Text, runs: List<Run> }
-
-// The number of cells in the area, including any that lie off the grid.
-pub fn Area.size(self) -> Int { @runs.sum(run => run.width()) }
+pub data Area { name: Text, cells: Footprint }
 
 // People type names in different ways, so case and the spaces around a name don't count.
 pub fn find(areas: [Area], name: Str) -> Size? {
@@ -47,7 +45,7 @@ pub fn parse(geojson: Str, grid: Grid) -> List<Area> {
       fail mistake("{name} covers no cell; is it in the grids' metres?")
     }
 
-    areas.push(Area { name, runs })
+    areas.push(Area { name, cells: Footprint.of(runs) })
   }
 
   check_apart(areas, grid)
@@ -67,6 +65,7 @@ fn Geometry.runs(self, grid: Grid) -> List<Run>? {
     runs.append(outline.enclosed(rings, grid))
   }
 
+  if parts.size > 1 { runs.sort_by_int(run => run.row) }
   runs
 }
 
@@ -80,7 +79,7 @@ fn ring_of(positions: [Position]) -> Ring? {
 fn check_apart(areas: [Area], grid: Grid) {
   var owned = List<(Run, Size)>()
   for index, area in areas {
-    for run in area.runs { owned.push((run, index)) }
+    for run in area.cells.runs() { owned.push((run, index)) }
   }
 
   owned.sort_by(((run, _)) => (run.row, run.from))

@@ -23,8 +23,8 @@ test "polygons, holes and areas in several parts" {
     two_parts(box(0, 0, 100, 100), box(300, 0, 600, 100)),
   ]
   areas = parse(collection(features), ground)
-  expect areas.map(area => "{area.name} {area.size()}") == ["Outer 8", "Calves 1", "Parts 4"]
-  expect areas[1].runs == [Run { row: 1, from: 1, to: 2 }]
+  expect areas.map(area => "{area.name} {area.cells.size}") == ["Outer 8", "Calves 1", "Parts 4"]
+  expect areas[1].cells.runs() == [Run { row: 1, from: 1, to: 2 }]
   expect find(areas, "CALVES ") == 1
   expect find(areas, "Calf") is none
 }

@@ -1,8 +1,17 @@
 // Builds a survey's files, for tests.
 import io
 import time { Date }
+import ./areas { Area }
+import ./footprint { Footprint }
+import ./outline { Run }
 
 pub fn date(text: Str) -> Date { Date.parse(text) else panic("that's a date") }
+
+// Each run is a row, and the columns that it goes from and to.
+pub fn area_of(name: Str, runs: [(Int, Int, Int)]) -> Area {
+  in_order = runs.sorted().map(((row, from, to)) => Run { row, from, to })
+  Area { name, cells: Footprint.of(in_order) }
+}
 
 pub fn box(west: Int, south: Int, east: Int, north: Int) -> Text {
   "[[{west}, {south}], [{east}, {south}], [{east}, {north}], [{west}, {north}], [{west}, {south}]]"

@@ -1,5 +1,6 @@
 // Divides the ground around the areas into the tiles of the map, one for each character.
 import ./areas { Area }
+import ./footprint { Bounds }
 
 // Two maps fit side by side on a terminal that's 80 characters wide.
 const max_columns = 38
@@ -14,15 +15,10 @@ pub data Frame { top: Int, left: Int, tile_width: TileWidth, rows: Size, columns
 pub type Tile = (Int, Int)
 
 pub fn Frame.around(areas: [Area]) -> Frame {
-  first = areas.first()?.runs.first() else panic("there's an area, and it has a cell")
-  var top = first.row, bottom = first.row + 1, left = first.from, right = first.to
-  for area in areas {
-    for run in area.runs {
-      (top, bottom) = (min(top, run.row), max(bottom, run.row + 1))
-      (left, right) = (min(left, run.from), max(right, run.to))
-    }
-  }
+  var bounds = areas.first()?.cells.bounds else panic("there's an area")
+  for area in areas { bounds = bounds.join(area.cells.bounds) }
 
+  Bounds { top, bottom, left, right } = bounds
   (width, height) = (right - left, bottom - top)
   tile_width = max(width.ceil_div(max_columns), height.ceil_div(2 * max_rows))
   rows = height.ceil_div(2 * tile_width)

@@ -1,4 +1,4 @@
-import ./outline { Run }
+import ./fixtures { area_of }
 
 test "the frame holds every cell, and fits on a terminal" (
   top: i16,
@@ -8,8 +8,8 @@ test "the frame holds every cell, and fits on a terminal" (
 ) {
   (bottom, right) = (Int(top) + height, Int(left) + width)
   frame = Frame.around([
-    Area { name: "South-west", runs: [Run { row: bottom, from: left, to: Int(left) + 1 }] },
-    Area { name: "North-east", runs: [Run { row: top, from: right, to: right + 1 }] },
+    area_of("South-west", [(bottom, Int(left), Int(left) + 1)]),
+    area_of("North-east", [(Int(top), right, right + 1)]),
   ])
   expect frame.rows <= 24 and frame.columns <= 38
   expect frame.tile_at(top, left) == (0, 0)

@@ -62,7 +62,7 @@ fn Report.entry(self, area: Size, column: Column) -> Text {
   match column {
     :mark => "{picture.mark(area)}"
     :name => @areas[area].name
-    :size => @areas[area].size().with_commas()
+    :size => @areas[area].cells.size.with_commas()
     :clear => findings.tally.clear.with_commas()
     :hidden => findings.tally.hidden.with_commas()
     :age => findings.oldest.map(date => "{days_between(date, @today)}") else "-"

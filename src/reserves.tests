@@ -1,7 +1,7 @@
-import ./fixtures { date }
+import ./fixtures { area_of, date }
 
 fn parse_text(text: Str) -> List<Reserve> {
-  parse(text, [Area { name: "Hill", runs: [] }, Area { name: "Plain", runs: [] }])
+  parse(text, [area_of("Hill", []), area_of("Plain", [])])
 }
 
 fn refusal(text: Str) -> Text {

@@ -39,9 +39,12 @@ fn Findings.note_date(edit self, date: Date?) {
 const runs_per_batch = 64
 
 pub fn Survey.of_area(self, area: Area) -> Findings {
-  claim if succeeds { result.tally.clear + result.tally.hidden == area.size() }
+  tested claim if succeeds {
+    result.tally.clear + result.tally.hidden == area.cells.runs().sum(run => run.width())
+  }
 
-  batches = area.runs.chunks(runs_per_batch).list()
+  all_runs = area.cells.runs()
+  batches = all_runs.chunks(runs_per_batch).list()
   parts = cores.map(batches, runs => @of_runs(runs))
   prove every i in 0..parts.size { parts[i].cells() == batches[i].sum(run => run.width()) }
 
@@ -52,7 +55,7 @@ pub fn Survey.of_area(self, area: Area) -> Findings {
     findings.merge(part)
   }
 
-  proof sum_by_pieces(area.runs, batches, run => run.width())
+  proof sum_by_pieces(all_runs, batches, run => run.width())
   findings
 }
 

@@ -1,6 +1,6 @@
 import sim
 import system { FakeDisk }
-import ./fixtures { date, save_scene }
+import ./fixtures { area_of, date, save_scene }
 import ./scenes { Archive }
 
 with Fs, Disk, FileInfo, FileControl = FakeDisk.new()
@@ -20,30 +20,28 @@ fn survey_of(pictures: [Text]) -> Survey {
   }
 }
 
-fn area_of(runs: [(Int, Int, Int)]) -> Area {
-  Area { name: "Hill", runs: runs.map(((row, from, to)) => Run { row, from, to }) }
-}
-
 test "each cell gets its latest clear reading, though an older one is greener" {
-  found = survey_of(["1CS_C", "723CS", "7774_"]).of_area(area_of([(0, 0, 5)]))
+  found = survey_of(["1CS_C", "723CS", "7774_"]).of_area(area_of("Hill", [(0, 0, 5)]))
   expect found.tally == Tally { clear: 4, hidden: 1, forage: 1000 }
   expect found.oldest == date("2027-01-02")
 }
 
 test "a scene that adds nothing doesn't date the area" {
-  expect survey_of(["1C", "7C"]).of_area(area_of([(0, 0, 2)])).oldest == date("2027-01-06")
+  expect survey_of(["1C", "7C"]).of_area(area_of("Hill", [(0, 0, 2)])).oldest == date("2027-01-06")
 }
 
 test "cells off the grid are hidden" {
-  found = survey_of(["12 34"]).of_area(area_of([(-1, 0, 2), (0, -3, 5), (1, 2, 4), (2, 0, 2)]))
+  found =
+    survey_of(["12 34"]).of_area(area_of("Hill", [(-1, 0, 2), (0, -3, 5), (1, 2, 4), (2, 0, 2)]))
   expect found.tally == Tally { clear: 2, hidden: 12, forage: 300 }
 }
 
 test "a run that's longer than a strip, and more runs than a batch" {
-  wide = survey_of(["{"1".repeat(4096)}C2"]).of_area(area_of([(0, 0, 4098)]))
+  wide = survey_of(["{"1".repeat(4096)}C2"]).of_area(area_of("Hill", [(0, 0, 4098)]))
   expect wide.tally == Tally { clear: 4097, hidden: 1, forage: 409_800 }
 
-  tall = survey_of(["3C ".repeat(130)]).of_area(area_of(List.filled_by(130, row => (row, 0, 2))))
+  tall =
+    survey_of(["3C ".repeat(130)]).of_area(area_of("Hill", List.filled_by(130, row => (row, 0, 2))))
   expect tall.tally == Tally { clear: 130, hidden: 130, forage: 39_000 }
 }
 
@@ -74,6 +72,6 @@ test "a survey matches a cell-by-cell model" (ends: List<(Edge, Edge)>) {
     }
   }
 
-  found = survey_of(rows.map(scene => scene.join(" "))).of_area(area_of(runs))
+  found = survey_of(rows.map(scene => scene.join(" "))).of_area(area_of("Hill", runs))
   expect found.tally == expected.tally and found.tiles == expected.tiles
 }
