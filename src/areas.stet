@@ -1,12 +1,18 @@
 // The committee's areas, read from GeoJSON whose coordinates are in the grid's own metres.
 import json { Json }
 import unicode
-import ./footprint { Footprint }
+import ./footprint { Bounds, Footprint }
 import ./grid { Grid, Point }
 import ./mistake { mistake }
 import ./outline { Ring, Run }
 
 pub data Area { name: Text, cells: Footprint }
+
+pub fn bounds_of(areas: [Area]) -> Bounds {
+  var bounds = areas.first()?.cells.bounds else panic("there's an area")
+  for area in areas { bounds = bounds.join(area.cells.bounds) }
+  bounds
+}
 
 // People type names in different ways, so case and the spaces around a name don't count.
 pub fn find(areas: [Area], name: Str) -> Size? {

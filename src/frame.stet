@@ -1,5 +1,5 @@
 // Divides the ground around the areas into the tiles of the map, one for each character.
-import ./areas { Area }
+import ./areas { Area, bounds_of }
 import ./footprint { Bounds }
 
 // Two maps fit side by side on a terminal that's 80 characters wide.
@@ -15,10 +15,7 @@ pub data Frame { top: Int, left: Int, tile_width: TileWidth, rows: Size, columns
 pub type Tile = (Int, Int)
 
 pub fn Frame.around(areas: [Area]) -> Frame {
-  var bounds = areas.first()?.cells.bounds else panic("there's an area")
-  for area in areas { bounds = bounds.join(area.cells.bounds) }
-
-  Bounds { top, bottom, left, right } = bounds
+  Bounds { top, bottom, left, right } = bounds_of(areas)
   (width, height) = (right - left, bottom - top)
   tile_width = max(width.ceil_div(max_columns), height.ceil_div(2 * max_rows))
   rows = height.ceil_div(2 * tile_width)
@@ -35,4 +32,11 @@ pub fn Frame.tile_end(self, column: Int) -> Int {
   claim result > column
 
   column + @tile_width - (column - @left).floor_mod(@tile_width)
+}
+
+// Returns the first row of cells that's south of this row's tile.
+pub fn Frame.tile_bottom(self, row: Int) -> Int {
+  claim result > row
+
+  row + 2 * @tile_width - (row - @top).floor_mod(2 * @tile_width)
 }

@@ -1,5 +1,6 @@
 // Where a grid lies on the ground, as the .hdr file beside an ESRI .bil grid gives it.
 import ./cell
+import ./footprint { Bounds }
 import ./mistake { mistake }
 
 // Coordinates are whole millimetres, so that geometry is exact. None is longer than the equator.
@@ -31,12 +32,14 @@ pub fn Grid.cell_at(self, point: Point) -> (Int, Int)? {
   if 0 <= row < @rows and 0 <= column < @columns { (row, column) } else { none }
 }
 
-// Where a cell starts in a .bil file.
-pub fn Grid.byte_offset(self, row: Int, column: Int) -> Int {
+// A cell's position in a .bil file, which has one row after another.
+pub fn Grid.cell_number(self, row: Int, column: Int) -> Int {
   require 0 <= row < @rows, 0 <= column < @columns
 
-  2 * (row * @columns + column)
+  row * @columns + column
 }
+
+pub fn Grid.bounds(self) -> Bounds { Bounds { top: 0, bottom: @rows, left: 0, right: @columns } }
 
 pub fn Grid.byte_size(self) -> Int { 2 * @rows * @columns }
 

@@ -60,7 +60,7 @@ fn prepare_report(options: Options, today: Date) -> Report {
   recent = archive.open_recent(today, options.max_age)
   frame = Frame.around(all_areas)
   view = Survey { grid: archive.grid, scenes: recent, mask, line: fitted.line, frame }
-  findings = all_areas.map(area => view.of_area(area))
+  findings = view.of_areas(all_areas)
 
   terms = Terms {
     herd: Herd { cattle: options.cattle, sheep: options.sheep, goats: options.goats },

@@ -78,15 +78,15 @@ pub fn Archive.open_recent(self, today: Date, max_age: Size) -> List<Scene> {
   @dates.filter(date => time.days_between(date, today) <= max_age).map(date => @open(date))
 }
 
-// Fills both buffers with the cells that go east from this one.
-pub fn Scene.read(self, row: Int, column: Int, edit red: [u8], edit infrared: [u8]) {
-  offset = @grid.byte_offset(row, column)
+// Fills both buffers with the cells from this one on, which may span several rows.
+pub fn Scene.read(self, first_cell: Int, edit red: [u8], edit infrared: [u8]) {
+  offset = 2 * first_cell
   if @red.read_at(offset, edit red) < red.size { fail @red.error(:changed) }
   if @infrared.read_at(offset, edit infrared) < infrared.size { fail @infrared.error(:changed) }
 }
 
 pub fn Scene.reading_at(self, row: Int, column: Int) -> Reading {
   var red = [u8(0); 2], infrared = [u8(0); 2]
-  @read(row, column, edit red, edit infrared)
+  @read(@grid.cell_number(row, column), edit red, edit infrared)
   Reading { red: red.load_le16(0), infrared: infrared.load_le16(0) }
 }

@@ -1,90 +1,14 @@
-// The hot loops, which work on a strip of neighbouring cells. Each SIMD loop has a plain integer
-// version beside it that says what it has to do.
-import ./cell { Line, Mask, Reading }
+// The hot loops, which work on a strip of cells that follow each other in the scenes' files. A
+// strip may span several rows and many areas, so that the files are read in few calls.
+import masks
+import cpu/simd512
+import ./block
+import ./cell { Line, Mask }
 
 // A strip this long stays in the processor's cache, and its sums fit in narrow lanes.
-pub const max_cells = 4096
+pub const max_cells = 65_536
 
 pub type Width = Int where 0 <= it <= max_cells
-
-// Holds one clear reading for each cell, or zeros if it has none yet. The bands are kept apart so
-// that vectors can load them without shuffling.
-pub type Strip { pub readonly red: List<u16>, pub readonly infrared: List<u16> }
-  where red.size == infrared.size, red.size <= max_cells
-
-pub fn Strip.new(width: Width) -> Strip {
-  Strip { red: List.filled(width, u16(0)), infrared: List.filled(width, u16(0)) }
-}
-
-// Gives each cell that has no reading its reading from a scene, if that's clear, and returns how
-// many got one. `red` and `infrared` have two little-endian bytes for each cell.
-pub fn Strip.fill(edit self, red: [u8], infrared: [u8], mask: Mask) -> Width {
-  require red.size == 2 * @red.size, infrared.size == 2 * @red.size
-  claim @red.size == old @red.size
-
-  // A cell never takes a cloud or a shadow, and never gives up a reading for an older one.
-  claim every i in 0..@red.size {
-    offered = Reading { red: red.load_le16(2 * i), infrared: infrared.load_le16(2 * i) }
-    kept = Reading { red: (old @red)[i], infrared: (old @infrared)[i] }
-    Reading { red: @red[i], infrared: @infrared[i] }
-      == if kept.infrared == 0 and mask.is_clear(offered) { offered } else { kept }
-  }
-
-  simd_fill(edit @red, edit @infrared, red, infrared, mask)
-}
-
-fn plain_fill(
-  edit red: [u16],
-  edit infrared: [u16],
-  new_red: [u8],
-  new_infrared: [u8],
-  mask: Mask,
-) -> Width {
-  require red.size <= max_cells, infrared.size == red.size
-  require new_red.size == 2 * red.size, new_infrared.size == 2 * red.size
-
-  var filled = 0
-  for i in 0..red.size {
-    reading = Reading { red: new_red.load_le16(2 * i), infrared: new_infrared.load_le16(2 * i) }
-    if infrared[i] == 0 and mask.is_clear(reading) {
-      red[i] = reading.red
-      infrared[i] = reading.infrared
-      filled += 1
-    }
-  }
-
-  filled
-}
-
-simd fn simd_fill(
-  edit red: [u16],
-  edit infrared: [u16],
-  new_red: [u8],
-  new_infrared: [u8],
-  mask: Mask,
-) -> Width {
-  require red.size <= max_cells, infrared.size == red.size
-  require new_red.size == 2 * red.size, new_infrared.size == 2 * red.size
-  claim same as plain_fill
-
-  // Each band's range takes one comparison, since a value below it wraps around to above it.
-  infrared_range = cell.full_reflectance - mask.shadow_infrared
-  var filled: u16 = 0
-  for i in 0..red.size {
-    offered_red = new_red.load_le16(2 * i)
-    offered_infrared = new_infrared.load_le16(2 * i)
-    has_clear_red = offered_red -% 1 < mask.cloud_red
-    has_clear_infrared = offered_infrared -% mask.shadow_infrared <= infrared_range
-    is_taken = has_clear_red & has_clear_infrared & (infrared[i] == 0)
-    if is_taken {
-      red[i] = offered_red
-      infrared[i] = offered_infrared
-      filled += 1
-    }
-  }
-
-  filled
-}
 
 // `forage` is the sum of the clear cells' kg/ha.
 pub data Tally { clear: Size = 0, hidden: Size = 0, forage: Size = 0 }
@@ -95,54 +19,296 @@ pub fn Tally.add(edit self, other: Tally) {
   @forage += other.forage
 }
 
-// Counts and weighs the cells in `from..to`.
-pub fn Strip.tally(self, from: Int, to: Int, line: Line) -> Tally {
-  require 0 <= from <= to <= @red.size
-  claim result.clear + result.hidden == to - from
+// The clear cells of `tally` got their readings from the newest `scenes` scenes, and no fewer.
+pub data Total { tally: Tally = Tally {}, scenes: Size = 0 }
 
-  simd_tally(@red[from..to], @infrared[from..to], line)
+// The strip's cells in `from..to`, and the position of the Total that they count toward.
+pub data Piece { from: u32, to: u32, total: u32 } where from < to <= max_cells
+
+pub type Strip {
+  width: Width,
+  // These hold the latest clear reading of each cell that isn't hidden.
+  red: List<u8>,
+  infrared: List<u8>,
+  // `hidden[n]` has each block's hidden cells after n scenes. It's valid up to `hidden[scenes]`.
+  hidden: List<List<u32>>,
+  scenes: Size,
+  // The blocks that are wanted and still have a hidden cell, in order.
+  pending: List<u16>,
+  // This holds both bands of an older scene, and later the running sums of the forage.
+  scratch: List<u8>,
 }
 
-fn plain_tally(red: [u16], infrared: [u16], line: Line) -> Tally {
-  require red.size <= max_cells, infrared.size == red.size
+// These let a vector be loaded from any block.
+const spare_blocks = 16
 
-  var total = Tally {}
-  for i in 0..red.size {
-    if infrared[i] == 0 {
-      total.hidden += 1
+pub fn Strip.new(max_width: Width) -> Strip {
+  blocks = max_width.ceil_div(block.cells) + spare_blocks
+  Strip {
+    width: 0,
+    red: List.filled(blocks * block.bytes, u8(0)),
+    infrared: List.filled(blocks * block.bytes, u8(0)),
+    hidden: [List.filled(blocks, u32.max_value())],
+    scenes: 0,
+    pending: [],
+    scratch: List.filled(2 * (blocks + 1) * block.bytes, u8(0)),
+  }
+}
+
+// Starts again with `width` cells that are all hidden. Only the pieces have to be filled.
+pub fn Strip.restart(edit self, width: Width, pieces: [Piece]) {
+  @width = width
+  @scenes = 0
+  @pending = wanted_blocks(pieces)
+}
+
+// Returns the blocks that the pieces touch, in order, and any between them if those are few.
+fn wanted_blocks(pieces: [Piece]) -> List<u16> {
+  var from: u32 = max_cells, to: u32 = 0, cells = 0
+  for piece in pieces {
+    (from, to) = (min(from, piece.from), max(to, piece.to))
+    cells += piece.to - piece.from
+  }
+
+  (first, end) = (Int(from) / block.cells, Int(to).ceil_div(block.cells))
+  var blocks = List.filled_by(max(end - first, 0), i => u16(first + i))
+  if 16 * cells >= 15 * (Int(to) - from) { return blocks }
+
+  var is_wanted = List.filled(end, false)
+  for piece in pieces {
+    is_wanted[piece.from / block.cells..piece.to.ceil_div(block.cells)].fill(true)
+  }
+
+  blocks.retain(at => is_wanted[at])
+  blocks
+}
+
+pub fn Strip.is_full(self) -> Bool { @pending.is_empty() }
+
+// A read costs about as much as copying this many blocks, so a shorter gap is read with the rest.
+const max_gap = 80
+
+// Counts the blocks before the first long gap.
+simd fn stretch_size(blocks: [u16]) -> Size {
+  for i in 1..blocks.size {
+    if blocks[i].saturating_sub(blocks[i - 1]) > max_gap { return i }
+  }
+
+  blocks.size
+}
+
+// Offers the hidden cells the next scene, newest first. `read` has to fill both bands, starting
+// from one of the strip's cells, and is only asked for the stretches that have hidden cells.
+pub fn Strip.offer<E>(edit self, mask: Mask, read: fn(Size, edit [u8], edit [u8]) fails E) {
+  half = @red.size
+  var next = 0
+  while next < @pending.size {
+    from = Int(@pending[next]) * block.bytes
+    next += stretch_size(@pending[next..])
+    to = min((Int(@pending[next - 1]) + 1) * block.bytes, 2 * @width)
+    if @scenes == 0 {
+      read(from / 2, edit @red[from..to], edit @infrared[from..to])
     } else {
-      total.clear += 1
-      total.forage += line.forage(Reading { red: red[i], infrared: infrared[i] }.greenness())
+      read(from / 2, edit @scratch[..half][from..to], edit @scratch[half..][from..to])
     }
   }
 
-  total
-}
-
-// Vectors can't divide integers, so this divides floats. For a clear reading the answer is exact:
-// both numbers are below 2^24, and a quotient that isn't whole is at least 1/20,000 from one that
-// is, while rounding moves it by at most 1/32,768.
-inline fn lane_greenness(red: i32, infrared: i32) -> i32 {
-  quotient = F32((infrared - red) * cell.full_greenness) / F32(max(infrared + red, 1))
-  i32(quotient.to_int_clamped(0, cell.full_greenness))
-}
-
-simd fn simd_tally(red: [u16], infrared: [u16], line: Line) -> Tally {
-  require red.size <= max_cells, infrared.size == red.size
-  tested claim same as plain_tally
-  claim result.clear == infrared.count(value => value != 0)
-  claim result.hidden == infrared.count(value => value == 0)
-  claim result.clear + result.hidden == red.size
-
-  (base, rise, heaviest) = (i32(line.base), i32(line.rise), i32(line.heaviest))
-  var clear: i32 = 0, forage: i32 = 0
-  for i in 0..red.size {
-    // A hidden cell has no greenness, so it adds no forage.
-    greenness = lane_greenness(i32(red[i]), i32(infrared[i]))
-    on_line = (base + ((rise * greenness) >> 10)).clamp(0, heaviest)
-    forage += if greenness < cell.bare_below { 0 } else { on_line }
-    clear += min(i32(infrared[i]), 1)
+  @scenes += 1
+  if @scenes == @hidden.size { @hidden.push(copy @hidden[0]) }
+  @hidden.edit_two(@scenes - 1, @scenes, (before, after) => after.copy_from(before))
+  edit hidden = @hidden[@scenes]
+  count = if @scenes == 1 {
+    mask_blocks(@red, @infrared, mask, edit hidden, edit @pending)
+  } else {
+    fill_blocks(
+      edit @red,
+      edit @infrared,
+      @scratch[..half],
+      @scratch[half..2 * half],
+      mask,
+      edit hidden,
+      edit @pending,
+    )
   }
 
-  Tally { clear, hidden: red.size - clear, forage }
+  @pending.truncate(count)
+}
+
+// This and `fill_blocks` move the blocks that are still pending to the front, and count them.
+simd fn mask_blocks(
+  red: [u8],
+  infrared: [u8],
+  mask: Mask,
+  edit hidden: [u32],
+  edit pending: [u16],
+) -> Size {
+  require red.size == hidden.size * block.bytes, infrared.size == red.size
+
+  simd512.enable()
+  var count = 0
+  for i in 0..pending.size {
+    at = pending[i]
+    hidden[at] =
+      ~block.clear_cells(red.chunk(at, block.bytes), infrared.chunk(at, block.bytes), mask)
+    pending[count] = at
+    count += Int(hidden[at] != 0)
+  }
+
+  count
+}
+
+simd fn fill_blocks(
+  edit red: [u8],
+  edit infrared: [u8],
+  older_red: [u8],
+  older_infrared: [u8],
+  mask: Mask,
+  edit hidden: [u32],
+  edit pending: [u16],
+) -> Size {
+  require red.size == hidden.size * block.bytes, infrared.size == red.size
+  require older_red.size == red.size, older_infrared.size == red.size
+
+  simd512.enable()
+  var count = 0
+  for i in 0..pending.size {
+    at = pending[i]
+    hidden[at] = block.fill(
+      edit red.chunk(at, block.bytes),
+      edit infrared.chunk(at, block.bytes),
+      hidden[at],
+      older_red.chunk(at, block.bytes),
+      older_infrared.chunk(at, block.bytes),
+      mask,
+    )
+    pending[count] = at
+    count += Int(hidden[at] != 0)
+  }
+
+  count
+}
+
+// Counts and weighs each piece's cells, and adds them to its total.
+pub simd fn Strip.tally(edit self, pieces: [Piece], line: Line, edit totals: [Total]) {
+  simd512.enable()
+  hidden = @hidden[@scenes]
+  forage = simd_forage(@red, @infrared, hidden, pieces, line, edit @scratch)
+  for i, piece in pieces {
+    edit total = totals[piece.total]
+
+    // Usually the scenes that the total already counts leave nothing hidden near the piece.
+    var hidden_cells = 0
+    if has_hidden_near(@hidden[total.scenes], piece) {
+      hidden_cells = count_hidden(hidden, piece)
+      while count_hidden(@hidden[total.scenes], piece) > hidden_cells { total.scenes += 1 }
+    }
+
+    clear = Int(piece.to - piece.from) - hidden_cells
+    total.tally.add(Tally { clear, hidden: hidden_cells, forage: forage[i] })
+  }
+}
+
+// Whether any block that the piece touches has a hidden cell.
+inline fn has_hidden_near(hidden: [u32], piece: Piece) -> Bool {
+  end = Int(piece.to).ceil_div(block.cells)
+  for at in Int(piece.from) / block.cells..end by 16 {
+    blocks = hidden[at..at + 16]
+    if masks.first_set_bit(masks.bitmask_x16(i => blocks[i] != 0)) < min(end - at, 16) {
+      return true
+    }
+  }
+
+  false
+}
+
+inline fn count_hidden(hidden: [u32], piece: Piece) -> Int {
+  (first, last) = (Int(piece.from), Int(piece.to) - 1)
+  blocks = hidden[first / block.cells..last / block.cells + 1]
+  before = u64(blocks[0]) & ((u64(1) << (first % block.cells)) - 1)
+  after = u64(blocks[blocks.size - 1]) >> (last % block.cells + 1)
+  blocks.sum(cells => cells.count_ones()) - before.count_ones() - after.count_ones()
+}
+
+// Returns the sum of each piece's kg/ha. Only the SIMD version uses `sums`.
+fn plain_forage(
+  red: [u8],
+  infrared: [u8],
+  hidden: [u32],
+  pieces: [Piece],
+  line: Line,
+  edit sums: [u8],
+) -> List<u32> {
+  require red.size == hidden.size * block.bytes, infrared.size == red.size
+  require sums.size == 2 * (red.size + block.bytes)
+
+  pieces.map(piece => {
+    var forage = 0
+    for i in Int(piece.from)..Int(piece.to) {
+      if block.has(hidden[i / block.cells], i % block.cells) { continue }
+      reading = block.reading_at(red, infrared, i)
+      if max(reading.red, reading.infrared) > cell.full_reflectance { panic("the mask hides that") }
+      forage += line.forage(reading.greenness())
+    }
+
+    u32(forage)
+  })
+}
+
+// This weighs all the blocks in one even loop, and keeps a running sum for each lane. A piece's
+// forage is then the difference between the sums at its two ends. That's worked out modulo 2^32,
+// which is exact because a whole strip of the heaviest grass comes to less.
+simd fn simd_forage(
+  red: [u8],
+  infrared: [u8],
+  hidden: [u32],
+  pieces: [Piece],
+  line: Line,
+  edit sums: [u8],
+) -> List<u32> {
+  require red.size == hidden.size * block.bytes, infrared.size == red.size
+  require sums.size == 2 * (red.size + block.bytes)
+  tested claim same as plain_forage except [sums]
+
+  simd512.enable()
+  var running = [u32(0); block.lanes]
+  for at in wanted_blocks(pieces) {
+    cells = hidden[at]
+    for half in 0..2 {
+      start = Int(at) * block.bytes + half * 2 * block.lanes
+      forage = block.weigh(
+        red[start..start + 2 * block.lanes],
+        infrared[start..start + 2 * block.lanes],
+        u16.wrap(cells >> (half * block.lanes)),
+        line,
+      )
+      for lane in 0..block.lanes { sums.store_le32(2 * start + 4 * lane, running[lane]) }
+      for lane in 0..block.lanes { running[lane] = running[lane] +% u32(forage[lane]) }
+      for lane in 0..block.lanes {
+        sums.store_le32(2 * start + 4 * (block.lanes + lane), running[lane])
+      }
+    }
+  }
+
+  var totals = List.filled(pieces.size, u32(0))
+  for i, piece in pieces {
+    (before, through) = (sums_before(sums, piece.from), sums_before(sums, piece.to))
+    var total: u32 = 0
+    for lane in 0..block.lanes { total = total +% (through[lane] -% before[lane]) }
+    totals[i] = total
+  }
+
+  totals
+}
+
+// Returns each lane's running sum over the cells before this one.
+inline fn sums_before(sums: [u8], cell_at: u32) -> [u32; block.lanes] {
+  start = 4 * block.lanes * (Int(cell_at) / block.lanes)
+  both = sums[start..start + 8 * block.lanes]
+  var lanes = [u32(0); block.lanes]
+  for lane in 0..block.lanes {
+    (without, including) = (both.load_le32(4 * lane), both.load_le32(4 * (block.lanes + lane)))
+    lanes[lane] = if u32(lane) < cell_at % block.lanes { including } else { without }
+  }
+
+  lanes
 }

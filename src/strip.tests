@@ -1,20 +1,70 @@
 import sim
+import ./cell { Reading }
 
 const mask = Mask { cloud_red: 3000, shadow_infrared: 1200 }
 
 // With this line a cell's forage is its greenness, so no error in the division is rounded away.
 const identity = Line { base: 0, rise: 1024, heaviest: 1024 }
 
-fn bytes_of(values: [u16]) -> List<u8> { values.flat_map(value => copy value.le_bytes()[..]) }
+data Pass { red: List<u16>, infrared: List<u16> }
+
+// Returns the stretches of cells that were read.
+fn Strip.offer_pass(edit self, pass: Pass, any_mask: Mask) -> List<(Int, Int)> {
+  var stretches = List<(Int, Int)>()
+  @offer(any_mask, (at, edit red, edit infrared) => {
+    stretches.push((at, at + red.size / 2))
+    for i in 0..red.size / 2 {
+      red.store_le16(2 * i, pass.red[at + i])
+      infrared.store_le16(2 * i, pass.infrared[at + i])
+    }
+  })
+
+  stretches
+}
+
+fn pieces_of(ends: [(Int, Int)]) -> List<Piece> {
+  List.filled_by(ends.size, i => Piece { from: u32(ends[i].0), to: u32(ends[i].1), total: u32(i) })
+}
+
+// Returns each piece's total, after the passes have been offered in order.
+fn Strip.totals(
+  edit self,
+  passes: [Pass],
+  pieces: [Piece],
+  any_mask: Mask,
+  line: Line,
+) -> List<Total> {
+  @restart(passes[0].red.size, pieces)
+  for pass in passes { _ = @offer_pass(pass, any_mask) }
+  var totals = List.filled(pieces.size, Total {})
+  @tally(pieces, line, edit totals)
+  totals
+}
 
 test "a cell keeps the first clear reading that it's offered" {
+  passes = [
+    Pass { red: [1000, 6000, 300, 0], infrared: [3000, 6500, 700, 0] },
+    Pass { red: [500, 1000, 5000, 0], infrared: [4000, 2000, 5000, 0] },
+  ]
   var strip = Strip.new(4)
-  expect strip.fill(bytes_of([1000, 6000, 300, 0]), bytes_of([3000, 6500, 700, 0]), mask) == 1
-  expect strip.fill(bytes_of([500, 1000, 5000, 0]), bytes_of([4000, 2000, 5000, 0]), mask) == 1
-  expect strip.red == [1000, 1000, 0, 0]
-  expect strip.infrared == [3000, 2000, 0, 0]
-  expect strip.tally(0, 4, identity) == Tally { clear: 2, hidden: 2, forage: 512 + 341 }
-  expect strip.tally(1, 3, identity) == Tally { clear: 1, hidden: 1, forage: 341 }
+  expect strip.totals(passes, pieces_of([(0, 4), (1, 3), (0, 1), (2, 4)]), mask, identity) == [
+    Total { tally: Tally { clear: 2, hidden: 2, forage: 512 + 341 }, scenes: 2 },
+    Total { tally: Tally { clear: 1, hidden: 1, forage: 341 }, scenes: 2 },
+    Total { tally: Tally { clear: 1, forage: 512 }, scenes: 1 },
+    Total { tally: Tally { hidden: 2 }, scenes: 0 },
+  ]
+  expect block.reading_at(strip.red, strip.infrared, 0) == Reading { red: 1000, infrared: 3000 }
+  expect block.reading_at(strip.red, strip.infrared, 1) == Reading { red: 1000, infrared: 2000 }
+}
+
+test "only the stretches with wanted cells that are still hidden are read" {
+  var pass = Pass { red: List.filled(9000, u16(1000)), infrared: List.filled(9000, u16(3000)) }
+  for cloud in [40, 700, 3000, 8999] { pass.red[cloud] = 6000 }
+  pieces = pieces_of([(0, 1000), (8000, 9000)])
+  var strip = Strip.new(9000)
+  strip.restart(9000, pieces)
+  expect strip.offer_pass(pass, mask) == [(0, 1024), (8000, 9000)]
+  expect strip.offer_pass(pass, mask) == [(32, 704), (8992, 9000)]
 }
 
 // Favors the values on either side of each threshold.
@@ -23,24 +73,50 @@ fn any_value(threshold: u16) -> u16 {
   sim.one_of([0, 1, threshold - 1, threshold, threshold + 1, 10_000, 10_001, 65_535])
 }
 
-test "the SIMD loops match the plain ones" (width: u8, any_mask: Mask, line: Line) {
-  var strip = Strip.new(width), red = copy strip.red, infrared = copy strip.infrared
-  for _ in 0..3 {
-    new_red = bytes_of(List.filled_by(width, _ => any_value(any_mask.cloud_red)))
-    new_infrared = bytes_of(List.filled_by(width, _ => any_value(any_mask.shadow_infrared)))
-    filled = plain_fill(edit red, edit infrared, new_red, new_infrared, any_mask)
-    expect strip.fill(new_red, new_infrared, any_mask) == filled
-    expect strip.red == red and strip.infrared == infrared
-    expect strip.tally(0, width, line) == plain_tally(red, infrared, line)
+fn plain_total(passes: [Pass], piece: Piece, any_mask: Mask, line: Line) -> Total {
+  var total = Total {}
+  for i in piece.from..piece.to {
+    readings = passes.map(pass => Reading { red: pass.red[i], infrared: pass.infrared[i] })
+    if readings.find_where(reading => any_mask.is_clear(reading)) is some(scene) {
+      total.tally.add(Tally { clear: 1, forage: line.forage(readings[scene].greenness()) })
+      total.scenes = max(total.scenes, scene + 1)
+    } else {
+      total.tally.hidden += 1
+    }
+  }
+
+  total
+}
+
+test "the SIMD loops match the plain ones" (widths: (u8, u8), any_mask: Mask, line: Line) {
+  var strip = Strip.new(255)
+  for width in [Int(widths.0), Int(widths.1)] {
+    passes = List.filled_by(3, _ => Pass {
+      red: List.filled_by(width, _ => any_value(any_mask.cloud_red)),
+      infrared: List.filled_by(width, _ => any_value(any_mask.shadow_infrared)),
+    })
+
+    ends = List.filled_by(4, _ => (Sim.below(width + 1), Sim.below(width + 1)))
+    pieces = pieces_of((ends + [(0, width * Sim.below(2))]).filter(((from, to)) => from < to))
+    expect strip.totals(passes, pieces, any_mask, line)
+      == pieces.map(piece => plain_total(passes, piece, any_mask, line))
   }
 }
 
-test "the longest strip of the heaviest grass fits in the lanes" {
-  var strip = Strip.new(max_cells)
-  red = bytes_of(List.filled(max_cells, u16(1)))
-  infrared = bytes_of(List.filled(max_cells, u16(10_000)))
-  expect strip.fill(red, infrared, mask) == max_cells
+test "a hidden cell is found anywhere in a long piece" {
+  var cloudy = Pass { red: List.filled(1100, u16(1000)), infrared: List.filled(1100, u16(3000)) }
+  passes = [copy cloudy, copy cloudy]
+  cloudy.red[each(4, 5, 511, 512, 1023, 1024, 1055, 1056)] = 6000
+  pieces = pieces_of([(5, 1056)])
+  var strip = Strip.new(1100)
+  expect strip.totals([cloudy] + passes, pieces, mask, identity)
+    == [plain_total([cloudy] + passes, pieces[0], mask, identity)]
+}
 
+test "the longest strip of the heaviest grass fits in the lanes" {
+  pass = Pass { red: List.filled(max_cells, u16(1)), infrared: List.filled(max_cells, u16(10_000)) }
   steepest = Line { base: 50_000, rise: 1_000_000, heaviest: 50_000 }
-  expect strip.tally(0, max_cells, steepest).forage == max_cells * 50_000
+  var strip = Strip.new(max_cells)
+  expect strip.totals([pass], pieces_of([(0, max_cells)]), mask, steepest)[0].tally
+    == Tally { clear: max_cells, forage: max_cells * 50_000 }
 }

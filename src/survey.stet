@@ -1,94 +1,100 @@
-// Goes over an area, and tallies each cell's latest clear reading.
+// Sweeps the grid from north to south, and tallies each cell's latest clear reading.
 import cores
 import time { Date }
-import ./areas { Area }
+import ./areas { Area, bounds_of }
 import ./cell { Line, Mask }
 import ./frame { Frame, Tile }
 import ./grid { Grid }
-import ./outline { Run }
 import ./scenes { Scene }
-import ./strip { Strip, Tally, Width }
+import ./strip { Piece, Strip, Tally, Total, Width }
 
-// `scenes` has the newest first.
-pub data Survey { grid: Grid, scenes: List<Scene>, mask: Mask, line: Line, frame: Frame }
+// `scenes` has the newest first. A strip has 2 to the power of `strip_bits` cells.
+pub data Survey {
+  grid: Grid,
+  scenes: List<Scene>,
+  mask: Mask,
+  line: Line,
+  frame: Frame,
+  strip_bits: StripBits = 16,
+}
+
+pub type StripBits = Int where 0 <= it <= 16
 
 // `tiles` has the same cells as `tally`, by where they are on the map. `oldest` is the date of the
 // oldest reading that was used.
 pub data Findings { tally: Tally = Tally {}, tiles: Map<Tile, Tally> = Map(), oldest: Date? = none }
-
-spec fn Findings.cells(self) -> Int { @tally.clear + @tally.hidden }
 
 fn Findings.add(edit self, tile: Tile, tally: Tally) {
   @tally.add(tally)
   @tiles.get_or_insert(tile, Tally {}).add(tally)
 }
 
-fn Findings.merge(edit self, other: Findings) {
-  claim @cells() == (old self).cells() + other.cells()
-
-  @tally.add(other.tally)
-  for tile, tally in other.tiles { @tiles.get_or_insert(tile, Tally {}).add(tally) }
-  @note_date(other.oldest)
+fn Findings.note_date(edit self, date: Date) {
+  if date <= (@oldest else date) { @oldest = date }
 }
 
-fn Findings.note_date(edit self, date: Date?) {
-  if date is some(used) and used <= (@oldest else used) { @oldest = used }
-}
+// The cells of one area that are in one tile.
+data Plot { area: Size, tile: Tile }
 
-// This is enough work to be worth handing to another core.
-const runs_per_batch = 64
+// A band is the rows that one core takes at a time, which is about this many strips.
+const strips_per_band = 16
 
-pub fn Survey.of_area(self, area: Area) -> Findings {
-  tested claim if succeeds {
-    result.tally.clear + result.tally.hidden == area.cells.runs().sum(run => run.width())
+// Returns the findings of each area, in order.
+pub fn Survey.of_areas(self, areas: [Area]) -> List<Findings> {
+  claim if succeeds {
+    result.size == areas.size and every i, area in areas {
+      result[i].tally.clear + result[i].tally.hidden == area.cells.size
+    }
   }
 
-  all_runs = area.cells.runs()
-  batches = all_runs.chunks(runs_per_batch).list()
-  parts = cores.map(batches, runs => @of_runs(runs))
-  prove every i in 0..parts.size { parts[i].cells() == batches[i].sum(run => run.width()) }
-
-  var findings = Findings {}
-  for at, part in parts {
-    invariant findings.cells() == batches[..at].sum(runs => runs.sum(run => run.width()))
-
-    findings.merge(part)
+  findings = @sweep(areas)
+  if findings.size != areas.size { panic("each area has findings") }
+  for i, area in areas {
+    counted = findings[i].tally.clear + findings[i].tally.hidden
+    if counted != area.cells.size { panic("the sweep counts each cell once") }
   }
 
-  proof sum_by_pieces(all_runs, batches, run => run.width())
   findings
 }
 
-fn Survey.of_runs(self, runs: [Run]) -> Findings {
-  claim if succeeds { result.cells() == runs.sum(run => run.width()) }
+fn Survey.sweep(self, areas: [Area]) -> List<Findings> {
+  bounds = bounds_of(areas)
+  (first_row, end_row) = (max(bounds.top, 0), min(bounds.bottom, @grid.rows))
+  height = max((strips_per_band << @strip_bits) / @grid.columns, 1)
+  cores.fold(
+    List.filled_by(max(end_row - first_row, 0).ceil_div(height), band => first_row + band * height),
+    :any_order,
+    areas.map(area => @off_grid(area)),
+    top => @of_band(areas, top, min(top + height, end_row)),
+    (edit findings, take totals) => {
+      for (plot, total) in totals {
+        findings[plot.area].add(plot.tile, total.tally)
+        if total.scenes > 0 {
+          findings[plot.area].note_date(@scenes[total.scenes - 1].date)
+        }
+      }
+    },
+  )
+}
 
+// No scene shows the cells that are off the grid, so they're hidden.
+fn Survey.off_grid(self, area: Area) -> Findings {
   var findings = Findings {}
-  for run in runs { @add_run(edit findings, run) }
+  bounds = area.cells.bounds
+  if bounds.join(@grid.bounds()) == @grid.bounds() { return findings }
+
+  area.cells.each_run(bounds.top, bounds.bottom, run => {
+    // The columns `from..to` are the part of the run that's on the grid.
+    from = min(max(run.from, 0), run.to)
+    to = if 0 <= run.row < @grid.rows { @grid.columns.clamp(from, run.to) } else { from }
+    @add_hidden(edit findings, run.row, run.from, from)
+    @add_hidden(edit findings, run.row, to, run.to)
+  })
+
   findings
 }
 
-fn Survey.add_run(self, edit findings: Findings, run: Run) {
-  claim if succeeds { findings.cells() == (old findings).cells() + run.width() }
-
-  // The columns `from..to` are the part of the run that's on the grid.
-  from = min(max(run.from, 0), run.to)
-  to = if 0 <= run.row < @grid.rows { @grid.columns.clamp(from, run.to) } else { from }
-  @add_off_grid(edit findings, run.row, run.from, from)
-  @add_off_grid(edit findings, run.row, to, run.to)
-
-  var column = from
-  while column < to {
-    width = min(to - column, strip.max_cells)
-    @add_strip(edit findings, run.row, column, width)
-    column += width
-  }
-}
-
-// No scene shows these cells, so they're hidden.
-fn Survey.add_off_grid(self, edit findings: Findings, row: Int, from: Int, to: Int) {
-  require from <= to
-  claim findings.cells() == (old findings).cells() + (to - from)
-
+fn Survey.add_hidden(self, edit findings: Findings, row: Int, from: Int, to: Int) {
   var column = from
   while column < to {
     end = min(@frame.tile_end(column), to)
@@ -97,34 +103,86 @@ fn Survey.add_off_grid(self, edit findings: Findings, row: Int, from: Int, to: I
   }
 }
 
-fn Survey.add_strip(self, edit findings: Findings, row: Int, from: Int, width: Width) {
-  claim if succeeds { findings.cells() == (old findings).cells() + width }
+// What has to be tallied in a band: each strip's pieces, and the plots that they count toward.
+data Plan { strips: List<List<Piece>>, plots: List<Plot> = [] }
 
-  (cells, oldest) = @latest_clear(row, from, width)
-  findings.note_date(oldest)
-
-  var at = 0
-  while at < width {
-    end = min(@frame.tile_end(from + at) - from, width)
-    findings.add(@frame.tile_at(row, from + at), cells.tally(at, end, @line))
-    at = end
+fn Survey.of_band(self, areas: [Area], top: Int, bottom: Int) -> List<(Plot, Total)> {
+  (start, end) = (top * @grid.columns, bottom * @grid.columns)
+  width = min(1 << @strip_bits, end - start)
+  var plan = Plan { strips: List.filled((end - start).ceil_div(width), []) }
+  for position, area in areas {
+    var row = max(area.cells.bounds.top, top)
+    while row < min(area.cells.bounds.bottom, bottom) {
+      next_row = min(@frame.tile_bottom(row), bottom)
+      @plan_rows(edit plan, start, position, area, row, next_row)
+      row = next_row
+    }
   }
+
+  if plan.plots.is_empty() { return [] }
+  var cells = Strip.new(width), totals = List.filled(plan.plots.size, Total {})
+  for i, pieces in plan.strips {
+    if pieces.is_empty() { continue }
+    first = start + i * width
+    cells.restart(min(width, end - first), pieces)
+
+    // Reading the files is most of the work, so it stops once no cell is hidden.
+    for scene in @scenes {
+      cells.offer(
+        @mask,
+        (at, edit red, edit infrared) => scene.read(first + at, edit red, edit infrared),
+      )
+      if cells.is_full() { break }
+    }
+
+    cells.tally(pieces, @line, edit totals)
+  }
+
+  var found = List<(Plot, Total)>()
+  for i, total in totals {
+    if total != (Total {}) { found.push((plan.plots[i], total)) }
+  }
+
+  found
 }
 
-// Returns the cells' latest clear readings, and the date of the oldest of those. Reading the files
-// is most of the work, so it stops at the first scene that leaves no cell hidden.
-fn Survey.latest_clear(self, row: Int, column: Int, width: Width) -> (Strip, Date?) {
-  claim if succeeds { result.0.red.size == width }
+// Cuts an area's runs in one row of tiles into pieces, each in one tile and one strip. `start` is
+// the band's first cell.
+fn Survey.plan_rows(
+  self,
+  edit plan: Plan,
+  start: Int,
+  position: Size,
+  area: Area,
+  top: Int,
+  bottom: Int,
+) {
+  (left, right) = (max(area.cells.bounds.left, 0), min(area.cells.bounds.right, @grid.columns))
+  if left >= right { return }
 
-  var cells = Strip.new(width), hidden = Int(width), oldest: Date? = none
-  var red = List.filled(2 * width, u8(0)), infrared = List.filled(2 * width, u8(0))
-  for scene in @scenes {
-    scene.read(row, column, edit red, edit infrared)
-    filled = cells.fill(red, infrared, @mask)
-    if filled > 0 { oldest = scene.date }
-    hidden -= filled
-    if hidden == 0 { break }
+  first_plot = plan.plots.size
+  (tile_row, first_tile) = @frame.tile_at(top, left)
+  for tile in first_tile..=@frame.tile_at(top, right - 1).1 {
+    plan.plots.push(Plot { area: position, tile: (tile_row, tile) })
   }
 
-  (cells, oldest)
+  (bits, tile_width, columns) = (@strip_bits, @frame.tile_width, @grid.columns)
+  first_end = @frame.tile_end(left)
+  area.cells.each_run(top, bottom, run => {
+    row_start = run.row * columns - start
+    var column = max(run.from, left)
+    while column < min(run.to, right) {
+      tile = (column - first_end + tile_width) / tile_width
+      strip_at = (row_start + column) >> bits
+      origin = (strip_at << bits) - row_start
+      end = min(min(run.to, right), min(first_end + tile * tile_width, origin + (1 << bits)))
+      plan.strips[strip_at].push(Piece {
+        from: u32(column - origin),
+        to: u32(end - origin),
+        total: u32(first_plot + tile),
+      })
+
+      column = end
+    }
+  })
 }

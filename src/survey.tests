@@ -16,9 +16,11 @@ fn survey_of(pictures: [Text]) -> Survey {
     scenes: archive.open_recent(date("2027-01-07"), 30),
     mask: Mask { cloud_red: 3000, shadow_infrared: 1200 },
     line: Line { base: 0, rise: 800, heaviest: 800 },
-    frame: Frame { top: -2, left: -20, tile_width: 20, rows: 3, columns: 4 },
+    frame: Frame { top: -38, left: -20, tile_width: 20, rows: 5, columns: 4 },
   }
 }
+
+fn Survey.of_area(self, area: Area) -> Findings { @of_areas([area])[0] }
 
 test "each cell gets its latest clear reading, though an older one is greener" {
   found = survey_of(["1CS_C", "723CS", "7774_"]).of_area(area_of("Hill", [(0, 0, 5)]))
@@ -36,13 +38,20 @@ test "cells off the grid are hidden" {
   expect found.tally == Tally { clear: 2, hidden: 12, forage: 300 }
 }
 
-test "a run that's longer than a strip, and more runs than a batch" {
-  wide = survey_of(["{"1".repeat(4096)}C2"]).of_area(area_of("Hill", [(0, 0, 4098)]))
-  expect wide.tally == Tally { clear: 4097, hidden: 1, forage: 409_800 }
+test "a run that's longer than a strip, and more rows than a band" {
+  wide = Survey { ..survey_of(["{"1".repeat(4096)}C2"]), strip_bits: 12 }
+  expect wide.of_area(area_of("Hill", [(0, 0, 4098)])).tally
+    == Tally { clear: 4097, hidden: 1, forage: 409_800 }
 
-  tall =
-    survey_of(["3C ".repeat(130)]).of_area(area_of("Hill", List.filled_by(130, row => (row, 0, 2))))
-  expect tall.tally == Tally { clear: 130, hidden: 130, forage: 39_000 }
+  tall = Survey { ..survey_of(["3C ".repeat(130)]), strip_bits: 3 }
+  expect tall.of_area(area_of("Hill", List.filled_by(130, row => (row, 0, 2)))).tally
+    == Tally { clear: 130, hidden: 130, forage: 39_000 }
+}
+
+test "an area isn't dated by its neighbour's readings" {
+  neighbours = [area_of("West", [(0, 0, 2)]), area_of("East", [(0, 2, 4)])]
+  expect survey_of(["1CCC", "7C2C", "7C73"]).of_areas(neighbours).map(found => found.oldest)
+    == [date("2027-01-06"), date("2027-01-02")]
 }
 
 type Edge = Int where -3 <= it <= 43
@@ -51,27 +60,34 @@ fn any_row() -> Text {
   List.filled_by(40, _ => sim.one_of(["C", "S", "_", "0", "2", "7"])).join("")
 }
 
-test "a survey matches a cell-by-cell model" (ends: List<(Edge, Edge)>) {
-  rows = List.filled_by(3, _ => List.filled_by(2, _ => any_row()))
-  var runs = List<(Int, Int, Int)>(), expected = Findings {}
-  for i, (from, to) in ends {
-    row = i % 4 - 1
-    if from < to { runs.push((row, from, to)) }
+// Works out an area's findings a cell at a time, from each scene's rows of letters.
+fn plain_findings(scenes: [List<Text>], runs: [(Int, Int, Int)]) -> Findings {
+  var expected = Findings {}
+  for (row, from, to) in runs {
     for column in from..to {
-      letters = rows.filter_map(scene => scene.get(row)?.get(column))
-      digit = letters.first_where(letter => letter.is_digit())
-      forage = digit.map(letter => 100 * Int(letter - '0'))
-      one = Tally {
-        clear: Int(digit is not none),
-        hidden: Int(digit is none),
-        forage: forage else 0,
+      letters = scenes.filter_map(scene => scene.get(row)?.get(column))
+      var one = Tally { hidden: 1 }
+      if letters.find_where(letter => letter.is_digit()) is some(scene) {
+        one = Tally { clear: 1, forage: 100 * Int(letters[scene] - '0') }
+        expected.oldest = min(expected.oldest else date(days[scene]), date(days[scene]))
       }
 
       expected.tally.add(one)
-      expected.tiles.get_or_insert((0, (column + 20) / 20), Tally {}).add(one)
+      expected.tiles.get_or_insert(((row + 38) / 40, (column + 20) / 20), Tally {}).add(one)
     }
   }
 
-  found = survey_of(rows.map(scene => scene.join(" "))).of_area(area_of("Hill", runs))
-  expect found.tally == expected.tally and found.tiles == expected.tiles
+  expected
+}
+
+test "a survey matches a cell-by-cell model" (ends: List<(Edge, Edge)>, strip_bits: StripBits) {
+  rows = List.filled_by(3, _ => List.filled_by(3, _ => any_row()))
+  var runs = List.filled(3, List<(Int, Int, Int)>())
+  for i, (from, to) in ends {
+    if from < to { runs[Sim.below(3)].push((i % 5 - 1, from, to)) }
+  }
+
+  survey = Survey { ..survey_of(rows.map(scene => scene.join(" "))), strip_bits }
+  expect survey.of_areas(runs.map(own => area_of("Hill", own)))
+    == runs.map(own => plain_findings(rows, own))
 }

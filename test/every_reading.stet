@@ -2,13 +2,15 @@
 // answer with the plain integer rules.
 import error
 import ../src/cell { Line, Mask, Reading }
-import ../src/strip { Strip }
+import ../src/strip { Piece, Strip, Total }
 
 const width = 2500
 
 fn main() {
   mask = Mask { cloud_red: cell.full_reflectance, shadow_infrared: 1 }
   line = Line { base: 0, rise: 1024, heaviest: 1024 }  // This makes forage equal greenness.
+  whole = [Piece { from: 0, to: width, total: 0 }]
+  var cells = Strip.new(width)
   for red in 1..=cell.full_reflectance {
     for first in 1..=cell.full_reflectance by width {
       var reds = List<u8>(), infrareds = List<u8>(), expected = 0
@@ -19,9 +21,15 @@ fn main() {
       }
 
       // Rounding could only push a quotient up to a whole number, so errors can't cancel in a sum.
-      var cells = Strip.new(width)
-      filled = cells.fill(reds, infrareds, mask)
-      if filled != width or cells.tally(0, width, line).forage != expected {
+      cells.restart(width, whole)
+      cells.offer(mask, (_, edit red_band, edit infrared_band) => {
+        red_band.copy_from(reds)
+        infrared_band.copy_from(infrareds)
+      })
+
+      var totals = [Total {}]
+      cells.tally(whole, line, edit totals)
+      if totals[0].tally.clear != width or totals[0].tally.forage != expected {
         fail error.other("SIMD differs at red {red}, infrared {first} onward")
       }
     }
