@@ -14,11 +14,20 @@ pub fn bounds_of(areas: [Area]) -> Bounds {
   bounds
 }
 
-// People type names in different ways, so case and the spaces around a name don't count.
-pub fn find(areas: [Area], name: Str) -> Size? {
-  key = unicode.name_key(name)
-  areas.find_where(area => unicode.name_key(area.name) == key)
+// Finds an area's position in the list by its name.
+pub type Directory { positions: Map<Text, Size> }
+
+pub fn Directory.of(areas: [Area]) -> Directory {
+  var positions = Map<Text, Size>()
+  for position, area in areas {
+    _ = positions.get_or_insert(unicode.name_key(area.name), position)
+  }
+
+  Directory { positions }
 }
+
+// People type names in different ways, so case and the spaces around a name don't count.
+pub fn Directory.find(self, name: Str) -> Size? { @positions.get(unicode.name_key(name)) }
 
 data Collection is Json { features: List<Feature> }
 data Feature { properties: Properties, geometry: Geometry }

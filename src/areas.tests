@@ -25,8 +25,8 @@ test "polygons, holes and areas in several parts" {
   areas = parse(collection(features), ground)
   expect areas.map(area => "{area.name} {area.cells.size}") == ["Outer 8", "Calves 1", "Parts 4"]
   expect areas[1].cells.runs() == [Run { row: 1, from: 1, to: 2 }]
-  expect find(areas, "CALVES ") == 1
-  expect find(areas, "Calf") is none
+  expect Directory.of(areas).find("CALVES ") == 1
+  expect Directory.of(areas).find("Calf") is none
 }
 
 test "areas that share a cell are refused" {

@@ -1,7 +1,7 @@
 // The dates on which the committee has closed an area.
 import csv
 import time { Date, days_between }
-import ./areas { Area }
+import ./areas { Area, Directory }
 import ./mistake { mistake }
 import ./sheet
 
@@ -43,10 +43,11 @@ data Row { area: Text, from: Date, to: Date? }
 Row is csv.Csv
 
 pub fn parse(text: Str, known: [Area]) -> List<Reserve> {
+  directory = Directory.of(known)
   var reserves = List<Reserve>()
   sheet.each_row<Row>(text, (row, _) => {
     // Skipping a misspelled name would open the area that it was meant to close.
-    area = areas.find(known, row.area) else fail mistake("no area is called {row.area}")
+    area = directory.find(row.area) else fail mistake("no area is called {row.area}")
     if row.to is some(last) and last < row.from { fail mistake("it ends before it begins") }
     reserves.push(Reserve { area, from: row.from, to: row.to })
   })
