@@ -5,6 +5,7 @@ import ./footprint { Bounds, Footprint }
 import ./grid { Grid, Point }
 import ./mistake { mistake }
 import ./outline { Ring, Run }
+import ./overlap
 
 pub data Area { name: Text, cells: Footprint }
 
@@ -92,20 +93,9 @@ fn ring_of(positions: [Position]) -> Ring? {
 
 // If areas could overlap, reserved ground could be suggested under another area's name.
 fn check_apart(areas: [Area], grid: Grid) {
-  var owned = List<(Run, Size)>()
-  for index, area in areas {
-    for run in area.cells.runs() { owned.push((run, index)) }
-  }
-
-  owned.sort_by(((run, _)) => (run.row, run.from))
-  for i in 1..owned.size {
-    (left, left_owner) = owned[i - 1]
-    (right, right_owner) = owned[i]
-    if left.row == right.row and right.from < left.to {
-      other = if left_owner == right_owner { "itself" } else { areas[right_owner].name[..] }
-      east = (grid.origin.east + right.from * grid.cell_size) / 1000
-      north = (grid.origin.north - right.row * grid.cell_size) / 1000
-      fail mistake("{areas[left_owner].name} overlaps {other} at east {east}, north {north}")
-    }
-  }
+  found = overlap.first(areas) else return
+  other = if found.west == found.east { "itself" } else { areas[found.east].name[..] }
+  east = (grid.origin.east + found.column * grid.cell_size) / 1000
+  north = (grid.origin.north - found.row * grid.cell_size) / 1000
+  fail mistake("{areas[found.west].name} overlaps {other} at east {east}, north {north}")
 }
