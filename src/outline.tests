@@ -55,3 +55,23 @@ test "two areas with a common border share out the cells" (top: Metres, bottom: 
     for column in -2..6 { expect times_covered(west + east, row, column) == 1 }
   }
 }
+
+test "long edges and far-apart rings give what the plain version does" (
+  rings: List<List<Point>>,
+  origin: Point,
+  size: u32,
+) {
+  coarse = Grid { ..lattice, origin, cell_size: 500_000_000 + Int(size) }
+  expect enclosed(rings, coarse) == plain_enclosed(rings, coarse)
+}
+
+test "an edge on either side of the longest short one, at the far side of the Earth" {
+  (far, drop) = (40_000_000_000, max_short_drop + each(-1, 0))
+  remote = Grid { ..lattice, origin: Point { east: -far, north: 0 }, cell_size: 1_000_000 }
+  ring: Ring = [
+    Point { east: far, north: 0 },
+    Point { east: -far, north: -drop },
+    Point { east: far, north: -drop },
+  ]
+  expect enclosed([ring], remote) == plain_enclosed([ring], remote)
+}
