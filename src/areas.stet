@@ -1,11 +1,12 @@
-// The committee's areas, read from GeoJSON whose coordinates are in the grid's own metres.
-import json { Json }
+// The committee's areas, each with its own name and its own cells.
+import io
 import unicode
 import ./footprint { Bounds, Footprint }
-import ./grid { Grid, Point }
+import ./geojson { Feature }
+import ./grid { Grid }
 import ./mistake { mistake }
-import ./outline { Ring, Run }
 import ./overlap
+import ./skim
 
 pub data Area { name: Text, cells: Footprint }
 
@@ -30,65 +31,35 @@ pub fn Directory.of(areas: [Area]) -> Directory {
 // People type names in different ways, so case and the spaces around a name don't count.
 pub fn Directory.find(self, name: Str) -> Size? { @positions.get(unicode.name_key(name)) }
 
-data Collection is Json { features: List<Feature> }
-data Feature { properties: Properties, geometry: Geometry }
-data Properties { name: Text }
-
-type Geometry = polygon(Polygon) | multi_polygon(MultiPolygon)
-data Polygon { coordinates: Rings }
-data MultiPolygon { coordinates: List<Rings> }
-type Rings = List<List<Position>>
-type Position = List<F64> where it.size >= 2, "needs an east and a north"
-
-Geometry is Json {
-  tag = :member("type")
-  polygon as "Polygon"
-  multi_polygon as "MultiPolygon"
+// Reads the file quickly if it can, and otherwise in the plain way, which says what's wrong with
+// it.
+pub fn read(path: Path, grid: Grid) -> List<Area> {
+  if skim.features(path, grid) is some(features) { return checked(take features, grid) }
+  parse(io.read_text(path), grid)
 }
 
-pub fn parse(geojson: Str, grid: Grid) -> List<Area> {
-  collection = json.decode<Collection>(geojson) catch e { fail mistake("{e}") }
-  if collection.features.is_empty() { fail mistake("there are no areas") }
+fn parse(text: Str, grid: Grid) -> List<Area> { checked(geojson.parse(text, grid), grid) }
+
+fn checked(take features: List<Feature>, grid: Grid) -> List<Area> {
+  if features.is_empty() { fail mistake("there are no areas") }
 
   var areas = List<Area>(), names = Set<Text>()
-  for feature in collection.features {
-    name = unicode.trim(feature.properties.name)
+  areas.reserve(features.size)
+  for feature in take features {
+    name = unicode.trim(feature.name)
     if name.is_empty() { fail mistake("area {areas.size + 1} has no name") }
     if not names.add(unicode.name_key(name)) { fail mistake("two areas are called {name}") }
 
-    runs = feature.geometry.runs(grid) else fail mistake("{name} has a corner that's not on Earth")
-    if runs.is_empty() {
+    cells = take feature.cells else fail mistake("{name} has a corner that's not on Earth")
+    if cells.size == 0 {
       fail mistake("{name} covers no cell; is it in the grids' metres?")
     }
 
-    areas.push(Area { name, cells: Footprint.of(runs) })
+    areas.push(Area { name, cells })
   }
 
   check_apart(areas, grid)
   areas
-}
-
-fn Geometry.runs(self, grid: Grid) -> List<Run>? {
-  parts: List<Rings> = match self {
-    :polygon(polygon) => [polygon.coordinates]
-    :multi_polygon(several) => several.coordinates
-  }
-
-  var runs = List<Run>()
-  for part in parts {
-    var rings = List<Ring>()
-    for positions in part { rings.push(try ring_of(positions)) }
-    runs.append(outline.enclosed(rings, grid))
-  }
-
-  if parts.size > 1 { runs.sort_by_int(run => run.row) }
-  runs
-}
-
-fn ring_of(positions: [Position]) -> Ring? {
-  var ring = Ring()
-  for position in positions { ring.push(try Point.from_metres(position[0], position[1])) }
-  ring
 }
 
 // If areas could overlap, reserved ground could be suggested under another area's name.

@@ -1,4 +1,6 @@
 import ./fixtures { box, collection, feature, polygon }
+import ./grid { Point }
+import ./outline { Run }
 
 const ground = Grid {
   rows: 4,

@@ -18,7 +18,7 @@ pub fn Point.from_metres(east: F64, north: F64) -> Point? {
   Point { east: try millimetres(east), north: try millimetres(north) }
 }
 
-fn millimetres(metres: F64) -> Millimetres? {
+pub fn millimetres(metres: F64) -> Millimetres? {
   Millimetres.of(try (metres * 1000.0).round().to_int())
 }
 

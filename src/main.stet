@@ -13,7 +13,7 @@ import ./cell { Mask, Reflectance }
 import ./feeding { Head, Herd, Percent, Terms }
 import ./frame { Frame }
 import ./grass
-import ./mistake { Mistake, in_file }
+import ./mistake { Mistake, in_file, mistake }
 import ./report { Report }
 import ./reserves
 import ./scenes { Archive }
@@ -42,14 +42,25 @@ Options is cli.Cli {
   max_age as "--max-age DAYS"
 }
 
-fn prepare_report(options: Options, today: Date) -> Report {
-  folder = options.folder.path()
-  areas_text = io.read_text("{folder}/areas.geojson")
+fn read_others(folder: Path, today: Date) -> (Text, Text, Archive) {
   reserves_text = io.read_text("{folder}/reserves.csv")
   grass_text = io.read_text("{folder}/grass.csv")
-  archive = Archive.list(folder, today)
+  (reserves_text, grass_text, Archive.list(folder, today))
+}
 
-  all_areas = in_file("areas.geojson", () => areas.parse(areas_text, archive.grid))
+fn prepare_report(options: Options, today: Date) -> Report {
+  folder = options.folder.path()
+  areas_path: Path = "{folder}/areas.geojson"
+  (reserves_text, grass_text, archive) = read_others(folder, today) catch failure {
+    // Reading the areas needs the grid, but if their file can't be read, that's said first.
+    _ = io.read_text(areas_path)
+    fail failure
+  }
+
+  all_areas = areas.read(areas_path, archive.grid) catch Mistake(e) {
+    fail mistake("areas.geojson: {e.message}")
+  }
+
   reserved = in_file("reserves.csv", () => reserves.parse(reserves_text, all_areas))
   measurements = in_file("grass.csv", () => grass.parse(grass_text))
 
