@@ -5,7 +5,7 @@ import ./calibration { Calibration, Sample }
 import ./cell { Greenness, KgPerHectare, Mask }
 import ./grid { Point }
 import ./mistake { mistake }
-import ./scenes { Archive }
+import ./scenes { Archive, Scene }
 import ./sheet
 
 pub data Measurement { line_number: Size, date: Date, place: Point, weight: KgPerHectare }
@@ -46,9 +46,9 @@ pub fn Matches.calibrate(self) -> Calibration {
 }
 
 pub fn match_up(measurements: [Measurement], archive: Archive, mask: Mask, today: Date) -> Matches {
-  var matches = Matches {}
+  var matches = Matches {}, opened = Map<Date, Scene>()
   for measurement in measurements {
-    greenness = greenness_at(measurement, archive, mask, today) catch Unusable(why) {
+    greenness = greenness_at(measurement, archive, edit opened, mask, today) catch Unusable(why) {
       matches.left_out.push(LeftOut { line_number: measurement.line_number, why })
       continue
     }
@@ -59,14 +59,24 @@ pub fn match_up(measurements: [Measurement], archive: Archive, mask: Mask, today
   matches
 }
 
+// Scenes stay open for the next measurement, but a long archive mustn't use up the open files.
+const max_open_scenes = 16
+
 // Takes the clear reading that's nearest in time. Of two, it takes the earlier.
-fn greenness_at(measurement: Measurement, archive: Archive, mask: Mask, today: Date) -> Greenness {
+fn greenness_at(
+  measurement: Measurement,
+  archive: Archive,
+  edit opened: Map<Date, Scene>,
+  mask: Mask,
+  today: Date,
+) -> Greenness {
   if measurement.date > today { fail Unusable.too_new }
   (row, column) = archive.grid.cell_at(measurement.place) else fail Unusable.off_grid
 
   for date in archive.dates.sorted_by(date => (days_apart(date, measurement.date), date)) {
     if days_apart(date, measurement.date) > max_days_apart { break }
-    reading = archive.open(date).reading_at(row, column)
+    if opened.size == max_open_scenes { opened.clear() }
+    reading = opened.get_or_insert_by(date, () => archive.open(date)).reading_at(row, column)
     if mask.is_clear(reading) { return reading.greenness() }
   }
 

@@ -48,3 +48,10 @@ test "a number that's out of range is refused" {
   expect refusal("2027-01-11,50,50,-1").contains("kg_per_ha")
   expect refusal("2027-01-11,1e20,50,100") == "line 2: that's not a place on Earth"
 }
+
+test "measurements may need more scenes than are kept open" {
+  for day in 1..=20 { save_scene("2027-01-{day.zero_pad(2)}", "{day % 8}") }
+  rows = List.filled_by(40, i => "2027-01-{(1 + i % 20).zero_pad(2)},50,9950,100")
+  expect matches_for(rows.map(row => row[..])).samples.map(sample => sample.greenness)
+    == List.filled_by(40, i => (1 + i % 20) % 8 * 128)
+}

@@ -80,9 +80,17 @@ pub fn Archive.open_recent(self, today: Date, max_age: Size) -> List<Scene> {
 
 // Fills both buffers with the cells from this one on, which may span several rows.
 pub fn Scene.read(self, first_cell: Int, edit red: [u8], edit infrared: [u8]) {
-  offset = 2 * first_cell
-  if @red.read_at(offset, edit red) < red.size { fail @red.error(:changed) }
-  if @infrared.read_at(offset, edit infrared) < infrared.size { fail @infrared.error(:changed) }
+  read_band(@red, first_cell, edit red)
+  read_band(@infrared, first_cell, edit infrared)
+}
+
+// This blocks, where `File.read_at` would get ready to run other tasks. There are none, and over a
+// tile's hundred thousand reads that takes several milliseconds.
+fn read_band(file: io.File, first_cell: Size, edit into: [u8]) {
+  match Disk.read_at(file.handle, 2 * first_cell, edit into) {
+    :ok(size) => if size < into.size { fail file.error(:changed) }
+    :failed(reason) => fail file.error(reason)
+  }
 }
 
 pub fn Scene.reading_at(self, row: Int, column: Int) -> Reading {
