@@ -198,9 +198,11 @@ pub simd fn Strip.tally(edit self, pieces: [Piece], line: Line, edit totals: [To
 
     // Usually the scenes that the total already counts leave nothing hidden near the piece.
     var hidden_cells = 0
-    if has_hidden_near(@hidden[total.scenes], piece) {
+    if has_hidden_near(@hidden[min(total.scenes, @scenes)], piece) {
       hidden_cells = count_hidden(hidden, piece)
-      while count_hidden(@hidden[total.scenes], piece) > hidden_cells { total.scenes += 1 }
+      while total.scenes < @scenes and count_hidden(@hidden[total.scenes], piece) > hidden_cells {
+        total.scenes += 1
+      }
     }
 
     clear = Int(piece.to - piece.from) - hidden_cells

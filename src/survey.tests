@@ -54,10 +54,21 @@ test "an area isn't dated by its neighbour's readings" {
     == [date("2027-01-06"), date("2027-01-02")]
 }
 
+test "a strip that needs fewer scenes than the ones before it doesn't date the area" {
+  (clear, cloud) = ("1".repeat(32), "C".repeat(32))
+  rows = ["{cloud} {cloud} {clear}", "{clear} {cloud} {cloud}", "{cloud} {clear} {cloud}"]
+  survey = survey_of(rows.map(scene => "{clear} {clear} {scene}"))
+  both = [area_of("Outer", [(2, 0, 32), (4, 0, 32)]), area_of("Middle", [(3, 0, 32)])]
+  expect Survey { ..survey, strip_bits: 5 }.of_areas(both).map(found => found.oldest)
+    == [date("2027-01-04"), date("2027-01-02")]
+}
+
 type Edge = Int where -3 <= it <= 43
 
+// Some rows are all clear or all hidden, so that strips need different numbers of scenes.
 fn any_row() -> Text {
-  List.filled_by(40, _ => sim.one_of(["C", "S", "_", "0", "2", "7"])).join("")
+  letters = sim.one_of(["CS_027", "CS_027", "027", "CS_"])
+  List.filled_by(40, _ => "{Char(letters[Sim.below(letters.size)])}").join("")
 }
 
 // Works out an area's findings a cell at a time, from each scene's rows of letters.
@@ -81,10 +92,10 @@ fn plain_findings(scenes: [List<Text>], runs: [(Int, Int, Int)]) -> Findings {
 }
 
 test "a survey matches a cell-by-cell model" (ends: List<(Edge, Edge)>, strip_bits: StripBits) {
-  rows = List.filled_by(3, _ => List.filled_by(3, _ => any_row()))
+  rows = List.filled_by(3, _ => List.filled_by(6, _ => any_row()))
   var runs = List.filled(3, List<(Int, Int, Int)>())
   for i, (from, to) in ends {
-    if from < to { runs[Sim.below(3)].push((i % 5 - 1, from, to)) }
+    if from < to { runs[Sim.below(3)].push((i % 8 - 1, from, to)) }
   }
 
   survey = Survey { ..survey_of(rows.map(scene => scene.join(" "))), strip_bits }
