@@ -5,6 +5,8 @@ import ./outline { Run }
 // The rows `top..bottom` and the columns `left..right`.
 pub data Bounds { top: Int, bottom: Int, left: Int, right: Int }
 
+pub fn Bounds.cells(self) -> Int { (@bottom - @top) * (@right - @left) }
+
 pub fn Bounds.join(self, other: Bounds) -> Bounds {
   Bounds {
     top: min(@top, other.top),
@@ -73,6 +75,8 @@ pub fn Footprint.of(runs: [Run]) -> Footprint {
 
   Footprint { size, bounds, legs, steps }
 }
+
+pub fn Footprint.run_count(self) -> Size { @legs.size + @steps.size }
 
 // Visits the runs in the rows `top..bottom`, in order.
 pub inline fn Footprint.each_run(self, top: Int, bottom: Int, visit: fn(Run)) {

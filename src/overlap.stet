@@ -1,57 +1,75 @@
 // Finds cells that are in two areas, or twice in one.
+import masks
 import parallel
 import ./areas { Area, bounds_of }
+import ./footprint { Bounds }
+import ./outline { Run }
 
 // The cell is the first of a run of the area `east`, and is also in `west`.
 pub data Overlap { row: Int, column: Int, west: Size, east: Size }
 
-// A run in a row that's known. The Earth is too small for a column to overflow.
-data Span { from: i32, to: i32, area: u32 }
-
-// Each band looks at every area, so tall bounds get taller bands instead of more of them.
-const min_band_rows = 64
-const max_bands = 1024
+// Sorting a run takes about as long as looking at this many cells' bits.
+const cells_per_run = 2048
 
 // Returns the first overlap, from north to south and then from west to east.
 pub fn first(areas: [Area]) -> Overlap? {
   bounds = bounds_of(areas)
-  rows = bounds.bottom - bounds.top
-  height = max(rows.ceil_div(max_bands), min_band_rows)
-  found = parallel.filled_by(rows.ceil_div(height), band => {
-    first_in_band(areas, bounds.top + band * height, height)
-  })
-
-  try found.first_where(overlap => overlap is not none)
+  is_dense = bounds.cells() / cells_per_run <= areas.sum(area => area.cells.run_count())
+  if is_dense and are_apart(areas, bounds) { none } else { plain_first(areas) }
 }
 
-fn first_in_band(areas: [Area], top: Int, height: Size) -> Overlap? {
-  var present = List<Size>()
-  for position, area in areas {
-    if area.cells.bounds.top < top + height and top < area.cells.bounds.bottom {
-      present.push(position)
-    }
+fn plain_first(areas: [Area]) -> Overlap? {
+  var owned = List<(Run, Size)>()
+  for index, area in areas {
+    for run in area.cells.runs() { owned.push((run, index)) }
   }
 
-  if present.is_empty() { return none }
-
-  // Taking the areas from west to east leaves each row nearly in order.
-  present.sort_by(position => areas[position].cells.bounds.left)
-  var rows = List.filled(height, List<Span>())
-  for position in present {
-    areas[position].cells.each_run(top, top + height, run => {
-      rows[run.row - top].push(Span { from: i32(run.from), to: i32(run.to), area: u32(position) })
-    })
-  }
-
-  for i, edit spans in rows {
-    spans.sort_by(span => (Int(span.from) << 32) + span.area)
-    for at in 1..spans.size {
-      (west, east) = (spans[at - 1], spans[at])
-      if east.from < west.to {
-        return Overlap { row: top + i, column: east.from, west: west.area, east: east.area }
-      }
+  owned.sort_by(((run, _)) => (run.row, run.from))
+  for i in 1..owned.size {
+    (left, west) = owned[i - 1]
+    (right, east) = owned[i]
+    if left.row == right.row and right.from < left.to {
+      return Overlap { row: right.row, column: right.from, west, east }
     }
   }
 
   none
+}
+
+// The cells that are in an odd number of runs are as many as the areas' sizes add up to, unless
+// some cell is in more than one.
+fn are_apart(areas: [Area], bounds: Bounds, band_cells: Size = 1 << 20) -> Bool {
+  height = max(band_cells / max(bounds.right - bounds.left, 1), 1)
+  counts = parallel.filled_by((bounds.bottom - bounds.top).ceil_div(height), band => {
+    top = bounds.top + band * height
+    count_odd_cells(areas, Bounds { ..bounds, top, bottom: min(top + height, bounds.bottom) })
+  })
+
+  counts.sum() == areas.sum(area => area.cells.size)
+}
+
+// Each run flips a bit at its two ends. Going through the band row after row, the cells that are in
+// an odd number of runs then lie between the first and second bits, the third and fourth, and so
+// on.
+fn count_odd_cells(areas: [Area], band: Bounds) -> Int {
+  var ends = List.filled(band.cells() / 64 + 1, u64(0))
+  for area in areas {
+    if area.cells.bounds.bottom <= band.top or band.bottom <= area.cells.bounds.top { continue }
+    area.cells.each_run(band.top, band.bottom, run => {
+      start = (run.row - band.top) * (band.right - band.left) - band.left
+      for end in [start + run.from, start + run.to] { ends[end >> 6] ^= u64(1) << (end & 63) }
+    })
+  }
+
+  var count = 0, sign = -1
+  for at, word in ends {
+    var bits = word
+    while bits != 0 {
+      count += sign * (64 * at + masks.first_set_bit(bits))
+      sign = -sign
+      bits = masks.clear_first_set_bit(bits)
+    }
+  }
+
+  count
 }

@@ -1,23 +1,4 @@
 import ./fixtures { area_of }
-import ./outline { Run }
-
-// Sorts all the runs at once.
-fn plain_first(areas: [Area]) -> Overlap? {
-  var owned = List<(Run, Size)>()
-  for index, area in areas {
-    for run in area.cells.runs() { owned.push((run, index)) }
-  }
-
-  owned.sort_by(((run, _)) => (run.row, run.from))
-  for i in 1..owned.size {
-    ((left, west), (right, east)) = (owned[i - 1], owned[i])
-    if left.row == right.row and right.from < left.to {
-      return Overlap { row: right.row, column: right.from, west, east }
-    }
-  }
-
-  none
-}
 
 test "areas may touch, but not share a cell" {
   west = area_of("West", [(0, 0, 5), (200, 0, 5)])
@@ -28,10 +9,10 @@ test "areas may touch, but not share a cell" {
 
 type Choice = Int where 0 <= it < 8
 
-// These are on either side of the bands' edges, and at the ends of the Earth.
+// Two of these are at the ends of the Earth.
 const some_rows = [-80_000_000, -1, 0, 1, 63, 64, 128, 80_000_000]
 
-test "the bands find what one sort finds" (runs: List<(Choice, Choice, i8, Choice)>) {
+test "areas that are far apart give what one sort does" (runs: List<(Choice, Choice, i8, Choice)>) {
   var owned = List.filled(8, List<(Int, Int, Int)>())
   for (area, row, from, width) in runs {
     owned[area].push((some_rows[row], Int(from), Int(from) + 1 + 4 * width))
@@ -39,4 +20,20 @@ test "the bands find what one sort finds" (runs: List<(Choice, Choice, i8, Choic
 
   all = owned.map(own => area_of("Hill", own))
   expect first(all) == plain_first(all)
+}
+
+test "counting cells tells what sorting does" (runs: List<(Choice, i8, Choice)>, band_cells: u16) {
+  // The runs are added one at a time, up to the first that overlaps.
+  var all = List<Area>()
+  for (row, from, width) in runs {
+    all.push(area_of("Hill", [(Int(row) - 3, Int(from), Int(from) + 1 + 9 * width)]))
+    is_apart = plain_first(all) is none
+    expect are_apart(all, bounds_of(all), band_cells) == is_apart
+    if not is_apart { break }
+  }
+}
+
+test "a cell that's in three areas is found" {
+  expect first(List.filled(3, area_of("Hill", [(0, 0, 64)])))
+    == Overlap { row: 0, column: 0, west: 0, east: 1 }
 }
