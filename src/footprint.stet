@@ -60,6 +60,7 @@ pub fn Footprint.of(runs: [Run]) -> Footprint {
   var size = 0, legs = List<Leg>(), steps = List<Step>(), steps_left = 0
   var bounds = runs.first().map(run => bounds_of(run))
     else Bounds { top: 0, bottom: 0, left: 0, right: 0 }
+  legs.reserve(runs.size.ceil_div(max_steps))
   steps.reserve(runs.size)
   for i, run in runs {
     size += run.width()

@@ -37,7 +37,7 @@ data Patch { tally: Tally = Tally {}, area: Size = 0, area_cells: Int = 0 }
 fn patches_of(findings: [Findings]) -> Map<Tile, Patch> {
   var patches = Map<Tile, Patch>()
   for area, found in findings {
-    for tile, tally in found.tiles {
+    for (tile, tally) in found.tiles {
       edit patch = patches.get_or_insert(tile, Patch {})
       patch.tally.add(tally)
       if tally.clear + tally.hidden > patch.area_cells {

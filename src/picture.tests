@@ -1,4 +1,4 @@
-fn found(tiles: [(Tile, Tally)]) -> Findings { Findings { tiles: Map.of_pairs(copy tiles) } }
+fn found(tiles: [(Tile, Tally)]) -> Findings { Findings { tiles: copy tiles } }
 
 test "a tile shows its largest area, and the grass of all its areas" {
   west = found([

@@ -31,7 +31,7 @@ data Skimmed { rest: List<u8> = [], shapes: List<Footprint> = [] }
 pub type PieceSize = Size where 0 < it <= 1 << 30
 
 // Returns what `geojson.parse` would, or none if the file is unusual, wrong or can't be read.
-pub fn features(path: Path, grid: Grid, piece_size: PieceSize = 128 * 1024) -> List<Feature>? {
+pub fn features(path: Path, grid: Grid, piece_size: PieceSize = 64 * 1024) -> List<Feature>? {
   var whole = try (skim_file(path, grid, piece_size) catch io.Error(_) { none })
 
   // Any of these escapes could hide a member's name from the search.

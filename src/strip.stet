@@ -6,7 +6,7 @@ import ./block
 import ./cell { Line, Mask }
 
 // A strip this long stays in the processor's cache, and its sums fit in narrow lanes.
-pub const max_cells = 65_536
+pub const max_cells = 32_768
 
 pub type Width = Int where 0 <= it <= max_cells
 

@@ -15,18 +15,20 @@ pub data Survey {
   mask: Mask,
   line: Line,
   frame: Frame,
-  strip_bits: StripBits = 16,
+  strip_bits: StripBits = 15,
 }
 
-pub type StripBits = Int where 0 <= it <= 16
+pub type StripBits = Int where 0 <= it <= 15
 
-// `tiles` has the same cells as `tally`, by where they are on the map. `oldest` is the date of the
-// oldest reading that was used.
-pub data Findings { tally: Tally = Tally {}, tiles: Map<Tile, Tally> = Map(), oldest: Date? = none }
+// `tiles` has the same cells as `tally`, by where they are on the map, and is in order. `oldest` is
+// the date of the oldest reading that was used.
+pub data Findings { tally: Tally = Tally {}, tiles: List<(Tile, Tally)> = [], oldest: Date? = none }
 
 fn Findings.add(edit self, tile: Tile, tally: Tally) {
   @tally.add(tally)
-  @tiles.get_or_insert(tile, Tally {}).add(tally)
+  at = @tiles.partition_point(((earlier, _)) => earlier < tile)
+  if @tiles.get(at)?.0 != tile { @tiles.insert(at, (tile, Tally {})) }
+  @tiles[at].1.add(tally)
 }
 
 fn Findings.note_date(edit self, date: Date) {

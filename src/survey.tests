@@ -73,7 +73,7 @@ fn any_row() -> Text {
 
 // Works out an area's findings a cell at a time, from each scene's rows of letters.
 fn plain_findings(scenes: [List<Text>], runs: [(Int, Int, Int)]) -> Findings {
-  var expected = Findings {}
+  var expected = Findings {}, tiles = Map<Tile, Tally>()
   for (row, from, to) in runs {
     for column in from..to {
       letters = scenes.filter_map(scene => scene.get(row)?.get(column))
@@ -84,11 +84,14 @@ fn plain_findings(scenes: [List<Text>], runs: [(Int, Int, Int)]) -> Findings {
       }
 
       expected.tally.add(one)
-      expected.tiles.get_or_insert(((row + 38) / 40, (column + 20) / 20), Tally {}).add(one)
+      tiles.get_or_insert(((row + 38) / 40, (column + 20) / 20), Tally {}).add(one)
     }
   }
 
-  expected
+  Findings {
+    ..expected,
+    tiles: tiles.map((tile, tally) => (tile, tally)).sorted_by(each => each.0),
+  }
 }
 
 test "a survey matches a cell-by-cell model" (ends: List<(Edge, Edge)>, strip_bits: StripBits) {
