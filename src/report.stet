@@ -5,6 +5,7 @@ import unicode { Align }
 import ./advice { Advice, Outlook }
 import ./areas { Area }
 import ./calibration { Calibration }
+import ./columns { Table }
 import ./feeding { Herd, Terms }
 import ./frame { Frame }
 import ./grass { LeftOut }
@@ -26,7 +27,10 @@ pub data Report {
 pub fn Report.text(self) -> Text {
   title = "Grazing days from {@today} for {herd_words(@terms.herd)}\n"
   maps = picture.draw(@frame, @findings, @calibration.line.heaviest)
-  [title, maps, @comparison(), @suggestion(), @explanation()].join("\n")
+  var text = "{title}\n{maps}\n"
+  @comparison().add_to(edit text)
+  text.add("\n{@suggestion()}\n{@explanation()}")
+  text
 }
 
 fn herd_words(herd: Herd) -> Text {
@@ -50,10 +54,14 @@ table Column | title: Str | align: Align {
   access     | "Open"     | :left
 }
 
-fn Report.comparison(self) -> Text {
-  var rows: List<List<Text>> = [Column.all.map(column => copy column.title)]
-  for area in 0..@areas.size { rows.push(Column.all.map(column => @entry(area, column))) }
-  unicode.format_table(rows, Column.all.map(column => column.align))
+fn Report.comparison(self) -> Table {
+  var cells = Table.new(Column.all.map(column => column.align))
+  for column in Column.all { cells.add(column.title) }
+  for area in 0..@areas.size {
+    for column in Column.all { cells.add(@entry(area, column)) }
+  }
+
+  cells
 }
 
 fn Report.entry(self, area: Size, column: Column) -> Text {
