@@ -44,12 +44,10 @@ pub fn advise(tallies: [Tally], reserved: [Reserve], today: Date, terms: Terms) 
       and outlook.open_days == reserves.open_days(reserved, area, today)
   }
 
+  open_days = reserves.open_days_by_area(reserved, tallies.size, today)
   var outlooks = List<Outlook>()
   for area, tally in tallies {
-    outlooks.push(Outlook {
-      estimate: feeding.estimate(tally, terms),
-      open_days: reserves.open_days(reserved, area, today),
-    })
+    outlooks.push(Outlook { estimate: feeding.estimate(tally, terms), open_days: open_days[area] })
   }
 
   suggestion = longest_stay(outlooks)

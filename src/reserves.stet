@@ -39,6 +39,25 @@ pub fn open_days(reserves: [Reserve], area: Size, today: Date) -> Size? {
   soonest
 }
 
+// Returns `open_days` for each of the first `count` areas, in one pass over the reserves.
+pub fn open_days_by_area(reserves: [Reserve], count: Size, today: Date) -> List<Size?> {
+  claim result.size == count
+  claim every area in 0..count { result[area] == open_days(reserves, area, today) }
+
+  var soonest = List<Size?>.filled(count, none)
+  for at, reserve in reserves {
+    invariant soonest.size == count
+    invariant every area in 0..count { soonest[area] == open_days(reserves[..at], area, today) }
+
+    if reserve.area >= count { continue }
+    first = max(days_between(today, reserve.from), 0)
+    if reserve.to is some(last) and days_between(today, last) < first { continue }
+    soonest[reserve.area] = min(soonest[reserve.area] else first, first)
+  }
+
+  soonest
+}
+
 data Row { area: Text, from: Date, to: Date? }
 Row is csv.Csv
 

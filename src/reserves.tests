@@ -10,7 +10,10 @@ fn refusal(text: Str) -> Text {
 }
 
 fn hill_is_open_for(rows: Str, today: Str) -> Size? {
-  open_days(parse_text("area,from,to\n{rows}"), 0, date(today))
+  reserved = parse_text("area,from,to\n{rows}")
+  each_area = open_days_by_area(reserved, 2, date(today))
+  expect each_area == [0, 1].map(area => open_days(reserved, area, date(today)))[..]
+  each_area[0]
 }
 
 test "a reserve includes its first and last days" {
