@@ -51,6 +51,12 @@ pub fn advise(tallies: [Tally], reserved: [Reserve], today: Date, terms: Terms) 
   }
 
   suggestion = longest_stay(outlooks)
+  prove if suggestion is some(Suggestion { area, days }) {
+    feeding.estimate(tallies[area], terms) is some(estimate)
+      and days <= estimate.days
+      and days <= (reserves.open_days(reserved, area, today) else days)
+  }
+
   Advice { outlooks, suggestion }
 }
 

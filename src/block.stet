@@ -29,7 +29,7 @@ fn plain_clear_cells(red: [u8], infrared: [u8], mask: Mask) -> u32 {
 
 pub inline fn clear_cells(red: [u8], infrared: [u8], mask: Mask) -> u32 {
   require red.size == bytes, infrared.size == bytes
-  tested claim same as plain_clear_cells
+  claim same as plain_clear_cells
 
   // Each band's range takes one comparison, since a value below it wraps around to above it.
   infrared_range = cell.full_reflectance - mask.shadow_infrared
@@ -54,7 +54,7 @@ pub inline fn fill(
   require older_red.size == bytes, older_infrared.size == bytes
 
   // A cell never takes a cloud or a shadow, and never gives up a reading for an older one.
-  tested claim every i in 0..cells {
+  claim every i in 0..cells {
     offered = reading_at(older_red, older_infrared, i)
     is_taken = has(hidden, i) and mask.is_clear(offered)
     has(result, i) == (has(hidden, i) and not is_taken)

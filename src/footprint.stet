@@ -55,7 +55,8 @@ pub type Footprint {
 // The runs have to be in order of their rows.
 pub fn Footprint.of(runs: [Run]) -> Footprint {
   require runs.is_sorted_by(run => run.row)
-  tested claim result.runs() == runs and result.size == runs.sum(run => run.width())
+  claim result.size == runs.sum(run => run.width())
+  tested claim result.runs() == runs
 
   var size = 0, legs = List<Leg>(), steps = List<Step>(), steps_left = 0
   var bounds = runs.first().map(run => bounds_of(run))
@@ -63,6 +64,8 @@ pub fn Footprint.of(runs: [Run]) -> Footprint {
   legs.reserve(runs.size.ceil_div(max_steps))
   steps.reserve(runs.size)
   for i, run in runs {
+    invariant size == runs[..i].sum(each => each.width())
+
     size += run.width()
     bounds = bounds.join(bounds_of(run))
     if steps_left > 0 and Step.between(runs[i - 1], run) is some(step) {
