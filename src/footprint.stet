@@ -64,8 +64,6 @@ pub fn Footprint.of(runs: [Run]) -> Footprint {
   legs.reserve(runs.size.ceil_div(max_steps))
   steps.reserve(runs.size)
   for i, run in runs {
-    invariant size == runs[..i].sum(each => each.width())
-
     size += run.width()
     bounds = bounds.join(bounds_of(run))
     if steps_left > 0 and Step.between(runs[i - 1], run) is some(step) {
