@@ -61,25 +61,36 @@ Two bands can't tell everything. Bright sand passes for cloud and water for shad
 through, bush looks like grass, and dry standing grass looks poorer than it is.
 
 It exits with 1 for a mistake in the files, 2 for a wrong option or a file that can't be read, and 3
-if output was lost. A whole Sentinel-2 tile (120 million cells) with six scenes and 100 areas takes
-under a second on four cores and 13 MB, once the files are cached.
+if output was lost.
+
+## How fast it is
+A whole Sentinel-2 tile (120 million cells) with six cloudy scenes and 2,500 areas takes about
+0.17 s on four cores and 11 MB, once the files are cached. Over half of that time is the system
+reading the scenes. To time it, which takes 2.9 GB of disk:
+
+    python3 slow/make_district.py tmp/district
+    python3 slow/time_district.py tmp/district tmp/grazing-days
 
 ## What's proved
 - No day of a suggested stay is in one of that area's reserves. The area is clear enough, and its
   estimated grass lasts the stay.
 - An area is unknown exactly when too little of it is clear.
-- An area's clear and hidden cells add up to its size.
 - Days and Seen are the most whole days that the estimated grass would last.
-- The SIMD masking matches the plain version. A cell takes only a reading that passes the mask, and
-  then keeps it.
+- In each block of 32 cells, the SIMD masking matches the plain version. A hidden cell takes an
+  older reading only if that passes the mask, and a cell that has a reading keeps it.
 - In the plain version, no cell gets more grass than the heaviest measurement, and greener ground
   never gets less.
+
+That an area's clear and hidden cells add up to its size is checked on every run, and the program
+stops without a report if they don't.
 
 ## What's only tested
 - That the SIMD forage matches the plain integer version. It's compared on generated strips and
   lines, and its greenness on all 100 million readings that can be clear.
-- Reading the files, including which area a reserve names, and finding the cells in a boundary.
-- The mask's rule, trying the scenes newest first, and adding up an area's forage.
+- Reading the files, including which area a reserve names, finding and storing the cells in a
+  boundary, and finding overlaps. The fast ways of handling areas are compared with plain ones.
+- The mask's rule, giving each block its scenes newest first, counting an area's clear and hidden
+  cells, adding up its forage and finding its Age. A survey is compared with a cell-by-cell model.
 - The fit to the measurements, the choice of the longest stay, the map and the printed words.
 
 It has only been run on made-up scenes.
