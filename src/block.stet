@@ -77,12 +77,23 @@ inline fn copy_cells(edit to: [u8], from: [u8], set: u32) {
   }
 }
 
-// Vectors can't divide integers, so this divides floats. For a clear reading the answer is exact:
-// both numbers are below 2^24, and a quotient that isn't whole is at least 1/20,000 from one that
-// is, while rounding moves it by at most 1/32,768.
+// Vectors can't divide integers, so this divides floats. The nearest whole number to that quotient
+// is the answer or one more, however the floats were rounded, and a product tells which.
 inline fn lane_greenness(red: u16, infrared: u16) -> i32 {
-  quotient = F32((i32(infrared) - red) * cell.full_greenness) / F32(i32(infrared) + red)
-  i32(quotient.to_int_clamped(0, cell.full_greenness))
+  claim max(result, 0) == Reading { red, infrared }.greenness()
+
+  (scaled, sum) = ((i32(infrared) - red) * cell.full_greenness, i32(infrared) + red)
+  nearest = nearest_quotient(scaled, sum)
+  nearest - i32(nearest * sum > scaled)
+}
+
+inline fn nearest_quotient(scaled: i32, sum: i32) -> i32 {
+  proved require 0 <= sum <= 2 * u16.max_value(), scaled.abs() <= cell.full_greenness * sum
+  claim 0 <= result <= cell.full_greenness
+  claim if scaled > 0 { (result - 1) * sum <= scaled < (result + 1) * sum }
+  claim if scaled <= 0 { result == 0 }
+
+  i32((F32(scaled) / F32(sum) + 0.5).to_int_clamped(0, cell.full_greenness))
 }
 
 // Forage takes 32-bit lanes, so it's worked out for half a block at a time.
@@ -91,7 +102,10 @@ pub const lanes = cells / 2
 // Returns each cell's forage, or 0 if it's hidden.
 pub inline fn weigh(red: [u8], infrared: [u8], hidden: u16, line: Line) -> [i32; lanes] {
   require red.size == 2 * lanes, infrared.size == 2 * lanes
-  claim every lane in 0..lanes { 0 <= result[lane] <= line.heaviest }
+  claim every lane in 0..lanes {
+    plain = line.forage(reading_at(red, infrared, lane).greenness())
+    result[lane] == if has(hidden, lane) { 0 } else { plain }
+  }
 
   (base, rise, heaviest) = (i32(line.base), i32(line.rise), i32(line.heaviest))
   var forage = [i32(0); lanes]
