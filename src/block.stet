@@ -15,6 +15,15 @@ pub fn reading_at(red: [u8], infrared: [u8], i: Int) -> Reading {
   Reading { red: red.load_le16(2 * i), infrared: infrared.load_le16(2 * i) }
 }
 
+// The same for claims, where a cell beyond the bands has no data.
+pub spec fn reading_in(red: [u8], infrared: [u8], i: Int) -> Reading {
+  Reading { red: value_in(red, i), infrared: value_in(infrared, i) }
+}
+
+pub spec fn value_in(band: [u8], i: Int) -> u16 {
+  if 0 <= i and 2 * i + 2 <= band.size { u16(band[2 * i] + 256 * band[2 * i + 1]) } else { 0 }
+}
+
 pub inline fn has(set: u32, i: Int) -> Bool {
   require 0 <= i < cells
 

@@ -1,5 +1,7 @@
 // The hot loops, which work on a strip of cells that follow each other in the scenes' files. A
 // strip may span several rows and many areas, so that the files are read in few calls.
+part proofs/strip
+
 import masks
 import cpu/simd512
 import ./block
@@ -38,6 +40,9 @@ pub type Strip {
   // This holds both bands of an older scene, and later the running sums of the forage.
   scratch: List<u8>,
 }
+  claim @scenes < @hidden.size and 2 * @width <= @red.size
+  claim every cells in @hidden { @red.size == cells.size * block.bytes }
+  claim @infrared.size == @red.size and @scratch.size == 2 * (@red.size + block.bytes)
 
 // These let a vector be loaded from any block.
 const spare_blocks = 16
@@ -57,6 +62,8 @@ pub fn Strip.new(max_width: Width) -> Strip {
 
 // Starts again with `width` cells that are all hidden. Only the pieces have to be filled.
 pub fn Strip.restart(edit self, width: Width, pieces: [Piece]) {
+  require 2 * width <= @red.size
+
   @width = width
   @scenes = 0
   @pending = wanted_blocks(pieces)
@@ -64,18 +71,36 @@ pub fn Strip.restart(edit self, width: Width, pieces: [Piece]) {
 
 // Returns the blocks that the pieces touch, in order, and any between them if those are few.
 fn wanted_blocks(pieces: [Piece]) -> List<u16> {
+  claim is_rising(result)
+  claim every piece in pieces {
+    every i in Int(piece.from)..Int(piece.to) { has_block(result, i / block.cells) }
+  }
+
+  claim every at in result {
+    any piece in pieces { at * block.cells < piece.to }
+  }
+
   var from: u32 = max_cells, to: u32 = 0, cells = 0
-  for piece in pieces {
+  for done, piece in pieces {
+    invariant every each in pieces[..done] { from <= each.from and each.to <= to }
+    invariant to == 0 or any each in pieces { each.to == to }
+
     (from, to) = (min(from, piece.from), max(to, piece.to))
-    cells += piece.to - piece.from
+    cells = min(cells + (piece.to - piece.from), max_cells)
   }
 
   (first, end) = (Int(from) / block.cells, Int(to).ceil_div(block.cells))
   var blocks = List.filled_by(max(end - first, 0), i => u16(first + i))
+  prove every at in first..end { blocks[at - first] == at and has_block(blocks, at) }
   if 16 * cells >= 15 * (Int(to) - from) { return blocks }
 
   var is_wanted = List.filled(end, false)
-  for piece in pieces {
+  for done, piece in pieces {
+    invariant is_wanted.size == end
+    invariant every each in pieces[..done] {
+      every i in Int(each.from)..Int(each.to) { is_wanted[i / block.cells] }
+    }
+
     is_wanted[piece.from / block.cells..piece.to.ceil_div(block.cells)].fill(true)
   }
 
@@ -190,6 +215,8 @@ simd fn fill_blocks(
 
 // Counts and weighs each piece's cells, and adds them to its total.
 pub simd fn Strip.tally(edit self, pieces: [Piece], line: Line, edit totals: [Total]) {
+  require every piece in pieces { piece.to <= @width }
+
   simd512.enable()
   hidden = @hidden[@scenes]
   forage = simd_forage(@red, @infrared, hidden, pieces, line, edit @scratch)
@@ -242,23 +269,31 @@ fn plain_forage(
 ) -> List<u32> {
   require red.size == hidden.size * block.bytes, infrared.size == red.size
   require sums.size == 2 * (red.size + block.bytes)
+  require every piece in pieces { piece.to <= hidden.size * block.cells }
+  claim are_weighed(red, infrared, hidden, pieces, line, result)
 
-  pieces.map(piece => {
+  var totals = List<u32>()
+  for done, piece in pieces {
+    invariant are_weighed(red, infrared, hidden, pieces[..done], line, totals)
+
     var forage = 0
     for i in Int(piece.from)..Int(piece.to) {
+      invariant forage == forage_between(red, infrared, hidden, line, piece.from, i)
+
       if block.has(hidden[i / block.cells], i % block.cells) { continue }
-      reading = block.reading_at(red, infrared, i)
-      if max(reading.red, reading.infrared) > cell.full_reflectance { panic("the mask hides that") }
-      forage += line.forage(reading.greenness())
+      forage += line.forage(block.reading_at(red, infrared, i).greenness())
     }
 
-    u32(forage)
-  })
+    totals.push(u32(forage))
+  }
+
+  totals
 }
 
-// This weighs all the blocks in one even loop, and keeps a running sum for each lane. A piece's
-// forage is then the difference between the sums at its two ends. That's worked out modulo 2^32,
-// which is exact because a whole strip of the heaviest grass comes to less.
+// This weighs all the blocks in one even loop, and keeps a running sum for each lane. Word i of
+// `sums` is its lane's sum before cell i, so the 16 words from there on add up all that's before
+// that cell. A piece's forage is then the difference between those at its two ends. That's worked
+// out modulo 2^32, which is exact because a whole strip of the heaviest grass comes to less.
 simd fn simd_forage(
   red: [u8],
   infrared: [u8],
@@ -269,48 +304,116 @@ simd fn simd_forage(
 ) -> List<u32> {
   require red.size == hidden.size * block.bytes, infrared.size == red.size
   require sums.size == 2 * (red.size + block.bytes)
-  tested claim same as plain_forage except [sums]
+  require every piece in pieces { piece.to <= hidden.size * block.cells }
+  claim are_weighed(red, infrared, hidden, pieces, line, result)
+  claim same as plain_forage except [sums]
 
   simd512.enable()
+  blocks = wanted_blocks(pieces)
   var running = [u32(0); block.lanes]
-  for at in wanted_blocks(pieces) {
-    cells = hidden[at]
-    for half in 0..2 {
-      start = Int(at) * block.bytes + half * 2 * block.lanes
-      forage = block.weigh(
-        red[start..start + 2 * block.lanes],
-        infrared[start..start + 2 * block.lanes],
-        u16.wrap(cells >> (half * block.lanes)),
-        line,
-      )
-      for lane in 0..block.lanes { sums.store_le32(2 * start + 4 * lane, running[lane]) }
-      for lane in 0..block.lanes { running[lane] = running[lane] +% u32(forage[lane]) }
-      for lane in 0..block.lanes {
-        sums.store_le32(2 * start + 4 * (block.lanes + lane), running[lane])
+  for done, at in blocks {
+    invariant every i in 0..max_cells {
+      if has_block(blocks[..done], i / block.cells) {
+        is_added(red, infrared, hidden, line, sums, i)
       }
     }
+
+    invariant done == 0 or has_words(sums, (blocks[done - 1] + 1) * block.cells, running)
+
+    add_block(red, infrared, hidden, line, at, edit running, edit sums)
   }
 
   var totals = List.filled(pieces.size, u32(0))
   for i, piece in pieces {
-    (before, through) = (sums_before(sums, piece.from), sums_before(sums, piece.to))
-    var total: u32 = 0
-    for lane in 0..block.lanes { total = total +% (through[lane] -% before[lane]) }
-    totals[i] = total
+    invariant totals.size == pieces.size
+    invariant are_weighed(red, infrared, hidden, pieces[..i], line, totals[..i])
+
+    totals[i] = difference(sums, piece.from, piece.to)
+    proof windows_differ(red, infrared, hidden, line, sums, piece.from, piece.to)
   }
 
   totals
 }
 
-// Returns each lane's running sum over the cells before this one.
-inline fn sums_before(sums: [u8], cell_at: u32) -> [u32; block.lanes] {
-  start = 4 * block.lanes * (Int(cell_at) / block.lanes)
-  both = sums[start..start + 8 * block.lanes]
-  var lanes = [u32(0); block.lanes]
-  for lane in 0..block.lanes {
-    (without, including) = (both.load_le32(4 * lane), both.load_le32(4 * (block.lanes + lane)))
-    lanes[lane] = if u32(lane) < cell_at % block.lanes { including } else { without }
+// Weighs a block, and stores the running sums from before, between and after its halves.
+inline fn add_block(
+  red: [u8],
+  infrared: [u8],
+  hidden: [u32],
+  line: Line,
+  at: Size,
+  edit running: [u32; block.lanes],
+  edit sums: [u8],
+) {
+  spec first = at * block.cells
+  require red.size == hidden.size * block.bytes, infrared.size == red.size
+  require sums.size == 2 * (red.size + block.bytes), at < hidden.size
+  claim every i in 0..first { word(sums, i) == word(old sums, i) }
+  claim has_words(sums, first, old running) and has_words(sums, first + block.cells, running)
+  claim every i in first..first + block.cells { is_added(red, infrared, hidden, line, sums, i) }
+
+  add_half(red, infrared, hidden, line, at, 0, edit running, edit sums)
+  add_half(red, infrared, hidden, line, at, 1, edit running, edit sums)
+}
+
+inline fn add_half(
+  red: [u8],
+  infrared: [u8],
+  hidden: [u32],
+  line: Line,
+  at: Size,
+  half: Size,
+  edit running: [u32; block.lanes],
+  edit sums: [u8],
+) {
+  spec first = at * block.cells + half * block.lanes
+  require red.size == hidden.size * block.bytes, infrared.size == red.size
+  require sums.size == 2 * (red.size + block.bytes), at < hidden.size, half < 2
+  claim every i in 0..first { word(sums, i) == word(old sums, i) }
+  claim has_words(sums, first, old running) and has_words(sums, first + block.lanes, running)
+  claim every i in first..first + block.lanes { is_added(red, infrared, hidden, line, sums, i) }
+
+  start = at * block.bytes + half * 2 * block.lanes
+  forage = block.weigh(
+    red[start..start + 2 * block.lanes],
+    infrared[start..start + 2 * block.lanes],
+    u16.wrap(hidden[at] >> (half * block.lanes)),
+    line,
+  )
+  prove every lane in 0..block.lanes {
+    forage[lane] == forage_at(red, infrared, hidden, line, first + lane)
   }
 
-  lanes
+  store_words(edit sums, start / 2, running)
+  for lane in 0..block.lanes { running[lane] = running[lane] +% u32.wrap(forage[lane]) }
+  store_words(edit sums, start / 2 + block.lanes, running)
+}
+
+inline fn store_words(edit sums: [u8], first: Size, words: [u32; block.lanes]) {
+  require 4 * (first + block.lanes) <= sums.size
+  claim every i in 0..first { word(sums, i) == word(old sums, i) }
+  claim has_words(sums, first, words)
+
+  for lane in 0..block.lanes {
+    invariant every i in 0..first { word(sums, i) == word(old sums, i) }
+    invariant every i in first..first + lane { word(sums, i) == words[i - first] }
+
+    sums.store_le32(4 * (first + lane), words[lane])
+  }
+}
+
+inline fn difference(sums: [u8], from: Size, to: Size) -> u32 {
+  require from <= to, 4 * (to + block.lanes) <= sums.size
+  claim result
+    == (words_from(sums, to, block.lanes) - words_from(sums, from, block.lanes)).floor_mod(1 << 32)
+
+  var total: u32 = 0
+  for lane in 0..block.lanes {
+    invariant total
+      == (words_from(sums, to, lane) - words_from(sums, from, lane)).floor_mod(1 << 32)
+
+    total = total +% (sums.load_le32(4 * (to + lane)) -% sums.load_le32(4 * (from + lane)))
+  }
+
+  total
 }
