@@ -4,6 +4,7 @@ import time { Date }
 import ./areas { Area }
 import ./footprint { Footprint }
 import ./outline { Run }
+import ./scenes { Archive, Scene }
 
 pub fn date(text: Str) -> Date { Date.parse(text) else panic("that's a date") }
 
@@ -68,4 +69,17 @@ pub fn save_scene(day: Str, picture: Str) {
   for (name, bytes) in scene_files(day, picture) {
     io.save("survey/scenes/{name.trim_prefix("survey/scenes/")}", bytes)
   }
+}
+
+// Saves a scene that's one row of these readings, and opens it.
+pub fn scene_of(red: [u16], infrared: [u16]) -> Scene {
+  io.make_folders("row/scenes", durable: false)
+  for (band, values) in [("red", red), ("infrared", infrared)] {
+    var bytes = List<u8>()
+    for value in values { bytes.put_le16(value) }
+    io.save("row/scenes/2027-01-01-{band}.bil", bytes, durable: false)
+    io.save("row/scenes/2027-01-01-{band}.hdr", header(1, values.size), durable: false)
+  }
+
+  Archive.list("row", date("2027-01-01")).open(date("2027-01-01"))
 }

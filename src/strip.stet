@@ -5,7 +5,9 @@ part proofs/strip
 import masks
 import cpu/simd512
 import ./block
-import ./cell { Line, Mask }
+import ./cell { Line, Mask, Reading }
+import ./ground { Ground, Picture }
+import ./scenes { Scene }
 
 // A strip this long stays in the processor's cache, and its sums fit in narrow lanes.
 pub const max_cells = 32_768
@@ -28,13 +30,14 @@ pub data Total { tally: Tally = Tally {}, scenes: Size = 0 }
 pub data Piece { from: u32, to: u32, total: u32 } where from < to <= max_cells
 
 pub type Strip {
-  width: Width,
+  pub readonly first_cell: Size,
+  pub readonly width: Width,
   // These hold the latest clear reading of each cell that isn't hidden.
   red: List<u8>,
   infrared: List<u8>,
   // `hidden[n]` has each block's hidden cells after n scenes. It's valid up to `hidden[scenes]`.
   hidden: List<List<u32>>,
-  scenes: Size,
+  pub readonly scenes: Size,
   // The blocks that are wanted and still have a hidden cell, in order.
   pending: List<u16>,
   // This holds both bands of an older scene, and later the running sums of the forage.
@@ -43,6 +46,22 @@ pub type Strip {
   claim @scenes < @hidden.size and 2 * @width <= @red.size
   claim every cells in @hidden { @red.size == cells.size * block.bytes }
   claim @infrared.size == @red.size and @scratch.size == 2 * (@red.size + block.bytes)
+  claim every cells in @hidden[0] { cells == u32.max_value() }
+  claim is_rising(@pending)
+
+// Whether the strip is right about its cell i, given the scenes that it has been offered: the cell
+// was hidden until the first that shows it, and has had that one's reading since.
+pub spec fn Strip.knows(self, ground: Ground, i: Int) -> Bool {
+  source = ground.source(@first_cell + i)
+  0 <= i < @width
+    and @scenes <= ground.pictures.size
+    and (every n in 0..@scenes + 1 { is_hidden(@hidden[n], i) == (n <= source) })
+    and if source < @scenes {
+      block.reading_in(@red, @infrared, i) == ground.pictures[source].reading(@first_cell + i)
+    } else {
+      has_block(@pending, i / block.cells)
+    }
+}
 
 // These let a vector be loaded from any block.
 const spare_blocks = 16
@@ -50,6 +69,7 @@ const spare_blocks = 16
 pub fn Strip.new(max_width: Width) -> Strip {
   blocks = max_width.ceil_div(block.cells) + spare_blocks
   Strip {
+    first_cell: 0,
     width: 0,
     red: List.filled(blocks * block.bytes, u8(0)),
     infrared: List.filled(blocks * block.bytes, u8(0)),
@@ -61,11 +81,18 @@ pub fn Strip.new(max_width: Width) -> Strip {
 }
 
 // Starts again with `width` cells that are all hidden. Only the pieces have to be filled.
-pub fn Strip.restart(edit self, width: Width, pieces: [Piece]) {
+pub fn Strip.restart(edit self, first_cell: Size, width: Width, pieces: [Piece]) {
   require 2 * width <= @red.size
+  claim @first_cell == first_cell and @width == width and @scenes == 0
 
-  @width = width
-  @scenes = 0
+  // Nothing that an earlier strip left in the buffers counts.
+  claim every ground: Ground {
+    every piece in pieces {
+      every i in Int(piece.from)..min(Int(piece.to), width) { @knows(ground, i) }
+    }
+  }
+
+  (@first_cell, @width, @scenes) = (first_cell, width, 0)
   @pending = wanted_blocks(pieces)
 }
 
@@ -115,6 +142,8 @@ const max_gap = 80
 
 // Counts the blocks before the first long gap.
 simd fn stretch_size(blocks: [u16]) -> Size {
+  claim min(blocks.size, 1) <= result <= blocks.size
+
   for i in 1..blocks.size {
     if blocks[i].saturating_sub(blocks[i - 1]) > max_gap { return i }
   }
@@ -122,41 +151,139 @@ simd fn stretch_size(blocks: [u16]) -> Size {
   blocks.size
 }
 
-// Offers the hidden cells the next scene, newest first. `read` has to fill both bands, starting
-// from one of the strip's cells, and is only asked for the stretches that have hidden cells.
-pub fn Strip.offer<E>(edit self, mask: Mask, read: fn(Size, edit [u8], edit [u8]) fails E) {
-  half = @red.size
-  var next = 0
-  while next < @pending.size {
-    from = Int(@pending[next]) * block.bytes
-    next += stretch_size(@pending[next..])
-    to = min((Int(@pending[next - 1]) + 1) * block.bytes, 2 * @width)
-    if @scenes == 0 {
-      read(from / 2, edit @red[from..to], edit @infrared[from..to])
-    } else {
-      read(from / 2, edit @scratch[..half][from..to], edit @scratch[half..][from..to])
+// Reads the blocks into their places in the buffers. The other cells are left with anything.
+fn read_blocks(
+  scene: Scene,
+  first_cell: Size,
+  width: Width,
+  blocks: [u16],
+  edit red: [u8],
+  edit infrared: [u8],
+) {
+  proved require is_rising(blocks)
+  claim every picture: Picture {
+    if succeeds and picture.date == scene.date and picture.was_read() {
+      has_read(picture, first_cell, width, blocks, red, infrared)
     }
   }
 
-  @scenes += 1
-  if @scenes == @hidden.size { @hidden.push(copy @hidden[0]) }
-  @hidden.edit_two(@scenes - 1, @scenes, (before, after) => after.copy_from(before))
-  edit hidden = @hidden[@scenes]
-  count = if @scenes == 1 {
-    mask_blocks(@red, @infrared, mask, edit hidden, edit @pending)
-  } else {
-    fill_blocks(
-      edit @red,
-      edit @infrared,
-      @scratch[..half],
-      @scratch[half..2 * half],
-      mask,
-      edit hidden,
-      edit @pending,
-    )
+  var next = 0
+  while next < blocks.size {
+    invariant 0 <= next <= blocks.size
+    invariant every picture: Picture {
+      if picture.date == scene.date and picture.was_read() {
+        has_read(picture, first_cell, width, blocks[..next], red, infrared)
+      }
+    }
+
+    from = Int(blocks[next]) * block.cells
+    next += stretch_size(blocks[next..])
+    to = min((Int(blocks[next - 1]) + 1) * block.cells, width)
+    read_stretch(scene, first_cell, from, to, edit red, edit infrared)
+  }
+}
+
+inline fn read_stretch(
+  scene: Scene,
+  first_cell: Size,
+  from: Size,
+  to: Size,
+  edit red: [u8],
+  edit infrared: [u8],
+) {
+  claim every i in 0..from {
+    block.reading_in(red, infrared, i) == block.reading_in(old red, old infrared, i)
   }
 
+  claim every picture: Picture {
+    if succeeds and picture.date == scene.date and picture.was_read() {
+      every i in from..to {
+        block.reading_in(red, infrared, i) == picture.reading(first_cell + i)
+      }
+    }
+  }
+
+  scene.read(first_cell + from, edit red[2 * from..2 * to], edit infrared[2 * from..2 * to])
+  prove every i in from..to {
+    block.reading_in(red, infrared, i)
+      == block.reading_in(red[2 * from..2 * to], infrared[2 * from..2 * to], i - from)
+  }
+}
+
+// Offers the hidden cells the next scene, newest first. It only reads the stretches that have some.
+pub fn Strip.offer(edit self, scene: Scene, mask: Mask) {
+  claim @first_cell == old @first_cell and @width == old @width
+  claim if succeeds { @scenes == old @scenes + 1 }
+
+  // A cell never takes a cloud, a shadow or what was left in a buffer, and never gives up a reading
+  // for an older one.
+  claim every ground: Ground {
+    if succeeds and ground.is_next(old @scenes, scene, mask) and ground.was_read() {
+      every i in 0..@width {
+        if (old self).knows(ground, i) { @knows(ground, i) }
+      }
+    }
+  }
+
+  half = @red.size
+  if @scenes == 0 {
+    read_blocks(scene, @first_cell, @width, @pending, edit @red, edit @infrared)
+    @mask_first(mask)
+  } else {
+    read_blocks(
+      scene,
+      @first_cell,
+      @width,
+      @pending,
+      edit @scratch[..half],
+      edit @scratch[half..2 * half],
+    )
+    @fill_from_scratch(mask)
+  }
+}
+
+fn Strip.mask_first(edit self, mask: Mask) {
+  require @scenes == 0
+  claim @is_after(old self, old @red, old @infrared, mask)
+
+  add_layer(edit @hidden, 0)
+  count = mask_blocks(@red, @infrared, mask, edit @hidden[1], edit @pending)
   @pending.truncate(count)
+  @scenes = 1
+}
+
+fn Strip.fill_from_scratch(edit self, mask: Mask) {
+  spec size = old @red.size
+  claim @is_after(old self, (old @scratch)[..size], (old @scratch)[size..2 * size], mask)
+
+  half = @red.size
+  add_layer(edit @hidden, @scenes)
+  count = fill_blocks(
+    edit @red,
+    edit @infrared,
+    @scratch[..half],
+    @scratch[half..2 * half],
+    mask,
+    edit @hidden[@scenes + 1],
+    edit @pending,
+  )
+  @pending.truncate(count)
+  @scenes += 1
+}
+
+// Starts the hidden cells after one more scene as a copy of those after `scenes`.
+inline fn add_layer(edit hidden: List<List<u32>>, scenes: Size) {
+  require scenes < hidden.size
+  claim hidden.size == max(old hidden.size, scenes + 2)
+  claim every n, cells in hidden {
+    cells == (old hidden)[if n == scenes + 1 { scenes } else { n }]
+  }
+
+  if scenes + 1 == hidden.size {
+    hidden.push(copy hidden[scenes])
+  } else {
+    hidden.edit_two(scenes, scenes + 1, (before, after) => after.copy_from(before))
+  }
 }
 
 // This and `fill_blocks` move the blocks that are still pending to the front, and count them.
@@ -168,18 +295,34 @@ simd fn mask_blocks(
   edit pending: [u16],
 ) -> Size {
   require red.size == hidden.size * block.bytes, infrared.size == red.size
+  proved require is_rising(pending)
+  claim result <= pending.size and are_still_pending(old pending, hidden, pending[..result])
+  claim is_masked(red, infrared, mask, old pending, old hidden, hidden)
 
   simd512.enable()
   var count = 0
   for i in 0..pending.size {
+    invariant 0 <= count <= i and every j in i..pending.size { pending[j] == (old pending)[j] }
+    invariant i == 0 or every j in 0..count { pending[j] <= (old pending)[i - 1] }
+    invariant are_still_pending((old pending)[..i], hidden, pending[..count])
+    invariant is_masked(red, infrared, mask, (old pending)[..i], old hidden, hidden)
+
     at = pending[i]
-    hidden[at] =
-      ~block.clear_cells(red.chunk(at, block.bytes), infrared.chunk(at, block.bytes), mask)
+    hidden[at] = mask_block(red, infrared, mask, at)
     pending[count] = at
     count += Int(hidden[at] != 0)
   }
 
   count
+}
+
+// Returns the block's hidden cells.
+inline fn mask_block(red: [u8], infrared: [u8], mask: Mask, at: Size) -> u32 {
+  claim every i in at * block.cells..(at + 1) * block.cells {
+    block.has(result, i % block.cells) != mask.is_clear(block.reading_in(red, infrared, i))
+  }
+
+  ~block.clear_cells(red.chunk(at, block.bytes), infrared.chunk(at, block.bytes), mask)
 }
 
 simd fn fill_blocks(
@@ -193,24 +336,70 @@ simd fn fill_blocks(
 ) -> Size {
   require red.size == hidden.size * block.bytes, infrared.size == red.size
   require older_red.size == red.size, older_infrared.size == red.size
+  proved require is_rising(pending)
+  claim result <= pending.size and are_still_pending(old pending, hidden, pending[..result])
+  claim every i in 0..hidden.size * block.cells {
+    cell_in(red, infrared, hidden, i) == cell_in(old red, old infrared, old hidden, i).offered(
+      has_block(old pending, i / block.cells),
+      block.reading_in(older_red, older_infrared, i),
+      mask,
+    )
+  }
 
   simd512.enable()
   var count = 0
-  for i in 0..pending.size {
-    at = pending[i]
-    hidden[at] = block.fill(
-      edit red.chunk(at, block.bytes),
-      edit infrared.chunk(at, block.bytes),
-      hidden[at],
-      older_red.chunk(at, block.bytes),
-      older_infrared.chunk(at, block.bytes),
-      mask,
-    )
+  for done in 0..pending.size {
+    invariant 0 <= count <= done
+      and every j in done..pending.size { pending[j] == (old pending)[j] }
+    invariant done == 0 or every j in 0..count { pending[j] <= (old pending)[done - 1] }
+    invariant are_still_pending((old pending)[..done], hidden, pending[..count])
+    invariant every i in 0..hidden.size * block.cells {
+      cell_in(red, infrared, hidden, i) == cell_in(old red, old infrared, old hidden, i).offered(
+        has_block((old pending)[..done], i / block.cells),
+        block.reading_in(older_red, older_infrared, i),
+        mask,
+      )
+    }
+
+    at = pending[done]
+    fill_block(edit red, edit infrared, older_red, older_infrared, mask, edit hidden, at)
     pending[count] = at
     count += Int(hidden[at] != 0)
   }
 
   count
+}
+
+inline fn fill_block(
+  edit red: [u8],
+  edit infrared: [u8],
+  older_red: [u8],
+  older_infrared: [u8],
+  mask: Mask,
+  edit hidden: [u32],
+  at: Size,
+) {
+  require red.size == hidden.size * block.bytes, infrared.size == red.size
+  require older_red.size == red.size, older_infrared.size == red.size, at < hidden.size
+  claim every other in 0..hidden.size { other == at or hidden[other] == (old hidden)[other] }
+  claim every i in 0..hidden.size * block.cells {
+    cell_in(red, infrared, hidden, i) == cell_in(old red, old infrared, old hidden, i)
+      .offered(i / block.cells == at, block.reading_in(older_red, older_infrared, i), mask)
+  }
+
+  hidden[at] = block.fill(
+    edit red.chunk(at, block.bytes),
+    edit infrared.chunk(at, block.bytes),
+    hidden[at],
+    older_red.chunk(at, block.bytes),
+    older_infrared.chunk(at, block.bytes),
+    mask,
+  )
+  proof {
+    block_of_bands(red, infrared, at)
+    block_of_bands(old red, old infrared, at)
+    block_of_bands(older_red, older_infrared, at)
+  }
 }
 
 // Counts and weighs each piece's cells, and adds them to its total.

@@ -1,5 +1,8 @@
 import sim
-import ./cell { Reading }
+import system { FakeDisk }
+import ./fixtures { scene_of }
+
+with Fs, Disk, FileInfo, FileControl = FakeDisk.new()
 
 const mask = Mask { cloud_red: 3000, shadow_infrared: 1200 }
 
@@ -8,16 +11,21 @@ const identity = Line { base: 0, rise: 1024, heaviest: 1024 }
 
 data Pass { red: List<u16>, infrared: List<u16> }
 
+// The strips start after a cell of grass, which is none of theirs.
+const first_cell = 1
+
 // Returns the stretches of cells that were read.
 fn Strip.offer_pass(edit self, pass: Pass, any_mask: Mask) -> List<(Int, Int)> {
+  scene = scene_of([1000] + pass.red, [3000] + pass.infrared)
+  earlier = Disk.read_at.calls.size
+  @offer(scene, any_mask)
+
   var stretches = List<(Int, Int)>()
-  @offer(any_mask, (at, edit red, edit infrared) => {
-    stretches.push((at, at + red.size / 2))
-    for i in 0..red.size / 2 {
-      red.store_le16(2 * i, pass.red[at + i])
-      infrared.store_le16(2 * i, pass.infrared[at + i])
-    }
-  })
+  for call in Disk.read_at.calls[earlier..] {
+    some(:ok(size)) = call.result else panic("the disk works")
+    from = call.args.at / 2 - first_cell
+    stretches.push_unique((from, from + size / 2))
+  }
 
   stretches
 }
@@ -34,7 +42,7 @@ fn Strip.totals(
   any_mask: Mask,
   line: Line,
 ) -> List<Total> {
-  @restart(passes[0].red.size, pieces)
+  @restart(first_cell, passes[0].red.size, pieces)
   for pass in passes { _ = @offer_pass(pass, any_mask) }
   var totals = List.filled(pieces.size, Total {})
   @tally(pieces, line, edit totals)
@@ -62,7 +70,7 @@ test "only the stretches with wanted cells that are still hidden are read" {
   for cloud in [40, 700, 3000, 8999] { pass.red[cloud] = 6000 }
   pieces = pieces_of([(0, 1000), (8000, 9000)])
   var strip = Strip.new(9000)
-  strip.restart(9000, pieces)
+  strip.restart(first_cell, 9000, pieces)
   expect strip.offer_pass(pass, mask) == [(0, 1024), (8000, 9000)]
   expect strip.offer_pass(pass, mask) == [(32, 704), (8992, 9000)]
 }

@@ -126,14 +126,11 @@ fn Survey.of_band(self, areas: [Area], top: Int, bottom: Int) -> List<(Plot, Tot
   for i, pieces in plan.strips {
     if pieces.is_empty() { continue }
     first = start + i * width
-    cells.restart(min(width, end - first), pieces)
+    cells.restart(first, min(width, end - first), pieces)
 
     // Reading the files is most of the work, so it stops once no cell is hidden.
     for scene in @scenes {
-      cells.offer(
-        @mask,
-        (at, edit red, edit infrared) => scene.read(first + at, edit red, edit infrared),
-      )
+      cells.offer(scene, @mask)
       if cells.is_full() { break }
     }
 

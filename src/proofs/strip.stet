@@ -15,6 +15,91 @@ spec fn is_hidden(hidden: [u32], i: Int) -> Bool {
   0 <= i < hidden.size * block.cells and block.has(hidden[i / block.cells], i % block.cells)
 }
 
+// Whether the buffers have the picture's readings in these blocks of the strip.
+spec fn has_read(
+  picture: Picture,
+  first_cell: Int,
+  width: Int,
+  blocks: [u16],
+  red: [u8],
+  infrared: [u8],
+) -> Bool {
+  every i in 0..width {
+    if has_block(blocks, i / block.cells) {
+      block.reading_in(red, infrared, i) == picture.reading(first_cell + i)
+    }
+  }
+}
+
+// Whether `after` has, in order, each block of `before` that has a hidden cell.
+spec fn are_still_pending(before: [u16], hidden: [u32], after: [u16]) -> Bool {
+  is_rising(after) and every at in before {
+    at < hidden.size and (hidden[at] == 0 or has_block(after, at))
+  }
+}
+
+// Whether the cells of these blocks are now hidden just where the mask says, and no others changed.
+spec fn is_masked(
+  red: [u8],
+  infrared: [u8],
+  mask: Mask,
+  blocks: [u16],
+  before: [u32],
+  after: [u32],
+) -> Bool {
+  every i in 0..after.size * block.cells {
+    is_hidden(after, i)
+      == if has_block(blocks, i / block.cells) {
+        not mask.is_clear(block.reading_in(red, infrared, i))
+      } else {
+        is_hidden(before, i)
+      }
+  }
+}
+
+// A cell's reading, or none while it's hidden.
+spec data Cell { reading: Reading? }
+
+spec fn cell_in(red: [u8], infrared: [u8], hidden: [u32], i: Int) -> Cell {
+  Cell { reading: if is_hidden(hidden, i) { none } else { block.reading_in(red, infrared, i) } }
+}
+
+spec fn Cell.offered(self, is_pending: Bool, older: Reading, mask: Mask) -> Cell {
+  if @reading is none and is_pending and mask.is_clear(older) {
+    Cell { reading: older }
+  } else {
+    self
+  }
+}
+
+// Whether this is the strip `before`, once its pending blocks have been offered these bands.
+spec fn Strip.is_after(self, before: Strip, red: [u8], infrared: [u8], mask: Mask) -> Bool {
+  @first_cell == before.first_cell
+    and @width == before.width
+    and @scenes == before.scenes + 1
+    and (every n in 0..@scenes { @hidden[n] == before.hidden[n] })
+    and are_still_pending(before.pending, @hidden[@scenes], @pending)
+    and every i in 0..@width {
+      cell_in(@red, @infrared, @hidden[@scenes], i)
+        == cell_in(before.red, before.infrared, before.hidden[before.scenes], i).offered(
+          has_block(before.pending, i / block.cells),
+          block.reading_in(red, infrared, i),
+          mask,
+        )
+    }
+}
+
+proof fn block_of_bands(red: [u8], infrared: [u8], at: Size) {
+  require (at + 1) * block.bytes <= red.size <= 1 << 48, infrared.size == red.size
+  claim every i in at * block.cells..(at + 1) * block.cells {
+    block.reading_in(red, infrared, i) == block.reading_at(
+      red[at * block.bytes..(at + 1) * block.bytes],
+      infrared[at * block.bytes..(at + 1) * block.bytes],
+      i % block.cells,
+    )
+  }
+}
+
 // What the plain integer rules make of a cell of the buffers.
 spec fn forage_at(red: [u8], infrared: [u8], hidden: [u32], line: Line, i: Int) -> Int {
   claim 0 <= result <= 50_000
