@@ -16,6 +16,10 @@ pub fn Bounds.join(self, other: Bounds) -> Bounds {
   }
 }
 
+pub spec fn Bounds.holds(self, run: Run) -> Bool {
+  @top <= run.row < @bottom and @left <= run.from and run.to <= @right
+}
+
 fn bounds_of(run: Run) -> Bounds {
   Bounds { top: run.row, bottom: run.row + 1, left: run.from, right: run.to }
 }
@@ -25,6 +29,8 @@ fn bounds_of(run: Run) -> Bounds {
 data Step { shift: i16, width_and_row: u16 }
 
 inline fn Step.between(last: Run, next: Run) -> Step? {
+  claim if result is some(step) { step.leads(last, next) }
+
   down = next.row - last.row
   if not 0 <= down <= 1 { return none }
   Step {
@@ -33,7 +39,15 @@ inline fn Step.between(last: Run, next: Run) -> Step? {
   }
 }
 
+spec fn Step.leads(self, last: Run, next: Run) -> Bool {
+  next.row == last.row + @width_and_row % 2
+    and next.from == last.from + @shift
+    and next.to == next.from + @width_and_row / 2
+}
+
 inline fn Step.after(self, last: Run) -> Run {
+  claim @leads(last, result)
+
   from = last.from + @shift
   Run { row: last.row + (@width_and_row & 1), from, to: from + (@width_and_row >> 1) }
 }
@@ -44,19 +58,53 @@ data Leg { first: Run, first_step: Size }
 // Unpacking has to start at a leg, so this limits the work of finding a row.
 const max_steps = 64
 
-// `size` counts the cells, including any that lie off the grid.
+// `size` counts the cells, including any that lie off the grid. `packed` has the runs that the legs
+// and the steps stand for.
 pub type Footprint {
   pub readonly size: Size,
   pub readonly bounds: Bounds,
+  pub readonly packed: ProofOnly<List<Run>>,
   legs: List<Leg>,
   steps: List<Step>,
+}
+  claim @size == @packed.sum(run => run.to - run.from)
+  claim every run in @packed { @bounds.holds(run) }
+  claim is_in_order(@packed) and are_packed(@packed, @legs, @steps)
+
+spec fn is_in_order(runs: [Run]) -> Bool {
+  every j in 0..runs.size {
+    every i in 0..j { runs[i].row <= runs[j].row }
+  }
+}
+
+spec fn end_of(legs: [Leg], at: Int, step_count: Int) -> Int {
+  if 0 <= at + 1 < legs.size { legs[at + 1].first_step } else { step_count }
+}
+
+// Each leg and each step stands for one run, so the leg at `at` has the run at `at + first_step`.
+spec fn are_packed(runs: [Run], legs: [Leg], steps: [Step]) -> Bool {
+  runs.size == legs.size + steps.size
+    and end_of(legs, -1, steps.size) == 0
+    and every at, leg in legs {
+      end = end_of(legs, at, steps.size)
+      leg.first_step <= end <= steps.size
+        and runs[at + leg.first_step] == leg.first
+        and every i in leg.first_step..end { steps[i].leads(runs[at + i], runs[at + i + 1]) }
+    }
+}
+
+pub Footprint is Equal {
+  fn equals(self, other: Footprint) -> Bool {
+    (@size, @bounds) == (other.size, other.bounds) and @legs == other.legs and @steps == other.steps
+  }
 }
 
 // The runs have to be in order of their rows.
 pub fn Footprint.of(runs: [Run]) -> Footprint {
   require runs.is_sorted_by(run => run.row)
-  claim result.size == runs.sum(run => run.width())
-  tested claim result.runs() == runs
+  claim result.packed == runs
+  claim result.size == runs.sum(run => run.to - run.from)
+  claim result.runs() == runs
 
   var size = 0, legs = List<Leg>(), steps = List<Step>(), steps_left = 0
   var bounds = runs.first().map(run => bounds_of(run))
@@ -64,6 +112,11 @@ pub fn Footprint.of(runs: [Run]) -> Footprint {
   legs.reserve(runs.size.ceil_div(max_steps))
   steps.reserve(runs.size)
   for i, run in runs {
+    invariant size == runs[..i].sum(each => each.to - each.from)
+    invariant every each in runs[..i] { bounds.holds(each) }
+    invariant is_in_order(runs[..i]) and are_packed(runs[..i], legs, steps)
+    invariant steps_left <= 0 or legs.size > 0
+
     size += run.width()
     bounds = bounds.join(bounds_of(run))
     if steps_left > 0 and Step.between(runs[i - 1], run) is some(step) {
@@ -75,19 +128,33 @@ pub fn Footprint.of(runs: [Run]) -> Footprint {
     }
   }
 
-  Footprint { size, bounds, legs, steps }
+  Footprint { size, bounds, packed: proof_only(runs), legs, steps }
 }
 
 pub fn Footprint.run_count(self) -> Size { @legs.size + @steps.size }
 
-// Visits the runs in the rows `top..bottom`, in order.
-pub inline fn Footprint.each_run(self, top: Int, bottom: Int, visit: fn(Run)) {
-  for at in max(@legs.partition_point(leg => leg.first.row < top) - 1, 0)..@legs.size {
+// Replaces `runs` with those in the rows `top..bottom`, in order. Callers use one list many times.
+pub inline fn Footprint.unpack(self, top: Int, bottom: Int, edit runs: List<Run>) {
+  claim runs == in_rows(@packed, top, bottom)
+
+  runs.clear()
+  first = max(@legs.partition_point(leg => leg.first.row < top) - 1, 0)
+  proof none_in_rows(@packed, 0, first + end_of(@legs, first - 1, @steps.size), top, bottom)
+  for at in first..@legs.size {
+    invariant runs == in_rows(@packed[..at + end_of(@legs, at - 1, @steps.size)], top, bottom)
+
     var run = @legs[at].first, next = @legs[at].first_step
     end = @legs.get(at + 1)?.first_step else @steps.size
     loop {
-      if run.row >= bottom { return }
-      if run.row >= top { visit(run) }
+      invariant @legs[at].first_step <= next <= end and run == @packed[at + next]
+      invariant runs == in_rows(@packed[..at + next], top, bottom)
+
+      if run.row >= bottom {
+        proof none_in_rows(@packed, at + next, @packed.size, top, bottom)
+        return
+      }
+
+      if run.row >= top { runs.push(run) }
       if next >= end { break }
       run = @steps[next].after(run)
       next += 1
@@ -95,8 +162,19 @@ pub inline fn Footprint.each_run(self, top: Int, bottom: Int, visit: fn(Run)) {
   }
 }
 
+pub spec fn in_rows(runs: [Run], top: Int, bottom: Int) -> [Run] {
+  runs.filter(run => top <= run.row < bottom)
+}
+
+proof fn none_in_rows(runs: [Run], from: Int, to: Int, top: Int, bottom: Int) {
+  require 0 <= from <= to <= runs.size, every i in from..to { not top <= runs[i].row < bottom }
+  claim in_rows(runs[..to], top, bottom) == in_rows(runs[..from], top, bottom)
+}
+
 pub fn Footprint.runs(self) -> List<Run> {
+  claim result == @packed
+
   var runs = List<Run>()
-  @each_run(@bounds.top, @bounds.bottom, run => runs.push(run))
+  @unpack(@bounds.top, @bounds.bottom, edit runs)
   runs
 }

@@ -20,14 +20,14 @@ test "any rows give back the runs that were packed" (count: u8, top: i8, height:
   }
 
   var visited = List<Run>()
-  Footprint.of(runs).each_run(top, Int(top) + height, run => visited.push(run))
+  Footprint.of(runs).unpack(top, Int(top) + height, edit visited)
   expect visited == runs.filter(run => top <= run.row < Int(top) + height)
 }
 
 test "a tall area is found from any row" {
   footprint = Footprint.of(List.filled_by(200, i => Run { row: i / 2, from: i, to: i + 1 }))
   row = each(0..100)
-  var columns = List<Int>()
-  footprint.each_run(row, row + 1, run => columns.push(run.from))
-  expect columns == [2 * row, 2 * row + 1]
+  var runs = List<Run>()
+  footprint.unpack(row, row + 1, edit runs)
+  expect runs.map(run => run.from) == [2 * row, 2 * row + 1]
 }

@@ -52,13 +52,14 @@ fn are_apart(areas: [Area], bounds: Bounds, band_cells: Size = 1 << 20) -> Bool 
 // an odd number of runs then lie between the first and second bits, the third and fourth, and so
 // on.
 fn count_odd_cells(areas: [Area], band: Bounds) -> Int {
-  var ends = List.filled(band.cells() / 64 + 1, u64(0))
+  var ends = List.filled(band.cells() / 64 + 1, u64(0)), runs = List<Run>()
   for area in areas {
     if area.cells.bounds.bottom <= band.top or band.bottom <= area.cells.bounds.top { continue }
-    area.cells.each_run(band.top, band.bottom, run => {
+    area.cells.unpack(band.top, band.bottom, edit runs)
+    for run in runs {
       start = (run.row - band.top) * (band.right - band.left) - band.left
       for end in [start + run.from, start + run.to] { ends[end >> 6] ^= u64(1) << (end & 63) }
-    })
+    }
   }
 
   var count = 0, sign = -1

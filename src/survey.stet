@@ -5,6 +5,7 @@ import ./areas { Area, bounds_of }
 import ./cell { Line, Mask }
 import ./frame { Frame, Tile }
 import ./grid { Grid }
+import ./outline { Run }
 import ./scenes { Scene }
 import ./strip { Piece, Strip, Tally, Total, Width }
 
@@ -85,13 +86,13 @@ fn Survey.off_grid(self, area: Area) -> Findings {
   bounds = area.cells.bounds
   if bounds.join(@grid.bounds()) == @grid.bounds() { return findings }
 
-  area.cells.each_run(bounds.top, bounds.bottom, run => {
+  for run in area.cells.runs() {
     // The columns `from..to` are the part of the run that's on the grid.
     from = min(max(run.from, 0), run.to)
     to = if 0 <= run.row < @grid.rows { @grid.columns.clamp(from, run.to) } else { from }
     @add_hidden(edit findings, run.row, run.from, from)
     @add_hidden(edit findings, run.row, to, run.to)
-  })
+  }
 
   findings
 }
@@ -112,11 +113,12 @@ fn Survey.of_band(self, areas: [Area], top: Int, bottom: Int) -> List<(Plot, Tot
   (start, end) = (top * @grid.columns, bottom * @grid.columns)
   width = min(1 << @strip_bits, end - start)
   var plan = Plan { strips: List.filled((end - start).ceil_div(width), []) }
+  var runs = List<Run>()
   for position, area in areas {
     var row = max(area.cells.bounds.top, top)
     while row < min(area.cells.bounds.bottom, bottom) {
       next_row = min(@frame.tile_bottom(row), bottom)
-      @plan_rows(edit plan, start, position, area, row, next_row)
+      @plan_rows(edit plan, start, position, area, row, next_row, edit runs)
       row = next_row
     }
   }
@@ -155,6 +157,7 @@ fn Survey.plan_rows(
   area: Area,
   top: Int,
   bottom: Int,
+  edit runs: List<Run>,
 ) {
   (left, right) = (max(area.cells.bounds.left, 0), min(area.cells.bounds.right, @grid.columns))
   if left >= right { return }
@@ -167,7 +170,8 @@ fn Survey.plan_rows(
 
   (bits, tile_width, columns) = (@strip_bits, @frame.tile_width, @grid.columns)
   first_end = @frame.tile_end(left)
-  area.cells.each_run(top, bottom, run => {
+  area.cells.unpack(top, bottom, edit runs)
+  for run in runs {
     row_start = run.row * columns - start
     var column = max(run.from, left)
     while column < min(run.to, right) {
@@ -183,5 +187,5 @@ fn Survey.plan_rows(
 
       column = end
     }
-  })
+  }
 }
