@@ -10,8 +10,15 @@ type Band = red | infrared
 
 // The scenes up to some day, newest first, and the grid that they share.
 pub type Archive { folder: Path, pub readonly grid: Grid, pub readonly dates: List<Date> }
+  claim every j in 0..@dates.size {
+    every i in 0..j { @dates[i] > @dates[j] }
+  }
 
 pub fn Archive.list(survey: Path, last_day: Date) -> Archive {
+  claim if succeeds {
+    every date in result.dates { date <= last_day }
+  }
+
   folder: Path = "{survey}/scenes"
   dates = scene_dates(io.list_names(folder)).filter(date => date <= last_day)
   newest = dates.first() else fail mistake("scenes: there's no scene from {last_day} or earlier")
@@ -32,8 +39,18 @@ fn stem(date: Date, band: Band) -> Text { "{date}-{band.name}" }
 
 // Other files, such as the .prj that GDAL writes, are passed over, but a misnamed grid isn't.
 fn scene_dates(names: [Text]) -> List<Date> {
+  claim if succeeds {
+    every j in 0..result.size {
+      every i in 0..j { result[i] > result[j] }
+    }
+  }
+
   var dates = List<Date>()
   for name in names {
+    invariant every j in 0..dates.size {
+      every i in 0..j { dates[i] != dates[j] }
+    }
+
     if name.starts_with(".") or not name.lower_ascii().ends_with(".bil") { continue }
     dates.push_unique(
       date_in_name(name) else fail mistake(
@@ -58,7 +75,15 @@ fn read_header(folder: Path, date: Date, band: Band) -> Grid {
 
 pub type Scene { pub readonly date: Date, grid: Grid, red: io.File, infrared: io.File }
 
+pub spec fn are_newest_first(scenes: [Scene]) -> Bool {
+  every j in 0..scenes.size {
+    every i in 0..j { scenes[i].date > scenes[j].date }
+  }
+}
+
 pub fn Archive.open(self, date: Date) -> Scene {
+  claim if succeeds { result.date == date }
+
   Scene { date, grid: @grid, red: @open_band(date, :red), infrared: @open_band(date, :infrared) }
 }
 
@@ -75,7 +100,23 @@ fn Archive.open_band(self, date: Date, band: Band) -> io.File {
 
 // Opens the scenes that are at most `max_age` days old, newest first.
 pub fn Archive.open_recent(self, today: Date, max_age: Size) -> List<Scene> {
-  @dates.filter(date => time.days_between(date, today) <= max_age).map(date => @open(date))
+  claim if succeeds { are_newest_first(result) }
+  claim if succeeds {
+    result.map(scene => scene.date)
+      == @dates.filter(date => time.days_between(date, today) <= max_age)
+  }
+
+  var scenes = List<Scene>()
+  for done, date in @dates {
+    invariant are_newest_first(scenes)
+    invariant every scene in scenes { done > 0 and scene.date >= @dates[done - 1] }
+    invariant scenes.map(scene => scene.date)
+      == @dates[..done].filter(each => time.days_between(each, today) <= max_age)
+
+    if time.days_between(date, today) <= max_age { scenes.push(@open(date)) }
+  }
+
+  scenes
 }
 
 // Fills both buffers with the cells from this one on, which may span several rows.

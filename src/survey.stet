@@ -9,7 +9,7 @@ import ./outline { Run }
 import ./scenes { Scene }
 import ./strip { Piece, Strip, Tally, Total, Width }
 
-// `scenes` has the newest first. A strip has 2 to the power of `strip_bits` cells.
+// A strip has 2 to the power of `strip_bits` cells.
 pub data Survey {
   grid: Grid,
   scenes: List<Scene>,
@@ -44,6 +44,7 @@ const strips_per_band = 16
 
 // Returns the findings of each area, in order.
 pub fn Survey.of_areas(self, areas: [Area]) -> List<Findings> {
+  proved require scenes.are_newest_first(@scenes)
   claim if succeeds {
     result.size == areas.size and every i, area in areas {
       result[i].tally.clear + result[i].tally.hidden == area.cells.size
