@@ -51,3 +51,41 @@ pub spec fn Ground.source(self, cell_number: Int) -> Int {
 pub spec fn Ground.is_next(self, count: Int, scene: Scene, mask: Mask) -> Bool {
   0 <= count < @pictures.size and @pictures[count].date == scene.date and @mask == mask
 }
+
+// What can be added up over cells. `from_scene(n)` counts those whose reading is from the picture
+// at n or an older one.
+pub spec type Measure = cells | clear | forage | from_scene(Size)
+
+pub spec fn Ground.value(self, measure: Measure, cell_number: Int) -> Int {
+  claim result >= 0
+
+  source = @source(cell_number)
+  is_clear = source < @pictures.size
+  match measure {
+    :cells => 1
+    :clear => Int(is_clear)
+    :forage => if is_clear {
+      @line.forage(@pictures[source].reading(cell_number).greenness())
+    } else {
+      0
+    }
+    :from_scene(n) => Int(is_clear and source >= n)
+  }
+}
+
+// Adds up the cells `from..to`.
+pub spec fn Ground.between(self, measure: Measure, from: Int, to: Int) -> Int {
+  decreases to - from
+  claim result >= 0
+  claim if measure is :cells { result == max(to - from, 0) }
+
+  if to <= from { 0 } else { @between(measure, from, to - 1) + @value(measure, to - 1) }
+}
+
+// The sweep only keeps whether there are any cells from a scene, and keeps the other sums in full.
+pub spec fn Measure.agrees(self, a: Int, b: Int) -> Bool {
+  if self is :from_scene(_) { (a > 0) == (b > 0) } else { a == b }
+}
+
+// One sum over one area's cells. The steps of the sweep claim to be right about every such sum.
+pub spec data Question { ground: Ground, measure: Measure, area: Int }

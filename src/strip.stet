@@ -6,7 +6,8 @@ import masks
 import cpu/simd512
 import ./block
 import ./cell { Line, Mask, Reading }
-import ./ground { Ground, Picture }
+import ./frame { Tile }
+import ./ground { Ground, Measure, Picture, Question }
 import ./scenes { Scene }
 
 // A strip this long stays in the processor's cache, and its sums fit in narrow lanes.
@@ -23,11 +24,48 @@ pub fn Tally.add(edit self, other: Tally) {
   @forage += other.forage
 }
 
-// The clear cells of `tally` got their readings from the newest `scenes` scenes, and no fewer.
-pub data Total { tally: Tally = Tally {}, scenes: Size = 0 }
+pub spec fn Tally.amount(self, measure: Measure) -> Int {
+  match measure {
+    :cells => @clear + @hidden
+    :clear => @clear
+    :forage => @forage
+    :from_scene(_) => 0
+  }
+}
+
+// The cells of one area that are in one tile of the map. The clear ones got their readings from the
+// newest `scenes` scenes, and no fewer.
+pub data Total { area: Size = 0, tile: Tile = (0, 0), tally: Tally = Tally {}, scenes: Size = 0 }
+
+pub spec fn Total.amount(self, measure: Measure) -> Int {
+  if measure is :from_scene(n) { Int(@scenes > n) } else { @tally.amount(measure) }
+}
+
+// The answer that these totals give.
+pub spec fn counted(question: Question, totals: [Total]) -> Int {
+  claim result >= 0
+
+  totals.sum(total => if total.area == question.area { total.amount(question.measure) } else { 0 })
+}
 
 // The strip's cells in `from..to`, and the position of the Total that they count toward.
-pub data Piece { from: u32, to: u32, total: u32 } where from < to <= max_cells
+pub data Piece { from: u32, to: u32, total: u32, area: ProofOnly<Size> = proof_only(0) }
+  where from < to <= max_cells
+
+pub spec fn Piece.fits(self, width: Int, totals: [Total]) -> Bool {
+  @to <= width and @total < totals.size and totals[@total].area == @area
+}
+
+// The right answer for these pieces of the strip that starts at `first_cell`.
+pub spec fn owed(question: Question, first_cell: Int, pieces: [Piece]) -> Int {
+  claim result >= 0
+
+  pieces.sum(piece => if piece.area == question.area {
+    question.ground.between(question.measure, first_cell + piece.from, first_cell + piece.to)
+  } else {
+    0
+  })
+}
 
 pub type Strip {
   pub readonly first_cell: Size,
@@ -61,6 +99,14 @@ pub spec fn Strip.knows(self, ground: Ground, i: Int) -> Bool {
     } else {
       has_block(@pending, i / block.cells)
     }
+}
+
+// Whether it's right about the piece's cells, and no other scene would add to them.
+pub spec fn Strip.has_settled(self, ground: Ground, piece: Piece) -> Bool {
+  every i in Int(piece.from)..Int(piece.to) {
+    @knows(ground, i)
+      and (ground.source(@first_cell + i) < @scenes or @scenes == ground.pictures.size)
+  }
 }
 
 // These let a vector be loaded from any block.
@@ -135,7 +181,17 @@ fn wanted_blocks(pieces: [Piece]) -> List<u16> {
   blocks
 }
 
-pub fn Strip.is_full(self) -> Bool { @pending.is_empty() }
+pub fn Strip.is_full(self) -> Bool {
+  claim if result {
+    every ground: Ground {
+      every i in 0..@width {
+        if @knows(ground, i) { ground.source(@first_cell + i) < @scenes }
+      }
+    }
+  }
+
+  @pending.is_empty()
+}
 
 // A read costs about as much as copying this many blocks, so a shorter gap is read with the rest.
 const max_gap = 80
@@ -404,47 +460,122 @@ inline fn fill_block(
 
 // Counts and weighs each piece's cells, and adds them to its total.
 pub simd fn Strip.tally(edit self, pieces: [Piece], line: Line, edit totals: [Total]) {
-  require every piece in pieces { piece.to <= @width }
+  proved require every piece in pieces { piece.fits(@width, totals) }
+  claim every at, total in totals { total.area == (old totals)[at].area }
+
+  // Each cell is counted once, whatever was read. It's counted as clear, weighed and dated by its
+  // latest clear reading, and as hidden if it has none.
+  claim every question: Question {
+    if (old self).can_answer(question, pieces, line) {
+      question.measure.agrees(
+        counted(question, totals),
+        counted(question, old totals) + owed(question, old @first_cell, pieces),
+      )
+    }
+  }
 
   simd512.enable()
-  hidden = @hidden[@scenes]
-  forage = simd_forage(@red, @infrared, hidden, pieces, line, edit @scratch)
+  forage = simd_forage(@red, @infrared, @hidden[@scenes], pieces, line, edit @scratch)
   for i, piece in pieces {
-    edit total = totals[piece.total]
-
-    // Usually the scenes that the total already counts leave nothing hidden near the piece.
-    var hidden_cells = 0
-    if has_hidden_near(@hidden[min(total.scenes, @scenes)], piece) {
-      hidden_cells = count_hidden(hidden, piece)
-      while total.scenes < @scenes and count_hidden(@hidden[total.scenes], piece) > hidden_cells {
-        total.scenes += 1
+    invariant every at, total in totals { total.area == (old totals)[at].area }
+    invariant every question: Question {
+      if (old self).can_answer(question, pieces, line) {
+        question.measure.agrees(
+          counted(question, totals),
+          counted(question, old totals) + owed(question, @first_cell, pieces[..i]),
+        )
       }
     }
 
-    clear = Int(piece.to - piece.from) - hidden_cells
-    total.tally.add(Tally { clear, hidden: hidden_cells, forage: forage[i] })
+    spec before = totals[piece.total]
+    add_piece(@hidden, @scenes, piece, forage[i], edit totals[piece.total])
+    prove every question: Question {
+      if (old self).can_answer(question, pieces, line) {
+        has_added(question, @first_cell, piece, before, totals[piece.total])
+      }
+    } by {
+      piece_is_added(old self, question, piece, before, totals[piece.total])
+    }
   }
+}
+
+pub spec fn Strip.can_answer(self, question: Question, pieces: [Piece], line: Line) -> Bool {
+  question.measure is :cells
+    or question.ground.line == line
+      and every piece in pieces { @has_settled(question.ground, piece) }
+}
+
+inline fn add_piece(
+  hidden: [List<u32>],
+  scenes: Size,
+  piece: Piece,
+  forage: u32,
+  edit total: Total,
+) {
+  claim total.area == old total.area and total.tally.forage == old total.tally.forage + forage
+  claim total.amount(:cells) == (old total).amount(:cells) + piece.to - piece.from
+  claim scenes < hidden.size and is_counted(hidden, scenes, piece, old total, total)
+
+  last = hidden[scenes]
+
+  // Usually the scenes that the total already counts leave nothing hidden near the piece.
+  var hidden_cells = 0
+  if has_hidden_near(hidden[min(total.scenes, scenes)], piece) {
+    hidden_cells = count_hidden(last, piece)
+    while total.scenes < scenes and count_hidden(hidden[total.scenes], piece) > hidden_cells {
+      invariant total.area == old total.area and total.tally == old total.tally
+      invariant total.scenes == old total.scenes
+        or (old total.scenes < total.scenes <= scenes
+          and hidden_in(hidden[total.scenes - 1], piece) > hidden_cells)
+
+      total.scenes += 1
+    }
+  }
+
+  clear = Int(piece.to - piece.from) - hidden_cells
+  total.tally.add(Tally { clear, hidden: hidden_cells, forage })
 }
 
 // Whether any block that the piece touches has a hidden cell.
 inline fn has_hidden_near(hidden: [u32], piece: Piece) -> Bool {
+  claim result or hidden_in(hidden, piece) == 0
+
   end = Int(piece.to).ceil_div(block.cells)
   for at in Int(piece.from) / block.cells..end by 16 {
+    invariant every each in Int(piece.from) / block.cells..min(at, end) {
+      each < hidden.size and hidden[each] == 0
+    }
+
     blocks = hidden[at..at + 16]
     if masks.first_set_bit(masks.bitmask_x16(i => blocks[i] != 0)) < min(end - at, 16) {
       return true
     }
   }
 
+  prove every i in Int(piece.from)..Int(piece.to) { not is_hidden(hidden, i) }
   false
 }
 
 inline fn count_hidden(hidden: [u32], piece: Piece) -> Int {
+  claim result == hidden_in(hidden, piece)
+
   (first, last) = (Int(piece.from), Int(piece.to) - 1)
   blocks = hidden[first / block.cells..last / block.cells + 1]
-  before = u64(blocks[0]) & ((u64(1) << (first % block.cells)) - 1)
+  before = count_below(blocks[0], first % block.cells)
   after = u64(blocks[blocks.size - 1]) >> (last % block.cells + 1)
-  blocks.sum(cells => cells.count_ones()) - before.count_ones() - after.count_ones()
+  proof {
+    ones_are_hidden_cells(hidden, first, last + 1)
+    ones_split(blocks[blocks.size - 1], last % block.cells + 1)
+  }
+
+  blocks.sum(cells => cells.count_ones()) - before - after.count_ones()
+}
+
+// Counts the set's cells that are before this one.
+inline fn count_below(set: u32, i: Int) -> Int {
+  require 0 <= i <= block.cells
+
+  (u64(set) & ((u64(1) << i) - 1)).count_ones()
 }
 
 // Returns the sum of each piece's kg/ha. Only the SIMD version uses `sums`.
@@ -458,7 +589,6 @@ fn plain_forage(
 ) -> List<u32> {
   require red.size == hidden.size * block.bytes, infrared.size == red.size
   require sums.size == 2 * (red.size + block.bytes)
-  require every piece in pieces { piece.to <= hidden.size * block.cells }
   claim are_weighed(red, infrared, hidden, pieces, line, result)
 
   var totals = List<u32>()
@@ -493,7 +623,7 @@ simd fn simd_forage(
 ) -> List<u32> {
   require red.size == hidden.size * block.bytes, infrared.size == red.size
   require sums.size == 2 * (red.size + block.bytes)
-  require every piece in pieces { piece.to <= hidden.size * block.cells }
+  proved require every piece in pieces { piece.to <= hidden.size * block.cells }
   claim are_weighed(red, infrared, hidden, pieces, line, result)
   claim same as plain_forage except [sums]
 

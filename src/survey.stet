@@ -36,9 +36,6 @@ fn Findings.note_date(edit self, date: Date) {
   if date <= (@oldest else date) { @oldest = date }
 }
 
-// The cells of one area that are in one tile.
-data Plot { area: Size, tile: Tile }
-
 // A band is the rows that one core takes at a time, which is about this many strips.
 const strips_per_band = 16
 
@@ -71,10 +68,10 @@ fn Survey.sweep(self, areas: [Area]) -> List<Findings> {
     areas.map(area => @off_grid(area)),
     top => @of_band(areas, top, min(top + height, end_row)),
     (edit findings, take totals) => {
-      for (plot, total) in totals {
-        findings[plot.area].add(plot.tile, total.tally)
+      for total in totals {
+        findings[total.area].add(total.tile, total.tally)
         if total.scenes > 0 {
-          findings[plot.area].note_date(@scenes[total.scenes - 1].date)
+          findings[total.area].note_date(@scenes[total.scenes - 1].date)
         }
       }
     },
@@ -107,10 +104,10 @@ fn Survey.add_hidden(self, edit findings: Findings, row: Int, from: Int, to: Int
   }
 }
 
-// What has to be tallied in a band: each strip's pieces, and the plots that they count toward.
-data Plan { strips: List<List<Piece>>, plots: List<Plot> = [] }
+// What has to be tallied in a band: each strip's pieces, and the totals that they count toward.
+data Plan { strips: List<List<Piece>>, totals: List<Total> = [] }
 
-fn Survey.of_band(self, areas: [Area], top: Int, bottom: Int) -> List<(Plot, Total)> {
+fn Survey.of_band(self, areas: [Area], top: Int, bottom: Int) -> List<Total> {
   (start, end) = (top * @grid.columns, bottom * @grid.columns)
   width = min(1 << @strip_bits, end - start)
   var plan = Plan { strips: List.filled((end - start).ceil_div(width), []) }
@@ -124,8 +121,8 @@ fn Survey.of_band(self, areas: [Area], top: Int, bottom: Int) -> List<(Plot, Tot
     }
   }
 
-  if plan.plots.is_empty() { return [] }
-  var cells = Strip.new(width), totals = List.filled(plan.plots.size, Total {})
+  if plan.totals.is_empty() { return [] }
+  var cells = Strip.new(width), totals = take plan.totals
   for i, pieces in plan.strips {
     if pieces.is_empty() { continue }
     first = start + i * width
@@ -140,12 +137,8 @@ fn Survey.of_band(self, areas: [Area], top: Int, bottom: Int) -> List<(Plot, Tot
     cells.tally(pieces, @line, edit totals)
   }
 
-  var found = List<(Plot, Total)>()
-  for i, total in totals {
-    if total != (Total {}) { found.push((plan.plots[i], total)) }
-  }
-
-  found
+  totals.retain(total => total.tally != (Tally {}))
+  totals
 }
 
 // Cuts an area's runs in one row of tiles into pieces, each in one tile and one strip. `start` is
@@ -163,10 +156,10 @@ fn Survey.plan_rows(
   (left, right) = (max(area.cells.bounds.left, 0), min(area.cells.bounds.right, @grid.columns))
   if left >= right { return }
 
-  first_plot = plan.plots.size
+  first_total = plan.totals.size
   (tile_row, first_tile) = @frame.tile_at(top, left)
   for tile in first_tile..=@frame.tile_at(top, right - 1).1 {
-    plan.plots.push(Plot { area: position, tile: (tile_row, tile) })
+    plan.totals.push(Total { area: position, tile: (tile_row, tile) })
   }
 
   (bits, tile_width, columns) = (@strip_bits, @frame.tile_width, @grid.columns)
@@ -183,7 +176,8 @@ fn Survey.plan_rows(
       plan.strips[strip_at].push(Piece {
         from: u32(column - origin),
         to: u32(end - origin),
-        total: u32(first_plot + tile),
+        total: u32(first_total + tile),
+        area: proof_only(position),
       })
 
       column = end

@@ -188,3 +188,152 @@ proof fn windows_differ(
     prove is_added(red, infrared, hidden, line, sums, to - 1)
   }
 }
+
+spec fn hidden_between(hidden: [u32], from: Int, to: Int) -> Int {
+  decreases to - from
+  claim 0 <= result <= max(to - from, 0)
+  claim if (every i in from..to { not is_hidden(hidden, i) }) { result == 0 }
+
+  if to <= from {
+    0
+  } else {
+    hidden_between(hidden, from, to - 1) + Int(is_hidden(hidden, to - 1))
+  }
+}
+
+spec fn hidden_in(hidden: [u32], piece: Piece) -> Int {
+  hidden_between(hidden, piece.from, piece.to)
+}
+
+proof fn one_more_bit(set: u32, i: Int) {
+  require 0 <= i < block.cells
+  claim count_below(set, i + 1) == count_below(set, i) + Int(block.has(set, i)) by bits
+}
+
+proof fn ones_split(set: u32, i: Int) {
+  require 0 <= i <= block.cells
+  claim set.count_ones() == count_below(set, i) + (u64(set) >> i).count_ones() by { cases i }
+}
+
+// Whole blocks are counted, less what's before `from` in the first and from `to` on in the last.
+proof fn ones_are_hidden_cells(hidden: [u32], from: Int, to: Int) {
+  require 0 <= from < to <= hidden.size * block.cells
+  decreases to - from
+
+  spec last = (to - 1) / block.cells
+  claim hidden_between(hidden, from, to)
+    == hidden[from / block.cells..last].sum(cells => cells.count_ones())
+      + count_below(hidden[last], (to - 1) % block.cells + 1)
+      - count_below(hidden[from / block.cells], from % block.cells)
+
+  one_more_bit(hidden[last], (to - 1) % block.cells)
+  prove count_below(hidden[last], 0) == 0
+  if from < to - 1 {
+    ones_are_hidden_cells(hidden, from, to - 1)
+    ones_split(hidden[(to - 2) / block.cells], block.cells)
+  }
+}
+
+// What `add_piece` does to a total's clear cells and its scenes.
+spec fn is_counted(
+  hidden: [List<u32>],
+  scenes: Int,
+  piece: Piece,
+  before: Total,
+  after: Total,
+) -> Bool {
+  require 0 <= scenes < hidden.size
+
+  left = hidden_in(hidden[scenes], piece)
+  added = after.tally.clear - before.tally.clear
+  if hidden_in(hidden[min(before.scenes, scenes)], piece) == 0
+      and added == piece.to - piece.from
+      and after.scenes == before.scenes {
+    return true
+  }
+
+  added == piece.to - piece.from - left
+    and (after.scenes >= scenes or hidden_in(hidden[after.scenes], piece) <= left)
+    and (after.scenes == before.scenes
+      or (before.scenes < after.scenes <= scenes
+        and hidden_in(hidden[after.scenes - 1], piece) > left))
+}
+
+spec fn has_added(
+  question: Question,
+  first_cell: Int,
+  piece: Piece,
+  before: Total,
+  after: Total,
+) -> Bool {
+  measure = question.measure
+  measure.agrees(
+    after.amount(measure),
+    before.amount(measure)
+      + question.ground.between(measure, first_cell + piece.from, first_cell + piece.to),
+  )
+}
+
+// Ties the sums over a strip's buffers to those over the ground.
+proof fn sums_match(strip: Strip, ground: Ground, piece: Piece, to: Int, n: Size) {
+  require strip.has_settled(ground, piece), piece.from <= to <= piece.to
+  decreases to
+
+  spec (first, from, last) = (strip.first_cell, Int(piece.from), strip.hidden[strip.scenes])
+  claim ground.between(:clear, first + from, first + to)
+    == to - from - hidden_between(last, from, to)
+  claim ground.between(:forage, first + from, first + to)
+    == forage_between(strip.red, strip.infrared, last, ground.line, from, to)
+  claim ground.between(:from_scene(n), first + from, first + to)
+    == hidden_between(strip.hidden[min(n, strip.scenes)], from, to) - hidden_between(last, from, to)
+
+  if from < to {
+    sums_match(strip, ground, piece, to - 1, n)
+    prove strip.knows(ground, to - 1)
+  }
+}
+
+proof fn older_scenes_have_fewer(ground: Ground, newer: Size, older: Size, from: Int, to: Int) {
+  claim if newer <= older {
+    ground.between(:from_scene(older), from, to) <= ground.between(:from_scene(newer), from, to)
+  }
+}
+
+proof fn piece_is_added(
+  strip: Strip,
+  question: Question,
+  piece: Piece,
+  before: Total,
+  after: Total,
+) {
+  spec ground = question.ground
+
+  require is_counted(strip.hidden, strip.scenes, piece, before, after)
+  require after.amount(:cells) == before.amount(:cells) + piece.to - piece.from
+  require question.measure is :cells
+    or strip.has_settled(ground, piece)
+      and after.tally.forage
+        == before.tally.forage + forage_between(
+          strip.red,
+          strip.infrared,
+          strip.hidden[strip.scenes],
+          ground.line,
+          piece.from,
+          piece.to,
+        )
+
+  claim has_added(question, strip.first_cell, piece, before, after)
+
+  if question.measure is :cells { return }
+  (from, to) = (strip.first_cell + piece.from, strip.first_cell + piece.to)
+  sums_match(strip, ground, piece, piece.to, before.scenes)
+  if question.measure is :from_scene(n) {
+    sums_match(strip, ground, piece, piece.to, n)
+    sums_match(strip, ground, piece, piece.to, after.scenes)
+    older_scenes_have_fewer(ground, after.scenes, n, from, to)
+    if after.scenes > 0 {
+      sums_match(strip, ground, piece, piece.to, after.scenes - 1)
+      older_scenes_have_fewer(ground, n, after.scenes - 1, from, to)
+    }
+  }
+}
