@@ -11,8 +11,19 @@ import ./skim
 pub data Area { name: Text, cells: Footprint }
 
 pub fn bounds_of(areas: [Area]) -> Bounds {
+  claim every area in areas {
+    every run in area.cells.packed { result.holds(run) }
+  }
+
   var bounds = areas.first()?.cells.bounds else panic("there's an area")
-  for area in areas { bounds = bounds.join(area.cells.bounds) }
+  for done, area in areas {
+    invariant every each in areas[..done] {
+      every run in each.cells.packed { bounds.holds(run) }
+    }
+
+    bounds = bounds.join(area.cells.bounds)
+  }
+
   bounds
 }
 

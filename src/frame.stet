@@ -29,7 +29,7 @@ pub fn Frame.tile_at(self, row: Int, column: Int) -> Tile {
 
 // Returns the first column of cells that's east of this column's tile.
 pub fn Frame.tile_end(self, column: Int) -> Int {
-  claim result > column
+  claim column < result <= column + @tile_width
 
   column + @tile_width - (column - @left).floor_mod(@tile_width)
 }

@@ -5,6 +5,8 @@
 import time { Date }
 import ./block
 import ./cell { Line, Mask, Reading }
+import ./grid { Grid }
+import ./outline { Run }
 import ./scenes { Scene }
 
 // The bytes of one scene's two files.
@@ -30,7 +32,7 @@ pub spec fn Picture.was_read(self) -> Bool {
 }
 
 // `pictures` has the newest first.
-pub spec data Ground { pictures: List<Picture>, mask: Mask, line: Line }
+pub spec data Ground { grid: Grid, pictures: List<Picture>, mask: Mask, line: Line }
 
 pub spec fn Ground.was_read(self) -> Bool {
   every picture in @pictures { picture.was_read() }
@@ -80,6 +82,30 @@ pub spec fn Ground.between(self, measure: Measure, from: Int, to: Int) -> Int {
   claim if measure is :cells { result == max(to - from, 0) }
 
   if to <= from { 0 } else { @between(measure, from, to - 1) + @value(measure, to - 1) }
+}
+
+pub proof fn between_splits(ground: Ground, measure: Measure, from: Int, middle: Int, to: Int) {
+  require from <= middle <= to
+  decreases to - middle
+  claim ground.between(measure, from, to)
+    == ground.between(measure, from, middle) + ground.between(measure, middle, to)
+
+  if middle < to { between_splits(ground, measure, from, middle, to - 1) }
+}
+
+// Adds up the run's cells that are on the grid.
+pub spec fn Ground.along(self, measure: Measure, run: Run) -> Int {
+  claim result >= 0
+
+  if not 0 <= run.row < @grid.rows { return 0 }
+  start = run.row * @grid.columns
+  @between(measure, start + max(run.from, 0), start + min(run.to, @grid.columns))
+}
+
+pub spec fn Ground.over(self, measure: Measure, runs: [Run]) -> Int {
+  claim result >= 0
+
+  runs.sum(run => @along(measure, run))
 }
 
 // The sweep only keeps whether there are any cells from a scene, and keeps the other sums in full.

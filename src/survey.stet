@@ -1,10 +1,14 @@
 // Sweeps the grid from north to south, and tallies each cell's latest clear reading.
+part proofs/survey
+
 import cores
 import time { Date }
 import ./areas { Area, bounds_of }
 import ./cell { Line, Mask }
+import ./footprint { in_rows }
 import ./frame { Frame, Tile }
 import ./grid { Grid }
+import ./ground { Ground, Measure, Question }
 import ./outline { Run }
 import ./scenes { Scene }
 import ./strip { Piece, Strip, Tally, Total, Width }
@@ -26,6 +30,10 @@ pub type StripBits = Int where 0 <= it <= 15
 pub data Findings { tally: Tally = Tally {}, tiles: List<(Tile, Tally)> = [], oldest: Date? = none }
 
 fn Findings.add(edit self, tile: Tile, tally: Tally) {
+  claim @oldest == old @oldest and @tally.forage == old @tally.forage + tally.forage
+  claim @tally.clear == old @tally.clear + tally.clear
+    and @tally.hidden == old @tally.hidden + tally.hidden
+
   @tally.add(tally)
   at = @tiles.partition_point(((earlier, _)) => earlier < tile)
   if @tiles.get(at)?.0 != tile { @tiles.insert(at, (tile, Tally {})) }
@@ -36,55 +44,211 @@ fn Findings.note_date(edit self, date: Date) {
   if date <= (@oldest else date) { @oldest = date }
 }
 
+// Whether these pictures are what the survey's scenes have held whenever they were read.
+pub spec fn Survey.has_seen(self, ground: Ground) -> Bool { @is_of(ground) and ground.was_read() }
+
+pub spec fn Survey.is_of(self, ground: Ground) -> Bool {
+  ground.grid == @grid
+    and ground.mask == @mask
+    and ground.line == @line
+    and ground.pictures.size == @scenes.size
+    and every n, scene in @scenes { ground.pictures[n].date == scene.date }
+}
+
+// Whether these are the findings that the plain rules give for the cells of these runs.
+pub spec fn Findings.are_right(self, ground: Ground, runs: [Run]) -> Bool {
+  @tally.clear == ground.over(:clear, runs)
+    and @tally.forage == ground.over(:forage, runs)
+    and (if @oldest is some(date) {
+      any picture in ground.pictures { picture.date == date }
+    })
+    and every n, picture in ground.pictures {
+      (@oldest is some(date) and date <= picture.date) == (ground.over(:from_scene(n), runs) > 0)
+    }
+}
+
 // A band is the rows that one core takes at a time, which is about this many strips.
 const strips_per_band = 16
 
 // Returns the findings of each area, in order.
 pub fn Survey.of_areas(self, areas: [Area]) -> List<Findings> {
   proved require scenes.are_newest_first(@scenes)
+  claim never uses files except [Scene.read]
   claim if succeeds {
     result.size == areas.size and every i, area in areas {
       result[i].tally.clear + result[i].tally.hidden == area.cells.size
     }
   }
 
+  // An area's clear count, forage and Age come from its own cells' latest clear readings.
+  claim every ground: Ground {
+    if succeeds and @has_seen(ground) {
+      result.size == areas.size
+        and every i, area in areas { result[i].are_right(ground, area.cells.packed) }
+    }
+  }
+
   findings = @sweep(areas)
-  if findings.size != areas.size { panic("each area has findings") }
-  for i, area in areas {
-    counted = findings[i].tally.clear + findings[i].tally.hidden
-    if counted != area.cells.size { panic("the sweep counts each cell once") }
+  prove every i, area in areas { findings[i].tally.amount(:cells) == area.cells.size } by {
+    prove @answers(Question { ground: @blank_ground(), measure: :cells, area: i }, areas, findings)
+    cells_add_up(self, area.cells.packed)
+  }
+
+  prove every ground: Ground {
+    if @has_seen(ground) {
+      every i, area in areas { findings[i].are_right(ground, area.cells.packed) }
+    }
+  } by {
+    answers_are_right(self, ground, areas, findings)
   }
 
   findings
 }
 
 fn Survey.sweep(self, areas: [Area]) -> List<Findings> {
+  proved require scenes.are_newest_first(@scenes)
+  claim if succeeds { result.size == areas.size and @dates_are_scenes(result) }
+  claim every question: Question {
+    if succeeds and @can_answer(question) { @answers(question, areas, result) }
+  }
+
   bounds = bounds_of(areas)
-  (first_row, end_row) = (max(bounds.top, 0), min(bounds.bottom, @grid.rows))
-  height = max((strips_per_band << @strip_bits) / @grid.columns, 1)
-  cores.fold(
-    List.filled_by(max(end_row - first_row, 0).ceil_div(height), band => first_row + band * height),
-    :any_order,
-    areas.map(area => @off_grid(area)),
-    top => @of_band(areas, top, min(top + height, end_row)),
-    (edit findings, take totals) => {
-      for total in totals {
-        findings[total.area].add(total.tile, total.tally)
-        if total.scenes > 0 {
-          findings[total.area].note_date(@scenes[total.scenes - 1].date)
-        }
+  first_row = max(bounds.top, 0)
+  end_row = max(min(bounds.bottom, @grid.rows), first_row)
+  bands = @bands_of(first_row, end_row)
+  parts = cores.map(bands, band => @of_band(areas, band.top, band.bottom))
+  prove every question: Question {
+    if @can_answer(question) {
+      every i, band in bands {
+        question.measure.agrees(
+          strip.counted(question, parts[i]),
+          owed_in_rows(question, areas, band.top, band.bottom),
+        )
       }
-    },
-  )
+    }
+  }
+
+  var findings = areas.map(area => @off_grid(area))
+  for done, totals in parts {
+    spec row = if done == 0 { first_row } else { bands[done - 1].bottom }
+
+    invariant findings.size == areas.size and @dates_are_scenes(findings)
+    invariant every question: Question {
+      if @can_answer(question) {
+        question.measure.agrees(
+          @found(question, findings),
+          @off_grid_amount(question, areas) + owed_in_rows(question, areas, first_row, row),
+        )
+      }
+    }
+
+    @merge(edit findings, totals)
+    prove every question: Question {
+      owed_in_rows(question, areas, first_row, bands[done].bottom)
+        == owed_in_rows(question, areas, first_row, bands[done].top)
+          + owed_in_rows(question, areas, bands[done].top, bands[done].bottom)
+    } by {
+      owed_rows_split(question, areas, first_row, bands[done].top, bands[done].bottom)
+    }
+  }
+
+  prove every question: Question {
+    if @can_answer(question) { @answers(question, areas, findings) }
+  } by {
+    if 0 <= question.area < areas.size {
+      other_rows_add_nothing(
+        question.ground,
+        question.measure,
+        areas[question.area].cells.packed,
+        first_row,
+        end_row,
+      )
+    }
+  }
+
+  findings
+}
+
+// The rows `top..bottom`.
+data Band { top: Size, bottom: Size }
+
+fn Survey.bands_of(self, first_row: Size, end_row: Size) -> List<Band> {
+  require first_row <= end_row
+  claim every i, band in result {
+    band.top == (if i == 0 { first_row } else { result[i - 1].bottom })
+      and first_row <= band.top < band.bottom <= end_row
+  }
+
+  claim end_row == (result.last()?.bottom else first_row)
+
+  height = max((strips_per_band << @strip_bits) / @grid.columns, 1)
+  var bands = List<Band>(), top = first_row
+  while top < end_row {
+    invariant first_row <= top <= end_row and top == (bands.last()?.bottom else first_row)
+    invariant every i, band in bands {
+      band.top == (if i == 0 { first_row } else { bands[i - 1].bottom })
+        and first_row <= band.top < band.bottom <= end_row
+    }
+
+    bottom = min(top + height, end_row)
+    bands.push(Band { top, bottom })
+    top = bottom
+  }
+
+  bands
+}
+
+fn Survey.merge(self, edit findings: [Findings], totals: [Total]) {
+  proved require scenes.are_newest_first(@scenes) and @dates_are_scenes(findings)
+  claim @dates_are_scenes(findings)
+  claim every question: Question {
+    question.measure.agrees(
+      @found(question, findings),
+      @found(question, old findings) + strip.counted(question, totals),
+    )
+  }
+
+  for done, total in totals {
+    invariant @dates_are_scenes(findings)
+    invariant every question: Question {
+      question.measure.agrees(
+        @found(question, findings),
+        @found(question, old findings) + strip.counted(question, totals[..done]),
+      )
+    }
+
+    @add_total(edit findings[total.area], total)
+  }
+}
+
+fn Survey.add_total(self, edit findings: Findings, total: Total) {
+  proved require scenes.are_newest_first(@scenes)
+  claim findings.oldest == old findings.oldest
+    or any scene in @scenes { findings.oldest == scene.date }
+  claim every measure: Measure {
+    measure.agrees(
+      @amount(measure, findings),
+      @amount(measure, old findings) + total.amount(measure),
+    )
+  }
+
+  if total.tally != (Tally {}) { findings.add(total.tile, total.tally) }
+  if total.scenes > 0 { findings.note_date(@scenes[total.scenes - 1].date) }
 }
 
 // No scene shows the cells that are off the grid, so they're hidden.
 fn Survey.off_grid(self, area: Area) -> Findings {
-  var findings = Findings {}
-  bounds = area.cells.bounds
-  if bounds.join(@grid.bounds()) == @grid.bounds() { return findings }
+  claim result.tally.clear == 0 and result.tally.forage == 0 and result.oldest is none
+  claim result.tally.hidden == cells_off(@grid, area.cells.packed)
 
-  for run in area.cells.runs() {
+  var findings = Findings {}
+  if area.cells.bounds.join(@grid.bounds()) == @grid.bounds() { return findings }
+
+  runs = area.cells.runs()
+  for done, run in runs {
+    invariant findings.tally.clear == 0 and findings.tally.forage == 0 and findings.oldest is none
+    invariant findings.tally.hidden == cells_off(@grid, runs[..done])
+
     // The columns `from..to` are the part of the run that's on the grid.
     from = min(max(run.from, 0), run.to)
     to = if 0 <= run.row < @grid.rows { @grid.columns.clamp(from, run.to) } else { from }
@@ -96,6 +260,12 @@ fn Survey.off_grid(self, area: Area) -> Findings {
 }
 
 fn Survey.add_hidden(self, edit findings: Findings, row: Int, from: Int, to: Int) {
+  require from <= to
+  claim findings.tally.hidden == old findings.tally.hidden + (to - from)
+  claim findings.tally.clear == old findings.tally.clear
+    and findings.tally.forage == old findings.tally.forage
+  claim findings.oldest == old findings.oldest
+
   var column = from
   while column < to {
     end = min(@frame.tile_end(column), to)
@@ -105,82 +275,294 @@ fn Survey.add_hidden(self, edit findings: Findings, row: Int, from: Int, to: Int
 }
 
 // What has to be tallied in a band: each strip's pieces, and the totals that they count toward.
-data Plan { strips: List<List<Piece>>, totals: List<Total> = [] }
+data Plan { jobs: List<Job>, totals: List<Total> = [] }
+data Job { first_cell: Size, width: Width, pieces: List<Piece> = [] }
 
-fn Survey.of_band(self, areas: [Area], top: Int, bottom: Int) -> List<Total> {
-  (start, end) = (top * @grid.columns, bottom * @grid.columns)
-  width = min(1 << @strip_bits, end - start)
-  var plan = Plan { strips: List.filled((end - start).ceil_div(width), []) }
-  var runs = List<Run>()
-  for position, area in areas {
-    var row = max(area.cells.bounds.top, top)
-    while row < min(area.cells.bounds.bottom, bottom) {
-      next_row = min(@frame.tile_bottom(row), bottom)
-      @plan_rows(edit plan, start, position, area, row, next_row, edit runs)
-      row = next_row
+fn Survey.of_band(self, areas: [Area], top: Size, bottom: Size) -> List<Total> {
+  require top < bottom <= @grid.rows
+  claim every question: Question {
+    if succeeds and @can_answer(question) {
+      question.measure.agrees(
+        strip.counted(question, result),
+        owed_in_rows(question, areas, top, bottom),
+      )
     }
   }
 
-  if plan.totals.is_empty() { return [] }
-  var cells = Strip.new(width), totals = take plan.totals
-  for i, pieces in plan.strips {
-    if pieces.is_empty() { continue }
-    first = start + i * width
-    cells.restart(first, min(width, end - first), pieces)
-
-    // Reading the files is most of the work, so it stops once no cell is hidden.
-    for scene in @scenes {
-      cells.offer(scene, @mask)
-      if cells.is_full() { break }
+  Plan { jobs, totals } = take @plan(areas, top, bottom)
+  if totals.is_empty() {
+    prove every job in jobs { job.pieces.size == 0 } by {
+      if job.pieces.size > 0 { prove job.pieces[0].fits(job.width, totals) }
     }
 
-    cells.tally(pieces, @line, edit totals)
+    return []
   }
 
-  totals.retain(total => total.tally != (Tally {}))
+  @run(jobs, take totals)
+}
+
+fn Survey.run(self, jobs: [Job], take empty: List<Total>) -> List<Total> {
+  proved require all_fit(jobs, empty) and are_empty(empty)
+  claim every question: Question {
+    if succeeds and @can_answer(question) {
+      question.measure.agrees(strip.counted(question, result), owed_by_jobs(question, jobs))
+    }
+  }
+
+  var cells = Strip.new(jobs[0].width), totals = empty
+  for done, job in jobs {
+    invariant all_fit(jobs, totals)
+    invariant every question: Question {
+      if @can_answer(question) {
+        question.measure.agrees(
+          strip.counted(question, totals),
+          owed_by_jobs(question, jobs[..done]),
+        )
+      }
+    }
+
+    if job.pieces.is_empty() { continue }
+    @settle(edit cells, job)
+    cells.tally(job.pieces, @line, edit totals)
+  }
+
   totals
 }
 
-// Cuts an area's runs in one row of tiles into pieces, each in one tile and one strip. `start` is
-// the band's first cell.
-fn Survey.plan_rows(
+// Gives each of the job's cells its latest clear reading. Reading the files is most of the work, so
+// it stops once no cell is hidden.
+fn Survey.settle(self, edit cells: Strip, job: Job) {
+  proved require every piece in job.pieces { piece.to <= job.width }
+  claim if succeeds {
+    cells.first_cell == job.first_cell and cells.width == job.width
+  }
+
+  claim every ground: Ground {
+    if succeeds and @has_seen(ground) {
+      every piece in job.pieces { cells.has_settled(ground, piece) }
+    }
+  }
+
+  cells.restart(job.first_cell, job.width, job.pieces)
+  for done, scene in @scenes {
+    invariant cells.first_cell == job.first_cell
+      and cells.width == job.width
+      and cells.scenes == done
+    invariant every ground: Ground {
+      if @has_seen(ground) {
+        every piece in job.pieces {
+          every i in Int(piece.from)..Int(piece.to) { cells.knows(ground, i) }
+        }
+      }
+    }
+
+    cells.offer(scene, @mask)
+    if cells.is_full() { break }
+  }
+}
+
+fn Survey.plan(self, areas: [Area], top: Size, bottom: Size) -> Plan {
+  require top < bottom <= @grid.rows
+  claim all_fit(result.jobs, result.totals) and are_empty(result.totals)
+  claim every question: Question {
+    if question.ground.grid == @grid {
+      owed_by_jobs(question, result.jobs) == owed_in_rows(question, areas, top, bottom)
+    }
+  }
+
+  (start, end, width) = (top * @grid.columns, bottom * @grid.columns, 1 << @strip_bits)
+  var runs = List<Run>()
+  var plan = Plan {
+    jobs: List.filled_by((end - start).ceil_div(width), i => Job {
+      first_cell: start + (i << @strip_bits),
+      width: min(width, end - start - (i << @strip_bits)),
+    }),
+  }
+
+  for position, area in areas {
+    invariant plan.is_sound(start, end, @strip_bits)
+    invariant every question: Question {
+      if question.ground.grid == @grid {
+        owed_by_jobs(question, plan.jobs)
+          == if question.area < position { owed_in_rows(question, areas, top, bottom) } else { 0 }
+      }
+    }
+
+    @plan_area(edit plan, position, area, top, bottom, edit runs)
+  }
+
+  plan
+}
+
+// Plans an area's cells in the band `top..bottom`, a row of tiles at a time.
+inline fn Survey.plan_area(
   self,
   edit plan: Plan,
-  start: Int,
   position: Size,
   area: Area,
-  top: Int,
-  bottom: Int,
+  top: Size,
+  bottom: Size,
   edit runs: List<Run>,
 ) {
-  (left, right) = (max(area.cells.bounds.left, 0), min(area.cells.bounds.right, @grid.columns))
-  if left >= right { return }
+  spec start = top * @grid.columns
+  spec end = bottom * @grid.columns
+  proved require top < bottom <= @grid.rows and plan.is_sound(start, end, @strip_bits)
+  claim plan.is_sound(start, end, @strip_bits)
+  claim every question: Question {
+    if question.ground.grid == @grid {
+      adds(question, old plan, plan, position, in_rows(area.cells.packed, top, bottom))
+    }
+  }
 
-  first_total = plan.totals.size
-  (tile_row, first_tile) = @frame.tile_at(top, left)
-  for tile in first_tile..=@frame.tile_at(top, right - 1).1 {
-    plan.totals.push(Total { area: position, tile: (tile_row, tile) })
+  bounds = area.cells.bounds
+  (first_row, end_row) = (max(bounds.top, top), min(bounds.bottom, bottom))
+  (left, right) = (max(bounds.left, 0), min(bounds.right, @grid.columns))
+  if first_row >= end_row or left >= right { return }
+
+  var row = first_row
+  while row < end_row {
+    invariant first_row <= row <= end_row and plan.is_sound(start, end, @strip_bits)
+    invariant every question: Question {
+      if question.ground.grid == @grid {
+        adds(question, old plan, plan, position, in_rows(area.cells.packed, top, row))
+      }
+    }
+
+    next_row = min(@frame.tile_bottom(row), end_row)
+    area.cells.unpack(row, next_row, edit runs)
+    @plan_runs(edit plan, top, bottom, position, @frame.tile_at(row, left), left, right, runs)
+    prove every question: Question {
+      question.ground.over(question.measure, in_rows(area.cells.packed, top, next_row))
+        == question.ground.over(question.measure, in_rows(area.cells.packed, top, row))
+          + question.ground.over(question.measure, runs)
+    } by {
+      rows_split(question.ground, question.measure, area.cells.packed, top, row, next_row)
+    }
+
+    row = next_row
+  }
+
+  prove in_rows(area.cells.packed, top, end_row) == in_rows(area.cells.packed, top, bottom)
+}
+
+// Cuts an area's runs in one row of tiles into pieces, each in one tile and one strip. `left` and
+// `right` bound the columns that the area has on the grid, and `corner` is the first one's tile.
+fn Survey.plan_runs(
+  self,
+  edit plan: Plan,
+  top: Size,
+  bottom: Size,
+  position: Size,
+  corner: Tile,
+  left: Size,
+  right: Size,
+  runs: [Run],
+) {
+  spec start = top * @grid.columns
+  spec end = bottom * @grid.columns
+  require left < right <= @grid.columns
+  proved require bottom <= @grid.rows and plan.is_sound(start, end, @strip_bits)
+  proved require every run in runs {
+    top <= run.row < bottom and left <= max(run.from, 0) and min(run.to, @grid.columns) <= right
+  }
+
+  claim plan.is_sound(start, end, @strip_bits)
+  claim every question: Question {
+    if question.ground.grid == @grid { adds(question, old plan, plan, position, runs) }
   }
 
   (bits, tile_width, columns) = (@strip_bits, @frame.tile_width, @grid.columns)
-  first_end = @frame.tile_end(left)
-  area.cells.unpack(top, bottom, edit runs)
-  for run in runs {
-    row_start = run.row * columns - start
-    var column = max(run.from, left)
-    while column < min(run.to, right) {
-      tile = (column - first_end + tile_width) / tile_width
-      strip_at = (row_start + column) >> bits
-      origin = (strip_at << bits) - row_start
-      end = min(min(run.to, right), min(first_end + tile * tile_width, origin + (1 << bits)))
-      plan.strips[strip_at].push(Piece {
-        from: u32(column - origin),
-        to: u32(end - origin),
-        total: u32(first_total + tile),
-        area: proof_only(position),
-      })
+  (first_total, west) = (plan.totals.size, @frame.tile_end(left) - tile_width)
+  tiles = (right - 1 - west) / tile_width + 1
+  add_totals(edit plan, position, corner, tiles)
+  for done, run in runs {
+    invariant plan.is_sound(start, end, bits) and plan.ends_with(first_total, tiles, position)
+    invariant every question: Question {
+      if question.ground.grid == @grid { adds(question, old plan, plan, position, runs[..done]) }
+    }
 
-      column = end
+    spec before = plan
+    row_start = run.row * columns
+    first = max(run.from, 0)
+    var column = first
+    while column < min(run.to, columns) {
+      invariant first <= column <= max(min(run.to, columns), first)
+      invariant plan.is_sound(start, end, bits) and plan.ends_with(first_total, tiles, position)
+      invariant every question: Question {
+        adds_cells(question, before, plan, position, row_start + first, row_start + column)
+      }
+
+      tile = (column - west) / tile_width
+      to = min(min(run.to, columns), west + (tile + 1) * tile_width)
+      prove 0 <= tile < tiles
+      prove start <= row_start + column and row_start + to <= end
+      spec from = column
+      column += add_piece(
+        edit plan,
+        top * columns,
+        proof_only(end),
+        bits,
+        row_start + column,
+        row_start + to,
+        first_total + tile,
+        proof_only(position),
+      )
+      prove every question: Question {
+        adds_cells(question, before, plan, position, row_start + first, row_start + column)
+      } by {
+        ground.between_splits(
+          question.ground,
+          question.measure,
+          row_start + first,
+          row_start + from,
+          row_start + column,
+        )
+      }
     }
   }
+}
+
+// Adds a total for each of `count` tiles, from `first` eastward.
+inline fn add_totals(edit plan: Plan, area: Size, first: Tile, count: Size) {
+  claim plan.jobs == old plan.jobs and plan.ends_with(old plan.totals.size, count, area)
+  claim every at, total in old plan.totals { plan.totals[at] == total }
+  claim if are_empty(old plan.totals) { are_empty(plan.totals) }
+
+  for i in 0..count {
+    plan.totals.push(Total { area, tile: (first.0, first.1 + i) })
+  }
+}
+
+// Adds those of the cells `from..to` that are in the first one's strip, and returns their number.
+// `start` and `end` bound the band's cells.
+inline fn add_piece(
+  edit plan: Plan,
+  start: Int,
+  end: ProofOnly<Int>,
+  bits: StripBits,
+  from: Int,
+  to: Int,
+  total: Int,
+  area: ProofOnly<Size>,
+) -> Int {
+  proved require plan.is_sound(start, end, bits) and start <= from and to <= end
+  proved require 0 <= total < plan.totals.size and plan.totals[total].area == area
+  claim 0 < result <= to - from
+    and plan.totals == old plan.totals
+    and plan.is_sound(start, end, bits)
+  claim every question: Question {
+    adds_cells(question, old plan, plan, area, from, from + result)
+  }
+
+  at = (from - start) >> bits
+  origin = start + (at << bits)
+  last = min(to, origin + (1 << bits))
+  plan.jobs[at].pieces.push(Piece {
+    from: u32(from - origin),
+    to: u32(last - origin),
+    total: u32(total),
+    area,
+  })
+
+  last - from
 }

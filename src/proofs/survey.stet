@@ -1,0 +1,181 @@
+// The terms and lemmas that the proofs about the sweep use.
+part of survey
+
+// The number of cells doesn't depend on what the files hold, but the other sums do.
+spec fn Survey.can_answer(self, question: Question) -> Bool {
+  question.ground.grid == @grid and (question.measure is :cells or @has_seen(question.ground))
+}
+
+spec fn Survey.blank_ground(self) -> Ground {
+  Ground { grid: @grid, pictures: [], mask: @mask, line: @line }
+}
+
+spec fn Survey.amount(self, measure: Measure, findings: Findings) -> Int {
+  claim result >= 0
+
+  if measure is :from_scene(n) {
+    Int(n < @scenes.size and findings.oldest is some(date) and date <= @scenes[n].date)
+  } else {
+    findings.tally.amount(measure)
+  }
+}
+
+// The answer that the findings give.
+spec fn Survey.found(self, question: Question, findings: [Findings]) -> Int {
+  if 0 <= question.area < findings.size {
+    @amount(question.measure, findings[question.area])
+  } else {
+    0
+  }
+}
+
+spec fn Survey.dates_are_scenes(self, findings: [Findings]) -> Bool {
+  every found in findings {
+    found.oldest is none or any scene in @scenes { found.oldest == scene.date }
+  }
+}
+
+spec fn cells_off(grid: Grid, runs: [Run]) -> Int {
+  runs.sum(
+    run => run.to
+      - run.from
+      - if 0 <= run.row < grid.rows {
+        max(min(run.to, grid.columns) - max(run.from, 0), 0)
+      } else {
+        0
+      }
+  )
+}
+
+spec fn runs_of(question: Question, areas: [Area]) -> [Run] {
+  if 0 <= question.area < areas.size { areas[question.area].cells.packed } else { [] }
+}
+
+spec fn Survey.off_grid_amount(self, question: Question, areas: [Area]) -> Int {
+  if question.measure is :cells { cells_off(@grid, runs_of(question, areas)) } else { 0 }
+}
+
+// Whether the findings give the right answer.
+spec fn Survey.answers(self, question: Question, areas: [Area], findings: [Findings]) -> Bool {
+  on_grid = question.ground.over(question.measure, runs_of(question, areas))
+  question.measure.agrees(@found(question, findings), @off_grid_amount(question, areas) + on_grid)
+}
+
+proof fn cells_add_up(survey: Survey, runs: [Run]) {
+  claim cells_off(survey.grid, runs) + survey.blank_ground().over(:cells, runs)
+    == runs.sum(run => run.to - run.from)
+}
+
+proof fn answers_are_right(survey: Survey, ground: Ground, areas: [Area], findings: [Findings]) {
+  require survey.is_of(ground), findings.size == areas.size, survey.dates_are_scenes(findings)
+  require every question: Question {
+    if question.ground == ground { survey.answers(question, areas, findings) }
+  }
+
+  claim every i, area in areas { findings[i].are_right(ground, area.cells.packed) } by {
+    prove survey.answers(Question { ground, measure: :clear, area: i }, areas, findings)
+    prove survey.answers(Question { ground, measure: :forage, area: i }, areas, findings)
+    prove every n, picture in ground.pictures {
+      (findings[i].oldest is some(date) and date <= picture.date)
+        == (ground.over(:from_scene(n), area.cells.packed) > 0)
+    } by {
+      prove survey.answers(Question { ground, measure: :from_scene(n), area: i }, areas, findings)
+    }
+  }
+}
+
+// The right answer for the rows `top..bottom`.
+spec fn owed_in_rows(question: Question, areas: [Area], top: Int, bottom: Int) -> Int {
+  claim result >= 0
+  claim if bottom <= top { result == 0 }
+
+  question.ground.over(question.measure, in_rows(runs_of(question, areas), top, bottom))
+}
+
+proof fn rows_split(
+  ground: Ground,
+  measure: Measure,
+  runs: [Run],
+  top: Int,
+  middle: Int,
+  bottom: Int,
+) {
+  require top <= middle <= bottom
+  claim ground.over(measure, in_rows(runs, top, bottom))
+    == ground.over(measure, in_rows(runs, top, middle))
+      + ground.over(measure, in_rows(runs, middle, bottom))
+}
+
+proof fn owed_rows_split(question: Question, areas: [Area], top: Int, middle: Int, bottom: Int) {
+  require top <= middle <= bottom
+  claim owed_in_rows(question, areas, top, bottom)
+    == owed_in_rows(question, areas, top, middle) + owed_in_rows(question, areas, middle, bottom)
+
+  rows_split(question.ground, question.measure, runs_of(question, areas), top, middle, bottom)
+}
+
+proof fn other_rows_add_nothing(
+  ground: Ground,
+  measure: Measure,
+  runs: [Run],
+  top: Int,
+  bottom: Int,
+) {
+  require every run in runs {
+    top <= run.row < bottom or not 0 <= run.row < ground.grid.rows
+  }
+
+  claim ground.over(measure, in_rows(runs, top, bottom)) == ground.over(measure, runs)
+}
+
+spec fn owed_by_jobs(question: Question, jobs: [Job]) -> Int {
+  claim result >= 0
+
+  jobs.sum(job => strip.owed(question, job.first_cell, job.pieces))
+}
+
+spec fn all_fit(jobs: [Job], totals: [Total]) -> Bool {
+  every job in jobs {
+    every piece in job.pieces { piece.fits(job.width, totals) }
+  }
+}
+
+spec fn are_empty(totals: [Total]) -> Bool {
+  every total in totals { total.tally == (Tally {}) and total.scenes == 0 }
+}
+
+// Whether the plan's strips follow each other over the cells `start..end`, and its pieces fit.
+spec fn Plan.is_sound(self, start: Int, end: Int, bits: StripBits) -> Bool {
+  all_fit(@jobs, @totals) and are_empty(@totals) and every at, job in @jobs {
+    job.first_cell == start + (at << bits) and job.width == min(1 << bits, end - job.first_cell)
+  }
+}
+
+spec fn Plan.ends_with(self, first: Int, count: Int, area: Int) -> Bool {
+  0 <= first
+    and @totals.size == first + count
+    and every at in first..@totals.size { @totals[at].area == area }
+}
+
+// Whether `after` is the plan `before` with these runs of this area added.
+spec fn adds(question: Question, before: Plan, after: Plan, area: Int, runs: [Run]) -> Bool {
+  added = if question.area == area { question.ground.over(question.measure, runs) } else { 0 }
+  owed_by_jobs(question, after.jobs) == owed_by_jobs(question, before.jobs) + added
+}
+
+spec fn adds_cells(
+  question: Question,
+  before: Plan,
+  after: Plan,
+  area: Int,
+  from: Int,
+  to: Int,
+) -> Bool {
+  added = if question.area == area {
+    question.ground.between(question.measure, from, to)
+  } else {
+    0
+  }
+
+  owed_by_jobs(question, after.jobs) == owed_by_jobs(question, before.jobs) + added
+}
