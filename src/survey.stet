@@ -326,6 +326,7 @@ fn Survey.run(self, jobs: [Job], take empty: List<Total>) -> List<Total> {
     cells.tally(job.pieces, @line, edit totals)
   }
 
+  totals.shrink_to_fit()  // Every band's totals are kept until the sweep ends.
   totals
 }
 
