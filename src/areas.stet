@@ -5,6 +5,7 @@ import ./footprint { Bounds, Footprint }
 import ./geojson { Feature }
 import ./grid { Grid }
 import ./mistake { mistake }
+import ./outline { times_in }
 import ./overlap
 import ./skim
 
@@ -42,9 +43,42 @@ pub fn Directory.of(areas: [Area]) -> Directory {
 // People type names in different ways, so case and the spaces around a name don't count.
 pub fn Directory.find(self, name: Str) -> Size? { @positions.get(unicode.name_key(name)) }
 
+pub spec fn Area.has(self, row: Int, column: Int) -> Bool {
+  any run in @cells.packed { run.row == row and run.from <= column < run.to }
+}
+
+pub spec fn share_no_cell(areas: [Area]) -> Bool {
+  every j in 0..areas.size {
+    every i in 0..j {
+      every row: Int {
+        every column: Int {
+          not (areas[i].has(row, column) and areas[j].has(row, column))
+        }
+      }
+    }
+  }
+}
+
+proof fn two_areas_count_twice(areas: [Area], i: Int, j: Int, row: Int, column: Int) {
+  require 0 <= i < j < areas.size
+  claim if areas[i].has(row, column) and areas[j].has(row, column) {
+    overlap.times_covered(areas, row, column) > 1
+  }
+
+  prove overlap.times_covered(areas[..j], row, column)
+    >= times_in(areas[i].cells.packed, row, column)
+  prove overlap.times_covered(areas[j..], row, column)
+    >= times_in(areas[j].cells.packed, row, column)
+}
+
 // Reads the file quickly if it can, and otherwise in the plain way, which says what's wrong with
 // it.
 pub fn read(path: Path, grid: Grid) -> List<Area> {
+  // No ground has two names, and no area counts a cell twice.
+  claim if succeeds {
+    share_no_cell(result) and overlap.covers_no_cell_twice(result)
+  }
+
   if skim.features(path, grid) is some(features) { return checked(take features, grid) }
   parse(io.read_text(path), grid)
 }
@@ -52,6 +86,10 @@ pub fn read(path: Path, grid: Grid) -> List<Area> {
 fn parse(text: Str, grid: Grid) -> List<Area> { checked(geojson.parse(text, grid), grid) }
 
 fn checked(take features: List<Feature>, grid: Grid) -> List<Area> {
+  claim if succeeds {
+    share_no_cell(result) and overlap.covers_no_cell_twice(result)
+  }
+
   if features.is_empty() { fail mistake("there are no areas") }
 
   var areas = List<Area>(), names = Set<Text>()
@@ -75,7 +113,25 @@ fn checked(take features: List<Feature>, grid: Grid) -> List<Area> {
 
 // If areas could overlap, reserved ground could be suggested under another area's name.
 fn check_apart(areas: [Area], grid: Grid) {
-  found = overlap.first(areas) else return
+  claim succeeds == overlap.covers_no_cell_twice(areas)
+  claim if succeeds { share_no_cell(areas) }
+
+  found = overlap.first(areas) else {
+    prove every j in 0..areas.size {
+      every i in 0..j {
+        every row: Int {
+          every column: Int {
+            not (areas[i].has(row, column) and areas[j].has(row, column))
+          }
+        }
+      }
+    } by {
+      two_areas_count_twice(areas, i, j, row, column)
+    }
+
+    return
+  }
+
   other = if found.west == found.east { "itself" } else { areas[found.east].name[..] }
   east = (grid.origin.east + found.column * grid.cell_size) / 1000
   north = (grid.origin.north - found.row * grid.cell_size) / 1000

@@ -6,6 +6,11 @@ pub data Run { row: Int, from: Int, to: Int } where from < to
 
 pub fn Run.width(self) -> Int { @to - @from }
 
+// How many of the runs have this cell.
+pub spec fn times_in(runs: [Run], row: Int, column: Int) -> Int {
+  runs.count(run => run.row == row and run.from <= column < run.to)
+}
+
 // A closed line through these corners. The last one joins the first.
 pub type Ring = List<Point>
 

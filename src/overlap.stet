@@ -1,9 +1,11 @@
 // Finds cells that are in two areas, or twice in one.
+part proofs/overlap
+
 import masks
 import parallel
 import ./areas { Area, bounds_of }
-import ./footprint { Bounds }
-import ./outline { Run }
+import ./footprint { Bounds, in_rows }
+import ./outline { Run, times_in }
 
 // The cell is the first of a run of the area `east`, and is also in `west`.
 pub data Overlap { row: Int, column: Int, west: Size, east: Size }
@@ -11,39 +13,116 @@ pub data Overlap { row: Int, column: Int, west: Size, east: Size }
 // Sorting a run takes about as long as looking at this many cells' bits.
 const cells_per_run = 2048
 
+// How many runs of all the areas have this cell.
+pub spec fn times_covered(areas: [Area], row: Int, column: Int) -> Int {
+  claim result >= 0
+
+  areas.sum(area => times_in(area.cells.packed, row, column))
+}
+
+pub spec fn covers_no_cell_twice(areas: [Area]) -> Bool {
+  every row: Int {
+    every column: Int { times_covered(areas, row, column) <= 1 }
+  }
+}
+
 // Returns the first overlap, from north to south and then from west to east.
 pub fn first(areas: [Area]) -> Overlap? {
+  claim if result is some(found) {
+    times_covered(areas, found.row, found.column) > 1
+  } else {
+    covers_no_cell_twice(areas)
+  }
+
   bounds = bounds_of(areas)
   is_dense = bounds.cells() / cells_per_run <= areas.sum(area => area.cells.run_count())
   if is_dense and are_apart(areas, bounds) { none } else { plain_first(areas) }
 }
 
 fn plain_first(areas: [Area]) -> Overlap? {
-  var owned = List<(Run, Size)>()
-  for index, area in areas {
-    for run in area.cells.runs() { owned.push((run, index)) }
+  claim if result is some(found) {
+    times_covered(areas, found.row, found.column) > 1
+  } else {
+    covers_no_cell_twice(areas)
   }
 
-  owned.sort_by(((run, _)) => (run.row, run.from))
+  owned = sorted_runs(areas)
   for i in 1..owned.size {
+    invariant are_in_line(owned[..min(i, owned.size)])
+
     (left, west) = owned[i - 1]
     (right, east) = owned[i]
     if left.row == right.row and right.from < left.to {
+      proof both_count(owned, i, right.row, right.from)
       return Overlap { row: right.row, column: right.from, west, east }
     }
+  }
+
+  prove every row: Int {
+    every column: Int { times_owned(owned, row, column) <= 1 }
+  } by {
+    runs_in_line_are_apart(owned, row, column)
   }
 
   none
 }
 
+// Returns every run with its area's position, from north to south and then from west to east.
+fn sorted_runs(areas: [Area]) -> List<(Run, Size)> {
+  claim every i in 1..result.size {
+    (result[i - 1].0.row, result[i - 1].0.from) <= (result[i].0.row, result[i].0.from)
+  }
+
+  claim every row: Int {
+    every column: Int {
+      times_owned(result, row, column) == times_covered(areas, row, column)
+    }
+  }
+
+  var owned = List<(Run, Size)>()
+  for index, area in areas {
+    invariant every row: Int {
+      every column: Int {
+        times_owned(owned, row, column) == times_covered(areas[..index], row, column)
+      }
+    }
+
+    runs = area.cells.runs()
+    for done, run in runs {
+      invariant every row: Int {
+        every column: Int {
+          times_owned(owned, row, column)
+            == times_covered(areas[..index], row, column) + times_in(runs[..done], row, column)
+        }
+      }
+
+      owned.push((run, index))
+    }
+  }
+
+  owned.sort_by(((run, _)) => (run.row, run.from))
+  owned
+}
+
 // The cells that are in an odd number of runs are as many as the areas' sizes add up to, unless
 // some cell is in more than one.
 fn are_apart(areas: [Area], bounds: Bounds, band_cells: Size = 1 << 20) -> Bool {
+  proved require every area in areas {
+    every run in area.cells.packed { bounds.holds(run) }
+  }
+
+  claim if result { covers_no_cell_twice(areas) }
+
   height = max(band_cells / max(bounds.right - bounds.left, 1), 1)
   counts = parallel.filled_by((bounds.bottom - bounds.top).ceil_div(height), band => {
     top = bounds.top + band * height
-    count_odd_cells(areas, Bounds { ..bounds, top, bottom: min(top + height, bounds.bottom) })
+    count_odd_cells(areas, Bounds { ..bounds, top, bottom: top + min(height, bounds.bottom - top) })
   })
+
+  proof {
+    bands_add_up(areas, bounds, height, counts, counts.size)
+    all_rows_hold_all_cells(areas, bounds)
+  }
 
   counts.sum() == areas.sum(area => area.cells.size)
 }
@@ -52,24 +131,73 @@ fn are_apart(areas: [Area], bounds: Bounds, band_cells: Size = 1 << 20) -> Bool 
 // an odd number of runs then lie between the first and second bits, the third and fourth, and so
 // on.
 fn count_odd_cells(areas: [Area], band: Bounds) -> Int {
-  var ends = List.filled(band.cells() / 64 + 1, u64(0)), runs = List<Run>()
-  for area in areas {
-    if area.cells.bounds.bottom <= band.top or band.bottom <= area.cells.bounds.top { continue }
-    area.cells.unpack(band.top, band.bottom, edit runs)
-    for run in runs {
-      start = (run.row - band.top) * (band.right - band.left) - band.left
-      for end in [start + run.from, start + run.to] { ends[end >> 6] ^= u64(1) << (end & 63) }
-    }
+  proved require every area in areas {
+    every run in area.cells.packed { band.left <= run.from and run.to <= band.right }
   }
+
+  claim is_telling(result, areas, band.top, band.bottom)
+
+  var ends = List.filled(band.cells() / 64 + 1, u64(0)), runs = List<Run>()
+  spec var spans: List<Span> = []
+  for done, area in areas {
+    invariant are_flipped(ends, spans) and stand_for(spans, band, areas[..done], [])
+
+    if area.cells.bounds.bottom <= band.top or band.bottom <= area.cells.bounds.top {
+      prove in_rows(area.cells.packed, band.top, band.bottom) == []
+      proof area_is_done(spans, band, areas[..done + 1])
+      continue
+    }
+
+    area.cells.unpack(band.top, band.bottom, edit runs)
+    for i, run in runs {
+      invariant are_flipped(ends, spans) and stand_for(spans, band, areas[..done], runs[..i])
+
+      start = (run.row - band.top) * (band.right - band.left) - band.left
+      flip(edit ends, start + run.from)
+      flip(edit ends, start + run.to)
+      proof run_is_done(spans, band, areas[..done], runs[..i + 1])
+      spec spans = spans + [Span { from: start + run.from, to: start + run.to }]
+    }
+
+    proof area_is_done(spans, band, areas[..done + 1])
+  }
+
+  proof odd_cells_tell(ends, spans, band, areas)
+  count_between_bits(ends)
+}
+
+inline fn flip(edit ends: [u64], at: Int) {
+  claim 0 <= at < 64 * ends.size
+  claim every x in 0..64 * ends.size { is_set(ends, x) == (is_set(old ends, x) != (x == at)) }
+
+  ends[at >> 6] ^= u64(1) << (at & 63)
+}
+
+fn count_between_bits(ends: [u64]) -> Int {
+  claim result == signed_count(ends, 64 * ends.size)
 
   var count = 0, sign = -1
   for at, word in ends {
+    invariant count == signed_count(ends, 64 * at)
+      and sign == if is_odd_before(ends, 64 * at) { 1 } else { -1 }
+
     var bits = word
+    spec var from = 0
     while bits != 0 {
-      count += sign * (64 * at + masks.first_set_bit(bits))
+      invariant 0 <= from <= 64
+        and every k in 0..64 { has_bit(bits, k) == (k >= from and has_bit(word, k)) }
+      invariant count == signed_count(ends, 64 * at + from)
+      invariant sign == if is_odd_before(ends, 64 * at + from) { 1 } else { -1 }
+
+      next = masks.first_set_bit(bits)
+      proof no_bits_between(ends, 64 * at + from, 64 * at + next)
+      count += sign * (64 * at + next)
       sign = -sign
       bits = masks.clear_first_set_bit(bits)
+      spec from = next + 1
     }
+
+    proof no_bits_between(ends, 64 * at + from, 64 * at + 64)
   }
 
   count
