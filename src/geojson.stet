@@ -3,7 +3,7 @@ import json { Json }
 import ./footprint { Footprint }
 import ./grid { Grid, Point }
 import ./mistake { mistake }
-import ./outline { Ring, Run }
+import ./outline { Place, Ring, Run, times_in }
 
 // `cells` is none if the feature has a corner that's not on Earth.
 pub data Feature { name: Text, cells: Footprint? }
@@ -55,10 +55,24 @@ fn ring_of(positions: [Position]) -> Ring? {
 }
 
 pub fn cells_in(polygons: [List<Ring>], grid: Grid) -> Footprint {
+  // An area has a cell once for each of its polygons that the cell's centre is inside.
+  claim every place: Place {
+    times_in(result.packed, place.row, place.column)
+      == polygons.count(rings => place.is_inside(rings, grid))
+  }
+
   if polygons is [rings] { return Footprint.of(outline.enclosed(rings, grid)) }
 
   var runs = List<Run>()
-  for rings in polygons { runs.append(outline.enclosed(rings, grid)) }
+  for done, rings in polygons {
+    invariant every place: Place {
+      times_in(runs, place.row, place.column)
+        == polygons[..done].count(each => place.is_inside(each, grid))
+    }
+
+    runs.append(outline.enclosed(rings, grid))
+  }
+
   runs.sort_by_int(run => run.row)
   Footprint.of(runs)
 }
