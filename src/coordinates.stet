@@ -1,5 +1,7 @@
 // Reads the JSON arrays of a polygon's corners straight into millimetres. It gives up on anything
 // unusual or wrong, and leaves that to the JSON library.
+part proofs/coordinates
+
 import json
 import ./grid { Millimetres, Point }
 import ./outline { Ring }
@@ -94,12 +96,43 @@ inline fn number(text: [u8], edit at: Size) -> Millimetres? {
   value
 }
 
+spec fn are_digits(text: [u8], from: Int, to: Int) -> Bool {
+  0 <= from < to <= text.size and every i in from..to { text[i] is '0'..='9' }
+}
+
+// The number that the digits `from..to` spell, if any from `end` on are taken to be 0.
+spec fn spelled(text: [u8], from: Int, to: Int, end: Int) -> Int {
+  decreases to - from
+
+  if to <= from { return 0 }
+  digit = if 0 < to <= min(end, text.size) { text[to - 1] - '0' } else { 0 }
+  10 * spelled(text, from, to - 1, end) + digit
+}
+
+// Whether `text[at..end]` is a decimal number of metres, which rounds to these millimetres.
+spec fn rounds_to(text: [u8], at: Int, end: Int, millimetres: Int) -> Bool {
+  is_negative = text.get(at) == '-'
+  start = at + Int(is_negative)
+  any point in start..end + 1 {
+    ten_thousandths = spelled(text, point + 1, point + 5, end)
+    length = 1000 * spelled(text, start, point, end) + (ten_thousandths + 5) / 10
+    are_digits(text, start, point)
+      and (point == end or text.get(point) == '.' and are_digits(text, point + 1, end))
+      and millimetres == if is_negative { -length } else { length }
+  }
+}
+
 // A number's sign, eight digits, its point, eight more digits and the byte after them.
 const quick_bytes = 19
 
 // Handles a plain decimal, with no floats. It counts in hundred-millionths of a metre, and leaves
 // one that's near half a millimetre, where a float's own rounding may decide.
 inline fn quick_number(text: [u8], at: Size) -> (Millimetres, Size)? {
+  claim if result is some((millimetres, end)) {
+    rounds_to(text, at, end, millimetres) and end < text.size and not number_bytes.has(text[end])
+  }
+
+  // The JSON library doesn't say which float it reads, so this can't be proved.
   tested claim if result is not none { result == plain_number(text, at) }
 
   window = try text.slice(at, at + quick_bytes)
@@ -108,24 +141,41 @@ inline fn quick_number(text: [u8], at: Size) -> (Millimetres, Size)? {
   word = window.load_le64(start) ^ zeros
   count = count_digits(word)
   if count == 0 or (window[start] == '0' and count > 1) { return none }
+  proof word_has_digits(text, at + start, word, count)
 
   var size = start + count, fraction = 0
+  spec point = at + size
   if window[size] == '.' {
     decimals = window.load_le64(size + 1) ^ zeros
     places = count_digits(decimals)
     if places == 0 { return none }
-    fraction = value_of(decimals & (u64.max_value() >> (64 - 8 * places)))
+    proof word_has_digits(text, point + 1, decimals, places)
+    fraction = fraction_of(decimals, places)
     size += 1 + places
     if places == 8 {
-      while text.get(at + size) is some(byte) and byte.is_digit() { size += 1 }
+      while text.get(at + size) is some(byte) and byte.is_digit() {
+        invariant at + size >= point + 9 and are_digits(text, point + 1, at + size)
+
+        size += 1
+      }
     }
+
+    proof word_spells(text, point + 1, 8, at + size, decimals, places)
   }
 
   if number_bytes.has(try text.get(at + size)) { return none }
   (thousandths, rest) = ((fraction + 50_000) / 100_000, (fraction + 50_000) % 100_000)
   if not 100 <= rest < 99_900 { return none }
 
-  length = 1000 * value_of(word <<% (64 - 8 * count)) + thousandths
+  length = 1000 * whole_of(word, count) + thousandths
+  proof {
+    word_spells(text, at + start, count, at + size, word, count)
+    later_places_dont_round(text, point + 1, at + size)
+    prove point == at + size or text.get(point) == '.' and are_digits(text, point + 1, at + size)
+    prove fraction == spelled(text, point + 1, point + 9, at + size)
+    rounds_at(text, at, point, at + size, if is_negative { -length } else { length })
+  }
+
   (try Millimetres.of(if is_negative { -length } else { length }), at + size)
 }
 
@@ -134,11 +184,39 @@ const zeros: u64 = 0x3030_3030_3030_3030
 
 // A byte that's over 9 has its top bit set once 0x76 is added, or had it before.
 inline fn count_digits(word: u64) -> Int {
+  claim 0 <= result <= 8 and starts_with_digits(word, result)
+
   (((word +% 0x7676_7676_7676_7676) | word) & 0x8080_8080_8080_8080).trailing_zeros() / 8
+}
+
+// The number that the first `count` digits spell.
+inline fn whole_of(word: u64, count: Int) -> Int {
+  proved require 1 <= count <= 8 and starts_with_digits(word, count)
+  claim result == spelled_in(word, count, count) by {
+    cases count
+    unfold spelled_in(word, count, count) 9
+  }
+
+  value_of(word <<% (64 - 8 * count))
+}
+
+// The same, with zeros after them to make eight.
+inline fn fraction_of(word: u64, count: Int) -> Int {
+  proved require 1 <= count <= 8 and starts_with_digits(word, count)
+  claim result == spelled_in(word, 8, count) by {
+    cases count
+    unfold spelled_in(word, 8, count) 9
+  }
+
+  value_of(word & (u64.max_value() >> (64 - 8 * count)))
 }
 
 // Joins the eight digits in pairs, then in fours, and then all together.
 inline fn value_of(digits: u64) -> Int {
+  claim if starts_with_digits(digits, 8) { result == spelled_in(digits, 8, 8) } by {
+    unfold spelled_in(digits, 8, 8) 9
+  }
+
   pairs = ((digits *% (10 * 256 + 1)) >> 8) & 0x00ff_00ff_00ff_00ff
   fours = ((pairs *% (100 * 65_536 + 1)) >> 16) & 0x0000_ffff_0000_ffff
   Int((fours *% (10_000 * 4_294_967_296 + 1)) >> 32)

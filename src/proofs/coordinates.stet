@@ -1,0 +1,60 @@
+// Why a word's digits stand for those of the text.
+part of coordinates
+
+spec fn starts_with_digits(word: u64, count: Int) -> Bool {
+  every k in 0..8 { k >= count or byte_of(word, k) <= 9 }
+}
+
+// The number that the first `size` bytes spell, if any from `count` on are taken to be 0.
+spec fn spelled_in(word: u64, size: Int, count: Int) -> Int {
+  decreases size
+
+  if not 0 < size <= 8 { return 0 }
+  10 * spelled_in(word, size - 1, count) + if size <= count { byte_of(word, size - 1) } else { 0 }
+}
+
+spec fn has_digits(text: [u8], at: Int, word: u64, count: Int) -> Bool {
+  count <= 8
+    and are_digits(text, at, at + count)
+    and every k in 0..count { byte_of(word, k) == text[at + k] - '0' }
+}
+
+proof fn word_has_digits(text: [u8], at: Int, word: u64, count: Int) {
+  require 0 <= at, at + 8 <= text.size, word == text.load_le64(at) ^ zeros
+  require 1 <= count <= 8, starts_with_digits(word, count)
+  claim has_digits(text, at, word, count)
+
+  loaded_word_has_bytes(text, at)
+  prove every k in 0..8 { byte_of(word, k) == byte_of(text.load_le64(at), k) ^ 0x30 }
+  prove every byte: u8 { byte ^ 0x30 > 9 or byte == (byte ^ 0x30) + '0' }
+}
+
+proof fn word_spells(text: [u8], at: Int, size: Int, end: Int, word: u64, count: Int) {
+  require has_digits(text, at, word, count), 0 <= size <= 8
+  require end == at + count or end > at + count and size <= count
+  decreases size
+  claim spelled_in(word, size, count) == spelled(text, at, at + size, end)
+
+  if size > 0 { word_spells(text, at, size - 1, end, word, count) }
+}
+
+proof fn later_places_dont_round(text: [u8], from: Int, end: Int) {
+  require end <= from or are_digits(text, from, end)
+  claim (spelled(text, from, from + 8, end) + 50_000) / 100_000
+    == (spelled(text, from, from + 4, end) + 5) / 10
+  claim if end <= from { spelled(text, from, from + 8, end) == 0 }
+
+  unfold spelled(text, from, from + 8, end) 9
+}
+
+proof fn rounds_at(text: [u8], at: Int, point: Int, end: Int, millimetres: Int) {
+  spec start = at + Int(text.get(at) == '-')
+  spec length =
+    1000 * spelled(text, start, point, end) + (spelled(text, point + 1, point + 5, end) + 5) / 10
+
+  require are_digits(text, start, point)
+  require point == end or text.get(point) == '.' and are_digits(text, point + 1, end)
+  require millimetres == if text.get(at) == '-' { -length } else { length }
+
+  claim rounds_to(text, at, end, millimetres)
+}
