@@ -32,6 +32,24 @@ pub type PieceSize = Size where 0 < it <= 1 << 30
 
 // Returns what `geojson.parse` would, or none if the file is unusual, wrong or can't be read.
 pub fn features(path: Path, grid: Grid, piece_size: PieceSize = 64 * 1024) -> List<Feature>? {
+  claim never uses files except [files.read]
+
+  // The features' names and the shapes are paired in order, and none of either is left over.
+  claim if result is some(found) {
+    any skim_file(_, _, _) returned skimmed {
+      skimmed is some(whole)
+        and whole.shapes.size == found.size
+        and every i, feature in found { feature.cells == whole.shapes[i] }
+    }
+  }
+
+  claim if result is some(found) {
+    any json.decode<Collection>(_, _) returned collection {
+      found.map(feature => feature.name)
+        == collection.features.map(written => written.properties.name)
+    }
+  }
+
   var whole = try (skim_file(path, grid, piece_size) catch io.Error(_) { none })
 
   // Any of these escapes could hide a member's name from the search.
@@ -68,7 +86,10 @@ fn skim_file(path: Path, grid: Grid, piece_size: PieceSize) -> Skimmed? {
   pieces = file.fail_if_changed(() => {
     size = file.size()
     starts = List.filled_by(size.ceil_div(piece_size), i => i * piece_size)
-    cores.map(starts, start => skim_piece(file, size, start, piece_size, grid))
+    cores.map(starts, start => {
+      piece = try read_piece(file, size, start, piece_size)
+      skim(piece.text[piece.from..piece.to], grid)
+    })
   })
 
   var whole = Skimmed {}
@@ -82,20 +103,54 @@ fn skim_file(path: Path, grid: Grid, piece_size: PieceSize) -> Skimmed? {
 }
 
 // Each cut between pieces is moved on to the next `{`, which can't be among coordinates.
-fn skim_piece(
-  file: io.File,
-  file_size: Size,
-  start: Size,
-  size: PieceSize,
-  grid: Grid,
-) -> Skimmed? {
+spec fn moved_cut(contents: [u8], at: Int) -> Int {
+  opaque
+
+  claim 0 <= result <= contents.size
+  claim if at <= 0 {
+    result == 0
+  } else {
+    min(at, contents.size) <= result
+      and (result == contents.size or contents[result] == '{')
+      and every i in at..result { contents[i] != '{' }
+  }
+
+  if at <= 0 { return 0 }
+  if at >= contents.size { return contents.size }
+  at + (contents[at..].find_where(byte => byte == '{') else contents.size - at)
+}
+
+// The piece is `text[from..to]`.
+data Piece { text: List<u8> = [], from: Size = 0, to: Size = 0 } where from <= to <= text.size
+
+// Returns none if the file has shrunk.
+fn read_piece(file: io.File, file_size: Size, start: Size, size: PieceSize) -> Piece? {
+  require start < file_size
+  claim never uses files except [files.read]
+
+  // A piece ends just where the next begins, so no byte is left out or read twice.
+  claim every contents: List<u8> {
+    if succeeds and io.holds(file.name, contents) and contents.size == file_size {
+      result is some(piece)
+        and piece.text[piece.from..piece.to]
+          == contents[
+            moved_cut(contents, start)..max(
+              moved_cut(contents, start),
+              moved_cut(contents, start + size),
+            )
+          ]
+    }
+  }
+
   var margin = size.ceil_div(8)
   loop {
+    invariant margin > 0
+
     text = try file.read_exact(start, min(size + margin, file_size - start))
     cut = min(size, text.size)
-    from = if start == 0 { 0 } else { text[..cut].find('{') else return Skimmed {} }
+    from = if start == 0 { 0 } else { text[..cut].find('{') else return Piece {} }
     to = cut + text[cut..].find_or_end('{')
-    if to < text.size or start + to == file_size { return skim(text[from..to], grid) }
+    if to < text.size or start + to == file_size { return Piece { text, from, to } }
     margin *= 4
   }
 }

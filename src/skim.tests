@@ -2,6 +2,7 @@ import sim
 import system { FakeDisk }
 import ./fixtures { box, collection, feature, polygon }
 import ./grid { Point }
+import ./outline { Run }
 
 with Fs, Disk, FileInfo, FileControl = FakeDisk.new()
 
@@ -62,4 +63,62 @@ test "a damaged file is read as the plain reader would, or left to it" (piece_si
 
   trace(bytes.utf8_lossy())
   if skimmed(bytes, Int(piece_size) + 1) is some(found) { expect parsed(bytes) == found }
+}
+
+// What a mapping program may put beside the members that are used. Some hold a cut's `{`.
+fn any_extra() -> Text {
+  sim.one_of([
+    "",
+    "",
+    `"id": 7,`,
+    `"bbox": [0, 0, 1.5, 2],`,
+    `"note": "{ \"}",`,
+    `"style": {"a": [{}]},`,
+  ])
+}
+
+fn any_space() -> Text { sim.one_of(["", "", " ", "\n", "\r\n\t "]) }
+
+fn in_any_order(first: Str, second: Str) -> Text {
+  (a, b) = if Sim.below(2) == 0 { (first, second) } else { (second, first) }
+  "\{{any_space()}{any_extra()}{a},{any_space()}{b}{any_space()}}"
+}
+
+// The cells of one row, with each corner written in any way, and under a metre from its cell's.
+fn any_ring(run: Run) -> Text {
+  (west, east, north) = (100 * run.from - 50, 100 * run.to - 50, 50 - 100 * run.row)
+  corners = [(west, north), (east, north), (east, north - 100), (west, north - 100)].map(
+    ((x, y)) => {
+      ending = sim.one_of(["", ".0", ".{Sim.below(1000)}", ".0005", ".123456789012", "e0", "0E-1"])
+      "[{any_space()}{x}{ending},{any_space()}{y}{ending}{sim.one_of(["", ", 1520.5"])}]"
+    }
+  )
+
+  "[{corners.join(",")}]"
+}
+
+type Column = Int where -4 <= it < 4
+
+test "each name gets its own ground, however it's written" (lefts: List<Column>, piece_size: u8) {
+  var written = List<Text>(), expected = List<Feature>()
+  for i, left in lefts {
+    runs =
+      List.filled_by(1 + Sim.below(2), part => Run { row: 2 * i + part, from: left, to: 4 + i })
+    rings = runs.map(run => "[{any_ring(run)}]").join(",")
+    is_multi = runs.size > 1 or Sim.below(2) == 0
+    geometry = in_any_order(
+      if is_multi { `"type": "MultiPolygon"` } else { `"type": "Polygon"` },
+      `"coordinates"` + "{any_space()}:{any_space()}" + if is_multi { "[{rings}]" } else { rings },
+    )
+
+    name = "{sim.one_of(["Hill", "Pâture", "\{Orok}", "coordinates of"])} {i}"
+    properties = in_any_order("\"name\": \"{name}\"", `"use": null`)
+    written.push(in_any_order("\"properties\": {properties}", "\"geometry\": {geometry}"))
+    expected.push(Feature { name, cells: Footprint.of(runs) })
+  }
+
+  text = in_any_order("\"features\": [{written.join(",")}]", `"type": "FeatureCollection"`)
+  trace(text)
+  expect skimmed(text, Int(piece_size) + 1) == expected
+  expect parsed(text) == expected
 }
