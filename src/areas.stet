@@ -5,7 +5,7 @@ import ./footprint { Bounds, Footprint }
 import ./geojson { Feature }
 import ./grid { Grid }
 import ./mistake { mistake }
-import ./outline { times_in }
+import ./outline { Place, times_in }
 import ./overlap
 import ./skim
 
@@ -31,7 +31,15 @@ pub fn bounds_of(areas: [Area]) -> Bounds {
 // Finds an area's position in the list by its name.
 pub type Directory { positions: Map<Text, Size> }
 
+pub spec fn Directory.is_of(self, areas: [Area]) -> Bool {
+  every key, position in @positions {
+    position < areas.size and unicode.name_key(areas[position].name) == key
+  }
+}
+
 pub fn Directory.of(areas: [Area]) -> Directory {
+  claim result.is_of(areas)
+
   var positions = Map<Text, Size>()
   for position, area in areas {
     _ = positions.get_or_insert(unicode.name_key(area.name), position)
@@ -47,15 +55,15 @@ pub spec fn Area.has(self, row: Int, column: Int) -> Bool {
   any run in @cells.packed { run.row == row and run.from <= column < run.to }
 }
 
+pub spec fn Area.is_apart_from(self, other: Area) -> Bool {
+  every place: Place {
+    not (@has(place.row, place.column) and other.has(place.row, place.column))
+  }
+}
+
 pub spec fn share_no_cell(areas: [Area]) -> Bool {
-  every j in 0..areas.size {
-    every i in 0..j {
-      every row: Int {
-        every column: Int {
-          not (areas[i].has(row, column) and areas[j].has(row, column))
-        }
-      }
-    }
+  every i, area in areas {
+    every j, other in areas { i == j or area.is_apart_from(other) }
   }
 }
 
@@ -69,6 +77,21 @@ proof fn two_areas_count_twice(areas: [Area], i: Int, j: Int, row: Int, column: 
     >= times_in(areas[i].cells.packed, row, column)
   prove overlap.times_covered(areas[j..], row, column)
     >= times_in(areas[j].cells.packed, row, column)
+}
+
+proof fn no_cell_is_shared(areas: [Area]) {
+  require overlap.covers_no_cell_twice(areas)
+  claim share_no_cell(areas)
+
+  prove every j in 0..areas.size {
+    every i in 0..j {
+      every place: Place {
+        not (areas[i].has(place.row, place.column) and areas[j].has(place.row, place.column))
+      }
+    }
+  } by {
+    two_areas_count_twice(areas, i, j, place.row, place.column)
+  }
 }
 
 // Reads the file quickly if it can, and otherwise in the plain way, which says what's wrong with
@@ -90,6 +113,13 @@ fn checked(take features: List<Feature>, grid: Grid) -> List<Area> {
     share_no_cell(result) and overlap.covers_no_cell_twice(result)
   }
 
+  // Each area has its own feature's name and cells.
+  claim if succeeds {
+    result.size == features.size and every i, area in result {
+      area.name == unicode.trim(features[i].name) and identical(some(area.cells), features[i].cells)
+    }
+  }
+
   if features.is_empty() { fail mistake("there are no areas") }
 
   var areas = List<Area>(), names = Set<Text>()
@@ -108,30 +138,15 @@ fn checked(take features: List<Feature>, grid: Grid) -> List<Area> {
   }
 
   check_apart(areas, grid)
+  proof no_cell_is_shared(areas)
   areas
 }
 
 // If areas could overlap, reserved ground could be suggested under another area's name.
 fn check_apart(areas: [Area], grid: Grid) {
   claim succeeds == overlap.covers_no_cell_twice(areas)
-  claim if succeeds { share_no_cell(areas) }
 
-  found = overlap.first(areas) else {
-    prove every j in 0..areas.size {
-      every i in 0..j {
-        every row: Int {
-          every column: Int {
-            not (areas[i].has(row, column) and areas[j].has(row, column))
-          }
-        }
-      }
-    } by {
-      two_areas_count_twice(areas, i, j, row, column)
-    }
-
-    return
-  }
-
+  found = overlap.first(areas) else return
   other = if found.west == found.east { "itself" } else { areas[found.east].name[..] }
   east = (grid.origin.east + found.column * grid.cell_size) / 1000
   north = (grid.origin.north - found.row * grid.cell_size) / 1000

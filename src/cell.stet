@@ -13,6 +13,9 @@ pub data Reading { red: u16, infrared: u16 }
 pub data Mask { cloud_red: Reflectance, shadow_infrared: Reflectance }
 
 pub fn Mask.is_clear(self, reading: Reading) -> Bool {
+  claim result
+    == (1 <= reading.red <= @cloud_red and @shadow_infrared <= reading.infrared <= full_reflectance)
+
   has_data = reading.red > 0 and 0 < reading.infrared <= full_reflectance
   is_cloud = reading.red > @cloud_red
   is_shadow = reading.infrared < @shadow_infrared

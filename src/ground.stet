@@ -49,6 +49,22 @@ pub spec fn Ground.source(self, cell_number: Int) -> Int {
   @pictures.find_where(picture => @mask.is_clear(picture.reading(cell_number))) else @pictures.size
 }
 
+// With the newest first, that's the latest: the cell is hidden in every picture of a later date.
+pub proof fn source_is_the_latest(ground: Ground, cell_number: Int) {
+  spec pictures = ground.pictures
+  spec source = ground.source(cell_number)
+
+  require every j in 0..pictures.size {
+    every i in 0..j { pictures[i].date > pictures[j].date }
+  }
+
+  claim every picture in pictures {
+    if ground.mask.is_clear(picture.reading(cell_number)) {
+      source < pictures.size and picture.date <= pictures[source].date
+    }
+  }
+}
+
 // Whether this is the scene that follows the first `count` pictures, under the same mask.
 pub spec fn Ground.is_next(self, count: Int, scene: Scene, mask: Mask) -> Bool {
   0 <= count < @pictures.size and @pictures[count].date == scene.date and @mask == mask
@@ -106,6 +122,24 @@ pub spec fn Ground.over(self, measure: Measure, runs: [Run]) -> Int {
   claim result >= 0
 
   runs.sum(run => @along(measure, run))
+}
+
+// Hidden ground is credited with no grass, and clear ground with no more than anyone measured.
+pub proof fn forage_is_limited(ground: Ground, runs: [Run]) {
+  claim ground.over(:forage, runs) <= ground.line.heaviest * ground.over(:clear, runs)
+
+  if runs.last() is some(run) {
+    forage_is_limited(ground, runs[..runs.size - 1])
+    start = run.row * ground.grid.columns
+    cells_are_limited(ground, start + max(run.from, 0), start + min(run.to, ground.grid.columns))
+  }
+}
+
+proof fn cells_are_limited(ground: Ground, from: Int, to: Int) {
+  decreases to - from
+  claim ground.between(:forage, from, to) <= ground.line.heaviest * ground.between(:clear, from, to)
+
+  if from < to { cells_are_limited(ground, from, to - 1) }
 }
 
 // The sweep only keeps whether there are any cells from a scene, and keeps the other sums in full.

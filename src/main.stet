@@ -5,14 +5,15 @@
 import cli
 import io
 import system
-import time { Date }
+import time { Date, days_between }
 import zone
-import ./advice
+import ./advice { Suggestion }
 import ./areas
 import ./cell { Mask, Reflectance }
 import ./feeding { Head, Herd, Percent, Terms }
 import ./frame { Frame }
 import ./grass
+import ./ground { Ground }
 import ./mistake { Mistake, in_file, mistake }
 import ./report { Report }
 import ./reserves
@@ -48,7 +49,56 @@ fn read_others(folder: Path, today: Date) -> (Text, Text, Archive) {
   (reserves_text, grass_text, Archive.list(folder, today))
 }
 
+// Whether the ground has the options' mask, and a picture for each listed scene that's recent
+// enough.
+spec fn is_asked_for(ground: Ground, options: Options, today: Date) -> Bool {
+  ground.mask.cloud_red == options.cloud_red
+    and ground.mask.shadow_infrared == options.shadow_infrared
+    and every Archive.list(_, _) returned archive {
+      recent = archive.dates.filter(date => days_between(date, today) <= options.max_age)
+      ground.grid == archive.grid and ground.pictures.map(picture => picture.date) == recent
+    }
+}
+
 fn prepare_report(options: Options, today: Date) -> Report {
+  // Each area's findings are those of its cells in the recent scenes, under the options' mask and
+  // the fitted line.
+  claim every ground: Ground {
+    if succeeds
+        and ground.was_read()
+        and is_asked_for(ground, options, today)
+        and ground.line == result.calibration.line {
+      result.findings.size == result.areas.size and every i, area in result.areas {
+        result.findings[i].are_right(ground, area.cells.packed)
+      }
+    }
+  }
+
+  // Each area's cells add up, and it's unknown exactly when too few of them are clear.
+  claim if succeeds {
+    result.findings.size == result.areas.size
+      and result.advice.outlooks.size == result.areas.size
+      and every i, area in result.areas {
+        tally = result.findings[i].tally
+        tally.clear + tally.hidden == area.cells.size
+          and (result.advice.outlooks[i].estimate is none)
+            == (tally.clear == 0 or 100 * tally.clear < options.min_clear * area.cells.size)
+      }
+  }
+
+  // The herd is never sent to a cell that's reserved, under any area's name, during its stay.
+  claim if succeeds and result.advice.suggestion is some(Suggestion { area, days }) {
+    area < result.areas.size and any reserves.parse(_, known) returned reserved {
+      identical(known, result.areas) and every reserve in reserved {
+        every day in 0..days {
+          if reserve.closes(reserve.area, today, day) {
+            reserve.area < known.size and known[area].is_apart_from(known[reserve.area])
+          }
+        }
+      }
+    }
+  }
+
   folder = options.folder.path()
   areas_path: Path = "{folder}/areas.geojson"
   (reserves_text, grass_text, archive) = read_others(folder, today) catch failure {
@@ -71,6 +121,10 @@ fn prepare_report(options: Options, today: Date) -> Report {
   recent = archive.open_recent(today, options.max_age)
   frame = Frame.around(all_areas)
   view = Survey { grid: archive.grid, scenes: recent, mask, line: fitted.line, frame }
+  prove every ground: Ground {
+    if is_asked_for(ground, options, today) and ground.line == fitted.line { view.is_of(ground) }
+  }
+
   findings = view.of_areas(all_areas)
 
   terms = Terms {

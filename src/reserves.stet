@@ -64,6 +64,10 @@ data Row { area: Text, from: Date, to: Date? }
 Row is csv.Csv
 
 pub fn parse(text: Str, known: [Area]) -> List<Reserve> {
+  claim if succeeds {
+    every reserve in result { reserve.area < known.size }
+  }
+
   directory = Directory.of(known)
   var reserves = List<Reserve>()
   sheet.each_row<Row>(text, (row, _) => {

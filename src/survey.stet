@@ -89,9 +89,15 @@ pub fn Survey.of_areas(self, areas: [Area]) -> List<Findings> {
   }
 
   findings = @sweep(areas)
-  prove every i, area in areas { findings[i].tally.amount(:cells) == area.cells.size } by {
-    prove @answers(Question { ground: @blank_ground(), measure: :cells, area: i }, areas, findings)
-    cells_add_up(self, area.cells.packed)
+
+  // Any ground will do for counting the cells.
+  spec blank = Ground { grid: @grid, pictures: [], mask: @mask, line: @line }
+  prove every i in 0..areas.size {
+    findings[i].tally.clear + findings[i].tally.hidden == areas[i].cells.size
+  } by {
+    question = Question { ground: blank, measure: :cells, area: i }
+    prove @can_count(question)
+    size_adds_up(self, question, areas, findings)
   }
 
   prove every ground: Ground {
@@ -109,6 +115,10 @@ fn Survey.sweep(self, areas: [Area]) -> List<Findings> {
   proved require scenes.are_newest_first(@scenes)
   claim if succeeds { result.size == areas.size and @dates_are_scenes(result) }
   claim every question: Question {
+    if succeeds and @can_count(question) { @answers(question, areas, result) }
+  }
+
+  claim every question: Question {
     if succeeds and @can_answer(question) { @answers(question, areas, result) }
   }
 
@@ -118,12 +128,17 @@ fn Survey.sweep(self, areas: [Area]) -> List<Findings> {
   bands = @bands_of(first_row, end_row)
   parts = cores.map(bands, band => @of_band(areas, band.top, band.bottom))
   prove every question: Question {
+    if @can_count(question) {
+      every i, band in bands {
+        give(parts[i], question, owed_in_rows(question, areas, band.top, band.bottom))
+      }
+    }
+  }
+
+  prove every question: Question {
     if @can_answer(question) {
       every i, band in bands {
-        question.measure.agrees(
-          strip.counted(question, parts[i]),
-          owed_in_rows(question, areas, band.top, band.bottom),
-        )
+        give(parts[i], question, owed_in_rows(question, areas, band.top, band.bottom))
       }
     }
   }
@@ -134,38 +149,18 @@ fn Survey.sweep(self, areas: [Area]) -> List<Findings> {
 
     invariant findings.size == areas.size and @dates_are_scenes(findings)
     invariant every question: Question {
-      if @can_answer(question) {
-        question.measure.agrees(
-          @found(question, findings),
-          @off_grid_amount(question, areas) + owed_in_rows(question, areas, first_row, row),
-        )
-      }
+      if @can_count(question) { @has_swept(question, areas, findings, first_row, row) }
+    }
+
+    invariant every question: Question {
+      if @can_answer(question) { @has_swept(question, areas, findings, first_row, row) }
     }
 
     @merge(edit findings, totals)
-    prove every question: Question {
-      owed_in_rows(question, areas, first_row, bands[done].bottom)
-        == owed_in_rows(question, areas, first_row, bands[done].top)
-          + owed_in_rows(question, areas, bands[done].top, bands[done].bottom)
-    } by {
-      owed_rows_split(question, areas, first_row, bands[done].top, bands[done].bottom)
-    }
+    proof owed_rows_split(areas, first_row, bands[done].top, bands[done].bottom)
   }
 
-  prove every question: Question {
-    if @can_answer(question) { @answers(question, areas, findings) }
-  } by {
-    if 0 <= question.area < areas.size {
-      other_rows_add_nothing(
-        question.ground,
-        question.measure,
-        areas[question.area].cells.packed,
-        first_row,
-        end_row,
-      )
-    }
-  }
-
+  proof all_rows_are_swept(self, areas, findings, first_row, end_row)
   findings
 }
 
@@ -281,11 +276,14 @@ data Job { first_cell: Size, width: Width, pieces: List<Piece> = [] }
 fn Survey.of_band(self, areas: [Area], top: Size, bottom: Size) -> List<Total> {
   require top < bottom <= @grid.rows
   claim every question: Question {
+    if succeeds and @can_count(question) {
+      give(result, question, owed_in_rows(question, areas, top, bottom))
+    }
+  }
+
+  claim every question: Question {
     if succeeds and @can_answer(question) {
-      question.measure.agrees(
-        strip.counted(question, result),
-        owed_in_rows(question, areas, top, bottom),
-      )
+      give(result, question, owed_in_rows(question, areas, top, bottom))
     }
   }
 
@@ -304,21 +302,22 @@ fn Survey.of_band(self, areas: [Area], top: Size, bottom: Size) -> List<Total> {
 fn Survey.run(self, jobs: [Job], take empty: List<Total>) -> List<Total> {
   proved require all_fit(jobs, empty) and are_empty(empty)
   claim every question: Question {
-    if succeeds and @can_answer(question) {
-      question.measure.agrees(strip.counted(question, result), owed_by_jobs(question, jobs))
-    }
+    if succeeds and @can_count(question) { give(result, question, owed_by_jobs(question, jobs)) }
+  }
+
+  claim every question: Question {
+    if succeeds and @can_answer(question) { give(result, question, owed_by_jobs(question, jobs)) }
   }
 
   var cells = Strip.new(jobs[0].width), totals = empty
   for done, job in jobs {
     invariant all_fit(jobs, totals)
     invariant every question: Question {
-      if @can_answer(question) {
-        question.measure.agrees(
-          strip.counted(question, totals),
-          owed_by_jobs(question, jobs[..done]),
-        )
-      }
+      if @can_count(question) { give(totals, question, owed_by_jobs(question, jobs[..done])) }
+    }
+
+    invariant every question: Question {
+      if @can_answer(question) { give(totals, question, owed_by_jobs(question, jobs[..done])) }
     }
 
     if job.pieces.is_empty() { continue }

@@ -1,13 +1,30 @@
 // The terms and lemmas that the proofs about the sweep use.
 part of survey
 
-// The number of cells doesn't depend on what the files hold, but the other sums do.
-spec fn Survey.can_answer(self, question: Question) -> Bool {
-  question.ground.grid == @grid and (question.measure is :cells or @has_seen(question.ground))
+// The number of cells doesn't depend on what the files hold, but the other sums do. The two are
+// claimed apart, since a caller's proof can only use the first if it asks nothing about the reads.
+spec fn Survey.can_count(self, question: Question) -> Bool {
+  question.ground.grid == @grid and question.measure is :cells
 }
 
-spec fn Survey.blank_ground(self) -> Ground {
-  Ground { grid: @grid, pictures: [], mask: @mask, line: @line }
+spec fn Survey.can_answer(self, question: Question) -> Bool { @has_seen(question.ground) }
+
+// Whether the totals give the answer that's owed.
+spec fn give(totals: [Total], question: Question, owed: Int) -> Bool {
+  question.measure.agrees(strip.counted(question, totals), owed)
+}
+
+// Whether the findings give the answer for the cells that are off the grid or in these rows.
+spec fn Survey.has_swept(
+  self,
+  question: Question,
+  areas: [Area],
+  findings: [Findings],
+  top: Int,
+  bottom: Int,
+) -> Bool {
+  owed = @off_grid_amount(question, areas) + owed_in_rows(question, areas, top, bottom)
+  question.measure.agrees(@found(question, findings), owed)
 }
 
 spec fn Survey.amount(self, measure: Measure, findings: Findings) -> Int {
@@ -61,9 +78,20 @@ spec fn Survey.answers(self, question: Question, areas: [Area], findings: [Findi
   question.measure.agrees(@found(question, findings), @off_grid_amount(question, areas) + on_grid)
 }
 
-proof fn cells_add_up(survey: Survey, runs: [Run]) {
-  claim cells_off(survey.grid, runs) + survey.blank_ground().over(:cells, runs)
+proof fn cells_add_up(ground: Ground, runs: [Run]) {
+  claim cells_off(ground.grid, runs) + ground.over(:cells, runs)
     == runs.sum(run => run.to - run.from)
+}
+
+proof fn size_adds_up(survey: Survey, question: Question, areas: [Area], findings: [Findings]) {
+  require question.measure is :cells, question.ground.grid == survey.grid
+  require 0 <= question.area < areas.size, findings.size == areas.size
+  require survey.answers(question, areas, findings)
+
+  spec tally = findings[question.area].tally
+  claim tally.clear + tally.hidden == areas[question.area].cells.size
+
+  cells_add_up(question.ground, areas[question.area].cells.packed)
 }
 
 proof fn answers_are_right(survey: Survey, ground: Ground, areas: [Area], findings: [Findings]) {
@@ -106,12 +134,14 @@ proof fn rows_split(
       + ground.over(measure, in_rows(runs, middle, bottom))
 }
 
-proof fn owed_rows_split(question: Question, areas: [Area], top: Int, middle: Int, bottom: Int) {
+proof fn owed_rows_split(areas: [Area], top: Int, middle: Int, bottom: Int) {
   require top <= middle <= bottom
-  claim owed_in_rows(question, areas, top, bottom)
-    == owed_in_rows(question, areas, top, middle) + owed_in_rows(question, areas, middle, bottom)
-
-  rows_split(question.ground, question.measure, runs_of(question, areas), top, middle, bottom)
+  claim every question: Question {
+    owed_in_rows(question, areas, top, bottom)
+      == owed_in_rows(question, areas, top, middle) + owed_in_rows(question, areas, middle, bottom)
+  } by {
+    rows_split(question.ground, question.measure, runs_of(question, areas), top, middle, bottom)
+  }
 }
 
 proof fn other_rows_add_nothing(
@@ -178,4 +208,27 @@ spec fn adds_cells(
   }
 
   owed_by_jobs(question, after.jobs) == owed_by_jobs(question, before.jobs) + added
+}
+
+proof fn all_rows_are_swept(
+  survey: Survey,
+  areas: [Area],
+  findings: [Findings],
+  top: Int,
+  bottom: Int,
+) {
+  require every area in areas {
+    every run in area.cells.packed {
+      top <= run.row < bottom or not 0 <= run.row < survey.grid.rows
+    }
+  }
+
+  claim every question: Question {
+    if question.ground.grid == survey.grid
+        and survey.has_swept(question, areas, findings, top, bottom) {
+      survey.answers(question, areas, findings)
+    }
+  } by {
+    other_rows_add_nothing(question.ground, question.measure, runs_of(question, areas), top, bottom)
+  }
 }
