@@ -111,6 +111,67 @@ test "the SIMD loops match the plain ones" (widths: (u8, u8), any_mask: Mask, li
   }
 }
 
+// Stays hidden for the first `depth` passes.
+data Cloud { from: Int, to: Int, depth: Int }
+
+// The gaps between these are short, long or on either side of `max_gap`.
+fn any_clouds(width: Int) -> List<Cloud> {
+  var clouds = List<Cloud>(), from = Sim.below(100)
+  while from < width {
+    to = min(from + 1 + Sim.below(100), width)
+    clouds.push(Cloud { from, to, depth: 1 + Sim.below(8) })
+    gap = sim.one_of([Sim.below(10), max_gap - 2 + Sim.below(4), 2 * max_gap])
+    from = to + gap * block.cells
+  }
+
+  clouds
+}
+
+// Every cell differs from its neighbours and from the other passes, so a stale reading would show.
+fn pass_under(clouds: [Cloud], width: Int, number: Int) -> Pass {
+  shift = Sim.below(1000)
+  var pass = Pass {
+    red: List.filled_by(width, i => u16(500 + (i + shift) % 997)),
+    infrared: List.filled(width, u16(2000 + Sim.below(8000))),
+  }
+
+  for cloud in clouds {
+    if number < cloud.depth { pass.red[cloud.from..cloud.to].fill(6000) }
+  }
+
+  pass
+}
+
+type PassCount = Int where 4 <= it <= 7
+
+test "long strips skip the gaps between clouds" (counts: (PassCount, PassCount)) {
+  set_time_limit(120s)
+  var strip = Strip.new(9000)
+  for count in [counts.0, counts.1] {
+    width = 8000 + Sim.below(1001)
+    clouds = any_clouds(width)
+    passes = List.filled_by(count, number => pass_under(clouds, width, number))
+
+    // Each cloud has a piece at one of its edges, and one piece may span the gaps.
+    ends = clouds.map(cloud => (max(cloud.from - Sim.below(70), 0), cloud.from + 1))
+    from = Sim.below(width)
+    pieces = pieces_of(ends + [(from, min(from + sim.one_of([40, 4000]), width))])
+    expect strip.totals(passes, pieces, mask, identity)
+      == pieces.map(piece => plain_total(passes, piece, mask, identity))
+  }
+}
+
+test "a gap is skipped only if it's longer than max_gap" {
+  (gap, reads) = each((max_gap, 1), (max_gap + 1, 2))
+  width = (gap + 1) * block.cells
+  var pass = Pass { red: List.filled(width, u16(1000)), infrared: List.filled(width, u16(3000)) }
+  for cloud in [0, width - 1] { pass.red[cloud] = 6000 }
+  var strip = Strip.new(width)
+  strip.restart(first_cell, width, pieces_of([(0, width)]))
+  _ = strip.offer_pass(pass, mask)
+  expect strip.offer_pass(pass, mask).size == reads
+}
+
 test "a hidden cell is found anywhere in a long piece" {
   var cloudy = Pass { red: List.filled(1100, u16(1000)), infrared: List.filled(1100, u16(3000)) }
   passes = [copy cloudy, copy cloudy]

@@ -5,7 +5,9 @@ import ./scenes { Archive }
 
 with Fs, Disk, FileInfo, FileControl = FakeDisk.new()
 
-const days: List<Text> = ["2027-01-06", "2027-01-04", "2027-01-02"]
+const days: List<Text> = [
+  "2027-01-06", "2027-01-04", "2027-01-02", "2026-12-31", "2026-12-29", "2026-12-20", "2026-12-08",
+]
 
 // Saves the pictures as scenes, newest first. A cell with the digit d gets 100 d kg/ha.
 fn survey_of(pictures: [Text]) -> Survey {
@@ -84,7 +86,7 @@ fn plain_findings(scenes: [List<Text>], runs: [(Int, Int, Int)]) -> Findings {
       }
 
       expected.tally.add(one)
-      tiles.get_or_insert(((row + 38) / 40, (column + 20) / 20), Tally {}).add(one)
+      tiles.get_or_insert(((row + 38) / 40, (column + 20).floor_div(20)), Tally {}).add(one)
     }
   }
 
@@ -99,6 +101,49 @@ test "a survey matches a cell-by-cell model" (ends: List<(Edge, Edge)>, strip_bi
   var runs = List.filled(3, List<(Int, Int, Int)>())
   for i, (from, to) in ends {
     if from < to { runs[Sim.below(3)].push((i % 8 - 1, from, to)) }
+  }
+
+  survey = Survey { ..survey_of(rows.map(scene => scene.join(" "))), strip_bits }
+  expect survey.of_areas(runs.map(own => area_of("Hill", own)))
+    == runs.map(own => plain_findings(rows, own))
+}
+
+const wide_columns = 6000
+
+// Each scene is grass but for some clouds, which are mostly far apart and clear up one by one.
+fn any_wide_scenes(count: Int) -> List<List<Text>> {
+  var scenes = List.filled(count, List<Text>())
+  for _ in 0..3 {
+    var rows = List.filled_by(count, _ => List.filled(wide_columns, u8('0' + Sim.below(8))))
+    for near in [0, 3000, wide_columns - 200] {
+      from = near + Sim.below(100)
+      for edit row in rows[..Sim.below(count + 1)] {
+        row[from..from + 1 + Sim.below(100)].fill(sim.one_of(copy "CS_".bytes))
+      }
+    }
+
+    for i, row in rows { scenes[i].push(row.utf8_lossy()) }
+  }
+
+  scenes
+}
+
+type SceneCount = Int where 4 <= it <= 7
+type LongStripBits = StripBits where it >= 12
+
+test "a wide survey with many scenes matches the model" (
+  count: SceneCount,
+  strip_bits: LongStripBits,
+) {
+  set_time_limit(120s)
+  rows = any_wide_scenes(count)
+  var runs = List.filled(3, List<(Int, Int, Int)>())
+  for row in 0..3 {
+    for near in [-50, 2950, wide_columns - 250] {
+      (from, border) = (near + Sim.below(100), near + 100 + Sim.below(100))
+      runs[Sim.below(3)].push((row, from, border))
+      runs[Sim.below(3)].push((row, border, border + 1 + Sim.below(150)))
+    }
   }
 
   survey = Survey { ..survey_of(rows.map(scene => scene.join(" "))), strip_bits }
