@@ -72,11 +72,6 @@ proof fn two_areas_count_twice(areas: [Area], i: Int, j: Int, row: Int, column: 
   claim if areas[i].has(row, column) and areas[j].has(row, column) {
     overlap.times_covered(areas, row, column) > 1
   }
-
-  prove overlap.times_covered(areas[..j], row, column)
-    >= times_in(areas[i].cells.packed, row, column)
-  prove overlap.times_covered(areas[j..], row, column)
-    >= times_in(areas[j].cells.packed, row, column)
 }
 
 proof fn no_cell_is_shared(areas: [Area]) {

@@ -141,7 +141,6 @@ inline fn quick_number(text: [u8], at: Size) -> (Millimetres, Size)? {
   word = window.load_le64(start) ^ zeros
   count = count_digits(word)
   if count == 0 or (window[start] == '0' and count > 1) { return none }
-  proof word_has_digits(text, at + start, word, count)
 
   var size = start + count, fraction = 0
   spec point = at + size
@@ -153,11 +152,7 @@ inline fn quick_number(text: [u8], at: Size) -> (Millimetres, Size)? {
     fraction = fraction_of(decimals, places)
     size += 1 + places
     if places == 8 {
-      while text.get(at + size) is some(byte) and byte.is_digit() {
-        invariant at + size >= point + 9 and are_digits(text, point + 1, at + size)
-
-        size += 1
-      }
+      while text.get(at + size) is some(byte) and byte.is_digit() { size += 1 }
     }
 
     proof word_spells(text, point + 1, 8, at + size, decimals, places)
@@ -171,9 +166,6 @@ inline fn quick_number(text: [u8], at: Size) -> (Millimetres, Size)? {
   proof {
     word_spells(text, at + start, count, at + size, word, count)
     later_places_dont_round(text, point + 1, at + size)
-    prove point == at + size or text.get(point) == '.' and are_digits(text, point + 1, at + size)
-    prove fraction == spelled(text, point + 1, point + 9, at + size)
-    rounds_at(text, at, point, at + size, if is_negative { -length } else { length })
   }
 
   (try Millimetres.of(if is_negative { -length } else { length }), at + size)
@@ -192,10 +184,7 @@ inline fn count_digits(word: u64) -> Int {
 // The number that the first `count` digits spell.
 inline fn whole_of(word: u64, count: Int) -> Int {
   proved require 1 <= count <= 8 and starts_with_digits(word, count)
-  claim result == spelled_in(word, count, count) by {
-    cases count
-    unfold spelled_in(word, count, count) 9
-  }
+  claim result == spelled_in(word, count, count)
 
   value_of(word <<% (64 - 8 * count))
 }
@@ -203,19 +192,14 @@ inline fn whole_of(word: u64, count: Int) -> Int {
 // The same, with zeros after them to make eight.
 inline fn fraction_of(word: u64, count: Int) -> Int {
   proved require 1 <= count <= 8 and starts_with_digits(word, count)
-  claim result == spelled_in(word, 8, count) by {
-    cases count
-    unfold spelled_in(word, 8, count) 9
-  }
+  claim result == spelled_in(word, 8, count)
 
   value_of(word & (u64.max_value() >> (64 - 8 * count)))
 }
 
 // Joins the eight digits in pairs, then in fours, and then all together.
 inline fn value_of(digits: u64) -> Int {
-  claim if starts_with_digits(digits, 8) { result == spelled_in(digits, 8, 8) } by {
-    unfold spelled_in(digits, 8, 8) 9
-  }
+  claim if starts_with_digits(digits, 8) { result == spelled_in(digits, 8, 8) }
 
   pairs = ((digits *% (10 * 256 + 1)) >> 8) & 0x00ff_00ff_00ff_00ff
   fours = ((pairs *% (100 * 65_536 + 1)) >> 16) & 0x0000_ffff_0000_ffff

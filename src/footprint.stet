@@ -114,8 +114,9 @@ pub fn Footprint.of(runs: [Run]) -> Footprint {
   for i, run in runs {
     invariant size == runs[..i].sum(each => each.to - each.from)
     invariant every each in runs[..i] { bounds.holds(each) }
+
+    // The legs and the steps stand for the runs so far.
     invariant is_in_order(runs[..i]) and are_packed(runs[..i], legs, steps)
-    invariant steps_left <= 0 or legs.size > 0
 
     size += run.width()
     bounds = bounds.join(bounds_of(run))

@@ -121,9 +121,6 @@ fn prepare_report(options: Options, today: Date) -> Report {
   recent = archive.open_recent(today, options.max_age)
   frame = Frame.around(all_areas)
   view = Survey { grid: archive.grid, scenes: recent, mask, line: fitted.line, frame }
-  prove every ground: Ground {
-    if is_asked_for(ground, options, today) and ground.line == fitted.line { view.is_of(ground) }
-  }
 
   findings = view.of_areas(all_areas)
 

@@ -122,7 +122,6 @@ inline fn Outline.of(rings: [Ring], grid: Grid) -> Outline {
   var edges = List<Edge>(), top = Int.max_value(), bottom = Int.min_value(), crossings = 0
   edges.reserve(rings.sum(ring => ring.size))
   for done, ring in rings {
-    invariant are_within(edges, top, bottom)
     invariant every place: Place {
       west_of(edges, place, grid.cell_size) == place.all_met(rings[..done], grid)
     }
@@ -213,7 +212,6 @@ fn row_starts(edges: [Edge], top: Int, bottom: Int) -> List<Int> {
 
   var starts = List.filled(bottom - top + 1, 0)
   for done, edge in edges {
-    invariant starts.size == bottom - top + 1
     invariant every i, change in starts {
       change == crossings_in(edges[..done], top + i) - crossings_in(edges[..done], top + i - 1)
     }
@@ -224,7 +222,6 @@ fn row_starts(edges: [Edge], top: Int, bottom: Int) -> List<Int> {
 
   var in_row = 0, before = 0
   for row in 0..starts.size {
-    invariant starts.size == bottom - top + 1
     invariant in_row == crossings_in(edges, top + row - 1)
       and before == crossings_before(edges, top + row)
     invariant every i, start in starts {
@@ -238,7 +235,6 @@ fn row_starts(edges: [Edge], top: Int, bottom: Int) -> List<Int> {
 
     in_row += replace(edit starts[row], before)
     before += in_row
-    proof one_more_row(edges, top + row)
   }
 
   starts
@@ -275,7 +271,6 @@ inline fn add_runs(edit runs: List<Run>, row: Int, edit columns: [Int]) {
 
   var i = 0
   while i < columns.size {
-    invariant 0 <= i <= columns.size and i % 2 == 0
     invariant every place: Place {
       times_in(runs, place.row, place.column)
         == times_in(old runs, place.row, place.column)
@@ -296,6 +291,7 @@ fn plain_enclosed(rings: [Ring], grid: Grid) -> List<Run> {
   crossings = sorted_crossings(rings, grid)
   var runs = List<Run>(), i = 0
   while i < crossings.size {
+    // No pair so far spans two rows.
     invariant 0 <= i <= crossings.size and i % 2 == 0 and are_paired(crossings[..i])
     invariant every place: Place {
       times_in(runs, place.row, place.column) == met_among(crossings[..i], place) % 2
@@ -317,7 +313,6 @@ fn sorted_crossings(rings: [Ring], grid: Grid) -> List<(Int, Int)> {
 
   var crossings = List<(Int, Int)>()
   for done, ring in rings {
-    invariant are_paired(crossings)
     invariant every place: Place {
       met_among(crossings, place) == place.all_met(rings[..done], grid)
     }

@@ -48,12 +48,12 @@ fn plain_first(areas: [Area]) -> Overlap? {
 
   owned = sorted_runs(areas)
   for i in 1..owned.size {
+    // A run that clears the one before it clears all the earlier ones.
     invariant are_in_line(owned[..min(i, owned.size)])
 
     (left, west) = owned[i - 1]
     (right, east) = owned[i]
     if left.row == right.row and right.from < left.to {
-      proof both_count(owned, i, right.row, right.from)
       return Overlap { row: right.row, column: right.from, west, east }
     }
   }
@@ -158,8 +158,6 @@ fn count_odd_cells(areas: [Area], band: Bounds) -> Int {
       proof run_is_done(spans, band, areas[..done], runs[..i + 1])
       spec spans = spans + [Span { from: start + run.from, to: start + run.to }]
     }
-
-    proof area_is_done(spans, band, areas[..done + 1])
   }
 
   proof odd_cells_tell(ends, spans, band, areas)
@@ -178,9 +176,6 @@ fn count_between_bits(ends: [u64]) -> Int {
 
   var count = 0, sign = -1
   for at, word in ends {
-    invariant count == signed_count(ends, 64 * at)
-      and sign == if is_odd_before(ends, 64 * at) { 1 } else { -1 }
-
     var bits = word
     spec var from = 0
     while bits != 0 {

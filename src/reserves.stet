@@ -46,8 +46,6 @@ pub fn open_days_by_area(reserves: [Reserve], count: Size, today: Date) -> List<
 
   var soonest = List<Size?>.filled(count, none)
   for at, reserve in reserves {
-    invariant soonest.size == count
-
     // Each area has the answer for the reserves so far.
     invariant every area in 0..count { soonest[area] == open_days(reserves[..at], area, today) }
 

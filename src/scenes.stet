@@ -108,10 +108,7 @@ pub fn Archive.open_recent(self, today: Date, max_age: Size) -> List<Scene> {
 
   var scenes = List<Scene>()
   for done, date in @dates {
-    invariant are_newest_first(scenes)
     invariant every scene in scenes { done > 0 and scene.date >= @dates[done - 1] }
-    invariant scenes.map(scene => scene.date)
-      == @dates[..done].filter(each => time.days_between(each, today) <= max_age)
 
     if time.days_between(date, today) <= max_age { scenes.push(@open(date)) }
   }

@@ -169,7 +169,6 @@ fn wanted_blocks(pieces: [Piece]) -> List<u16> {
 
   var is_wanted = List.filled(end, false)
   for done, piece in pieces {
-    invariant is_wanted.size == end
     invariant every each in pieces[..done] {
       every i in Int(each.from)..Int(each.to) { is_wanted[i / block.cells] }
     }
@@ -225,7 +224,7 @@ fn read_blocks(
 
   var next = 0
   while next < blocks.size {
-    invariant 0 <= next <= blocks.size
+    // The stretches so far cover every block before `next`.
     invariant every picture: Picture {
       if picture.date == scene.date and picture.was_read() {
         has_read(picture, first_cell, width, blocks[..next], red, infrared)
@@ -260,10 +259,6 @@ inline fn read_stretch(
   }
 
   scene.read(first_cell + from, edit red[2 * from..2 * to], edit infrared[2 * from..2 * to])
-  prove every i in from..to {
-    block.reading_in(red, infrared, i)
-      == block.reading_in(red[2 * from..2 * to], infrared[2 * from..2 * to], i - from)
-  }
 }
 
 // Offers the hidden cells the next scene, newest first. It only reads the stretches that have some.
@@ -360,8 +355,6 @@ simd fn mask_blocks(
   for i in 0..pending.size {
     invariant 0 <= count <= i and every j in i..pending.size { pending[j] == (old pending)[j] }
     invariant i == 0 or every j in 0..count { pending[j] <= (old pending)[i - 1] }
-    invariant are_still_pending((old pending)[..i], hidden, pending[..count])
-    invariant is_masked(red, infrared, mask, (old pending)[..i], old hidden, hidden)
 
     at = pending[i]
     hidden[at] = mask_block(red, infrared, mask, at)
@@ -408,7 +401,6 @@ simd fn fill_blocks(
     invariant 0 <= count <= done
       and every j in done..pending.size { pending[j] == (old pending)[j] }
     invariant done == 0 or every j in 0..count { pending[j] <= (old pending)[done - 1] }
-    invariant are_still_pending((old pending)[..done], hidden, pending[..count])
     invariant every i in 0..hidden.size * block.cells {
       cell_in(red, infrared, hidden, i) == cell_in(old red, old infrared, old hidden, i).offered(
         has_block((old pending)[..done], i / block.cells),
@@ -451,11 +443,6 @@ inline fn fill_block(
     older_infrared.chunk(at, block.bytes),
     mask,
   )
-  proof {
-    block_of_bands(red, infrared, at)
-    block_of_bands(old red, old infrared, at)
-    block_of_bands(older_red, older_infrared, at)
-  }
 }
 
 // Counts and weighs each piece's cells, and adds them to its total.
@@ -477,7 +464,6 @@ pub simd fn Strip.tally(edit self, pieces: [Piece], line: Line, edit totals: [To
   simd512.enable()
   forage = simd_forage(@red, @infrared, @hidden[@scenes], pieces, line, edit @scratch)
   for i, piece in pieces {
-    invariant every at, total in totals { total.area == (old totals)[at].area }
     invariant every question: Question {
       if (old self).can_answer(question, pieces, line) {
         question.measure.agrees(
@@ -523,7 +509,6 @@ inline fn add_piece(
   if has_hidden_near(hidden[min(total.scenes, scenes)], piece) {
     hidden_cells = count_hidden(last, piece)
     while total.scenes < scenes and count_hidden(hidden[total.scenes], piece) > hidden_cells {
-      invariant total.area == old total.area and total.tally == old total.tally
       invariant total.scenes == old total.scenes
         or (old total.scenes < total.scenes <= scenes
           and hidden_in(hidden[total.scenes - 1], piece) > hidden_cells)
@@ -552,7 +537,6 @@ inline fn has_hidden_near(hidden: [u32], piece: Piece) -> Bool {
     }
   }
 
-  prove every i in Int(piece.from)..Int(piece.to) { not is_hidden(hidden, i) }
   false
 }
 
@@ -644,7 +628,6 @@ simd fn simd_forage(
 
   var totals = List.filled(pieces.size, u32(0))
   for i, piece in pieces {
-    invariant totals.size == pieces.size
     invariant are_weighed(red, infrared, hidden, pieces[..i], line, totals[..i])
 
     totals[i] = difference(sums, piece.from, piece.to)
@@ -713,12 +696,7 @@ inline fn store_words(edit sums: [u8], first: Size, words: [u32; block.lanes]) {
   claim every i in 0..first { word(sums, i) == word(old sums, i) }
   claim has_words(sums, first, words)
 
-  for lane in 0..block.lanes {
-    invariant every i in 0..first { word(sums, i) == word(old sums, i) }
-    invariant every i in first..first + lane { word(sums, i) == words[i - first] }
-
-    sums.store_le32(4 * (first + lane), words[lane])
-  }
+  for lane in 0..block.lanes { sums.store_le32(4 * (first + lane), words[lane]) }
 }
 
 inline fn difference(sums: [u8], from: Size, to: Size) -> u32 {

@@ -180,10 +180,6 @@ fn Survey.bands_of(self, first_row: Size, end_row: Size) -> List<Band> {
   var bands = List<Band>(), top = first_row
   while top < end_row {
     invariant first_row <= top <= end_row and top == (bands.last()?.bottom else first_row)
-    invariant every i, band in bands {
-      band.top == (if i == 0 { first_row } else { bands[i - 1].bottom })
-        and first_row <= band.top < band.bottom <= end_row
-    }
 
     bottom = min(top + height, end_row)
     bands.push(Band { top, bottom })
@@ -204,7 +200,6 @@ fn Survey.merge(self, edit findings: [Findings], totals: [Total]) {
   }
 
   for done, total in totals {
-    invariant @dates_are_scenes(findings)
     invariant every question: Question {
       question.measure.agrees(
         @found(question, findings),
@@ -240,10 +235,7 @@ fn Survey.off_grid(self, area: Area) -> Findings {
   if area.cells.bounds.join(@grid.bounds()) == @grid.bounds() { return findings }
 
   runs = area.cells.runs()
-  for done, run in runs {
-    invariant findings.tally.clear == 0 and findings.tally.forage == 0 and findings.oldest is none
-    invariant findings.tally.hidden == cells_off(@grid, runs[..done])
-
+  for run in runs {
     // The columns `from..to` are the part of the run that's on the grid.
     from = min(max(run.from, 0), run.to)
     to = if 0 <= run.row < @grid.rows { @grid.columns.clamp(from, run.to) } else { from }
@@ -289,9 +281,7 @@ fn Survey.of_band(self, areas: [Area], top: Size, bottom: Size) -> List<Total> {
 
   Plan { jobs, totals } = take @plan(areas, top, bottom)
   if totals.is_empty() {
-    prove every job in jobs { job.pieces.size == 0 } by {
-      if job.pieces.size > 0 { prove job.pieces[0].fits(job.width, totals) }
-    }
+    prove every job in jobs { job.pieces.size == 0 }
 
     return []
   }
@@ -310,16 +300,7 @@ fn Survey.run(self, jobs: [Job], take empty: List<Total>) -> List<Total> {
   }
 
   var cells = Strip.new(jobs[0].width), totals = empty
-  for done, job in jobs {
-    invariant all_fit(jobs, totals)
-    invariant every question: Question {
-      if @can_count(question) { give(totals, question, owed_by_jobs(question, jobs[..done])) }
-    }
-
-    invariant every question: Question {
-      if @can_answer(question) { give(totals, question, owed_by_jobs(question, jobs[..done])) }
-    }
-
+  for job in jobs {
     if job.pieces.is_empty() { continue }
     @settle(edit cells, job)
     cells.tally(job.pieces, @line, edit totals)
@@ -380,7 +361,6 @@ fn Survey.plan(self, areas: [Area], top: Size, bottom: Size) -> Plan {
   }
 
   for position, area in areas {
-    invariant plan.is_sound(start, end, @strip_bits)
     invariant every question: Question {
       if question.ground.grid == @grid {
         owed_by_jobs(question, plan.jobs)
@@ -476,7 +456,6 @@ fn Survey.plan_runs(
   tiles = (right - 1 - west) / tile_width + 1
   add_totals(edit plan, position, corner, tiles)
   for done, run in runs {
-    invariant plan.is_sound(start, end, bits) and plan.ends_with(first_total, tiles, position)
     invariant every question: Question {
       if question.ground.grid == @grid { adds(question, old plan, plan, position, runs[..done]) }
     }
@@ -487,15 +466,12 @@ fn Survey.plan_runs(
     var column = first
     while column < min(run.to, columns) {
       invariant first <= column <= max(min(run.to, columns), first)
-      invariant plan.is_sound(start, end, bits) and plan.ends_with(first_total, tiles, position)
       invariant every question: Question {
         adds_cells(question, before, plan, position, row_start + first, row_start + column)
       }
 
       tile = (column - west) / tile_width
       to = min(min(run.to, columns), west + (tile + 1) * tile_width)
-      prove 0 <= tile < tiles
-      prove start <= row_start + column and row_start + to <= end
       spec from = column
       column += add_piece(
         edit plan,

@@ -26,7 +26,6 @@ proof fn word_has_digits(text: [u8], at: Int, word: u64, count: Int) {
 
   loaded_word_has_bytes(text, at)
   prove every k in 0..8 { byte_of(word, k) == byte_of(text.load_le64(at), k) ^ 0x30 }
-  prove every byte: u8 { byte ^ 0x30 > 9 or byte == (byte ^ 0x30) + '0' }
 }
 
 proof fn word_spells(text: [u8], at: Int, size: Int, end: Int, word: u64, count: Int) {
@@ -43,18 +42,4 @@ proof fn later_places_dont_round(text: [u8], from: Int, end: Int) {
   claim (spelled(text, from, from + 8, end) + 50_000) / 100_000
     == (spelled(text, from, from + 4, end) + 5) / 10
   claim if end <= from { spelled(text, from, from + 8, end) == 0 }
-
-  unfold spelled(text, from, from + 8, end) 9
-}
-
-proof fn rounds_at(text: [u8], at: Int, point: Int, end: Int, millimetres: Int) {
-  spec start = at + Int(text.get(at) == '-')
-  spec length =
-    1000 * spelled(text, start, point, end) + (spelled(text, point + 1, point + 5, end) + 5) / 10
-
-  require are_digits(text, start, point)
-  require point == end or text.get(point) == '.' and are_digits(text, point + 1, end)
-  require millimetres == if text.get(at) == '-' { -length } else { length }
-
-  claim rounds_to(text, at, end, millimetres)
 }

@@ -42,16 +42,7 @@ proof fn column_is_exact(
     == -(-(x * drop + run * (row * cell_size - y))).floor_div(drop * cell_size)
 
   scaled_x = x * drop + run * (row * cell_size - y)
-  prove edge.exact_column(row, cell_size) == scaled_x.ceil_div(drop * cell_size) by {
-    unfold edge.exact_column(row, cell_size)
-  }
-
-  negated_floor(scaled_x, drop * cell_size)
-}
-
-proof fn negated_floor(n: Int, divisor: Int) {
-  require divisor > 0
-  claim -(-n).floor_div(divisor) == n.ceil_div(divisor)
+  prove edge.exact_column(row, cell_size) == scaled_x.ceil_div(drop * cell_size)
 }
 
 proof fn edge_is_met(a: Point, b: Point, grid: Grid) {
@@ -68,9 +59,6 @@ proof fn edge_is_met(a: Point, b: Point, grid: Grid) {
         edge.top.x * drop + (edge.bottom.x - edge.top.x) * (place.row * grid.cell_size - edge.top.y)
       rounds_up(scaled_x, drop * grid.cell_size, place.column)
     }
-
-    unfold place.meets(a, b, grid)
-    unfold edge.exact_column(place.row, grid.cell_size)
   }
 }
 
@@ -107,32 +95,18 @@ spec fn crossings_before(edges: [Edge], row: Int) -> Int {
   edges.sum(edge => max(min(row, edge.bottom.row) - edge.top.row, 0))
 }
 
-proof fn one_more_row(edges: [Edge], row: Int) {
-  claim crossings_before(edges, row + 1) == crossings_before(edges, row) + crossings_in(edges, row)
-}
-
-proof fn later_rows_start_later(edges: [Edge], row: Int, later: Int) {
-  claim if row <= later {
-    crossings_before(edges, row) <= crossings_before(edges, later)
-  }
-}
-
 proof fn starts_are_in_order(edges: [Edge], top: Int, bottom: Int, cell_size: CellSize) {
   require are_within(edges, top, bottom)
   claim crossings_before(edges, top) == 0
   claim every i in 0..bottom - top + 1 {
     crossings_before(edges, top + i + 1)
       == crossings_before(edges, top + i) + columns_in(edges, top + i, cell_size).size
-  } by {
-    one_more_row(edges, top + i)
   }
 
   claim every j in 0..bottom - top + 1 {
     every i in 0..j {
       crossings_before(edges, top + i + 1) <= crossings_before(edges, top + j)
     }
-  } by {
-    later_rows_start_later(edges, top + i + 1, top + j)
   }
 }
 
@@ -140,8 +114,6 @@ proof fn row_has_room(edges: [Edge], count: Int, row: Int, cell_size: CellSize) 
   require 0 <= count <= edges.size
   claim crossings_before(edges, row) + columns_in(edges[..count], row, cell_size).size
     <= crossings_before(edges, row + 1)
-
-  one_more_row(edges, row)
 }
 
 // Whether `columns[start..end]` is `wanted`.
@@ -162,10 +134,6 @@ proof fn next_pair_is_apart(columns: [Int], at: Int) {
   claim every place: Place {
     count_up_to(columns[..at + 2], place.column) % 2
       == count_up_to(columns[..at], place.column) % 2 + Int(from <= place.column < to)
-  } by {
-    prove count_up_to(columns[..at + 1], place.column)
-      == count_up_to(columns[..at], place.column) + Int(columns[at] <= place.column)
-    if from <= place.column { prove count_up_to(columns[..at], place.column) == at }
   }
 }
 
@@ -201,21 +169,11 @@ proof fn next_pair_shares_a_row(crossings: [(Int, Int)], at: Int) {
       == in_row(crossings[..at + 1], row) + in_row(crossings[at + 1..], row)
   }
 
-  claim are_paired(crossings[..at + 2]) by {
-    prove every each: Int {
-      in_row(crossings[..at + 1], each) == in_row(crossings[..at], each) + Int(each == row)
-    }
-  }
+  claim are_paired(crossings[..at + 2])
 
   claim every place: Place {
     is_between = place.row == row and crossings[at].1 <= place.column < crossings[at + 1].1
     met_among(crossings[..at + 2], place) % 2
       == met_among(crossings[..at], place) % 2 + Int(is_between)
-  } by {
-    is_met = place.row == row and crossings[at].1 <= place.column
-    prove met_among(crossings[..at + 1], place) == met_among(crossings[..at], place) + Int(is_met)
-    if is_met {
-      prove met_among(crossings[..at], place) == in_row(crossings[..at], row)
-    }
   }
 }

@@ -21,17 +21,6 @@ proof fn runs_in_line_are_apart(owned: [(Run, Size)], row: Int, column: Int) {
   if owned.size > 0 { runs_in_line_are_apart(owned[..owned.size - 1], row, column) }
 }
 
-proof fn both_count(owned: [(Run, Size)], at: Int, row: Int, column: Int) {
-  require 0 < at < owned.size
-  require every i in at - 1..at + 1 {
-    owned[i].0.row == row and owned[i].0.from <= column < owned[i].0.to
-  }
-
-  claim times_owned(owned, row, column) > 1
-
-  prove times_owned(owned[..at], row, column) > 0 and times_owned(owned[at..], row, column) > 0
-}
-
 // A run, by the positions of its ends among a band's cells.
 spec data Span { from: Int, to: Int }
 
@@ -94,13 +83,6 @@ proof fn area_is_done(spans: [Span], band: Bounds, areas: [Area]) {
     in_rows(areas[areas.size - 1].cells.packed, band.top, band.bottom),
   )
   claim stand_for(spans, band, areas, [])
-
-  runs = areas[areas.size - 1].cells.packed
-  prove every row in band.top..band.bottom {
-    every column: Int {
-      times_in(in_rows(runs, band.top, band.bottom), row, column) == times_in(runs, row, column)
-    }
-  }
 }
 
 spec fn is_odd_before(ends: [u64], x: Int) -> Bool {

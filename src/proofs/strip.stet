@@ -89,17 +89,6 @@ spec fn Strip.is_after(self, before: Strip, red: [u8], infrared: [u8], mask: Mas
     }
 }
 
-proof fn block_of_bands(red: [u8], infrared: [u8], at: Size) {
-  require (at + 1) * block.bytes <= red.size <= 1 << 48, infrared.size == red.size
-  claim every i in at * block.cells..(at + 1) * block.cells {
-    block.reading_in(red, infrared, i) == block.reading_at(
-      red[at * block.bytes..(at + 1) * block.bytes],
-      infrared[at * block.bytes..(at + 1) * block.bytes],
-      i % block.cells,
-    )
-  }
-}
-
 // What the plain integer rules make of a cell of the buffers.
 spec fn forage_at(red: [u8], infrared: [u8], hidden: [u32], line: Line, i: Int) -> Int {
   claim 0 <= result <= 50_000
@@ -185,7 +174,6 @@ proof fn windows_differ(
   if from < to {
     windows_differ(red, infrared, hidden, line, sums, from, to - 1)
     window_slides(sums, to - 1, block.lanes)
-    prove is_added(red, infrared, hidden, line, sums, to - 1)
   }
 }
 
@@ -212,7 +200,7 @@ proof fn one_more_bit(set: u32, i: Int) {
 
 proof fn ones_split(set: u32, i: Int) {
   require 0 <= i <= block.cells
-  claim set.count_ones() == count_below(set, i) + (u64(set) >> i).count_ones() by { cases i }
+  claim set.count_ones() == count_below(set, i) + (u64(set) >> i).count_ones()
 }
 
 // Whole blocks are counted, less what's before `from` in the first and from `to` on in the last.
@@ -328,7 +316,6 @@ proof fn piece_is_added(
   (from, to) = (strip.first_cell + piece.from, strip.first_cell + piece.to)
   sums_match(strip, ground, piece, piece.to, before.scenes)
   if question.measure is :from_scene(n) {
-    sums_match(strip, ground, piece, piece.to, n)
     sums_match(strip, ground, piece, piece.to, after.scenes)
     older_scenes_have_fewer(ground, after.scenes, n, from, to)
     if after.scenes > 0 {

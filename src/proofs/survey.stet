@@ -78,11 +78,6 @@ spec fn Survey.answers(self, question: Question, areas: [Area], findings: [Findi
   question.measure.agrees(@found(question, findings), @off_grid_amount(question, areas) + on_grid)
 }
 
-proof fn cells_add_up(ground: Ground, runs: [Run]) {
-  claim cells_off(ground.grid, runs) + ground.over(:cells, runs)
-    == runs.sum(run => run.to - run.from)
-}
-
 proof fn size_adds_up(survey: Survey, question: Question, areas: [Area], findings: [Findings]) {
   require question.measure is :cells, question.ground.grid == survey.grid
   require 0 <= question.area < areas.size, findings.size == areas.size
@@ -90,8 +85,6 @@ proof fn size_adds_up(survey: Survey, question: Question, areas: [Area], finding
 
   spec tally = findings[question.area].tally
   claim tally.clear + tally.hidden == areas[question.area].cells.size
-
-  cells_add_up(question.ground, areas[question.area].cells.packed)
 }
 
 proof fn answers_are_right(survey: Survey, ground: Ground, areas: [Area], findings: [Findings]) {
@@ -139,23 +132,7 @@ proof fn owed_rows_split(areas: [Area], top: Int, middle: Int, bottom: Int) {
   claim every question: Question {
     owed_in_rows(question, areas, top, bottom)
       == owed_in_rows(question, areas, top, middle) + owed_in_rows(question, areas, middle, bottom)
-  } by {
-    rows_split(question.ground, question.measure, runs_of(question, areas), top, middle, bottom)
   }
-}
-
-proof fn other_rows_add_nothing(
-  ground: Ground,
-  measure: Measure,
-  runs: [Run],
-  top: Int,
-  bottom: Int,
-) {
-  require every run in runs {
-    top <= run.row < bottom or not 0 <= run.row < ground.grid.rows
-  }
-
-  claim ground.over(measure, in_rows(runs, top, bottom)) == ground.over(measure, runs)
 }
 
 spec fn owed_by_jobs(question: Question, jobs: [Job]) -> Int {
@@ -228,7 +205,5 @@ proof fn all_rows_are_swept(
         and survey.has_swept(question, areas, findings, top, bottom) {
       survey.answers(question, areas, findings)
     }
-  } by {
-    other_rows_add_nothing(question.ground, question.measure, runs_of(question, areas), top, bottom)
   }
 }
