@@ -5,6 +5,9 @@ part of survey
 data Plan { jobs: List<Job>, totals: List<Total> = [] }
 data Job { first_cell: Size, width: Width, pieces: List<Piece> = [] }
 
+// A guess, which saves growing each strip's list from nothing.
+const usual_piece_cells = 128
+
 fn Survey.plan(self, areas: [Area], top: Size, bottom: Size) -> Plan {
   require top < bottom <= @grid.rows
   claim all_fit(result.jobs, result.totals) and are_empty(result.totals)
@@ -23,6 +26,7 @@ fn Survey.plan(self, areas: [Area], top: Size, bottom: Size) -> Plan {
     }),
   }
 
+  for edit job in plan.jobs { job.pieces.reserve(width / usual_piece_cells) }
   for position, area in areas {
     invariant every question: Question {
       if question.ground.grid == @grid {
