@@ -17,6 +17,8 @@
 5. The SIMD estimates match the plain integer version exactly.
 6. The herd is never promised more days than the estimated forage would feed it, and no ground is
    credited with more grass than anyone measured.
+7. No cell is in two areas, so reserved ground can't be suggested under another name. An area's
+   numbers come from its own cells alone.
 
 ## Other rules
 - A cell is in an area if its centre is. A centre on a border goes to the area east or south of it.

@@ -65,32 +65,55 @@ if output was lost.
 
 ## How fast it is
 A whole Sentinel-2 tile (120 million cells) with six cloudy scenes and 2,500 areas takes about
-0.17 s on four cores and 11 MB, once the files are cached. Over half of that time is the system
+0.17 s on four cores and 13 MB, once the files are cached. Over half of that time is the system
 reading the scenes. To time it, which takes 2.9 GB of disk:
 
     python3 slow/make_district.py tmp/district
     python3 slow/time_district.py tmp/district tmp/grazing-days
 
 ## What's proved
-- No day of a suggested stay is in one of that area's reserves. The area is clear enough, and its
-  estimated grass lasts the stay.
+These hold for every run that gives a report. That the program never stops on a panic isn't proved.
+
+**The suggestion**
+- No day of a suggested stay is in a reserve of that area, or of any area that has one of its cells.
+  The area is clear enough, its estimated grass lasts the stay, and no area offers a longer one.
 - An area is unknown exactly when too little of it is clear.
 - Days and Seen are the most whole days that the estimated grass would last.
-- In each block of 32 cells, the SIMD masking matches the plain version. A hidden cell takes an
-  older reading only if that passes the mask, and a cell that has a reading keeps it.
-- In the plain version, no cell gets more grass than the heaviest measurement, and greener ground
+
+**The cells**
+- An area's clear and hidden cells add up to its size, whatever the scenes hold.
+- Its clear count, forage and Age are what the plain integer rules give for its own cells. Each cell
+  counts once, by its latest clear reading among the listed scenes that are recent enough, and is
+  hidden if it has none. This assumes that the scenes' files don't change during the run.
+- The SIMD masking and the SIMD forage match their plain integer versions.
+- Hidden ground adds no forage, no cell gets more than the heaviest measurement, and greener ground
   never gets less.
 
-That an area's clear and hidden cells add up to its size is checked on every run, and the program
-stops without a report if they don't.
+**The boundaries**
+- Given its corners, an area has just the cells whose centres are inside it, and they're the same
+  after they've been packed and unpacked.
+- No cell is in two areas, or twice in one, and areas are only refused as overlapping if one is.
+- A coordinate that's read the quick way is its decimal, rounded to the nearest millimetre.
+- The quick reader cuts areas.geojson so that a piece ends just where the next would begin, if the
+  file doesn't change. It pairs the names that it finds with the shapes that it finds, in order.
+
+The proofs end at the numbers that the report is printed from. src/cell.stet has the plain rules
+that they're measured against, and src/ground.stet says how those add up over an area.
 
 ## What's only tested
-- That the SIMD forage matches the plain integer version. It's compared on generated strips and
-  lines, and its greenness on all 100 million readings that can be clear.
-- Reading the files, including which area a reserve names, finding and storing the cells in a
-  boundary, and finding overlaps. The fast ways of handling areas are compared with plain ones.
-- The mask's rule, giving each block its scenes newest first, counting an area's clear and hidden
-  cells, adding up its forage and finding its Age. A survey is compared with a cell-by-cell model.
-- The fit to the measurements, the choice of the longest stay, the map and the printed words.
+- Finding the scenes, reading their headers, and reading the right bytes of a scene's two files.
+- Reading reserves.csv and grass.csv, including which area a reserve names, and turning the herd's
+  options into the grass that it eats.
+- That the quick reader finds each feature's own corners in areas.geojson, and reads the same
+  numbers as the JSON library. The two readers are compared on generated and damaged files.
+- That the fast and the plain way of finding a boundary's cells split them into the same runs, and
+  which overlap a refusal names.
+- That the plain rules for greenness and forage are the ones under "How it estimates".
+- Matching the measurements with readings, the fit to them, which of equal stays is suggested, the
+  map and the printed words.
+
+The tests also compare a survey with a cell-by-cell model, with up to seven scenes and with gaps
+between the reads. test/cloudy_district.py does that for the built program's table, and
+test/every_reading.stet runs all 100 million readings that can be clear through its vector code.
 
 It has only been run on made-up scenes.
