@@ -1,5 +1,6 @@
 // Runs all 100,000,000 readings that can be clear through the built SIMD loops, and compares each
 // answer with the plain integer rules.
+// The proofs cover the source, and this covers the instructions that it becomes.
 import error
 import io
 import time { Date }
@@ -47,7 +48,6 @@ fn main() {
         expected += line.forage(Reading { red: u16(red), infrared: u16(infrared) }.greenness())
       }
 
-      // Rounding could only push a quotient up to a whole number, so errors can't cancel in a sum.
       cells.restart(first_cell, width, whole)
       cells.offer(scene, mask)
       var totals = [Total {}]
