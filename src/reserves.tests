@@ -43,3 +43,13 @@ test "a reserve is never dropped because of a mistake" {
   expect refusal("Hill,2027-01-01,2027-02-01") == "the first line has no column called area"
   expect refusal("") == "the first line has no column called area"
 }
+
+test "a reserve isn't lost between two ditto marks" {
+  text = """
+    area,from,to,why
+    Hill,2026-01-01,2026-03-31,calves
+    Hill,2026-11-01,2026-12-31,"
+    Plain,2027-01-01,,"
+    """
+  expect refusal(text).starts_with("line 3: ")
+}
