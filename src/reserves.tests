@@ -1,3 +1,4 @@
+import sim
 import ./fixtures { area_of, date }
 
 fn parse_text(text: Str) -> List<Reserve> {
@@ -52,4 +53,47 @@ test "a reserve isn't lost between two ditto marks" {
     Plain,2027-01-01,,"
     """
   expect refusal(text).starts_with("line 3: ")
+}
+
+type Day = Int where 1 <= it <= 28
+
+// Returns a heading and a row for each reserve. The columns are in any order, and one has notes.
+fn any_sheet(reserved: [Reserve], notes: [Str]) -> Text {
+  var order = List<Int>()
+  for column in 0..4 { order.insert(Sim.below(column + 1), column) }
+
+  var rows: List<List<Text>> = [["area", "from", "to", sim.one_of(["why", "why", "\"why\""])]]
+  for reserve in reserved {
+    name = sim.one_of([["Hill", " hill", `"HILL"`], ["Plain", "plain ", `"PLAIN"`]][reserve.area])
+    last = reserve.to.map(day => "{day}") else ""
+    rows.push([name, "{reserve.from}", last, notes[Sim.below(notes.size)]])
+  }
+
+  ending = sim.one_of(["\n", "\r\n", "\n\n", "\n,,,\n"])
+  rows.map(row => order.map(column => row[column][..]).join(",")).join(ending)
+}
+
+fn reserves_of(drawn: [(Bool, Day, Day?)]) -> List<Reserve> {
+  drawn.map(((is_plain, from, to)) => Reserve {
+    area: Int(is_plain),
+    from: date("2027-01-{from.zero_pad(2)}"),
+    to: to.map(day => date("2027-02-{day.zero_pad(2)}")),
+  })
+}
+
+test "each row that a spreadsheet wrote gives its own reserve" (drawn: List<(Bool, Day, Day?)>) {
+  reserved = reserves_of(drawn)
+  text = any_sheet(reserved, ["", "calves", `"calves, kids"`, `""""`, "\"calves\nand kids\""])
+  trace(text)
+  expect parse_text(text) == reserved
+}
+
+test "whatever is typed in the notes, every reserve is read or the file is refused" (
+  drawn: List<(Bool, Day, Day?)>,
+) {
+  reserved = reserves_of(drawn.first_items(4))
+  text =
+    any_sheet(reserved, ["", "calves", `"`, `"calves`, `6"`, `"a"`, "a, b", "# a", "a\r", "\\"])
+  trace(text)
+  expect (parse_text(text) catch _ { return }) == reserved
 }
