@@ -34,6 +34,8 @@
   that's first in areas.geojson is suggested. A stay of no days isn't.
 - Names match whatever their case. A reserve for an unknown area, a missing reserves.csv and a
   misnamed .bil file are errors.
+- A CSV cell with both a line break and a comma is an error, since a stray quote may have joined
+  several rows.
 - Cells have to be square and at least 1 m across, and grids little-endian.
 - A character of the map shows the area that has most of it, and is hidden unless over half of it is
   clear. Areas after the 62nd share the mark `*`.

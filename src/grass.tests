@@ -55,3 +55,7 @@ test "measurements may need more scenes than are kept open" {
   expect matches_for(rows.map(row => row[..])).samples.map(sample => sample.greenness)
     == List.filled_by(40, i => (1 + i % 20) % 8 * 128)
 }
+
+test "a measurement isn't lost between two ditto marks" {
+  expect parse("date,east,north,kg_per_ha,by\n2027-01-11,50,50,1,\"\n2027-01-11,50,50,2,\"") fails _
+}

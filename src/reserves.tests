@@ -52,7 +52,8 @@ test "a reserve isn't lost between two ditto marks" {
     Hill,2026-11-01,2026-12-31,"
     Plain,2027-01-01,,"
     """
-  expect refusal(text).starts_with("line 3: ")
+  expect refusal(text) == "line 3: a quoted cell seems to hold other rows; keep it to one line"
+  expect refusal("area,from,to,\"why\nHill,2027-01-01,,\"").starts_with("line 1: a quoted cell")
 }
 
 type Day = Int where 1 <= it <= 28

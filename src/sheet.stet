@@ -5,6 +5,7 @@ import ./mistake { Mistake, mistake }
 // Passes each row to `handle` with its line number, which is also added to any mistake.
 pub fn each_row<T: csv.Csv + Owned>(text: Str, handle: fn(T, Size) fails Mistake) {
   var reader = csv.named_reader(text, ',') catch e { fail mistake("{e}") }
+  check_one_row(reader.names, 1)
   reader.rename_columns(name => name.trim().lower_ascii()) catch e { fail mistake("{e}") }
 
   // Otherwise a file that lacks its heading would lose its first row without a word.
@@ -14,7 +15,16 @@ pub fn each_row<T: csv.Csv + Owned>(text: Str, handle: fn(T, Size) fails Mistake
 
   while reader.next() catch e { fail mistake("{e}") } {
     if reader.row.all(cell => cell.is_blank()) { continue }
+    check_one_row(reader.row, reader.line)
     row = reader.decode<T>(csv.RecordOptions { trim_cells: true }) catch e { fail mistake("{e}") }
     handle(row, reader.line) catch e { fail mistake("line {reader.line}: {e.message}") }
+  }
+}
+
+// To CSV, all that's between two stray quotes, such as ditto marks, is one cell. If that's in a
+// column of notes, nothing else would show that it has swallowed some rows.
+fn check_one_row(cells: [Text], line_number: Size) {
+  if cells.any(cell => cell.has('\n') and cell.has(',')) {
+    fail mistake("line {line_number}: a quoted cell seems to hold other rows; keep it to one line")
   }
 }
