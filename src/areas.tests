@@ -51,3 +51,19 @@ test "other mistakes are refused" {
   expect refusal([polygon("Hill", "[[5]]")]).contains("needs an east and a north")
   expect refusal([feature("Well", "Point", "[5, 5]")]).contains("features[0].geometry")
 }
+
+fn with_holes(holes: [Text]) -> Text {
+  feature("Outer", "Polygon", "[{box(0, 100, 300, 400)}, {holes.join(", ")}]")
+}
+
+test "a hole never adds ground" {
+  pokes_out = with_holes([box(200, 200, 400, 300)])
+  expect refusal([pokes_out])
+    == "Outer has a hole outside its boundary or in another hole, at east 350, north 250"
+
+  overlapping = with_holes([box(0, 200, 200, 300), box(100, 200, 300, 300)])
+  expect refusal([overlapping]).ends_with("in another hole, at east 150, north 250")
+
+  touching = with_holes([box(0, 200, 100, 300), box(100, 200, 300, 300), box(1, 101, 2, 102)])
+  expect parse(collection([touching]), ground)[0].cells.size == 6
+}
