@@ -54,11 +54,18 @@ fn ring_of(positions: [Position]) -> Ring? {
   ring
 }
 
+// A polygon's first ring is its boundary, and the others are its holes.
+spec fn has_centre(rings: [Ring], place: Place, grid: Grid) -> Bool {
+  rings.size > 0
+    and place.rings_around(rings[..1], grid) == 1
+    and place.rings_around(rings[1..], grid) == 0
+}
+
 pub fn cells_in(polygons: [List<Ring>], grid: Grid) -> Footprint {
-  // An area has a cell once for each of its polygons that the cell's centre is inside.
+  // An area has a cell once for each of its polygons that has the cell's centre.
   claim every place: Place {
     times_in(result.packed, place.row, place.column)
-      == polygons.count(rings => place.is_inside(rings, grid))
+      == polygons.count(rings => has_centre(rings, place, grid))
   }
 
   if polygons is [rings] { return Footprint.of(outline.enclosed(rings, grid)) }

@@ -52,6 +52,11 @@ pub spec fn Place.is_inside(self, rings: [Ring], grid: Grid) -> Bool {
   @all_met(rings, grid) % 2 == 1
 }
 
+// How many of the rings it's inside, taking each by itself.
+pub spec fn Place.rings_around(self, rings: [Ring], grid: Grid) -> Int {
+  rings.count(ring => @edges_met(ring, ring.size, grid) % 2 == 1)
+}
+
 // Whether the runs have each cell that's inside once, and no others.
 pub spec fn are_inside(runs: [Run], rings: [Ring], grid: Grid) -> Bool {
   every place: Place {
