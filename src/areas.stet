@@ -143,7 +143,6 @@ fn check_apart(areas: [Area], grid: Grid) {
 
   found = overlap.first(areas) else return
   other = if found.west == found.east { "itself" } else { areas[found.east].name[..] }
-  east = (grid.origin.east + found.column * grid.cell_size) / 1000
-  north = (grid.origin.north - found.row * grid.cell_size) / 1000
-  fail mistake("{areas[found.west].name} overlaps {other} at east {east}, north {north}")
+  place = grid.place_words(found.row, found.column)
+  fail mistake("{areas[found.west].name} overlaps {other} at {place}")
 }

@@ -1,9 +1,11 @@
 // Reads the features of a GeoJSON file, whose coordinates are in the grid's own metres.
 import json { Json }
+import ./areas { Area }
 import ./footprint { Footprint }
 import ./grid { Grid, Point }
 import ./mistake { mistake }
 import ./outline { Place, Ring, Run, times_in }
+import ./overlap
 
 // `cells` is none if the feature has a corner that's not on Earth.
 pub data Feature { name: Text, cells: Footprint? }
@@ -28,7 +30,10 @@ pub fn parse(text: Str, grid: Grid) -> List<Feature> {
   collection = json.decode<Collection>(text) catch e { fail mistake("{e}") }
   collection.features.map(feature => Feature {
     name: feature.properties.name,
-    cells: feature.geometry.polygons().map(polygons => cells_in(polygons, grid)),
+    cells: feature.geometry.polygons().map(polygons => cells_in(polygons, grid)) catch e {
+      problem = "has a hole outside its boundary or in another hole"
+      fail mistake("{feature.properties.name} {problem}, at {grid.place_words(e.row, e.column)}")
+    },
   })
 }
 
@@ -61,25 +66,77 @@ spec fn has_centre(rings: [Ring], place: Place, grid: Grid) -> Bool {
     and place.rings_around(rings[1..], grid) == 0
 }
 
+// A cell that's in a hole, and is either outside the boundary or in another hole too.
+pub data StrayHole { row: Int, column: Int }
+
+spec fn is_stray(rings: [Ring], place: Place, grid: Grid) -> Bool {
+  rings.size > 0 and place.rings_around(rings[1..], grid) > place.rings_around(rings[..1], grid)
+}
+
 pub fn cells_in(polygons: [List<Ring>], grid: Grid) -> Footprint {
   // An area has a cell once for each of its polygons that has the cell's centre.
   claim every place: Place {
-    times_in(result.packed, place.row, place.column)
-      == polygons.count(rings => has_centre(rings, place, grid))
+    if succeeds {
+      times_in(result.packed, place.row, place.column)
+        == polygons.count(rings => has_centre(rings, place, grid))
+    }
   }
 
-  if polygons is [rings] { return Footprint.of(outline.enclosed(rings, grid)) }
+  claim if fails StrayHole(e) {
+    any rings in polygons {
+      is_stray(rings, Place { row: e.row, column: e.column }, grid)
+    }
+  }
+
+  if polygons is [rings] { return Footprint.of(runs_in(rings, grid)) }
 
   var runs = List<Run>()
   for done, rings in polygons {
     invariant every place: Place {
       times_in(runs, place.row, place.column)
-        == polygons[..done].count(each => place.is_inside(each, grid))
+        == polygons[..done].count(each => has_centre(each, place, grid))
     }
 
-    runs.append(outline.enclosed(rings, grid))
+    runs.append(runs_in(rings, grid))
   }
 
   runs.sort_by_int(run => run.row)
   Footprint.of(runs)
+}
+
+// `enclosed` treats all rings alike, so a stray hole would add ground. There's none if what's
+// enclosed and the holes are apart, as areas have to be.
+fn runs_in(rings: [Ring], grid: Grid) -> List<Run> {
+  claim every place: Place {
+    if succeeds {
+      times_in(result, place.row, place.column) == Int(has_centre(rings, place, grid))
+    }
+  }
+
+  claim if fails StrayHole(e) {
+    is_stray(rings, Place { row: e.row, column: e.column }, grid)
+  }
+
+  runs = outline.enclosed(rings, grid)
+  if rings.size <= 1 { return runs }
+
+  var parts: List<Area> = [Area { name: "ground", cells: Footprint.of(runs) }]
+  for i in 1..rings.size {
+    invariant every place: Place {
+      overlap.times_covered(parts, place.row, place.column)
+        == Int(place.is_inside(rings, grid)) + place.rings_around(rings[1..i], grid)
+    }
+
+    parts.push(Area { name: "hole", cells: Footprint.of(outline.enclosed(rings[i..i + 1], grid)) })
+  }
+
+  prove every place: Place {
+    place.all_met(rings, grid) % 2
+      == (place.rings_around(rings[..1], grid) + place.rings_around(rings[1..], grid)) % 2
+  } by {
+    outline.rings_add_up(place, rings, grid)
+  }
+
+  if overlap.first(parts) is some(found) { fail StrayHole { row: found.row, column: found.column } }
+  runs
 }

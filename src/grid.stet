@@ -39,6 +39,12 @@ pub fn Grid.cell_number(self, row: Int, column: Int) -> Int {
   row * @columns + column
 }
 
+// Says where a cell's centre is, in metres.
+pub fn Grid.place_words(self, row: Int, column: Int) -> Text {
+  (east, north) = (@origin.east + column * @cell_size, @origin.north - row * @cell_size)
+  "east {east / 1000}, north {north / 1000}"
+}
+
 pub fn Grid.bounds(self) -> Bounds { Bounds { top: 0, bottom: @rows, left: 0, right: @columns } }
 
 pub fn Grid.byte_size(self) -> Int { 2 * @rows * @columns }

@@ -57,6 +57,12 @@ pub spec fn Place.rings_around(self, rings: [Ring], grid: Grid) -> Int {
   rings.count(ring => @edges_met(ring, ring.size, grid) % 2 == 1)
 }
 
+pub proof fn rings_add_up(place: Place, rings: [Ring], grid: Grid) {
+  claim place.all_met(rings, grid) % 2 == place.rings_around(rings, grid) % 2
+
+  if rings.size > 0 { rings_add_up(place, rings[..rings.size - 1], grid) }
+}
+
 // Whether the runs have each cell that's inside once, and no others.
 pub spec fn are_inside(runs: [Run], rings: [Ring], grid: Grid) -> Bool {
   every place: Place {

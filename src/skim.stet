@@ -164,7 +164,7 @@ fn skim(text: [u8], grid: Grid) -> Skimmed? {
     at += offset + member.size
     shape = try coordinates.read(text, edit at)
     skimmed.rest.extend(if shape.is_multi { ":true" } else { ":false" })
-    skimmed.shapes.push(geojson.cells_in(shape.polygons, grid))
+    skimmed.shapes.push(geojson.cells_in(shape.polygons, grid) catch _ { return none })
   }
 
   skimmed.rest.extend(text[at..])

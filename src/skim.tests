@@ -47,6 +47,7 @@ test "a file that's unusual or missing is left to the plain reader" {
     feature("Hill", "MultiPolygon", square),
     feature("Hill", "Polygon", "[{square}]"),
     feature("coordinates", "Polygon", square),
+    feature("Hill", "Polygon", "[{box(0, 0, 100, 100)}, {box(200, 0, 300, 100)}]"),
   )
   expect skimmed(collection([odd]), 64) is none
 }
