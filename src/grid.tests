@@ -51,6 +51,11 @@ test "a grid that would be misread is refused" {
   expect refusal("ULYMAP", "1e30") == "ULXMAP and ULYMAP aren't a place on Earth"
 }
 
+test "a mark for no data is checked under its other name too" {
+  expect refusal("NODATA", "0\nNODATA_value 9999")
+    == "NODATA_VALUE can't be told from a reading; use 0"
+}
+
 test "a point belongs to the cell around it" {
   expect expected.cell_at(Point { east: 300_000_000, north: 9_700_030_500 }) == (0, 0)
   expect expected.cell_at(Point { east: 300_039_999, north: 9_700_000_501 }) == (2, 3)
