@@ -1,3 +1,6 @@
+import sim
+import ./cell { Mask, Reading }
+
 const header_text = """
   BYTEORDER      I
   LAYOUT         BIL
@@ -54,6 +57,19 @@ test "a grid that would be misread is refused" {
 test "a mark for no data is checked under its other name too" {
   expect refusal("NODATA", "0\nNODATA_value 9999")
     == "NODATA_VALUE can't be told from a reading; use 0"
+}
+
+test "a header is accepted just if its mark for no data can never be a clear reading" (drawn: i16) {
+  mark = sim.one_of([Int(drawn), 0, 1, 10_000, 10_001, 65_535])
+  key = sim.one_of(["NODATA", "nodata", "NODATA_value", "NODATA_VALUE"])
+  var lines = header_text.lines().filter(line => not line.starts_with("NODATA"))
+  line = "{key}{sim.one_of([" ", "\t"])}{mark}{sim.one_of(["", ".0", "e0", " a comment"])}"
+  lines.insert(Sim.below(lines.size + 1), line)
+
+  loosest = Mask { cloud_red: 10_000, shadow_infrared: 1 }
+  can_be_clear = loosest.is_clear(Reading { red: u16.wrap(mark), infrared: u16.wrap(mark) })
+  found: Grid? = Grid.from_header(lines.join("\n")) catch _ { none }
+  expect found == if can_be_clear { none } else { some(expected) }
 }
 
 test "a point belongs to the cell around it" {
