@@ -38,6 +38,7 @@
   misnamed .bil file are errors.
 - A CSV cell with both a line break and a comma is an error, since a stray quote may have joined
   several rows.
-- Cells have to be square and at least 1 m across, and grids little-endian.
+- Cells have to be square and at least 1 m across, and grids little-endian. A header's NODATA
+  or NODATA_value can't be from 1 to 10,000.
 - A character of the map shows the area that has most of it, and is hidden unless over half of it is
   clear. Areas after the 62nd share the mark `*`.

@@ -84,8 +84,10 @@ fn Header.check_encoding(self) {
   if @text("NBITS") != "16" { fail mistake("NBITS has to be 16") }
   if @text("BYTEORDER") != "I" { fail mistake("BYTEORDER has to be I") }
   if @values.has("NBANDS") and @text("NBANDS") != "1" { fail mistake("NBANDS has to be 1") }
-  if @values.has("NODATA") and 1.0 <= @number("NODATA") <= F64(cell.full_reflectance) {
-    fail mistake("NODATA can't be told from a reading; use 0")
+  for key in ["NODATA", "NODATA_VALUE"] {
+    if @values.has(key) and 1.0 <= @number(key) <= F64(cell.full_reflectance) {
+      fail mistake("{key} can't be told from a reading; use 0")
+    }
   }
 }
 
