@@ -50,3 +50,9 @@ test "a grid that shrinks while it's open is an error" {
   io.open_to_write("survey/scenes/2027-01-02-red.bil").resize(2)
   expect scenes[0].reading_at(0, 1) fails io.Error { reason: :changed, .. }
 }
+
+test "a scene whose grids never arrived isn't passed over" {
+  for day in ["2027-01-02", "2027-01-06"] { save_scene(day, "44") }
+  for band in Band.all { io.remove("survey/scenes/2027-01-06-{band.name}.bil") }
+  expect list_and_open() fails io.Error { reason: :missing, .. }
+}
