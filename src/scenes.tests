@@ -56,3 +56,23 @@ test "a scene whose grids never arrived isn't passed over" {
   for band in Band.all { io.remove("survey/scenes/2027-01-06-{band.name}.bil") }
   expect list_and_open() fails io.Error { reason: :missing, .. }
 }
+
+table Fate   | ending: Str? {
+  kept       | ""
+  lost       | none
+  unfinished | ".part"
+}
+
+test "a scene with any of its four files is used, or there's no report" {
+  fates = [each(Fate.all), each(Fate.all), each(Fate.all), each(Fate.all)]
+  save_scene("2027-01-02", "44")
+  for i, (path, bytes) in fixtures.scene_files("2027-01-06", "11") {
+    ending = fates[i].ending else continue
+    io.save("survey/scenes/{path.trim_prefix("survey/scenes/")}{ending}", bytes)
+  }
+
+  newest: Date? = list_and_open()[0].date catch _ { none }
+  if fates.has(:kept) {
+    expect newest == if fates.all(fate => fate is :kept) { some(date("2027-01-06")) } else { none }
+  }
+}
