@@ -35,7 +35,8 @@
 - Days are rounded down, and allow for no regrowth and no other herds. Of equal stays, the area
   that's first in areas.geojson is suggested. A stay of no days isn't.
 - Names match whatever their case. A reserve for an unknown area, a missing reserves.csv and a
-  misnamed .bil file are errors.
+  misnamed .bil file are errors. So is a scene that lacks a header, or lacks a grid that's needed.
+  Other files in scenes/, such as a .tif, are passed over.
 - A CSV cell with both a line break and a comma is an error, since a stray quote may have joined
   several rows.
 - Cells have to be square and at least 1 m across, and grids little-endian. A header's NODATA

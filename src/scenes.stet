@@ -37,7 +37,8 @@ pub fn Archive.list(survey: Path, last_day: Date) -> Archive {
 
 fn stem(date: Date, band: Band) -> Text { "{date}-{band.name}" }
 
-// Other files, such as the .prj that GDAL writes, are passed over, but a misnamed grid isn't.
+// A header is enough to list a scene, so that its grids are missed if they're needed. Other files,
+// such as the .prj that GDAL writes, are passed over, but a misnamed grid isn't.
 fn scene_dates(names: [Text]) -> List<Date> {
   claim if succeeds {
     every j in 0..result.size {
@@ -51,12 +52,11 @@ fn scene_dates(names: [Text]) -> List<Date> {
       every i in 0..j { dates[i] != dates[j] }
     }
 
-    if name.starts_with(".") or not name.lower_ascii().ends_with(".bil") { continue }
-    dates.push_unique(
-      date_in_name(name) else fail mistake(
-        "scenes: {name} isn't named like 2027-01-02-red.bil or 2027-01-02-infrared.bil"
-      )
-    )
+    if date_in_name(name) is some(date) {
+      dates.push_unique(date)
+    } else if name.lower_ascii().ends_with(".bil") and not name.starts_with(".") {
+      fail mistake("scenes: {name} isn't named like 2027-01-02-red.bil or 2027-01-02-infrared.bil")
+    }
   }
 
   dates.sorted().reversed()
@@ -64,7 +64,8 @@ fn scene_dates(names: [Text]) -> List<Date> {
 
 fn date_in_name(name: Str) -> Date? {
   date = try Date.parse(name.first_bytes(10))
-  if Band.all.any(band => name == "{stem(date, band)}.bil") { date } else { none }
+  (front, some("bil" | "hdr")) = name.cut('.') else return none
+  if Band.all.any(band => front == stem(date, band)) { date } else { none }
 }
 
 fn read_header(folder: Path, date: Date, band: Band) -> Grid {

@@ -15,7 +15,12 @@ fn refusal() -> Text {
 
 test "recent scenes come newest first, without the stale or the future ones" {
   for day in ["2026-12-08", "2027-01-08", "2027-01-07", "2026-12-07"] { save_scene(day, "44") }
-  io.save("survey/scenes/2027-01-07-red.prj", "")
+  for name in [
+    "2027-01-07-red.prj", "2027-01-05-red.bil.aux.xml", "._2027-01-07-red.bil", "a.hdr",
+  ] {
+    io.save("survey/scenes/{name}", "")
+  }
+
   expect list_and_open().map(scene => "{scene.date}") == ["2027-01-07", "2026-12-08"]
 }
 
@@ -75,4 +80,10 @@ test "a scene with any of its four files is used, or there's no report" {
   if fates.has(:kept) {
     expect newest == if fates.all(fate => fate is :kept) { some(date("2027-01-06")) } else { none }
   }
+}
+
+test "the grids of a scene that's too old to be used may be deleted" {
+  for day in ["2026-01-02", "2027-01-06"] { save_scene(day, "44") }
+  for band in Band.all { io.remove("survey/scenes/2026-01-02-{band.name}.bil") }
+  expect list_and_open().map(scene => scene.date) == [date("2027-01-06")]
 }
