@@ -93,6 +93,14 @@ test "the suggestion follows the reserves and the scenes' age" with scenarios {
   })
 }
 
+test "a suggestion tells of a reserve that begins just after the grass runs out" with scenarios {
+  with_survey(() => {
+    write_file("survey/reserves.csv", "area,from,to\nCalves,2027-04-14,\n")
+    expect run("--on 2027-01-07").stdout
+      .contains("Suggested: Calves, for about 96 days. Its reserve begins on 2027-04-14.\n")
+  })
+}
+
 test "mistakes name their file, and exit with 1" with scenarios {
   with_survey(() => {
     write_file("survey/grass.csv", "date,east,north,kg_per_ha\n2027-01-04,36.1,-2.5,500")
