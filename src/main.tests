@@ -101,6 +101,27 @@ test "a suggestion tells of a reserve that begins just after the grass runs out"
   })
 }
 
+test "a reserved area is only suggested before its reserve, and with a warning" (
+  days_ahead: i8,
+  length: u8,
+) with scenarios {
+  from = fixtures.date("2027-01-07").plus_days(days_ahead) else panic("that's near 2027")
+  to = from.plus_days(length) else panic("that's near 2027")
+  with_survey(() => {
+    write_file("survey/reserves.csv", "area,from,to\nPlain,2020-01-01,\nCalves,{from},{to}\n")
+    lines = run("--on 2027-01-07").stdout.lines()
+    suggestion = lines.first_where(line => line.starts_with("Suggested: ")) else ""
+    if days_ahead > 0 {
+      expect suggestion.starts_with("Suggested: Calves, for about {min(days_ahead, 96)} day")
+      expect suggestion.contains("reserve begins")
+    } else if Int(days_ahead) + length >= 0 {
+      expect lines.any(line => line.starts_with("No suggestion"))
+    } else {
+      expect suggestion == "Suggested: Calves, for about 96 days."
+    }
+  })
+}
+
 test "mistakes name their file, and exit with 1" with scenarios {
   with_survey(() => {
     write_file("survey/grass.csv", "date,east,north,kg_per_ha\n2027-01-04,36.1,-2.5,500")
