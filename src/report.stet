@@ -84,15 +84,23 @@ fn Report.entry(self, area: Size, column: Column) -> Text {
 fn Report.access(self, outlook: Outlook) -> Text {
   days = outlook.open_days else return "yes"
   if days == 0 { return "reserved" }
-  "to {@today.plus_days(days - 1) else panic("that's between today and a reserve's first day")}"
+  "to {@date_in(days - 1)}"
+}
+
+fn Report.date_in(self, days: Size) -> Date {
+  @today.plus_days(days) else panic("that's between today and a reserve's first day")
 }
 
 fn Report.suggestion(self) -> Text {
   suggestion = @advice.suggestion
     else return "No suggestion: each area is reserved, unknown or short of a day's grass.\n"
   name = printf.replace_control_chars(@areas[suggestion.area].name)
-  is_cut_short = @advice.outlooks[suggestion.area].open_days == suggestion.days
-  ending = if is_cut_short { ", until its reserve begins" } else { "" }
+  ending = match @advice.outlooks[suggestion.area].open_days {
+    none => ""
+    some(days) if days == suggestion.days => ", until its reserve begins"
+    some(days) => ". Its reserve begins on {@date_in(days)}"
+  }
+
   "Suggested: {name}, for about {suggestion.days.with_noun("day", "days")}{ending}.\n"
 }
 
