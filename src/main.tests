@@ -161,3 +161,29 @@ test "with no date, the report is for today" with scenarios {
     expect run("").stdout.starts_with("Grazing days from 2027-04-09 ")
   })
 }
+
+// One area, which goes `reach` metres each way from the middle of nine cells. All but
+// two of those have the heaviest grass that can be measured.
+fn write_square_survey(cell_size: Int, reach: Int) {
+  place = "ULXMAP {-cell_size}\nULYMAP {cell_size}\nXDIM {cell_size}\nYDIM {cell_size}"
+  header = "BYTEORDER I\nNBITS 16\nNROWS 3\nNCOLS 3\n{place}".into_bytes()
+  for (name, bytes) in scene_files("2027-01-05", "147 777 777") {
+    write_file(name, if name.ends_with(".hdr") { header } else { bytes })
+  }
+
+  weights = [(-1, 49_000), (0, 49_500), (1, 50_000)]
+  rows = weights.map(((column, kg)) => "2027-01-05,{column * cell_size},{cell_size},{kg}\n")
+  write_file("survey/grass.csv", "date,east,north,kg_per_ha\n{rows.join("")}")
+  write_file("survey/reserves.csv", "area,from,to\n")
+  write_file("survey/areas.geojson", collection([
+    polygon("All", box(-reach, -reach, reach, reach)),
+  ]))
+}
+
+test "an area that's larger than the Earth is a mistake, and no crash" with scenarios {
+  scenarios.run(main, autostart: false, () => {
+    write_square_survey(39_000_000, 40_000_000)
+    expect run_command("survey --on 2027-01-07 --goats 1 --eaten 100")
+      == refused(1, "areas.geojson: All is larger than the Earth; is it in the grids' metres?")
+  })
+}
