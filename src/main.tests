@@ -187,3 +187,21 @@ test "an area that's larger than the Earth is a mistake, and no crash" with scen
       == refused(1, "areas.geojson: All is larger than the Earth; is it in the grids' metres?")
   })
 }
+
+type CellMetres = Int where 1 <= it <= 40_000_000
+type Reach = Int where 1 <= it <= 20
+
+test "any area that fits on the Earth gets a report, for any herd, and no other does" (
+  cell_size: CellMetres,
+  cells: Reach,
+  goats: Head,
+  eaten: Percent,
+) with scenarios {
+  reach = min(cells * cell_size, 40_000_000)
+  side = (reach / cell_size + reach.ceil_div(cell_size)) * cell_size
+  scenarios.run(main, autostart: false, () => {
+    write_square_survey(cell_size, reach)
+    options = "--on 2027-01-07 --goats {max(goats, 1)} --eaten {eaten} --min-clear 1"
+    expect run_command("survey {options}").exit_code == u8(side * side > 510_000_000_000_000)
+  })
+}
