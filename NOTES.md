@@ -24,7 +24,8 @@
 - A cell is in an area if its centre is. A centre on a border goes to the area east or south of it.
 - A polygon's first ring is its boundary, and the others are holes. A hole is an error if it has a
   cell that's outside the boundary or in another hole.
-- The part of an area that's off the grid counts as hidden.
+- The part of an area that's off the grid counts as hidden. An area that has no cell, or is larger
+  than the Earth, is an error.
 - Without `--on`, the date is today's in the machine's time zone. Later scenes and measurements
   aren't used.
 - A measurement takes the clear reading that's nearest in time, within 10 days, and the earlier of

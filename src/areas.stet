@@ -103,6 +103,9 @@ pub fn read(path: Path, grid: Grid) -> List<Area> {
 
 fn parse(text: Str, grid: Grid) -> List<Area> { checked(geojson.parse(text, grid), grid) }
 
+// The Earth's surface. The days of a far larger area could overflow.
+const earth_square_mm: i128 = 510_000_000 * 1_000_000_000_000
+
 fn checked(take features: List<Feature>, grid: Grid) -> List<Area> {
   claim if succeeds {
     share_no_cell(result) and overlap.covers_no_cell_twice(result)
@@ -127,6 +130,10 @@ fn checked(take features: List<Feature>, grid: Grid) -> List<Area> {
     cells = take feature.cells else fail mistake("{name} has a corner that's not on Earth")
     if cells.size == 0 {
       fail mistake("{name} covers no cell; is it in the grids' metres?")
+    }
+
+    if i128(cells.size) * grid.cell_size * grid.cell_size > earth_square_mm {
+      fail mistake("{name} is larger than the Earth; is it in the grids' metres?")
     }
 
     areas.push(Area { name, cells })
