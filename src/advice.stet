@@ -19,6 +19,7 @@ pub data Suggestion { area: Size, days: Size }
 pub data Advice { outlooks: List<Outlook>, suggestion: Suggestion? }
 
 pub fn advise(tallies: [Tally], reserved: [Reserve], today: Date, terms: Terms) -> Advice {
+  proved require every reserve in reserved { reserve.area < tallies.size }
   claim result.outlooks.size == tallies.size
   claim every area, outlook in result.outlooks {
     (outlook.estimate is not none) == feeding.is_clear_enough(tallies[area], terms)

@@ -39,8 +39,9 @@ pub fn open_days(reserves: [Reserve], area: Size, today: Date) -> Size? {
   soonest
 }
 
-// Returns `open_days` for each of the first `count` areas, in one pass over the reserves.
+// Returns `open_days` for each of the `count` areas, in one pass over the reserves.
 pub fn open_days_by_area(reserves: [Reserve], count: Size, today: Date) -> List<Size?> {
+  proved require every reserve in reserves { reserve.area < count }
   claim result.size == count
   claim every area in 0..count { result[area] == open_days(reserves, area, today) }
 
@@ -49,7 +50,6 @@ pub fn open_days_by_area(reserves: [Reserve], count: Size, today: Date) -> List<
     // Each area has the answer for the reserves so far.
     invariant every area in 0..count { soonest[area] == open_days(reserves[..at], area, today) }
 
-    if reserve.area >= count { continue }
     first = max(days_between(today, reserve.from), 0)
     if reserve.to is some(last) and days_between(today, last) < first { continue }
     soonest[reserve.area] = min(soonest[reserve.area] else first, first)
