@@ -9,6 +9,13 @@ pub data Outlook { estimate: Estimate?, open_days: Size? }
 
 // How long the herd could stay from today, until the grass runs out or a reserve begins.
 pub fn Outlook.stay(self) -> Size {
+  claim every days: Size {
+    (days < result)
+      == (@estimate is some(found)
+        and days < found.days
+        and if @open_days is some(open) { days < open })
+  }
+
   estimate = @estimate else return 0
   min(estimate.days, @open_days else estimate.days)
 }

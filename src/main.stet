@@ -86,6 +86,44 @@ fn prepare_report(options: Options, today: Date) -> Report {
       }
   }
 
+  // The days are those of each area's own findings, for the options' herd and the scenes' cells.
+  claim if succeeds {
+    result.terms.herd == Herd { cattle: options.cattle, sheep: options.sheep, goats: options.goats }
+      and result.terms.eaten == options.eaten
+      and result.terms.min_clear == options.min_clear
+      and any Archive.list(_, _) returned archive {
+        result.terms.cell_size == archive.grid.cell_size
+      }
+  }
+
+  claim if succeeds {
+    result.advice.outlooks.size == result.findings.size and every i, found in result.findings {
+      result.advice.outlooks[i].estimate == feeding.estimate(found.tally, result.terms)
+    }
+  }
+
+  // The suggestion is the longest stay that any area offers, and its grass lasts.
+  claim if succeeds {
+    every outlook in result.advice.outlooks {
+      outlook.stay() <= (result.advice.suggestion?.days else 0)
+    }
+  }
+
+  claim if succeeds and result.advice.suggestion is some(Suggestion { area, days }) {
+    result.findings.get(area)?.tally is some(tally)
+      and feeding.is_clear_enough(tally, result.terms)
+      and feeding.lasts(days, tally.clear + tally.hidden, tally, result.terms)
+  }
+
+  // Each area is open until the first of its own reserves.
+  claim if succeeds {
+    any reserves.parse(_, _) returned reserved {
+      every area, outlook in result.advice.outlooks {
+        outlook.open_days == reserves.open_days(reserved, area, today)
+      }
+    }
+  }
+
   // The herd is never sent to a cell that's reserved, under any area's name, during its stay.
   claim if succeeds and result.advice.suggestion is some(Suggestion { area, days }) {
     area < result.areas.size and any reserves.parse(_, known) returned reserved {
