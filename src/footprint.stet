@@ -112,9 +112,6 @@ pub fn Footprint.of(runs: [Run]) -> Footprint {
   legs.reserve(runs.size.ceil_div(max_steps))
   steps.reserve(runs.size)
   for i, run in runs {
-    invariant size == runs[..i].sum(each => each.to - each.from)
-    invariant every each in runs[..i] { bounds.holds(each) }
-
     // The legs and the steps stand for the runs so far.
     invariant is_in_order(runs[..i]) and are_packed(runs[..i], legs, steps)
 

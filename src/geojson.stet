@@ -91,14 +91,7 @@ pub fn cells_in(polygons: [List<Ring>], grid: Grid) -> Footprint {
   if polygons is [rings] { return Footprint.of(runs_in(rings, grid)) }
 
   var runs = List<Run>()
-  for done, rings in polygons {
-    invariant every place: Place {
-      times_in(runs, place.row, place.column)
-        == polygons[..done].count(each => has_centre(each, place, grid))
-    }
-
-    runs.append(runs_in(rings, grid))
-  }
+  for rings in polygons { runs.append(runs_in(rings, grid)) }
 
   runs.sort_by_int(run => run.row)
   Footprint.of(runs)

@@ -235,6 +235,8 @@ fn row_starts(edges: [Edge], top: Int, bottom: Int) -> List<Int> {
   for row in 0..starts.size {
     invariant in_row == crossings_in(edges, top + row - 1)
       and before == crossings_before(edges, top + row)
+
+    // The rows so far have their starts, and the rest still have their changes.
     invariant every i, start in starts {
       start
         == if i < row {

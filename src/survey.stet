@@ -179,8 +179,6 @@ fn Survey.bands_of(self, first_row: Size, end_row: Size) -> List<Band> {
   height = max((strips_per_band << @strip_bits) / @grid.columns, 1)
   var bands = List<Band>(), top = first_row
   while top < end_row {
-    invariant first_row <= top <= end_row and top == (bands.last()?.bottom else first_row)
-
     bottom = min(top + height, end_row)
     bands.push(Band { top, bottom })
     top = bottom

@@ -318,9 +318,6 @@ proof fn piece_is_added(
   if question.measure is :from_scene(n) {
     sums_match(strip, ground, piece, piece.to, after.scenes)
     older_scenes_have_fewer(ground, after.scenes, n, from, to)
-    if after.scenes > 0 {
-      sums_match(strip, ground, piece, piece.to, after.scenes - 1)
-      older_scenes_have_fewer(ground, n, after.scenes - 1, from, to)
-    }
+    if after.scenes > 0 { sums_match(strip, ground, piece, piece.to, after.scenes - 1) }
   }
 }

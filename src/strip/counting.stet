@@ -65,6 +65,7 @@ inline fn add_piece(
   if has_hidden_near(hidden[min(total.scenes, scenes)], piece) {
     hidden_cells = count_hidden(last, piece)
     while total.scenes < scenes and count_hidden(hidden[total.scenes], piece) > hidden_cells {
+      // If a scene was added, the piece needed it or an older one.
       invariant total.scenes == old total.scenes
         or (old total.scenes < total.scenes <= scenes
           and hidden_in(hidden[total.scenes - 1], piece) > hidden_cells)
