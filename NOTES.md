@@ -2,11 +2,24 @@
 
 ## Open questions
 - **May an area be suggested before its reserve begins?** For now it may, but only for the days
-  before the reserve, and the suggestion says so. A committee that wants the grass left standing
-  until then has to start the reserve earlier.
+  before the reserve, and the suggestion says when that begins. The herd may eat its whole share by
+  then. The spec can also be read as never suggesting an area that has a reserve ahead.
 - **How much clear ground is too little?** For now, under 60% of the area. An option changes it.
 - **What grows under the clouds?** In an area that's clear enough, the estimate takes hidden ground
   to be like the rest. The days from clear ground alone are printed beside it.
+- **Do grass measurements go out of date?** For now they all count alike, if there's a scene near
+  their date, and the report doesn't give their age. Adding a richer season from three years ago
+  took the example's suggestion from 64 days to 125. The alternative is an age limit.
+- **Should scenes that still have Sentinel-2's offset be refused?** For now nothing checks, and
+  shadows then pass for clear ground. The alternative is an option that has to state the offset.
+- **Should a corner that's far off the grid be an error?** For now its ground is hidden, so a
+  mistyped corner can make an area unknown and squash the map. It costs memory too: 100 corners
+  that were 9,700 km off took 3.8 GB. The alternative is a limit on the distance.
+- **Should a scene that's rewritten during a run stop the report?** For now one that shrinks may,
+  but otherwise the report can mix its old and new readings. The alternative is to check its files'
+  times afterward, which still wouldn't catch a run between the copying of its two bands.
+- **May scenes/ be a link to another disk?** For now it's refused, since the command may only read
+  the folder that it's given. The alternative is to widen the limits in package.stet.
 
 ## Rules that must always hold
 1. An area that the committee has reserved is never suggested, and no suggested stay runs into a
@@ -32,7 +45,8 @@
   two. One that can't be used is named in the report.
 - There's no report if the usable measurements span under 0.05 NDVI, or if their grass doesn't rise
   with greenness or rises impossibly fast. A measurement is at most 50,000 kg/ha.
-- Ground under an NDVI of 0.1 is bare, and has no forage.
+- Ground under an NDVI of 0.1 is bare, and has no forage. NDVI is counted in 1,024ths, rounded down,
+  so that's 102 of them, and the span of 0.05 is 51.
 - Days are rounded down, and allow for no regrowth and no other herds. Of equal stays, the area
   that's first in areas.geojson is suggested. A stay of no days isn't.
 - Names match whatever their case. A reserve for an unknown area, a missing reserves.csv and a

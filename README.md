@@ -46,7 +46,7 @@ All coordinates are in metres, in the grids' own projection, such as UTM.
 | File | What it holds |
 |-|-|
 | `scenes/2027-01-03-red.bil` and `scenes/2027-01-03-infrared.bil`, each with its `.hdr` | One pair for each satellite pass, all on the same grid, in the format that GDAL calls EHdr. Values are 16-bit reflectance times 10,000, and 0 is no data. **Take off any offset first,** such as the 1,000 that Sentinel-2 has added since 2022. |
-| `areas.geojson` | A Polygon or MultiPolygon for each area, with a `name`. Areas can't overlap, so cut a hole for one that's inside another. |
+| `areas.geojson` | A Polygon or MultiPolygon for each area, with a `name`. Areas can't overlap, so cut a hole for one that's inside another. Holes have to be inside the boundary, and can't overlap. |
 | `reserves.csv` | `area,from,to`. Both dates are included, and an empty `to` has no end. If there are no reserves, keep the heading. |
 | `grass.csv` | `date,east,north,kg_per_ha`, in whole kg of dry grass. At least three have to be on clear ground, in poor and rich places. |
 
@@ -61,7 +61,8 @@ Two bands can't tell everything. Bright sand passes for cloud and water for shad
 through, bush looks like grass, and dry standing grass looks poorer than it is.
 
 It exits with 1 for a mistake in the files, 2 for a wrong option or a file that can't be read, and 3
-if output was lost.
+if output was lost, or 141 if its reader went away. It won't follow a link that leads out of the
+survey's folder, such as a scenes/ that's on another disk.
 
 ## How fast it is
 A whole Sentinel-2 tile (120 million cells) with six cloudy scenes and 2,500 areas takes about
@@ -71,6 +72,9 @@ reading the scenes. To time it, which takes 2.9 GB of disk:
     python3 slow/make_district.py tmp/district
     python3 slow/time_district.py tmp/district tmp/grazing-days
 
+Memory grows with the areas and the grid's width. Ten tiles side by side, with 25,000 areas, take
+about 130 MB.
+
 ## What's proved
 These hold for every run that gives a report. That the program never stops on a panic isn't proved.
 
@@ -78,7 +82,8 @@ These hold for every run that gives a report. That the program never stops on a 
 - No day of a suggested stay is in a reserve of that area, or of any area that has one of its cells.
   The area is clear enough, its estimated grass lasts the stay, and no area offers a longer one.
 - An area is unknown exactly when too little of it is clear.
-- Days and Seen are the most whole days that the estimated grass would last.
+- Days and Seen are the most whole days that the estimated grass would last, for the herd and the
+  share that the options give.
 
 **The cells**
 - An area's clear and hidden cells add up to its size, whatever the scenes hold.
@@ -90,8 +95,10 @@ These hold for every run that gives a report. That the program never stops on a 
   never gets less.
 
 **The boundaries**
-- Given its corners, an area has just the cells whose centres are inside it, and they're the same
-  after they've been packed and unpacked.
+- Given its corners, an area has just the cells whose centres are inside its boundary and in none of
+  its holes, and they're the same after they've been packed and unpacked. Where a line crosses
+  itself, ground that it goes round twice is outside it.
+- A hole is only refused if it has a cell that's outside the boundary or in another hole.
 - No cell is in two areas, or twice in one, and areas are only refused as overlapping if one is.
 - A coordinate that's read the quick way is its decimal, rounded to the nearest millimetre.
 - The quick reader cuts areas.geojson so that a piece ends just where the next would begin, if the
@@ -102,8 +109,8 @@ that they're measured against, and src/ground.stet says how those add up over an
 
 ## What's only tested
 - Finding the scenes, reading their headers, and reading the right bytes of a scene's two files.
-- Reading reserves.csv and grass.csv, including which area a reserve names, and turning the herd's
-  options into the grass that it eats.
+- Reading reserves.csv and grass.csv, including that no reserve is lost and which area it names, and
+  how much each animal eats.
 - That the quick reader finds each feature's own corners in areas.geojson, and reads the same
   numbers as the JSON library. The two readers are compared on generated and damaged files.
 - That the fast and the plain way of finding a boundary's cells split them into the same runs, and
