@@ -1,6 +1,6 @@
 // These tests run the real main on a simulated machine.
 import tasks
-import server/scenarios { CommandResult, run_command, start_command, write_file }
+import server/scenarios { CommandResult, read_file, run_command, start_command, write_file }
 import ./fixtures { box, collection, polygon, scene_files }
 
 // There are three areas side by side, of four hectares each. The measurements make the digit d
@@ -119,6 +119,19 @@ test "a reserved area is only suggested before its reserve, and with a warning" 
     } else {
       expect suggestion == "Suggested: Calves, for about 96 days."
     }
+  })
+}
+
+fn add_measurements(rows: Str) {
+  so_far = read_file("survey/grass.csv") else panic("the survey has one")
+  write_file("survey/grass.csv", "{so_far}\n{rows}")
+}
+
+test "a past season's grass doesn't add to today's days" with scenarios {
+  with_survey(() => {
+    for (name, bytes) in scene_files("2024-01-05", "1C66CC 1166C5") { write_file(name, bytes) }
+    add_measurements("2024-01-04,50,9950,1500\n2024-01-04,250,9950,9000\n2024-01-04,550,9850,7500")
+    expect row_of("Plain", "--on 2027-01-07") == "Plain 4 4 0 12 750 24 24 yes"
   })
 }
 
