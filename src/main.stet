@@ -31,6 +31,7 @@ data Options {
   eaten: Percent = 50,                  // how much of the grass the herd may take
   min_clear: Percent = 60,              // an area with less clear ground is unknown
   max_age: Size = 30,                   // older scenes aren't used
+  max_grass_age: Size = 90,             // older grass measurements aren't used
   cloud_red: Reflectance = 3000,        // a cell with more red is cloud
   shadow_infrared: Reflectance = 1200,  // a cell with less infrared is shadow
 } where cattle + sheep + goats > 0, "give the herd with --cattle, --sheep or --goats"
@@ -41,6 +42,7 @@ Options is cli.Cli {
   eaten as "--eaten PERCENT"
   min_clear as "--min-clear PERCENT"
   max_age as "--max-age DAYS"
+  max_grass_age as "--max-grass-age DAYS"
 }
 
 fn read_others(folder: Path, today: Date) -> (Text, Text, Archive) {
@@ -71,6 +73,16 @@ fn prepare_report(options: Options, today: Date) -> Report {
       result.findings.size == result.areas.size and every i, area in result.areas {
         result.findings[i].are_right(ground, area.cells.packed)
       }
+    }
+  }
+
+  // Just the measurements that are recent enough are used or named, and one of them is the most
+  // that any cell gets.
+  claim if succeeds {
+    any grass.parse(_) returned measurements {
+      recent = measurements.filter(each => days_between(each.date, today) <= options.max_grass_age)
+      result.calibration.sample_count + result.left_out.size == recent.size
+        and recent.any(each => each.weight == result.calibration.line.heaviest)
     }
   }
 

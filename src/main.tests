@@ -1,6 +1,7 @@
 // These tests run the real main on a simulated machine.
 import tasks
 import server/scenarios { CommandResult, read_file, run_command, start_command, write_file }
+import ./cell { KgPerHectare }
 import ./fixtures { box, collection, polygon, scene_files }
 
 // There are three areas side by side, of four hectares each. The measurements make the digit d
@@ -133,6 +134,68 @@ test "a past season's grass doesn't add to today's days" with scenarios {
     add_measurements("2024-01-04,50,9950,1500\n2024-01-04,250,9950,9000\n2024-01-04,550,9850,7500")
     expect row_of("Plain", "--on 2027-01-07") == "Plain 4 4 0 12 750 24 24 yes"
   })
+}
+
+type Days = Int where 0 <= it <= 1200
+type Column = Int where 0 <= it <= 7
+
+// `days_over` is how much older it is than the limit. Columns 6 and 7 are off the grid.
+data Plot { days_over: i8, column: Column, weight: KgPerHectare, has_grids: Bool }
+type Plots = List<Plot> where it.size <= 6
+
+test "measurements that are too old are counted, and change nothing else" (
+  limit: Days?,
+  plots: Plots,
+) with scenarios {
+  max_age = limit else 90
+  options = "--on 2027-01-07 {limit.map(days => "--max-grass-age {days}") else ""}"
+  usable = [(0, 500), (2, 3000), (5, 2500)].map(((column, weight)) => Plot {
+    days_over: 0,
+    column,
+    weight,
+    has_grids: true,
+  })
+
+  with_survey(() => {
+    // A blank row in place of each old one keeps the others' line numbers.
+    var all = "date,east,north,kg_per_ha\n", only_recent = copy all
+    for plot in plots + usable {
+      age = max_age + plot.days_over
+      day = fixtures.date("2027-01-07").plus_days(-age) else panic("that's near 2027")
+      row = "{day},{100 * plot.column + 50},9950,{plot.weight}\n"
+      all.add(row)
+      only_recent.add(if age > max_age { ",,,\n" } else { row })
+
+      is_unneeded = age > max(max_age + 10, 30)
+      for (name, bytes) in scene_files("{day}", "1266C5 1166C5") {
+        if name.ends_with(".hdr") or plot.has_grids or not is_unneeded { write_file(name, bytes) }
+      }
+    }
+
+    write_file("survey/grass.csv", only_recent)
+    without = run(options)
+    write_file("survey/grass.csv", all)
+    expect not (without.stdout + without.stderr).contains(" old is left out")
+    expect not (without.stdout + without.stderr).contains(" old are left out")
+    expect without.exit_code <= 1
+    expect run(options) == with_count(without, plots.count(plot => plot.days_over > 0), max_age)
+  })
+}
+
+// Adds the count of old measurements to a report or an error, before any lines that it names.
+fn with_count(outcome: CommandResult, count: Int, max_age: Int) -> CommandResult {
+  if count == 0 { return outcome }
+
+  (noun, verb) = if count == 1 { ("measurement", "is") } else { ("measurements", "are") }
+  words = "{count} {noun} over {max_age.with_noun("day")} old {verb} left out"
+  var (stdout, stderr) = (outcome.stdout, outcome.stderr)
+  if outcome.exit_code == 0 {
+    stdout.insert(stdout.find_bytes("Line ") else stdout.size, "{words}.\n")
+  } else {
+    stderr.insert(stderr.find_bytes("; line ") else (stderr.size - 1), "; {words}")
+  }
+
+  CommandResult { ..outcome, stdout, stderr }
 }
 
 test "mistakes name their file, and exit with 1" with scenarios {
