@@ -7,9 +7,6 @@
 - **How much clear ground is too little?** For now, under 60% of the area. An option changes it.
 - **What grows under the clouds?** In an area that's clear enough, the estimate takes hidden ground
   to be like the rest. The days from clear ground alone are printed beside it.
-- **Do grass measurements go out of date?** For now they all count alike, if there's a scene near
-  their date, and the report doesn't give their age. Adding a richer season from three years ago
-  took the example's suggestion from 64 days to 125. The alternative is an age limit.
 - **Should scenes that still have Sentinel-2's offset be refused?** For now nothing checks, and
   shadows then pass for clear ground. The alternative is an option that has to state the offset.
 - **Should a corner that's far off the grid be an error?** For now its ground is hidden, so a
@@ -32,6 +29,8 @@
    credited with more grass than anyone measured.
 7. No cell is in two areas, so reserved ground can't be suggested under another name. An area's
    numbers come from its own cells alone.
+8. A measurement that's too old never changes the map, the table or the suggestion.
+9. Each measurement is either used, named as left out, or counted as too old, and only one of these.
 
 ## Other rules
 - A cell is in an area if its centre is. A centre on a border goes to the area east or south of it.
@@ -43,6 +42,9 @@
   aren't used.
 - A measurement takes the clear reading that's nearest in time, within 10 days, and the earlier of
   two. One that can't be used is named in the report.
+- A measurement that's too old is counted and never named, even if it's off the grid too. The count
+  comes before the named lines, in the report and in the error that no line fits. Its own line still
+  has to be well formed.
 - There's no report if the usable measurements span under 0.05 NDVI, or if their grass doesn't rise
   with greenness or rises impossibly fast. A measurement is at most 50,000 kg/ha.
 - Ground under an NDVI of 0.1 is bare, and has no forage. NDVI is counted in 1,024ths, rounded down,

@@ -48,12 +48,13 @@ All coordinates are in metres, in the grids' own projection, such as UTM.
 | `scenes/2027-01-03-red.bil` and `scenes/2027-01-03-infrared.bil`, each with its `.hdr` | One pair for each satellite pass, all on the same grid, in the format that GDAL calls EHdr. Values are 16-bit reflectance times 10,000, and 0 is no data. **Take off any offset first,** such as the 1,000 that Sentinel-2 has added since 2022. |
 | `areas.geojson` | A Polygon or MultiPolygon for each area, with a `name`. Areas can't overlap, so cut a hole for one that's inside another. Holes have to be inside the boundary, and can't overlap. |
 | `reserves.csv` | `area,from,to`. Both dates are included, and an empty `to` has no end. If there are no reserves, keep the heading. |
-| `grass.csv` | `date,east,north,kg_per_ha`, in whole kg of dry grass. At least three have to be on clear ground, in poor and rich places. |
+| `grass.csv` | `date,east,north,kg_per_ha`, in whole kg of dry grass. At least three have to be recent and on clear ground, in poor and rich places. Older ones can stay in the file. |
 
 ## How it estimates
 1. A reading is hidden if its red is over 3,000 (`--cloud-red`) or its infrared is under 1,200
    (`--shadow-infrared`). Each cell takes its latest clear reading of the last 30 days (`--max-age`).
-2. A straight line, fitted to the measurements, turns greenness (NDVI) into kg/ha.
+2. A straight line, fitted to the measurements, turns greenness (NDVI) into kg/ha. One that's over
+   90 days old (`--max-grass-age`) is left out and only counted, so its scene's grids may be gone.
 3. The herd takes half of the grass (`--eaten`). Cattle eat 6.25 kg a day, and sheep and goats 0.75.
 4. An area that's under 60% clear (`--min-clear`) is unknown.
 
@@ -94,6 +95,12 @@ These hold for every run that gives a report. That the program never stops on a 
 - Hidden ground adds no forage, no cell gets more than the heaviest measurement, and greener ground
   never gets less.
 
+**The measurements**
+- The number that are counted as too old is the number that are over the age limit, and the numbers
+  that are used and named as left out add up to the rest.
+- No reading is looked up for one that's too old, and every weight in the fit, including the
+  heaviest, is that of a recent one.
+
 **The boundaries**
 - Given its corners, an area has just the cells whose centres are inside its boundary and in none of
   its holes, and they're the same after they've been packed and unpacked. Where a line crosses
@@ -116,8 +123,9 @@ that they're measured against, and src/ground.stet says how those add up over an
 - That the fast and the plain way of finding a boundary's cells split them into the same runs, and
   which overlap a refusal names.
 - That the plain rules for greenness and forage are the ones under "How it estimates".
-- Matching the measurements with readings, the fit to them, which of equal stays is suggested, the
-  map and the printed words.
+- That a report is the same without the measurements that are too old, apart from their count.
+- Matching the measurements with readings, which of them are named, the fit to them, which of equal
+  stays is suggested, the map and the printed words.
 
 The tests also compare a survey with a cell-by-cell model, with up to seven scenes and with gaps
 between the reads. test/cloudy_district.py does that for the built program's table, and

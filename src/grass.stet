@@ -34,20 +34,54 @@ pub table Unusable | reason: Text {
 
 pub data LeftOut { line_number: Size, why: Unusable }
 
-// Each measurement is in one list or the other.
-pub data Matches { samples: List<Sample> = [], left_out: List<LeftOut> = [] }
+// How many measurements are over `max_age` days old. They pile up over the years, so none is named.
+pub data TooOld { count: Size, max_age: Size }
 
-// If no line fits, the measurements that were left out are the likely reason, so it names them.
+pub fn TooOld.words(self) -> Text? {
+  if @count == 0 { return none }
+
+  verb = if @count == 1 { "is" } else { "are" }
+  "{@count.with_noun("measurement")} over {@max_age.with_noun("day")} old {verb} left out"
+}
+
+// Each measurement is in just one of these.
+pub data Matches { samples: List<Sample> = [], left_out: List<LeftOut> = [], too_old: TooOld }
+
+// If no line fits, the measurements that were left out are the likely reason, so it gives them.
 pub fn Matches.calibrate(self) -> Calibration {
   calibration.fit(@samples) catch e {
+    too_old = @too_old.words().map(words => "; {words}") else ""
     reasons = @left_out.map(each => "; line {each.line_number} is left out, as {each.why.reason}")
-    fail mistake("{e.message}{reasons.join("")}")
+    fail mistake("{e.message}{too_old}{reasons.join("")}")
   }
 }
 
-pub fn match_up(measurements: [Measurement], archive: Archive, mask: Mask, today: Date) -> Matches {
-  var matches = Matches {}, opened = Map<Date, Scene>()
-  for measurement in measurements {
+pub fn match_up(
+  measurements: [Measurement],
+  archive: Archive,
+  mask: Mask,
+  today: Date,
+  max_age: Size,
+) -> Matches {
+  // Each measurement counts once, and one that's too old is neither used nor named.
+  claim if succeeds {
+    allowed = measurements.filter(each => days_between(each.date, today) <= max_age)
+    result.too_old.count == measurements.size - allowed.size
+      and result.samples.size + result.left_out.size == allowed.size
+      and result.samples.all(sample => allowed.any(each => each.weight == sample.weight))
+      and result.left_out.all(named => allowed.any(each => each.line_number == named.line_number))
+  }
+
+  // No scene is read for one that's too old.
+  claim before greenness_at(measurement, _, _, _, _) {
+    days_between(measurement.date, today) <= max_age
+  }
+
+  recent = measurements.filter(each => days_between(each.date, today) <= max_age)
+  too_old = TooOld { count: measurements.size - recent.size, max_age }
+
+  var matches = Matches { too_old }, opened = Map<Date, Scene>()
+  for measurement in recent {
     greenness = greenness_at(measurement, archive, edit opened, mask, today) catch Unusable(why) {
       matches.left_out.push(LeftOut { line_number: measurement.line_number, why })
       continue

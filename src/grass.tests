@@ -7,7 +7,7 @@ fn matches_for(rows: [Str]) -> Matches {
   today = date("2027-01-31")
   measurements = parse("date,east,north,kg_per_ha\n{rows.join("\n")}")
   mask = Mask { cloud_red: 3000, shadow_infrared: 1200 }
-  match_up(measurements, Archive.list("survey", today), mask, today)
+  match_up(measurements, Archive.list("survey", today), mask, today, max_age: 90)
 }
 
 fn refusal(row: Str) -> Text {
@@ -40,6 +40,28 @@ test "a measurement that can't be used is named" {
   expect matches.samples == []
   expect matches.left_out.map(each => "{each.line_number} {each.why.name}")
     == ["2 not_seen", "3 not_seen", "4 off_grid", "5 too_new"]
+}
+
+test "a measurement that's too old is only counted, wherever it is" {
+  save_scene("2026-11-01", "12")
+  matches = matches_for([
+    "2026-11-02,50,9950,100",  // It's 90 days old.
+    "2026-11-01,150,9950,200",
+    "2026-11-01,250,9950,300",  // It's off the grid too.
+    "0001-01-01,50,9950,400",   // It has no scene.
+  ])
+  expect matches.samples == [Sample { greenness: 128, weight: 100 }]
+  expect matches.left_out == []
+  expect matches.too_old.count == 3
+}
+
+fn count_words(count: Size, max_age: Size) -> Text? { TooOld { count, max_age }.words() }
+
+test count_words {
+  0, 90      => none
+  1, 1       => "1 measurement over 1 day old is left out"
+  2, 0       => "2 measurements over 0 days old are left out"
+  1200, 1095 => "1,200 measurements over 1,095 days old are left out"
 }
 
 test "a number that's out of range is refused" {

@@ -77,11 +77,12 @@ fn prepare_report(options: Options, today: Date) -> Report {
   }
 
   // Just the measurements that are recent enough are used or named, and one of them is the most
-  // that any cell gets.
+  // that any cell gets. The rest are counted as too old.
   claim if succeeds {
     any grass.parse(_) returned measurements {
       recent = measurements.filter(each => days_between(each.date, today) <= options.max_grass_age)
       result.calibration.sample_count + result.left_out.size == recent.size
+        and result.too_old.count == measurements.size - recent.size
         and recent.any(each => each.weight == result.calibration.line.heaviest)
     }
   }
@@ -165,7 +166,7 @@ fn prepare_report(options: Options, today: Date) -> Report {
   measurements = in_file("grass.csv", () => grass.parse(grass_text))
 
   mask = Mask { cloud_red: options.cloud_red, shadow_infrared: options.shadow_infrared }
-  matches = grass.match_up(measurements, archive, mask, today)
+  matches = grass.match_up(measurements, archive, mask, today, options.max_grass_age)
   fitted = in_file("grass.csv", () => matches.calibrate())
 
   recent = archive.open_recent(today, options.max_age)
@@ -189,6 +190,7 @@ fn prepare_report(options: Options, today: Date) -> Report {
     frame,
     advice: advice.advise(findings.map(each => each.tally), reserved, today, terms),
     calibration: fitted,
+    too_old: matches.too_old,
     left_out: matches.left_out,
   }
 }

@@ -1,6 +1,8 @@
 // These tests run the real main on a simulated machine.
 import tasks
-import server/scenarios { CommandResult, read_file, run_command, start_command, write_file }
+import server/scenarios {
+  CommandResult, read_file, remove_file, run_command, start_command, write_file,
+}
 import ./cell { KgPerHectare }
 import ./fixtures { box, collection, polygon, scene_files }
 
@@ -198,6 +200,14 @@ fn with_count(outcome: CommandResult, count: Int, max_age: Int) -> CommandResult
   CommandResult { ..outcome, stdout, stderr }
 }
 
+test "a measurement that's too old still has to be well formed" with scenarios {
+  with_survey(() => {
+    add_measurements(each("2024-01-04,50,9950,50001", "2024-01-04,1e20,9950,1", "2024-01-04,50"))
+    outcome = run("--on 2027-01-07")
+    expect outcome.exit_code == 1 and outcome.stderr.contains("line 6")
+  })
+}
+
 test "mistakes name their file, and exit with 1" with scenarios {
   with_survey(() => {
     write_file("survey/grass.csv", "date,east,north,kg_per_ha\n2027-01-04,36.1,-2.5,500")
@@ -219,6 +229,7 @@ test "a missing file or a wrong option exits with 2" with scenarios {
       == refused(2, "other/areas.geojson: no such file or folder")
     expect run_command("survey").stderr.contains("give the herd")
     expect run(each("--eaten 0", "--min-clear 101", "--on 2027-02-30", "--goats -1")).exit_code == 2
+    expect run("--max-grass-age -1").exit_code == 2
     expect run_command("--help").stdout.contains("usage")
   })
 }
@@ -234,7 +245,7 @@ test "a reader that goes away ends the tool with 141" with scenarios {
 test "with no date, the report is for today" with scenarios {
   with_survey(() => {
     _ = tasks.sleep(fixtures.date("2027-04-09").start_of_day() + 12h - Clock.now())
-    expect run("").stdout.starts_with("Grazing days from 2027-04-09 ")
+    expect run("--max-grass-age 95").stdout.starts_with("Grazing days from 2027-04-09 ")
   })
 }
 
@@ -279,5 +290,117 @@ test "any area that fits on the Earth gets a report, for any herd, and no other 
     write_square_survey(cell_size, reach)
     options = "--on 2027-01-07 --goats {max(goats, 1)} --eaten {eaten} --min-clear 1"
     expect run_command("survey {options}").exit_code == u8(side * side > 510_000_000_000_000)
+  })
+}
+
+// Two areas of four cells, each 1 km across, with the same readings on each of these days.
+fn with_two_plains(days: [Str], measurements: [Str], scene: fn()) {
+  place = "ULXMAP 180500.0\nULYMAP 9789500.0\nXDIM 1000.0\nYDIM 1000.0"
+  header = "BYTEORDER I\nLAYOUT BIL\nNROWS 2\nNCOLS 4\nNBANDS 1\nNBITS 16\n{place}\n"
+  bands: List<(Text, List<u16>)> = [
+    ("red", List.filled(8, u16(1124))),
+    ("infrared", [1892, 2404, 2916, 3684, 1892, 2404, 2916, 2916]),
+  ]
+
+  scenarios.run(main, autostart: false, () => {
+    for (band, values) in bands {
+      var bytes = List<u8>()
+      for value in values { bytes.put_le16(value) }
+      for day in days {
+        write_file("survey/scenes/{day}-{band}.bil", bytes)
+        write_file("survey/scenes/{day}-{band}.hdr", header)
+      }
+    }
+
+    write_plains(box(180_000, 9_788_000, 182_000, 9_790_000), east_edge: 184_000)
+    write_file("survey/reserves.csv", "area,from,to\n")
+    write_file("survey/grass.csv", "date,east,north,kg_per_ha\n{measurements.join("\n")}\n")
+    scene()
+  })
+}
+
+fn write_plains(west_plain: Str, east_edge: Int) {
+  write_file("survey/areas.geojson", collection([
+    polygon("West Plain", west_plain),
+    polygon("East Ridge", box(182_000, 9_788_000, east_edge, 9_790_000)),
+  ]))
+}
+
+const this_season = """
+  2027-01-02,180500.0,9789500.0,400
+  2027-01-02,181500.0,9789500.0,700
+  2027-01-02,183500.0,9789500.0,1200
+  """
+
+const past_season = """
+  2024-01-02,180500.0,9789500.0,1200
+  2024-01-02,181500.0,9789500.0,2100
+  2024-01-02,183500.0,9789500.0,3600
+  """
+
+fn plains_report(options: Str = "") -> CommandResult {
+  run_command("survey --on 2027-01-07 --cattle 600 {options}")
+}
+
+test "a past season is left out, and needs no grids, unless the limit takes it in" with scenarios {
+  stdout = """
+    Grazing days from 2027-01-07 for 600 cattle
+
+    Areas   Grass (north is up)
+    AABB    :+##
+    kg/ha:  . under 300   : 300 up   + 600 up   # 900 up   ~ hidden
+
+       Area        Cells  Clear  Hidden  Age  kg/ha  Days  Seen  Open
+    A  West Plain      4      4       0    4    551    29    29  yes
+    B  East Ridge      4      4       0    4  1,004    53    53  yes
+
+    Suggested: East Ridge, for about 53 days.
+
+    Days takes hidden ground to be like the rest. Seen counts clear ground alone.
+    An area that's under 60% clear is unknown. A cell is 1000 m across.
+    Age is how many days old an area's oldest reading is.
+    The herd eats 3750 kg a day, and takes 50% of the grass.
+    Greenness fits 3 grass measurements to about 6 kg/ha.
+    3 measurements over 90 days old are left out.
+
+    """
+  with_two_plains(["2027-01-03", "2024-01-03"], [this_season, past_season], () => {
+    expect plains_report() == CommandResult { stdout }
+
+    both = plains_report("--max-grass-age 1101").stdout
+    expect both.contains("Suggested: East Ridge, for about 107 days.")
+    expect both.ends_with("Greenness fits 6 grass measurements to about 767 kg/ha.\n")
+
+    for band in ["red", "infrared"] { remove_file("survey/scenes/2024-01-03-{band}.bil") }
+    add_measurements("2024-01-02,180500.0,9784500.0,900")
+    expect plains_report()
+      == CommandResult { stdout: stdout.replace("3 measurements over", "4 measurements over") }
+  })
+}
+
+test "a measurement of 90 days counts, and one of 91 doesn't" with scenarios {
+  others = """
+    2026-10-09,182500.0,9789500.0,1000
+    2026-10-08,183500.0,9789500.0,5000
+    2027-01-02,180500.0,9784500.0,900
+    """
+  ending = """
+    Greenness fits 4 grass measurements to about 16 kg/ha.
+    1 measurement over 90 days old is left out.
+    Line 7 of grass.csv is left out, as it's off the grid.
+
+    """
+  with_two_plains(["2027-01-03", "2026-10-07"], [this_season, others], () => {
+    printed = plains_report().stdout
+    expect printed.contains("Suggested: East Ridge, for about 54 days.")
+    expect printed.ends_with(ending)
+  })
+}
+
+test "if no line fits, the error counts the measurements that are too old" with scenarios {
+  too_few = this_season.lines()[1..].join("\n")
+  reason = "are needed, not 2; 3 measurements over 90 days old are left out"
+  with_two_plains(["2027-01-03", "2024-01-03"], [too_few, past_season], () => {
+    expect plains_report() == refused(1, "grass.csv: 3 measurements on clear ground {reason}")
   })
 }

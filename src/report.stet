@@ -8,7 +8,7 @@ import ./calibration { Calibration }
 import ./columns { Table }
 import ./feeding { Herd, Terms }
 import ./frame { Frame }
-import ./grass { LeftOut }
+import ./grass { LeftOut, TooOld }
 import ./picture
 import ./survey { Findings }
 
@@ -21,6 +21,7 @@ pub data Report {
   frame: Frame,
   advice: Advice,
   calibration: Calibration,
+  too_old: TooOld,
   left_out: List<LeftOut>,
 }
 
@@ -116,6 +117,7 @@ fn Report.explanation(self) -> Text {
     Greenness fits {samples} grass measurements to about {@calibration.mean_miss} kg/ha.
 
     """
+  if @too_old.words() is some(words) { text.add("{words}.\n") }
   for each in @left_out {
     text.add("Line {each.line_number} of grass.csv is left out, as {each.why.reason}.\n")
   }
