@@ -404,3 +404,13 @@ test "if no line fits, the error counts the measurements that are too old" with 
     expect plains_report() == refused(1, "grass.csv: 3 measurements on clear ground {reason}")
   })
 }
+
+test "a mistyped corner is refused" with scenarios {
+  mistyped = "[[180000, 9790000], [182000, 9790000], [182000, 9788000], [180000, 978800]]"
+  problem = "has a corner that's over 500 km off the grid, at east 180000, north 978800"
+  with_two_plains(["2027-01-03"], [this_season], () => {
+    write_plains(mistyped, east_edge: 184_000)
+    expect plains_report()
+      == refused(1, "areas.geojson: West Plain {problem}; is it in the grids' metres?")
+  })
+}
