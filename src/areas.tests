@@ -1,6 +1,10 @@
+import system { FakeDisk }
 import ./fixtures { box, collection, feature, polygon }
 import ./grid { Point }
+import ./mistake { Mistake }
 import ./outline { Run }
+
+with Fs, Disk, FileInfo, FileControl = FakeDisk.new()
 
 const ground = Grid {
   rows: 4,
@@ -66,4 +70,57 @@ test "a hole never adds ground" {
 
   touching = with_holes([box(0, 200, 100, 300), box(100, 200, 300, 300), box(1, 101, 2, 102)])
   expect parse(collection([touching]), ground)[0].cells.size == 6
+}
+
+type Cells = Int where 1 <= it <= 30
+type CoarseSize = Int where 20_000_000 <= it <= 100_000_000
+type Nudge = Int where -9_000_000_000 <= it <= 9_000_000_000
+type Use = boundary | hole | second_part
+
+// A coordinate that's so many millimetres past the limit, on one side of the grid or the other.
+data Reach { is_forward: Bool, past: Nudge }
+
+fn metres(millimetres: Int) -> Text { "{F64(millimetres) / 1000.0}" }
+
+fn ring_of(corners: [(Int, Int)]) -> Text {
+  "[{corners.map(((east, north)) => "[{metres(east)}, {metres(north)}]").join(", ")}]"
+}
+
+test "a corner is refused just when it's over 500 km off the grid, in any ring" (
+  rows: Cells,
+  columns: Cells,
+  cell_size: CoarseSize,
+  across: Reach,
+  down: Reach,
+  use: Use,
+) {
+  origin = Point { east: 180_500_000, north: 9_789_500_000 }
+  margin = cell_size / 2 + 500_000_000
+  (west, east) = (origin.east - margin, origin.east + (columns - 1) * cell_size + margin)
+  (north, south) = (origin.north + margin, origin.north - (rows - 1) * cell_size - margin)
+  x = if across.is_forward { east + across.past } else { west - across.past }
+  y = if down.is_forward { south - down.past } else { north + down.past }
+
+  // The ring goes round the first cell's centre, and then out to the corner and straight back.
+  (a, b) = (origin.east - 1000, origin.north - 1000)
+  ring = ring_of([(a, b), (a + 2000, b), (a + 2000, b + 2000), (a, b + 2000), (a, b), (x, y)])
+  widest = ring_of([(west, north), (east, north), (east, south), (west, south)])
+  written = match use {
+    :boundary => polygon("Hill", ring)
+    :hole => feature("Hill", "Polygon", "[{widest}, {ring}]")
+    :second_part => feature("Hill", "MultiPolygon", "[[[[{metres(a)}, {metres(b)}]]], [{ring}]]")
+  }
+
+  io.save("areas.geojson", collection([written]), durable: false)
+  answer = ("{read("areas.geojson", Grid { rows, columns, origin, cell_size })[0].name}") catch Mistake(e) {
+    e.message
+  }
+
+  place = "east {metres(x)}, north {metres(y)}"
+  expect answer
+    == if west <= x <= east and south <= y <= north {
+      "Hill"
+    } else {
+      "Hill has a corner that's over 500 km off the grid, at {place}; is it in the grids' metres?"
+    }
 }

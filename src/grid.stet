@@ -32,6 +32,23 @@ pub fn Grid.cell_at(self, point: Point) -> (Int, Int)? {
   if 0 <= row < @rows and 0 <= column < @columns { (row, column) } else { none }
 }
 
+// An area may reach this far past the grid's outer edge. A corner that's further is mistyped.
+pub const max_km_off = 500
+
+// Each direction is judged alone.
+pub fn Grid.is_near(self, point: Point) -> Bool {
+  claim if @cell_at(point) is not none { result }
+
+  @is_near_cells(point.east - @origin.east, @columns)
+    and @is_near_cells(@origin.north - point.north, @rows)
+}
+
+// `offset` is from the centre of the first of these cells. Doubling keeps half a cell whole.
+fn Grid.is_near_cells(self, offset: Int, count: Side) -> Bool {
+  margin = 2 * max_km_off * 1_000_000
+  -margin <= 2 * offset + @cell_size <= 2 * i128(count) * @cell_size + margin
+}
+
 // A cell's position in a .bil file, which has one row after another.
 pub fn Grid.cell_number(self, row: Int, column: Int) -> Int {
   require 0 <= row < @rows, 0 <= column < @columns

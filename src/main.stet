@@ -15,6 +15,7 @@ import ./frame { Frame }
 import ./grass
 import ./ground { Ground }
 import ./mistake { Mistake, in_file, mistake }
+import ./outline
 import ./report { Report }
 import ./reserves
 import ./scenes { Archive }
@@ -43,6 +44,13 @@ Options is cli.Cli {
   min_clear as "--min-clear PERCENT"
   max_age as "--max-age DAYS"
   max_grass_age as "--max-grass-age DAYS"
+}
+
+// No time or memory goes into the cells of a ring that has a corner far off the grid.
+claim before outline.enclosed(rings, grid) {
+  every ring in rings {
+    every corner in ring { grid.is_near(corner) }
+  }
 }
 
 fn read_others(folder: Path, today: Date) -> (Text, Text, Archive) {
