@@ -9,9 +9,6 @@
   to be like the rest. The days from clear ground alone are printed beside it.
 - **Should scenes that still have Sentinel-2's offset be refused?** For now nothing checks, and
   shadows then pass for clear ground. The alternative is an option that has to state the offset.
-- **Should a corner that's far off the grid be an error?** For now its ground is hidden, so a
-  mistyped corner can make an area unknown and squash the map. It costs memory too: 100 corners
-  that were 9,700 km off took 3.8 GB. The alternative is a limit on the distance.
 - **Should a scene that's rewritten during a run stop the report?** For now one that shrinks may,
   but otherwise the report can mix its old and new readings. The alternative is to check its files'
   times afterward, which still wouldn't catch a run between the copying of its two bands.
@@ -36,8 +33,9 @@
 - A cell is in an area if its centre is. A centre on a border goes to the area east or south of it.
 - A polygon's first ring is its boundary, and the others are holes. A hole is an error if it has a
   cell that's outside the boundary or in another hole.
-- The part of an area that's off the grid counts as hidden. An area that has no cell, or is larger
-  than the Earth, is an error.
+- A corner that's too far off the grid is refused before any of its area's cells are worked out. The
+  error gives the area and its first such corner, unless one of its corners isn't on Earth.
+- An area that has no cell, or is larger than the Earth, is an error.
 - Without `--on`, the date is today's in the machine's time zone. Later scenes and measurements
   aren't used.
 - A measurement takes the clear reading that's nearest in time, within 10 days, and the earlier of

@@ -46,7 +46,7 @@ All coordinates are in metres, in the grids' own projection, such as UTM.
 | File | What it holds |
 |-|-|
 | `scenes/2027-01-03-red.bil` and `scenes/2027-01-03-infrared.bil`, each with its `.hdr` | One pair for each satellite pass, all on the same grid, in the format that GDAL calls EHdr. Values are 16-bit reflectance times 10,000, and 0 is no data. **Take off any offset first,** such as the 1,000 that Sentinel-2 has added since 2022. |
-| `areas.geojson` | A Polygon or MultiPolygon for each area, with a `name`. Areas can't overlap, so cut a hole for one that's inside another. Holes have to be inside the boundary, and can't overlap. |
+| `areas.geojson` | A Polygon or MultiPolygon for each area, with a `name`. Areas can't overlap, so cut a hole for one that's inside another. Holes have to be inside the boundary, and can't overlap. Ground that's off the grid is hidden, but a corner that's over 500 km west, east, north or south of the grid's edge is refused as a mistake. |
 | `reserves.csv` | `area,from,to`. Both dates are included, and an empty `to` has no end. If there are no reserves, keep the heading. |
 | `grass.csv` | `date,east,north,kg_per_ha`, in whole kg of dry grass. At least three have to be recent and on clear ground, in poor and rich places. Older ones can stay in the file. |
 
@@ -105,6 +105,8 @@ These hold for every run that gives a report. That the program never stops on a 
 - Given its corners, an area has just the cells whose centres are inside its boundary and in none of
   its holes, and they're the same after they've been packed and unpacked. Where a line crosses
   itself, ground that it goes round twice is outside it.
+- An area is refused for a far-off corner exactly when it has one, and no ring that has one is ever
+  turned into cells. No corner on the grid is far off, but that the limit is 500 km is only tested.
 - A hole is only refused if it has a cell that's outside the boundary or in another hole.
 - No cell is in two areas, or twice in one, and areas are only refused as overlapping if one is.
 - A coordinate that's read the quick way is its decimal, rounded to the nearest millimetre.

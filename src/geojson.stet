@@ -2,7 +2,7 @@
 import json { Json }
 import ./areas { Area }
 import ./footprint { Footprint }
-import ./grid { Grid, Point }
+import ./grid { Grid, Point, max_km_off }
 import ./mistake { mistake }
 import ./outline { Place, Ring, Run, times_in }
 import ./overlap
@@ -31,8 +31,12 @@ pub fn parse(text: Str, grid: Grid) -> List<Feature> {
   collection.features.map(feature => Feature {
     name: feature.properties.name,
     cells: feature.geometry.polygons().map(polygons => cells_in(polygons, grid)) catch e {
-      problem = "has a hole outside its boundary or in another hole"
-      fail mistake("{feature.properties.name} {problem}, at {grid.place_words(e.row, e.column)}")
+      problem = match e {
+        FarCorner(far) => far.words()
+        StrayHole(stray) => stray.words(grid)
+      }
+
+      fail mistake("{feature.properties.name} {problem}")
     },
   })
 }
@@ -69,8 +73,39 @@ spec fn has_centre(rings: [Ring], place: Place, grid: Grid) -> Bool {
 // A cell that's in a hole, and is either outside the boundary or in another hole too.
 pub data StrayHole { row: Int, column: Int }
 
+fn StrayHole.words(self, grid: Grid) -> Text {
+  "has a hole outside its boundary or in another hole, at {grid.place_words(@row, @column)}"
+}
+
 spec fn is_stray(rings: [Ring], place: Place, grid: Grid) -> Bool {
   rings.size > 0 and place.rings_around(rings[1..], grid) > place.rings_around(rings[..1], grid)
+}
+
+pub data FarCorner { corner: Point }
+
+fn FarCorner.words(self) -> Text {
+  place = "east {F64(@corner.east) / 1000.0}, north {F64(@corner.north) / 1000.0}"
+  "has a corner that's over {max_km_off} km off the grid, at {place}; is it in the grids' metres?"
+}
+
+spec fn has_far_corner(polygons: [List<Ring>], grid: Grid) -> Bool {
+  any rings in polygons {
+    any ring in rings {
+      any corner in ring { not grid.is_near(corner) }
+    }
+  }
+}
+
+fn check_near(polygons: [List<Ring>], grid: Grid) {
+  claim fails == has_far_corner(polygons, grid)
+
+  for rings in polygons {
+    for ring in rings {
+      if ring.first_where(corner => not grid.is_near(corner)) is some(corner) {
+        fail FarCorner { corner }
+      }
+    }
+  }
 }
 
 pub fn cells_in(polygons: [List<Ring>], grid: Grid) -> Footprint {
@@ -88,6 +123,9 @@ pub fn cells_in(polygons: [List<Ring>], grid: Grid) -> Footprint {
     }
   }
 
+  claim (fails FarCorner(_)) == has_far_corner(polygons, grid)
+
+  check_near(polygons, grid)
   if polygons is [rings] { return Footprint.of(runs_in(rings, grid)) }
 
   var runs = List<Run>()

@@ -86,3 +86,16 @@ test "a damaged header never panics" (position: u16, byte: u8) {
   bytes[Int(position) % bytes.size] = byte
   _ = Grid.from_header(bytes.utf8_lossy()) catch _ { return }
 }
+
+test "a point is near up to 500 km past each edge, even past two at once" {
+  (west, east) = (300_000_000 - 500_000_000, 300_040_000 + 500_000_000)
+  (south, north) = (9_700_000_500 - 500_000_000, 9_700_030_500 + 500_000_000)
+  (x, y) = (each(west - 1, west, east, east + 1), each(south - 1, south, north, north + 1))
+  expect expected.is_near(Point { east: x, north: y })
+    == (west <= x <= east and south <= y <= north)
+}
+
+test "the largest grid that a header can give is near the far side of the Earth" {
+  vast = Grid { ..expected, rows: (1 << 31) - 1, columns: (1 << 31) - 1, cell_size: 40_000_000_000 }
+  expect vast.is_near(Point { east: 40_000_000_000, north: -40_000_000_000 })
+}

@@ -278,18 +278,22 @@ test "an area that's larger than the Earth is a mistake, and no crash" with scen
 type CellMetres = Int where 1 <= it <= 40_000_000
 type Reach = Int where 1 <= it <= 20
 
-test "any area that fits on the Earth gets a report, for any herd, and no other does" (
+test "any area that's near the grid and fits on the Earth gets a report, and no other does" (
   cell_size: CellMetres,
   cells: Reach,
   goats: Head,
   eaten: Percent,
 ) with scenarios {
-  reach = min(cells * cell_size, 40_000_000)
-  side = (reach / cell_size + reach.ceil_div(cell_size)) * cell_size
+  drawn = min(cells * cell_size, 40_000_000)
+  furthest = 3 * cell_size / 2 + 500_000
   scenarios.run(main, autostart: false, () => {
-    write_square_survey(cell_size, reach)
-    options = "--on 2027-01-07 --goats {max(goats, 1)} --eaten {eaten} --min-clear 1"
-    expect run_command("survey {options}").exit_code == u8(side * side > 510_000_000_000_000)
+    for reach in [drawn, min(drawn, furthest)] {
+      write_square_survey(cell_size, reach)
+      side = (reach / cell_size + reach.ceil_div(cell_size)) * cell_size
+      options = "--on 2027-01-07 --goats {max(goats, 1)} --eaten {eaten} --min-clear 1"
+      expect run_command("survey {options}").exit_code
+        == u8(reach > furthest or side * side > 510_000_000_000_000)
+    }
   })
 }
 
@@ -412,5 +416,20 @@ test "a mistyped corner is refused" with scenarios {
     write_plains(mistyped, east_edge: 184_000)
     expect plains_report()
       == refused(1, "areas.geojson: West Plain {problem}; is it in the grids' metres?")
+  })
+}
+
+test "ground that's up to 500 km off the grid is hidden, and a metre more is refused"
+    with scenarios {
+  west_plain = box(180_000, 9_788_000, 182_000, 9_790_000)
+  with_two_plains(["2027-01-03"], [this_season], () => {
+    write_plains(west_plain, east_edge: 684_000)
+    printed = plains_report().stdout
+    expect printed.contains("B  East Ridge  1,004      4   1,000    4      -  unknown     -  yes\n")
+    expect printed.contains("Suggested: West Plain, for about 29 days.")
+
+    write_plains(west_plain, east_edge: 684_001)
+    outcome = plains_report()
+    expect outcome.exit_code == 1 and outcome.stderr.contains("off the grid, at east 684001, ")
   })
 }
