@@ -30,3 +30,11 @@ expect_text err 'survey/reserves.csv: no such file or folder'
 
 expect_exit 0 "$PROGRAM" --help
 expect_text out usage
+
+# Output that's lost exits with 3, whatever it was.
+to_full_disk() { "$@" > /dev/full; }
+expect_exit 3 to_full_disk "$PROGRAM" "$here/../example" --on 2027-01-07 --cattle 600
+for flag in --help -h; do
+  expect_exit 3 to_full_disk "$PROGRAM" "$flag"
+  expect_text err 'the output is incomplete'
+done
