@@ -211,7 +211,22 @@ fn report_error(exit_code: u8, message: Str) -> u8 {
   io.report(exit_code, "grazing-days: {system.unquoted_line(message)}")
 }
 
+// Prints the text on standard output, and returns the exit code.
+fn print_output(text: Str) -> u8 {
+  io.with_stdout(print => print(text)) catch e {
+    return report_error(3, "the output is incomplete: {e}")
+  }
+
+  0
+}
+
 fn main() -> u8 {
+  // Any other way of printing would lose its output with the wrong exit code.
+  claim never uses Console except [print_output, cli.read, cli.report]
+  claim never uses Stdout except [print_output, cli.read, cli.report]
+  claim before cli.read<Options>(_, _, _, _, prints_help) { not prints_help }
+  claim before cli.report(e) { e.reason is not :help }
+
   options = cli.read<Options>("grazing-days") catch e { return cli.report(e) }
   today = options.on else (local_date() catch e { return report_error(2, "{e}; pass --on") })
   prepared = prepare_report(options, today) catch failure {
@@ -221,9 +236,5 @@ fn main() -> u8 {
     }
   }
 
-  io.with_stdout(print => print(prepared.text())) catch e {
-    return report_error(3, "the output is incomplete: {e}")
-  }
-
-  0
+  print_output(prepared.text())
 }
