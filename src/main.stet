@@ -227,7 +227,11 @@ fn main() -> u8 {
   claim before cli.read<Options>(_, _, _, _, prints_help) { not prints_help }
   claim before cli.report(e) { e.reason is not :help }
 
-  options = cli.read<Options>("grazing-days") catch e { return cli.report(e) }
+  options = cli.read<Options>("grazing-days", prints_help: false) catch e {
+    if e.reason is not :help { return cli.report(e) }
+    return print_output(e.help.map(line => "{line}\n").join(""))
+  }
+
   today = options.on else (local_date() catch e { return report_error(2, "{e}; pass --on") })
   prepared = prepare_report(options, today) catch failure {
     return match failure {

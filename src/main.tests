@@ -236,7 +236,7 @@ test "a missing file or a wrong option exits with 2" with scenarios {
 
 test "a reader that goes away ends the tool with 141" with scenarios {
   with_survey(() => {
-    process = start_command("survey --cattle 10 --on 2027-01-07")
+    process = start_command(each("survey --cattle 10 --on 2027-01-07", "--help"))
     process.close_output()
     expect process.wait_for_exit(1m) == 141
   })
