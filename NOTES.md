@@ -1,19 +1,7 @@
 # Notes
 
 ## Open questions
-- **May an area be suggested before its reserve begins?** For now it may, but only for the days
-  before the reserve, and the suggestion says when that begins. The herd may eat its whole share by
-  then. The spec can also be read as never suggesting an area that has a reserve ahead.
-- **How much clear ground is too little?** For now, under 60% of the area. An option changes it.
-- **What grows under the clouds?** In an area that's clear enough, the estimate takes hidden ground
-  to be like the rest. The days from clear ground alone are printed beside it.
-- **Should scenes that still have Sentinel-2's offset be refused?** For now nothing checks, and
-  shadows then pass for clear ground. The alternative is an option that has to state the offset.
-- **Should a scene that's rewritten during a run stop the report?** For now one that shrinks may,
-  but otherwise the report can mix its old and new readings. The alternative is to check its files'
-  times afterward, which still wouldn't catch a run between the copying of its two bands.
-- **May scenes/ be a link to another disk?** For now it's refused, since the command may only read
-  the folder that it's given. The alternative is to widen the limits in package.stet.
+There are none.
 
 ## Rules that must always hold
 1. An area that the committee has reserved is never suggested, and no suggested stay runs into a
@@ -30,6 +18,15 @@
 9. Each measurement is either used, named as left out, or counted as too old, and only one of these.
 
 ## Other rules
+- An area may be suggested for the days before its reserve begins, and the suggestion says when that
+  is.
+- An area that's under 60% clear is unknown, by default. Days takes hidden ground to be like the
+  rest, with Seen beside it.
+- Taking off Sentinel-2's offset is the assistant's job, since the grids can't show whether they
+  still have it.
+- Scenes mustn't be changed during a run, and scenes/ can't be a link out of the folder.
+- A `crs` in areas.geojson isn't read, so boundaries and plots in another datum are shifted without
+  a word.
 - A cell is in an area if its centre is. A centre on a border goes to the area east or south of it.
 - A polygon's first ring is its boundary, and the others are holes. A hole is an error if it has a
   cell that's outside the boundary or in another hole.

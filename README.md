@@ -54,16 +54,26 @@ All coordinates are in metres, in the grids' own projection, such as UTM.
 1. A reading is hidden if its red is over 3,000 (`--cloud-red`) or its infrared is under 1,200
    (`--shadow-infrared`). Each cell takes its latest clear reading of the last 30 days (`--max-age`).
 2. A straight line, fitted to the measurements, turns greenness (NDVI) into kg/ha. One that's over
-   90 days old (`--max-grass-age`) is left out and only counted, so its scene's grids may be gone.
+   90 days old (`--max-grass-age`) is left out and only counted, and needs no scene's grids.
 3. The herd takes half of the grass (`--eaten`). Cattle eat 6.25 kg a day, and sheep and goats 0.75.
 4. An area that's under 60% clear (`--min-clear`) is unknown.
-
-Two bands can't tell everything. Bright sand passes for cloud and water for shadow, thin haze gets
-through, bush looks like grass, and dry standing grass looks poorer than it is.
+5. An area may be suggested for the days before its reserve begins. The herd may have eaten its
+   whole share by then.
 
 It exits with 1 for a mistake in the files, 2 for a wrong option or a file that can't be read, and 3
-if output was lost, or 141 if its reader went away. It won't follow a link that leads out of the
-survey's folder, such as a scenes/ that's on another disk.
+if output was lost, or 141 if its reader went away.
+
+## Its limits
+- Two bands can't tell everything. Bright sand passes for cloud and water for shadow, thin haze gets
+  through, bush looks like grass, and dry standing grass looks poorer than it is.
+- The grids can't show whether they still have Sentinel-2's offset, so taking it off is the
+  assistant's job. If it's left on, shadows pass for clear ground.
+- A `crs` in areas.geojson isn't read, so boundaries and plots in another datum are shifted without
+  a word.
+- A mistyped corner that's within 500 km of the grid still passes for real ground.
+- Scenes mustn't be changed during a run, or the report may mix their old and new readings.
+- It won't follow a link that leads out of the survey's folder, such as a scenes/ that's on another
+  disk.
 
 ## How fast it is
 A whole Sentinel-2 tile (120 million cells) with six cloudy scenes and 2,500 areas takes about
@@ -74,7 +84,8 @@ reading the scenes. To time it, which takes 2.9 GB of disk:
     python3 slow/time_district.py tmp/district tmp/grazing-days
 
 Memory grows with the areas and the grid's width. Ten tiles side by side, with 25,000 areas, take
-about 130 MB.
+about 130 MB. Long edges off the grid cost memory too: 100 corners that are 500 km south of one
+tile take about 200 MB.
 
 ## What's proved
 These hold for every run that gives a report. That the program never stops on a panic isn't proved.
@@ -98,15 +109,16 @@ These hold for every run that gives a report. That the program never stops on a 
 **The measurements**
 - The number that are counted as too old is the number that are over the age limit, and the numbers
   that are used and named as left out add up to the rest.
-- No reading is looked up for one that's too old, and every weight in the fit, including the
-  heaviest, is that of a recent one.
+- No reading is looked up for one that's too old. Every weight that's matched with a reading is that
+  of a recent measurement, and so is the heaviest, which limits each cell's forage.
 
 **The boundaries**
 - Given its corners, an area has just the cells whose centres are inside its boundary and in none of
   its holes, and they're the same after they've been packed and unpacked. Where a line crosses
   itself, ground that it goes round twice is outside it.
-- An area is refused for a far-off corner exactly when it has one, and no ring that has one is ever
-  turned into cells. No corner on the grid is far off, but that the limit is 500 km is only tested.
+- Given its corners, an area is refused for a far-off one exactly when it has one, and no ring that
+  has one is ever turned into cells. No corner on the grid is far off. That the limit is 500 km is
+  only tested.
 - A hole is only refused if it has a cell that's outside the boundary or in another hole.
 - No cell is in two areas, or twice in one, and areas are only refused as overlapping if one is.
 - A coordinate that's read the quick way is its decimal, rounded to the nearest millimetre.
@@ -123,7 +135,7 @@ that they're measured against, and src/ground.stet says how those add up over an
 - That the quick reader finds each feature's own corners in areas.geojson, and reads the same
   numbers as the JSON library. The two readers are compared on generated and damaged files.
 - That the fast and the plain way of finding a boundary's cells split them into the same runs, and
-  which overlap a refusal names.
+  which overlap or corner a refusal names.
 - That the plain rules for greenness and forage are the ones under "How it estimates".
 - That a report is the same without the measurements that are too old, apart from their count.
 - Matching the measurements with readings, which of them are named, the fit to them, which of equal
