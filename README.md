@@ -53,8 +53,8 @@ All coordinates are in metres, in the grids' own projection, such as UTM.
 ## How it estimates
 1. A reading is hidden if its red is over 3,000 (`--cloud-red`) or its infrared is under 1,200
    (`--shadow-infrared`). Each cell takes its latest clear reading of the last 30 days (`--max-age`).
-2. A straight line, fitted to the measurements, turns greenness (NDVI) into kg/ha. One that's over
-   90 days old (`--max-grass-age`) is left out and only counted, and needs no scene's grids.
+2. A straight line, fitted to the measurements, turns greenness (NDVI) into kg/ha. A measurement
+   that's over 90 days old (`--max-grass-age`) is left out and counted, and needs no scene's grids.
 3. The herd takes half of the grass (`--eaten`). Cattle eat 6.25 kg a day, and sheep and goats 0.75.
 4. An area that's under 60% clear (`--min-clear`) is unknown.
 5. An area may be suggested for the days before its reserve begins. The herd may have eaten its
@@ -107,8 +107,8 @@ These hold for every run that gives a report. That the program never stops on a 
   never gets less.
 
 **The measurements**
-- The number that are counted as too old is the number that are over the age limit, and the numbers
-  that are used and named as left out add up to the rest.
+- The count of those that are too old is exact, and the ones that are used or named as left out add
+  up to the rest.
 - No reading is looked up for one that's too old. Every weight that's matched with a reading is that
   of a recent measurement, and so is the heaviest, which limits each cell's forage.
 
