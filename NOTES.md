@@ -16,6 +16,9 @@ There are none.
    numbers come from its own cells alone.
 8. A measurement that's too old never changes the map, the table or the suggestion.
 9. Each measurement is either used, named as left out, or counted as too old, and only one of these.
+10. A plan never puts the herd on reserved or unknown ground, or takes more than an area's Days, and
+    it has each day exactly once.
+11. A plan never leaves the herd short for more days than it has to be.
 
 ## Other rules
 - An area may be suggested for the days before its reserve begins, and the suggestion says when that
@@ -46,6 +49,13 @@ There are none.
   so that's 102 of them, and the span of 0.05 is 51.
 - Days are rounded down, and allow for no regrowth and no other herds. Of equal stays, the area
   that's first in areas.geojson is suggested. A stay of no days isn't.
+- A wrong `--until` is refused before any of the survey's files are read.
+- A plan feeds whole days only, so what's left of a day's grass in several areas isn't added up. It
+  may move the herd every day.
+- Of a plan's equal stays, the area with the most unused Days wins, even if its reserves or the
+  plan's end leave no time to use them.
+- The share of the herd that could be fed may count on an area whose Days is 0 for the whole herd,
+  and on hidden ground. The line on hidden ground is only about the plan that's printed.
 - Names match whatever their case. A reserve for an unknown area, a missing reserves.csv and a
   misnamed .bil file are errors. So is a scene that lacks a header, or lacks a grid that's needed.
   Other files in scenes/, such as a .tif, are passed over.
