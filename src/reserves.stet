@@ -58,6 +58,23 @@ pub fn open_days_by_area(reserves: [Reserve], count: Size, today: Date) -> List<
   soonest
 }
 
+// Returns whether each of the `count` areas is open on each of `day_count` days, counting today.
+pub fn calendars(
+  reserves: [Reserve],
+  count: Size,
+  today: Date,
+  day_count: Size,
+) -> List<List<Bool>> {
+  var is_open = List.filled(count, List.filled(day_count, true))
+  for reserve in reserves {
+    first = max(days_between(today, reserve.from), 0)
+    end = reserve.to.map(last => days_between(today, last) + 1) else day_count
+    for day in first..min(end, day_count) { is_open[reserve.area][day] = false }
+  }
+
+  is_open
+}
+
 data Row { area: Text, from: Date, to: Date? }
 Row is csv.Csv
 

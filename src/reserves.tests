@@ -32,6 +32,21 @@ test "a reserve with no end lasts, and the soonest of several counts" {
   expect hill_is_open_for("", "2027-01-07") is none
 }
 
+// The week from 2027-01-07, for Hill and then Plain, with a # for each day that's reserved.
+fn week(rows: Str) -> Text {
+  each_area = calendars(parse_text("area,from,to\n{rows}"), 2, date("2027-01-07"), 7)
+  each_area.map(days => days.map(is_open => if is_open { "." } else { "#" }).join("")).join(" ")
+}
+
+test "an area is open before, between and after its reserves, in any order" {
+  expect week("") == "....... ......."
+  expect week("Hill,2027-01-11,2027-01-12\nHill,2027-01-08,2027-01-08") == ".#..##. ......."
+  expect week("Plain,2027-01-08,2027-01-11\nPlain,2027-01-09,2027-01-10") == "....... .####.."
+  expect week("Hill,2020-01-01,2027-01-07\nPlain,2027-01-13,") == "#...... ......#"
+  expect week("Hill,2020-01-01,2027-01-06\nPlain,2027-01-14,") == "....... ......."
+  expect week("Hill,0001-01-01,9999-12-31\nPlain,9999-12-31,") == "####### ......."
+}
+
 test "a spreadsheet's export is read as it was meant" {
   expect parse_text("\u{feff}From, To ,Area,Why\r\n2027-01-01, , plain ,calves\r\n,,,\r\n")
     == [Reserve { area: 1, from: date("2027-01-01"), to: none }]
