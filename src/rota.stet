@@ -1,0 +1,107 @@
+// Shares out a run of days among the areas. Days count from 0, and an area is a position in the
+// list of pastures.
+//
+// This is a bipartite matching of days to areas, which grows by augmenting paths.
+
+pub type DayCount = Int where it >= 0
+
+// An area has grass for `days` days, and `is_open` says which days it may be used on.
+pub data Pasture { days: DayCount, is_open: List<Bool> }
+
+pub fn Pasture.is_open_on(self, day: Int) -> Bool { @is_open.get(day) == true }
+
+// Returns each day's area, or none if the day is short. It feeds as many days as can be fed, and
+// the shortage comes as late as it can.
+pub fn feed_most(pastures: [Pasture], day_count: Size) -> List<Size?> {
+  Rota.fullest(pastures, day_count).areas
+}
+
+type Rota {
+  areas: List<Size?>,         // each day's area
+  spare: List<Int>,           // each area's days that aren't given out
+  choices: List<List<Size>>,  // each day's open areas, without those that never had grass
+}
+
+fn Rota.empty(pastures: [Pasture], day_count: Size) -> Rota {
+  Rota {
+    areas: List<Size?>.filled(day_count, none),
+    spare: pastures.map(pasture => Int(pasture.days)),
+    choices: List.filled_by(day_count, day => usable_on(day, pastures)),
+  }
+}
+
+fn usable_on(day: Size, pastures: [Pasture]) -> List<Size> {
+  var usable = List<Size>()
+  for area, pasture in pastures {
+    if pasture.days > 0 and pasture.is_open_on(day) { usable.push(area) }
+  }
+
+  usable
+}
+
+// Feeds each day in turn, if that can be done by moving earlier days and dropping none.
+fn Rota.fullest(pastures: [Pasture], day_count: Size) -> Rota {
+  var rota = Rota.empty(pastures, day_count)
+  for day in 0..day_count {
+    search = rota.search(rota.choices[day], from: 0)
+    if search.found is some(found) {
+      area = rota.make_room(search.links, found)
+      rota.put(day, area)
+    }
+  }
+
+  rota
+}
+
+fn Rota.put(edit self, day: Size, area: Size?) {
+  if @areas[day] is some(left) { @spare[left] += 1 }
+  if area is some(entered) { @spare[entered] -= 1 }
+  @areas[day] = area
+}
+
+// How a search came to an area: room was wanted there, or it can take over a day from an area that
+// was reached before it.
+type Link = unreached | wanted | takes_over(Size)
+
+// There's a link for each area, and `found` is one that was reached and has a day to spare.
+data Search { links: List<Link>, found: Size? }
+
+// Looks, breadth first, for a way to spare a day in any wanted area. No day before `from` may move.
+fn Rota.search(self, wanted: [Size], from: Size) -> Search {
+  var links = List.filled(@spare.size, Link.unreached)
+  for area in wanted {
+    links[area] = :wanted
+    if @spare[area] > 0 { return Search { links, found: area } }
+  }
+
+  // Each full area has a day of its own, so there are few to visit, however large the district is.
+  var full = copy wanted, visited = 0
+  while visited < full.size {
+    area = full[visited]
+    for day in from..@areas.size {
+      if @areas[day] != area { continue }
+      for other in @choices[day] {
+        if links[other] is not :unreached { continue }
+        links[other] = :takes_over(day)
+        if @spare[other] > 0 { return Search { links, found: other } }
+        full.push(other)
+      }
+    }
+
+    visited += 1
+  }
+
+  Search { links, found: none }
+}
+
+// Moves the days along a search's links, and returns the wanted area that then has one to spare.
+fn Rota.make_room(edit self, links: [Link], found: Size) -> Size {
+  var area = found
+  while links[area] is :takes_over(day) {
+    relieved = @areas[day] else panic("a search only links days that are fed")
+    @put(day, area)
+    area = relieved
+  }
+
+  area
+}
