@@ -11,9 +11,14 @@ pub data Pasture { days: DayCount, is_open: List<Bool> }
 pub fn Pasture.is_open_on(self, day: Int) -> Bool { @is_open.get(day) == true }
 
 // Returns each day's area, or none if the day is short. It feeds as many days as can be fed, and
-// the shortage comes as late as it can.
+// the shortage comes as late as it can. Each stay in turn is then as long as the later days allow.
 pub fn feed_most(pastures: [Pasture], day_count: Size) -> List<Size?> {
-  Rota.fullest(pastures, day_count).areas
+  var rota = Rota.fullest(pastures, day_count), day = 0
+  while day < day_count {
+    day += if rota.areas[day] is none { 1 } else { rota.settle_stay(pastures, day) }
+  }
+
+  rota.areas
 }
 
 type Rota {
@@ -51,6 +56,58 @@ fn Rota.fullest(pastures: [Pasture], day_count: Size) -> Rota {
   }
 
   rota
+}
+
+// A stay in the area could last `days` at most. `unused` is what the earlier stays have left there.
+data Offer { area: Size, days: Int, unused: Int }
+
+fn is_better(a: Offer, b: Offer) -> Bool {
+  (a.days, a.unused, -a.area) > (b.days, b.unused, -b.area)
+}
+
+// Arranges the best stay that begins on `first`, and returns its length.
+fn Rota.settle_stay(edit self, pastures: [Pasture], first: Size) -> Size {
+  // Trying an offer can only shorten it, so the best one wins as soon as it's met in full.
+  var offers = Heap.of(@offers(pastures, first), is_better)
+  loop {
+    offer = copy offers.peek() else panic("the area that feeds this day has an offer")
+    days = @stretch(offer.area, first, offer.days)
+    if days == offer.days { return days }
+    offers.replace_first(Offer { ..offer, days }, is_better)
+  }
+}
+
+// What each area could offer from `first` on, if no later day needed its grass.
+fn Rota.offers(self, pastures: [Pasture], first: Size) -> List<Offer> {
+  var unused = copy @spare
+  for later in @areas[first..] {
+    if later is some(area) { unused[area] += 1 }
+  }
+
+  @choices[first].map(area => {
+    var days = 0
+    while days < unused[area] and pastures[area].is_open_on(first + days) { days += 1 }
+    Offer { area, days, unused: unused[area] }
+  })
+}
+
+// Gives the area up to `most` days in a row from `first`, for as long as later days can move aside,
+// and returns how many it got. The same days are fed afterward, so there's never a need to undo it.
+fn Rota.stretch(edit self, area: Size, first: Size, most: Int) -> Size {
+  for day in first..first + most {
+    former = @areas[day] else return day - first
+    @put(day, none)
+    search = @search([area], from: day + 1)
+    found = search.found else {
+      @put(day, former)
+      return day - first
+    }
+
+    _ = @make_room(search.links, found)
+    @put(day, area)
+  }
+
+  most
 }
 
 fn Rota.put(edit self, day: Size, area: Size?) {

@@ -29,6 +29,18 @@ test "shortage comes as late as it can" {
   expect planned("0:... 9:###") == "---"
 }
 
+test "a stay is the longest that leaves grass for the days that have nowhere else" {
+  expect planned("2:..... 4:.....") == "BBBBA"
+  expect planned("4:...... 3:#...##") == "AABBAA"
+  expect planned("4:..#... 2:..####") == "BB-AAA"
+}
+
+test "of equal stays, the most unused days win, and then the first area" {
+  expect planned("500:.. 900:.. 900:..") == "BB"
+  expect planned("5:..#.. 4:..#..") == "AA-BB"
+  expect planned("3:..#.. 5:..#..") == "BB-AA"
+}
+
 // Every way to spend the days from `day` on, within the areas' days and calendars.
 fn all_plans(pastures: [Pasture], day: Size, day_count: Size) -> List<List<Size?>> {
   if day == day_count { return [[]] }
@@ -58,6 +70,24 @@ fn best_plans(pastures: [Pasture], day_count: Size) -> List<List<Size?>> {
   plans.filter(plan => fed_days(plan) == best)
 }
 
+// How good the plan's stay from this day is, by its length, its area's unused days and its area.
+fn stay_rank(plan: [Size?], first: Size, pastures: [Pasture]) -> (Int, Int, Int) {
+  area = plan[first] else return (1, 0, 0)
+  days = plan[first..].find_where(each => each != area) else (plan.size - first)
+  (days, pastures[area].days - plan[..first].count(each => each == area), -area)
+}
+
+fn best_of_all_plans(pastures: [Pasture], day_count: Size) -> List<Size?> {
+  var plans = best_plans(pastures, day_count), day = 0
+  while day < day_count {
+    best = plans.map(plan => stay_rank(plan, day, pastures)).max() else panic("one is always kept")
+    plans.retain(plan => stay_rank(plan, day, pastures) == best)
+    day += best.0
+  }
+
+  plans[0]
+}
+
 // There's about as much grass as the days need, so that the areas compete for them.
 fn drawn_pastures(edit rng: random.Rng, day_count: Size) -> List<Pasture> {
   List.filled_by(1 + rng.below(4), _ => Pasture {
@@ -70,6 +100,60 @@ test "the plan is the best of all that there are" (seed: u64) {
   var rng = random.new(seed)
   for day_count in 1..=7 {
     pastures = drawn_pastures(edit rng, day_count)
-    expect best_plans(pastures, day_count).has(feed_most(pastures, day_count))
+    expect feed_most(pastures, day_count) == best_of_all_plans(pastures, day_count)
   }
+}
+
+// By Hall's theorem, they can unless some set of areas has less grass than the days that have
+// nowhere else.
+fn can_all_be_fed(days: [Int], pastures: [Pasture]) -> Bool {
+  areas = List.filled_by(pastures.size, area => area)
+  open_sets = days.map(day => areas.sum(area => Int(pastures[area].is_open[day]) << area))
+  every set in 0..(1 << pastures.size) {
+    open_sets.count(open => (open | set) == set)
+      <= areas.sum(area => ((set >> area) & 1) * pastures[area].days)
+  }
+}
+
+fn plan_by_counting(take pastures: List<Pasture>, day_count: Size) -> List<Size?> {
+  var fed = List<Int>(), plan = List<Size?>.filled(day_count, none)
+  for day in 0..day_count {
+    if can_all_be_fed(fed + [day], pastures) { fed.push(day) }
+  }
+
+  while not fed.is_empty() {
+    var best = (0, 0, 0)
+    for area, pasture in pastures {
+      var rest = copy pastures
+      for i, day in fed {
+        if day != fed[0] + i or rest[area].days == 0 or not pasture.is_open[day] { break }
+        rest[area].days -= 1
+        rank = (i + 1, Int(pasture.days), -area)
+        if rank > best and can_all_be_fed(fed[i + 1..], rest) { best = rank }
+      }
+    }
+
+    (days, area) = (best.0, -best.2)
+    for day in fed[..days] { plan[day] = area }
+    pastures[area].days -= days
+    fed.remove_range(0, days)
+  }
+
+  plan
+}
+
+test "a longer season's plan is the one that counting the grass gives" (seed: u64) {
+  var rng = random.new(seed)
+  day_count = 10 + rng.below(30)
+  pastures = List.filled_by(6, _ => {
+    var is_open = List.filled(day_count, true)
+    for _ in 0..rng.below(5) {
+      from = rng.below(day_count + 5) - 5
+      for day in max(from, 0)..min(from + rng.below(15), day_count) { is_open[day] = false }
+    }
+
+    Pasture { days: rng.below(day_count / 3 + 2), is_open }
+  })
+
+  expect feed_most(pastures, day_count) == plan_by_counting(pastures, day_count)
 }
