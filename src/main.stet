@@ -15,6 +15,7 @@ import ./frame { Frame }
 import ./grass
 import ./ground { Ground }
 import ./mistake { Mistake, in_file, mistake }
+import ./moves
 import ./outline
 import ./report { Report }
 import ./reserves
@@ -29,6 +30,7 @@ data Options {
   sheep: Head = 0,                      // sheep in the herd
   goats: Head = 0,                      // goats in the herd
   on: Date?,                            // the first day of grazing, if it isn't today
+  until: Date?,                         // plan the herd's moves up to this day
   eaten: Percent = 50,                  // how much of the grass the herd may take
   min_clear: Percent = 60,              // an area with less clear ground is unknown
   max_age: Size = 30,                   // older scenes aren't used
@@ -40,6 +42,7 @@ data Options {
 Options is cli.Cli {
   folder as "FOLDER"
   on as "--on DATE"
+  until as "--until DATE"
   eaten as "--eaten PERCENT"
   min_clear as "--min-clear PERCENT"
   max_age as "--max-age DAYS"
@@ -190,13 +193,15 @@ fn prepare_report(options: Options, today: Date) -> Report {
     cell_size: archive.grid.cell_size,
   }
 
+  tallies = findings.map(each => each.tally)
   Report {
     today,
     terms,
     areas: all_areas,
     findings,
     frame,
-    advice: advice.advise(findings.map(each => each.tally), reserved, today, terms),
+    advice: advice.advise(tallies, reserved, today, terms),
+    plan: options.until.map(until => moves.plan(tallies, reserved, today, until, terms)),
     calibration: fitted,
     too_old: matches.too_old,
     left_out: matches.left_out,
@@ -233,6 +238,10 @@ fn main() -> u8 {
   }
 
   today = options.on else (local_date() catch e { return report_error(2, "{e}; pass --on") })
+  if options.until is some(until) and not moves.can_plan(today, until) {
+    return report_error(2, "--until has to be from {today} to {moves.max_days_ahead} days later")
+  }
+
   prepared = prepare_report(options, today) catch failure {
     return match failure {
       Mistake(e) => report_error(1, e.message)

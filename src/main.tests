@@ -433,3 +433,139 @@ test "ground that's up to 500 km off the grid is hidden, and a metre more is ref
     expect outcome.exit_code == 1 and outcome.stderr.contains("off the grid, at east 684001, ")
   })
 }
+
+const plain_names: List<Text> = ["West Plain", "East Ridge", "River Flats", "Dry Wells"]
+
+// The first `count` of four areas, which would feed 600 cattle for 29, 53, 53 and 21 days.
+fn with_plains(count: Size, reserved: [Str], scene: fn()) {
+  with_two_plains([], [this_season], () => {
+    write_wide_scene(cloudy_cells: [])
+    write_file("survey/areas.geojson", collection(List.filled_by(count, i => {
+      polygon(plain_names[i], box(180_000 + 2000 * i, 9_788_000, 182_000 + 2000 * i, 9_790_000))
+    })))
+
+    write_file("survey/reserves.csv", "area,from,to\n{reserved.join("\n")}")
+    scene()
+  })
+}
+
+fn write_wide_scene(cloudy_cells: [Int]) {
+  place = "ULXMAP 180500.0\nULYMAP 9789500.0\nXDIM 1000.0\nYDIM 1000.0"
+  header = "BYTEORDER I\nLAYOUT BIL\nNROWS 2\nNCOLS 8\nNBANDS 1\nNBITS 16\n{place}\n"
+  north: List<u16> = [1892, 2404, 2916, 3684, 2916, 3684, 1892, 1892]
+  south: List<u16> = [1892, 2404, 2916, 2916, 2916, 2916, 1892, 1892]
+  bands: List<(Text, List<u16>, u16)> = [
+    ("red", List.filled(16, u16(1124)), 5988),
+    ("infrared", north + south, 6500),
+  ]
+
+  for (band, values, cloud) in bands {
+    var bytes = List<u8>()
+    for at, value in values {
+      bytes.put_le16(if cloudy_cells.has(at) { cloud } else { value })
+    }
+
+    write_file("survey/scenes/2027-01-03-{band}.bil", bytes)
+    write_file("survey/scenes/2027-01-03-{band}.hdr", header)
+  }
+}
+
+// Expects the usual report, with this plan in place of its suggestion.
+fn expect_plan(until: Str, plan: Str, cattle: Int = 600) {
+  command = "survey --on 2027-01-07 --cattle {cattle}"
+  usual = run_command(command).stdout
+  suggestion = usual.lines()
+      .first_where(line => line.starts_with("Suggested: ") or line.starts_with("No suggestion: "))
+    else panic("a report has one or the other")
+  expect run_command("{command} --until {until}")
+    == CommandResult { stdout: usual.replace(suggestion, "Plan to {until}\n{plan}") }
+}
+
+test "a plan uses an area before its reserve begins" with scenarios {
+  plan = """
+    From        To          Days  Left  Area
+    2027-01-07  2027-01-26    20     9  West Plain
+    2027-01-27  2027-03-17    50     3  East Ridge
+    The herd is fed for 70 of 70 days.
+    """
+  with_plains(2, ["West Plain,2027-01-27,"], () => expect_plan("2027-03-17", plan))
+}
+
+test "a plan's equal stays go to the most unused days, and then to the first area" with scenarios {
+  plan = """
+    From        To          Days  Left  Area
+    2027-01-07  2027-02-28    53     0  East Ridge
+    2027-03-01  2027-03-10    10    43  River Flats
+    The herd is fed for 63 of 63 days.
+    """
+  with_plains(4, [], () => expect_plan("2027-03-10", plan))
+}
+
+test "a plan leaves an area early, to come back when there's nowhere else" with scenarios {
+  reserved = [
+    "West Plain,2027-02-01,2027-02-10",
+    "East Ridge,2027-01-01,2027-01-09",
+    "East Ridge,2027-03-01,",
+  ]
+
+  plan = """
+    From        To          Days  Left  Area
+    2027-01-07  2027-01-15     9    20  West Plain
+    2027-01-16  2027-02-28    44     9  East Ridge
+    2027-03-01  2027-03-20    20     0  West Plain
+    The herd is fed for 73 of 73 days.
+    """
+  with_plains(2, reserved, () => expect_plan("2027-03-20", plan))
+}
+
+test "a plan can end 365 days ahead" with scenarios {
+  reserved = ["East Ridge,2027-06-01,2027-06-30", "West Plain,2028-01-07,"]
+  plan = """
+    From        To          Days   Left  Area
+    2027-01-07  2028-01-06   365  1,398  West Plain
+    2028-01-07  2028-01-07     1  3,211  East Ridge
+    The herd is fed for 366 of 366 days.
+    """
+  with_plains(2, reserved, () => expect_plan("2028-01-07", plan, cattle: 10))
+}
+
+test "a plan that would end before today or too far ahead is a wrong option" with scenarios {
+  with_plains(2, [], () => {
+    for until in ["2028-01-08", "2027-01-06", "0001-01-01", "9999-12-31"] {
+      for folder in ["survey", "missing"] {
+        expect run_command("{folder} --on 2027-01-07 --cattle 600 --until {until}")
+          == refused(2, "--until has to be from 2027-01-07 to 365 days later")
+      }
+    }
+
+    for until in ["2027-02-30", "30", ""] {
+      outcome = plains_report("--until {until}")
+      expect outcome.exit_code == 2 and outcome.stdout == "" and outcome.stderr.contains("--until")
+    }
+  })
+}
+
+test "with no date, a plan begins today" with scenarios {
+  with_plains(2, [], () => {
+    _ = tasks.sleep(fixtures.date("2027-03-20").start_of_day() + 12h - Clock.now())
+    expect run("--max-age 90 --until 2027-03-20").stdout.contains(" fed for 1 of 1 day.\n")
+    expect run("--max-age 90 --until 2028-03-19").stdout.contains(" fed for 366 of 366 days.\n")
+    expect run("--until 2027-03-19").exit_code == 2
+  })
+}
+
+test "a plan counts the days beyond an area's Seen, over all its stays" with scenarios {
+  plan = """
+    From        To          Days  Left  Area
+    2027-01-07  2027-02-06    31    23  East Ridge
+    2027-02-07  2027-03-07    29     0  West Plain
+    2027-03-08  2027-03-18    11    12  East Ridge
+    The herd is fed for 71 of 71 days.
+    The plan counts on hidden ground for 1 day.
+    """
+  with_plains(3, ["East Ridge,2027-02-07,2027-02-07"], () => {
+    write_wide_scene(cloudy_cells: [4, 5, 11])
+    expect_plan("2027-03-18", plan)
+    expect not plains_report("--until 2027-03-17").stdout.contains("The plan")
+  })
+}

@@ -9,6 +9,7 @@ import ./columns { Table }
 import ./feeding { Herd, Terms }
 import ./frame { Frame }
 import ./grass { LeftOut, TooOld }
+import ./moves { Plan, Spell }
 import ./picture
 import ./survey { Findings }
 
@@ -20,6 +21,7 @@ pub data Report {
   findings: List<Findings>,
   frame: Frame,
   advice: Advice,
+  plan: Plan?,
   calibration: Calibration,
   too_old: TooOld,
   left_out: List<LeftOut>,
@@ -30,7 +32,8 @@ pub fn Report.text(self) -> Text {
   maps = picture.draw(@frame, @findings, @calibration.line.heaviest)
   var text = "{title}\n{maps}\n"
   @comparison().add_to(edit text)
-  text.add("\n{@suggestion()}\n{@explanation()}")
+  proposal = if @plan is some(plan) { @plan_text(plan) } else { @suggestion() }
+  text.add("\n{proposal}\n{@explanation()}")
   text
 }
 
@@ -89,7 +92,7 @@ fn Report.access(self, outlook: Outlook) -> Text {
 }
 
 fn Report.date_in(self, days: Size) -> Date {
-  @today.plus_days(days) else panic("that's between today and a reserve's first day")
+  @today.plus_days(days) else panic("that's no later than a reserve's first day, or a plan's last")
 }
 
 fn Report.suggestion(self) -> Text {
@@ -103,6 +106,41 @@ fn Report.suggestion(self) -> Text {
   }
 
   "Suggested: {name}, for about {suggestion.days.with_noun("day", "days")}{ending}.\n"
+}
+
+table PlanColumn | title: Str | align: Align {
+  from           | "From"     | :left
+  to             | "To"       | :left
+  days           | "Days"     | :right
+  left           | "Left"     | :right
+  name           | "Area"     | :left
+}
+
+fn Report.plan_text(self, plan: Plan) -> Text {
+  var cells = Table.new(PlanColumn.all.map(column => column.align))
+  for column in PlanColumn.all { cells.add(column.title) }
+  for spell in plan.spells {
+    for column in PlanColumn.all { cells.add(@plan_entry(spell, column)) }
+  }
+
+  var text = "Plan to {@date_in(plan.areas.size - 1)}\n"
+  cells.add_to(edit text)
+  text.add("The herd is fed for {plan.fed_days} of {plan.areas.size.with_noun("day", "days")}.\n")
+  if plan.hidden_days > 0 {
+    text.add("The plan counts on hidden ground for {plan.hidden_days.with_noun("day", "days")}.\n")
+  }
+
+  text
+}
+
+fn Report.plan_entry(self, spell: Spell, column: PlanColumn) -> Text {
+  match column {
+    :from => "{@date_in(spell.from)}"
+    :to => "{@date_in(spell.to - 1)}"
+    :days => "{spell.to - spell.from}"
+    :left => spell.stay?.left.with_commas() else "-"
+    :name => if spell.stay is some(stay) { @areas[stay.area].name } else { "(short)" }
+  }
 }
 
 fn Report.explanation(self) -> Text {
