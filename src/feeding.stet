@@ -26,10 +26,16 @@ pub spec fn is_clear_enough(tally: Tally, terms: Terms) -> Bool {
 }
 
 // Whether the herd's share of the grass on this many cells would last this many days, if each had
-// the clear cells' mean. Both sides are multiplied out, so that nothing is rounded.
+// the clear cells' mean.
 pub spec fn lasts(days: Int, cells: Int, tally: Tally, terms: Terms) -> Bool {
+  lasts_at(100, days, cells, tally, terms)
+}
+
+// The same, if the herd ate `share` percent of its daily need. Both sides are multiplied out, so
+// that nothing is rounded.
+pub spec fn lasts_at(share: Int, days: Int, cells: Int, tally: Tally, terms: Terms) -> Bool {
   square_mm_per_hectare = 10_000_000_000
-  needed = days * terms.herd.daily_grams() * (tally.clear * square_mm_per_hectare * 100)
+  needed = days * terms.herd.daily_grams() * (tally.clear * square_mm_per_hectare * share)
   needed <= tally.forage * 1000 * (cells * terms.cell_size * terms.cell_size) * terms.eaten
 }
 
@@ -56,13 +62,21 @@ pub fn estimate(tally: Tally, terms: Terms) -> Estimate? {
   }
 }
 
-fn whole_days(cells: Size, tally: Tally, terms: Terms) -> Size {
+// The area's days, if the herd ate just this share of its daily need. An unknown area has none.
+pub fn days_at(share: Percent, tally: Tally, terms: Terms) -> Int {
+  if estimate(tally, terms) is none { return 0 }
+  whole_days(tally.clear + tally.hidden, tally, terms, share)
+}
+
+fn whole_days(cells: Size, tally: Tally, terms: Terms, share: Percent = 100) -> Int {
   require tally.clear > 0
-  claim lasts(result, cells, tally, terms) and not lasts(result + 1, cells, tally, terms)
+  claim result >= 0
+  claim lasts_at(share, result, cells, tally, terms)
+  claim not lasts_at(share, result + 1, cells, tally, terms)
 
   // One percent of 1 kg/ha on a square millimetre is a billionth of a gram.
   square_mm = i128(cells) * terms.cell_size * terms.cell_size
   supply = tally.forage * square_mm * terms.eaten
-  daily_need = i128(terms.herd.daily_grams()) * tally.clear * 1_000_000_000
+  daily_need = i128(terms.herd.daily_grams()) * share * tally.clear * (1_000_000_000 / 100)
   Int(supply / daily_need)
 }

@@ -28,3 +28,16 @@ test "ten million hectares of 1 m cells don't overflow" {
   one_goat = Terms { ..terms, herd: Herd { cattle: 0, sheep: 0, goats: 1 }, cell_size: 1000 }
   expect estimate(Tally { clear: cells, forage: cells * 45_000 }, one_goat)?.days == 300_000_000_000
 }
+
+test "a share of the herd gets its days from the grass, and not from the rounded days" {
+  nearly_two_days = Tally { clear: 100, forage: 2499 }
+  expect [100, 99, 50, 1].map(share => days_at(share, nearly_two_days, terms)) == [1, 2, 3, 199]
+  expect days_at(1, Tally { clear: 599, hidden: 401, forage: 599_000 }, terms) == 0
+}
+
+test "a hundredth of a goat on an Earth of the richest grass doesn't overflow" {
+  cells = 51_000_000_000
+  one_goat = Terms { ..terms, herd: Herd { cattle: 0, sheep: 0, goats: 1 }, eaten: 100 }
+  expect days_at(1, Tally { clear: cells, forage: cells * 50_000 }, one_goat)
+    == 340_000_000_000_000_000
+}

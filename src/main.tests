@@ -569,3 +569,49 @@ test "a plan counts the days beyond an area's Seen, over all its stays" with sce
     expect not plains_report("--until 2027-03-17").stdout.contains("The plan")
   })
 }
+
+test "a plan may be short until a reserve ends, and says how much of the herd to keep"
+    with scenarios {
+  reserved = ["West Plain,2027-01-17,2027-03-31", "River Flats,2026-11-01,2027-04-09"]
+  plan = """
+    From        To          Days  Left  Area
+    2027-01-07  2027-01-16    10    19  West Plain
+    2027-01-17  2027-03-10    53     0  East Ridge
+    2027-03-11  2027-03-31    21     -  (short)
+    2027-04-01  2027-04-19    19     0  West Plain
+    2027-04-20  2027-04-30    11    42  River Flats
+    The herd is fed for 93 of 114 days.
+    About 72% of the herd could be fed throughout.
+    """
+  with_plains(3, reserved, () => expect_plan("2027-04-30", plan))
+}
+
+test "a plan that's short counts the unknown areas, reserved or not" with scenarios {
+  plan = """
+    From        To          Days  Left  Area
+    2027-01-07  2027-03-01    54     0  East Ridge
+    2027-03-02  2027-03-30    29     0  West Plain
+    2027-03-31  2027-04-16    17     -  (short)
+    The herd is fed for 83 of 100 days.
+    The plan counts on hidden ground for 13 days.
+    About 83% of the herd could be fed throughout.
+    The plan leaves out 1 unknown area.
+    """
+  with_plains(4, ["Dry Wells,2026-01-01,", each("", "River Flats,2026-01-01,")], () => {
+    write_wide_scene(cloudy_cells: [4, 5, 11])
+    expect_plan("2027-04-16", plan)
+    expect plains_report("--until 2027-04-16 --min-clear 80").stdout
+      .contains("The plan leaves out 2 unknown areas.\n")
+  })
+}
+
+test "no share of the herd is fed on a day when everything is reserved" with scenarios {
+  reserved = ["West Plain,2027-01-07,2027-01-07", "East Ridge,2026-12-01,2027-01-07"]
+  plan = """
+    From        To          Days  Left  Area
+    2027-01-07  2027-01-07     1     -  (short)
+    The herd is fed for 0 of 1 day.
+    Not even 1% of the herd could be fed throughout.
+    """
+  with_plains(2, reserved, () => expect_plan("2027-01-07", plan))
+}

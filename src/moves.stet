@@ -1,6 +1,6 @@
 // Plans the herd's moves, from today until a given day.
 import time { Date, days_between }
-import ./feeding { Estimate, Terms }
+import ./feeding { Estimate, Percent, Terms }
 import ./reserves { Reserve }
 import ./rota { Pasture }
 import ./strip { Tally }
@@ -18,8 +18,17 @@ pub data Stay { area: Size, left: Int }
 // isn't included.
 pub data Spell { from: Size, to: Size, stay: Stay? }
 
+// `fed_share` is the greatest share of the herd that would never be short, if there is one.
+pub data Shortage { fed_share: Percent?, unknown_areas: Size }
+
 // `areas` has each day's area, or none if it's short, and `spells` has the same days in runs.
-pub data Plan { areas: List<Size?>, spells: List<Spell>, fed_days: Size, hidden_days: Size }
+pub data Plan {
+  areas: List<Size?>,
+  spells: List<Spell>,
+  fed_days: Size,
+  hidden_days: Size,
+  shortage: Shortage?,
+}
 
 pub fn plan(tallies: [Tally], reserved: [Reserve], today: Date, until: Date, terms: Terms) -> Plan {
   require can_plan(today, until)
@@ -27,18 +36,51 @@ pub fn plan(tallies: [Tally], reserved: [Reserve], today: Date, until: Date, ter
   day_count = days_between(today, until) + 1
   estimates = tallies.map(tally => feeding.estimate(tally, terms))
   calendars = reserves.calendars(reserved, tallies.size, today, day_count)
-  pastures = List.filled_by(tallies.size, area => Pasture {
-    days: estimates[area]?.days else 0,
-    is_open: calendars[area],
-  })
-
+  pastures = pastures_at(100, tallies, calendars, terms)
   areas = rota.feed_most(pastures, day_count)
+  var shortage: Shortage? = none
+  if areas.has(none) {
+    shortage = Shortage {
+      fed_share: fed_share(tallies, calendars, terms, day_count),
+      unknown_areas: estimates.count(estimate => estimate is none),
+    }
+  }
+
   Plan {
     spells: spells_of(areas, pastures),
     fed_days: areas.count(area => area is not none),
     hidden_days: hidden_days(areas, estimates),
     areas,
+    shortage,
   }
+}
+
+fn pastures_at(
+  share: Percent,
+  tallies: [Tally],
+  calendars: [List<Bool>],
+  terms: Terms,
+) -> List<Pasture> {
+  List.filled_by(tallies.size, area => Pasture {
+    days: feeding.days_at(share, tallies[area], terms),
+    is_open: calendars[area],
+  })
+}
+
+// The whole herd is known to be short. A smaller one never has fewer days anywhere, so this
+// bisects.
+fn fed_share(tallies: [Tally], calendars: [List<Bool>], terms: Terms, day_count: Size) -> Percent? {
+  var fed = 0, short = 100
+  while short - fed > 1 {
+    share = (fed + short) / 2
+    if rota.can_feed_all(pastures_at(share, tallies, calendars, terms), day_count) {
+      fed = share
+    } else {
+      short = share
+    }
+  }
+
+  Percent.of(fed)
 }
 
 fn spells_of(areas: [Size?], pastures: [Pasture]) -> List<Spell> {

@@ -9,7 +9,7 @@ import ./columns { Table }
 import ./feeding { Herd, Terms }
 import ./frame { Frame }
 import ./grass { LeftOut, TooOld }
-import ./moves { Plan, Spell }
+import ./moves { Plan, Shortage, Spell }
 import ./picture
 import ./survey { Findings }
 
@@ -128,6 +128,18 @@ fn Report.plan_text(self, plan: Plan) -> Text {
   text.add("The herd is fed for {plan.fed_days} of {plan.areas.size.with_noun("day", "days")}.\n")
   if plan.hidden_days > 0 {
     text.add("The plan counts on hidden ground for {plan.hidden_days.with_noun("day", "days")}.\n")
+  }
+
+  if plan.shortage is some(shortage) { text.add(shortage_text(shortage)) }
+  text
+}
+
+fn shortage_text(shortage: Shortage) -> Text {
+  share = shortage.fed_share.map(percent => "About {percent}%") else "Not even 1%"
+  var text = "{share} of the herd could be fed throughout.\n"
+  if shortage.unknown_areas > 0 {
+    unknown = shortage.unknown_areas.with_noun("unknown area", "unknown areas")
+    text.add("The plan leaves out {unknown}.\n")
   }
 
   text

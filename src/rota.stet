@@ -21,6 +21,10 @@ pub fn feed_most(pastures: [Pasture], day_count: Size) -> List<Size?> {
   rota.areas
 }
 
+pub fn can_feed_all(pastures: [Pasture], day_count: Size) -> Bool {
+  Rota.fullest(pastures, day_count).areas.all(area => area is not none)
+}
+
 type Rota {
   areas: List<Size?>,         // each day's area
   spare: List<Int>,           // each area's days that aren't given out
