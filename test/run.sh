@@ -21,6 +21,9 @@ expect_text() {
 here=$(dirname "$0")
 expect_exit 0 "$PROGRAM" "$here/../example" --on 2027-01-07 --cattle 600 --sheep 900 --goats 700
 diff "$here/example.out" out
+expect_exit 0 "$PROGRAM" "$here/../example" --on 2027-01-07 --cattle 600 --sheep 900 --goats 700 \
+  --until 2027-03-31
+sed -n '/^Plan to/,/^The plan leaves/p' out | diff "$here/example_plan.out" -
 
 # A survey that has lost its reserves mustn't look as if all its areas were open.
 cp -R "$here/../example" survey

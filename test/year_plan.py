@@ -1,0 +1,124 @@
+#!/usr/bin/env python3
+"""Plans a year for 2,500 areas, with grass that's plentiful, scarce or awkwardly reserved.
+
+Each plan has to keep to the table and the reserves, and feed the days that a plain matching does.
+"""
+import json
+import os
+import random
+import struct
+import subprocess
+from collections import Counter
+from datetime import date, timedelta
+from pathlib import Path
+
+SIDE, DAY_COUNT, TODAY = 50, 366, date(2027, 1, 7)
+AREA_COUNT = SIDE * SIDE
+HEADER = f"BYTEORDER I\nNBITS 16\nNROWS {SIDE + 1}\nNCOLS {SIDE}\nULXMAP 50\nULYMAP -50\nXDIM 100\nYDIM 100\n"
+MAX_ADDED_SECONDS = 3  # The aim is one, and this leaves room for a slow machine.
+
+
+def day(number):
+    return TODAY + timedelta(number)
+
+
+def feature(area):
+    row, column = divmod(area, SIDE)
+    ring = [[(column + x) * 100, -(row + y) * 100] for x, y in [(0, 0), (0, 1), (1, 1), (1, 0)]]
+    return {"properties": {"name": f"area-{area}"}, "geometry": {"type": "Polygon", "coordinates": [ring]}}
+
+
+def write_survey(areas):
+    """Each area is one cell, with a level and reserves. Each level feeds 40 cattle for a day."""
+    os.makedirs("year/scenes", exist_ok=True)
+    levels = [level for level, _ in areas] + [column % 8 for column in range(SIDE)]
+    for band, sign in [("red", -1), ("infrared", 1)]:
+        values = [2000 + sign * 250 * level for level in levels]
+        Path(f"year/scenes/{TODAY}-{band}.bil").write_bytes(struct.pack(f"<{len(values)}H", *values))
+        Path(f"year/scenes/{TODAY}-{band}.hdr").write_text(HEADER)
+    plots = [f"{TODAY},{level * 100 + 50},{-SIDE * 100 - 50},{500 * level}\n" for level in range(1, 8)]
+    rows = [f"area-{i},{day(first)},{day(last)}\n" for i, (_, spans) in enumerate(areas) for first, last in spans]
+    Path("year/grass.csv").write_text("date,east,north,kg_per_ha\n" + "".join(plots))
+    Path("year/reserves.csv").write_text("area,from,to\n" + "".join(rows))
+    Path("year/areas.geojson").write_text(json.dumps({"features": list(map(feature, range(AREA_COUNT)))}))
+
+
+def run(cattle, *options):
+    """Returns the report's paragraphs, and the processor time that it took."""
+    start = os.times().children_user
+    command = [os.environ["PROGRAM"], "year", "--cattle", str(cattle), "--on", str(TODAY), *options]
+    report = subprocess.run(command, check=True, capture_output=True, text=True).stdout
+    return report.split("\n\n"), os.times().children_user - start
+
+
+def days_that_can_be_fed(days, reserved):
+    choices = [[i for i in range(AREA_COUNT) if days[i] and n not in reserved[i]] for n in range(DAY_COUNT)]
+    given = [set() for _ in days]
+
+    def feed(number, tried):
+        for area in choices[number]:
+            if len(given[area]) < days[area]:
+                given[area].add(number)
+                return True
+        for area in choices[number]:
+            if area not in tried:
+                tried.add(area)
+                for other in given[area]:
+                    if feed(other, tried):
+                        given[area] ^= {other, number}
+                        return True
+        return False
+
+    return [number for number in range(DAY_COUNT) if feed(number, set())]
+
+
+def check(title, cattle, areas):
+    write_survey(areas)
+    usual, usual_seconds = run(cattle)
+    report, seconds = run(cattle, "--until", str(day(DAY_COUNT - 1)))
+    assert report[:3] + report[4:] == usual[:3] + usual[4:], title
+
+    days = [int(line.split()[7].replace(",", "")) for line in report[2].splitlines()[1:]]
+    reserved = [{n for first, last in spans for n in range(first, last + 1)} for _, spans in areas]
+    rows = [line.split() for line in report[3].splitlines() if line[0].isdigit()]
+    used, fed, at = Counter(), [], 0
+    for first, last, length, left, name in rows:
+        spell = range(at, at + int(length))
+        assert (first, last) == (str(day(spell[0])), str(day(spell[-1]))), (title, first)
+        if name != "(short)":
+            area = int(name.removeprefix("area-"))
+            used[area] += len(spell)
+            assert int(left.replace(",", "")) == days[area] - used[area] >= 0, (title, first)
+            assert reserved[area].isdisjoint(spell), (title, first)
+            fed += spell
+        at = spell.stop
+
+    assert at == DAY_COUNT and fed == days_that_can_be_fed(days, reserved), title
+    assert f"The herd is fed for {len(fed)} of 366 days." in report[3], title
+    print(f"{title}: {len(fed)} days fed, in {len(rows)} rows, added {seconds - usual_seconds:.2f} s")
+    assert seconds - usual_seconds < MAX_ADDED_SECONDS, title
+
+
+def a_few_reserves():
+    return [(first, first + random.randrange(120)) for first in random.sample(range(-60, DAY_COUNT), 3)]
+
+
+def open_only(first, last):
+    return [(-1, first - 1), (last + 1, DAY_COUNT)]
+
+
+def needed_later(first, spare):
+    """Some areas offer the longest stay on every early day, but the days from `first` need them."""
+    needed = [(2, [])] * ((DAY_COUNT - first) // 2) + [(spare, open_only(first, DAY_COUNT - 1))]
+    return needed + [(3, open_only(i % first, i % first)) for i in range(AREA_COUNT - len(needed))]
+
+
+random.seed(1)
+everywhere = range(AREA_COUNT)
+check("plentiful", 1, [(random.randrange(1, 8), a_few_reserves()) for _ in everywhere])
+check("a day each", 40, [(1, a_few_reserves()) for _ in everywhere])
+check("scarce", 280, [(7 if i % 8 == 0 else random.randrange(7), a_few_reserves()) for i in everywhere])
+check("just enough", 40, [(3 if i < 122 else 0, a_few_reserves()) for i in everywhere])
+check("brief openings", 100, [(random.randrange(8), open_only(i % 350, i % 350 + 3)) for i in everywhere])
+check("needed later", 40, needed_later(92, spare=0))
+check("all but a day needed later", 40, needed_later(92, spare=1))
