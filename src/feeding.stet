@@ -62,8 +62,19 @@ pub fn estimate(tally: Tally, terms: Terms) -> Estimate? {
   }
 }
 
+// Whether the area can give this many days to a herd that eats `share` percent of its daily need.
+pub spec fn can_give(days: Int, share: Int, tally: Tally, terms: Terms) -> Bool {
+  days == 0
+    or (is_clear_enough(tally, terms)
+      and lasts_at(share, days, tally.clear + tally.hidden, tally, terms))
+}
+
 // The area's days, if the herd ate just this share of its daily need. An unknown area has none.
 pub fn days_at(share: Percent, tally: Tally, terms: Terms) -> Int {
+  claim result >= 0
+  claim every days: Size { (days <= result) == can_give(days, share, tally, terms) }
+  claim if share == 100 { result == (estimate(tally, terms)?.days else 0) }
+
   if estimate(tally, terms) is none { return 0 }
   whole_days(tally.clear + tally.hidden, tally, terms, share)
 }

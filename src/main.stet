@@ -15,10 +15,11 @@ import ./frame { Frame }
 import ./grass
 import ./ground { Ground }
 import ./mistake { Mistake, in_file, mistake }
-import ./moves
+import ./moves { Season }
 import ./outline
 import ./report { Report }
 import ./reserves
+import ./rota
 import ./scenes { Archive }
 import ./survey { Survey }
 
@@ -161,6 +162,39 @@ fn prepare_report(options: Options, today: Date) -> Report {
     }
   }
 
+  // There's a plan just when one is asked for, and its rows have each of its days exactly once.
+  claim if succeeds {
+    if options.until is some(until) {
+      result.plan is some(plan)
+        and plan.areas.size == days_between(today, until) + 1
+        and moves.are_spells_of(plan.spells, plan.areas)
+    } else {
+      result.plan is none
+    }
+  }
+
+  // A plan takes no more than an area's Days, and nothing from one that's unknown.
+  claim if succeeds and result.plan is some(plan) {
+    every area, outlook in result.advice.outlooks {
+      rota.days_in(plan.areas, area) <= (outlook.estimate?.days else 0)
+    }
+  }
+
+  // A plan never puts the herd on a cell that's reserved that day, under any area's name.
+  claim if succeeds and result.plan is some(plan) {
+    any reserves.parse(_, known) returned reserved {
+      identical(known, result.areas) and every day in 0..plan.areas.size {
+        if plan.areas[day] is some(area) {
+          area < known.size and every reserve in reserved {
+            if reserve.closes(reserve.area, today, day) {
+              reserve.area < known.size and known[area].is_apart_from(known[reserve.area])
+            }
+          }
+        }
+      }
+    }
+  }
+
   folder = options.folder.path()
   areas_path: Path = "{folder}/areas.geojson"
   (reserves_text, grass_text, archive) = read_others(folder, today) catch failure {
@@ -201,7 +235,7 @@ fn prepare_report(options: Options, today: Date) -> Report {
     findings,
     frame,
     advice: advice.advise(tallies, reserved, today, terms),
-    plan: options.until.map(until => moves.plan(tallies, reserved, today, until, terms)),
+    plan: options.until.map(until => Season { tallies, reserved, today, terms }.plan(until)),
     calibration: fitted,
     too_old: matches.too_old,
     left_out: matches.left_out,

@@ -30,18 +30,49 @@ pub data Plan {
   shortage: Shortage?,
 }
 
-pub fn plan(tallies: [Tally], reserved: [Reserve], today: Date, until: Date, terms: Terms) -> Plan {
-  require can_plan(today, until)
+// There's a tally for each area.
+pub data Season { tallies: [Tally], reserved: [Reserve], today: Date, terms: Terms }
 
-  day_count = days_between(today, until) + 1
-  estimates = tallies.map(tally => feeding.estimate(tally, terms))
-  calendars = reserves.calendars(reserved, tallies.size, today, day_count)
-  pastures = pastures_at(100, tallies, calendars, terms)
+// Whether a herd that ate `share` percent of its need could spend its days in these areas. It's
+// never on reserved or unknown ground, and each area's grass lasts for all its days there.
+pub spec fn Season.allows(self, areas: [Size?], share: Int) -> Bool {
+  (every day in 0..areas.size {
+    if areas[day] is some(area) {
+      area < @tallies.size and every reserve in @reserved { not reserve.closes(area, @today, day) }
+    }
+  })
+    and every area in 0..@tallies.size {
+      feeding.can_give(rota.days_in(areas, area), share, @tallies[area], @terms)
+    }
+}
+
+// Whether the spells have each of the days once, in order, and in that day's area.
+pub spec fn are_spells_of(spells: [Spell], areas: [Size?]) -> Bool {
+  (spells.last()?.to else 0) == areas.size and every i, spell in spells {
+    spell.from == (if i == 0 { 0 } else { spells[i - 1].to })
+      and spell.from < spell.to <= areas.size
+      and every day in spell.from..spell.to { areas[day] == spell.stay?.area }
+  }
+}
+
+pub fn Season.plan(self, until: Date) -> Plan {
+  require can_plan(@today, until)
+  proved require every reserve in @reserved { reserve.area < @tallies.size }
+  claim result.areas.size == days_between(@today, until) + 1
+  claim are_spells_of(result.spells, result.areas)
+  claim @allows(result.areas, 100)
+  claim every area, tally in @tallies {
+    rota.days_in(result.areas, area) <= (feeding.estimate(tally, @terms)?.days else 0)
+  }
+
+  day_count = days_between(@today, until) + 1
+  estimates = @tallies.map(tally => feeding.estimate(tally, @terms))
+  pastures = @pastures(100, day_count)
   areas = rota.feed_most(pastures, day_count)
   var shortage: Shortage? = none
   if areas.has(none) {
     shortage = Shortage {
-      fed_share: fed_share(tallies, calendars, terms, day_count),
+      fed_share: @fed_share(day_count),
       unknown_areas: estimates.count(estimate => estimate is none),
     }
   }
@@ -55,25 +86,32 @@ pub fn plan(tallies: [Tally], reserved: [Reserve], today: Date, until: Date, ter
   }
 }
 
-fn pastures_at(
-  share: Percent,
-  tallies: [Tally],
-  calendars: [List<Bool>],
-  terms: Terms,
-) -> List<Pasture> {
-  List.filled_by(tallies.size, area => Pasture {
-    days: feeding.days_at(share, tallies[area], terms),
+fn Season.pastures(self, share: Percent, day_count: Size) -> List<Pasture> {
+  proved require every reserve in @reserved { reserve.area < @tallies.size }
+  claim result.size == @tallies.size
+  claim every area, pasture in result {
+    pasture.days == feeding.days_at(share, @tallies[area], @terms)
+  }
+
+  claim every areas: List<Size?> {
+    if areas.size == day_count { rota.fits(areas, result) == @allows(areas, share) }
+  }
+
+  calendars = reserves.calendars(@reserved, @tallies.size, @today, day_count)
+  List.filled_by(@tallies.size, area => Pasture {
+    days: feeding.days_at(share, @tallies[area], @terms),
     is_open: calendars[area],
   })
 }
 
-// The whole herd is known to be short. A smaller one never has fewer days anywhere, so this
-// bisects.
-fn fed_share(tallies: [Tally], calendars: [List<Bool>], terms: Terms, day_count: Size) -> Percent? {
+// The whole herd is known to be short. A smaller one never has fewer days, so this can bisect.
+fn Season.fed_share(self, day_count: Size) -> Percent? {
+  proved require every reserve in @reserved { reserve.area < @tallies.size }
+
   var fed = 0, short = 100
   while short - fed > 1 {
     share = (fed + short) / 2
-    if rota.can_feed_all(pastures_at(share, tallies, calendars, terms), day_count) {
+    if rota.can_feed_all(@pastures(share, day_count), day_count) {
       fed = share
     } else {
       short = share
@@ -84,8 +122,12 @@ fn fed_share(tallies: [Tally], calendars: [List<Bool>], terms: Terms, day_count:
 }
 
 fn spells_of(areas: [Size?], pastures: [Pasture]) -> List<Spell> {
+  claim are_spells_of(result, areas)
+
   var spells = List<Spell>(), from = 0
   while from < areas.size {
+    invariant 0 <= from <= areas.size and are_spells_of(spells, areas[..from])
+
     var to = from + 1
     while to < areas.size and areas[to] == areas[from] { to += 1 }
     stay = areas[from].map(area => Stay {

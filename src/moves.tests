@@ -14,7 +14,7 @@ fn day(number: Int) -> Date {
 }
 
 fn plan_for(day_count: Size, tallies: [Tally], reserved: [Reserve] = []) -> Plan {
-  plan(tallies, reserved, day(0), day(day_count - 1), terms)
+  Season { tallies, reserved, today: day(0), terms }.plan(day(day_count - 1))
 }
 
 test "each share from none to 99% is found, even where the whole herd gets no day" {
@@ -43,7 +43,7 @@ test "the share that's fed is the most cattle in a hundred whose own plan is nev
 
   plans = List.filled_by(100, at => {
     herd = feeding.Herd { cattle: at + 1, sheep: 0, goats: 0 }
-    plan(tallies, reserved, day(0), day(11), Terms { ..terms, herd })
+    Season { tallies, reserved, today: day(0), terms: Terms { ..terms, herd } }.plan(day(11))
   })
 
   most_cattle = plans.find_last_where(each => each.fed_days == 12).map(at => at + 1)

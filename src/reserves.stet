@@ -58,6 +58,18 @@ pub fn open_days_by_area(reserves: [Reserve], count: Size, today: Date) -> List<
   soonest
 }
 
+pub spec fn is_calendar(
+  is_open: [Bool],
+  reserves: [Reserve],
+  area: Int,
+  today: Date,
+  day_count: Int,
+) -> Bool {
+  is_open.size == day_count and every day in 0..day_count {
+    is_open[day] == every reserve in reserves { not reserve.closes(area, today, day) }
+  }
+}
+
 // Returns whether each of the `count` areas is open on each of `day_count` days, counting today.
 pub fn calendars(
   reserves: [Reserve],
@@ -65,14 +77,32 @@ pub fn calendars(
   today: Date,
   day_count: Size,
 ) -> List<List<Bool>> {
+  proved require every reserve in reserves { reserve.area < count }
+  claim result.size == count
+  claim every area in 0..count { is_calendar(result[area], reserves, area, today, day_count) }
+
   var is_open = List.filled(count, List.filled(day_count, true))
-  for reserve in reserves {
-    first = max(days_between(today, reserve.from), 0)
-    end = reserve.to.map(last => days_between(today, last) + 1) else day_count
-    for day in first..min(end, day_count) { is_open[reserve.area][day] = false }
+  for at, reserve in reserves {
+    invariant is_open.size == count
+    invariant every area in 0..count {
+      is_calendar(is_open[area], reserves[..at], area, today, day_count)
+    }
+
+    reserve.cross_out(edit is_open[reserve.area], today)
   }
 
   is_open
+}
+
+fn Reserve.cross_out(self, edit is_open: List<Bool>, today: Date) {
+  claim is_open.size == old is_open.size
+  claim every day in 0..is_open.size {
+    is_open[day] == ((old is_open)[day] and not @closes(@area, today, day))
+  }
+
+  first = max(days_between(today, @from), 0)
+  end = @to.map(last => days_between(today, last) + 1) else is_open.size
+  for day in first..min(end, is_open.size) { is_open[day] = false }
 }
 
 data Row { area: Text, from: Date, to: Date? }

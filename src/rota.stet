@@ -10,12 +10,29 @@ pub data Pasture { days: DayCount, is_open: List<Bool> }
 
 pub fn Pasture.is_open_on(self, day: Int) -> Bool { @is_open.get(day) == true }
 
+pub spec fn days_in(areas: [Size?], area: Int) -> Int {
+  areas.count(each => each is some(found) and found == area)
+}
+
+pub spec fn fed_days(areas: [Size?]) -> Int { areas.count(area => area is not none) }
+
+// Whether each day is short or in an open area, and no area gives more days than it has.
+pub spec fn fits(areas: [Size?], pastures: [Pasture]) -> Bool {
+  (every day in 0..areas.size {
+    if areas[day] is some(area) { area < pastures.size and pastures[area].is_open_on(day) }
+  }) and every area in 0..pastures.size { days_in(areas, area) <= pastures[area].days }
+}
+
 // Returns each day's area, or none if the day is short. It feeds as many days as can be fed, and
 // the shortage comes as late as it can. Each stay in turn is then as long as the later days allow.
 pub fn feed_most(pastures: [Pasture], day_count: Size) -> List<Size?> {
+  claim result.size == day_count and fits(result, pastures)
+
   var rota = Rota.fullest(pastures, day_count), day = 0
   while day < day_count {
-    day += if rota.areas[day] is none { 1 } else { rota.settle_stay(pastures, day) }
+    invariant rota.pastures == pastures and rota.areas.size == day_count
+
+    day += if rota.areas[day] is none { 1 } else { rota.settle_stay(day) }
   }
 
   rota.areas
@@ -26,13 +43,28 @@ pub fn can_feed_all(pastures: [Pasture], day_count: Size) -> Bool {
 }
 
 type Rota {
+  pastures: [Pasture],
   areas: List<Size?>,         // each day's area
   spare: List<Int>,           // each area's days that aren't given out
   choices: List<List<Size>>,  // each day's open areas, without those that never had grass
 }
+  claim @spare.size == @pastures.size and @choices.size == @areas.size
+  claim fits(@areas, @pastures)
+  claim every area in 0..@spare.size {
+    @spare[area] == @pastures[area].days - days_in(@areas, area)
+  }
+  claim every day in 0..@choices.size { are_choices(@choices[day], day, @pastures) }
+
+spec fn are_choices(choices: [Size], day: Size, pastures: [Pasture]) -> Bool {
+  (every area in choices { area < pastures.size and pastures[area].is_open_on(day) })
+    and every area in 0..pastures.size {
+      if pastures[area].days > 0 and pastures[area].is_open_on(day) { choices.has(area) }
+    }
+}
 
 fn Rota.empty(pastures: [Pasture], day_count: Size) -> Rota {
   Rota {
+    pastures,
     areas: List<Size?>.filled(day_count, none),
     spare: pastures.map(pasture => Int(pasture.days)),
     choices: List.filled_by(day_count, day => usable_on(day, pastures)),
@@ -40,6 +72,8 @@ fn Rota.empty(pastures: [Pasture], day_count: Size) -> Rota {
 }
 
 fn usable_on(day: Size, pastures: [Pasture]) -> List<Size> {
+  claim are_choices(result, day, pastures)
+
   var usable = List<Size>()
   for area, pasture in pastures {
     if pasture.days > 0 and pasture.is_open_on(day) { usable.push(area) }
@@ -50,8 +84,12 @@ fn usable_on(day: Size, pastures: [Pasture]) -> List<Size> {
 
 // Feeds each day in turn, if that can be done by moving earlier days and dropping none.
 fn Rota.fullest(pastures: [Pasture], day_count: Size) -> Rota {
+  claim result.pastures == pastures and result.areas.size == day_count
+
   var rota = Rota.empty(pastures, day_count)
   for day in 0..day_count {
+    invariant rota.pastures == pastures and rota.areas.size == day_count
+
     search = rota.search(rota.choices[day], from: 0)
     if search.found is some(found) {
       area = rota.make_room(search.links, found)
@@ -65,15 +103,25 @@ fn Rota.fullest(pastures: [Pasture], day_count: Size) -> Rota {
 // A stay in the area could last `days` at most. `unused` is what the earlier stays have left there.
 data Offer { area: Size, days: Int, unused: Int }
 
+spec fn is_open_for(pastures: [Pasture], area: Size, first: Int, days: Int) -> Bool {
+  area < pastures.size
+    and every day in first..first + days { pastures[area].is_open.get(day) == true }
+}
+
 fn is_better(a: Offer, b: Offer) -> Bool {
   (a.days, a.unused, -a.area) > (b.days, b.unused, -b.area)
 }
 
 // Arranges the best stay that begins on `first`, and returns its length.
-fn Rota.settle_stay(edit self, pastures: [Pasture], first: Size) -> Size {
+fn Rota.settle_stay(edit self, first: Size) -> Size {
+  claim @pastures == old @pastures and @areas.size == old @areas.size
+
   // Trying an offer can only shorten it, so the best one wins as soon as it's met in full.
-  var offers = Heap.of(@offers(pastures, first), is_better)
+  var offers = Heap.of(@offers(first), is_better)
   loop {
+    invariant @pastures == old @pastures and @areas.size == old @areas.size
+    invariant every each in offers.items() { is_open_for(@pastures, each.area, first, each.days) }
+
     offer = copy offers.peek() else panic("the area that feeds this day has an offer")
     days = @stretch(offer.area, first, offer.days)
     if days == offer.days { return days }
@@ -82,7 +130,9 @@ fn Rota.settle_stay(edit self, pastures: [Pasture], first: Size) -> Size {
 }
 
 // What each area could offer from `first` on, if no later day needed its grass.
-fn Rota.offers(self, pastures: [Pasture], first: Size) -> List<Offer> {
+fn Rota.offers(self, first: Size) -> List<Offer> {
+  claim every offer in result { is_open_for(@pastures, offer.area, first, offer.days) }
+
   var unused = copy @spare
   for later in @areas[first..] {
     if later is some(area) { unused[area] += 1 }
@@ -90,7 +140,7 @@ fn Rota.offers(self, pastures: [Pasture], first: Size) -> List<Offer> {
 
   @choices[first].map(area => {
     var days = 0
-    while days < unused[area] and pastures[area].is_open_on(first + days) { days += 1 }
+    while days < unused[area] and @pastures[area].is_open_on(first + days) { days += 1 }
     Offer { area, days, unused: unused[area] }
   })
 }
@@ -98,7 +148,13 @@ fn Rota.offers(self, pastures: [Pasture], first: Size) -> List<Offer> {
 // Gives the area up to `most` days in a row from `first`, for as long as later days can move aside,
 // and returns how many it got. The same days are fed afterward, so there's never a need to undo it.
 fn Rota.stretch(edit self, area: Size, first: Size, most: Int) -> Size {
+  proved require is_open_for(@pastures, area, first, most)
+  claim @pastures == old @pastures and @areas.size == old @areas.size
+  claim result <= most
+
   for day in first..first + most {
+    invariant @pastures == old @pastures and @areas.size == old @areas.size
+
     former = @areas[day] else return day - first
     @put(day, none)
     search = @search([area], from: day + 1)
@@ -115,6 +171,12 @@ fn Rota.stretch(edit self, area: Size, first: Size, most: Int) -> Size {
 }
 
 fn Rota.put(edit self, day: Size, area: Size?) {
+  proved require if area is some(entered) {
+    entered < @spare.size and @spare[entered] > 0 and @pastures[entered].is_open_on(day)
+  }
+
+  claim @areas == (old @areas).with_item_at(day, area)
+
   if @areas[day] is some(left) { @spare[left] += 1 }
   if area is some(entered) { @spare[entered] -= 1 }
   @areas[day] = area
@@ -127,10 +189,35 @@ type Link = unreached | wanted | takes_over(Size)
 // There's a link for each area, and `found` is one that was reached and has a day to spare.
 data Search { links: List<Link>, found: Size? }
 
+// Whether each area only takes over a day that it's open on, from an area that was reached.
+spec fn Rota.can_follow(self, links: [Link]) -> Bool {
+  links.size == @spare.size and every area in 0..links.size {
+    if links[area] is :takes_over(day) {
+      day < @areas.size and @pastures[area].is_open_on(day) and is_reached(@areas[day], links)
+    }
+  }
+}
+
+spec fn is_reached(area: Size?, links: [Link]) -> Bool {
+  area is some(at) and at < links.size and links[at] is not :unreached
+}
+
 // Looks, breadth first, for a way to spare a day in any wanted area. No day before `from` may move.
 fn Rota.search(self, wanted: [Size], from: Size) -> Search {
+  claim @can_follow(result.links)
+  claim every area, link in result.links {
+    if link is :wanted { wanted.has(area) }
+  }
+
+  claim if result.found is some(found) { is_reached(found, result.links) and @spare[found] > 0 }
+
   var links = List.filled(@spare.size, Link.unreached)
   for area in wanted {
+    invariant @can_follow(links)
+      and (every each, link in links {
+        if link is :wanted { wanted.has(each) }
+      })
+
     links[area] = :wanted
     if @spare[area] > 0 { return Search { links, found: area } }
   }
@@ -138,10 +225,30 @@ fn Rota.search(self, wanted: [Size], from: Size) -> Search {
   // Each full area has a day of its own, so there are few to visit, however large the district is.
   var full = copy wanted, visited = 0
   while visited < full.size {
+    invariant @can_follow(links)
+      and (every each, link in links {
+        if link is :wanted { wanted.has(each) }
+      })
+      and every each in full { is_reached(each, links) }
+
     area = full[visited]
     for day in from..@areas.size {
+      invariant @can_follow(links)
+        and (every each, link in links {
+          if link is :wanted { wanted.has(each) }
+        })
+        and every each in full { is_reached(each, links) }
+      invariant is_reached(area, links)
+
       if @areas[day] != area { continue }
       for other in @choices[day] {
+        invariant @can_follow(links)
+          and (every each, link in links {
+            if link is :wanted { wanted.has(each) }
+          })
+          and every each in full { is_reached(each, links) }
+        invariant is_reached(area, links)
+
         if links[other] is not :unreached { continue }
         links[other] = :takes_over(day)
         if @spare[other] > 0 { return Search { links, found: other } }
@@ -157,8 +264,15 @@ fn Rota.search(self, wanted: [Size], from: Size) -> Search {
 
 // Moves the days along a search's links, and returns the wanted area that then has one to spare.
 fn Rota.make_room(edit self, links: [Link], found: Size) -> Size {
+  proved require @can_follow(links) and is_reached(found, links) and @spare[found] > 0
+  claim @pastures == old @pastures and @areas.size == old @areas.size
+  claim result < links.size and links[result] is :wanted and @spare[result] > 0
+
   var area = found
   while links[area] is :takes_over(day) {
+    invariant @pastures == old @pastures and @areas.size == old @areas.size
+    invariant @can_follow(links) and is_reached(area, links) and @spare[area] > 0
+
     relieved = @areas[day] else panic("a search only links days that are fed")
     @put(day, area)
     area = relieved
