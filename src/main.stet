@@ -195,6 +195,14 @@ fn prepare_report(options: Options, today: Date) -> Report {
     }
   }
 
+  // No other plan that the grass and the reserves allow is short for less time, or later.
+  claim if succeeds and result.plan is some(plan) {
+    any reserves.parse(_, _) returned reserved {
+      tallies = result.findings.map(each => each.tally)
+      Season { tallies, reserved, today, terms: result.terms }.is_fed_best_by(plan.areas)
+    }
+  }
+
   folder = options.folder.path()
   areas_path: Path = "{folder}/areas.geojson"
   (reserves_text, grass_text, archive) = read_others(folder, today) catch failure {

@@ -46,6 +46,16 @@ pub spec fn Season.allows(self, areas: [Size?], share: Int) -> Bool {
     }
 }
 
+// Whether no other plan would have fed more days by any date. So the herd is short for no longer
+// than it has to be, and no sooner.
+pub spec fn Season.is_fed_best_by(self, areas: [Size?]) -> Bool {
+  every other: List<Size?> {
+    if other.size <= areas.size and @allows(other, 100) {
+      rota.fed_days(other) <= rota.fed_days(areas[..other.size])
+    }
+  }
+}
+
 // Whether the spells have each of the days once, in order, and in that day's area.
 pub spec fn are_spells_of(spells: [Spell], areas: [Size?]) -> Bool {
   (spells.last()?.to else 0) == areas.size and every i, spell in spells {
@@ -60,7 +70,7 @@ pub fn Season.plan(self, until: Date) -> Plan {
   proved require every reserve in @reserved { reserve.area < @tallies.size }
   claim result.areas.size == days_between(@today, until) + 1
   claim are_spells_of(result.spells, result.areas)
-  claim @allows(result.areas, 100)
+  claim @allows(result.areas, 100) and @is_fed_best_by(result.areas)
   claim every area, tally in @tallies {
     rota.days_in(result.areas, area) <= (feeding.estimate(tally, @terms)?.days else 0)
   }
@@ -94,7 +104,7 @@ fn Season.pastures(self, share: Percent, day_count: Size) -> List<Pasture> {
   }
 
   claim every areas: List<Size?> {
-    if areas.size == day_count { rota.fits(areas, result) == @allows(areas, share) }
+    if areas.size <= day_count { rota.fits(areas, result) == @allows(areas, share) }
   }
 
   calendars = reserves.calendars(@reserved, @tallies.size, @today, day_count)

@@ -2,6 +2,7 @@
 // list of pastures.
 //
 // This is a bipartite matching of days to areas, which grows by augmenting paths.
+part proofs/rota
 
 pub type DayCount = Int where it >= 0
 
@@ -23,18 +24,35 @@ pub spec fn fits(areas: [Size?], pastures: [Pasture]) -> Bool {
   }) and every area in 0..pastures.size { days_in(areas, area) <= pastures[area].days }
 }
 
+// Whether no plan could have fed more days than this one has, by any day up to `end`.
+pub spec fn is_fullest(areas: [Size?], pastures: [Pasture], end: Int) -> Bool {
+  end <= areas.size and every other: List<Size?> {
+    if other.size <= end and fits(other, pastures) {
+      fed_days(other) <= fed_days(areas[..other.size])
+    }
+  }
+}
+
+spec fn feed_same_days(a: [Size?], b: [Size?]) -> Bool {
+  a.size == b.size and every day in 0..a.size { (a[day] is none) == (b[day] is none) }
+}
+
 // Returns each day's area, or none if the day is short. It feeds as many days as can be fed, and
 // the shortage comes as late as it can. Each stay in turn is then as long as the later days allow.
 pub fn feed_most(pastures: [Pasture], day_count: Size) -> List<Size?> {
   claim result.size == day_count and fits(result, pastures)
+  claim is_fullest(result, pastures, day_count)
 
   var rota = Rota.fullest(pastures, day_count), day = 0
+  spec matched = rota.areas
   while day < day_count {
+    invariant feed_same_days(rota.areas, matched)
     invariant rota.pastures == pastures and rota.areas.size == day_count
 
     day += if rota.areas[day] is none { 1 } else { rota.settle_stay(day) }
   }
 
+  proof alike_is_as_full(matched, rota.areas, pastures, day_count)
   rota.areas
 }
 
@@ -85,15 +103,34 @@ fn usable_on(day: Size, pastures: [Pasture]) -> List<Size> {
 // Feeds each day in turn, if that can be done by moving earlier days and dropping none.
 fn Rota.fullest(pastures: [Pasture], day_count: Size) -> Rota {
   claim result.pastures == pastures and result.areas.size == day_count
+  claim is_fullest(result.areas, pastures, day_count)
 
   var rota = Rota.empty(pastures, day_count)
+
+  // These are the areas that any search has reached in vain.
+  spec var stuck = List.filled(pastures.size, false)
   for day in 0..day_count {
+    invariant rota.is_stuck(stuck, day) and is_fullest(rota.areas, pastures, day)
     invariant rota.pastures == pastures and rota.areas.size == day_count
 
+    spec before = rota.areas
     search = rota.search(rota.choices[day], from: 0)
     if search.found is some(found) {
       area = rota.make_room(search.links, found)
       rota.put(day, area)
+    } else {
+      spec stuck =
+        range_list(0, stuck.size).map(area => stuck[area] or search.links[area] is not :unreached)
+    }
+
+    prove rota.is_stuck(stuck, day + 1)
+    proof alike_is_as_full(before, rota.areas, pastures, day)
+    prove every other: List<Size?> {
+      if other.size == day + 1 and fits(other, pastures) {
+        fed_days(other) <= fed_days(rota.areas[..day + 1])
+      }
+    } by {
+      stuck_is_fullest(rota, stuck, other)
     }
   }
 
@@ -114,12 +151,12 @@ fn is_better(a: Offer, b: Offer) -> Bool {
 
 // Arranges the best stay that begins on `first`, and returns its length.
 fn Rota.settle_stay(edit self, first: Size) -> Size {
-  claim @pastures == old @pastures and @areas.size == old @areas.size
+  claim @pastures == old @pastures and feed_same_days(@areas, old @areas)
 
   // Trying an offer can only shorten it, so the best one wins as soon as it's met in full.
   var offers = Heap.of(@offers(first), is_better)
   loop {
-    invariant @pastures == old @pastures and @areas.size == old @areas.size
+    invariant @pastures == old @pastures and feed_same_days(@areas, old @areas)
     invariant every each in offers.items() { is_open_for(@pastures, each.area, first, each.days) }
 
     offer = copy offers.peek() else panic("the area that feeds this day has an offer")
@@ -149,11 +186,11 @@ fn Rota.offers(self, first: Size) -> List<Offer> {
 // and returns how many it got. The same days are fed afterward, so there's never a need to undo it.
 fn Rota.stretch(edit self, area: Size, first: Size, most: Int) -> Size {
   proved require is_open_for(@pastures, area, first, most)
-  claim @pastures == old @pastures and @areas.size == old @areas.size
+  claim @pastures == old @pastures and feed_same_days(@areas, old @areas)
   claim result <= most
 
   for day in first..first + most {
-    invariant @pastures == old @pastures and @areas.size == old @areas.size
+    invariant @pastures == old @pastures and feed_same_days(@areas, old @areas)
 
     former = @areas[day] else return day - first
     @put(day, none)
@@ -189,19 +226,6 @@ type Link = unreached | wanted | takes_over(Size)
 // There's a link for each area, and `found` is one that was reached and has a day to spare.
 data Search { links: List<Link>, found: Size? }
 
-// Whether each area only takes over a day that it's open on, from an area that was reached.
-spec fn Rota.can_follow(self, links: [Link]) -> Bool {
-  links.size == @spare.size and every area in 0..links.size {
-    if links[area] is :takes_over(day) {
-      day < @areas.size and @pastures[area].is_open_on(day) and is_reached(@areas[day], links)
-    }
-  }
-}
-
-spec fn is_reached(area: Size?, links: [Link]) -> Bool {
-  area is some(at) and at < links.size and links[at] is not :unreached
-}
-
 // Looks, breadth first, for a way to spare a day in any wanted area. No day before `from` may move.
 fn Rota.search(self, wanted: [Size], from: Size) -> Search {
   claim @can_follow(result.links)
@@ -211,12 +235,19 @@ fn Rota.search(self, wanted: [Size], from: Size) -> Search {
 
   claim if result.found is some(found) { is_reached(found, result.links) and @spare[found] > 0 }
 
+  // It only gives up once it has reached every area that could help, and they're all full.
+  claim if result.found is none {
+    (every area in wanted { is_reached(area, result.links) })
+      and every area in 0..result.links.size {
+        if result.links[area] is not :unreached {
+          @spare[area] == 0 and @is_explored(area, result.links, from, @areas.size)
+        }
+      }
+  }
+
   var links = List.filled(@spare.size, Link.unreached)
-  for area in wanted {
-    invariant @can_follow(links)
-      and (every each, link in links {
-        if link is :wanted { wanted.has(each) }
-      })
+  for at, area in wanted {
+    invariant @is_searching(links, wanted[..at], wanted[..at], 0, from)
 
     links[area] = :wanted
     if @spare[area] > 0 { return Search { links, found: area } }
@@ -225,29 +256,18 @@ fn Rota.search(self, wanted: [Size], from: Size) -> Search {
   // Each full area has a day of its own, so there are few to visit, however large the district is.
   var full = copy wanted, visited = 0
   while visited < full.size {
-    invariant @can_follow(links)
-      and (every each, link in links {
-        if link is :wanted { wanted.has(each) }
-      })
-      and every each in full { is_reached(each, links) }
+    invariant @is_searching(links, wanted, full, visited, from)
 
     area = full[visited]
     for day in from..@areas.size {
-      invariant @can_follow(links)
-        and (every each, link in links {
-          if link is :wanted { wanted.has(each) }
-        })
-        and every each in full { is_reached(each, links) }
-      invariant is_reached(area, links)
+      invariant @is_searching(links, wanted, full, visited, from)
+      invariant full.get(visited) == area and @is_explored(area, links, from, day)
 
       if @areas[day] != area { continue }
-      for other in @choices[day] {
-        invariant @can_follow(links)
-          and (every each, link in links {
-            if link is :wanted { wanted.has(each) }
-          })
-          and every each in full { is_reached(each, links) }
-        invariant is_reached(area, links)
+      for tried, other in @choices[day] {
+        invariant @is_searching(links, wanted, full, visited, from)
+        invariant full.get(visited) == area and @is_explored(area, links, from, day)
+        invariant every each in @choices[day][..tried] { is_reached(each, links) }
 
         if links[other] is not :unreached { continue }
         links[other] = :takes_over(day)
@@ -265,13 +285,15 @@ fn Rota.search(self, wanted: [Size], from: Size) -> Search {
 // Moves the days along a search's links, and returns the wanted area that then has one to spare.
 fn Rota.make_room(edit self, links: [Link], found: Size) -> Size {
   proved require @can_follow(links) and is_reached(found, links) and @spare[found] > 0
-  claim @pastures == old @pastures and @areas.size == old @areas.size
+  claim @pastures == old @pastures and feed_same_days(@areas, old @areas)
   claim result < links.size and links[result] is :wanted and @spare[result] > 0
+  claim stays_stuck(old self, self)
 
   var area = found
   while links[area] is :takes_over(day) {
-    invariant @pastures == old @pastures and @areas.size == old @areas.size
+    invariant @pastures == old @pastures and feed_same_days(@areas, old @areas)
     invariant @can_follow(links) and is_reached(area, links) and @spare[area] > 0
+    invariant stays_stuck(old self, self)
 
     relieved = @areas[day] else panic("a search only links days that are fed")
     @put(day, area)
