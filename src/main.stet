@@ -195,11 +195,15 @@ fn prepare_report(options: Options, today: Date) -> Report {
     }
   }
 
-  // No other plan that the grass and the reserves allow is short for less time, or later.
+  // No other plan that the grass and the reserves allow is short for less time, or later. The share
+  // of the herd that's given is the greatest that needn't be short at all.
   claim if succeeds and result.plan is some(plan) {
     any reserves.parse(_, _) returned reserved {
       tallies = result.findings.map(each => each.tally)
-      Season { tallies, reserved, today, terms: result.terms }.is_fed_best_by(plan.areas)
+      season = Season { tallies, reserved, today, terms: result.terms }
+      season.is_fed_best_by(plan.areas)
+        and (plan.shortage is not none) == plan.areas.has(none)
+        and if plan.shortage is some(short) { season.feeds_up_to(short.fed_share, plan.areas.size) }
     }
   }
 

@@ -56,6 +56,17 @@ pub spec fn Season.is_fed_best_by(self, areas: [Size?]) -> Bool {
   }
 }
 
+pub spec fn Season.can_feed(self, share: Int, day_count: Int) -> Bool {
+  any areas: List<Size?> {
+    areas.size == day_count and @allows(areas, share) and not areas.has(none)
+  }
+}
+
+// Whether the shares of the herd that would never be short are just those up to this one.
+pub spec fn Season.feeds_up_to(self, most: Percent?, day_count: Int) -> Bool {
+  every share in 1..=100 { @can_feed(share, day_count) == (share <= (most else 0)) }
+}
+
 // Whether the spells have each of the days once, in order, and in that day's area.
 pub spec fn are_spells_of(spells: [Spell], areas: [Size?]) -> Bool {
   (spells.last()?.to else 0) == areas.size and every i, spell in spells {
@@ -74,6 +85,19 @@ pub fn Season.plan(self, until: Date) -> Plan {
   claim every area, tally in @tallies {
     rota.days_in(result.areas, area) <= (feeding.estimate(tally, @terms)?.days else 0)
   }
+
+  claim every spell in result.spells {
+    if spell.stay is some(Stay { area, left }) {
+      area < @tallies.size
+        and spell.to <= result.areas.size
+        and left + rota.days_in(result.areas[..spell.to], area)
+          == (feeding.estimate(@tallies[area], @terms)?.days else 0)
+    }
+  }
+
+  claim result.fed_days == rota.fed_days(result.areas)
+  claim (result.shortage is not none) == result.areas.has(none)
+  claim if result.shortage is some(short) { @feeds_up_to(short.fed_share, result.areas.size) }
 
   day_count = days_between(@today, until) + 1
   estimates = @tallies.map(tally => feeding.estimate(tally, @terms))
@@ -117,9 +141,14 @@ fn Season.pastures(self, share: Percent, day_count: Size) -> List<Pasture> {
 // The whole herd is known to be short. A smaller one never has fewer days, so this can bisect.
 fn Season.fed_share(self, day_count: Size) -> Percent? {
   proved require every reserve in @reserved { reserve.area < @tallies.size }
+  proved require not @can_feed(100, day_count)
+  claim @feeds_up_to(result, day_count)
 
   var fed = 0, short = 100
   while short - fed > 1 {
+    invariant 0 <= fed < short <= 100
+    invariant (fed == 0 or @can_feed(fed, day_count)) and not @can_feed(short, day_count)
+
     share = (fed + short) / 2
     if rota.can_feed_all(@pastures(share, day_count), day_count) {
       fed = share
@@ -128,11 +157,41 @@ fn Season.fed_share(self, day_count: Size) -> Percent? {
     }
   }
 
+  prove every share in 1..=fed { @can_feed(share, day_count) } by {
+    smaller_herd_is_fed(self, share, fed, day_count)
+  }
+
+  prove every share in short..=100 { not @can_feed(share, day_count) } by {
+    smaller_herd_is_fed(self, short, share, day_count)
+  }
+
   Percent.of(fed)
+}
+
+proof fn smaller_herd_is_fed(season: Season, smaller: Int, larger: Int, day_count: Int) {
+  require smaller <= larger
+  claim if season.can_feed(larger, day_count) { season.can_feed(smaller, day_count) }
+
+  prove every areas: List<Size?> {
+    if season.allows(areas, larger) { season.allows(areas, smaller) }
+  } by {
+    prove every area, tally in season.tallies {
+      feeding.can_give(rota.days_in(areas, area), smaller, tally, season.terms)
+    } by {
+      feeding.less_need_is_met(rota.days_in(areas, area), smaller, larger, tally, season.terms)
+    }
+  }
 }
 
 fn spells_of(areas: [Size?], pastures: [Pasture]) -> List<Spell> {
   claim are_spells_of(result, areas)
+  claim every spell in result {
+    if spell.stay is some(Stay { area, left }) {
+      area < pastures.size
+        and spell.to <= areas.size
+        and left == pastures[area].days - rota.days_in(areas[..spell.to], area)
+    }
+  }
 
   var spells = List<Spell>(), from = 0
   while from < areas.size {

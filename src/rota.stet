@@ -33,6 +33,12 @@ pub spec fn is_fullest(areas: [Size?], pastures: [Pasture], end: Int) -> Bool {
   }
 }
 
+pub spec fn has_full_plan(pastures: [Pasture], day_count: Int) -> Bool {
+  any areas: List<Size?> {
+    areas.size == day_count and fits(areas, pastures) and not areas.has(none)
+  }
+}
+
 spec fn feed_same_days(a: [Size?], b: [Size?]) -> Bool {
   a.size == b.size and every day in 0..a.size { (a[day] is none) == (b[day] is none) }
 }
@@ -42,6 +48,7 @@ spec fn feed_same_days(a: [Size?], b: [Size?]) -> Bool {
 pub fn feed_most(pastures: [Pasture], day_count: Size) -> List<Size?> {
   claim result.size == day_count and fits(result, pastures)
   claim is_fullest(result, pastures, day_count)
+  claim result.has(none) == not has_full_plan(pastures, day_count)
 
   var rota = Rota.fullest(pastures, day_count), day = 0
   spec matched = rota.areas
@@ -53,11 +60,16 @@ pub fn feed_most(pastures: [Pasture], day_count: Size) -> List<Size?> {
   }
 
   proof alike_is_as_full(matched, rota.areas, pastures, day_count)
+  proof shortage_is_forced(rota.areas, pastures)
   rota.areas
 }
 
 pub fn can_feed_all(pastures: [Pasture], day_count: Size) -> Bool {
-  Rota.fullest(pastures, day_count).areas.all(area => area is not none)
+  claim result == has_full_plan(pastures, day_count)
+
+  fullest = Rota.fullest(pastures, day_count).areas
+  proof shortage_is_forced(fullest, pastures)
+  not fullest.has(none)
 }
 
 type Rota {

@@ -147,3 +147,17 @@ proof fn alike_is_as_full(a: [Size?], b: [Size?], pastures: [Pasture], end: Int)
 
   prove every n in 0..=end { fed_days(a[..n]) == fed_days(b[..n]) } by { alike_counts(a, b, n) }
 }
+
+proof fn all_are_fed(areas: [Size?]) { claim areas.has(none) == (fed_days(areas) < areas.size) }
+
+proof fn shortage_is_forced(fullest: [Size?], pastures: [Pasture]) {
+  require is_fullest(fullest, pastures, fullest.size)
+  claim if fullest.has(none) { not has_full_plan(pastures, fullest.size) }
+
+  prove fullest[..fullest.size] == fullest
+
+  all_are_fed(fullest)
+  prove every areas: List<Size?> { areas.has(none) == (fed_days(areas) < areas.size) } by {
+    all_are_fed(areas)
+  }
+}
