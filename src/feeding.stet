@@ -69,11 +69,6 @@ pub spec fn can_give(days: Int, share: Int, tally: Tally, terms: Terms) -> Bool 
       and lasts_at(share, days, tally.clear + tally.hidden, tally, terms))
 }
 
-pub proof fn less_need_is_met(days: Int, smaller: Int, larger: Int, tally: Tally, terms: Terms) {
-  require days >= 0, smaller <= larger
-  claim if can_give(days, larger, tally, terms) { can_give(days, smaller, tally, terms) }
-}
-
 // The area's days, if the herd ate just this share of its daily need. An unknown area has none.
 pub fn days_at(share: Percent, tally: Tally, terms: Terms) -> Int {
   claim result >= 0

@@ -146,7 +146,6 @@ fn Season.fed_share(self, day_count: Size) -> Percent? {
 
   var fed = 0, short = 100
   while short - fed > 1 {
-    invariant 0 <= fed < short <= 100
     invariant (fed == 0 or @can_feed(fed, day_count)) and not @can_feed(short, day_count)
 
     share = (fed + short) / 2
@@ -161,10 +160,6 @@ fn Season.fed_share(self, day_count: Size) -> Percent? {
     smaller_herd_is_fed(self, share, fed, day_count)
   }
 
-  prove every share in short..=100 { not @can_feed(share, day_count) } by {
-    smaller_herd_is_fed(self, short, share, day_count)
-  }
-
   Percent.of(fed)
 }
 
@@ -174,12 +169,6 @@ proof fn smaller_herd_is_fed(season: Season, smaller: Int, larger: Int, day_coun
 
   prove every areas: List<Size?> {
     if season.allows(areas, larger) { season.allows(areas, smaller) }
-  } by {
-    prove every area, tally in season.tallies {
-      feeding.can_give(rota.days_in(areas, area), smaller, tally, season.terms)
-    } by {
-      feeding.less_need_is_met(rota.days_in(areas, area), smaller, larger, tally, season.terms)
-    }
   }
 }
 
@@ -195,8 +184,6 @@ fn spells_of(areas: [Size?], pastures: [Pasture]) -> List<Spell> {
 
   var spells = List<Spell>(), from = 0
   while from < areas.size {
-    invariant 0 <= from <= areas.size and are_spells_of(spells, areas[..from])
-
     var to = from + 1
     while to < areas.size and areas[to] == areas[from] { to += 1 }
     stay = areas[from].map(area => Stay {

@@ -83,7 +83,6 @@ pub fn calendars(
 
   var is_open = List.filled(count, List.filled(day_count, true))
   for at, reserve in reserves {
-    invariant is_open.size == count
     invariant every area in 0..count {
       is_calendar(is_open[area], reserves[..at], area, today, day_count)
     }

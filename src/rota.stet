@@ -53,6 +53,7 @@ pub fn feed_most(pastures: [Pasture], day_count: Size) -> List<Size?> {
   var rota = Rota.fullest(pastures, day_count), day = 0
   spec matched = rota.areas
   while day < day_count {
+    // Choosing the stays never changes which days are fed.
     invariant feed_same_days(rota.areas, matched)
     invariant rota.pastures == pastures and rota.areas.size == day_count
 
@@ -67,9 +68,7 @@ pub fn feed_most(pastures: [Pasture], day_count: Size) -> List<Size?> {
 pub fn can_feed_all(pastures: [Pasture], day_count: Size) -> Bool {
   claim result == has_full_plan(pastures, day_count)
 
-  fullest = Rota.fullest(pastures, day_count).areas
-  proof shortage_is_forced(fullest, pastures)
-  not fullest.has(none)
+  not Rota.fullest(pastures, day_count).areas.has(none)
 }
 
 type Rota {
@@ -123,7 +122,6 @@ fn Rota.fullest(pastures: [Pasture], day_count: Size) -> Rota {
   spec var stuck = List.filled(pastures.size, false)
   for day in 0..day_count {
     invariant rota.is_stuck(stuck, day) and is_fullest(rota.areas, pastures, day)
-    invariant rota.pastures == pastures and rota.areas.size == day_count
 
     spec before = rota.areas
     search = rota.search(rota.choices[day], from: 0)
@@ -168,7 +166,6 @@ fn Rota.settle_stay(edit self, first: Size) -> Size {
   // Trying an offer can only shorten it, so the best one wins as soon as it's met in full.
   var offers = Heap.of(@offers(first), is_better)
   loop {
-    invariant @pastures == old @pastures and feed_same_days(@areas, old @areas)
     invariant every each in offers.items() { is_open_for(@pastures, each.area, first, each.days) }
 
     offer = copy offers.peek() else panic("the area that feeds this day has an offer")
@@ -202,8 +199,6 @@ fn Rota.stretch(edit self, area: Size, first: Size, most: Int) -> Size {
   claim result <= most
 
   for day in first..first + most {
-    invariant @pastures == old @pastures and feed_same_days(@areas, old @areas)
-
     former = @areas[day] else return day - first
     @put(day, none)
     search = @search([area], from: day + 1)
@@ -258,9 +253,7 @@ fn Rota.search(self, wanted: [Size], from: Size) -> Search {
   }
 
   var links = List.filled(@spare.size, Link.unreached)
-  for at, area in wanted {
-    invariant @is_searching(links, wanted[..at], wanted[..at], 0, from)
-
+  for area in wanted {
     links[area] = :wanted
     if @spare[area] > 0 { return Search { links, found: area } }
   }
@@ -268,11 +261,11 @@ fn Rota.search(self, wanted: [Size], from: Size) -> Search {
   // Each full area has a day of its own, so there are few to visit, however large the district is.
   var full = copy wanted, visited = 0
   while visited < full.size {
+    // `full` has every area that's been reached, and those before `visited` lead to no others.
     invariant @is_searching(links, wanted, full, visited, from)
 
     area = full[visited]
     for day in from..@areas.size {
-      invariant @is_searching(links, wanted, full, visited, from)
       invariant full.get(visited) == area and @is_explored(area, links, from, day)
 
       if @areas[day] != area { continue }

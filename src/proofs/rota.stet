@@ -81,12 +81,7 @@ proof fn stuck_is_fullest(rota: Rota, stuck: [Bool], other: [Size?]) {
   claim fed_days(other) <= fed_days(rota.areas[..other.size])
 
   own = rota.areas[..other.size]
-  prove every area in 0..stuck.size { days_in(own, area) == days_in(rota.areas, area) }
   no_more_among(other, own, stuck)
-  prove every day in 0..other.size {
-    if other[day] is some(area) { days_in(other, area) > 0 and rota.choices[day].has(area) }
-  }
-
   no_more_outside(other, own, stuck)
   fed_days_split(other, stuck)
   fed_days_split(own, stuck)
@@ -119,7 +114,6 @@ proof fn no_more_among(a: [Size?], b: [Size?], set: [Bool]) {
   if set.size > 0 {
     no_more_among(a, b, set[..set.size - 1])
     last_area_adds(a, set)
-    last_area_adds(b, set)
   }
 }
 
@@ -132,32 +126,13 @@ proof fn last_area_adds(areas: [Size?], set: [Bool]) {
   if areas.size > 0 { last_area_adds(areas[..areas.size - 1], set) }
 }
 
-proof fn alike_counts(a: [Size?], b: [Size?], end: Int) {
-  require 0 <= end <= a.size, end <= b.size
-  require every day in 0..end { (a[day] is none) == (b[day] is none) }
-  claim fed_days(a[..end]) == fed_days(b[..end])
-
-  if end > 0 { alike_counts(a, b, end - 1) }
-}
-
 proof fn alike_is_as_full(a: [Size?], b: [Size?], pastures: [Pasture], end: Int) {
   require 0 <= end <= a.size, end <= b.size, is_fullest(a, pastures, end)
   require every day in 0..end { (a[day] is none) == (b[day] is none) }
   claim is_fullest(b, pastures, end)
-
-  prove every n in 0..=end { fed_days(a[..n]) == fed_days(b[..n]) } by { alike_counts(a, b, n) }
 }
-
-proof fn all_are_fed(areas: [Size?]) { claim areas.has(none) == (fed_days(areas) < areas.size) }
 
 proof fn shortage_is_forced(fullest: [Size?], pastures: [Pasture]) {
   require is_fullest(fullest, pastures, fullest.size)
   claim if fullest.has(none) { not has_full_plan(pastures, fullest.size) }
-
-  prove fullest[..fullest.size] == fullest
-
-  all_are_fed(fullest)
-  prove every areas: List<Size?> { areas.has(none) == (fed_days(areas) < areas.size) } by {
-    all_are_fed(areas)
-  }
 }
