@@ -2,7 +2,7 @@
 
 Estimates how many days each grazing area could feed a herd, from red and infrared satellite grids
 and local grass measurements. It shows where clouds hid the ground, and suggests an area that isn't
-reserved. It's one more report to set beside the scouts'.
+reserved, or plans a season's moves. It's one more report to set beside the scouts'.
 
     stet build -o tmp/grazing-days
     tmp/grazing-days example --on 2027-01-07 --cattle 600 --sheep 900 --goats 700
@@ -40,6 +40,32 @@ Suggested: North Plain, for about 49 days.
 Days takes hidden ground to be like the rest, and Seen counts clear ground alone. Age is how many
 days old the area's oldest reading is. The example is made up, by example/make.py.
 
+## A plan of moves
+`--until` gives the last day that the herd has to be fed, from the report's date to 365 days later.
+A plan then takes the suggestion's place. With `--until 2027-03-31`, the example has:
+
+```text
+Plan to 2027-03-31
+From        To          Days  Left  Area
+2027-01-07  2027-01-31    25    10  Dry Wells
+2027-02-01  2027-03-21    49     0  North Plain
+2027-03-22  2027-03-31    10     -  (short)
+The herd is fed for 74 of 84 days.
+The plan counts on hidden ground for 10 days.
+About 83% of the herd could be fed throughout.
+The plan leaves out 1 unknown area.
+```
+
+- Each day, the whole herd is in one area or is short. An area can be used before, between and after
+  its reserves, for no more than its Days in all. An unknown area is never used.
+- The plan feeds as many days as any could, and any shortage comes as late as it can.
+- Each stay, in date order, is the longest that still lets the rest of those days be fed. Of equal
+  stays, it takes the area with the most unused Days, and then the first in the table.
+- Left is the area's unused Days after the stay. The days on hidden ground are those that go beyond
+  each area's Seen.
+- The last two lines come only if a day is short. The percentage shows how many animals to keep: it's
+  the greatest share of the herd's daily need at which no day would be short.
+
 ## A survey's folder
 All coordinates are in metres, in the grids' own projection, such as UTM.
 
@@ -70,6 +96,9 @@ if output was lost, or 141 if its reader went away.
   assistant's job. If it's left on, shadows pass for clear ground.
 - A `crs` in areas.geojson isn't read, so boundaries and plots in another datum are shifted without
   a word.
+- In a plan, moves take no time, grass doesn't regrow and the herd is never split. It knows nothing
+  of distance or water, and may move the herd every day. It doesn't look for the fewest moves, and
+  may eat an area's whole share just before its reserve begins.
 - A mistyped corner that's within 500 km of the grid still passes for real ground.
 - Scenes mustn't be changed during a run, or the report may mix their old and new readings.
 - It won't follow a link that leads out of the survey's folder, such as a scenes/ that's on another
@@ -87,6 +116,10 @@ Memory grows with the areas and the grid's width. Ten tiles side by side, with 2
 about 130 MB. Long edges off the grid cost memory too: 100 corners that are 500 km south of one
 tile take about 200 MB.
 
+A year's plan for 2,500 areas with a few reserves each adds under 0.1 s and about 4 MB, whether
+grass is plentiful or scarce. With reserves that were made up to slow it down, it adds about 0.6 s.
+For 25,000 areas it adds up to about 0.7 s and 80 MB.
+
 ## What's proved
 These hold for every run that gives a report. That the program never stops on a panic isn't proved.
 
@@ -96,6 +129,16 @@ These hold for every run that gives a report. That the program never stops on a 
 - An area is unknown exactly when too little of it is clear.
 - Days and Seen are the most whole days that the estimated grass would last, for the herd and the
   share that the options give.
+
+**The plan**
+- Its rows have each day from the report's date to `--until` exactly once, in order.
+- It never puts the herd in an unknown area, or on a cell that's reserved that day. Its stays in an
+  area add up to no more than that area's Days, and Left is what remains of them.
+- No other plan that keeps those rules feeds more days, by the last day or by any earlier one. So
+  the herd is short for no longer than it has to be, and no sooner. The count of fed days is exact.
+- If a day is short, the percentage is the greatest whole one at which none need be, going by the
+  unrounded grass, and there's none only if 1% would be short too.
+- That planning always comes to an end is only tested.
 
 **The cells**
 - An area's clear and hidden cells add up to its size, whatever the scenes hold.
@@ -138,6 +181,10 @@ that they're measured against, and src/ground.stet says how those add up over an
   which overlap or corner a refusal names.
 - That the plain rules for greenness and forage are the ones under "How it estimates".
 - That a report is the same without the measurements that are too old, apart from their count.
+- That each of a plan's stays is the longest, and which of equal ones it takes. Drawn plans of up to
+  a week are compared with every possible plan, and longer ones with a slow model.
+- A plan's days on hidden ground, its count of unknown areas, and the limits on `--until`.
+  test/year_plan.py checks and times a year's plans for 2,500 areas in the built program.
 - Matching the measurements with readings, which of them are named, the fit to them, which of equal
   stays is suggested, the map and the printed words.
 
