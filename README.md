@@ -63,8 +63,8 @@ The plan leaves out 1 unknown area.
   stays, it takes the area with the most unused Days, and then the first in the table.
 - Left is the area's unused Days after the stay. The days on hidden ground are those that go beyond
   each area's Seen.
-- The last two lines come only if a day is short. The percentage shows how many animals to keep: it's
-  the greatest share of the herd's daily need at which no day would be short.
+- The last two lines come only if a day is short. The percentage shows how many animals to keep.
+  It's the greatest share of the herd's daily need at which no day would be short.
 
 ## A survey's folder
 All coordinates are in metres, in the grids' own projection, such as UTM.
