@@ -253,7 +253,10 @@ fn Rota.search(self, wanted: [Size], from: Size) -> Search {
   }
 
   var links = List.filled(@spare.size, Link.unreached)
-  for area in wanted {
+  for at, area in wanted {
+    // The wanted areas so far are all full, and no other has been reached.
+    invariant @is_searching(links, wanted[..at], wanted[..at], 0, from)
+
     links[area] = :wanted
     if @spare[area] > 0 { return Search { links, found: area } }
   }
