@@ -1,7 +1,10 @@
 # Notes
 
 ## Open questions
-There are none.
+- With `--at` and `--until`, may staying on bring a shortage forward, if it adds no short day? For
+  now it may not, since a plan's shortage comes as late as it can.
+- Should a herd that's in an unknown area be told that it "has to leave"? For now it is, by rules 2
+  and 10, though there may be grass under the cloud.
 
 ## Rules that must always hold
 1. An area that the committee has reserved is never suggested, and no suggested stay runs into a
@@ -19,6 +22,7 @@ There are none.
 10. A plan never puts the herd on reserved or unknown ground, or takes more than an area's Days, and
     it has each day exactly once.
 11. A plan never leaves the herd short for more days than it has to be.
+12. `--at` never changes the map, the table of areas or the notes at the report's end.
 
 ## Other rules
 - An area may be suggested for the days before its reserve begins, and the suggestion says when that
@@ -56,6 +60,11 @@ There are none.
   plan's end leave no time to use them.
 - The share of the herd that could be fed may count on an area whose Days is 0 for the whole herd,
   and on hidden ground. The line on hidden ground is only about the plan that's printed.
+- With `--at`, the herd can't stay in an area that's reserved that day or unknown.
+- `--at` never changes which of a plan's days are fed. The first stay ends early if a later day
+  needs that, so the herd may have to leave an area that has grass, and may come back to it.
+- A wrong `--at` is refused as soon as the areas have been read, before any mistake in reserves.csv
+  or grass.csv.
 - Names match whatever their case. A reserve for an unknown area, a missing reserves.csv and a
   misnamed .bil file are errors. So is a scene that lacks a header, or lacks a grid that's needed.
   Other files in scenes/, such as a .tif, are passed over.
