@@ -45,13 +45,15 @@ spec fn feed_same_days(a: [Size?], b: [Size?]) -> Bool {
 
 // Returns each day's area, or none if the day is short. It feeds as many days as can be fed, and
 // the shortage comes as late as it can. Each stay in turn is then as long as the later days allow.
-pub fn feed_most(pastures: [Pasture], day_count: Size) -> List<Size?> {
+// The first is in `start`, if they allow even a day there.
+pub fn feed_most(pastures: [Pasture], day_count: Size, start: Size? = none) -> List<Size?> {
   claim result.size == day_count and fits(result, pastures)
   claim is_fullest(result, pastures, day_count)
   claim result.has(none) == not has_full_plan(pastures, day_count)
 
-  var rota = Rota.fullest(pastures, day_count), day = 0
+  var rota = Rota.fullest(pastures, day_count)
   spec matched = rota.areas
+  var day = if start is some(area) { rota.stay_on(area) } else { 0 }
   while day < day_count {
     // Choosing the stays never changes which days are fed.
     invariant feed_same_days(rota.areas, matched)
@@ -157,6 +159,15 @@ spec fn is_open_for(pastures: [Pasture], area: Size, first: Int, days: Int) -> B
 
 fn is_better(a: Offer, b: Offer) -> Bool {
   (a.days, a.unused, -a.area) > (b.days, b.unused, -b.area)
+}
+
+// Keeps the herd in the area from day 0 for as long as the later days allow, and returns how long.
+fn Rota.stay_on(edit self, area: Size) -> Size {
+  claim @pastures == old @pastures and feed_same_days(@areas, old @areas)
+
+  var open_days = 0
+  while open_days < @areas.size and @pastures[area].is_open_on(open_days) { open_days += 1 }
+  @stretch(area, 0, open_days)
 }
 
 // Arranges the best stay that begins on `first`, and returns its length.

@@ -12,9 +12,9 @@ fn pastures_of(picture: Str) -> List<Pasture> {
 }
 
 // A letter for each day's area, or a dash if it's short.
-fn planned(picture: Str) -> Text {
+fn planned(picture: Str, start: Size? = none) -> Text {
   pastures = pastures_of(picture)
-  areas = feed_most(pastures, pastures[0].is_open.size)
+  areas = feed_most(pastures, pastures[0].is_open.size, start)
   areas.map(each => each.map(area => "{Char(u8('A' + area))}") else "-").join("")
 }
 
@@ -39,6 +39,27 @@ test "of equal stays, the most unused days win, and then the first area" {
   expect planned("500:.. 900:.. 900:..") == "BB"
   expect planned("5:..#.. 4:..#..") == "AA-BB"
   expect planned("3:..#.. 5:..#..") == "BB-AA"
+}
+
+test "the herd stays where it starts until the grass, the open days or the plan end" {
+  expect planned("2:..... 5:.....", start: 0) == "AABBB"
+  expect planned("9:.#... 5:.....", start: 0) == "ABBBB"
+  expect planned("9:... 4:...", start: 1) == "BBB"
+}
+
+test "a start that's reserved or bare changes nothing" {
+  expect planned("9:#... 2:....", start: 0) == "BBAA"
+  expect planned("0:... 2:...", start: 0) == "BB-"
+  expect planned("2:#..", start: 0) == "-AA"
+}
+
+test "the herd doesn't stay on if that would cost a later day" {
+  expect planned("3:..... 3:...##", start: 0) == "ABBAA"
+  expect planned("2:.... 2:..##", start: 0) == "BBAA"
+}
+
+test "the herd doesn't stay on if that would bring a shortage forward" {
+  expect planned("1:..# 1:.#.", start: 0) == "BA-"
 }
 
 // Every way to spend the days from `day` on, within the areas' days and calendars.
@@ -77,8 +98,17 @@ fn stay_rank(plan: [Size?], first: Size, pastures: [Pasture]) -> (Int, Int, Int)
   (days, pastures[area].days - plan[..first].count(each => each == area), -area)
 }
 
-fn best_of_all_plans(pastures: [Pasture], day_count: Size) -> List<Size?> {
+fn first_days_in(plan: [Size?], area: Size) -> Int {
+  plan.find_where(each => each != area) else plan.size
+}
+
+fn best_of_all_plans(pastures: [Pasture], day_count: Size, start: Size? = none) -> List<Size?> {
   var plans = best_plans(pastures, day_count), day = 0
+  if start is some(area) {
+    day = plans.map(plan => first_days_in(plan, area)).max() else panic("there's always a plan")
+    plans.retain(plan => first_days_in(plan, area) == day)
+  }
+
   while day < day_count {
     best = plans.map(plan => stay_rank(plan, day, pastures)).max() else panic("one is always kept")
     plans.retain(plan => stay_rank(plan, day, pastures) == best)
@@ -101,6 +131,9 @@ test "the plan is the best of all that there are" (seed: u64) {
   for day_count in 1..=7 {
     pastures = drawn_pastures(edit rng, day_count)
     expect feed_most(pastures, day_count) == best_of_all_plans(pastures, day_count)
+
+    start = rng.below(pastures.size)
+    expect feed_most(pastures, day_count, start) == best_of_all_plans(pastures, day_count, start)
   }
 }
 
@@ -115,25 +148,29 @@ fn can_all_be_fed(days: [Int], pastures: [Pasture]) -> Bool {
   }
 }
 
-fn plan_by_counting(take pastures: List<Pasture>, day_count: Size) -> List<Size?> {
+fn plan_by_counting(
+  take pastures: List<Pasture>,
+  day_count: Size,
+  start: Size? = none,
+) -> List<Size?> {
   var fed = List<Int>(), plan = List<Size?>.filled(day_count, none)
   for day in 0..day_count {
     if can_all_be_fed(fed + [day], pastures) { fed.push(day) }
   }
 
   while not fed.is_empty() {
-    var best = (0, 0, 0)
+    var best = (false, 0, 0, 0)
     for area, pasture in pastures {
       var rest = copy pastures
       for i, day in fed {
         if day != fed[0] + i or rest[area].days == 0 or not pasture.is_open[day] { break }
         rest[area].days -= 1
-        rank = (i + 1, Int(pasture.days), -area)
+        rank = (fed[0] == 0 and start == area, i + 1, Int(pasture.days), -area)
         if rank > best and can_all_be_fed(fed[i + 1..], rest) { best = rank }
       }
     }
 
-    (days, area) = (best.0, -best.2)
+    (days, area) = (best.1, -best.3)
     for day in fed[..days] { plan[day] = area }
     pastures[area].days -= days
     fed.remove_range(0, days)
@@ -156,4 +193,7 @@ test "a longer season's plan is the one that counting the grass gives" (seed: u6
   })
 
   expect feed_most(pastures, day_count) == plan_by_counting(pastures, day_count)
+
+  start = rng.below(pastures.size)
+  expect feed_most(pastures, day_count, start) == plan_by_counting(pastures, day_count, start)
 }
