@@ -25,7 +25,24 @@ pub data Suggestion { area: Size, days: Size }
 // There's an outlook for each area, in order.
 pub data Advice { outlooks: List<Outlook>, suggestion: Suggestion? }
 
-pub fn advise(tallies: [Tally], reserved: [Reserve], today: Date, terms: Terms) -> Advice {
+// Whether the herd stays in `start` for as long as it can. If that's not even a day, no area offers
+// a longer stay than the suggested one, and there's a suggestion if any offers a day.
+pub spec fn Advice.is_best_from(self, start: Size?) -> Bool {
+  if start is some(area) and @outlooks.get(area) is some(here) and here.stay() > 0 {
+    @suggestion == Suggestion { area, days: here.stay() }
+  } else {
+    every outlook in @outlooks { outlook.stay() <= (@suggestion?.days else 0) }
+  }
+}
+
+// `start` is the area that the herd is in, if that's known.
+pub fn advise(
+  tallies: [Tally],
+  reserved: [Reserve],
+  today: Date,
+  terms: Terms,
+  start: Size?,
+) -> Advice {
   proved require every reserve in reserved { reserve.area < tallies.size }
   claim result.outlooks.size == tallies.size
   claim every area, outlook in result.outlooks {
@@ -45,8 +62,7 @@ pub fn advise(tallies: [Tally], reserved: [Reserve], today: Date, terms: Terms) 
       and feeding.lasts(days, tallies[area].clear + tallies[area].hidden, tallies[area], terms)
   }
 
-  // No area offers a longer stay, and there's a suggestion if any offers a day.
-  claim every outlook in result.outlooks { outlook.stay() <= (result.suggestion?.days else 0) }
+  claim result.is_best_from(start)
   claim every area, outlook in result.outlooks {
     outlook.estimate == feeding.estimate(tallies[area], terms)
       and outlook.open_days == reserves.open_days(reserved, area, today)
@@ -58,7 +74,7 @@ pub fn advise(tallies: [Tally], reserved: [Reserve], today: Date, terms: Terms) 
     outlooks.push(Outlook { estimate: feeding.estimate(tally, terms), open_days: open_days[area] })
   }
 
-  suggestion = longest_stay(outlooks)
+  suggestion = stay_on(outlooks, start) else longest_stay(outlooks)
   prove if suggestion is some(Suggestion { area, days }) {
     feeding.estimate(tallies[area], terms) is some(estimate)
       and days <= estimate.days
@@ -66,6 +82,13 @@ pub fn advise(tallies: [Tally], reserved: [Reserve], today: Date, terms: Terms) 
   }
 
   Advice { outlooks, suggestion }
+}
+
+fn stay_on(outlooks: [Outlook], start: Size?) -> Suggestion? {
+  area = try start
+  days = outlooks[area].stay()
+  if days == 0 { return none }
+  Suggestion { area, days }
 }
 
 // Of equal stays, the first wins.

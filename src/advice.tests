@@ -11,8 +11,8 @@ fn feeds_for(days: Size) -> Tally { Tally { clear: 10, forage: days * 1000 } }
 
 fn reserve(area: Size, from: Str) -> Reserve { Reserve { area, from: date(from), to: none } }
 
-fn suggested(tallies: [Tally], reserved: [Reserve]) -> (Int, Int)? {
-  suggestion = try advise(tallies, reserved, date("2027-01-07"), terms).suggestion
+fn suggested(tallies: [Tally], reserved: [Reserve], start: Size? = none) -> (Int, Int)? {
+  suggestion = try advise(tallies, reserved, date("2027-01-07"), terms, start).suggestion
   (suggestion.area, suggestion.days)
 }
 
@@ -36,4 +36,16 @@ test "nothing is suggested if no area offers a day" {
   expect suggested([], []) is none
   expect suggested([feeds_for(0), Tally { hidden: 9 }], []) is none
   expect suggested([feeds_for(90)], [reserve(0, "2026-01-01")]) is none
+}
+
+test "the herd stays where it is, until the grass runs out or a reserve begins" {
+  tallies = [feeds_for(90), feeds_for(20)]
+  expect suggested(tallies, [], start: 1) == (1, 20)
+  expect suggested(tallies, [reserve(1, "2027-01-08")], start: 1) == (1, 1)
+}
+
+test "the herd leaves an area that's reserved, unknown or bare, for the longest stay" {
+  cloudy = Tally { clear: 5, hidden: 5, forage: 200_000 }
+  tallies = [feeds_for(90), cloudy, feeds_for(0), feeds_for(2), feeds_for(3)]
+  expect suggested(tallies, [reserve(0, "2027-01-07")], start: each(0..3)) == (4, 3)
 }

@@ -20,9 +20,14 @@ pub fn Table.new(take aligns: List<Align>) -> Table {
 pub fn Table.add(edit self, cell: Str) {
   if cell.bytes.all(byte => byte is ' '..='~') { return @add_shown(cell, cell.size) }
 
-  // The library knows which characters aren't safe to print. The bar keeps any spaces before it.
-  shown = unicode.format_table([[copy cell, "|"]], []).trim_suffix("  |\n")
+  shown = printable(cell)
   @add_shown(shown, unicode.display_width(shown))
+}
+
+// The cell as a table shows it.
+pub fn printable(cell: Str) -> Text {
+  // The library knows which characters aren't safe to print. The bar keeps any spaces before it.
+  unicode.format_table([[copy cell, "|"]], []).trim_suffix("  |\n")
 }
 
 fn Table.add_shown(edit self, shown: Str, width: Int) {

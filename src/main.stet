@@ -8,7 +8,7 @@ import system
 import time { Date, days_between }
 import zone
 import ./advice { Suggestion }
-import ./areas
+import ./areas { Directory }
 import ./cell { Mask, Reflectance }
 import ./feeding { Head, Herd, Percent, Terms }
 import ./frame { Frame }
@@ -32,6 +32,7 @@ data Options {
   goats: Head = 0,                      // goats in the herd
   on: Date?,                            // the first day of grazing, if it isn't today
   until: Date?,                         // plan the herd's moves up to this day
+  at: Text?,                            // the herd is in this area, and stays while it can
   eaten: Percent = 50,                  // how much of the grass the herd may take
   min_clear: Percent = 60,              // an area with less clear ground is unknown
   max_age: Size = 30,                   // older scenes aren't used
@@ -44,11 +45,15 @@ Options is cli.Cli {
   folder as "FOLDER"
   on as "--on DATE"
   until as "--until DATE"
+  at as "--at AREA"
   eaten as "--eaten PERCENT"
   min_clear as "--min-clear PERCENT"
   max_age as "--max-age DAYS"
   max_grass_age as "--max-grass-age DAYS"
 }
+
+// No area has the name that `--at` gives.
+data NoSuchArea { name: Text }
 
 // No time or memory goes into the cells of a ring that has a corner far off the grid.
 claim before outline.enclosed(rings, grid) {
@@ -127,11 +132,9 @@ fn prepare_report(options: Options, today: Date) -> Report {
     }
   }
 
-  // The suggestion is the longest stay that any area offers, and its grass lasts.
+  // The suggestion is to stay on, or else the longest stay that any area offers. Its grass lasts.
   claim if succeeds {
-    every outlook in result.advice.outlooks {
-      outlook.stay() <= (result.advice.suggestion?.days else 0)
-    }
+    (result.start is none) == (options.at is none) and result.advice.is_best_from(result.start)
   }
 
   claim if succeeds and result.advice.suggestion is some(Suggestion { area, days }) {
@@ -219,6 +222,7 @@ fn prepare_report(options: Options, today: Date) -> Report {
     fail mistake("areas.geojson: {e.message}")
   }
 
+  start = options.at.map(name => Directory.of(all_areas).find(name) else fail NoSuchArea { name })
   reserved = in_file("reserves.csv", () => reserves.parse(reserves_text, all_areas))
   measurements = in_file("grass.csv", () => grass.parse(grass_text))
 
@@ -246,8 +250,9 @@ fn prepare_report(options: Options, today: Date) -> Report {
     areas: all_areas,
     findings,
     frame,
-    advice: advice.advise(tallies, reserved, today, terms),
-    plan: options.until.map(until => Season { tallies, reserved, today, terms }.plan(until)),
+    start,
+    advice: advice.advise(tallies, reserved, today, terms, start),
+    plan: options.until.map(until => Season { tallies, reserved, today, terms }.plan(until, start)),
     calibration: fitted,
     too_old: matches.too_old,
     left_out: matches.left_out,
@@ -291,6 +296,7 @@ fn main() -> u8 {
   prepared = prepare_report(options, today) catch failure {
     return match failure {
       Mistake(e) => report_error(1, e.message)
+      NoSuchArea(e) => report_error(2, "--at: no area is called {e.name}")
       io.Error(e) => report_error(2, "{e.unquoted()}")
     }
   }

@@ -76,7 +76,8 @@ pub spec fn are_spells_of(spells: [Spell], areas: [Size?]) -> Bool {
   }
 }
 
-pub fn Season.plan(self, until: Date) -> Plan {
+// `start` is the area that the herd is in, if that's known.
+pub fn Season.plan(self, until: Date, start: Size? = none) -> Plan {
   require can_plan(@today, until)
   proved require every reserve in @reserved { reserve.area < @tallies.size }
   claim result.areas.size == days_between(@today, until) + 1
@@ -102,7 +103,7 @@ pub fn Season.plan(self, until: Date) -> Plan {
   day_count = days_between(@today, until) + 1
   estimates = @tallies.map(tally => feeding.estimate(tally, @terms))
   pastures = @pastures(100, day_count)
-  areas = rota.feed_most(pastures, day_count)
+  areas = rota.feed_most(pastures, day_count, start)
   var shortage: Shortage? = none
   if areas.has(none) {
     shortage = Shortage {

@@ -13,13 +13,15 @@ import ./moves { Plan, Shortage, Spell }
 import ./picture
 import ./survey { Findings }
 
-// `areas`, `findings` and the advice's outlooks are in the same order.
+// `areas`, `findings` and the advice's outlooks are in the same order. `start` is the area that
+// the herd is in, if that's known.
 pub data Report {
   today: Date,
   terms: Terms,
   areas: List<Area>,
   findings: List<Findings>,
   frame: Frame,
+  start: Size?,
   advice: Advice,
   plan: Plan?,
   calibration: Calibration,
@@ -33,7 +35,7 @@ pub fn Report.text(self) -> Text {
   var text = "{title}\n{maps}\n"
   @comparison().add_to(edit text)
   proposal = if @plan is some(plan) { @plan_text(plan) } else { @suggestion() }
-  text.add("\n{proposal}\n{@explanation()}")
+  text.add("\n{@stay_or_leave()}{proposal}\n{@explanation()}")
   text
 }
 
@@ -93,6 +95,14 @@ fn Report.access(self, outlook: Outlook) -> Text {
 
 fn Report.date_in(self, days: Size) -> Date {
   @today.plus_days(days) else panic("that's no later than a reserve's first day, or a plan's last")
+}
+
+// A plan may move the herd from an area that could be suggested, to save its grass for later.
+fn Report.stay_or_leave(self) -> Text {
+  start = @start else return ""
+  first_area = if @plan is some(plan) { plan.areas[0] } else { @advice.suggestion?.area }
+  verdict = if first_area == start { "can stay in" } else { "has to leave" }
+  "The herd {verdict} {columns.printable(@areas[start].name)}.\n"
 }
 
 fn Report.suggestion(self) -> Text {
