@@ -24,6 +24,10 @@ diff "$here/example.out" out
 expect_exit 0 "$PROGRAM" "$here/../example" --on 2027-01-07 --cattle 600 --sheep 900 --goats 700 \
   --until 2027-03-31
 sed -n '/^Plan to/,/^The plan leaves/p' out | diff "$here/example_plan.out" -
+expect_exit 0 "$PROGRAM" "$here/../example" --on 2027-01-07 --cattle 600 --sheep 900 --goats 700 \
+  --at 'dry wells'
+expect_text out 'The herd can stay in Dry Wells.'
+expect_text out 'Suggested: Dry Wells, for about 25 days, until its reserve begins.'
 
 # A survey that has lost its reserves mustn't look as if all its areas were open.
 cp -R "$here/../example" survey

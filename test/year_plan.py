@@ -1,7 +1,8 @@
 #!/usr/bin/env python3
 """Plans a year for 2,500 areas, with grass that's plentiful, scarce or awkwardly reserved.
 
-Each plan has to keep to the table and the reserves, and feed the days that a plain matching does.
+Each plan has to keep to the table and the reserves, and feed the days that a plain matching does,
+wherever the herd starts.
 """
 import json
 import os
@@ -72,16 +73,10 @@ def days_that_can_be_fed(days, reserved):
     return [number for number in range(DAY_COUNT) if feed(number, set())]
 
 
-def check(title, cattle, areas):
-    write_survey(areas)
-    usual, usual_seconds = run(cattle)
-    report, seconds = run(cattle, "--until", str(day(DAY_COUNT - 1)))
-    assert report[:3] + report[4:] == usual[:3] + usual[4:], title
-
-    days = [int(line.split()[7].replace(",", "")) for line in report[2].splitlines()[1:]]
-    reserved = [{n for first, last in spans for n in range(first, last + 1)} for _, spans in areas]
-    rows = [line.split() for line in report[3].splitlines() if line[0].isdigit()]
-    used, fed, at = Counter(), [], 0
+def planned_areas(title, plan, days, reserved):
+    """Checks the plan's rows, and returns the area of each day that's fed."""
+    rows = [line.split() for line in plan.splitlines() if line[0].isdigit()]
+    used, planned, at = Counter(), {}, 0
     for first, last, length, left, name in rows:
         spell = range(at, at + int(length))
         assert (first, last) == (str(day(spell[0])), str(day(spell[-1]))), (title, first)
@@ -90,13 +85,34 @@ def check(title, cattle, areas):
             used[area] += len(spell)
             assert int(left.replace(",", "")) == days[area] - used[area] >= 0, (title, first)
             assert reserved[area].isdisjoint(spell), (title, first)
-            fed += spell
+            planned.update(dict.fromkeys(spell, area))
         at = spell.stop
 
-    assert at == DAY_COUNT and fed == days_that_can_be_fed(days, reserved), title
-    assert f"The herd is fed for {len(fed)} of 366 days." in report[3], title
-    print(f"{title}: {len(fed)} days fed, in {len(rows)} rows, added {seconds - usual_seconds:.2f} s")
-    assert seconds - usual_seconds < MAX_ADDED_SECONDS, title
+    assert at == DAY_COUNT and f"The herd is fed for {len(planned)} of 366 days." in plan, title
+    return planned
+
+
+def check(season, cattle, areas):
+    write_survey(areas)
+    usual, usual_seconds = run(cattle)
+    days = [int(line.split()[7].replace(",", "")) for line in usual[2].splitlines()[1:]]
+    reserved = [{n for first, last in spans for n in range(first, last + 1)} for _, spans in areas]
+    fed = days_that_can_be_fed(days, reserved)
+
+    for start in [None, 0, 8]:
+        options = [] if start is None else ["--at", f"area-{start}"]
+        title = " ".join([season, *options])
+        report, seconds = run(cattle, "--until", str(day(DAY_COUNT - 1)), *options)
+        assert report[:3] + report[4:] == usual[:3] + usual[4:], title
+
+        planned = planned_areas(title, report[3], days, reserved)
+        assert list(planned) == fed, title
+        if start is not None:
+            verdict = "can stay in" if planned.get(0) == start else "has to leave"
+            assert report[3].startswith(f"The herd {verdict} area-{start}.\nPlan to "), title
+
+        print(f"{title}: {len(fed)} days fed, added {seconds - usual_seconds:.2f} s")
+        assert seconds - usual_seconds < MAX_ADDED_SECONDS, title
 
 
 def a_few_reserves():
