@@ -6,6 +6,7 @@ import cli
 import io
 import system
 import time { Date, days_between }
+import unicode
 import zone
 import ./advice { Suggestion }
 import ./areas { Directory }
@@ -132,10 +133,19 @@ fn prepare_report(options: Options, today: Date) -> Report {
     }
   }
 
-  // The suggestion is to stay on, or else the longest stay that any area offers. Its grass lasts.
+  // The herd starts in the area that the options name, if they name one.
   claim if succeeds {
-    (result.start is none) == (options.at is none) and result.advice.is_best_from(result.start)
+    if options.at is some(name) {
+      result.start is some(area)
+        and area < result.areas.size
+        and unicode.name_key(result.areas[area].name) == unicode.name_key(name)
+    } else {
+      result.start is none
+    }
   }
+
+  // The suggestion is to stay on, or else the longest stay that any area offers. Its grass lasts.
+  claim if succeeds { result.advice.is_best_from(result.start) }
 
   claim if succeeds and result.advice.suggestion is some(Suggestion { area, days }) {
     result.findings.get(area)?.tally is some(tally)

@@ -80,6 +80,7 @@ pub spec fn are_spells_of(spells: [Spell], areas: [Size?]) -> Bool {
 pub fn Season.plan(self, until: Date, start: Size? = none) -> Plan {
   require can_plan(@today, until)
   proved require every reserve in @reserved { reserve.area < @tallies.size }
+  proved require if start is some(area) { area < @tallies.size }
   claim result.areas.size == days_between(@today, until) + 1
   claim are_spells_of(result.spells, result.areas)
   claim @allows(result.areas, 100) and @is_fed_best_by(result.areas)

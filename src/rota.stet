@@ -47,6 +47,7 @@ spec fn feed_same_days(a: [Size?], b: [Size?]) -> Bool {
 // the shortage comes as late as it can. Each stay in turn is then as long as the later days allow.
 // The first is in `start`, if they allow even a day there.
 pub fn feed_most(pastures: [Pasture], day_count: Size, start: Size? = none) -> List<Size?> {
+  proved require if start is some(area) { area < pastures.size }
   claim result.size == day_count and fits(result, pastures)
   claim is_fullest(result, pastures, day_count)
   claim result.has(none) == not has_full_plan(pastures, day_count)
@@ -163,6 +164,7 @@ fn is_better(a: Offer, b: Offer) -> Bool {
 
 // Keeps the herd in the area from day 0 for as long as the later days allow, and returns how long.
 fn Rota.stay_on(edit self, area: Size) -> Size {
+  proved require area < @pastures.size
   claim @pastures == old @pastures and feed_same_days(@areas, old @areas)
 
   var open_days = 0
