@@ -66,6 +66,22 @@ The plan leaves out 1 unknown area.
 - The last two lines come only if a day is short. The percentage shows how many animals to keep.
   It's the greatest share of the herd's daily need at which no day would be short.
 
+## Starting from where the herd is
+`--at` names the area that the herd is in on the report's date, whatever its case. The herd stays
+there for as long as it can, even if another area offers a longer stay. That stay is the suggestion,
+or a plan's first row. With `--at "Dry Wells"`, the example has:
+
+```text
+The herd can stay in Dry Wells.
+Suggested: Dry Wells, for about 25 days, until its reserve begins.
+```
+
+- If the area is reserved, unknown or short of a day's grass, the line says that the herd "has to
+  leave" it, and the rest is the same as without `--at`.
+- A plan feeds the same days wherever the herd starts. So the herd leaves early, or at once, if
+  staying would make a shortage longer or bring it forward. In the plan above, a herd in North Plain
+  has to leave, to use Dry Wells before its reserve begins.
+
 ## A survey's folder
 All coordinates are in metres, in the grids' own projection, such as UTM.
 
@@ -125,12 +141,14 @@ These hold for every run that gives a report. That the program never stops on a 
 
 **The suggestion**
 - No day of a suggested stay is in a reserve of that area, or of any area that has one of its cells.
-  The area is clear enough, its estimated grass lasts the stay, and no area offers a longer one.
+  The area is clear enough, and its estimated grass lasts the stay.
+- If the area that `--at` names offers a day, the suggestion is the whole stay that it offers.
+  Otherwise no area offers a longer stay than the suggested one.
 - An area is unknown exactly when too little of it is clear.
 - Days and Seen are the most whole days that the estimated grass would last, for the herd and the
   share that the options give.
 
-**The plan**
+**The plan,** with or without `--at`
 - Its rows have each day from the report's date to `--until` exactly once, in order.
 - It never puts the herd in an unknown area, or on a cell that's reserved that day. Its stays in an
   area add up to no more than that area's Days, and Left is what remains of them.
@@ -181,8 +199,11 @@ that they're measured against, and src/ground.stet says how those add up over an
   which overlap or corner a refusal names.
 - That the plain rules for greenness and forage are the ones under "How it estimates".
 - That a report is the same without the measurements that are too old, apart from their count.
-- That each of a plan's stays is the longest, and which of equal ones it takes. Drawn plans of up to
-  a week are compared with every possible plan, and longer ones with a slow model.
+- That a plan stays in `--at`'s area for as long as it can, that each other stay is the longest, and
+  which of equal ones it takes. Drawn plans of up to a week are compared with every possible plan,
+  and longer ones with a slow model.
+- That `--at` is only refused if no area has its name, whether its line says to stay or to leave,
+  and that it leaves the rest of the report alone.
 - A plan's days on hidden ground, its count of unknown areas, and the limits on `--until`.
   test/year_plan.py checks and times a year's plans for 2,500 areas in the built program.
 - Matching the measurements with readings, which of them are named, the fit to them, which of equal
