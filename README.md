@@ -137,14 +137,17 @@ grass is plentiful or scarce. With reserves that were made up to slow it down, i
 For 25,000 areas it adds up to about 0.7 s and 80 MB.
 
 ## What's proved
-These hold for every run that gives a report. That the program never stops on a panic isn't proved.
+These hold for every run that gives a report. That the program always finishes, and never stops on a
+panic, isn't proved. The proofs begin once the options and the files have been read, and end at the
+numbers that the report is printed from. So a reserve is proved to be kept, but reading it from
+reserves.csv is only tested.
 
 **The suggestion**
 - No day of a suggested stay is in a reserve of that area, or of any area that has one of its cells.
   The area is clear enough, and its estimated grass lasts the stay.
-- If the area that `--at` names offers a day, the suggestion is the whole stay that it offers.
-  Otherwise no area offers a longer stay than the suggested one.
-- An area is unknown exactly when too little of it is clear.
+- If the herd can stay for a day in the area that `--at` names, that area is suggested, until its
+  Days run out or a reserve begins. Otherwise, and without `--at`, the longest stay is suggested.
+- An area is unknown exactly when less of it is clear than `--min-clear` asks.
 - Days and Seen are the most whole days that the estimated grass would last, for the herd and the
   share that the options give.
 
@@ -154,14 +157,13 @@ These hold for every run that gives a report. That the program never stops on a 
   area add up to no more than that area's Days, and Left is what remains of them.
 - No other plan that keeps those rules feeds more days, by the last day or by any earlier one. So
   the herd is short for no longer than it has to be, and no sooner. The count of fed days is exact.
-- If a day is short, the percentage is the greatest whole one at which none need be, going by the
-  unrounded grass, and there's none only if 1% would be short too.
-- That planning always comes to an end is only tested.
+- The share of the herd that "could be fed throughout" is the greatest whole percentage that some
+  plan would feed every day. It only says "Not even 1%" if no plan would feed that.
 
 **The cells**
 - An area's clear and hidden cells add up to its size, whatever the scenes hold.
-- Its clear count, forage and Age are what the plain integer rules give for its own cells. Each cell
-  counts once, by its latest clear reading among the listed scenes that are recent enough, and is
+- Its clear count, total forage and Age are what the plain integer rules give for its own cells.
+  Each cell counts once, by its latest clear reading in the recent scenes that were found, and is
   hidden if it has none. This assumes that the scenes' files don't change during the run.
 - The SIMD masking and the SIMD forage match their plain integer versions.
 - Hidden ground adds no forage, no cell gets more than the heaviest measurement, and greener ground
@@ -170,44 +172,45 @@ These hold for every run that gives a report. That the program never stops on a 
 **The measurements**
 - The count of those that are too old is exact, and the ones that are used or named as left out add
   up to the rest.
-- No reading is looked up for one that's too old. Every weight that's matched with a reading is that
-  of a recent measurement, and so is the heaviest, which limits each cell's forage.
+- No reading is looked up for one that's too old. Every weight that's used comes from a measurement
+  that isn't too old, including the heaviest, which limits each cell's forage.
 
-**The boundaries**
-- Given its corners, an area has just the cells whose centres are inside its boundary and in none of
-  its holes, and they're the same after they've been packed and unpacked. Where a line crosses
-  itself, ground that it goes round twice is outside it.
-- Given its corners, an area is refused for a far-off one exactly when it has one, and no ring that
-  has one is ever turned into cells. No corner on the grid is far off. That the limit is 500 km is
-  only tested.
+**The boundaries,** after their corners have been rounded to the millimetre
+- An area has just the cells whose centres are inside its boundary and in none of its holes. Where a
+  line crosses itself, ground that it goes round twice is outside it.
+- A corner that's too far off the grid is always refused, before its area's cells are worked out. No
+  corner on the grid counts as too far off. That the limit is 500 km is only tested.
 - A hole is only refused if it has a cell that's outside the boundary or in another hole.
 - No cell is in two areas, or twice in one, and areas are only refused as overlapping if one is.
-- A coordinate that's read the quick way is its decimal, rounded to the nearest millimetre.
-- The quick reader cuts areas.geojson so that a piece ends just where the next would begin, if the
-  file doesn't change. It pairs the names that it finds with the shapes that it finds, in order.
 
-The proofs end at the numbers that the report is printed from. src/cell.stet has the plain rules
-that they're measured against, and src/ground.stet says how those add up over an area.
+The rounding can matter where one area has a corner partway along another's side. Areas that only
+touch may then be refused as overlapping, or a cell on their border may be in neither.
+
+src/cell.stet has the plain integer rules, and src/ground.stet says how those add up over an area.
 
 ## What's only tested
+- Reading the options, and finding today's date.
 - Finding the scenes, reading their headers, and reading the right bytes of a scene's two files.
 - Reading reserves.csv and grass.csv, including that no reserve is lost and which area it names, and
   how much each animal eats.
-- That the quick reader finds each feature's own corners in areas.geojson, and reads the same
-  numbers as the JSON library. The two readers are compared on generated and damaged files.
+- That each area gets its own corners from areas.geojson. The program's quick reader is compared
+  with the JSON library on generated and damaged files. Just three of its steps are proved: cutting
+  the file into pieces with no byte lost or repeated, rounding a plain decimal to the millimetre,
+  and pairing the names and the shapes that it finds in order.
 - That the fast and the plain way of finding a boundary's cells split them into the same runs, and
   which overlap or corner a refusal names.
 - That the plain rules for greenness and forage are the ones under "How it estimates".
 - That a report is the same without the measurements that are too old, apart from their count.
-- That a plan stays in `--at`'s area for as long as it can, that each other stay is the longest, and
-  which of equal ones it takes. Drawn plans of up to a week are compared with every possible plan,
-  and longer ones with a slow model.
+- That a plan starts in `--at`'s area and stays for as long as it can, that each other stay is the
+  longest, and which of equal ones it takes. Drawn plans of up to a week are compared with every
+  possible plan, and longer ones with a slow model.
 - That `--at` is only refused if no area has its name, whether its line says to stay or to leave,
   and that it leaves the rest of the report alone.
 - A plan's days on hidden ground, its count of unknown areas, and the limits on `--until`.
   test/year_plan.py checks and times a year's plans for 2,500 areas in the built program.
-- Matching the measurements with readings, which of them are named, the fit to them, which of equal
-  stays is suggested, the map and the printed words.
+- Matching the measurements with readings, leaving out those that are dated after the report, which
+  of them are named, and fitting the line to them. Every estimate of grass rests on that line.
+- The table's kg/ha, which of equal stays is suggested, the map, and the printed words and dates.
 
 The tests also compare a survey with a cell-by-cell model, with up to seven scenes and with gaps
 between the reads. test/cloudy_district.py does that for the built program's table, and
