@@ -57,3 +57,70 @@ gives a report that's neither the old one nor the new.
   under a second.
 - The slowest plan took about 2 s, where README.md has 0.6 s for made-up reserves. It was a year for
   2,500 areas of a day each, all but the first 270 of them reserved after 96 days.
+
+## 2027-01-07, a second review, at d6c5573
+One more bug was found, a small one. No code has changed since the review above, so its bug stands.
+
+### Bug: a wide grid's cells are misplaced, if their size isn't whole millimetres
+A tile that's been reprojected can have such a size. This makes one row of a tile, with poor and
+rich cells in turn, and four plots that are each at a cell's centre.
+
+```python
+import json, pathlib, struct
+C, N = 9.99649, 10980
+d = pathlib.Path("wide")
+(d / "scenes").mkdir(parents=True)
+for band, row in ("red", [1000] * N), ("infrared", [1500, 3000] * (N // 2)):
+    (d / f"scenes/2027-01-03-{band}.bil").write_bytes(struct.pack(f"<{N}H", *row))
+    (d / f"scenes/2027-01-03-{band}.hdr").write_text("BYTEORDER I\nNBITS 16\nNROWS 1\n"
+        f"NCOLS {N}\nULXMAP 200000\nULYMAP 9790000\nXDIM {C}\nYDIM {C}\n")
+plots = [(0, 300), (1, 1200), (10500, 300), (10979, 1200)]
+(d / "grass.csv").write_text("date,east,north,kg_per_ha\n"
+    + "".join(f"2027-01-03,{200000 + n * C:.2f},9790000,{kg}\n" for n, kg in plots))
+(d / "reserves.csv").write_text("area,from,to\n")
+ring = [[309000, 9789995], [309756, 9789995], [309756, 9790005], [309000, 9790005]]
+(d / "areas.geojson").write_text(json.dumps({"features": [{"properties": {"name": "East"},
+    "geometry": {"type": "Polygon", "coordinates": [ring + ring[:1]]}}]}))
+```
+
+Run `tmp/main wide --on 2027-01-07 --goats 1`.
+
+- **The right answer** is 76 cells, 750 kg/ha and 379 days, from four measurements that fit exactly.
+  By the header, East has the centres of columns 10,904 to 10,979, and NOTES.md says that a cell is
+  in an area if its centre is. README.md only allows for rounding the boundaries' corners.
+- **The program** exits with 0, and gives 75 cells, 528 kg/ha and 263 days. It says that line 5 of
+  grass.csv is "off the grid", though that's the last cell's centre. Line 4 gets the next cell's
+  reading without a word, so the other three fit "to about 300 kg/ha".
+- With `C = 9.996`, all four are used, and they fit exactly.
+
+The cells are out by up to 5 m at a tile's far side, so it matters most where the grass is patchy.
+On slow/make_district.py's smooth ground, scaled to that cell size, 2,439 of the 2,500 areas' Cells
+changed, by up to 170, but no area's Days changed by more than 1. At 9.996, just 34 areas' Cells
+changed, by up to 2.
+
+### For the owner to decide
+Each of these exits with 0. The figures are for the example, with README.md's herd.
+- **Should dates that no heading covers be refused in reserves.csv?** Under `area,from,to,,`, the
+  row `River Flats,2026-01-01,2026-06-30,2027-01-01,2027-06-30` loses its second reserve, and River
+  Flats is suggested for 94 days. A row that's appended to the heading `area,from,to,note` with no
+  line break between them is lost too.
+- **Should ground that's never clear count as grass?** With a lake, or bright sand, on 205 of Dry
+  Wells' 737 cells in every scene, it keeps its 35 days. Only Seen has the true 25. With bush there
+  it gets 54, and Seen agrees. README.md names these limits, but the report doesn't.
+- **Should a boundary that crosses itself be refused?** With its second and third corners swapped,
+  North Plain has 496 cells for its 782, and 31 days for its 49.
+- **Should scenes that are passed over be mentioned?** With 2027-01-03 named 2027-03-01, or put in a
+  folder inside scenes/, the report rests on the older two. Every Age is the same as before.
+
+### What else was tried
+- 1,935 drawn surveys agreed with a separate model in both maps, the table and the fit. They had up
+  to 12 scenes, grids from one row to 40,001 rows or columns, areas in several parts and off the
+  grid, over 62 areas, plots on cells' corners, and readings at the mask's edges. 97 of them were
+  also run on one core, and under valgrind, which has no AVX-512.
+- Headers with a byte order mark, CRLF, comments, signed cells and odd NODATA; GDAL's side files;
+  CSV with bare CRs, ditto marks and other ways of writing dates and numbers; and repeated, empty
+  and extreme options. None gave a panic. Of an option that's given twice, the last counts.
+- With a limit of 1,024 open files, an archive of 523 scenes works. If `--max-age` takes them all
+  in, it exits with 2 and says to raise the limit.
+- On a whole tile, 2,500 long strips, an area in 102,400 parts, a year's plan for as many areas, and
+  a year's plan with 335,000 rotating reserves each took under a second.
