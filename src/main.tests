@@ -753,3 +753,33 @@ test "a name that no area has is a wrong option" with scenarios {
     expect run_command("--help").stdout.contains("--at AREA")
   })
 }
+
+test "a reserve that has no heading, or is joined to the heading, is a mistake" with scenarios {
+  unheaded = """
+    area,from,to,,
+    Dry Wells,2026-01-01,2026-06-30,,
+    River Flats,2026-01-01,2026-06-30,2027-01-01,2027-06-30
+    """
+  joined = "area,from,to,noteRiver Flats,2027-01-01,2027-06-30\n"
+  with_plains(4, [], () => {
+    write_file("survey/reserves.csv", unheaded)
+    expect plains_report()
+      == refused(1, "reserves.csv: line 3: column 4 isn't blank, but has no heading")
+
+    write_file("survey/reserves.csv", joined)
+    expect plains_report() == refused(
+      1,
+      "reserves.csv: line 1: the heading 2027-01-01 is a date; is a row joined to it?",
+    )
+  })
+}
+
+test "other columns that have a heading, and blank ones, are passed over" with scenarios {
+  text = "area,from,to,agreed,,\nRiver Flats,2027-01-01,2027-06-30,2026-10-15, ,\n"
+  with_plains(4, ["River Flats,2027-01-01,2027-06-30"], () => {
+    usual = plains_report()
+    expect usual.stdout.contains("  reserved\n")
+    write_file("survey/reserves.csv", text)
+    expect plains_report() == usual
+  })
+}
