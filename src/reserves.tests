@@ -113,3 +113,63 @@ test "whatever is typed in the notes, every reserve is read or the file is refus
   trace(text)
   expect (parse_text(text) catch _ { return }) == reserved
 }
+
+table Heading | spellings: List<Text> {
+  named       | ["why", " Agreed on ", "2027", "as of 2027-01-01"]
+  blank       | ["", "", " ", "\t", "\u{a0}"]
+  dated       | ["2027-01-01", " 2026-06-30 ", `"9999-12-31"`, "0001-01-01\u{a0}"]
+}
+
+type Headings = List<Heading> where it.size <= 3
+
+test "a sheet is read just if all that's passed over has a heading, and no heading is a date" (
+  drawn: List<(Bool, Day, Day?)>,
+  extras: Headings,
+  blank_lines: Day?,
+) {
+  reserved = reserves_of(drawn.first_items(4))
+  var rows: List<List<Text>> = [["area", "from", "to"]], bad_rows = List<Int>()
+  for reserve in reserved {
+    last = reserve.to.map(day => "{day}") else ""
+    rows.push([["Hill", "Plain"][reserve.area], "{reserve.from}", last])
+  }
+
+  for kind in extras {
+    heading = sim.one_of(kind.spellings)
+    if heading != "" and rows[0].has(heading) { continue }
+    column = Sim.below(rows[0].size + 1)
+    rows[0].insert(column, heading)
+    if kind is :dated { bad_rows.push(0) }
+    for row in 1..rows.size {
+      is_filled = Sim.below(3) == 0
+      cells: [Str] = if is_filled { ["2027-01-01", "Hill", "0", "-"] } else { ["", " ", `""`] }
+      rows[row].insert(column, cells[Sim.below(cells.size)])
+      if is_filled and kind is :blank { bad_rows.push(row) }
+    }
+  }
+
+  skipped = blank_lines else 0
+  text = "\n".repeat(skipped) + rows.map(row => row.join(",")).join("\n")
+  trace(text)
+  if bad_rows.min() is some(row) {
+    expect refusal(text).starts_with("line {skipped + row + 1}: ")
+  } else {
+    expect parse_text(text) == reserved
+  }
+}
+
+test "whichever line break is lost, every reserve is read or the file is refused" (
+  drawn: List<(Day, Day?)>,
+) {
+  reserved = reserves_of(drawn.first_items(3).map(((from, to)) => (false, from, to)))
+  (headings, cells) = sim.one_of([("", ""), (",note", ","), (",note", ",calves"), (",,", ",,")])
+  lost = Sim.below(reserved.size + 1)
+  var text = "area,from,to{headings}"
+  for i, reserve in reserved {
+    if i != lost { text.add("\n") }
+    text.add("Hill,{reserve.from},{reserve.to.map(day => "{day}") else ""}{cells}")
+  }
+
+  trace(text)
+  expect (parse_text(text) catch _ { return }) == reserved
+}
