@@ -23,6 +23,7 @@
     it has each day exactly once.
 11. A plan never leaves the herd short for more days than it has to be.
 12. `--at` never changes the map, the table of areas or the notes at the report's end.
+13. Nothing in a row of reserves.csv is passed over unless it has a heading of its own.
 
 ## Other rules
 - An area may be suggested for the days before its reserve begins, and the suggestion says when that
@@ -70,6 +71,8 @@
   Other files in scenes/, such as a .tif, are passed over.
 - A CSV cell with both a line break and a comma is an error, since a stray quote may have joined
   several rows.
+- A heading of reserves.csv only counts as a date if all of it is one, written as in 2027-01-01.
+  Spaces alone are blank. In grass.csv, other columns are passed over even if they have no heading.
 - Cells have to be square and at least 1 m across, and grids little-endian. A header's NODATA
   or NODATA_value can't be from 1 to 10,000.
 - A character of the map shows the area that has most of it, and is hidden unless over half of it is

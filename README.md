@@ -89,7 +89,7 @@ All coordinates are in metres, in the grids' own projection, such as UTM.
 |-|-|
 | `scenes/2027-01-03-red.bil` and `scenes/2027-01-03-infrared.bil`, each with its `.hdr` | One pair for each satellite pass, all on the same grid, in the format that GDAL calls EHdr. Values are 16-bit reflectance times 10,000, and 0 is no data. **Take off any offset first,** such as the 1,000 that Sentinel-2 has added since 2022. |
 | `areas.geojson` | A Polygon or MultiPolygon for each area, with a `name`. Areas can't overlap, so cut a hole for one that's inside another. Holes have to be inside the boundary, and can't overlap. Ground that's off the grid is hidden, but a corner that's over 500 km west, east, north or south of the grid's edge is refused as a mistake. |
-| `reserves.csv` | `area,from,to`. Both dates are included, and an empty `to` has no end. If there are no reserves, keep the heading. |
+| `reserves.csv` | `area,from,to`. Both dates are included, and an empty `to` has no end. If there are no reserves, keep the heading. Other columns that have a heading are passed over, whatever they hold. A cell that isn't blank under a blank heading is a mistake, and so is a heading that's a date, such as 2027-01-01, since either may be a lost reserve. |
 | `grass.csv` | `date,east,north,kg_per_ha`, in whole kg of dry grass. At least three have to be recent and on clear ground, in poor and rich places. Older ones can stay in the file. |
 
 ## How it estimates

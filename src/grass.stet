@@ -15,7 +15,7 @@ Row is csv.Csv
 
 pub fn parse(text: Str) -> List<Measurement> {
   var measurements = List<Measurement>()
-  sheet.each_row<Row>(text, (row, line_number) => {
+  sheet.each_row<Row>(text, :allowed, (row, line_number) => {
     place = Point.from_metres(row.east, row.north) else fail mistake("that's not a place on Earth")
     measurements.push(Measurement { line_number, date: row.date, place, weight: row.kg_per_ha })
   })

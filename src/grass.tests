@@ -81,3 +81,7 @@ test "measurements may need more scenes than are kept open" {
 test "a measurement isn't lost between two ditto marks" {
   expect parse("date,east,north,kg_per_ha,by\n2027-01-11,50,50,1,\"\n2027-01-11,50,50,2,\"") fails _
 }
+
+test "a note beside a measurement needs no heading" {
+  expect parse("date,east,north,kg_per_ha,,2027-01-11\n2027-01-11,50,50,1,wet,").size == 1
+}

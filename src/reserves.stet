@@ -114,7 +114,7 @@ pub fn parse(text: Str, known: [Area]) -> List<Reserve> {
 
   directory = Directory.of(known)
   var reserves = List<Reserve>()
-  sheet.each_row<Row>(text, (row, _) => {
+  sheet.each_row<Row>(text, :need_headings, (row, _) => {
     // Skipping a misspelled name would open the area that it was meant to close.
     area = directory.find(row.area) else fail mistake("no area is called {row.area}")
     if row.to is some(last) and last < row.from { fail mistake("it ends before it begins") }
