@@ -783,3 +783,13 @@ test "other columns that have a heading, and blank ones, are passed over" with s
     expect plains_report() == usual
   })
 }
+
+test "a direction mark in a name doesn't garble the suggestion" with scenarios {
+  with_plains(2, [], () => {
+    usual = plains_report()
+    expect usual.stdout.contains("Suggested: East Ridge, for about 53 days.")
+    written = read_file("survey/areas.geojson") else panic("the survey has one")
+    write_file("survey/areas.geojson", written.replace("East Ridge", `East\u200f Ridge`))
+    expect plains_report() == usual
+  })
+}
