@@ -1,4 +1,6 @@
 // These tests run the real main on a simulated machine.
+import json
+import sim
 import tasks
 import server/scenarios {
   CommandResult, read_file, remove_file, run_command, start_command, write_file,
@@ -791,5 +793,28 @@ test "a direction mark in a name doesn't garble the suggestion" with scenarios {
     written = read_file("survey/areas.geojson") else panic("the survey has one")
     write_file("survey/areas.geojson", written.replace("East Ridge", `East\u200f Ridge`))
     expect plains_report() == usual
+  })
+}
+
+const odd_chars = [
+  '\u{200e}', '\u{200f}', '\u{61c}', '\u{202e}', '\u{2066}', '\u{2028}', '\n', '草',
+]
+
+type Name = List<Char?> where it.size <= 4
+
+test "a name is as the table has it, throughout the report" (drawn: Name) with scenarios {
+  name = "<{drawn.map(char => "{char else sim.one_of(odd_chars)}").join("")}>"
+  with_plains(1, [], () => {
+    written = read_file("survey/areas.geojson") else panic("the survey has one")
+    write_file("survey/areas.geojson", written.replace(`"West Plain"`, json.quote(name)))
+
+    // A command line can't hold every character.
+    at = if name.has('\'') or name.has('\u{0}') { "" } else { "--at '{name}'" }
+    for options in [at, "{at} --until 2027-01-16"] {
+      lines = plains_report(options).stdout.lines().filter(line => line.has('<'))
+      names = lines.map(line => line[(line.find('<') else 0)..=(line.find_last('>') else 0)])
+      expect names.size == if at == "" { 2 } else { 3 }
+      expect names.all(shown => shown == names[0])
+    }
   })
 }
