@@ -69,6 +69,8 @@
 - Names match whatever their case. A reserve for an unknown area, a missing reserves.csv and a
   misnamed .bil file are errors. So is a scene that lacks a header, or lacks a grid that's needed.
   Other files in scenes/, such as a .tif, are passed over.
+- A name is the same throughout a report. Invisible direction marks are left out of it, and other
+  characters that aren't safe to print become U+FFFD. Those marks still count when names are matched.
 - A CSV cell with both a line break and a comma is an error, since a stray quote may have joined
   several rows.
 - A heading of reserves.csv only counts as a date if all of it is one, written as in 2027-01-01.

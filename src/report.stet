@@ -1,5 +1,4 @@
 // Words the results for the committee.
-import printf
 import time { Date, days_between }
 import unicode { Align }
 import ./advice { Advice, Outlook }
@@ -108,7 +107,7 @@ fn Report.stay_or_leave(self) -> Text {
 fn Report.suggestion(self) -> Text {
   suggestion = @advice.suggestion
     else return "No suggestion: each area is reserved, unknown or short of a day's grass.\n"
-  name = printf.replace_control_chars(@areas[suggestion.area].name)
+  name = columns.printable(@areas[suggestion.area].name)
   ending = match @advice.outlooks[suggestion.area].open_days {
     none => ""
     some(days) if days == suggestion.days => ", until its reserve begins"
