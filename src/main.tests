@@ -818,3 +818,47 @@ test "a name is as the table has it, throughout the report" (drawn: Name) with s
     }
   })
 }
+
+// Eight measurements on the wide scene, of which the third has this weight.
+fn write_eight_plots(before_third: Str, third: Int) {
+  rows = """
+    date,east,north,kg_per_ha
+    2027-01-02,180500.0,9789500.0,400
+    2027-01-02,181500.0,9789500.0,700{before_third}
+    2027-01-02,182500.0,9789500.0,{third}
+    2027-01-02,183500.0,9789500.0,1200
+    2027-01-02,180500.0,9788500.0,380
+    2027-01-02,181500.0,9788500.0,650
+    2027-01-02,182500.0,9788500.0,950
+    2027-01-02,185500.0,9789500.0,1250
+    """
+  write_file("survey/grass.csv", rows)
+}
+
+test "a weight that's far from the fit is named, and still used" with scenarios {
+  unused = "\n2026-03-01,180500.0,9789500.0,30000\n2027-01-02,170500.0,9789500.0,20000"
+  ending = """
+    Greenness fits 8 grass measurements to about 1712 kg/ha.
+    Check line 6 of grass.csv, as it's far from the fit.
+    1 measurement over 90 days old is left out.
+    Line 5 of grass.csv is left out, as it's off the grid.
+
+    """
+  with_plains(4, [], () => {
+    write_eight_plots(unused, third: 9000)
+    outcome = plains_report()
+    expect outcome.exit_code == 0 and outcome.stdout.ends_with(ending)
+    expect outcome.stdout.contains("Suggested: East Ridge, for about 123 days.")
+  })
+}
+
+test "a weight isn't named until it's missed by over twice the mean" with scenarios {
+  with_plains(4, [], () => {
+    write_eight_plots("", third: 3642)
+    expect plains_report().stdout.ends_with("fits 8 grass measurements to about 573 kg/ha.\n")
+
+    write_eight_plots("", third: 3643)
+    expect plains_report().stdout
+      .ends_with("Check line 4 of grass.csv, as it's far from the fit.\n")
+  })
+}

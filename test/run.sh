@@ -29,8 +29,13 @@ expect_exit 0 "$PROGRAM" "$here/../example" --on 2027-01-07 --cattle 600 --sheep
 expect_text out 'The herd can stay in Dry Wells.'
 expect_text out 'Suggested: Dry Wells, for about 25 days, until its reserve begins.'
 
-# A survey that has lost its reserves mustn't look as if all its areas were open.
 cp -R "$here/../example" survey
+sed 's/,1390$/,13900/' "$here/../example/grass.csv" > survey/grass.csv
+expect_exit 0 "$PROGRAM" survey --on 2027-01-07 --cattle 600 --sheep 900 --goats 700
+expect_text out "Check line 5 of grass.csv, as it's far from the fit."
+expect_text out '283   283  reserved'
+
+# A survey that has lost its reserves mustn't look as if all its areas were open.
 rm survey/reserves.csv
 expect_exit 2 "$PROGRAM" survey --cattle 600
 expect_text err 'survey/reserves.csv: no such file or folder'
