@@ -3,10 +3,24 @@ import ./cell { Base, Greenness, KgPerHectare, Line, Rise }
 import ./mistake { mistake }
 
 // A grass measurement, with the greenness that the satellite saw there.
-pub data Sample { greenness: Greenness, weight: KgPerHectare }
+pub data Sample { line_number: Size, greenness: Greenness, weight: KgPerHectare }
 
-// `mean_miss` is how far the line is from a sample on average, in kg/ha.
-pub data Calibration { line: Line, sample_count: Size, mean_miss: Int }
+// `mean_miss` is how far the line is from a sample on average, in kg/ha. `suspect` is a sample
+// that's so far from it that its weight may be mistyped.
+pub data Calibration { line: Line, sample_count: Size, mean_miss: Int, suspect: Sample? = none }
+
+// Whether the line misses no sample by more than this one, and no earlier one by as much.
+spec fn is_worst(at: Int, samples: [Sample], line: Line) -> Bool {
+  misses = samples.map(sample => (line.forage(sample.greenness) - sample.weight).abs())
+  0 <= at < misses.size
+    and every i, miss in misses { miss < misses[at] or miss == misses[at] and i >= at }
+}
+
+// Whether the line misses the sample by over twice the mean weight.
+spec fn is_far(sample: Sample, samples: [Sample], line: Line) -> Bool {
+  (line.forage(sample.greenness) - sample.weight).abs() * samples.size
+    > 2 * samples.sum(each => each.weight)
+}
 
 // Any two samples fit a line perfectly, so it takes a third to show how far off it may be.
 const min_samples = 3
@@ -16,6 +30,17 @@ const min_spread = 51
 
 pub fn fit(samples: [Sample]) -> Calibration {
   claim if succeeds { samples.any(sample => sample.weight == result.line.heaviest) }
+
+  // No sample is far from the line without a word, and only the worst is a suspect.
+  claim if succeeds {
+    if result.suspect is some(suspect) {
+      is_far(suspect, samples, result.line) and any at in 0..samples.size {
+        samples[at] == suspect and is_worst(at, samples, result.line)
+      }
+    } else {
+      every sample in samples { not is_far(sample, samples, result.line) }
+    }
+  }
 
   if samples.size < min_samples {
     fail mistake("{min_samples} measurements on clear ground are needed, not {samples.size}")

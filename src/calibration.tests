@@ -1,7 +1,11 @@
 import ./mistake { Mistake }
 
 fn fit_pairs(pairs: [(Int, Int)]) -> Calibration {
-  fit(pairs.map(((greenness, weight)) => Sample { greenness, weight }))
+  fit(List.filled_by(pairs.size, i => Sample {
+    line_number: i + 2,
+    greenness: pairs[i].0,
+    weight: pairs[i].1,
+  }))
 }
 
 fn refusal(pairs: [(Int, Int)]) -> Text {

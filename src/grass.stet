@@ -68,7 +68,11 @@ pub fn match_up(
     allowed = measurements.filter(each => days_between(each.date, today) <= max_age)
     result.too_old.count == measurements.size - allowed.size
       and result.samples.size + result.left_out.size == allowed.size
-      and result.samples.all(sample => allowed.any(each => each.weight == sample.weight))
+      and result.samples.all(
+        sample => allowed.any(
+          each => each.line_number == sample.line_number and each.weight == sample.weight
+        )
+      )
       and result.left_out.all(named => allowed.any(each => each.line_number == named.line_number))
   }
 
@@ -87,7 +91,11 @@ pub fn match_up(
       continue
     }
 
-    matches.samples.push(Sample { greenness, weight: measurement.weight })
+    matches.samples.push(Sample {
+      line_number: measurement.line_number,
+      greenness,
+      weight: measurement.weight,
+    })
   }
 
   matches

@@ -50,7 +50,7 @@ test "a measurement that's too old is only counted, wherever it is" {
     "2026-11-01,250,9950,300",  // It's off the grid too.
     "0001-01-01,50,9950,400",   // It has no scene.
   ])
-  expect matches.samples == [Sample { greenness: 128, weight: 100 }]
+  expect matches.samples == [Sample { line_number: 2, greenness: 128, weight: 100 }]
   expect matches.left_out == []
   expect matches.too_old.count == 3
 }
