@@ -48,6 +48,8 @@
 - A measurement that's too old is counted and never named, even if it's off the grid too. The count
   comes before the named lines, in the report and in the error that no line fits. Its own line still
   has to be well formed.
+- The fit's miss of a measurement is from the kg/ha that its cell gets, which is never under 0 or
+  over the heaviest weight. That goes for the mean miss, and for the line that's to be checked.
 - There's no report if the usable measurements span under 0.05 NDVI, or if their grass doesn't rise
   with greenness or rises impossibly fast. A measurement is at most 50,000 kg/ha.
 - Ground under an NDVI of 0.1 is bare, and has no forage. NDVI is counted in 1,024ths, rounded down,

@@ -97,6 +97,9 @@ All coordinates are in metres, in the grids' own projection, such as UTM.
    (`--shadow-infrared`). Each cell takes its latest clear reading of the last 30 days (`--max-age`).
 2. A straight line, fitted to the measurements, turns greenness (NDVI) into kg/ha. A measurement
    that's over 90 days old (`--max-grass-age`) is left out and counted, and needs no scene's grids.
+   If the line misses a measurement by over twice the mean weight of those that are used, the report
+   names the worst, or the first of equals: "Check line 5 of grass.csv, as it's far from the fit."
+   It's still used.
 3. The herd takes half of the grass (`--eaten`). Cattle eat 6.25 kg a day, and sheep and goats 0.75.
 4. An area that's under 60% clear (`--min-clear`) is unknown.
 5. An area may be suggested for the days before its reserve begins. The herd may have eaten its
@@ -115,6 +118,8 @@ if output was lost, or 141 if its reader went away.
 - In a plan, moves take no time, grass doesn't regrow and the herd is never split. It knows nothing
   of distance or water, and may move the herd every day. It doesn't look for the fewest moves, and
   may eat an area's whole share just before its reserve begins.
+- Only a weight that's far from the fit is pointed out. Smaller slips pass, as may any among very
+  few measurements.
 - A mistyped corner that's within 500 km of the grid still passes for real ground.
 - Scenes mustn't be changed during a run, or the report may mix their old and new readings.
 - It won't follow a link that leads out of the survey's folder, such as a scenes/ that's on another
@@ -174,6 +179,8 @@ reserves.csv is only tested.
   up to the rest.
 - No reading is looked up for one that's too old. Every weight that's used comes from a measurement
   that isn't too old, including the heaviest, which limits each cell's forage.
+- One is picked out to be checked just when the line misses some used measurement by over twice
+  their mean weight. It's the one that's missed by most, and the first of equals.
 
 **The boundaries,** after their corners have been rounded to the millimetre
 - An area has just the cells whose centres are inside its boundary and in none of its holes. Where a

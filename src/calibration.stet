@@ -55,9 +55,18 @@ pub fn fit(samples: [Sample]) -> Calibration {
 
   (base, rise) = least_squares(samples)
   line = Line { base, rise, heaviest: heaviest.weight }
-  total_miss = samples.sum(sample => (line.forage(sample.greenness) - sample.weight).abs())
-  Calibration { line, sample_count: samples.size, mean_miss: total_miss.ceil_div(samples.size) }
+  total_miss = samples.sum(sample => sample.miss(line))
+  worst = samples.max_by(sample => sample.miss(line)) else panic("there are samples")
+  is_suspect = worst.miss(line) * samples.size > 2 * samples.sum(sample => sample.weight)
+  Calibration {
+    line,
+    sample_count: samples.size,
+    mean_miss: total_miss.ceil_div(samples.size),
+    suspect: if is_suspect { worst } else { none },
+  }
 }
+
+fn Sample.miss(self, line: Line) -> Int { (line.forage(@greenness) - @weight).abs() }
 
 fn least_squares(samples: [Sample]) -> (Base, Rise) {
   count = i128(samples.size)

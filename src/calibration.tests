@@ -41,3 +41,9 @@ test "a fitted line passes through the samples' mean" (samples: List<Sample>) {
   on_line = samples.sum(sample => line.base * 1024 + line.rise * sample.greenness)
   expect (on_line - 1024 * samples.sum(sample => sample.weight)).abs() <= 512 * samples.size
 }
+
+test "of two samples that are equally far from the line, the first is the suspect" {
+  light = List.filled(4, (200, 100)) + List.filled(4, (600, 900))
+  expect fit_pairs(light + [(400, 9000), (400, 9000)]).suspect?.line_number == 10
+  expect fit_pairs([(400, 9000)] + light + [(400, 9000)]).suspect?.line_number == 2
+}

@@ -176,6 +176,10 @@ fn Report.explanation(self) -> Text {
     Greenness fits {samples} grass measurements to about {@calibration.mean_miss} kg/ha.
 
     """
+  if @calibration.suspect is some(sample) {
+    text.add("Check line {sample.line_number} of grass.csv, as it's far from the fit.\n")
+  }
+
   if @too_old.words() is some(words) { text.add("{words}.\n") }
   for each in @left_out {
     text.add("Line {each.line_number} of grass.csv is left out, as {each.why.reason}.\n")
