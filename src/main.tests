@@ -862,3 +862,45 @@ test "a weight isn't named until it's missed by over twice the mean" with scenar
       .ends_with("Check line 4 of grass.csv, as it's far from the fit.\n")
   })
 }
+
+// Replaces the scene with one whose rows are all alike, and whose red is the same throughout.
+fn write_striped_scene(place: Str, rows: Size, infrared: [u16]) {
+  header = "BYTEORDER I\nNBITS 16\nNROWS {rows}\nNCOLS {infrared.size}\n{place}\n"
+  for (band, values) in [
+    ("red", List.filled(infrared.size, u16(1124))),
+    ("infrared", copy infrared),
+  ] {
+    var bytes = List<u8>()
+    for _ in 0..rows {
+      for value in values { bytes.put_le16(value) }
+    }
+
+    write_file("survey/scenes/2027-01-03-{band}.bil", bytes)
+    write_file("survey/scenes/2027-01-03-{band}.hdr", header)
+  }
+}
+
+test "a corner partway along a common border changes nothing" with scenarios {
+  plots = [
+    "2027-01-02,180050.0,9786950.0,400",
+    "2027-01-02,181050.0,9786950.0,700",
+    "2027-01-02,182950.0,9786950.0,1200",
+  ]
+
+  (west, east, corner) = ("[180000, 9786000]", "[183000, 9787000]", "[181500.0012, 9786500.0004], ")
+  with_two_plains([], plots, () => {
+    infrared = List.filled_by(30, column => [u16(1892), 2404, 2916, 3684][column / 8])
+    write_striped_scene("ULXMAP 180050.0\nULYMAP 9786950.0\nXDIM 100.0\nYDIM 100.0", 10, infrared)
+    reports = [("", ""), (corner, ""), ("", corner)].map(((in_north, in_south)) => {
+      write_file("survey/areas.geojson", collection([
+        polygon("North", "[{west}, {in_north}{east}, [180000, 9787000], {west}]"),
+        polygon("South", "[{west}, [183000, 9786000], {east}, {in_south}{west}]"),
+      ]))
+      plains_report()
+    })
+
+    expect reports[0].stdout.contains("A  North    145    145       0    4    617    11    11  yes")
+    expect reports[0].stdout.contains("B  South    155    155       0    4    939    19    19  yes")
+    expect reports[each(1, 2)] == reports[0]
+  })
+}
