@@ -904,3 +904,28 @@ test "a corner partway along a common border changes nothing" with scenarios {
     expect reports[each(1, 2)] == reports[0]
   })
 }
+
+// One row of poor and rich cells in turn, with a plot in each of the first two and at these easts.
+fn report_on_row(cell_size: Str, count: Size, plots: (Str, Str), area: (Str, Str)) -> Text {
+  infrared = List.filled_by(count, column => if column % 2 == 0 { u16(1892) } else { 3684 })
+  write_striped_scene("ULXMAP 0\nULYMAP 0\nXDIM {cell_size}\nYDIM {cell_size}", 1, infrared)
+  weights = [("0", 300), (cell_size, 1200), (plots.0, 300), (plots.1, 1200)]
+  rows = weights.map(((east, kg)) => "2027-01-03,{east},0,{kg}\n")
+  write_file("survey/grass.csv", "date,east,north,kg_per_ha\n{rows.join("")}")
+  ring = "[[{area.0}, -0.5], [{area.1}, -0.5], [{area.1}, 0.5], [{area.0}, 0.5]]"
+  write_file("survey/areas.geojson", collection([polygon("East", ring)]))
+  run_command("survey --on 2027-01-07 --goats 1").stdout
+}
+
+test "a wide grid's cells are where its header says, to the far side" with scenarios {
+  exact_fit = "Greenness fits 4 grass measurements to about 0 kg/ha.\n"
+  with_two_plains([], [], () => {
+    short = report_on_row("1.00049", 1200, ("1150.5635", "1199.58751"), ("1100", "1199.8"))
+    expect short.contains("A  East    100    100       0    4    750     5     5  yes\n")
+    expect short.contains("A cell is 1 m across.") and short.ends_with(exact_fit)
+
+    wide = report_on_row("9.99649", 10_980, ("104963.15", "109751.46"), ("109000", "109756"))
+    expect wide.contains("A  East     76     76       0    4    750   379   379  yes\n")
+    expect wide.contains("A cell is 9.996 m across.") and wide.ends_with(exact_fit)
+  })
+}
