@@ -1,5 +1,5 @@
 import system { FakeDisk }
-import ./fixtures { box, collection, feature, polygon }
+import ./fixtures { any_placing, box, collection, feature, polygon }
 import ./grid { Point }
 import ./mistake { Mistake }
 import ./outline { Run }
@@ -123,4 +123,57 @@ test "a corner is refused just when it's over 500 km off the grid, in any ring" 
     } else {
       "Hill has a corner that's over 500 km off the grid, at {place}; is it in the grids' metres?"
     }
+}
+
+type Near = Int where 0 <= it <= 4
+type Hair = Int where -1 <= it <= 1
+type Far = Int where 0 <= it <= 10_980
+
+// It's at a cell's centre, or a hundred-millionth of a metre from it.
+data Corner { row: Near, column: Near, east: Hair, north: Hair }
+type Corners = List<Corner> where 3 <= it.size <= 6
+
+// Counts the edges that a ray going west from the point would meet.
+fn is_inside(ring: [(Int, Int)], x: Int, y: Int) -> Bool {
+  var met = 0
+  for i, (x1, y1) in ring {
+    (x2, y2) = ring[(i + 1) % ring.size]
+    side = i128(x - x1) * (y2 - y1) - i128(y - y1) * (x2 - x1)
+    if y1 < y <= y2 and side >= 0 or y2 < y <= y1 and side <= 0 { met += 1 }
+  }
+
+  met % 2 == 1
+}
+
+test "an area has just the cells whose centres are in it, by the files' eight places" (
+  corners: Corners,
+  top: Far,
+  left: Far,
+) {
+  placing = any_placing()
+  grid = Grid.from_header(placing.header(11_000, 11_000))
+  ring = corners.map(
+    corner => (
+      placing.east + (left + corner.column) * placing.cell_size + corner.east,
+      placing.north - (top + corner.row) * placing.cell_size + corner.north,
+    )
+  )
+
+  positions = ring.map(((x, y)) => "[{fixtures.written(x)}, {fixtures.written(y)}]")
+  text = collection([polygon("Hill", "[{positions.join(", ")}]")])
+  trace(text)
+  io.save("areas.geojson", text, durable: false)
+  features = geojson.parse(text, grid)
+  expect skim.features("areas.geojson", grid) == features
+
+  var inside = List<(Int, Int)>()
+  for row in top - 1..top + 6 {
+    for column in left - 1..left + 6 {
+      (x, y) = (placing.east + column * placing.cell_size, placing.north - row * placing.cell_size)
+      if is_inside(ring, x, y) { inside.push((row, column)) }
+    }
+  }
+
+  runs = features[0].cells?.runs() else panic("the corners are on Earth")
+  expect runs.flat_map(run => List.filled_by(run.width(), i => (run.row, run.from + i))) == inside
 }

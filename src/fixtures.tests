@@ -1,5 +1,6 @@
 // Builds a survey's files, for tests.
 import io
+import sim
 import time { Date }
 import ./areas { Area }
 import ./footprint { Footprint }
@@ -32,6 +33,36 @@ pub fn collection(features: [Text]) -> Text {
 // Cells are a hectare each, and the grid's north-west corner is at east 0, north 10,000.
 pub fn header(rows: Int, columns: Int) -> Text {
   "BYTEORDER I\nNBITS 16\nNROWS {rows}\nNCOLS {columns}\nULXMAP 50\nULYMAP 9950\nXDIM 100\nYDIM 100"
+}
+
+// Writes so many hundred-millionths of a metre as metres, in any of the ways that a file may.
+pub fn written(length: Int) -> Text {
+  sign = if length < 0 { "-" } else { "" }
+  plain = "{sign}{length.abs() / 100_000_000}.{(length.abs() % 100_000_000).zero_pad(8)}"
+  sim.one_of([plain, plain.without_trailing_zeros(), "{plain}000", "{length}e-8"])
+}
+
+// A grid's numbers, in hundred-millionths of a metre.
+pub data Placing { east: Int, north: Int, cell_size: Int }
+
+// It's anywhere that has room for 11,000 cells each way. All its digits are drawn alike, since
+// a generated number is mostly small or round.
+pub fn any_placing() -> Placing {
+  Placing {
+    east: any_length(-39_500_000, 39_500_000),
+    north: any_length(-39_500_000, 39_500_000),
+    cell_size: any_length(1, 40),
+  }
+}
+
+fn any_length(from_metres: Int, to_metres: Int) -> Int {
+  (from_metres + Sim.below(to_metres - from_metres)) * 100_000_000 + Sim.below(100_000_000)
+}
+
+pub fn Placing.header(self, rows: Int, columns: Int) -> Text {
+  place = "ULXMAP {written(@east)}\nULYMAP {written(@north)}"
+  sizes = "XDIM {written(@cell_size)}\nYDIM {written(@cell_size)}"
+  "BYTEORDER I\nNBITS 16\nNROWS {rows}\nNCOLS {columns}\n{place}\n{sizes}"
 }
 
 // What a letter in a picture of a scene stands for. With a digit d, the greenness is 128 d.

@@ -1,5 +1,6 @@
 import system { FakeDisk }
-import ./fixtures { date, save_scene }
+import ./fixtures { any_placing, date, save_scene, written }
+import ./grid { Grid }
 
 with Fs, Disk, FileInfo, FileControl = FakeDisk.new()
 
@@ -84,4 +85,22 @@ test "a measurement isn't lost between two ditto marks" {
 
 test "a note beside a measurement needs no heading" {
   expect parse("date,east,north,kg_per_ha,,2027-01-11\n2027-01-11,50,50,1,wet,").size == 1
+}
+
+type Far = Int where 0 <= it <= 10_980
+
+test "a plot is in the cell around it, by the files' eight places" (row: Far, column: Far) {
+  placing = any_placing()
+  grid = Grid.from_header(placing.header(11_000, 11_000))
+
+  // This is the cell's last point to the south-east, and one more step leaves it.
+  reach = (placing.cell_size - 1) / 2
+  east = placing.east + column * placing.cell_size + reach
+  north = placing.north - row * placing.cell_size - reach
+  for (down, across) in [(0, 0), (0, 1), (1, 0), (1, 1)] {
+    plots = parse(
+      "date,east,north,kg_per_ha\n2027-01-11,{written(east + across)},{written(north - down)},1"
+    )
+    expect grid.cell_at(plots[0].place) == (row + down, column + across)
+  }
 }

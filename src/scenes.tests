@@ -1,5 +1,5 @@
 import system { FakeDisk }
-import ./fixtures { date, header, save_scene }
+import ./fixtures { Placing, any_placing, date, header, save_scene, written }
 import ./mistake { Mistake }
 
 with Fs, Disk, FileInfo, FileControl = FakeDisk.new()
@@ -86,4 +86,32 @@ test "the grids of a scene that's too old to be used may be deleted" {
   for day in ["2026-01-02", "2027-01-06"] { save_scene(day, "44") }
   for band in Band.all { io.remove("survey/scenes/2026-01-02-{band.name}.bil") }
   expect list_and_open().map(scene => scene.date) == [date("2027-01-06")]
+}
+
+type Hair = Int where -1 <= it <= 1
+
+test "cells have to be square, and the scenes on one grid, to eight places" (
+  east: Hair,
+  north: Hair,
+  size: Hair,
+) {
+  placing = any_placing()
+  moved = Placing {
+    east: placing.east + east,
+    north: placing.north + north,
+    cell_size: placing.cell_size + size.abs(),
+  }
+
+  save_scene("2027-01-02", "44")
+  io.save("survey/scenes/2027-01-02-red.hdr", placing.header(1, 2))
+  io.save("survey/scenes/2027-01-02-infrared.hdr", moved.header(1, 2))
+  expect if moved == placing {
+    refusal() == "accepted"
+  } else {
+    refusal().contains("doesn't line up")
+  }
+
+  oblong = "{placing.header(1, 2).cut_text("YDIM").0}YDIM {written(moved.cell_size)}"
+  for band in Band.all { io.save("survey/scenes/2027-01-02-{band.name}.hdr", oblong) }
+  expect if size == 0 { refusal() == "accepted" } else { refusal().ends_with("have to be square") }
 }
