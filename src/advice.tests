@@ -1,10 +1,11 @@
 import ./fixtures { date }
+import ./grid { metre }
 
 const terms = Terms {
   herd: feeding.Herd { cattle: 80, sheep: 0, goats: 0 },
   eaten: 50,
   min_clear: 60,
-  cell_size: 100_000,
+  cell_size: 100 * metre,
 }
 
 fn feeds_for(days: Size) -> Tally { Tally { clear: 10, forage: days * 1000 } }

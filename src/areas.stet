@@ -3,7 +3,7 @@ import io
 import unicode
 import ./footprint { Bounds, Footprint }
 import ./geojson { Feature }
-import ./grid { Grid }
+import ./grid { Grid, metre }
 import ./mistake { mistake }
 import ./outline { Place, times_in }
 import ./overlap
@@ -103,8 +103,8 @@ pub fn read(path: Path, grid: Grid) -> List<Area> {
 
 fn parse(text: Str, grid: Grid) -> List<Area> { checked(geojson.parse(text, grid), grid) }
 
-// The Earth's surface. The days of a far larger area could overflow.
-const earth_square_mm: i128 = 510_000_000 * 1_000_000_000_000
+// The days of a far larger area could overflow.
+const earth_surface: i128 = 510_000_000_000_000 * i128(metre) * metre
 
 fn checked(take features: List<Feature>, grid: Grid) -> List<Area> {
   claim if succeeds {
@@ -132,7 +132,7 @@ fn checked(take features: List<Feature>, grid: Grid) -> List<Area> {
       fail mistake("{name} covers no cell; is it in the grids' metres?")
     }
 
-    if i128(cells.size) * grid.cell_size * grid.cell_size > earth_square_mm {
+    if cells.size > earth_surface / (i128(grid.cell_size) * grid.cell_size) {
       fail mistake("{name} is larger than the Earth; is it in the grids' metres?")
     }
 

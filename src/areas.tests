@@ -1,6 +1,6 @@
 import system { FakeDisk }
 import ./fixtures { any_placing, box, collection, feature, polygon }
-import ./grid { Point }
+import ./grid { Point, metre }
 import ./mistake { Mistake }
 import ./outline { Run }
 
@@ -9,8 +9,8 @@ with Fs, Disk, FileInfo, FileControl = FakeDisk.new()
 const ground = Grid {
   rows: 4,
   columns: 4,
-  origin: Point { east: 50_000, north: 350_000 },
-  cell_size: 100_000,
+  origin: Point { east: 50 * metre, north: 350 * metre },
+  cell_size: 100 * metre,
 }
 
 fn refusal(features: [Text]) -> Text {
@@ -44,6 +44,12 @@ test "areas that share a cell are refused" {
   expect refusal([outer, polygon("Next", box(400, 0, 500, 400))]) == "accepted"
 }
 
+test "the thinnest overlap is refused, if it has a cell's centre" {
+  west = polygon("West", "[[0, 0], [150.00000001, 0], [150.00000001, 100], [0, 100]]")
+  expect refusal([west, polygon("East", box(150, 0, 400, 100))])
+    == "West overlaps East at east 150, north 50"
+}
+
 test "other mistakes are refused" {
   square = box(0, 0, 100, 100)
   expect refusal([]) == "there are no areas"
@@ -73,14 +79,14 @@ test "a hole never adds ground" {
 }
 
 type Cells = Int where 1 <= it <= 30
-type CoarseSize = Int where 20_000_000 <= it <= 100_000_000
-type Nudge = Int where -9_000_000_000 <= it <= 9_000_000_000
+type CoarseSize = Int where 20_000 * metre <= it <= 100_000 * metre
+type Nudge = Int where -9_000_000 * metre <= it <= 9_000_000 * metre
 type Use = boundary | hole | second_part
 
-// A coordinate that's so many millimetres past the limit, on one side of the grid or the other.
+// A coordinate that's so far past the limit, on one side of the grid or the other.
 data Reach { is_forward: Bool, past: Nudge }
 
-fn metres(millimetres: Int) -> Text { "{F64(millimetres) / 1000.0}" }
+fn metres(length: Int) -> Text { "{F64(length) / F64(metre)}" }
 
 fn ring_of(corners: [(Int, Int)]) -> Text {
   "[{corners.map(((east, north)) => "[{metres(east)}, {metres(north)}]").join(", ")}]"
@@ -94,16 +100,17 @@ test "a corner is refused just when it's over 500 km off the grid, in any ring" 
   down: Reach,
   use: Use,
 ) {
-  origin = Point { east: 180_500_000, north: 9_789_500_000 }
-  margin = cell_size / 2 + 500_000_000
+  origin = Point { east: 180_500 * metre, north: 9_789_500 * metre }
+  margin = cell_size / 2 + 500_000 * metre
   (west, east) = (origin.east - margin, origin.east + (columns - 1) * cell_size + margin)
   (north, south) = (origin.north + margin, origin.north - (rows - 1) * cell_size - margin)
   x = if across.is_forward { east + across.past } else { west - across.past }
   y = if down.is_forward { south - down.past } else { north + down.past }
 
   // The ring goes round the first cell's centre, and then out to the corner and straight back.
-  (a, b) = (origin.east - 1000, origin.north - 1000)
-  ring = ring_of([(a, b), (a + 2000, b), (a + 2000, b + 2000), (a, b + 2000), (a, b), (x, y)])
+  (a, b) = (origin.east - metre, origin.north - metre)
+  (c, d) = (origin.east + metre, origin.north + metre)
+  ring = ring_of([(a, b), (c, b), (c, d), (a, d), (a, b), (x, y)])
   widest = ring_of([(west, north), (east, north), (east, south), (west, south)])
   written = match use {
     :boundary => polygon("Hill", ring)

@@ -1,9 +1,9 @@
-// Reads the JSON arrays of a polygon's corners straight into millimetres. It gives up on anything
+// Reads the JSON arrays of a polygon's corners straight into lengths. It gives up on anything
 // unusual or wrong, and leaves that to the JSON library.
 part proofs/coordinates
 
 import json
-import ./grid { Millimetres, Point }
+import ./grid { Length, Point, metre }
 import ./outline { Ring }
 
 // `is_multi` says whether it was written as a list of polygons.
@@ -82,14 +82,14 @@ inline fn skip_spaces(text: [u8], edit at: Size) {
 const number_bytes = ascii_set("0123456789+-.eE")
 
 // Returns what the JSON library and `Point.from_metres` make of the number, and where it ends.
-fn plain_number(text: [u8], at: Size) -> (Millimetres, Size)? {
+fn plain_number(text: [u8], at: Size) -> (Length, Size)? {
   require at <= text.size
 
   end = text.skip(at, number_bytes)
-  (try grid.millimetres(try json.try_decode<F64>(try text[at..end].utf8())), end)
+  (try grid.length_of(try json.try_decode<F64>(try text[at..end].utf8())), end)
 }
 
-inline fn number(text: [u8], edit at: Size) -> Millimetres? {
+inline fn number(text: [u8], edit at: Size) -> Length? {
   skip_spaces(text, edit at)
   (value, end) = try (quick_number(text, at) else plain_number(text, at))
   at = end
@@ -109,27 +109,27 @@ spec fn spelled(text: [u8], from: Int, to: Int, end: Int) -> Int {
   10 * spelled(text, from, to - 1, end) + digit
 }
 
-// Whether `text[at..end]` is a decimal number of metres, which rounds to these millimetres.
-spec fn rounds_to(text: [u8], at: Int, end: Int, millimetres: Int) -> Bool {
+// Whether `text[at..end]` is a decimal number of metres, which is this length to eight places.
+spec fn rounds_to(text: [u8], at: Int, end: Int, length: Int) -> Bool {
   is_negative = text.get(at) == '-'
   start = at + Int(is_negative)
   any point in start..end + 1 {
-    ten_thousandths = spelled(text, point + 1, point + 5, end)
-    length = 1000 * spelled(text, start, point, end) + (ten_thousandths + 5) / 10
+    billionths = spelled(text, point + 1, point + 10, end)
+    distance = metre * spelled(text, start, point, end) + (billionths + 5) / 10
     are_digits(text, start, point)
       and (point == end or text.get(point) == '.' and are_digits(text, point + 1, end))
-      and millimetres == if is_negative { -length } else { length }
+      and length == if is_negative { -distance } else { distance }
   }
 }
 
 // A number's sign, eight digits, its point, eight more digits and the byte after them.
 const quick_bytes = 19
 
-// Handles a plain decimal, with no floats. It counts in hundred-millionths of a metre, and leaves
-// one that's near half a millimetre, where a float's own rounding may decide.
-inline fn quick_number(text: [u8], at: Size) -> (Millimetres, Size)? {
-  claim if result is some((millimetres, end)) {
-    rounds_to(text, at, end, millimetres) and end < text.size and not number_bytes.has(text[end])
+// Handles a plain decimal, with no floats. It leaves one with over eight places if a float's own
+// rounding may decide which way it goes.
+inline fn quick_number(text: [u8], at: Size) -> (Length, Size)? {
+  claim if result is some((length, end)) {
+    rounds_to(text, at, end, length) and end < text.size and not number_bytes.has(text[end])
   }
 
   // The JSON library doesn't say which float it reads, so this can't be proved.
@@ -142,7 +142,7 @@ inline fn quick_number(text: [u8], at: Size) -> (Millimetres, Size)? {
   count = count_digits(word)
   if count == 0 or (window[start] == '0' and count > 1) { return none }
 
-  var size = start + count, fraction = 0
+  var size = start + count, fraction = 0, rounds_up = false
   spec point = at + size
   if window[size] == '.' {
     decimals = window.load_le64(size + 1) ^ zeros
@@ -151,7 +151,10 @@ inline fn quick_number(text: [u8], at: Size) -> (Millimetres, Size)? {
     proof word_has_digits(text, point + 1, decimals, places)
     fraction = fraction_of(decimals, places)
     size += 1 + places
-    if places == 8 {
+    if places == 8 and window[size].is_digit() {
+      // Under 10,000 km, a float is out by less than 1 in the ninth place.
+      if count == 8 or window[size] is '4' | '5' { return none }
+      rounds_up = window[size] > '5'
       while text.get(at + size) is some(byte) and byte.is_digit() { size += 1 }
     }
 
@@ -159,16 +162,14 @@ inline fn quick_number(text: [u8], at: Size) -> (Millimetres, Size)? {
   }
 
   if number_bytes.has(try text.get(at + size)) { return none }
-  (thousandths, rest) = ((fraction + 50_000) / 100_000, (fraction + 50_000) % 100_000)
-  if not 100 <= rest < 99_900 { return none }
 
-  length = 1000 * whole_of(word, count) + thousandths
+  distance = metre * whole_of(word, count) + fraction + Int(rounds_up)
   proof {
     word_spells(text, at + start, count, at + size, word, count)
-    later_places_dont_round(text, point + 1, at + size)
+    ninth_place_rounds(text, point + 1, at + size)
   }
 
-  (try Millimetres.of(if is_negative { -length } else { length }), at + size)
+  (try Length.of(if is_negative { -distance } else { distance }), at + size)
 }
 
 // The words below have eight characters, the first in the lowest byte, each xored with '0'.

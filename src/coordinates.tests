@@ -8,13 +8,13 @@ fn shape_in(text: Str) -> Shape? {
   read(padded(text), edit at)
 }
 
-fn millimetres_in(text: Str) -> Int? {
+fn length_in(text: Str) -> Int? {
   var at: Size = 0
   number(padded(text), edit at)
 }
 
 test "a polygon, and a list of them" {
-  (a, b) = (Point { east: 1500, north: -2000 }, Point { east: 0, north: 4000 })
+  (a, b) = (Point { east: 3 * metre / 2, north: -2 * metre }, Point { east: 0, north: 4 * metre })
   expect shape_in(":[[[1.5,-2],[0,4,900]],[[0,4]]]")
     == Shape { polygons: [[[a, b], [b]]], is_multi: false }
   expect shape_in(" :\r\n\t[ [ [ [ 1.5 , -2 ] ] ] , [ [ [ 0 , 4 ] ] ] ]")
@@ -28,13 +28,13 @@ test "anything else is left to the library" {
     is none
 }
 
-test "numbers are rounded to millimetres, and have to be JSON's and on Earth" {
-  expect ["0", "-0.0", "12.3456", "-12.3454", "0.99999999999", "2e1", "0.0025", "40000000"].map(
-    text => millimetres_in(text)
-  ) == [0, 0, 12_346, -12_345, 1000, 20_000, 3, 40_000_000_000]
-  expect millimetres_in(
-    each("", "-", "01", "1.", ".5", "+1", "1e", "1.2.3", "40000001", "123456789")
-  ) is none
+test "numbers are rounded to eight places, and have to be JSON's and on Earth" {
+  expect ["0", "-0.0", "0.99999999999", "2e1", "40000000"].map(text => length_in(text))
+    == [0, 0, metre, 20 * metre, 40_000_000 * metre]
+  expect ["12.3456", "12.345678906", "-12.345678904", "0.000000025"].map(text => length_in(text))
+    == [1_234_560_000, 1_234_567_891, -1_234_567_890, 3]
+  expect length_in(each("", "-", "01", "1.", ".5", "+1", "1e", "1.2.3", "40000001", "123456789"))
+    is none
 }
 
 test "ordinary numbers take the quick way" {
@@ -45,11 +45,11 @@ fn any_digits(most: Int) -> Text {
   List.filled_by(Sim.below(most + 1), _ => "{Sim.below(10)}").join("")
 }
 
-test "the quick way agrees with floats, even near half a millimetre" (count: u8) {
+test "the quick way agrees with floats, even near a half of the eighth place" (count: u8) {
   for _ in 0..count {
-    near_half = sim.one_of(["", "", "5", "4999", "5000", "4989", "5010", "4999999", "5000000"])
-    decimals = "{Sim.below(1000).zero_pad(3)}{near_half}{any_digits(9)}"
-    fraction = sim.one_of(["", ".{any_digits(3)}", ".{decimals}", ".{decimals}"])
+    near_half = sim.one_of(["", "", "5", "4999", "5000", "3999", "6000", "4999999", "5000000"])
+    decimals = "{Sim.below(metre).zero_pad(8)}{near_half}{any_digits(9)}"
+    fraction = sim.one_of(["", ".{any_digits(8)}", ".{decimals}", ".{decimals}"])
     ending = sim.one_of([",", "]", " ", ":", "/", "é", "e1", "E-2", "-", "."])
     text = padded("{sim.one_of(["", "-"])}{any_digits(9)}{fraction}{ending}")
     trace(text)

@@ -1,5 +1,5 @@
 // Turns an area's forage into days of grazing.
-import ./grid { CellSize }
+import ./grid { CellSize, metre }
 import ./strip { Tally }
 
 pub type Head = Int where 0 <= it <= 100_000_000
@@ -34,8 +34,8 @@ pub spec fn lasts(days: Int, cells: Int, tally: Tally, terms: Terms) -> Bool {
 // The same, if the herd ate `share` percent of its daily need. Both sides are multiplied out, so
 // that nothing is rounded.
 pub spec fn lasts_at(share: Int, days: Int, cells: Int, tally: Tally, terms: Terms) -> Bool {
-  square_mm_per_hectare = 10_000_000_000
-  needed = days * terms.herd.daily_grams() * (tally.clear * square_mm_per_hectare * share)
+  hectare = (100 * metre) * (100 * metre)
+  needed = days * terms.herd.daily_grams() * (tally.clear * hectare * share)
   needed <= tally.forage * 1000 * (cells * terms.cell_size * terms.cell_size) * terms.eaten
 }
 
@@ -82,12 +82,27 @@ pub fn days_at(share: Percent, tally: Tally, terms: Terms) -> Int {
 fn whole_days(cells: Size, tally: Tally, terms: Terms, share: Percent = 100) -> Int {
   require tally.clear > 0
   claim result >= 0
-  claim lasts_at(share, result, cells, tally, terms)
-  claim not lasts_at(share, result + 1, cells, tally, terms)
+  claim every days: Int {
+    (days <= result) == lasts_at(share, days, cells, tally, terms)
+  }
 
-  // One percent of 1 kg/ha on a square millimetre is a billionth of a gram.
-  square_mm = i128(cells) * terms.cell_size * terms.cell_size
-  supply = tally.forage * square_mm * terms.eaten
-  daily_need = i128(terms.herd.daily_grams()) * share * tally.clear * (1_000_000_000 / 100)
+  // One percent of 1 kg/ha on a square metre is a thousandth of a gram.
+  surface = i128(cells) * terms.cell_size * terms.cell_size
+  supply = surface.mul_div(i128(tally.forage) * terms.eaten, tally.clear, :floor)
+    else panic("no area is larger than the Earth")
+  daily_need = i128(terms.herd.daily_grams()) * share * (1000 / 100 * metre * metre)
+  prove every days: Int {
+    (days <= supply / daily_need) == lasts_at(share, days, cells, tally, terms)
+  } by {
+    rounds_down_twice(surface * tally.forage * terms.eaten, tally.clear, daily_need, days)
+  }
+
   Int(supply / daily_need)
+}
+
+proof fn rounds_down_twice(n: Int, first: Int, second: Int, limit: Int) {
+  require n >= 0, first > 0, second > 0
+  claim (limit <= n / first / second) == (limit * second * first <= n)
+
+  prove (limit <= n / first / second) == (limit * second <= n / first)
 }

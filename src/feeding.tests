@@ -3,7 +3,7 @@ const terms = Terms {
   herd: Herd { cattle: 100, sheep: 0, goats: 0 },
   eaten: 50,
   min_clear: 60,
-  cell_size: 100_000,
+  cell_size: 100 * metre,
 }
 
 test "a herd's daily need" {
@@ -25,8 +25,13 @@ test "hidden ground is taken to be like the rest, until there's too much of it" 
 
 test "ten million hectares of 1 m cells don't overflow" {
   cells = 100_000_000_000
-  one_goat = Terms { ..terms, herd: Herd { cattle: 0, sheep: 0, goats: 1 }, cell_size: 1000 }
+  one_goat = Terms { ..terms, herd: Herd { cattle: 0, sheep: 0, goats: 1 }, cell_size: metre }
   expect estimate(Tally { clear: cells, forage: cells * 45_000 }, one_goat)?.days == 300_000_000_000
+}
+
+test "a cell's size counts to its eighth place" {
+  just_smaller = Terms { ..terms, cell_size: 100 * metre - 1 }
+  expect estimate(Tally { clear: 100, forage: 100_000 }, just_smaller)?.days == 79
 }
 
 test "a share of the herd gets its days from the grass, and not from the rounded days" {

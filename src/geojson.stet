@@ -2,7 +2,7 @@
 import json { Json }
 import ./areas { Area }
 import ./footprint { Footprint }
-import ./grid { Grid, Point, max_km_off }
+import ./grid { Grid, Point, in_metres, max_km_off }
 import ./mistake { mistake }
 import ./outline { Place, Ring, Run, times_in }
 import ./overlap
@@ -84,7 +84,7 @@ spec fn is_stray(rings: [Ring], place: Place, grid: Grid) -> Bool {
 pub data FarCorner { corner: Point }
 
 fn FarCorner.words(self) -> Text {
-  place = "east {F64(@corner.east) / 1000.0}, north {F64(@corner.north) / 1000.0}"
+  place = "east {in_metres(@corner.east)}, north {in_metres(@corner.north)}"
   "has a corner that's over {max_km_off} km off the grid, at {place}; is it in the grids' metres?"
 }
 

@@ -3,24 +3,33 @@ import ./cell
 import ./footprint { Bounds }
 import ./mistake { mistake }
 
-// Coordinates are whole millimetres, so that geometry is exact. None is longer than the equator.
-pub type Millimetres = Int where -40_000_000_000 <= it <= 40_000_000_000
+// Lengths count hundred-millionths of a metre, so that geometry is exact to eight decimal places.
+pub const metre = 100_000_000
+pub const equator = 40_000_000 * metre
+
+pub type Length = Int where -equator <= it <= equator
 
 // A smaller cell means that the grid is in degrees, and then its hectares would be wrong.
-pub type CellSize = Millimetres where it >= 1000
+pub type CellSize = Length where it >= metre
 
 // GDAL's limit on a grid's side.
 pub type Side = Int where 1 <= it < 1 << 31
 
-pub data Point { east: Millimetres, north: Millimetres }
+pub data Point { east: Length, north: Length }
 
 pub fn Point.from_metres(east: F64, north: F64) -> Point? {
-  Point { east: try millimetres(east), north: try millimetres(north) }
+  Point { east: try length_of(east), north: try length_of(north) }
 }
 
-pub fn millimetres(metres: F64) -> Millimetres? {
-  Millimetres.of(try (metres * 1000.0).round().to_int())
+// On Earth, a float is within 0.38 of a hundred-millionth of the decimal that it was read from, so
+// this gives back eight places exactly. Scaling the whole metres as a float would lose the eighth.
+pub fn length_of(metres: F64) -> Length? {
+  whole = try metres.to_int()
+  fraction = try ((metres - F64(whole)) * F64(metre)).round().to_int()
+  Length.of(try (try whole.checked_mul(metre)).checked_add(fraction))
 }
+
+pub fn in_metres(length: Length) -> F64 { F64(length) / F64(metre) }
 
 // `origin` is the centre of the cell at row 0 and column 0. Rows run south and columns run east.
 pub data Grid { rows: Side, columns: Side, origin: Point, cell_size: CellSize }
@@ -45,7 +54,7 @@ pub fn Grid.is_near(self, point: Point) -> Bool {
 
 // `offset` is from the centre of the first of these cells. Doubling keeps half a cell whole.
 fn Grid.is_near_cells(self, offset: Int, count: Side) -> Bool {
-  margin = 2 * max_km_off * 1_000_000
+  margin = 2 * max_km_off * 1000 * metre
   -margin <= 2 * offset + @cell_size <= 2 * i128(count) * @cell_size + margin
 }
 
@@ -59,7 +68,7 @@ pub fn Grid.cell_number(self, row: Int, column: Int) -> Int {
 // Says where a cell's centre is, in metres.
 pub fn Grid.place_words(self, row: Int, column: Int) -> Text {
   (east, north) = (@origin.east + column * @cell_size, @origin.north - row * @cell_size)
-  "east {east / 1000}, north {north / 1000}"
+  "east {east / metre}, north {north / metre}"
 }
 
 pub fn Grid.bounds(self) -> Bounds { Bounds { top: 0, bottom: @rows, left: 0, right: @columns } }
@@ -92,7 +101,7 @@ fn Header.side(self, key: Str) -> Side {
 }
 
 fn Header.cell_size(self, key: Str) -> CellSize {
-  if millimetres(@number(key)) is some(size) and size >= 1000 { return size }
+  if length_of(@number(key)) is some(size) and size >= metre { return size }
   fail mistake("{key} has to be in metres, and at least 1")
 }
 

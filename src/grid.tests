@@ -1,5 +1,6 @@
 import sim
 import ./cell { Mask, Reading }
+import ./fixtures
 
 const header_text = """
   BYTEORDER      I
@@ -21,8 +22,8 @@ const header_text = """
 const expected = Grid {
   rows: 3,
   columns: 4,
-  origin: Point { east: 300_005_000, north: 9_700_025_500 },
-  cell_size: 10_000,
+  origin: Point { east: 300_005 * metre, north: 9_700_025 * metre + metre / 2 },
+  cell_size: 10 * metre,
 }
 
 // Returns the complaint about the header once `key` has this value.
@@ -46,7 +47,8 @@ test "a grid that would be misread is refused" {
   expect refusal("NBANDS", "3") == "NBANDS has to be 1"
   expect refusal("NODATA", "9999") == "NODATA can't be told from a reading; use 0"
   expect refusal("XDIM", "0.00009") == "XDIM has to be in metres, and at least 1"
-  expect refusal("YDIM", "20") == "cells have to be square"
+  expect refusal("XDIM", "0.99999999") == "XDIM has to be in metres, and at least 1"
+  expect refusal("YDIM", each("20", "10.00000001")) == "cells have to be square"
   expect refusal("NROWS", "0") == "NROWS isn't a number of cells"
   expect refusal("NCOLS", "") == "NCOLS is missing"
   expect refusal("NCOLS", "4\nNCOLS 5") == "NCOLS is given twice"
@@ -72,13 +74,26 @@ test "a header is accepted just if its mark for no data can never be a clear rea
   expect found == if can_be_clear { none } else { some(expected) }
 }
 
+const west_edge = 300_000 * metre
+const east_edge = 300_040 * metre
+const south_edge = 9_700_000 * metre + metre / 2
+const north_edge = 9_700_030 * metre + metre / 2
+
 test "a point belongs to the cell around it" {
-  expect expected.cell_at(Point { east: 300_000_000, north: 9_700_030_500 }) == (0, 0)
-  expect expected.cell_at(Point { east: 300_039_999, north: 9_700_000_501 }) == (2, 3)
-  expect expected.cell_at(Point { east: 299_999_999, north: 9_700_025_000 }) is none
-  expect expected.cell_at(Point { east: 300_040_000, north: 9_700_025_000 }) is none
-  expect expected.cell_at(Point { east: 300_005_000, north: 9_700_030_501 }) is none
-  expect expected.cell_at(Point { east: 300_005_000, north: 9_700_000_500 }) is none
+  centre = expected.origin
+  expect expected.cell_at(Point { east: west_edge, north: north_edge }) == (0, 0)
+  expect expected.cell_at(Point { east: east_edge - 1, north: south_edge + 1 }) == (2, 3)
+  expect expected.cell_at(Point { ..centre, east: west_edge - 1 }) is none
+  expect expected.cell_at(Point { ..centre, east: east_edge }) is none
+  expect expected.cell_at(Point { ..centre, north: north_edge + 1 }) is none
+  expect expected.cell_at(Point { ..centre, north: south_edge }) is none
+}
+
+test "a number with eight places is read exactly, up to the far side of the Earth" (count: u8) {
+  for _ in 0..count {
+    length = sim.one_of([-1, 1]) * (Sim.below(40_000_000) * metre + Sim.below(metre))
+    expect length_of(fixtures.written(length).to_float() else panic("that's a number")) == length
+  }
 }
 
 test "a damaged header never panics" (position: u16, byte: u8) {
@@ -88,14 +103,14 @@ test "a damaged header never panics" (position: u16, byte: u8) {
 }
 
 test "a point is near up to 500 km past each edge, even past two at once" {
-  (west, east) = (300_000_000 - 500_000_000, 300_040_000 + 500_000_000)
-  (south, north) = (9_700_000_500 - 500_000_000, 9_700_030_500 + 500_000_000)
+  (west, east) = (west_edge - 500_000 * metre, east_edge + 500_000 * metre)
+  (south, north) = (south_edge - 500_000 * metre, north_edge + 500_000 * metre)
   (x, y) = (each(west - 1, west, east, east + 1), each(south - 1, south, north, north + 1))
   expect expected.is_near(Point { east: x, north: y })
     == (west <= x <= east and south <= y <= north)
 }
 
 test "the largest grid that a header can give is near the far side of the Earth" {
-  vast = Grid { ..expected, rows: (1 << 31) - 1, columns: (1 << 31) - 1, cell_size: 40_000_000_000 }
-  expect vast.is_near(Point { east: 40_000_000_000, north: -40_000_000_000 })
+  vast = Grid { ..expected, rows: (1 << 31) - 1, columns: (1 << 31) - 1, cell_size: equator }
+  expect vast.is_near(Point { east: equator, north: -equator })
 }

@@ -1,12 +1,13 @@
 import random
 import ./fixtures { date }
+import ./grid { metre }
 
 // Each cell is a hectare, so a forage of 1,000 on clear ground feeds this herd for a day.
 const terms = Terms {
   herd: feeding.Herd { cattle: 80, sheep: 0, goats: 0 },
   eaten: 50,
   min_clear: 60,
-  cell_size: 100_000,
+  cell_size: 100 * metre,
 }
 
 fn day(number: Int) -> Date {

@@ -1,7 +1,7 @@
 // Finds the cells that a boundary encloses.
 part proofs/outline
 
-import ./grid { CellSize, Grid, Point }
+import ./grid { CellSize, Grid, Point, equator }
 
 // The cells of one row in the columns `from..to`. They may lie off the grid.
 pub data Run { row: Int, from: Int, to: Int } where from < to
@@ -107,7 +107,7 @@ pub fn enclosed(rings: [Ring], grid: Grid) -> List<Run> {
 // `x` and `y` are east and south of the grid's origin. `row` is the first that isn't north of it.
 data Vertex { x: Offset, y: Offset, row: Offset }
 
-type Offset = Int where -80_000_000_000 <= it <= 80_000_000_000
+type Offset = Int where -2 * equator <= it <= 2 * equator
 
 inline fn Vertex.of(point: Point, grid: Grid) -> Vertex {
   y = grid.origin.north - point.north
@@ -253,20 +253,14 @@ fn row_starts(edges: [Edge], top: Int, bottom: Int) -> List<Int> {
   starts
 }
 
-// An edge that drops less than this, 16 km, has crossings that can be worked out in 64 bits.
-const max_short_drop = 1 << 24
-
 // Returns the row's first column whose centre is on the edge or east of it.
 inline fn Edge.column_at(self, row: Int, cell_size: CellSize) -> Int {
   claim if @top.y < @bottom.y { result == @exact_column(row, cell_size) }
 
   (run, drop) = (@bottom.x - @top.x, @bottom.y - @top.y)
   down = row * cell_size - @top.y
-  if drop < max_short_drop {
-    (@top.x * drop + run * down).ceil_div(drop * cell_size)
-  } else {
-    Int(-(-(i128(@top.x) * drop + i128(run) * down)).floor_div(i128(drop) * cell_size))
-  }
+  proof if drop > 0 { rounds_up_in_two_steps(@top.x, run * down, drop, cell_size) }
+  (@top.x + Int(-(-i128(run) * down).floor_div(drop))).ceil_div(cell_size)
 }
 
 // `columns` has all the row's crossings, in any order. Most rows have two.

@@ -1,12 +1,19 @@
+import ./grid { metre }
+
 // The centre of the cell at row r and column c is 2c metres east and 2r metres south of (0, 0), so
 // corners at whole metres often put a centre exactly on the line.
-const lattice = Grid { rows: 4, columns: 4, origin: Point { east: 0, north: 0 }, cell_size: 2000 }
+const lattice = Grid {
+  rows: 4,
+  columns: 4,
+  origin: Point { east: 0, north: 0 },
+  cell_size: 2 * metre,
+}
 
 type Metres = Int where -4 <= it <= 12
 type Corner = (Metres, Metres)
 
 fn ring_of(corners: [Corner]) -> Ring {
-  corners.map(((east, south)) => Point { east: east * 1000, north: -south * 1000 })
+  corners.map(((east, south)) => Point { east: east * metre, north: -south * metre })
 }
 
 fn times_covered(runs: [Run], row: Int, column: Int) -> Int {
@@ -61,17 +68,17 @@ test "long edges and far-apart rings give what the plain version does" (
   origin: Point,
   size: u32,
 ) {
-  coarse = Grid { ..lattice, origin, cell_size: 500_000_000 + Int(size) }
+  coarse = Grid { ..lattice, origin, cell_size: 500_000 * metre + 100_001 * Int(size) }
   expect enclosed(rings, coarse) == plain_enclosed(rings, coarse)
 }
 
-test "an edge on either side of the longest short one, at the far side of the Earth" {
-  (far, drop) = (40_000_000_000, max_short_drop + each(-1, 0))
-  remote = Grid { ..lattice, origin: Point { east: -far, north: 0 }, cell_size: 1_000_000 }
+test "a shallow edge and a steep one, at the far side of the Earth" {
+  drop = each(17_000 * metre, equator)
+  remote = Grid { ..lattice, origin: Point { east: -equator, north: 0 }, cell_size: 1000 * metre }
   ring: Ring = [
-    Point { east: far, north: 0 },
-    Point { east: -far, north: -drop },
-    Point { east: far, north: -drop },
+    Point { east: equator, north: 0 },
+    Point { east: -equator, north: -drop },
+    Point { east: equator, north: -drop },
   ]
   expect enclosed([ring], remote) == plain_enclosed([ring], remote)
 }

@@ -8,6 +8,7 @@ import ./columns { Table }
 import ./feeding { Herd, Terms }
 import ./frame { Frame }
 import ./grass { LeftOut, TooOld }
+import ./grid
 import ./moves { Plan, Shortage, Spell }
 import ./picture
 import ./survey { Findings }
@@ -165,7 +166,7 @@ fn Report.plan_entry(self, spell: Spell, column: PlanColumn) -> Text {
 }
 
 fn Report.explanation(self) -> Text {
-  cell_metres = F64(@terms.cell_size) / 1000.0
+  cell_metres = (grid.in_metres(@terms.cell_size) * 1000.0).round() / 1000.0
   daily_kg = F64(@terms.herd.daily_grams()) / 1000.0
   samples = @calibration.sample_count
   var text = """

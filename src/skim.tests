@@ -1,12 +1,17 @@
 import sim
 import system { FakeDisk }
 import ./fixtures { box, collection, feature, polygon }
-import ./grid { Point }
+import ./grid { Point, metre }
 import ./outline { Run }
 
 with Fs, Disk, FileInfo, FileControl = FakeDisk.new()
 
-const ground = Grid { rows: 4, columns: 4, origin: Point { east: 0, north: 0 }, cell_size: 100_000 }
+const ground = Grid {
+  rows: 4,
+  columns: 4,
+  origin: Point { east: 0, north: 0 },
+  cell_size: 100 * metre,
+}
 
 fn skimmed(bytes: [u8], piece_size: PieceSize) -> List<Feature>? {
   io.save("areas.geojson", bytes, durable: false)

@@ -37,9 +37,9 @@ proof fn word_spells(text: [u8], at: Int, size: Int, end: Int, word: u64, count:
   if size > 0 { word_spells(text, at, size - 1, end, word, count) }
 }
 
-proof fn later_places_dont_round(text: [u8], from: Int, end: Int) {
+proof fn ninth_place_rounds(text: [u8], from: Int, end: Int) {
   require end <= from or are_digits(text, from, end)
-  claim (spelled(text, from, from + 8, end) + 50_000) / 100_000
-    == (spelled(text, from, from + 4, end) + 5) / 10
+  claim (spelled(text, from, from + 9, end) + 5) / 10
+    == spelled(text, from, from + 8, end) + Int(from + 8 < end and text[from + 8] >= '5')
   claim if end <= from { spelled(text, from, from + 8, end) == 0 }
 }

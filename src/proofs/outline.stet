@@ -24,6 +24,20 @@ proof fn rounds_up(n: Int, divisor: Int, limit: Int) {
   claim (n.ceil_div(divisor) <= limit) == (n <= limit * divisor)
 }
 
+proof fn rounds_up_in_two_steps(x: Int, n: Int, first: Int, second: Int) {
+  require first > 0, second > 0
+  claim (x - (-n).floor_div(first)).ceil_div(second) == (x * first + n).ceil_div(first * second)
+
+  halfway = x + n.ceil_div(first)
+  (in_two, in_one) = (halfway.ceil_div(second), (x * first + n).ceil_div(first * second))
+  rounds_up(halfway, second, in_two)
+  rounds_up(n, first, in_two * second - x)
+  rounds_up(x * first + n, first * second, in_two)
+  rounds_up(x * first + n, first * second, in_one)
+  rounds_up(n, first, in_one * second - x)
+  rounds_up(halfway, second, in_one)
+}
+
 proof fn column_is_exact(
   edge: Edge,
   row: Int,
