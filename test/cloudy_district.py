@@ -15,6 +15,8 @@ ROWS, COLUMNS, DAYS = 150, 8000, [20, 18, 17, 12, 9, 5, 2]
 TODAY, CATTLE, HEAVIEST = 21, 20, 3584
 PLACE = "ULXMAP 0\nULYMAP 0\nXDIM 10\nYDIM 10\n"
 HEADER = f"BYTEORDER I\nNBITS 16\nNROWS {ROWS}\nNCOLS {COLUMNS}\n{PLACE}"
+METRE = 10**8
+CELL = 10 * METRE
 LEVELS = [1, 4, 7]
 HIDING = [(3001, 6500), (200, 1199), (0, 3000), (600, 10_001)]
 
@@ -43,13 +45,13 @@ def draw_scenes(rng):
 
 
 def draw_rings(rng):
-    """Returns quadrilaterals in millimetres, side by side. Some reach off the grid."""
+    """Returns quadrilaterals to eight places of a metre, side by side. Some reach off the grid."""
     rings = []
     for left in range(-100, COLUMNS, 330):
         top = rng.randrange(-20, ROWS - 20)
         corners = [(left, top), (left + 160, top), (left + 160, top + 60), (left, top + 60)]
         moved = [(x + rng.uniform(0, 160), y + rng.uniform(0, 50)) for x, y in corners]
-        rings.append([(round(x * 10_000), round(-y * 10_000)) for x, y in moved])
+        rings.append([(round(x * CELL), round(-y * CELL)) for x, y in moved])
     return rings
 
 
@@ -57,11 +59,11 @@ def cells_in(ring):
     """Yields the cells from whose centres a ray going west meets an odd number of edges."""
     edges = [sorted(pair, key=lambda corner: -corner[1]) for pair in zip(ring, ring[1:] + ring[:1])]
     easts, norths = zip(*ring)
-    for row in range(-max(norths) // 10_000, -min(norths) // 10_000 + 1):
-        y = -row * 10_000
+    for row in range(-max(norths) // CELL, -min(norths) // CELL + 1):
+        y = -row * CELL
         crossing = [(a, b) for a, b in edges if b[1] < y <= a[1]]
-        for column in range(min(easts) // 10_000, max(easts) // 10_000 + 1):
-            x = column * 10_000
+        for column in range(min(easts) // CELL, max(easts) // CELL + 1):
+            x = column * CELL
             met = [(a[1] - y) * (b[0] - a[0]) <= (x - a[0]) * (a[1] - b[1]) for a, b in crossing]
             if sum(met) % 2:
                 yield row, column
@@ -104,7 +106,7 @@ def check(seed):
             Path(f"district/scenes/2027-01-{day:02}-{name}.hdr").write_text(HEADER)
     features = []
     for name, ring in zip(expected, rings):
-        geometry = {"type": "Polygon", "coordinates": [[[x / 1000, y / 1000] for x, y in ring]]}
+        geometry = {"type": "Polygon", "coordinates": [[[x / METRE, y / METRE] for x, y in ring]]}
         features.append({"properties": {"name": name}, "geometry": geometry})
     Path("district/areas.geojson").write_text(json.dumps({"features": features}))
     Path("district/reserves.csv").write_text(f"area,from,to\n{best},2027-01-01,\n")
