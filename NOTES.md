@@ -1,10 +1,11 @@
 # Notes
 
 ## Open questions
-- With `--at` and `--until`, may staying on bring a shortage forward, if it adds no short day? For
-  now it may not, since a plan's shortage comes as late as it can.
-- Should a herd that's in an unknown area be told that it "has to leave"? For now it is, by rules 2
-  and 10, though there may be grass under the cloud.
+- Should a heading of reserves.csv that only ends in a date be a mistake too? For now it isn't. So
+  if `from` is the first column, a reserve with no end that's joined to the heading can still be
+  lost, as in `from,to,area,note2027-01-01,,River Flats`.
+- Should a heading such as 1/2/27 count as a date? For now only one that's written as in 2027-01-01
+  does, since reserves.csv takes no other dates.
 
 ## Rules that must always hold
 1. An area that the committee has reserved is never suggested, and no suggested stay runs into a
@@ -24,6 +25,7 @@
 11. A plan never leaves the herd short for more days than it has to be.
 12. `--at` never changes the map, the table of areas or the notes at the report's end.
 13. Nothing in a row of reserves.csv is passed over unless it has a heading of its own.
+14. A cell is in an area just when its centre is, by the files' numbers to eight places.
 
 ## Other rules
 - An area may be suggested for the days before its reserve begins, and the suggestion says when that
@@ -35,7 +37,7 @@
 - Scenes mustn't be changed during a run, and scenes/ can't be a link out of the folder.
 - A `crs` in areas.geojson isn't read, so boundaries and plots in another datum are shifted without
   a word.
-- A cell is in an area if its centre is. A centre on a border goes to the area east or south of it.
+- A cell whose centre is on a border goes to the area east or south of it.
 - A polygon's first ring is its boundary, and the others are holes. A hole is an error if it has a
   cell that's outside the boundary or in another hole.
 - A corner that's too far off the grid is refused before any of its area's cells are worked out. The
@@ -63,21 +65,24 @@
   plan's end leave no time to use them.
 - The share of the herd that could be fed may count on an area whose Days is 0 for the whole herd,
   and on hidden ground. The line on hidden ground is only about the plan that's printed.
-- With `--at`, the herd can't stay in an area that's reserved that day or unknown.
-- `--at` never changes which of a plan's days are fed. The first stay ends early if a later day
-  needs that, so the herd may have to leave an area that has grass, and may come back to it.
+- With `--at`, the herd can't stay in an area that's reserved that day or unknown. It "has to
+  leave", with no reason given.
+- `--at` never changes which of a plan's days are fed, so staying on never brings a shortage
+  forward. The first stay ends early if a later day needs that, so the herd may have to leave an
+  area that has grass, and may come back to it.
 - A wrong `--at` is refused as soon as the areas have been read, before any mistake in reserves.csv
   or grass.csv.
 - Names match whatever their case. A reserve for an unknown area, a missing reserves.csv and a
   misnamed .bil file are errors. So is a scene that lacks a header, or lacks a grid that's needed.
   Other files in scenes/, such as a .tif, are passed over.
 - A name is the same throughout a report. Invisible direction marks are left out of it, and other
-  characters that aren't safe to print become U+FFFD. Those marks still count when names are matched.
+  characters that aren't safe to print become U+FFFD. Those marks still count when names are
+  matched.
 - A CSV cell with both a line break and a comma is an error, since a stray quote may have joined
   several rows.
-- A heading of reserves.csv only counts as a date if all of it is one, written as in 2027-01-01.
-  Spaces alone are blank. In grass.csv, other columns are passed over even if they have no heading.
-- Cells have to be square and at least 1 m across, and grids little-endian. A header's NODATA
+- In reserves.csv, a cell or a heading that's only spaces is blank. In grass.csv, other columns are
+  passed over even if they have no heading.
+- Cells have to be at least 1 m across, to eight places, and grids little-endian. A header's NODATA
   or NODATA_value can't be from 1 to 10,000.
 - A character of the map shows the area that has most of it, and is hidden unless over half of it is
   clear. Areas after the 62nd share the mark `*`.

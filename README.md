@@ -83,7 +83,10 @@ Suggested: Dry Wells, for about 25 days, until its reserve begins.
   has to leave, to use Dry Wells before its reserve begins.
 
 ## A survey's folder
-All coordinates are in metres, in the grids' own projection, such as UTM.
+All coordinates are in metres, in the grids' own projection, such as UTM. Corners, plots, and a
+header's place and cell size count as written, to eight decimal places. Any further places are
+rounded, up or down. Cells have to be square, and the scenes on one grid, to those eight places. The
+report prints a cell's size to three places at most.
 
 | File | What it holds |
 |-|-|
@@ -120,6 +123,11 @@ if output was lost, or 141 if its reader went away.
   may eat an area's whole share just before its reserve begins.
 - Only a weight that's far from the fit is pointed out. Smaller slips pass, as may any among very
   few measurements.
+- A measurement that's repeated counts twice.
+- Mixed-up red and infrared bands aren't noticed, and nor is a boundary that crosses itself.
+- Scenes that are dated after the report, or are in a subfolder, are passed over silently.
+- A corner that's meant to be on another area's side has to be on it to eight places. If a cell's
+  centre falls in the sliver between them, the areas overlap, or that cell is in neither.
 - A mistyped corner that's within 500 km of the grid still passes for real ground.
 - Scenes mustn't be changed during a run, or the report may mix their old and new readings.
 - It won't follow a link that leads out of the survey's folder, such as a scenes/ that's on another
@@ -182,16 +190,13 @@ reserves.csv is only tested.
 - One is picked out to be checked just when the line misses some used measurement by over twice
   their mean weight. It's the one that's missed by most, and the first of equals.
 
-**The boundaries,** after their corners have been rounded to the millimetre
+**The boundaries,** once their corners and the grid have been read to eight decimal places
 - An area has just the cells whose centres are inside its boundary and in none of its holes. Where a
   line crosses itself, ground that it goes round twice is outside it.
 - A corner that's too far off the grid is always refused, before its area's cells are worked out. No
   corner on the grid counts as too far off. That the limit is 500 km is only tested.
 - A hole is only refused if it has a cell that's outside the boundary or in another hole.
 - No cell is in two areas, or twice in one, and areas are only refused as overlapping if one is.
-
-The rounding can matter where one area has a corner partway along another's side. Areas that only
-touch may then be refused as overlapping, or a cell on their border may be in neither.
 
 src/cell.stet has the plain integer rules, and src/ground.stet says how those add up over an area.
 
@@ -202,8 +207,10 @@ src/cell.stet has the plain integer rules, and src/ground.stet says how those ad
   how much each animal eats.
 - That each area gets its own corners from areas.geojson. The program's quick reader is compared
   with the JSON library on generated and damaged files. Just three of its steps are proved: cutting
-  the file into pieces with no byte lost or repeated, rounding a plain decimal to the millimetre,
+  the file into pieces with no byte lost or repeated, reading most plain decimals to eight places,
   and pairing the names and the shapes that it finds in order.
+- That all other corners, the plots and the headers are read exactly to eight places, and which cell
+  a plot is in. test/bricks.py checks that adjoining areas share out their cells, at any angle.
 - That the fast and the plain way of finding a boundary's cells split them into the same runs, and
   which overlap or corner a refusal names.
 - That the plain rules for greenness and forage are the ones under "How it estimates".
@@ -217,6 +224,7 @@ src/cell.stet has the plain integer rules, and src/ground.stet says how those ad
   test/year_plan.py checks and times a year's plans for 2,500 areas in the built program.
 - Matching the measurements with readings, leaving out those that are dated after the report, which
   of them are named, and fitting the line to them. Every estimate of grass rests on that line.
+- That "Check line …" is printed, and gives the right line of grass.csv.
 - The table's kg/ha, which of equal stays is suggested, the map, and the printed words and dates.
 
 The tests also compare a survey with a cell-by-cell model, with up to seven scenes and with gaps
