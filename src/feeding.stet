@@ -103,6 +103,4 @@ fn whole_days(cells: Size, tally: Tally, terms: Terms, share: Percent = 100) -> 
 proof fn rounds_down_twice(n: Int, first: Int, second: Int, limit: Int) {
   require n >= 0, first > 0, second > 0
   claim (limit <= n / first / second) == (limit * second * first <= n)
-
-  prove (limit <= n / first / second) == (limit * second <= n / first)
 }
