@@ -121,6 +121,9 @@ if output was lost, or 141 if its reader went away.
 - In a plan, moves take no time, grass doesn't regrow and the herd is never split. It knows nothing
   of distance or water, and may move the herd every day. It doesn't look for the fewest moves, and
   may eat an area's whole share just before its reserve begins.
+- A heading of reserves.csv is a date only if all of it is one, written as in 2027-01-01. So if
+  `from` is the first column, a reserve with no end can be lost when its row is joined to the
+  heading, as in `from,to,area,note2027-01-01,,River Flats`.
 - Only a weight that's far from the fit is pointed out. Smaller slips pass, as may any among very
   few measurements.
 - A measurement that's repeated counts twice.
