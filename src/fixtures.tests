@@ -31,8 +31,15 @@ pub fn collection(features: [Text]) -> Text {
 }
 
 // Cells are a hectare each, and the grid's north-west corner is at east 0, north 10,000.
-pub fn header(rows: Int, columns: Int) -> Text {
-  "BYTEORDER I\nNBITS 16\nNROWS {rows}\nNCOLS {columns}\nULXMAP 50\nULYMAP 9950\nXDIM 100\nYDIM 100"
+pub const hectare_cells = placed_at("50", "9950", "100")
+
+// The lines of a header that give the first cell's centre and the cells' size, in metres.
+pub fn placed_at(east: Str, north: Str, cell_size: Str, cell_height: Str? = none) -> Text {
+  "ULXMAP {east}\nULYMAP {north}\nXDIM {cell_size}\nYDIM {cell_height else cell_size}"
+}
+
+pub fn header(rows: Int, columns: Int, place: Str = hectare_cells) -> Text {
+  "BYTEORDER I\nNBITS 16\nNROWS {rows}\nNCOLS {columns}\n{place}"
 }
 
 // Writes so many hundred-millionths of a metre as metres, in any of the ways that a file may.
@@ -60,9 +67,8 @@ fn any_length(from_metres: Int, to_metres: Int) -> Int {
 }
 
 pub fn Placing.header(self, rows: Int, columns: Int) -> Text {
-  place = "ULXMAP {written(@east)}\nULYMAP {written(@north)}"
-  sizes = "XDIM {written(@cell_size)}\nYDIM {written(@cell_size)}"
-  "BYTEORDER I\nNBITS 16\nNROWS {rows}\nNCOLS {columns}\n{place}\n{sizes}"
+  place = placed_at(written(@east), written(@north), written(@cell_size), written(@cell_size))
+  header(rows, columns, place)
 }
 
 // What a letter in a picture of a scene stands for. With a digit d, the greenness is 128 d.
@@ -71,46 +77,43 @@ pub fn red_and_infrared(letter: u8) -> (u16, u16) {
     'C' => (6000, 6500)  // cloud
     'S' => (200, 800)    // shadow, which looks green
     '_' => (0, 0)        // no data
+    'w' => (1124, 1892)  // the plains' grass, from the poorest to the richest
+    'x' => (1124, 2404)
+    'y' => (1124, 2916)
+    'z' => (1124, 3684)
     else => (u16(2000 - 250 * Int(letter - '0')), u16(2000 + 250 * Int(letter - '0')))
   }
 }
 
 // The four files of a scene. `picture` has a word for each row, and a letter for each cell.
-pub fn scene_files(day: Str, picture: Str) -> List<(Text, List<u8>)> {
+pub fn scene_files(day: Str, picture: Str, place: Str = hectare_cells) -> List<(Text, List<u8>)> {
   rows = picture.words().list()
-  var red = List<u8>(), infrared = List<u8>()
-  for row in rows {
-    for letter in row.bytes {
-      red.put_le16(red_and_infrared(letter).0)
-      infrared.put_le16(red_and_infrared(letter).1)
-    }
-  }
-
-  text = header(rows.size, rows[0].size).into_bytes()
-  [
-    ("survey/scenes/{day}-red.bil", red),
-    ("survey/scenes/{day}-infrared.bil", infrared),
-    ("survey/scenes/{day}-red.hdr", text),
-    ("survey/scenes/{day}-infrared.hdr", text),
-  ]
+  cells = rows.join("").bytes.map(letter => red_and_infrared(letter))
+  header_text = header(rows.size, rows[0].size, place)
+  band_files(day, header_text, cells.map(cell => cell.0), cells.map(cell => cell.1))
 }
 
-pub fn save_scene(day: Str, picture: Str) {
-  io.make_folders("survey/scenes")
-  for (name, bytes) in scene_files(day, picture) {
-    io.save("survey/scenes/{name.trim_prefix("survey/scenes/")}", bytes)
-  }
-}
-
-// Saves a scene that's one row of these readings, and opens it.
-pub fn scene_of(red: [u16], infrared: [u16]) -> Scene {
-  io.make_folders("row/scenes", durable: false)
+fn band_files(day: Str, header_text: Str, red: [u16], infrared: [u16]) -> List<(Text, List<u8>)> {
+  var files = List<(Text, List<u8>)>()
   for (band, values) in [("red", red), ("infrared", infrared)] {
     var bytes = List<u8>()
     for value in values { bytes.put_le16(value) }
-    io.save("row/scenes/2027-01-01-{band}.bil", bytes, durable: false)
-    io.save("row/scenes/2027-01-01-{band}.hdr", header(1, values.size), durable: false)
+    files.push(("{day}-{band}.bil", bytes))
+    files.push(("{day}-{band}.hdr", copy header_text.bytes))
   }
 
-  Archive.list("row", date("2027-01-01")).open(date("2027-01-01"))
+  files
+}
+
+fn save_in_scenes(files: [(Text, List<u8>)]) {
+  io.make_folders("survey/scenes", durable: false)
+  for (name, bytes) in files { io.save("survey/scenes/{name}", bytes, durable: false) }
+}
+
+pub fn save_scene(day: Str, picture: Str) { save_in_scenes(scene_files(day, picture)) }
+
+// Saves a scene that's one row of these readings, and opens it.
+pub fn scene_of(red: [u16], infrared: [u16]) -> Scene {
+  save_in_scenes(band_files("2027-01-01", header(1, red.size), red, infrared))
+  Archive.list("survey", date("2027-01-01")).open(date("2027-01-01"))
 }

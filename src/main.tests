@@ -6,31 +6,47 @@ import server/scenarios {
   CommandResult, read_file, remove_file, run_command, start_command, write_file,
 }
 import ./cell { KgPerHectare }
-import ./fixtures { box, collection, polygon, scene_files }
+import ./fixtures { box, collection, hectare_cells, placed_at, polygon, scene_files }
+
+// Runs the test's steps on a machine that has no survey yet.
+fn play(steps: fn()) { scenarios.run(main, autostart: false, steps) }
+
+fn write_scene(day: Str, picture: Str, place: Str = hectare_cells) {
+  for (name, bytes) in scene_files(day, picture, place) {
+    write_file("survey/scenes/{name}", bytes)
+  }
+}
+
+fn write_areas(features: [Text]) { write_file("survey/areas.geojson", collection(features)) }
+
+fn write_reserves(rows: [Str]) {
+  write_file("survey/reserves.csv", "area,from,to\n{rows.join("\n")}")
+}
+
+fn write_measurements(rows: Str) {
+  write_file("survey/grass.csv", "date,east,north,kg_per_ha\n{rows}")
+}
 
 // There are three areas side by side, of four hectares each. The measurements make the digit d
 // stand for 500 d kg/ha, and ten cattle eat 62.5 kg a day.
-fn with_survey(scene: fn()) {
-  scenarios.run(main, autostart: false, () => {
-    for (name, bytes) in scene_files("2027-01-05", "1C66CC 1166C5") { write_file(name, bytes) }
-    for (name, bytes) in scene_files("2026-12-26", "2326CS C246S3") { write_file(name, bytes) }
-    write_file("survey/areas.geojson", collection([
+fn with_survey(steps: fn()) {
+  measurements = """
+    2027-01-04,50,9950,500
+    2027-01-04,250,9950,3000
+    2027-01-04,450,9950,2000
+    2027-01-04,550,9850,2500
+    """
+  play(() => {
+    write_scene("2027-01-05", "1C66CC 1166C5")
+    write_scene("2026-12-26", "2326CS C246S3")
+    write_areas([
       polygon("Plain", box(0, 9800, 200, 10_000)),
       polygon("Calves", box(200, 9800, 400, 10_000)),
       polygon("Hill", box(400, 9800, 600, 10_000)),
-    ]))
-    write_file("survey/reserves.csv", "area,from,to\nCalves,2027-01-01,2027-01-31\n")
-    write_file(
-      "survey/grass.csv",
-      """
-        date,east,north,kg_per_ha
-        2027-01-04,50,9950,500
-        2027-01-04,250,9950,3000
-        2027-01-04,450,9950,2000
-        2027-01-04,550,9850,2500
-        """,
-    )
-    scene()
+    ])
+    write_reserves(["Calves,2027-01-01,2027-01-31"])
+    write_measurements(measurements)
+    steps()
   })
 }
 
@@ -91,7 +107,7 @@ test "the suggestion follows the reserves and the scenes' age" with scenarios {
     expect run("--on 2027-02-05").stdout.contains("No suggestion")
     expect row_of("Calves", "--on 2027-02-05") == "Calves 4 0 4 - - unknown - yes"
 
-    write_file("survey/reserves.csv", "area,from,to\nCalves,2027-02-16,\n")
+    write_reserves(["Calves,2027-02-16,"])
     expect row_of("Calves", "--on 2027-01-07").ends_with("96 96 to 2027-02-15")
     expect run("--on 2027-01-07").stdout
       .contains("Suggested: Calves, for about 40 days, until its reserve begins.")
@@ -100,7 +116,7 @@ test "the suggestion follows the reserves and the scenes' age" with scenarios {
 
 test "a suggestion tells of a reserve that begins just after the grass runs out" with scenarios {
   with_survey(() => {
-    write_file("survey/reserves.csv", "area,from,to\nCalves,2027-04-14,\n")
+    write_reserves(["Calves,2027-04-14,"])
     expect run("--on 2027-01-07").stdout
       .contains("Suggested: Calves, for about 96 days. Its reserve begins on 2027-04-14.\n")
   })
@@ -113,7 +129,7 @@ test "a reserved area is only suggested before its reserve, and with a warning" 
   from = fixtures.date("2027-01-07").plus_days(days_ahead) else panic("that's near 2027")
   to = from.plus_days(length) else panic("that's near 2027")
   with_survey(() => {
-    write_file("survey/reserves.csv", "area,from,to\nPlain,2020-01-01,\nCalves,{from},{to}\n")
+    write_reserves(["Plain,2020-01-01,", "Calves,{from},{to}"])
     lines = run("--on 2027-01-07").stdout.lines()
     suggestion = lines.first_where(line => line.starts_with("Suggested: ")) else ""
     if days_ahead > 0 {
@@ -134,7 +150,7 @@ fn add_measurements(rows: Str) {
 
 test "a past season's grass doesn't add to today's days" with scenarios {
   with_survey(() => {
-    for (name, bytes) in scene_files("2024-01-05", "1C66CC 1166C5") { write_file(name, bytes) }
+    write_scene("2024-01-05", "1C66CC 1166C5")
     add_measurements("2024-01-04,50,9950,1500\n2024-01-04,250,9950,9000\n2024-01-04,550,9850,7500")
     expect row_of("Plain", "--on 2027-01-07") == "Plain 4 4 0 12 750 24 24 yes"
   })
@@ -162,7 +178,7 @@ test "measurements that are too old are counted, and change nothing else" (
 
   with_survey(() => {
     // A blank row in place of each old one keeps the others' line numbers.
-    var all = "date,east,north,kg_per_ha\n", only_recent = copy all
+    var all = "", only_recent = ""
     for plot in plots + usable {
       age = max_age + plot.days_over
       day = fixtures.date("2027-01-07").plus_days(-age) else panic("that's near 2027")
@@ -172,13 +188,15 @@ test "measurements that are too old are counted, and change nothing else" (
 
       is_unneeded = age > max(max_age + 10, 30)
       for (name, bytes) in scene_files("{day}", "1266C5 1166C5") {
-        if name.ends_with(".hdr") or plot.has_grids or not is_unneeded { write_file(name, bytes) }
+        if name.ends_with(".hdr") or plot.has_grids or not is_unneeded {
+          write_file("survey/scenes/{name}", bytes)
+        }
       }
     }
 
-    write_file("survey/grass.csv", only_recent)
+    write_measurements(only_recent)
     without = run(options)
-    write_file("survey/grass.csv", all)
+    write_measurements(all)
     expect not (without.stdout + without.stderr).contains(" old is left out")
     expect not (without.stdout + without.stderr).contains(" old are left out")
     expect without.exit_code <= 1
@@ -212,15 +230,15 @@ test "a measurement that's too old still has to be well formed" with scenarios {
 
 test "mistakes name their file, and exit with 1" with scenarios {
   with_survey(() => {
-    write_file("survey/grass.csv", "date,east,north,kg_per_ha\n2027-01-04,36.1,-2.5,500")
+    write_measurements("2027-01-04,36.1,-2.5,500")
     reason = "are needed, not 0; line 2 is left out, as it's off the grid"
     expect run("--on 2027-01-07")
       == refused(1, "grass.csv: 3 measurements on clear ground {reason}")
 
-    write_file("survey/reserves.csv", "area,from,to\nCalfs,2027-01-01,\n")
+    write_reserves(["Calfs,2027-01-01,"])
     expect run("--on 2027-01-07") == refused(1, "reserves.csv: line 2: no area is called Calfs")
 
-    write_file("survey/areas.geojson", collection([]))
+    write_areas([])
     expect run("--on 2027-01-07") == refused(1, "areas.geojson: there are no areas")
   })
 }
@@ -254,23 +272,16 @@ test "with no date, the report is for today" with scenarios {
 // One area, which goes `reach` metres each way from the middle of nine cells. All but
 // two of those have the heaviest grass that can be measured.
 fn write_square_survey(cell_size: Int, reach: Int) {
-  place = "ULXMAP {-cell_size}\nULYMAP {cell_size}\nXDIM {cell_size}\nYDIM {cell_size}"
-  header = "BYTEORDER I\nNBITS 16\nNROWS 3\nNCOLS 3\n{place}".into_bytes()
-  for (name, bytes) in scene_files("2027-01-05", "147 777 777") {
-    write_file(name, if name.ends_with(".hdr") { header } else { bytes })
-  }
-
+  write_scene("2027-01-05", "147 777 777", placed_at("{-cell_size}", "{cell_size}", "{cell_size}"))
   weights = [(-1, 49_000), (0, 49_500), (1, 50_000)]
   rows = weights.map(((column, kg)) => "2027-01-05,{column * cell_size},{cell_size},{kg}\n")
-  write_file("survey/grass.csv", "date,east,north,kg_per_ha\n{rows.join("")}")
-  write_file("survey/reserves.csv", "area,from,to\n")
-  write_file("survey/areas.geojson", collection([
-    polygon("All", box(-reach, -reach, reach, reach)),
-  ]))
+  write_measurements(rows.join(""))
+  write_reserves([])
+  write_areas([polygon("All", box(-reach, -reach, reach, reach))])
 }
 
 test "an area that's larger than the Earth is a mistake, and no crash" with scenarios {
-  scenarios.run(main, autostart: false, () => {
+  play(() => {
     write_square_survey(39_000_000, 40_000_000)
     expect run_command("survey --on 2027-01-07 --goats 1 --eaten 100")
       == refused(1, "areas.geojson: All is larger than the Earth; is it in the grids' metres?")
@@ -288,7 +299,7 @@ test "any area that's near the grid and fits on the Earth gets a report, and no 
 ) with scenarios {
   drawn = min(cells * cell_size, 40_000_000)
   furthest = 3 * cell_size / 2 + 500_000
-  scenarios.run(main, autostart: false, () => {
+  play(() => {
     for reach in [drawn, min(drawn, furthest)] {
       write_square_survey(cell_size, reach)
       side = (reach / cell_size + reach.ceil_div(cell_size)) * cell_size
@@ -299,37 +310,29 @@ test "any area that's near the grid and fits on the Earth gets a report, and no 
   })
 }
 
-// Two areas of four cells, each 1 km across, with the same readings on each of these days.
-fn with_two_plains(days: [Str], measurements: [Str], scene: fn()) {
-  place = "ULXMAP 180500.0\nULYMAP 9789500.0\nXDIM 1000.0\nYDIM 1000.0"
-  header = "BYTEORDER I\nLAYOUT BIL\nNROWS 2\nNCOLS 4\nNBANDS 1\nNBITS 16\n{place}\n"
-  bands: List<(Text, List<u16>)> = [
-    ("red", List.filled(8, u16(1124))),
-    ("infrared", [1892, 2404, 2916, 3684, 1892, 2404, 2916, 2916]),
-  ]
+const kilometre_cells = placed_at("180500.0", "9789500.0", "1000.0")
+const plain_names: List<Text> = ["West Plain", "East Ridge", "River Flats", "Dry Wells"]
 
-  scenarios.run(main, autostart: false, () => {
-    for (band, values) in bands {
-      var bytes = List<u8>()
-      for value in values { bytes.put_le16(value) }
-      for day in days {
-        write_file("survey/scenes/{day}-{band}.bil", bytes)
-        write_file("survey/scenes/{day}-{band}.hdr", header)
-      }
-    }
-
-    write_plains(box(180_000, 9_788_000, 182_000, 9_790_000), east_edge: 184_000)
-    write_file("survey/reserves.csv", "area,from,to\n")
-    write_file("survey/grass.csv", "date,east,north,kg_per_ha\n{measurements.join("\n")}\n")
-    scene()
+// The first `count` of four areas side by side, each of two cells by two. They would feed 600
+// cattle for 29, 53, 53 and 21 days.
+fn with_plains(count: Size, reserved: [Str], steps: fn()) {
+  play(() => {
+    write_plains_scene("2027-01-03")
+    write_areas(List.filled_by(count, i => plain(i)))
+    write_reserves(reserved)
+    write_measurements(this_season)
+    steps()
   })
 }
 
-fn write_plains(west_plain: Str, east_edge: Int) {
-  write_file("survey/areas.geojson", collection([
-    polygon("West Plain", west_plain),
-    polygon("East Ridge", box(182_000, 9_788_000, east_edge, 9_790_000)),
-  ]))
+fn write_plains_scene(day: Str, picture: Str = "wxyzyzww wxyyyyww") {
+  write_scene(day, picture, kilometre_cells)
+}
+
+// The plain that's at this position from the west, under its own name or another.
+fn plain(position: Size, name: Str? = none) -> Text {
+  west = 180_000 + 2000 * position
+  polygon(name else plain_names[position], box(west, 9_788_000, west + 2000, 9_790_000))
 }
 
 const this_season = """
@@ -370,7 +373,9 @@ test "a past season is left out, and needs no grids, unless the limit takes it i
     3 measurements over 90 days old are left out.
 
     """
-  with_two_plains(["2027-01-03", "2024-01-03"], [this_season, past_season], () => {
+  with_plains(2, [], () => {
+    write_plains_scene("2024-01-03")
+    add_measurements(past_season)
     expect plains_report() == CommandResult { stdout }
 
     both = plains_report("--max-grass-age 1101").stdout
@@ -396,7 +401,9 @@ test "a measurement of 90 days counts, and one of 91 doesn't" with scenarios {
     Line 7 of grass.csv is left out, as it's off the grid.
 
     """
-  with_two_plains(["2027-01-03", "2026-10-07"], [this_season, others], () => {
+  with_plains(2, [], () => {
+    write_plains_scene("2026-10-07")
+    add_measurements(others)
     printed = plains_report().stdout
     expect printed.contains("Suggested: East Ridge, for about 54 days.")
     expect printed.ends_with(ending)
@@ -406,7 +413,9 @@ test "a measurement of 90 days counts, and one of 91 doesn't" with scenarios {
 test "if no line fits, the error counts the measurements that are too old" with scenarios {
   too_few = this_season.lines()[1..].join("\n")
   reason = "are needed, not 2; 3 measurements over 90 days old are left out"
-  with_two_plains(["2027-01-03", "2024-01-03"], [too_few, past_season], () => {
+  with_plains(2, [], () => {
+    write_plains_scene("2024-01-03")
+    write_measurements("{too_few}\n{past_season}")
     expect plains_report() == refused(1, "grass.csv: 3 measurements on clear ground {reason}")
   })
 }
@@ -414,8 +423,8 @@ test "if no line fits, the error counts the measurements that are too old" with 
 test "a mistyped corner is refused" with scenarios {
   mistyped = "[[180000, 9790000], [182000, 9790000], [182000, 9788000], [180000, 978800]]"
   problem = "has a corner that's over 500 km off the grid, at east 180000, north 978800"
-  with_two_plains(["2027-01-03"], [this_season], () => {
-    write_plains(mistyped, east_edge: 184_000)
+  with_plains(2, [], () => {
+    write_areas([polygon("West Plain", mistyped), plain(1)])
     expect plains_report()
       == refused(1, "areas.geojson: West Plain {problem}; is it in the grids' metres?")
   })
@@ -423,64 +432,37 @@ test "a mistyped corner is refused" with scenarios {
 
 test "ground that's up to 500 km off the grid is hidden, and a metre more is refused"
     with scenarios {
-  west_plain = box(180_000, 9_788_000, 182_000, 9_790_000)
-  with_two_plains(["2027-01-03"], [this_season], () => {
-    write_plains(west_plain, east_edge: 684_000)
+  with_plains(2, [], () => {
+    write_plains_scene("2027-01-03", "wxyz wxyy")  // The grid ends at east 184,000.
+    write_areas([plain(0), polygon("East Ridge", box(182_000, 9_788_000, 684_000, 9_790_000))])
     printed = plains_report().stdout
     expect printed.contains("B  East Ridge  1,004      4   1,000    4      -  unknown     -  yes\n")
     expect printed.contains("Suggested: West Plain, for about 29 days.")
 
-    write_plains(west_plain, east_edge: 684_001)
+    write_areas([plain(0), polygon("East Ridge", box(182_000, 9_788_000, 684_001, 9_790_000))])
     outcome = plains_report()
     expect outcome.exit_code == 1 and outcome.stderr.contains("off the grid, at east 684001, ")
   })
 }
 
-const plain_names: List<Text> = ["West Plain", "East Ridge", "River Flats", "Dry Wells"]
+// A report's paragraphs are its title, its maps, its table, what it proposes, and its notes.
+const proposal_at = 3
 
-// The first `count` of four areas, which would feed 600 cattle for 29, 53, 53 and 21 days.
-fn with_plains(count: Size, reserved: [Str], scene: fn()) {
-  with_two_plains([], [this_season], () => {
-    write_wide_scene(cloudy_cells: [])
-    write_file("survey/areas.geojson", collection(List.filled_by(count, i => {
-      polygon(plain_names[i], box(180_000 + 2000 * i, 9_788_000, 182_000 + 2000 * i, 9_790_000))
-    })))
-
-    write_file("survey/reserves.csv", "area,from,to\n{reserved.join("\n")}")
-    scene()
-  })
+fn paragraphs_for(options: Str) -> List<Text> {
+  run_command("survey --on 2027-01-07 {options}").stdout.split_text("\n\n").map(each => copy each)
 }
 
-fn write_wide_scene(cloudy_cells: [Int]) {
-  place = "ULXMAP 180500.0\nULYMAP 9789500.0\nXDIM 1000.0\nYDIM 1000.0"
-  header = "BYTEORDER I\nLAYOUT BIL\nNROWS 2\nNCOLS 8\nNBANDS 1\nNBITS 16\n{place}\n"
-  north: List<u16> = [1892, 2404, 2916, 3684, 2916, 3684, 1892, 1892]
-  south: List<u16> = [1892, 2404, 2916, 2916, 2916, 2916, 1892, 1892]
-  bands: List<(Text, List<u16>, u16)> = [
-    ("red", List.filled(16, u16(1124)), 5988),
-    ("infrared", north + south, 6500),
-  ]
-
-  for (band, values, cloud) in bands {
-    var bytes = List<u8>()
-    for at, value in values {
-      bytes.put_le16(if cloudy_cells.has(at) { cloud } else { value })
-    }
-
-    write_file("survey/scenes/2027-01-03-{band}.bil", bytes)
-    write_file("survey/scenes/2027-01-03-{band}.hdr", header)
-  }
+// Expects one more option to put these lines in place of the suggestion or the plan, and to leave
+// the rest of the report as it is.
+fn expect_proposal(options: Str, one_more: Str, proposal: Str) {
+  var paragraphs = paragraphs_for(options)
+  paragraphs[proposal_at] = proposal
+  expect run_command("survey --on 2027-01-07 {options} {one_more}")
+    == CommandResult { stdout: paragraphs.join("\n\n") }
 }
 
-// Expects the usual report, with this plan in place of its suggestion.
 fn expect_plan(until: Str, plan: Str, cattle: Int = 600) {
-  command = "survey --on 2027-01-07 --cattle {cattle}"
-  usual = run_command(command).stdout
-  suggestion = usual.lines()
-      .first_where(line => line.starts_with("Suggested: ") or line.starts_with("No suggestion: "))
-    else panic("a report has one or the other")
-  expect run_command("{command} --until {until}")
-    == CommandResult { stdout: usual.replace(suggestion, "Plan to {until}\n{plan}") }
+  expect_proposal("--cattle {cattle}", "--until {until}", "Plan to {until}\n{plan}")
 }
 
 test "a plan uses an area before its reserve begins" with scenarios {
@@ -566,7 +548,7 @@ test "a plan counts the days beyond an area's Seen, over all its stays" with sce
     The plan counts on hidden ground for 1 day.
     """
   with_plains(3, ["East Ridge,2027-02-07,2027-02-07"], () => {
-    write_wide_scene(cloudy_cells: [4, 5, 11])
+    write_plains_scene("2027-01-03", "wxyzCCww wxyCyyww")
     expect_plan("2027-03-18", plan)
     expect not plains_report("--until 2027-03-17").stdout.contains("The plan")
   })
@@ -600,7 +582,7 @@ test "a plan that's short counts the unknown areas, reserved or not" with scenar
     The plan leaves out 1 unknown area.
     """
   with_plains(4, ["Dry Wells,2026-01-01,", each("", "River Flats,2026-01-01,")], () => {
-    write_wide_scene(cloudy_cells: [4, 5, 11])
+    write_plains_scene("2027-01-03", "wxyzCCww wxyCyyww")
     expect_plan("2027-04-16", plan)
     expect plains_report("--until 2027-04-16 --min-clear 80").stdout
       .contains("The plan leaves out 2 unknown areas.\n")
@@ -618,12 +600,8 @@ test "no share of the herd is fed on a day when everything is reserved" with sce
   with_plains(2, reserved, () => expect_plan("2027-01-07", plan))
 }
 
-// Expects the usual report, with these lines in place of its suggestion or its plan.
 fn expect_from(name: Str, options: Str, proposal: Str) {
-  command = "survey --on 2027-01-07 {options}"
-  var paragraphs = run_command(command).stdout.split_text("\n\n").map(each => copy each)
-  paragraphs[3] = proposal
-  expect run_command("{command} --at '{name}'") == CommandResult { stdout: paragraphs.join("\n\n") }
+  expect_proposal(options, "--at '{name}'", proposal)
 }
 
 test "the herd's own area is suggested, however its name is typed" with scenarios {
@@ -697,14 +675,14 @@ test "the herd has to leave an area that lacks a day's grass" with scenarios {
 
 // Expects the usual report, with one more line.
 fn expect_to_leave(name: Str, options: Str) {
-  usual = plains_report(options).stdout.split_text("\n\n").list()[3]
+  usual = paragraphs_for("--cattle 600 {options}")[proposal_at]
   expect_from(name, "--cattle 600 {options}", "The herd has to leave {name}.\n{usual}")
 }
 
 test "the herd has to leave a reserved or an unknown area, even with nowhere to go" with scenarios {
   reserved = ["West Plain,2027-01-07,2027-01-07", each("", "East Ridge,2027-01-01,")]
   with_plains(3, reserved, () => {
-    write_wide_scene(cloudy_cells: [4, 5])
+    write_plains_scene("2027-01-03", "wxyzCCww wxyyyyww")
     expect_to_leave(each("West Plain", "River Flats"), each("", "--until 2027-03-31"))
   })
 }
@@ -738,8 +716,7 @@ test "the herd leaves early, or at once, if its grass is needed later" with scen
 test "the herd's area is named as in the table, with nothing that's unsafe to print"
     with scenarios {
   with_plains(1, [], () => {
-    ring = box(180_000, 9_788_000, 182_000, 9_790_000)
-    write_file("survey/areas.geojson", collection([polygon(`Ol\u001bé\u200e 2`, ring)]))
+    write_areas([plain(0, name: `Ol\u001bé\u200e 2`)])
     printed = plains_report("--at 'OL\u{1b}É\u{200e} 2'").stdout
     expect printed.contains("\nA  Ol\u{fffd}é 2  ")
     expect printed.contains("\nThe herd can stay in Ol\u{fffd}é 2.\n")
@@ -790,8 +767,7 @@ test "a direction mark in a name doesn't garble the suggestion" with scenarios {
   with_plains(2, [], () => {
     usual = plains_report()
     expect usual.stdout.contains("Suggested: East Ridge, for about 53 days.")
-    written = read_file("survey/areas.geojson") else panic("the survey has one")
-    write_file("survey/areas.geojson", written.replace("East Ridge", `East\u200f Ridge`))
+    write_areas([plain(0), plain(1, name: `East\u200f Ridge`)])
     expect plains_report() == usual
   })
 }
@@ -819,10 +795,9 @@ test "a name is as the table has it, throughout the report" (drawn: Name) with s
   })
 }
 
-// Eight measurements on the wide scene, of which the third has this weight.
+// Eight measurements on the plains, of which the third has this weight.
 fn write_eight_plots(before_third: Str, third: Int) {
   rows = """
-    date,east,north,kg_per_ha
     2027-01-02,180500.0,9789500.0,400
     2027-01-02,181500.0,9789500.0,700{before_third}
     2027-01-02,182500.0,9789500.0,{third}
@@ -832,7 +807,7 @@ fn write_eight_plots(before_third: Str, third: Int) {
     2027-01-02,182500.0,9788500.0,950
     2027-01-02,185500.0,9789500.0,1250
     """
-  write_file("survey/grass.csv", rows)
+  write_measurements(rows)
 }
 
 test "a weight that's far from the fit is named, and still used" with scenarios {
@@ -863,39 +838,23 @@ test "a weight isn't named until it's missed by over twice the mean" with scenar
   })
 }
 
-// Replaces the scene with one whose rows are all alike, and whose red is the same throughout.
-fn write_striped_scene(place: Str, rows: Size, infrared: [u16]) {
-  header = "BYTEORDER I\nNBITS 16\nNROWS {rows}\nNCOLS {infrared.size}\n{place}\n"
-  for (band, values) in [
-    ("red", List.filled(infrared.size, u16(1124))),
-    ("infrared", copy infrared),
-  ] {
-    var bytes = List<u8>()
-    for _ in 0..rows {
-      for value in values { bytes.put_le16(value) }
-    }
-
-    write_file("survey/scenes/2027-01-03-{band}.bil", bytes)
-    write_file("survey/scenes/2027-01-03-{band}.hdr", header)
-  }
-}
-
 test "a corner partway along a common border changes nothing" with scenarios {
-  plots = [
-    "2027-01-02,180050.0,9786950.0,400",
-    "2027-01-02,181050.0,9786950.0,700",
-    "2027-01-02,182950.0,9786950.0,1200",
-  ]
-
+  plots = """
+    2027-01-02,180050.0,9786950.0,400
+    2027-01-02,181050.0,9786950.0,700
+    2027-01-02,182950.0,9786950.0,1200
+    """
   (west, east, corner) = ("[180000, 9786000]", "[183000, 9787000]", "[181500.0012, 9786500.0004], ")
-  with_two_plains([], plots, () => {
-    infrared = List.filled_by(30, column => [u16(1892), 2404, 2916, 3684][column / 8])
-    write_striped_scene("ULXMAP 180050.0\nULYMAP 9786950.0\nXDIM 100.0\nYDIM 100.0", 10, infrared)
+  play(() => {
+    place = placed_at("180050.0", "9786950.0", "100.0")
+    write_scene("2027-01-03", "wwwwwwwwxxxxxxxxyyyyyyyyzzzzzz ".repeat(10), place)
+    write_reserves([])
+    write_measurements(plots)
     reports = [("", ""), (corner, ""), ("", corner)].map(((in_north, in_south)) => {
-      write_file("survey/areas.geojson", collection([
+      write_areas([
         polygon("North", "[{west}, {in_north}{east}, [180000, 9787000], {west}]"),
         polygon("South", "[{west}, [183000, 9786000], {east}, {in_south}{west}]"),
-      ]))
+      ])
       plains_report()
     })
 
@@ -907,19 +866,19 @@ test "a corner partway along a common border changes nothing" with scenarios {
 
 // One row of poor and rich cells in turn, with a plot in each of the first two and at these easts.
 fn report_on_row(cell_size: Str, count: Size, plots: (Str, Str), area: (Str, Str)) -> Text {
-  infrared = List.filled_by(count, column => if column % 2 == 0 { u16(1892) } else { 3684 })
-  write_striped_scene("ULXMAP 0\nULYMAP 0\nXDIM {cell_size}\nYDIM {cell_size}", 1, infrared)
+  write_scene("2027-01-03", "wz".repeat(count / 2), placed_at("0", "0", cell_size))
   weights = [("0", 300), (cell_size, 1200), (plots.0, 300), (plots.1, 1200)]
   rows = weights.map(((east, kg)) => "2027-01-03,{east},0,{kg}\n")
-  write_file("survey/grass.csv", "date,east,north,kg_per_ha\n{rows.join("")}")
+  write_measurements(rows.join(""))
   ring = "[[{area.0}, -0.5], [{area.1}, -0.5], [{area.1}, 0.5], [{area.0}, 0.5]]"
-  write_file("survey/areas.geojson", collection([polygon("East", ring)]))
+  write_areas([polygon("East", ring)])
+  write_reserves([])
   run_command("survey --on 2027-01-07 --goats 1").stdout
 }
 
 test "a wide grid's cells are where its header says, to the far side" with scenarios {
   exact_fit = "Greenness fits 4 grass measurements to about 0 kg/ha.\n"
-  with_two_plains([], [], () => {
+  play(() => {
     short = report_on_row("1.00049", 1200, ("1150.5635", "1199.58751"), ("1100", "1199.8"))
     expect short.contains("A  East    100    100       0    4    750     5     5  yes\n")
     expect short.contains("A cell is 1 m across.") and short.ends_with(exact_fit)

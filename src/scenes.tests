@@ -71,9 +71,9 @@ table Fate   | ending: Str? {
 test "a scene with any of its four files is used, or there's no report" {
   fates = [each(Fate.all), each(Fate.all), each(Fate.all), each(Fate.all)]
   save_scene("2027-01-02", "44")
-  for i, (path, bytes) in fixtures.scene_files("2027-01-06", "11") {
+  for i, (name, bytes) in fixtures.scene_files("2027-01-06", "11") {
     ending = fates[i].ending else continue
-    io.save("survey/scenes/{path.trim_prefix("survey/scenes/")}{ending}", bytes)
+    io.save("survey/scenes/{name}{ending}", bytes)
   }
 
   newest: Date? = list_and_open()[0].date catch _ { none }
