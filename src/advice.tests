@@ -1,19 +1,12 @@
-import ./fixtures { date }
-import ./grid { metre }
-
-const terms = Terms {
-  herd: feeding.Herd { cattle: 80, sheep: 0, goats: 0 },
-  eaten: 50,
-  min_clear: 60,
-  cell_size: 100 * metre,
-}
+import ./fixtures { date, terms_for }
 
 fn feeds_for(days: Size) -> Tally { Tally { clear: 10, forage: days * 1000 } }
 
 fn reserve(area: Size, from: Str) -> Reserve { Reserve { area, from: date(from), to: none } }
 
 fn suggested(tallies: [Tally], reserved: [Reserve], start: Size? = none) -> (Int, Int)? {
-  suggestion = try advise(tallies, reserved, date("2027-01-07"), terms, start).suggestion
+  suggestion =
+    try advise(tallies, reserved, date("2027-01-07"), terms_for(cattle: 80), start).suggestion
   (suggestion.area, suggestion.days)
 }
 

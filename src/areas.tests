@@ -1,5 +1,5 @@
 import system { FakeDisk }
-import ./fixtures { any_placing, box, collection, feature, polygon }
+import ./fixtures { Far, Hair, any_placing, box, collection, feature, polygon }
 import ./grid { Point, metre }
 import ./mistake { Mistake }
 import ./outline { Run }
@@ -133,8 +133,6 @@ test "a corner is refused just when it's over 500 km off the grid, in any ring" 
 }
 
 type Near = Int where 0 <= it <= 4
-type Hair = Int where -1 <= it <= 1
-type Far = Int where 0 <= it <= 10_980
 
 // It's at a cell's centre, or a hundred-millionth of a metre from it.
 data Corner { row: Near, column: Near, east: Hair, north: Hair }

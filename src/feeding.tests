@@ -1,10 +1,7 @@
-// Each cell is a hectare, and the herd eats 625 kg a day.
-const terms = Terms {
-  herd: Herd { cattle: 100, sheep: 0, goats: 0 },
-  eaten: 50,
-  min_clear: 60,
-  cell_size: 100 * metre,
-}
+import ./fixtures { terms_for }
+
+// The herd eats 625 kg a day.
+const terms = terms_for(cattle: 100)
 
 test "a herd's daily need" {
   expect Herd { cattle: 2, sheep: 3, goats: 5 }.daily_grams() == 18_500

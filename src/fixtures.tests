@@ -1,13 +1,22 @@
-// Builds a survey's files, for tests.
+// What several modules' tests share: a survey's files, and some values to try.
 import io
 import sim
 import time { Date }
 import ./areas { Area }
+import ./feeding { Herd, Terms }
 import ./footprint { Footprint }
+import ./grid { metre }
 import ./outline { Run }
 import ./scenes { Archive, Scene }
 
 pub fn date(text: Str) -> Date { Date.parse(text) else panic("that's a date") }
+
+// Each cell is a hectare, and the herd takes half of the grass. So a forage of 1,000 on clear
+// ground feeds 80 cattle for a day.
+pub fn terms_for(cattle: Int) -> Terms {
+  herd = Herd { cattle, sheep: 0, goats: 0 }
+  Terms { herd, eaten: 50, min_clear: 60, cell_size: 100 * metre }
+}
 
 // Each run is a row, and the columns that it goes from and to.
 pub fn area_of(name: Str, runs: [(Int, Int, Int)]) -> Area {
@@ -48,6 +57,12 @@ pub fn written(length: Int) -> Text {
   plain = "{sign}{length.abs() / 100_000_000}.{(length.abs() % 100_000_000).zero_pad(8)}"
   sim.one_of([plain, plain.without_trailing_zeros(), "{plain}000", "{length}e-8"])
 }
+
+// A hundred-millionth of a metre either way, or nothing.
+pub type Hair = Int where -1 <= it <= 1
+
+// A row or a column, as far as the other side of a Sentinel-2 tile.
+pub type Far = Int where 0 <= it <= 10_980
 
 // A grid's numbers, in hundred-millionths of a metre.
 pub data Placing { east: Int, north: Int, cell_size: Int }

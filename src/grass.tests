@@ -1,5 +1,5 @@
 import system { FakeDisk }
-import ./fixtures { any_placing, date, save_scene, written }
+import ./fixtures { Far, any_placing, date, save_scene, written }
 import ./grid { Grid }
 
 with Fs, Disk, FileInfo, FileControl = FakeDisk.new()
@@ -86,8 +86,6 @@ test "a measurement isn't lost between two ditto marks" {
 test "a note beside a measurement needs no heading" {
   expect parse("date,east,north,kg_per_ha,,2027-01-11\n2027-01-11,50,50,1,wet,").size == 1
 }
-
-type Far = Int where 0 <= it <= 10_980
 
 test "a plot is in the cell around it, by the files' eight places" (row: Far, column: Far) {
   placing = any_placing()

@@ -1,21 +1,12 @@
 import random
-import ./fixtures { date }
-import ./grid { metre }
-
-// Each cell is a hectare, so a forage of 1,000 on clear ground feeds this herd for a day.
-const terms = Terms {
-  herd: feeding.Herd { cattle: 80, sheep: 0, goats: 0 },
-  eaten: 50,
-  min_clear: 60,
-  cell_size: 100 * metre,
-}
+import ./fixtures { date, terms_for }
 
 fn day(number: Int) -> Date {
   date("2027-01-07").plus_days(number) else panic("that's near 2027")
 }
 
 fn plan_for(day_count: Size, tallies: [Tally], reserved: [Reserve] = []) -> Plan {
-  Season { tallies, reserved, today: day(0), terms }.plan(day(day_count - 1))
+  Season { tallies, reserved, today: day(0), terms: terms_for(cattle: 80) }.plan(day(day_count - 1))
 }
 
 test "each share from none to 99% is found, even where the whole herd gets no day" {
@@ -43,8 +34,7 @@ test "the share that's fed is the most cattle in a hundred whose own plan is nev
   })
 
   plans = List.filled_by(100, at => {
-    herd = feeding.Herd { cattle: at + 1, sheep: 0, goats: 0 }
-    Season { tallies, reserved, today: day(0), terms: Terms { ..terms, herd } }.plan(day(11))
+    Season { tallies, reserved, today: day(0), terms: terms_for(cattle: at + 1) }.plan(day(11))
   })
 
   most_cattle = plans.find_last_where(each => each.fed_days == 12).map(at => at + 1)

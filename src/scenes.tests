@@ -1,5 +1,5 @@
 import system { FakeDisk }
-import ./fixtures { Placing, any_placing, date, header, save_scene, written }
+import ./fixtures { Hair, Placing, any_placing, date, header, save_scene, written }
 import ./mistake { Mistake }
 
 with Fs, Disk, FileInfo, FileControl = FakeDisk.new()
@@ -87,8 +87,6 @@ test "the grids of a scene that's too old to be used may be deleted" {
   for band in Band.all { io.remove("survey/scenes/2026-01-02-{band.name}.bil") }
   expect list_and_open().map(scene => scene.date) == [date("2027-01-06")]
 }
-
-type Hair = Int where -1 <= it <= 1
 
 test "cells have to be square, and the scenes on one grid, to eight places" (
   east: Hair,
