@@ -6,61 +6,14 @@ import server/scenarios {
   CommandResult, read_file, remove_file, run_command, start_command, write_file,
 }
 import ./cell { KgPerHectare }
-import ./fixtures { box, collection, hectare_cells, placed_at, polygon, scene_files }
+import ./end_to_end/surveys {
+  plain, plains_report, refused, row_of, run, this_season, with_plains, with_survey, write_areas,
+  write_measurements, write_plains_scene, write_reserves, write_scene,
+}
+import ./fixtures { box, placed_at, polygon, scene_files }
 
 // Runs the test's steps on a machine that has no survey yet.
-fn play(steps: fn()) { scenarios.run(main, autostart: false, steps) }
-
-fn write_scene(day: Str, picture: Str, place: Str = hectare_cells) {
-  for (name, bytes) in scene_files(day, picture, place) {
-    write_file("survey/scenes/{name}", bytes)
-  }
-}
-
-fn write_areas(features: [Text]) { write_file("survey/areas.geojson", collection(features)) }
-
-fn write_reserves(rows: [Str]) {
-  write_file("survey/reserves.csv", "area,from,to\n{rows.join("\n")}")
-}
-
-fn write_measurements(rows: Str) {
-  write_file("survey/grass.csv", "date,east,north,kg_per_ha\n{rows}")
-}
-
-// There are three areas side by side, of four hectares each. The measurements make the digit d
-// stand for 500 d kg/ha, and ten cattle eat 62.5 kg a day.
-fn with_survey(steps: fn()) {
-  measurements = """
-    2027-01-04,50,9950,500
-    2027-01-04,250,9950,3000
-    2027-01-04,450,9950,2000
-    2027-01-04,550,9850,2500
-    """
-  play(() => {
-    write_scene("2027-01-05", "1C66CC 1166C5")
-    write_scene("2026-12-26", "2326CS C246S3")
-    write_areas([
-      polygon("Plain", box(0, 9800, 200, 10_000)),
-      polygon("Calves", box(200, 9800, 400, 10_000)),
-      polygon("Hill", box(400, 9800, 600, 10_000)),
-    ])
-    write_reserves(["Calves,2027-01-01,2027-01-31"])
-    write_measurements(measurements)
-    steps()
-  })
-}
-
-fn run(options: Str) -> CommandResult { run_command("survey --cattle 10 {options}") }
-
-// Returns an area's line of the table, with single spaces and without its mark.
-fn row_of(name: Str, options: Str) -> Text {
-  line = run(options).stdout.lines().first_where(line => line.contains("{name}  ")) else return ""
-  line.words().list()[1..].join(" ")
-}
-
-fn refused(exit_code: u8, message: Str) -> CommandResult {
-  CommandResult { exit_code, stderr: "grazing-days: {message}\n" }
-}
+pub fn play(steps: fn()) { scenarios.run(main, autostart: false, steps) }
 
 test "the whole report" with scenarios {
   stdout = """
@@ -310,46 +263,11 @@ test "any area that's near the grid and fits on the Earth gets a report, and no 
   })
 }
 
-const kilometre_cells = placed_at("180500.0", "9789500.0", "1000.0")
-const plain_names: List<Text> = ["West Plain", "East Ridge", "River Flats", "Dry Wells"]
-
-// The first `count` of four areas side by side, each of two cells by two. They would feed 600
-// cattle for 29, 53, 53 and 21 days.
-fn with_plains(count: Size, reserved: [Str], steps: fn()) {
-  play(() => {
-    write_plains_scene("2027-01-03")
-    write_areas(List.filled_by(count, i => plain(i)))
-    write_reserves(reserved)
-    write_measurements(this_season)
-    steps()
-  })
-}
-
-fn write_plains_scene(day: Str, picture: Str = "wxyzyzww wxyyyyww") {
-  write_scene(day, picture, kilometre_cells)
-}
-
-// The plain that's at this position from the west, under its own name or another.
-fn plain(position: Size, name: Str? = none) -> Text {
-  west = 180_000 + 2000 * position
-  polygon(name else plain_names[position], box(west, 9_788_000, west + 2000, 9_790_000))
-}
-
-const this_season = """
-  2027-01-02,180500.0,9789500.0,400
-  2027-01-02,181500.0,9789500.0,700
-  2027-01-02,183500.0,9789500.0,1200
-  """
-
 const past_season = """
   2024-01-02,180500.0,9789500.0,1200
   2024-01-02,181500.0,9789500.0,2100
   2024-01-02,183500.0,9789500.0,3600
   """
-
-fn plains_report(options: Str = "") -> CommandResult {
-  run_command("survey --on 2027-01-07 --cattle 600 {options}")
-}
 
 test "a past season is left out, and needs no grids, unless the limit takes it in" with scenarios {
   stdout = """
@@ -442,274 +360,6 @@ test "ground that's up to 500 km off the grid is hidden, and a metre more is ref
     write_areas([plain(0), polygon("East Ridge", box(182_000, 9_788_000, 684_001, 9_790_000))])
     outcome = plains_report()
     expect outcome.exit_code == 1 and outcome.stderr.contains("off the grid, at east 684001, ")
-  })
-}
-
-// A report's paragraphs are its title, its maps, its table, what it proposes, and its notes.
-const proposal_at = 3
-
-fn paragraphs_for(options: Str) -> List<Text> {
-  run_command("survey --on 2027-01-07 {options}").stdout.split_text("\n\n").map(each => copy each)
-}
-
-// Expects one more option to put these lines in place of the suggestion or the plan, and to leave
-// the rest of the report as it is.
-fn expect_proposal(options: Str, one_more: Str, proposal: Str) {
-  var paragraphs = paragraphs_for(options)
-  paragraphs[proposal_at] = proposal
-  expect run_command("survey --on 2027-01-07 {options} {one_more}")
-    == CommandResult { stdout: paragraphs.join("\n\n") }
-}
-
-fn expect_plan(until: Str, plan: Str, cattle: Int = 600) {
-  expect_proposal("--cattle {cattle}", "--until {until}", "Plan to {until}\n{plan}")
-}
-
-test "a plan uses an area before its reserve begins" with scenarios {
-  plan = """
-    From        To          Days  Left  Area
-    2027-01-07  2027-01-26    20     9  West Plain
-    2027-01-27  2027-03-17    50     3  East Ridge
-    The herd is fed for 70 of 70 days.
-    """
-  with_plains(2, ["West Plain,2027-01-27,"], () => expect_plan("2027-03-17", plan))
-}
-
-test "a plan's equal stays go to the most unused days, and then to the first area" with scenarios {
-  plan = """
-    From        To          Days  Left  Area
-    2027-01-07  2027-02-28    53     0  East Ridge
-    2027-03-01  2027-03-10    10    43  River Flats
-    The herd is fed for 63 of 63 days.
-    """
-  with_plains(4, [], () => expect_plan("2027-03-10", plan))
-}
-
-test "a plan leaves an area early, to come back when there's nowhere else" with scenarios {
-  reserved = [
-    "West Plain,2027-02-01,2027-02-10",
-    "East Ridge,2027-01-01,2027-01-09",
-    "East Ridge,2027-03-01,",
-  ]
-
-  plan = """
-    From        To          Days  Left  Area
-    2027-01-07  2027-01-15     9    20  West Plain
-    2027-01-16  2027-02-28    44     9  East Ridge
-    2027-03-01  2027-03-20    20     0  West Plain
-    The herd is fed for 73 of 73 days.
-    """
-  with_plains(2, reserved, () => expect_plan("2027-03-20", plan))
-}
-
-test "a plan can end 365 days ahead" with scenarios {
-  reserved = ["East Ridge,2027-06-01,2027-06-30", "West Plain,2028-01-07,"]
-  plan = """
-    From        To          Days   Left  Area
-    2027-01-07  2028-01-06   365  1,398  West Plain
-    2028-01-07  2028-01-07     1  3,211  East Ridge
-    The herd is fed for 366 of 366 days.
-    """
-  with_plains(2, reserved, () => expect_plan("2028-01-07", plan, cattle: 10))
-}
-
-test "a plan that would end before today or too far ahead is a wrong option" with scenarios {
-  with_plains(2, [], () => {
-    for until in ["2028-01-08", "2027-01-06", "0001-01-01", "9999-12-31"] {
-      for folder in ["survey", "missing"] {
-        expect run_command("{folder} --on 2027-01-07 --cattle 600 --until {until}")
-          == refused(2, "--until has to be from 2027-01-07 to 365 days later")
-      }
-    }
-
-    for until in ["2027-02-30", "30", ""] {
-      outcome = plains_report("--until {until}")
-      expect outcome.exit_code == 2 and outcome.stdout == "" and outcome.stderr.contains("--until")
-    }
-  })
-}
-
-test "with no date, a plan begins today" with scenarios {
-  with_plains(2, [], () => {
-    _ = tasks.sleep(fixtures.date("2027-03-20").start_of_day() + 12h - Clock.now())
-    expect run("--max-age 90 --until 2027-03-20").stdout.contains(" fed for 1 of 1 day.\n")
-    expect run("--max-age 90 --until 2028-03-19").stdout.contains(" fed for 366 of 366 days.\n")
-    expect run("--until 2027-03-19").exit_code == 2
-  })
-}
-
-test "a plan counts the days beyond an area's Seen, over all its stays" with scenarios {
-  plan = """
-    From        To          Days  Left  Area
-    2027-01-07  2027-02-06    31    23  East Ridge
-    2027-02-07  2027-03-07    29     0  West Plain
-    2027-03-08  2027-03-18    11    12  East Ridge
-    The herd is fed for 71 of 71 days.
-    The plan counts on hidden ground for 1 day.
-    """
-  with_plains(3, ["East Ridge,2027-02-07,2027-02-07"], () => {
-    write_plains_scene("2027-01-03", "wxyzCCww wxyCyyww")
-    expect_plan("2027-03-18", plan)
-    expect not plains_report("--until 2027-03-17").stdout.contains("The plan")
-  })
-}
-
-test "a plan may be short until a reserve ends, and says how much of the herd to keep"
-    with scenarios {
-  reserved = ["West Plain,2027-01-17,2027-03-31", "River Flats,2026-11-01,2027-04-09"]
-  plan = """
-    From        To          Days  Left  Area
-    2027-01-07  2027-01-16    10    19  West Plain
-    2027-01-17  2027-03-10    53     0  East Ridge
-    2027-03-11  2027-03-31    21     -  (short)
-    2027-04-01  2027-04-19    19     0  West Plain
-    2027-04-20  2027-04-30    11    42  River Flats
-    The herd is fed for 93 of 114 days.
-    About 72% of the herd could be fed throughout.
-    """
-  with_plains(3, reserved, () => expect_plan("2027-04-30", plan))
-}
-
-test "a plan that's short counts the unknown areas, reserved or not" with scenarios {
-  plan = """
-    From        To          Days  Left  Area
-    2027-01-07  2027-03-01    54     0  East Ridge
-    2027-03-02  2027-03-30    29     0  West Plain
-    2027-03-31  2027-04-16    17     -  (short)
-    The herd is fed for 83 of 100 days.
-    The plan counts on hidden ground for 13 days.
-    About 83% of the herd could be fed throughout.
-    The plan leaves out 1 unknown area.
-    """
-  with_plains(4, ["Dry Wells,2026-01-01,", each("", "River Flats,2026-01-01,")], () => {
-    write_plains_scene("2027-01-03", "wxyzCCww wxyCyyww")
-    expect_plan("2027-04-16", plan)
-    expect plains_report("--until 2027-04-16 --min-clear 80").stdout
-      .contains("The plan leaves out 2 unknown areas.\n")
-  })
-}
-
-test "no share of the herd is fed on a day when everything is reserved" with scenarios {
-  reserved = ["West Plain,2027-01-07,2027-01-07", "East Ridge,2026-12-01,2027-01-07"]
-  plan = """
-    From        To          Days  Left  Area
-    2027-01-07  2027-01-07     1     -  (short)
-    The herd is fed for 0 of 1 day.
-    Not even 1% of the herd could be fed throughout.
-    """
-  with_plains(2, reserved, () => expect_plan("2027-01-07", plan))
-}
-
-fn expect_from(name: Str, options: Str, proposal: Str) {
-  expect_proposal(options, "--at '{name}'", proposal)
-}
-
-test "the herd's own area is suggested, however its name is typed" with scenarios {
-  west = "The herd can stay in West Plain.\nSuggested: West Plain, for about 29 days."
-  river = "The herd can stay in River Flats.\nSuggested: River Flats, for about 53 days."
-  with_plains(4, [], () => {
-    expect_from("West Plain", "--cattle 600", west)
-    expect_from(each("river FLATS", " River Flats "), "--cattle 600", river)
-  })
-}
-
-test "a plan begins where the herd is" with scenarios {
-  plan = """
-    The herd can stay in Dry Wells.
-    Plan to 2027-03-31
-    From        To          Days  Left  Area
-    2027-01-07  2027-01-27    21     0  Dry Wells
-    2027-01-28  2027-03-21    53     0  East Ridge
-    2027-03-22  2027-03-31    10    43  River Flats
-    The herd is fed for 84 of 84 days.
-    """
-  with_plains(4, ["East Ridge,2026-12-01,2027-01-20"], () => {
-    expect_from("Dry Wells", "--cattle 600 --until 2027-03-31", plan)
-  })
-}
-
-test "the first stay ends with the plan" with scenarios {
-  plan = """
-    The herd can stay in West Plain.
-    Plan to 2027-01-16
-    From        To          Days  Left  Area
-    2027-01-07  2027-01-16    10    19  West Plain
-    The herd is fed for 10 of 10 days.
-    """
-  with_plains(4, [], () => expect_from("West Plain", "--cattle 600 --until 2027-01-16", plan))
-}
-
-test "a plan from where the herd is may be short" with scenarios {
-  plan = """
-    The herd can stay in West Plain.
-    Plan to 2027-04-30
-    From        To          Days  Left  Area
-    2027-01-07  2027-02-04    29     0  West Plain
-    2027-02-05  2027-03-29    53     0  East Ridge
-    2027-03-30  2027-04-19    21     0  Dry Wells
-    2027-04-20  2027-04-30    11     -  (short)
-    The herd is fed for 103 of 114 days.
-    About 90% of the herd could be fed throughout.
-    """
-  with_plains(4, ["River Flats,2026-12-01,"], () => {
-    expect_from("West Plain", "--cattle 600 --until 2027-04-30", plan)
-  })
-}
-
-test "the herd has to leave an area that lacks a day's grass" with scenarios {
-  suggestion = "The herd has to leave Dry Wells.\nSuggested: East Ridge, for about 2 days."
-  plan = """
-    The herd has to leave Dry Wells.
-    Plan to 2027-01-11
-    From        To          Days  Left  Area
-    2027-01-07  2027-01-08     2     0  East Ridge
-    2027-01-09  2027-01-10     2     0  River Flats
-    2027-01-11  2027-01-11     1     0  West Plain
-    The herd is fed for 5 of 5 days.
-    """
-  with_plains(4, [], () => {
-    expect_from("Dry Wells", "--cattle 15000", suggestion)
-    expect_from("dry wells", "--cattle 15000 --until 2027-01-11", plan)
-  })
-}
-
-// Expects the usual report, with one more line.
-fn expect_to_leave(name: Str, options: Str) {
-  usual = paragraphs_for("--cattle 600 {options}")[proposal_at]
-  expect_from(name, "--cattle 600 {options}", "The herd has to leave {name}.\n{usual}")
-}
-
-test "the herd has to leave a reserved or an unknown area, even with nowhere to go" with scenarios {
-  reserved = ["West Plain,2027-01-07,2027-01-07", each("", "East Ridge,2027-01-01,")]
-  with_plains(3, reserved, () => {
-    write_plains_scene("2027-01-03", "wxyzCCww wxyyyyww")
-    expect_to_leave(each("West Plain", "River Flats"), each("", "--until 2027-03-31"))
-  })
-}
-
-test "the herd only stays on until a reserve begins" with scenarios {
-  suggestion = """
-    The herd can stay in West Plain.
-    Suggested: West Plain, for about 1 day, until its reserve begins.
-    """
-  with_plains(2, ["West Plain,2027-01-08,"], () => {
-    expect_from("West Plain", "--cattle 600", suggestion)
-  })
-}
-
-test "the herd leaves early, or at once, if its grass is needed later" with scenarios {
-  plan = """
-    The herd can stay in West Plain.
-    Plan to 2027-03-20
-    From        To          Days  Left  Area
-    2027-01-07  2027-01-15     9    20  West Plain
-    2027-01-16  2027-02-28    44     9  East Ridge
-    2027-03-01  2027-03-20    20     0  West Plain
-    The herd is fed for 73 of 73 days.
-    """
-  with_plains(2, ["East Ridge,2027-03-01,"], () => {
-    expect_from("West Plain", "--cattle 600 --until 2027-03-20", plan)
-    expect_to_leave("West Plain", "--until 2027-03-29")
   })
 }
 
