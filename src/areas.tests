@@ -78,6 +78,20 @@ test "a hole never adds ground" {
   expect parse(collection([touching]), ground)[0].cells.size == 6
 }
 
+test "a far corner or a stray hole is told before any earlier area's other mistakes" {
+  earlier = each(polygon(" ", box(0, 0, 100, 100)), polygon("Hill", each("[[1e12, 0]]", "[]")))
+  (far, stray) = (polygon("Far", "[[0, 900000]]"), with_holes([box(200, 200, 400, 300)]))
+  expect refusal([earlier, far, stray]).starts_with("Far has a corner that's over 500 km off")
+  expect refusal([earlier, stray, far]).starts_with("Outer has a hole outside")
+}
+
+test "a corner that's not on Earth is told in its area's turn" {
+  (off_earth, empty) = (polygon(" Hill ", "[[1e12, 0]]"), polygon("Well", "[]"))
+  expect refusal([off_earth, empty]) == "Hill has a corner that's not on Earth"
+  expect refusal([empty, off_earth]).starts_with("Well covers no cell")
+  expect refusal([polygon("hill", box(0, 0, 100, 100)), off_earth]) == "two areas are called Hill"
+}
+
 type Cells = Int where 1 <= it <= 30
 type CoarseSize = Int where 20_000 * metre <= it <= 100_000 * metre
 type Nudge = Int where -9_000_000 * metre <= it <= 9_000_000 * metre

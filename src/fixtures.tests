@@ -91,6 +91,7 @@ pub fn red_and_infrared(letter: u8) -> (u16, u16) {
   match letter {
     'C' => (6000, 6500)  // cloud
     'S' => (200, 800)    // shadow, which looks green
+    'H' => (2600, 2916)  // haze, which passes for ground by default
     '_' => (0, 0)        // no data
     'w' => (1124, 1892)  // the plains' grass, from the poorest to the richest
     'x' => (1124, 2404)

@@ -1,11 +1,68 @@
 // Which cells an area has, and which areas are refused.
-import server/scenarios { run_command }
+import server/scenarios { CommandResult, run_command }
 import ../feeding { Head, Percent }
-import ../fixtures { box, placed_at, polygon }
+import ../fixtures { box, feature, placed_at, polygon }
 import ../main { play }
 import ./surveys {
-  plain, plains_report, refused, with_plains, write_areas, write_measurements, write_plains_scene,
-  write_reserves, write_scene,
+  plain, plains_report, refused, this_season, with_plains, write_areas, write_measurements,
+  write_plains_scene, write_reserves, write_scene,
+}
+
+const west_boundary = box(180_000, 9_787_000, 183_000, 9_790_000)
+const calf_pasture = box(181_000, 9_788_000, 182_000, 9_789_000)
+
+// West Plain has these rings, and goes round the reserved Calf Pasture. Two Wells is in two parts.
+fn report_with_west(rings: [Text]) -> CommandResult {
+  north_well = box(183_000, 9_789_000, 185_000, 9_790_000)
+  south_well = box(186_000, 9_787_000, 188_000, 9_788_000)
+  write_plains_scene("2027-01-03", "wxyzyzww wzyyyyww xxxxxxxx")
+  write_areas([
+    feature("West Plain", "Polygon", "[{rings.join(", ")}]"),
+    polygon("Calf Pasture", calf_pasture),
+    feature("Two Wells", "MultiPolygon", "[[{north_well}], [{south_well}]]"),
+  ])
+  write_reserves(["Calf Pasture,2026-01-01,"])
+  write_measurements(this_season)
+  plains_report()
+}
+
+test "an area may lie in another's hole, or be in several parts" with scenarios {
+  stdout = """
+    Grazing days from 2027-01-07 for 600 cattle
+
+    Areas      Grass (north is up)
+    AAACC      :####
+    AAA   CC   +++   ++
+    kg/ha:  . under 300   : 300 up   + 600 up   # 900 up   ~ hidden
+
+       Area          Cells  Clear  Hidden  Age  kg/ha  Days  Seen  Open
+    A  West Plain        8      8       0    4    687    73    73  yes
+    B  Calf Pasture      1      1       0    4  1,196    15    15  reserved
+    C  Two Wells         4      4       0    4    887    47    47  yes
+
+    Suggested: West Plain, for about 73 days.
+
+    Days takes hidden ground to be like the rest. Seen counts clear ground alone.
+    An area that's under 60% clear is unknown. A cell is 1000 m across.
+    Age is how many days old an area's oldest reading is.
+    The herd eats 3750 kg a day, and takes 50% of the grass.
+    Greenness fits 3 grass measurements to about 6 kg/ha.
+
+    """
+  play(() => {
+    expect report_with_west([west_boundary, calf_pasture]) == CommandResult { stdout }
+  })
+}
+
+test "a hole that's missing, or that pokes out, is refused" with scenarios {
+  pokes_out = box(182_000, 9_788_000, 184_000, 9_789_000)
+  problem = "has a hole outside its boundary or in another hole, at east 183500, north 9788500"
+  play(() => {
+    expect report_with_west([west_boundary])
+      == refused(1, "areas.geojson: West Plain overlaps Calf Pasture at east 181500, north 9788500")
+    expect report_with_west([west_boundary, pokes_out])
+      == refused(1, "areas.geojson: West Plain {problem}")
+  })
 }
 
 test "a mistyped corner is refused" with scenarios {
