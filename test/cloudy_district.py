@@ -4,17 +4,15 @@
 Unlike the tests in src/, this runs the real vector code on the real cores, from the boundaries'
 text to the printed table. The grid has several bands of strips, and seven scenes with few clouds.
 """
-import json
 import os
 import random
 import subprocess
 from array import array
-from pathlib import Path
+
+from survey_folder import SurveyFolder, grass
 
 ROWS, COLUMNS, DAYS = 150, 8000, [20, 18, 17, 12, 9, 5, 2]
 TODAY, CATTLE, HEAVIEST = 21, 20, 3584
-PLACE = "ULXMAP 0\nULYMAP 0\nXDIM 10\nYDIM 10\n"
-HEADER = f"BYTEORDER I\nNBITS 16\nNROWS {ROWS}\nNCOLS {COLUMNS}\n{PLACE}"
 METRE = 10**8
 CELL = 10 * METRE
 LEVELS = [1, 4, 7]
@@ -40,7 +38,7 @@ def draw_scenes(rng):
 
     # These are measured, and make a cell's forage four times its greenness.
     for column, level in enumerate(LEVELS):
-        scenes[0][0][column], scenes[0][1][column] = 2000 - 250 * level, 2000 + 250 * level
+        scenes[0][0][column], scenes[0][1][column] = grass(level)
     return scenes
 
 
@@ -69,7 +67,7 @@ def cells_in(ring):
                 yield row, column
 
 
-def survey(ring, scenes):
+def modelled(ring, scenes):
     """Returns an area's days, or None if it's unknown, and its numbers in the table."""
     size, clear, forage, age = 0, 0, 0, None
     for row, column in cells_in(ring):
@@ -96,22 +94,15 @@ def survey(ring, scenes):
 def check(seed):
     rng = random.Random(seed)
     scenes, rings = draw_scenes(rng), draw_rings(rng)
-    expected = {f"area-{i}": survey(ring, scenes) for i, ring in enumerate(rings)}
+    expected = {f"area-{i}": modelled(ring, scenes) for i, ring in enumerate(rings)}
     best, second = sorted(expected, key=lambda name: -(expected[name][0] or 0))[:2]
 
-    os.makedirs("district/scenes", exist_ok=True)
+    folder = SurveyFolder("district", ROWS, COLUMNS, first_centre=(0, 0), cell_size=10)
     for day, scene in zip(DAYS, scenes):
-        for name, band in zip(["red", "infrared"], scene):
-            Path(f"district/scenes/2027-01-{day:02}-{name}.bil").write_bytes(band.tobytes())
-            Path(f"district/scenes/2027-01-{day:02}-{name}.hdr").write_text(HEADER)
-    features = []
-    for name, ring in zip(expected, rings):
-        geometry = {"type": "Polygon", "coordinates": [[[x / METRE, y / METRE] for x, y in ring]]}
-        features.append({"properties": {"name": name}, "geometry": geometry})
-    Path("district/areas.geojson").write_text(json.dumps({"features": features}))
-    Path("district/reserves.csv").write_text(f"area,from,to\n{best},2027-01-01,\n")
-    plots = [f"2027-01-20,{10 * column},0,{512 * level}\n" for column, level in enumerate(LEVELS)]
-    Path("district/grass.csv").write_text("date,east,north,kg_per_ha\n" + "".join(plots))
+        folder.write_scene(f"2027-01-{day:02}", *scene)
+    folder.write_areas({name: [[x / METRE, y / METRE] for x, y in ring] for name, ring in zip(expected, rings)})
+    folder.write_reserves([(best, "2027-01-01", "")])
+    folder.write_measurements(("2027-01-20", 10 * column, 0, 512 * level) for column, level in enumerate(LEVELS))
 
     options = ["--cattle", str(CATTLE), "--on", f"2027-01-{TODAY}"]
     report = subprocess.check_output([os.environ["PROGRAM"], "district", *options], text=True)

@@ -4,18 +4,16 @@
 Each plan has to keep to the table and the reserves, and feed the days that a plain matching does,
 wherever the herd starts.
 """
-import json
 import os
 import random
-import struct
 import subprocess
 from collections import Counter
 from datetime import date, timedelta
-from pathlib import Path
+
+from survey_folder import SurveyFolder, grass
 
 SIDE, DAY_COUNT, TODAY = 50, 366, date(2027, 1, 7)
 AREA_COUNT = SIDE * SIDE
-HEADER = f"BYTEORDER I\nNBITS 16\nNROWS {SIDE + 1}\nNCOLS {SIDE}\nULXMAP 50\nULYMAP -50\nXDIM 100\nYDIM 100\n"
 MAX_ADDED_SECONDS = 3  # The aim is one, and this leaves room for a slow machine.
 
 
@@ -23,25 +21,21 @@ def day(number):
     return TODAY + timedelta(number)
 
 
-def feature(area):
+def ring(area):
     row, column = divmod(area, SIDE)
-    ring = [[(column + x) * 100, -(row + y) * 100] for x, y in [(0, 0), (0, 1), (1, 1), (1, 0)]]
-    return {"properties": {"name": f"area-{area}"}, "geometry": {"type": "Polygon", "coordinates": [ring]}}
+    return [[(column + x) * 100, -(row + y) * 100] for x, y in [(0, 0), (0, 1), (1, 1), (1, 0)]]
 
 
 def write_survey(areas):
     """Each area is one cell, with a level and reserves. Each level feeds 40 cattle for a day."""
-    os.makedirs("year/scenes", exist_ok=True)
     levels = [level for level, _ in areas] + [column % 8 for column in range(SIDE)]
-    for band, sign in [("red", -1), ("infrared", 1)]:
-        values = [2000 + sign * 250 * level for level in levels]
-        Path(f"year/scenes/{TODAY}-{band}.bil").write_bytes(struct.pack(f"<{len(values)}H", *values))
-        Path(f"year/scenes/{TODAY}-{band}.hdr").write_text(HEADER)
-    plots = [f"{TODAY},{level * 100 + 50},{-SIDE * 100 - 50},{500 * level}\n" for level in range(1, 8)]
-    rows = [f"area-{i},{day(first)},{day(last)}\n" for i, (_, spans) in enumerate(areas) for first, last in spans]
-    Path("year/grass.csv").write_text("date,east,north,kg_per_ha\n" + "".join(plots))
-    Path("year/reserves.csv").write_text("area,from,to\n" + "".join(rows))
-    Path("year/areas.geojson").write_text(json.dumps({"features": list(map(feature, range(AREA_COUNT)))}))
+    folder = SurveyFolder("year", SIDE + 1, SIDE, first_centre=(50, -50), cell_size=100)
+    folder.write_scene(TODAY, *zip(*map(grass, levels)))
+    folder.write_measurements((TODAY, level * 100 + 50, -SIDE * 100 - 50, 500 * level) for level in range(1, 8))
+    folder.write_reserves(
+        (f"area-{i}", day(first), day(last)) for i, (_, spans) in enumerate(areas) for first, last in spans
+    )
+    folder.write_areas({f"area-{i}": ring(i) for i in range(AREA_COUNT)})
 
 
 def run(cattle, *options):
