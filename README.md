@@ -230,7 +230,7 @@ src/cell.stet has the plain integer rules, and src/ground.stet says how those ad
 - That "Check line …" is printed, and gives the right line of grass.csv.
 - The table's kg/ha, which of equal stays is suggested, the map, and the printed words and dates.
 
-The tests also compare a survey with a cell-by-cell model, with up to seven scenes and with gaps
+The tests also compare a sweep with a cell-by-cell model, with up to seven scenes and with gaps
 between the reads. test/cloudy_district.py does that for the built program's table, and
 test/every_reading.stet runs all 100 million readings that can be clear through its vector code.
 

@@ -22,7 +22,7 @@ import ./report { Report }
 import ./reserves
 import ./rota
 import ./scenes { Archive }
-import ./survey { Survey }
+import ./sweep { Sweep }
 
 // Estimates how many days each area could feed a herd, from satellite readings. FOLDER holds
 // scenes/, areas.geojson, reserves.csv and grass.csv.
@@ -242,7 +242,7 @@ fn prepare_report(options: Options, today: Date) -> Report {
 
   recent = archive.open_recent(today, options.max_age)
   frame = Frame.around(all_areas)
-  view = Survey { grid: archive.grid, scenes: recent, mask, line: fitted.line, frame }
+  view = Sweep { grid: archive.grid, scenes: recent, mask, line: fitted.line, frame }
 
   findings = view.of_areas(all_areas)
 

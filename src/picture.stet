@@ -2,7 +2,7 @@
 import ./cell { KgPerHectare }
 import ./frame { Frame, Tile }
 import ./strip { Tally }
-import ./survey { Findings }
+import ./sweep { Findings }
 
 const marks = "ABCDEFGHIJKLMNOPQRSTUVWXYZabcdefghijklmnopqrstuvwxyz0123456789"
 

@@ -11,7 +11,7 @@ import ./grass { LeftOut, TooOld }
 import ./grid
 import ./moves { Plan, Shortage, Spell }
 import ./picture
-import ./survey { Findings }
+import ./sweep { Findings }
 
 // `areas`, `findings` and the advice's outlooks are in the same order. `start` is the area that
 // the herd is in, if that's known.

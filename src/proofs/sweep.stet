@@ -1,13 +1,13 @@
 // The terms and lemmas that the proofs about the sweep use.
-part of survey
+part of sweep
 
 // The number of cells doesn't depend on what the files hold, but the other sums do. The two are
 // claimed apart, since a caller's proof can only use the first if it asks nothing about the reads.
-spec fn Survey.can_count(self, question: Question) -> Bool {
+spec fn Sweep.can_count(self, question: Question) -> Bool {
   question.ground.grid == @grid and question.measure is :cells
 }
 
-spec fn Survey.can_answer(self, question: Question) -> Bool { @has_seen(question.ground) }
+spec fn Sweep.can_answer(self, question: Question) -> Bool { @has_seen(question.ground) }
 
 // Whether the totals give the answer that's owed.
 spec fn give(totals: [Total], question: Question, owed: Int) -> Bool {
@@ -15,7 +15,7 @@ spec fn give(totals: [Total], question: Question, owed: Int) -> Bool {
 }
 
 // Whether the findings give the answer for the cells that are off the grid or in these rows.
-spec fn Survey.has_swept(
+spec fn Sweep.has_swept(
   self,
   question: Question,
   areas: [Area],
@@ -27,7 +27,7 @@ spec fn Survey.has_swept(
   question.measure.agrees(@found(question, findings), owed)
 }
 
-spec fn Survey.amount(self, measure: Measure, findings: Findings) -> Int {
+spec fn Sweep.amount(self, measure: Measure, findings: Findings) -> Int {
   claim result >= 0
 
   if measure is :from_scene(n) {
@@ -38,7 +38,7 @@ spec fn Survey.amount(self, measure: Measure, findings: Findings) -> Int {
 }
 
 // The answer that the findings give.
-spec fn Survey.found(self, question: Question, findings: [Findings]) -> Int {
+spec fn Sweep.found(self, question: Question, findings: [Findings]) -> Int {
   if 0 <= question.area < findings.size {
     @amount(question.measure, findings[question.area])
   } else {
@@ -46,7 +46,7 @@ spec fn Survey.found(self, question: Question, findings: [Findings]) -> Int {
   }
 }
 
-spec fn Survey.dates_are_scenes(self, findings: [Findings]) -> Bool {
+spec fn Sweep.dates_are_scenes(self, findings: [Findings]) -> Bool {
   every found in findings {
     found.oldest is none or any scene in @scenes { found.oldest == scene.date }
   }
@@ -68,39 +68,39 @@ spec fn runs_of(question: Question, areas: [Area]) -> [Run] {
   if 0 <= question.area < areas.size { areas[question.area].cells.packed } else { [] }
 }
 
-spec fn Survey.off_grid_amount(self, question: Question, areas: [Area]) -> Int {
+spec fn Sweep.off_grid_amount(self, question: Question, areas: [Area]) -> Int {
   if question.measure is :cells { cells_off(@grid, runs_of(question, areas)) } else { 0 }
 }
 
 // Whether the findings give the right answer.
-spec fn Survey.answers(self, question: Question, areas: [Area], findings: [Findings]) -> Bool {
+spec fn Sweep.answers(self, question: Question, areas: [Area], findings: [Findings]) -> Bool {
   on_grid = question.ground.over(question.measure, runs_of(question, areas))
   question.measure.agrees(@found(question, findings), @off_grid_amount(question, areas) + on_grid)
 }
 
-proof fn size_adds_up(survey: Survey, question: Question, areas: [Area], findings: [Findings]) {
-  require question.measure is :cells, question.ground.grid == survey.grid
+proof fn size_adds_up(sweep: Sweep, question: Question, areas: [Area], findings: [Findings]) {
+  require question.measure is :cells, question.ground.grid == sweep.grid
   require 0 <= question.area < areas.size, findings.size == areas.size
-  require survey.answers(question, areas, findings)
+  require sweep.answers(question, areas, findings)
 
   spec tally = findings[question.area].tally
   claim tally.clear + tally.hidden == areas[question.area].cells.size
 }
 
-proof fn answers_are_right(survey: Survey, ground: Ground, areas: [Area], findings: [Findings]) {
-  require survey.is_of(ground), findings.size == areas.size, survey.dates_are_scenes(findings)
+proof fn answers_are_right(sweep: Sweep, ground: Ground, areas: [Area], findings: [Findings]) {
+  require sweep.is_of(ground), findings.size == areas.size, sweep.dates_are_scenes(findings)
   require every question: Question {
-    if question.ground == ground { survey.answers(question, areas, findings) }
+    if question.ground == ground { sweep.answers(question, areas, findings) }
   }
 
   claim every i, area in areas { findings[i].are_right(ground, area.cells.packed) } by {
-    prove survey.answers(Question { ground, measure: :clear, area: i }, areas, findings)
-    prove survey.answers(Question { ground, measure: :forage, area: i }, areas, findings)
+    prove sweep.answers(Question { ground, measure: :clear, area: i }, areas, findings)
+    prove sweep.answers(Question { ground, measure: :forage, area: i }, areas, findings)
     prove every n, picture in ground.pictures {
       (findings[i].oldest is some(date) and date <= picture.date)
         == (ground.over(:from_scene(n), area.cells.packed) > 0)
     } by {
-      prove survey.answers(Question { ground, measure: :from_scene(n), area: i }, areas, findings)
+      prove sweep.answers(Question { ground, measure: :from_scene(n), area: i }, areas, findings)
     }
   }
 }
@@ -188,7 +188,7 @@ spec fn adds_cells(
 }
 
 proof fn all_rows_are_swept(
-  survey: Survey,
+  sweep: Sweep,
   areas: [Area],
   findings: [Findings],
   top: Int,
@@ -196,14 +196,14 @@ proof fn all_rows_are_swept(
 ) {
   require every area in areas {
     every run in area.cells.packed {
-      top <= run.row < bottom or not 0 <= run.row < survey.grid.rows
+      top <= run.row < bottom or not 0 <= run.row < sweep.grid.rows
     }
   }
 
   claim every question: Question {
-    if question.ground.grid == survey.grid
-        and survey.has_swept(question, areas, findings, top, bottom) {
-      survey.answers(question, areas, findings)
+    if question.ground.grid == sweep.grid
+        and sweep.has_swept(question, areas, findings, top, bottom) {
+      sweep.answers(question, areas, findings)
     }
   }
 }

@@ -10,10 +10,10 @@ const days: List<Text> = [
 ]
 
 // Saves the pictures as scenes, newest first. A cell with the digit d gets 100 d kg/ha.
-fn survey_of(pictures: [Text]) -> Survey {
+fn sweep_of(pictures: [Text]) -> Sweep {
   for i, picture in pictures { save_scene(days[i], picture) }
   archive = Archive.list("survey", date("2027-01-07"))
-  Survey {
+  Sweep {
     grid: archive.grid,
     scenes: archive.open_recent(date("2027-01-07"), 30),
     mask: Mask { cloud_red: 3000, shadow_infrared: 1200 },
@@ -22,46 +22,46 @@ fn survey_of(pictures: [Text]) -> Survey {
   }
 }
 
-fn Survey.of_area(self, area: Area) -> Findings { @of_areas([area])[0] }
+fn Sweep.of_area(self, area: Area) -> Findings { @of_areas([area])[0] }
 
 test "each cell gets its latest clear reading, though an older one is greener" {
-  found = survey_of(["1CS_C", "723CS", "7774_"]).of_area(area_of("Hill", [(0, 0, 5)]))
+  found = sweep_of(["1CS_C", "723CS", "7774_"]).of_area(area_of("Hill", [(0, 0, 5)]))
   expect found.tally == Tally { clear: 4, hidden: 1, forage: 1000 }
   expect found.oldest == date("2027-01-02")
 }
 
 test "a scene that adds nothing doesn't date the area" {
-  expect survey_of(["1C", "7C"]).of_area(area_of("Hill", [(0, 0, 2)])).oldest == date("2027-01-06")
+  expect sweep_of(["1C", "7C"]).of_area(area_of("Hill", [(0, 0, 2)])).oldest == date("2027-01-06")
 }
 
 test "cells off the grid are hidden" {
   found =
-    survey_of(["12 34"]).of_area(area_of("Hill", [(-1, 0, 2), (0, -3, 5), (1, 2, 4), (2, 0, 2)]))
+    sweep_of(["12 34"]).of_area(area_of("Hill", [(-1, 0, 2), (0, -3, 5), (1, 2, 4), (2, 0, 2)]))
   expect found.tally == Tally { clear: 2, hidden: 12, forage: 300 }
 }
 
 test "a run that's longer than a strip, and more rows than a band" {
-  wide = Survey { ..survey_of(["{"1".repeat(4096)}C2"]), strip_bits: 12 }
+  wide = Sweep { ..sweep_of(["{"1".repeat(4096)}C2"]), strip_bits: 12 }
   expect wide.of_area(area_of("Hill", [(0, 0, 4098)])).tally
     == Tally { clear: 4097, hidden: 1, forage: 409_800 }
 
-  tall = Survey { ..survey_of(["3C ".repeat(130)]), strip_bits: 3 }
+  tall = Sweep { ..sweep_of(["3C ".repeat(130)]), strip_bits: 3 }
   expect tall.of_area(area_of("Hill", List.filled_by(130, row => (row, 0, 2)))).tally
     == Tally { clear: 130, hidden: 130, forage: 39_000 }
 }
 
 test "an area isn't dated by its neighbour's readings" {
   neighbours = [area_of("West", [(0, 0, 2)]), area_of("East", [(0, 2, 4)])]
-  expect survey_of(["1CCC", "7C2C", "7C73"]).of_areas(neighbours).map(found => found.oldest)
+  expect sweep_of(["1CCC", "7C2C", "7C73"]).of_areas(neighbours).map(found => found.oldest)
     == [date("2027-01-06"), date("2027-01-02")]
 }
 
 test "a strip that needs fewer scenes than the ones before it doesn't date the area" {
   (clear, cloud) = ("1".repeat(32), "C".repeat(32))
   rows = ["{cloud} {cloud} {clear}", "{clear} {cloud} {cloud}", "{cloud} {clear} {cloud}"]
-  survey = survey_of(rows.map(scene => "{clear} {clear} {scene}"))
+  sweep = sweep_of(rows.map(scene => "{clear} {clear} {scene}"))
   both = [area_of("Outer", [(2, 0, 32), (4, 0, 32)]), area_of("Middle", [(3, 0, 32)])]
-  expect Survey { ..survey, strip_bits: 5 }.of_areas(both).map(found => found.oldest)
+  expect Sweep { ..sweep, strip_bits: 5 }.of_areas(both).map(found => found.oldest)
     == [date("2027-01-04"), date("2027-01-02")]
 }
 
@@ -96,15 +96,15 @@ fn plain_findings(scenes: [List<Text>], runs: [(Int, Int, Int)]) -> Findings {
   }
 }
 
-test "a survey matches a cell-by-cell model" (ends: List<(Edge, Edge)>, strip_bits: StripBits) {
+test "a sweep matches a cell-by-cell model" (ends: List<(Edge, Edge)>, strip_bits: StripBits) {
   rows = List.filled_by(3, _ => List.filled_by(6, _ => any_row()))
   var runs = List.filled(3, List<(Int, Int, Int)>())
   for i, (from, to) in ends {
     if from < to { runs[Sim.below(3)].push((i % 8 - 1, from, to)) }
   }
 
-  survey = Survey { ..survey_of(rows.map(scene => scene.join(" "))), strip_bits }
-  expect survey.of_areas(runs.map(own => area_of("Hill", own)))
+  sweep = Sweep { ..sweep_of(rows.map(scene => scene.join(" "))), strip_bits }
+  expect sweep.of_areas(runs.map(own => area_of("Hill", own)))
     == runs.map(own => plain_findings(rows, own))
 }
 
@@ -131,7 +131,7 @@ fn any_wide_scenes(count: Int) -> List<List<Text>> {
 type SceneCount = Int where 4 <= it <= 7
 type LongStripBits = StripBits where it >= 12
 
-test "a wide survey with many scenes matches the model" (
+test "a wide sweep with many scenes matches the model" (
   count: SceneCount,
   strip_bits: LongStripBits,
 ) {
@@ -146,7 +146,7 @@ test "a wide survey with many scenes matches the model" (
     }
   }
 
-  survey = Survey { ..survey_of(rows.map(scene => scene.join(" "))), strip_bits }
-  expect survey.of_areas(runs.map(own => area_of("Hill", own)))
+  sweep = Sweep { ..sweep_of(rows.map(scene => scene.join(" "))), strip_bits }
+  expect sweep.of_areas(runs.map(own => area_of("Hill", own)))
     == runs.map(own => plain_findings(rows, own))
 }

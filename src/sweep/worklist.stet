@@ -1,5 +1,5 @@
 // Cuts the areas' runs in one band into pieces, each in one strip and one tile of the map.
-part of survey
+part of sweep
 
 // What has to be tallied in a band: each strip's pieces, and the totals that they count toward.
 data Plan { jobs: List<Job>, totals: List<Total> = [] }
@@ -8,7 +8,7 @@ data Job { first_cell: Size, width: Width, pieces: List<Piece> = [] }
 // A guess, which saves growing each strip's list from nothing.
 const usual_piece_cells = 128
 
-fn Survey.plan(self, areas: [Area], top: Size, bottom: Size) -> Plan {
+fn Sweep.plan(self, areas: [Area], top: Size, bottom: Size) -> Plan {
   require top < bottom <= @grid.rows
   claim all_fit(result.jobs, result.totals) and are_empty(result.totals)
   claim every question: Question {
@@ -42,7 +42,7 @@ fn Survey.plan(self, areas: [Area], top: Size, bottom: Size) -> Plan {
 }
 
 // Plans an area's cells in the band `top..bottom`, a row of tiles at a time.
-inline fn Survey.plan_area(
+inline fn Sweep.plan_area(
   self,
   edit plan: Plan,
   position: Size,
@@ -94,7 +94,7 @@ inline fn Survey.plan_area(
 
 // Cuts an area's runs in one row of tiles into pieces, each in one tile and one strip. `left` and
 // `right` bound the columns that the area has on the grid, and `corner` is the first one's tile.
-fn Survey.plan_runs(
+fn Sweep.plan_runs(
   self,
   edit plan: Plan,
   top: Size,

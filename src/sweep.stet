@@ -1,5 +1,5 @@
 // Sweeps the grid from north to south, and tallies each cell's latest clear reading.
-part survey/plan, proofs/survey
+part sweep/worklist, proofs/sweep
 
 import cores
 import time { Date }
@@ -14,7 +14,7 @@ import ./scenes { Scene }
 import ./strip { Piece, Strip, Tally, Total, Width }
 
 // A strip has 2 to the power of `strip_bits` cells.
-pub data Survey {
+pub data Sweep {
   grid: Grid,
   scenes: List<Scene>,
   mask: Mask,
@@ -44,10 +44,10 @@ fn Findings.note_date(edit self, date: Date) {
   if date <= (@oldest else date) { @oldest = date }
 }
 
-// Whether these pictures are what the survey's scenes have held whenever they were read.
-pub spec fn Survey.has_seen(self, ground: Ground) -> Bool { @is_of(ground) and ground.was_read() }
+// Whether these pictures are what the sweep's scenes have held whenever they were read.
+pub spec fn Sweep.has_seen(self, ground: Ground) -> Bool { @is_of(ground) and ground.was_read() }
 
-pub spec fn Survey.is_of(self, ground: Ground) -> Bool {
+pub spec fn Sweep.is_of(self, ground: Ground) -> Bool {
   ground.grid == @grid
     and ground.mask == @mask
     and ground.line == @line
@@ -71,7 +71,7 @@ pub spec fn Findings.are_right(self, ground: Ground, runs: [Run]) -> Bool {
 const strips_per_band = 16
 
 // Returns the findings of each area, in order.
-pub fn Survey.of_areas(self, areas: [Area]) -> List<Findings> {
+pub fn Sweep.of_areas(self, areas: [Area]) -> List<Findings> {
   proved require scenes.are_newest_first(@scenes)
   claim never uses files except [Scene.read]
   claim if succeeds {
@@ -88,7 +88,7 @@ pub fn Survey.of_areas(self, areas: [Area]) -> List<Findings> {
     }
   }
 
-  findings = @sweep(areas)
+  findings = @gather(areas)
 
   // Any ground will do for counting the cells.
   spec blank = Ground { grid: @grid, pictures: [], mask: @mask, line: @line }
@@ -111,7 +111,7 @@ pub fn Survey.of_areas(self, areas: [Area]) -> List<Findings> {
   findings
 }
 
-fn Survey.sweep(self, areas: [Area]) -> List<Findings> {
+fn Sweep.gather(self, areas: [Area]) -> List<Findings> {
   proved require scenes.are_newest_first(@scenes)
   claim if succeeds { result.size == areas.size and @dates_are_scenes(result) }
   claim every question: Question {
@@ -167,7 +167,7 @@ fn Survey.sweep(self, areas: [Area]) -> List<Findings> {
 // The rows `top..bottom`.
 data Band { top: Size, bottom: Size }
 
-fn Survey.bands_of(self, first_row: Size, end_row: Size) -> List<Band> {
+fn Sweep.bands_of(self, first_row: Size, end_row: Size) -> List<Band> {
   require first_row <= end_row
   claim every i, band in result {
     band.top == (if i == 0 { first_row } else { result[i - 1].bottom })
@@ -187,7 +187,7 @@ fn Survey.bands_of(self, first_row: Size, end_row: Size) -> List<Band> {
   bands
 }
 
-fn Survey.merge(self, edit findings: [Findings], totals: [Total]) {
+fn Sweep.merge(self, edit findings: [Findings], totals: [Total]) {
   proved require scenes.are_newest_first(@scenes) and @dates_are_scenes(findings)
   claim @dates_are_scenes(findings)
   claim every question: Question {
@@ -209,7 +209,7 @@ fn Survey.merge(self, edit findings: [Findings], totals: [Total]) {
   }
 }
 
-fn Survey.add_total(self, edit findings: Findings, total: Total) {
+fn Sweep.add_total(self, edit findings: Findings, total: Total) {
   proved require scenes.are_newest_first(@scenes)
   claim findings.oldest == old findings.oldest
     or any scene in @scenes { findings.oldest == scene.date }
@@ -225,7 +225,7 @@ fn Survey.add_total(self, edit findings: Findings, total: Total) {
 }
 
 // No scene shows the cells that are off the grid, so they're hidden.
-fn Survey.off_grid(self, area: Area) -> Findings {
+fn Sweep.off_grid(self, area: Area) -> Findings {
   claim result.tally.clear == 0 and result.tally.forage == 0 and result.oldest is none
   claim result.tally.hidden == cells_off(@grid, area.cells.packed)
 
@@ -244,7 +244,7 @@ fn Survey.off_grid(self, area: Area) -> Findings {
   findings
 }
 
-fn Survey.add_hidden(self, edit findings: Findings, row: Int, from: Int, to: Int) {
+fn Sweep.add_hidden(self, edit findings: Findings, row: Int, from: Int, to: Int) {
   require from <= to
   claim findings.tally.hidden == old findings.tally.hidden + (to - from)
   claim findings.tally.clear == old findings.tally.clear
@@ -259,7 +259,7 @@ fn Survey.add_hidden(self, edit findings: Findings, row: Int, from: Int, to: Int
   }
 }
 
-fn Survey.of_band(self, areas: [Area], top: Size, bottom: Size) -> List<Total> {
+fn Sweep.of_band(self, areas: [Area], top: Size, bottom: Size) -> List<Total> {
   require top < bottom <= @grid.rows
   claim every question: Question {
     if succeeds and @can_count(question) {
@@ -283,7 +283,7 @@ fn Survey.of_band(self, areas: [Area], top: Size, bottom: Size) -> List<Total> {
   @run(jobs, take totals)
 }
 
-fn Survey.run(self, jobs: [Job], take empty: List<Total>) -> List<Total> {
+fn Sweep.run(self, jobs: [Job], take empty: List<Total>) -> List<Total> {
   proved require all_fit(jobs, empty) and are_empty(empty)
   claim every question: Question {
     if succeeds and @can_count(question) { give(result, question, owed_by_jobs(question, jobs)) }
@@ -306,7 +306,7 @@ fn Survey.run(self, jobs: [Job], take empty: List<Total>) -> List<Total> {
 
 // Gives each of the job's cells its latest clear reading. Reading the files is most of the work, so
 // it stops once no cell is hidden.
-fn Survey.settle(self, edit cells: Strip, job: Job) {
+fn Sweep.settle(self, edit cells: Strip, job: Job) {
   proved require every piece in job.pieces { piece.to <= job.width }
   claim if succeeds {
     cells.first_cell == job.first_cell and cells.width == job.width
