@@ -210,7 +210,7 @@ src/cell.stet has the plain integer rules, and src/ground.stet says how those ad
   how much each animal eats.
 - That each area gets its own corners from areas.geojson. The program's quick reader is compared
   with the JSON library on generated and damaged files. Just three of its steps are proved: cutting
-  the file into pieces with no byte lost or repeated, reading most plain decimals to eight places,
+  the file into chunks with no byte lost or repeated, reading most plain decimals to eight places,
   and pairing the names and the shapes that it finds in order.
 - That all other corners, the plots and the headers are read exactly to eight places, and which cell
   a plot is in. test/bricks.py checks that adjoining areas share out their cells, at any angle.

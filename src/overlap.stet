@@ -105,62 +105,62 @@ fn sorted_runs(areas: [Area]) -> List<(Run, Size)> {
 }
 
 // The cells that are in an odd number of runs are as many as the areas' sizes add up to, unless
-// some cell is in more than one.
-fn are_apart(areas: [Area], bounds: Bounds, band_cells: Size = 1 << 20) -> Bool {
+// some cell is in more than one. They're counted in belts of whole rows, on all cores.
+fn are_apart(areas: [Area], bounds: Bounds, belt_cells: Size = 1 << 20) -> Bool {
   proved require every area in areas {
     every run in area.cells.packed { bounds.holds(run) }
   }
 
   claim if result { covers_no_cell_twice(areas) }
 
-  height = max(band_cells / max(bounds.right - bounds.left, 1), 1)
-  counts = parallel.filled_by((bounds.bottom - bounds.top).ceil_div(height), band => {
-    top = bounds.top + band * height
+  height = max(belt_cells / max(bounds.right - bounds.left, 1), 1)
+  counts = parallel.filled_by((bounds.bottom - bounds.top).ceil_div(height), belt => {
+    top = bounds.top + belt * height
     count_odd_cells(areas, Bounds { ..bounds, top, bottom: top + min(height, bounds.bottom - top) })
   })
 
   proof {
-    bands_add_up(areas, bounds, height, counts, counts.size)
+    belts_add_up(areas, bounds, height, counts, counts.size)
     all_rows_hold_all_cells(areas, bounds)
   }
 
   counts.sum() == areas.sum(area => area.cells.size)
 }
 
-// Each run flips a bit at its two ends. Going through the band row after row, the cells that are in
+// Each run flips a bit at its two ends. Going through the belt row after row, the cells that are in
 // an odd number of runs then lie between the first and second bits, the third and fourth, and so
 // on.
-fn count_odd_cells(areas: [Area], band: Bounds) -> Int {
+fn count_odd_cells(areas: [Area], belt: Bounds) -> Int {
   proved require every area in areas {
-    every run in area.cells.packed { band.left <= run.from and run.to <= band.right }
+    every run in area.cells.packed { belt.left <= run.from and run.to <= belt.right }
   }
 
-  claim is_telling(result, areas, band.top, band.bottom)
+  claim is_telling(result, areas, belt.top, belt.bottom)
 
-  var ends = List.filled(band.cells() / 64 + 1, u64(0)), runs = List<Run>()
+  var ends = List.filled(belt.cells() / 64 + 1, u64(0)), runs = List<Run>()
   spec var spans: List<Span> = []
   for done, area in areas {
-    invariant are_flipped(ends, spans) and stand_for(spans, band, areas[..done], [])
+    invariant are_flipped(ends, spans) and stand_for(spans, belt, areas[..done], [])
 
-    if area.cells.bounds.bottom <= band.top or band.bottom <= area.cells.bounds.top {
-      prove in_rows(area.cells.packed, band.top, band.bottom) == []
-      proof area_is_done(spans, band, areas[..done + 1])
+    if area.cells.bounds.bottom <= belt.top or belt.bottom <= area.cells.bounds.top {
+      prove in_rows(area.cells.packed, belt.top, belt.bottom) == []
+      proof area_is_done(spans, belt, areas[..done + 1])
       continue
     }
 
-    area.cells.unpack(band.top, band.bottom, edit runs)
+    area.cells.unpack(belt.top, belt.bottom, edit runs)
     for i, run in runs {
-      invariant are_flipped(ends, spans) and stand_for(spans, band, areas[..done], runs[..i])
+      invariant are_flipped(ends, spans) and stand_for(spans, belt, areas[..done], runs[..i])
 
-      start = (run.row - band.top) * (band.right - band.left) - band.left
+      start = (run.row - belt.top) * (belt.right - belt.left) - belt.left
       flip(edit ends, start + run.from)
       flip(edit ends, start + run.to)
-      proof run_is_done(spans, band, areas[..done], runs[..i + 1])
+      proof run_is_done(spans, belt, areas[..done], runs[..i + 1])
       spec spans = spans + [Span { from: start + run.from, to: start + run.to }]
     }
   }
 
-  proof odd_cells_tell(ends, spans, band, areas)
+  proof odd_cells_tell(ends, spans, belt, areas)
   count_between_bits(ends)
 }
 

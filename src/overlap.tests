@@ -22,13 +22,13 @@ test "areas that are far apart give what one sort does" (runs: List<(Choice, Cho
   expect first(all) == plain_first(all)
 }
 
-test "counting cells tells what sorting does" (runs: List<(Choice, i8, Choice)>, band_cells: u16) {
+test "counting cells tells what sorting does" (runs: List<(Choice, i8, Choice)>, belt_cells: u16) {
   // The runs are added one at a time, up to the first that overlaps.
   var all = List<Area>()
   for (row, from, width) in runs {
     all.push(area_of("Hill", [(Int(row) - 3, Int(from), Int(from) + 1 + 9 * width)]))
     is_apart = plain_first(all) is none
-    expect are_apart(all, bounds_of(all), band_cells) == is_apart
+    expect are_apart(all, bounds_of(all), belt_cells) == is_apart
     if not is_apart { break }
   }
 }

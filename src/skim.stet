@@ -1,4 +1,4 @@
-// Reads a large GeoJSON file a piece at a time, on all cores.
+// Reads a large GeoJSON file a chunk at a time, on all cores.
 //
 // Nearly all of such a file is coordinates. Each member with that name is turned into cells as soon
 // as it's read, and a flag is left in its place. The JSON library then reads the little that's
@@ -28,10 +28,10 @@ Geometry is Json {
 // A file's text without its coordinates, and the cells that each of those enclosed.
 data Skimmed { rest: List<u8> = [], shapes: List<Footprint> = [] }
 
-pub type PieceSize = Size where 0 < it <= 1 << 30
+pub type ChunkSize = Size where 0 < it <= 1 << 30
 
 // Returns what `geojson.parse` would, or none if the file is unusual, wrong or can't be read.
-pub fn features(path: Path, grid: Grid, piece_size: PieceSize = 64 * 1024) -> List<Feature>? {
+pub fn features(path: Path, grid: Grid, chunk_size: ChunkSize = 64 * 1024) -> List<Feature>? {
   claim never uses files except [files.read]
 
   // The features' names and the shapes are paired in order, and none of either is left over.
@@ -50,7 +50,7 @@ pub fn features(path: Path, grid: Grid, piece_size: PieceSize = 64 * 1024) -> Li
     }
   }
 
-  var whole = try (skim_file(path, grid, piece_size) catch io.Error(_) { none })
+  var whole = try (skim_file(path, grid, chunk_size) catch io.Error(_) { none })
 
   // Any of these escapes could hide a member's name from the search.
   rest = try whole.rest.utf8()
@@ -78,23 +78,23 @@ fn Geometry.matches_its_flag(self) -> Bool {
   }
 }
 
-fn skim_file(path: Path, grid: Grid, piece_size: PieceSize) -> Skimmed? {
+fn skim_file(path: Path, grid: Grid, chunk_size: ChunkSize) -> Skimmed? {
   // A pipe can only be read once.
   if (try io.stat(path)).kind is not :file { return none }
 
   file = io.open(path)
-  pieces = file.fail_if_changed(() => {
+  chunks = file.fail_if_changed(() => {
     size = file.size()
-    starts = List.filled_by(size.ceil_div(piece_size), i => i * piece_size)
+    starts = List.filled_by(size.ceil_div(chunk_size), i => i * chunk_size)
     cores.map(starts, start => {
-      piece = try read_piece(file, size, start, piece_size)
-      skim(piece.text[piece.from..piece.to], grid)
+      chunk = try read_chunk(file, size, start, chunk_size)
+      skim(chunk.text[chunk.from..chunk.to], grid)
     })
   })
 
   var whole = Skimmed {}
-  for piece in take pieces {
-    Skimmed { rest, shapes } = try take piece
+  for chunk in take chunks {
+    Skimmed { rest, shapes } = try take chunk
     whole.rest.append(rest)
     whole.shapes.append(shapes)
   }
@@ -102,7 +102,7 @@ fn skim_file(path: Path, grid: Grid, piece_size: PieceSize) -> Skimmed? {
   whole
 }
 
-// Each cut between pieces is moved on to the next `{`, which can't be among coordinates.
+// Each cut between chunks is moved on to the next `{`, which can't be among coordinates.
 spec fn moved_cut(contents: [u8], at: Int) -> Int {
   opaque
 
@@ -120,19 +120,19 @@ spec fn moved_cut(contents: [u8], at: Int) -> Int {
   at + (contents[at..].find_where(byte => byte == '{') else contents.size - at)
 }
 
-// The piece is `text[from..to]`.
-data Piece { text: List<u8> = [], from: Size = 0, to: Size = 0 } where from <= to <= text.size
+// The chunk is `text[from..to]`.
+data Chunk { text: List<u8> = [], from: Size = 0, to: Size = 0 } where from <= to <= text.size
 
 // Returns none if the file has shrunk.
-fn read_piece(file: io.File, file_size: Size, start: Size, size: PieceSize) -> Piece? {
+fn read_chunk(file: io.File, file_size: Size, start: Size, size: ChunkSize) -> Chunk? {
   require start < file_size
   claim never uses files except [files.read]
 
-  // A piece ends just where the next begins, so no byte is left out or read twice.
+  // A chunk ends just where the next begins, so no byte is left out or read twice.
   claim every contents: List<u8> {
     if succeeds and io.holds(file.name, contents) and contents.size == file_size {
-      result is some(piece)
-        and piece.text[piece.from..piece.to]
+      result is some(chunk)
+        and chunk.text[chunk.from..chunk.to]
           == contents[
             moved_cut(contents, start)..max(
               moved_cut(contents, start),
@@ -148,9 +148,9 @@ fn read_piece(file: io.File, file_size: Size, start: Size, size: PieceSize) -> P
 
     text = try file.read_exact(start, min(size + margin, file_size - start))
     cut = min(size, text.size)
-    from = if start == 0 { 0 } else { text[..cut].find('{') else return Piece {} }
+    from = if start == 0 { 0 } else { text[..cut].find('{') else return Chunk {} }
     to = cut + text[cut..].find_or_end('{')
-    if to < text.size or start + to == file_size { return Piece { text, from, to } }
+    if to < text.size or start + to == file_size { return Chunk { text, from, to } }
     margin *= 4
   }
 }

@@ -13,9 +13,9 @@ const ground = Grid {
   cell_size: 100 * metre,
 }
 
-fn skimmed(bytes: [u8], piece_size: PieceSize) -> List<Feature>? {
+fn skimmed(bytes: [u8], chunk_size: ChunkSize) -> List<Feature>? {
   io.save("areas.geojson", bytes, durable: false)
-  features("areas.geojson", ground, piece_size)
+  features("areas.geojson", ground, chunk_size)
 }
 
 fn parsed(bytes: [u8]) -> List<Feature>? {
@@ -57,7 +57,7 @@ test "a file that's unusual or missing is left to the plain reader" {
   expect skimmed(collection([odd]), 64) is none
 }
 
-test "a damaged file is read as the plain reader would, or left to it" (piece_size: u8) {
+test "a damaged file is read as the plain reader would, or left to it" (chunk_size: u8) {
   var bytes = sample().into_bytes()
   for _ in 0..=Sim.below(2) {
     at = Sim.below(bytes.size)
@@ -68,7 +68,7 @@ test "a damaged file is read as the plain reader would, or left to it" (piece_si
   }
 
   trace(bytes.utf8_lossy())
-  if skimmed(bytes, Int(piece_size) + 1) is some(found) { expect parsed(bytes) == found }
+  if skimmed(bytes, Int(chunk_size) + 1) is some(found) { expect parsed(bytes) == found }
 }
 
 // What a mapping program may put beside the members that are used. Some hold a cut's `{`.
@@ -105,7 +105,7 @@ fn any_ring(run: Run) -> Text {
 
 type Column = Int where -4 <= it < 4
 
-test "each name gets its own ground, however it's written" (lefts: List<Column>, piece_size: u8) {
+test "each name gets its own ground, however it's written" (lefts: List<Column>, chunk_size: u8) {
   var written = List<Text>(), expected = List<Feature>()
   for i, left in lefts {
     runs =
@@ -125,6 +125,6 @@ test "each name gets its own ground, however it's written" (lefts: List<Column>,
 
   text = in_any_order("\"features\": [{written.join(",")}]", `"type": "FeatureCollection"`)
   trace(text)
-  expect skimmed(text, Int(piece_size) + 1) == expected
+  expect skimmed(text, Int(chunk_size) + 1) == expected
   expect parsed(text) == expected
 }

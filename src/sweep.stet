@@ -67,8 +67,8 @@ pub spec fn Findings.are_right(self, ground: Ground, runs: [Run]) -> Bool {
     }
 }
 
-// A band is the rows that one core takes at a time, which is about this many strips.
-const strips_per_band = 16
+// A belt is the rows that one core takes at a time, which is about this many strips.
+const strips_per_belt = 16
 
 // Returns the findings of each area, in order.
 pub fn Sweep.of_areas(self, areas: [Area]) -> List<Findings> {
@@ -125,27 +125,27 @@ fn Sweep.gather(self, areas: [Area]) -> List<Findings> {
   bounds = bounds_of(areas)
   first_row = max(bounds.top, 0)
   end_row = max(min(bounds.bottom, @grid.rows), first_row)
-  bands = @bands_of(first_row, end_row)
-  parts = cores.map(bands, band => @of_band(areas, band.top, band.bottom))
+  belts = @belts_of(first_row, end_row)
+  parts = cores.map(belts, belt => @of_belt(areas, belt.top, belt.bottom))
   prove every question: Question {
     if @can_count(question) {
-      every i, band in bands {
-        give(parts[i], question, owed_in_rows(question, areas, band.top, band.bottom))
+      every i, belt in belts {
+        give(parts[i], question, owed_in_rows(question, areas, belt.top, belt.bottom))
       }
     }
   }
 
   prove every question: Question {
     if @can_answer(question) {
-      every i, band in bands {
-        give(parts[i], question, owed_in_rows(question, areas, band.top, band.bottom))
+      every i, belt in belts {
+        give(parts[i], question, owed_in_rows(question, areas, belt.top, belt.bottom))
       }
     }
   }
 
   var findings = areas.map(area => @off_grid(area))
   for done, totals in parts {
-    spec row = if done == 0 { first_row } else { bands[done - 1].bottom }
+    spec row = if done == 0 { first_row } else { belts[done - 1].bottom }
 
     invariant findings.size == areas.size and @dates_are_scenes(findings)
     invariant every question: Question {
@@ -157,7 +157,7 @@ fn Sweep.gather(self, areas: [Area]) -> List<Findings> {
     }
 
     @merge(edit findings, totals)
-    proof owed_rows_split(areas, first_row, bands[done].top, bands[done].bottom)
+    proof owed_rows_split(areas, first_row, belts[done].top, belts[done].bottom)
   }
 
   proof all_rows_are_swept(self, areas, findings, first_row, end_row)
@@ -165,26 +165,26 @@ fn Sweep.gather(self, areas: [Area]) -> List<Findings> {
 }
 
 // The rows `top..bottom`.
-data Band { top: Size, bottom: Size }
+data Belt { top: Size, bottom: Size }
 
-fn Sweep.bands_of(self, first_row: Size, end_row: Size) -> List<Band> {
+fn Sweep.belts_of(self, first_row: Size, end_row: Size) -> List<Belt> {
   require first_row <= end_row
-  claim every i, band in result {
-    band.top == (if i == 0 { first_row } else { result[i - 1].bottom })
-      and first_row <= band.top < band.bottom <= end_row
+  claim every i, belt in result {
+    belt.top == (if i == 0 { first_row } else { result[i - 1].bottom })
+      and first_row <= belt.top < belt.bottom <= end_row
   }
 
   claim end_row == (result.last()?.bottom else first_row)
 
-  height = max((strips_per_band << @strip_bits) / @grid.columns, 1)
-  var bands = List<Band>(), top = first_row
+  height = max((strips_per_belt << @strip_bits) / @grid.columns, 1)
+  var belts = List<Belt>(), top = first_row
   while top < end_row {
     bottom = min(top + height, end_row)
-    bands.push(Band { top, bottom })
+    belts.push(Belt { top, bottom })
     top = bottom
   }
 
-  bands
+  belts
 }
 
 fn Sweep.merge(self, edit findings: [Findings], totals: [Total]) {
@@ -259,7 +259,7 @@ fn Sweep.add_hidden(self, edit findings: Findings, row: Int, from: Int, to: Int)
   }
 }
 
-fn Sweep.of_band(self, areas: [Area], top: Size, bottom: Size) -> List<Total> {
+fn Sweep.of_belt(self, areas: [Area], top: Size, bottom: Size) -> List<Total> {
   require top < bottom <= @grid.rows
   claim every question: Question {
     if succeeds and @can_count(question) {
@@ -273,7 +273,7 @@ fn Sweep.of_band(self, areas: [Area], top: Size, bottom: Size) -> List<Total> {
     }
   }
 
-  Plan { jobs, totals } = take @plan(areas, top, bottom)
+  Worklist { jobs, totals } = take @worklist(areas, top, bottom)
   if totals.is_empty() {
     prove every job in jobs { job.pieces.size == 0 }
 
@@ -300,7 +300,7 @@ fn Sweep.run(self, jobs: [Job], take empty: List<Total>) -> List<Total> {
     cells.tally(job.pieces, @line, edit totals)
   }
 
-  totals.shrink_to_fit()  // Every band's totals are kept until the sweep ends.
+  totals.shrink_to_fit()  // Every belt's totals are kept until the sweep ends.
   totals
 }
 

@@ -2,7 +2,7 @@
 """Compares the built program's report with a cell-by-cell model, on drawn districts.
 
 Unlike the tests in src/, this runs the real vector code on the real cores, from the boundaries'
-text to the printed table. The grid has several bands of strips, and seven scenes with few clouds.
+text to the printed table. The grid has several belts of strips, and seven scenes with few clouds.
 """
 import os
 import random

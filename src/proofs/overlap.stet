@@ -21,11 +21,11 @@ proof fn runs_in_line_are_apart(owned: [(Run, Size)], row: Int, column: Int) {
   if owned.size > 0 { runs_in_line_are_apart(owned[..owned.size - 1], row, column) }
 }
 
-// A run, by the positions of its ends among a band's cells.
+// A run, by the positions of its ends among a belt's cells.
 spec data Span { from: Int, to: Int }
 
-spec fn position(band: Bounds, row: Int, column: Int) -> Int {
-  (row - band.top) * (band.right - band.left) - band.left + column
+spec fn position(belt: Bounds, row: Int, column: Int) -> Int {
+  (row - belt.top) * (belt.right - belt.left) - belt.left + column
 }
 
 spec fn depth(spans: [Span], x: Int) -> Int { spans.count(span => span.from <= x < span.to) }
@@ -48,41 +48,41 @@ spec fn size_in_rows(areas: [Area], top: Int, bottom: Int) -> Int {
   areas.sum(area => size_of(in_rows(area.cells.packed, top, bottom)))
 }
 
-// Whether the spans are those of the areas' runs in the band, and of some more runs.
-spec fn stand_for(spans: [Span], band: Bounds, areas: [Area], more: [Run]) -> Bool {
+// Whether the spans are those of the areas' runs in the belt, and of some more runs.
+spec fn stand_for(spans: [Span], belt: Bounds, areas: [Area], more: [Run]) -> Bool {
   opaque
 
   spans.sum(span => span.to - span.from)
-      == size_in_rows(areas, band.top, band.bottom) + size_of(more)
-    and every row in band.top..band.bottom {
+      == size_in_rows(areas, belt.top, belt.bottom) + size_of(more)
+    and every row in belt.top..belt.bottom {
       every column: Int {
         times_covered(areas, row, column) + times_in(more, row, column)
-          <= depth(spans, position(band, row, column))
+          <= depth(spans, position(belt, row, column))
       }
     }
 }
 
-proof fn run_is_done(spans: [Span], band: Bounds, areas: [Area], runs: [Run]) {
-  require runs.size > 0, stand_for(spans, band, areas, runs[..runs.size - 1])
+proof fn run_is_done(spans: [Span], belt: Bounds, areas: [Area], runs: [Run]) {
+  require runs.size > 0, stand_for(spans, belt, areas, runs[..runs.size - 1])
 
   spec run = runs[runs.size - 1]
   claim stand_for(
-    spans + [Span { from: position(band, run.row, run.from), to: position(band, run.row, run.to) }],
-    band,
+    spans + [Span { from: position(belt, run.row, run.from), to: position(belt, run.row, run.to) }],
+    belt,
     areas,
     runs,
   )
 }
 
-proof fn area_is_done(spans: [Span], band: Bounds, areas: [Area]) {
+proof fn area_is_done(spans: [Span], belt: Bounds, areas: [Area]) {
   require areas.size > 0
   require stand_for(
     spans,
-    band,
+    belt,
     areas[..areas.size - 1],
-    in_rows(areas[areas.size - 1].cells.packed, band.top, band.bottom),
+    in_rows(areas[areas.size - 1].cells.packed, belt.top, belt.bottom),
   )
-  claim stand_for(spans, band, areas, [])
+  claim stand_for(spans, belt, areas, [])
 }
 
 spec fn is_odd_before(ends: [u64], x: Int) -> Bool {
@@ -143,9 +143,9 @@ spec fn is_telling(count: Int, areas: [Area], top: Int, bottom: Int) -> Bool {
     }
 }
 
-proof fn odd_cells_tell(ends: [u64], spans: [Span], band: Bounds, areas: [Area]) {
-  require are_flipped(ends, spans), stand_for(spans, band, areas, [])
-  claim is_telling(signed_count(ends, 64 * ends.size), areas, band.top, band.bottom)
+proof fn odd_cells_tell(ends: [u64], spans: [Span], belt: Bounds, areas: [Area]) {
+  require are_flipped(ends, spans), stand_for(spans, belt, areas, [])
+  claim is_telling(signed_count(ends, 64 * ends.size), areas, belt.top, belt.bottom)
 
   end = 64 * ends.size
   odd_cells_before(ends, spans, end)
@@ -165,31 +165,31 @@ proof fn rows_split(areas: [Area], top: Int, middle: Int, bottom: Int) {
   }
 }
 
-spec fn band_top(bounds: Bounds, height: Int, band: Int) -> Int {
-  min(bounds.top + band * height, bounds.bottom)
+spec fn belt_top(bounds: Bounds, height: Int, belt: Int) -> Int {
+  min(bounds.top + belt * height, bounds.bottom)
 }
 
-proof fn bands_add_up(areas: [Area], bounds: Bounds, height: Int, counts: [Int], done: Int) {
+proof fn belts_add_up(areas: [Area], bounds: Bounds, height: Int, counts: [Int], done: Int) {
   require height > 0, 0 <= done <= counts.size
-  require every band, count in counts {
-    is_telling(count, areas, band_top(bounds, height, band), band_top(bounds, height, band + 1))
+  require every belt, count in counts {
+    is_telling(count, areas, belt_top(bounds, height, belt), belt_top(bounds, height, belt + 1))
   }
 
   decreases done
   claim is_telling(
     counts[..done].sum(),
     areas,
-    band_top(bounds, height, 0),
-    band_top(bounds, height, done),
+    belt_top(bounds, height, 0),
+    belt_top(bounds, height, done),
   )
 
   if done > 0 {
-    bands_add_up(areas, bounds, height, counts, done - 1)
+    belts_add_up(areas, bounds, height, counts, done - 1)
     rows_split(
       areas,
-      band_top(bounds, height, 0),
-      band_top(bounds, height, done - 1),
-      band_top(bounds, height, done),
+      belt_top(bounds, height, 0),
+      belt_top(bounds, height, done - 1),
+      belt_top(bounds, height, done),
     )
   }
 }

@@ -222,7 +222,7 @@ proof fn ones_are_hidden_cells(hidden: [u32], from: Int, to: Int) {
   }
 }
 
-// What `add_piece` does to a total's clear cells and its scenes.
+// What `count_piece` does to a total's clear cells and its scenes.
 spec fn is_counted(
   hidden: [List<u32>],
   scenes: Int,

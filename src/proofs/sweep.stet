@@ -151,29 +151,35 @@ spec fn are_empty(totals: [Total]) -> Bool {
   every total in totals { total.tally == (Tally {}) and total.scenes == 0 }
 }
 
-// Whether the plan's strips follow each other over the cells `start..end`, and its pieces fit.
-spec fn Plan.is_sound(self, start: Int, end: Int, bits: StripBits) -> Bool {
+// Whether the worklist's strips follow each other over the cells `start..end`, and its pieces fit.
+spec fn Worklist.is_sound(self, start: Int, end: Int, bits: StripBits) -> Bool {
   all_fit(@jobs, @totals) and are_empty(@totals) and every at, job in @jobs {
     job.first_cell == start + (at << bits) and job.width == min(1 << bits, end - job.first_cell)
   }
 }
 
-spec fn Plan.ends_with(self, first: Int, count: Int, area: Int) -> Bool {
+spec fn Worklist.ends_with(self, first: Int, count: Int, area: Int) -> Bool {
   0 <= first
     and @totals.size == first + count
     and every at in first..@totals.size { @totals[at].area == area }
 }
 
-// Whether `after` is the plan `before` with these runs of this area added.
-spec fn adds(question: Question, before: Plan, after: Plan, area: Int, runs: [Run]) -> Bool {
+// Whether `after` is the worklist `before` with these runs of this area added.
+spec fn adds(
+  question: Question,
+  before: Worklist,
+  after: Worklist,
+  area: Int,
+  runs: [Run],
+) -> Bool {
   added = if question.area == area { question.ground.over(question.measure, runs) } else { 0 }
   owed_by_jobs(question, after.jobs) == owed_by_jobs(question, before.jobs) + added
 }
 
 spec fn adds_cells(
   question: Question,
-  before: Plan,
-  after: Plan,
+  before: Worklist,
+  after: Worklist,
   area: Int,
   from: Int,
   to: Int,

@@ -30,7 +30,7 @@ pub simd fn Strip.tally(edit self, pieces: [Piece], line: Line, edit totals: [To
     }
 
     spec before = totals[piece.total]
-    add_piece(@hidden, @scenes, piece, forage[i], edit totals[piece.total])
+    count_piece(@hidden, @scenes, piece, forage[i], edit totals[piece.total])
     prove every question: Question {
       if (old self).can_answer(question, pieces, line) {
         has_added(question, @first_cell, piece, before, totals[piece.total])
@@ -47,7 +47,7 @@ pub spec fn Strip.can_answer(self, question: Question, pieces: [Piece], line: Li
       and every piece in pieces { @has_settled(question.ground, piece) }
 }
 
-inline fn add_piece(
+inline fn count_piece(
   hidden: [List<u32>],
   scenes: Size,
   piece: Piece,
