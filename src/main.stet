@@ -179,8 +179,8 @@ fn prepare_report(options: Options, today: Date) -> Report {
   claim if succeeds {
     if options.until is some(until) {
       result.plan is some(plan)
-        and plan.areas.size == days_between(today, until) + 1
-        and moves.are_spells_of(plan.spells, plan.areas)
+        and plan.schedule.size == days_between(today, until) + 1
+        and moves.are_spells_of(plan.spells, plan.schedule)
     } else {
       result.plan is none
     }
@@ -189,15 +189,15 @@ fn prepare_report(options: Options, today: Date) -> Report {
   // A plan takes no more than an area's Days, and nothing from one that's unknown.
   claim if succeeds and result.plan is some(plan) {
     every area, outlook in result.advice.outlooks {
-      rota.days_in(plan.areas, area) <= (outlook.estimate?.days else 0)
+      rota.days_in(plan.schedule, area) <= (outlook.estimate?.days else 0)
     }
   }
 
   // A plan never puts the herd on a cell that's reserved that day, under any area's name.
   claim if succeeds and result.plan is some(plan) {
     any reserves.parse(_, known) returned reserved {
-      identical(known, result.areas) and every day in 0..plan.areas.size {
-        if plan.areas[day] is some(area) {
+      identical(known, result.areas) and every day in 0..plan.schedule.size {
+        if plan.schedule[day] is some(area) {
           area < known.size and every reserve in reserved {
             if reserve.closes(reserve.area, today, day) {
               reserve.area < known.size and known[area].is_apart_from(known[reserve.area])
@@ -214,9 +214,11 @@ fn prepare_report(options: Options, today: Date) -> Report {
     any reserves.parse(_, _) returned reserved {
       tallies = result.findings.map(each => each.tally)
       season = Season { tallies, reserved, today, terms: result.terms }
-      season.is_fed_best_by(plan.areas)
-        and (plan.shortage is not none) == plan.areas.has(none)
-        and if plan.shortage is some(short) { season.feeds_up_to(short.fed_share, plan.areas.size) }
+      season.is_fed_best_by(plan.schedule)
+        and (plan.shortage is not none) == plan.schedule.has(none)
+        and if plan.shortage is some(short) {
+          season.feeds_up_to(short.fed_share, plan.schedule.size)
+        }
     }
   }
 

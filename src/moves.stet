@@ -21,9 +21,9 @@ pub data Spell { from: Size, to: Size, stay: Stay? }
 // `fed_share` is the greatest share of the herd that would never be short, if there is one.
 pub data Shortage { fed_share: Percent?, unknown_areas: Size }
 
-// `areas` has each day's area, or none if it's short, and `spells` has the same days in runs.
+// `schedule` has each day's area, or none if it's short, and `spells` has the same days in runs.
 pub data Plan {
-  areas: List<Size?>,
+  schedule: List<Size?>,
   spells: List<Spell>,
   fed_days: Size,
   hidden_days: Size,
@@ -33,32 +33,32 @@ pub data Plan {
 // There's a tally for each area.
 pub data Season { tallies: [Tally], reserved: [Reserve], today: Date, terms: Terms }
 
-// Whether a herd that ate `share` percent of its need could spend its days in these areas. It's
+// Whether a herd that ate `share` percent of its need could keep to this schedule. It's
 // never on reserved or unknown ground, and each area's grass lasts for all its days there.
-pub spec fn Season.allows(self, areas: [Size?], share: Int) -> Bool {
-  (every day in 0..areas.size {
-    if areas[day] is some(area) {
+pub spec fn Season.allows(self, schedule: [Size?], share: Int) -> Bool {
+  (every day in 0..schedule.size {
+    if schedule[day] is some(area) {
       area < @tallies.size and every reserve in @reserved { not reserve.closes(area, @today, day) }
     }
   })
     and every area in 0..@tallies.size {
-      feeding.can_give(rota.days_in(areas, area), share, @tallies[area], @terms)
+      feeding.can_give(rota.days_in(schedule, area), share, @tallies[area], @terms)
     }
 }
 
 // Whether no other plan would have fed more days by any date. So the herd is short for no longer
 // than it has to be, and no sooner.
-pub spec fn Season.is_fed_best_by(self, areas: [Size?]) -> Bool {
+pub spec fn Season.is_fed_best_by(self, schedule: [Size?]) -> Bool {
   every other: List<Size?> {
-    if other.size <= areas.size and @allows(other, 100) {
-      rota.fed_days(other) <= rota.fed_days(areas[..other.size])
+    if other.size <= schedule.size and @allows(other, 100) {
+      rota.fed_days(other) <= rota.fed_days(schedule[..other.size])
     }
   }
 }
 
 pub spec fn Season.can_feed(self, share: Int, day_count: Int) -> Bool {
-  any areas: List<Size?> {
-    areas.size == day_count and @allows(areas, share) and not areas.has(none)
+  any schedule: List<Size?> {
+    schedule.size == day_count and @allows(schedule, share) and not schedule.has(none)
   }
 }
 
@@ -68,11 +68,11 @@ pub spec fn Season.feeds_up_to(self, most: Percent?, day_count: Int) -> Bool {
 }
 
 // Whether the spells have each of the days once, in order, and in that day's area.
-pub spec fn are_spells_of(spells: [Spell], areas: [Size?]) -> Bool {
-  (spells.last()?.to else 0) == areas.size and every i, spell in spells {
+pub spec fn are_spells_of(spells: [Spell], schedule: [Size?]) -> Bool {
+  (spells.last()?.to else 0) == schedule.size and every i, spell in spells {
     spell.from == (if i == 0 { 0 } else { spells[i - 1].to })
-      and spell.from < spell.to <= areas.size
-      and every day in spell.from..spell.to { areas[day] == spell.stay?.area }
+      and spell.from < spell.to <= schedule.size
+      and every day in spell.from..spell.to { schedule[day] == spell.stay?.area }
   }
 }
 
@@ -81,32 +81,32 @@ pub fn Season.plan(self, until: Date, start: Size? = none) -> Plan {
   require can_plan(@today, until)
   proved require every reserve in @reserved { reserve.area < @tallies.size }
   proved require if start is some(area) { area < @tallies.size }
-  claim result.areas.size == days_between(@today, until) + 1
-  claim are_spells_of(result.spells, result.areas)
-  claim @allows(result.areas, 100) and @is_fed_best_by(result.areas)
+  claim result.schedule.size == days_between(@today, until) + 1
+  claim are_spells_of(result.spells, result.schedule)
+  claim @allows(result.schedule, 100) and @is_fed_best_by(result.schedule)
   claim every area, tally in @tallies {
-    rota.days_in(result.areas, area) <= (feeding.estimate(tally, @terms)?.days else 0)
+    rota.days_in(result.schedule, area) <= (feeding.estimate(tally, @terms)?.days else 0)
   }
 
   claim every spell in result.spells {
     if spell.stay is some(Stay { area, left }) {
       area < @tallies.size
-        and spell.to <= result.areas.size
-        and left + rota.days_in(result.areas[..spell.to], area)
+        and spell.to <= result.schedule.size
+        and left + rota.days_in(result.schedule[..spell.to], area)
           == (feeding.estimate(@tallies[area], @terms)?.days else 0)
     }
   }
 
-  claim result.fed_days == rota.fed_days(result.areas)
-  claim (result.shortage is not none) == result.areas.has(none)
-  claim if result.shortage is some(short) { @feeds_up_to(short.fed_share, result.areas.size) }
+  claim result.fed_days == rota.fed_days(result.schedule)
+  claim (result.shortage is not none) == result.schedule.has(none)
+  claim if result.shortage is some(short) { @feeds_up_to(short.fed_share, result.schedule.size) }
 
   day_count = days_between(@today, until) + 1
   estimates = @tallies.map(tally => feeding.estimate(tally, @terms))
   pastures = @pastures(100, day_count)
-  areas = rota.feed_most(pastures, day_count, start)
+  schedule = rota.feed_most(pastures, day_count, start)
   var shortage: Shortage? = none
-  if areas.has(none) {
+  if schedule.has(none) {
     shortage = Shortage {
       fed_share: @fed_share(day_count),
       unknown_areas: estimates.count(estimate => estimate is none),
@@ -114,10 +114,10 @@ pub fn Season.plan(self, until: Date, start: Size? = none) -> Plan {
   }
 
   Plan {
-    spells: spells_of(areas, pastures),
-    fed_days: areas.count(area => area is not none),
-    hidden_days: hidden_days(areas, estimates),
-    areas,
+    spells: spells_of(schedule, pastures),
+    fed_days: schedule.count(area => area is not none),
+    hidden_days: hidden_days(schedule, estimates),
+    schedule,
     shortage,
   }
 }
@@ -129,8 +129,8 @@ fn Season.pastures(self, share: Percent, day_count: Size) -> List<Pasture> {
     pasture.days == feeding.days_at(share, @tallies[area], @terms)
   }
 
-  claim every areas: List<Size?> {
-    if areas.size <= day_count { rota.fits(areas, result) == @allows(areas, share) }
+  claim every schedule: List<Size?> {
+    if schedule.size <= day_count { rota.fits(schedule, result) == @allows(schedule, share) }
   }
 
   calendars = reserves.calendars(@reserved, @tallies.size, @today, day_count)
@@ -169,28 +169,28 @@ proof fn smaller_herd_is_fed(season: Season, smaller: Int, larger: Int, day_coun
   require smaller <= larger
   claim if season.can_feed(larger, day_count) { season.can_feed(smaller, day_count) }
 
-  prove every areas: List<Size?> {
-    if season.allows(areas, larger) { season.allows(areas, smaller) }
+  prove every schedule: List<Size?> {
+    if season.allows(schedule, larger) { season.allows(schedule, smaller) }
   }
 }
 
-fn spells_of(areas: [Size?], pastures: [Pasture]) -> List<Spell> {
-  claim are_spells_of(result, areas)
+fn spells_of(schedule: [Size?], pastures: [Pasture]) -> List<Spell> {
+  claim are_spells_of(result, schedule)
   claim every spell in result {
     if spell.stay is some(Stay { area, left }) {
       area < pastures.size
-        and spell.to <= areas.size
-        and left == pastures[area].days - rota.days_in(areas[..spell.to], area)
+        and spell.to <= schedule.size
+        and left == pastures[area].days - rota.days_in(schedule[..spell.to], area)
     }
   }
 
   var spells = List<Spell>(), from = 0
-  while from < areas.size {
+  while from < schedule.size {
     var to = from + 1
-    while to < areas.size and areas[to] == areas[from] { to += 1 }
-    stay = areas[from].map(area => Stay {
+    while to < schedule.size and schedule[to] == schedule[from] { to += 1 }
+    stay = schedule[from].map(area => Stay {
       area,
-      left: pastures[area].days - areas[..to].count(each => each == area),
+      left: pastures[area].days - schedule[..to].count(each => each == area),
     })
 
     spells.push(Spell { from, to, stay })
@@ -201,10 +201,10 @@ fn spells_of(areas: [Size?], pastures: [Pasture]) -> List<Spell> {
 }
 
 // Adds up the planned days that each area's clear ground alone wouldn't feed.
-fn hidden_days(areas: [Size?], estimates: [Estimate?]) -> Size {
+fn hidden_days(schedule: [Size?], estimates: [Estimate?]) -> Size {
   var total = 0
   for area, estimate in estimates {
-    total += max(areas.count(each => each == area) - (estimate?.clear_days else 0), 0)
+    total += max(schedule.count(each => each == area) - (estimate?.clear_days else 0), 0)
   }
 
   total

@@ -100,7 +100,7 @@ fn Report.date_in(self, days: Size) -> Date {
 // A plan may move the herd from an area that could be suggested, to save its grass for later.
 fn Report.stay_or_leave(self) -> Text {
   start = @start else return ""
-  first_area = if @plan is some(plan) { plan.areas[0] } else { @advice.suggestion?.area }
+  first_area = if @plan is some(plan) { plan.schedule[0] } else { @advice.suggestion?.area }
   verdict = if first_area == start { "can stay in" } else { "has to leave" }
   "The herd {verdict} {columns.printable(@areas[start].name)}.\n"
 }
@@ -133,9 +133,11 @@ fn Report.plan_text(self, plan: Plan) -> Text {
     for column in PlanColumn.all { cells.add(@plan_entry(spell, column)) }
   }
 
-  var text = "Plan to {@date_in(plan.areas.size - 1)}\n"
+  var text = "Plan to {@date_in(plan.schedule.size - 1)}\n"
   cells.add_to(edit text)
-  text.add("The herd is fed for {plan.fed_days} of {plan.areas.size.with_noun("day", "days")}.\n")
+  text.add(
+    "The herd is fed for {plan.fed_days} of {plan.schedule.size.with_noun("day", "days")}.\n"
+  )
   if plan.hidden_days > 0 {
     text.add("The plan counts on hidden ground for {plan.hidden_days.with_noun("day", "days")}.\n")
   }

@@ -1,5 +1,5 @@
 // Shares out a run of days among the areas. Days count from 0, and an area is a position in the
-// list of pastures.
+// list of pastures. A schedule has an item for each day, which is its area, or none if it's short.
 //
 // This is a bipartite matching of days to areas, which grows by augmenting paths.
 part proofs/rota
@@ -11,31 +11,31 @@ pub data Pasture { days: DayCount, is_open: List<Bool> }
 
 pub fn Pasture.is_open_on(self, day: Int) -> Bool { @is_open.get(day) == true }
 
-pub spec fn days_in(areas: [Size?], area: Int) -> Int {
-  areas.count(each => each is some(found) and found == area)
+pub spec fn days_in(schedule: [Size?], area: Int) -> Int {
+  schedule.count(each => each is some(found) and found == area)
 }
 
-pub spec fn fed_days(areas: [Size?]) -> Int { areas.count(area => area is not none) }
+pub spec fn fed_days(schedule: [Size?]) -> Int { schedule.count(area => area is not none) }
 
 // Whether each day is short or in an open area, and no area gives more days than it has.
-pub spec fn fits(areas: [Size?], pastures: [Pasture]) -> Bool {
-  (every day in 0..areas.size {
-    if areas[day] is some(area) { area < pastures.size and pastures[area].is_open_on(day) }
-  }) and every area in 0..pastures.size { days_in(areas, area) <= pastures[area].days }
+pub spec fn fits(schedule: [Size?], pastures: [Pasture]) -> Bool {
+  (every day in 0..schedule.size {
+    if schedule[day] is some(area) { area < pastures.size and pastures[area].is_open_on(day) }
+  }) and every area in 0..pastures.size { days_in(schedule, area) <= pastures[area].days }
 }
 
 // Whether no plan could have fed more days than this one has, by any day up to `end`.
-pub spec fn is_fullest(areas: [Size?], pastures: [Pasture], end: Int) -> Bool {
-  end <= areas.size and every other: List<Size?> {
+pub spec fn is_fullest(schedule: [Size?], pastures: [Pasture], end: Int) -> Bool {
+  end <= schedule.size and every other: List<Size?> {
     if other.size <= end and fits(other, pastures) {
-      fed_days(other) <= fed_days(areas[..other.size])
+      fed_days(other) <= fed_days(schedule[..other.size])
     }
   }
 }
 
 pub spec fn has_full_plan(pastures: [Pasture], day_count: Int) -> Bool {
-  any areas: List<Size?> {
-    areas.size == day_count and fits(areas, pastures) and not areas.has(none)
+  any schedule: List<Size?> {
+    schedule.size == day_count and fits(schedule, pastures) and not schedule.has(none)
   }
 }
 
@@ -53,37 +53,37 @@ pub fn feed_most(pastures: [Pasture], day_count: Size, start: Size? = none) -> L
   claim result.has(none) == not has_full_plan(pastures, day_count)
 
   var rota = Rota.fullest(pastures, day_count)
-  spec matched = rota.areas
+  spec matched = rota.schedule
   var day = if start is some(area) { rota.stay_on(area) } else { 0 }
   while day < day_count {
     // Choosing the stays never changes which days are fed.
-    invariant feed_same_days(rota.areas, matched)
-    invariant rota.pastures == pastures and rota.areas.size == day_count
+    invariant feed_same_days(rota.schedule, matched)
+    invariant rota.pastures == pastures and rota.schedule.size == day_count
 
-    day += if rota.areas[day] is none { 1 } else { rota.settle_stay(day) }
+    day += if rota.schedule[day] is none { 1 } else { rota.settle_stay(day) }
   }
 
-  proof alike_is_as_full(matched, rota.areas, pastures, day_count)
-  proof shortage_is_forced(rota.areas, pastures)
-  rota.areas
+  proof alike_is_as_full(matched, rota.schedule, pastures, day_count)
+  proof shortage_is_forced(rota.schedule, pastures)
+  rota.schedule
 }
 
 pub fn can_feed_all(pastures: [Pasture], day_count: Size) -> Bool {
   claim result == has_full_plan(pastures, day_count)
 
-  not Rota.fullest(pastures, day_count).areas.has(none)
+  not Rota.fullest(pastures, day_count).schedule.has(none)
 }
 
 type Rota {
   pastures: [Pasture],
-  areas: List<Size?>,         // each day's area
+  schedule: List<Size?>,      // each day's area
   spare: List<Int>,           // each area's days that aren't given out
   choices: List<List<Size>>,  // each day's open areas, without those that never had grass
 }
-  claim @spare.size == @pastures.size and @choices.size == @areas.size
-  claim fits(@areas, @pastures)
+  claim @spare.size == @pastures.size and @choices.size == @schedule.size
+  claim fits(@schedule, @pastures)
   claim every area in 0..@spare.size {
-    @spare[area] == @pastures[area].days - days_in(@areas, area)
+    @spare[area] == @pastures[area].days - days_in(@schedule, area)
   }
   claim every day in 0..@choices.size { are_choices(@choices[day], day, @pastures) }
 
@@ -97,7 +97,7 @@ spec fn are_choices(choices: [Size], day: Size, pastures: [Pasture]) -> Bool {
 fn Rota.empty(pastures: [Pasture], day_count: Size) -> Rota {
   Rota {
     pastures,
-    areas: List<Size?>.filled(day_count, none),
+    schedule: List<Size?>.filled(day_count, none),
     spare: pastures.map(pasture => Int(pasture.days)),
     choices: List.filled_by(day_count, day => usable_on(day, pastures)),
   }
@@ -116,17 +116,17 @@ fn usable_on(day: Size, pastures: [Pasture]) -> List<Size> {
 
 // Feeds each day in turn, if that can be done by moving earlier days and dropping none.
 fn Rota.fullest(pastures: [Pasture], day_count: Size) -> Rota {
-  claim result.pastures == pastures and result.areas.size == day_count
-  claim is_fullest(result.areas, pastures, day_count)
+  claim result.pastures == pastures and result.schedule.size == day_count
+  claim is_fullest(result.schedule, pastures, day_count)
 
   var rota = Rota.empty(pastures, day_count)
 
   // These are the areas that any search has reached in vain.
   spec var stuck = List.filled(pastures.size, false)
   for day in 0..day_count {
-    invariant rota.is_stuck(stuck, day) and is_fullest(rota.areas, pastures, day)
+    invariant rota.is_stuck(stuck, day) and is_fullest(rota.schedule, pastures, day)
 
-    spec before = rota.areas
+    spec before = rota.schedule
     search = rota.search(rota.choices[day], from: 0)
     if search.found is some(found) {
       area = rota.make_room(search.links, found)
@@ -137,10 +137,10 @@ fn Rota.fullest(pastures: [Pasture], day_count: Size) -> Rota {
     }
 
     prove rota.is_stuck(stuck, day + 1)
-    proof alike_is_as_full(before, rota.areas, pastures, day)
+    proof alike_is_as_full(before, rota.schedule, pastures, day)
     prove every other: List<Size?> {
       if other.size == day + 1 and fits(other, pastures) {
-        fed_days(other) <= fed_days(rota.areas[..day + 1])
+        fed_days(other) <= fed_days(rota.schedule[..day + 1])
       }
     } by {
       stuck_is_fullest(rota, stuck, other)
@@ -165,16 +165,16 @@ fn is_better(a: Offer, b: Offer) -> Bool {
 // Keeps the herd in the area from day 0 for as long as the later days allow, and returns how long.
 fn Rota.stay_on(edit self, area: Size) -> Size {
   proved require area < @pastures.size
-  claim @pastures == old @pastures and feed_same_days(@areas, old @areas)
+  claim @pastures == old @pastures and feed_same_days(@schedule, old @schedule)
 
   var open_days = 0
-  while open_days < @areas.size and @pastures[area].is_open_on(open_days) { open_days += 1 }
+  while open_days < @schedule.size and @pastures[area].is_open_on(open_days) { open_days += 1 }
   @stretch(area, 0, open_days)
 }
 
 // Arranges the best stay that begins on `first`, and returns its length.
 fn Rota.settle_stay(edit self, first: Size) -> Size {
-  claim @pastures == old @pastures and feed_same_days(@areas, old @areas)
+  claim @pastures == old @pastures and feed_same_days(@schedule, old @schedule)
 
   // Trying an offer can only shorten it, so the best one wins as soon as it's met in full.
   var offers = Heap.of(@offers(first), is_better)
@@ -193,7 +193,7 @@ fn Rota.offers(self, first: Size) -> List<Offer> {
   claim every offer in result { is_open_for(@pastures, offer.area, first, offer.days) }
 
   var unused = copy @spare
-  for later in @areas[first..] {
+  for later in @schedule[first..] {
     if later is some(area) { unused[area] += 1 }
   }
 
@@ -208,11 +208,11 @@ fn Rota.offers(self, first: Size) -> List<Offer> {
 // and returns how many it got. The same days are fed afterward, so there's never a need to undo it.
 fn Rota.stretch(edit self, area: Size, first: Size, most: Int) -> Size {
   proved require is_open_for(@pastures, area, first, most)
-  claim @pastures == old @pastures and feed_same_days(@areas, old @areas)
+  claim @pastures == old @pastures and feed_same_days(@schedule, old @schedule)
   claim result <= most
 
   for day in first..first + most {
-    former = @areas[day] else return day - first
+    former = @schedule[day] else return day - first
     @put(day, none)
     search = @search([area], from: day + 1)
     found = search.found else {
@@ -232,11 +232,11 @@ fn Rota.put(edit self, day: Size, area: Size?) {
     entered < @spare.size and @spare[entered] > 0 and @pastures[entered].is_open_on(day)
   }
 
-  claim @areas == (old @areas).with_item_at(day, area)
+  claim @schedule == (old @schedule).with_item_at(day, area)
 
-  if @areas[day] is some(left) { @spare[left] += 1 }
+  if @schedule[day] is some(left) { @spare[left] += 1 }
   if area is some(entered) { @spare[entered] -= 1 }
-  @areas[day] = area
+  @schedule[day] = area
 }
 
 // How a search came to an area: room was wanted there, or it can take over a day from an area that
@@ -260,7 +260,7 @@ fn Rota.search(self, wanted: [Size], from: Size) -> Search {
     (every area in wanted { is_reached(area, result.links) })
       and every area in 0..result.links.size {
         if result.links[area] is not :unreached {
-          @spare[area] == 0 and @is_explored(area, result.links, from, @areas.size)
+          @spare[area] == 0 and @is_explored(area, result.links, from, @schedule.size)
         }
       }
   }
@@ -281,10 +281,10 @@ fn Rota.search(self, wanted: [Size], from: Size) -> Search {
     invariant @is_searching(links, wanted, full, visited, from)
 
     area = full[visited]
-    for day in from..@areas.size {
+    for day in from..@schedule.size {
       invariant full.get(visited) == area and @is_explored(area, links, from, day)
 
-      if @areas[day] != area { continue }
+      if @schedule[day] != area { continue }
       for tried, other in @choices[day] {
         invariant @is_searching(links, wanted, full, visited, from)
         invariant full.get(visited) == area and @is_explored(area, links, from, day)
@@ -306,17 +306,17 @@ fn Rota.search(self, wanted: [Size], from: Size) -> Search {
 // Moves the days along a search's links, and returns the wanted area that then has one to spare.
 fn Rota.make_room(edit self, links: [Link], found: Size) -> Size {
   proved require @can_follow(links) and is_reached(found, links) and @spare[found] > 0
-  claim @pastures == old @pastures and feed_same_days(@areas, old @areas)
+  claim @pastures == old @pastures and feed_same_days(@schedule, old @schedule)
   claim result < links.size and links[result] is :wanted and @spare[result] > 0
   claim stays_stuck(old self, self)
 
   var area = found
   while links[area] is :takes_over(day) {
-    invariant @pastures == old @pastures and feed_same_days(@areas, old @areas)
+    invariant @pastures == old @pastures and feed_same_days(@schedule, old @schedule)
     invariant @can_follow(links) and is_reached(area, links) and @spare[area] > 0
     invariant stays_stuck(old self, self)
 
-    relieved = @areas[day] else panic("a search only links days that are fed")
+    relieved = @schedule[day] else panic("a search only links days that are fed")
     @put(day, area)
     area = relieved
   }

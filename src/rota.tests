@@ -14,8 +14,8 @@ fn pastures_of(picture: Str) -> List<Pasture> {
 // A letter for each day's area, or a dash if it's short.
 fn planned(picture: Str, start: Size? = none) -> Text {
   pastures = pastures_of(picture)
-  areas = feed_most(pastures, pastures[0].is_open.size, start)
-  areas.map(each => each.map(area => "{Char(u8('A' + area))}") else "-").join("")
+  schedule = feed_most(pastures, pastures[0].is_open.size, start)
+  schedule.map(each => each.map(area => "{Char(u8('A' + area))}") else "-").join("")
 }
 
 test "earlier days move aside, so that a later one is fed" {

@@ -5,7 +5,7 @@ part of rota
 spec fn Rota.can_follow(self, links: [Link]) -> Bool {
   links.size == @spare.size and every area in 0..links.size {
     if links[area] is :takes_over(day) {
-      day < @areas.size and @pastures[area].is_open_on(day) and is_reached(@areas[day], links)
+      day < @schedule.size and @pastures[area].is_open_on(day) and is_reached(@schedule[day], links)
     }
   }
 }
@@ -13,7 +13,7 @@ spec fn Rota.can_follow(self, links: [Link]) -> Bool {
 // Whether all the choices have been reached, for each of these days that the area has.
 spec fn Rota.is_explored(self, area: Size, links: [Link], from: Size, to: Int) -> Bool {
   every day in from..to {
-    if day < @areas.size and @areas[day] == area {
+    if day < @schedule.size and @schedule[day] == area {
       every other in @choices[day] { is_reached(other, links) }
     }
   }
@@ -39,20 +39,20 @@ spec fn Rota.is_searching(
     and (every area, link in links { link is not :wanted or wanted.has(area) })
     and (every area, link in links { link is :unreached or (@spare[area] == 0 and full.has(area)) })
     and 0 <= visited <= full.size
-    and every at in 0..visited { @is_explored(full[at], links, from, @areas.size) }
+    and every at in 0..visited { @is_explored(full[at], links, from, @schedule.size) }
 }
 
 // Whether the `stuck` areas are full, and are the only choices for each day before `end` that's in
 // one of them or is short. No later day has been fed yet.
 spec fn Rota.is_stuck(self, stuck: [Bool], end: Int) -> Bool {
   stuck.size == @spare.size
-    and 0 <= end <= @areas.size
+    and 0 <= end <= @schedule.size
     and (every area in 0..stuck.size {
       if stuck[area] { @spare[area] == 0 }
     })
-    and (every day in end..@areas.size { @areas[day] is none })
+    and (every day in end..@schedule.size { @schedule[day] is none })
     and every day in 0..end {
-      if @areas[day] is none or is_in(@areas[day], stuck) {
+      if @schedule[day] is none or is_in(@schedule[day], stuck) {
         every area in @choices[day] { is_in(area, stuck) }
       }
     }
@@ -60,7 +60,7 @@ spec fn Rota.is_stuck(self, stuck: [Bool], end: Int) -> Bool {
 
 spec fn stays_stuck(before: Rota, after: Rota) -> Bool {
   every stuck: List<Bool> {
-    every end in 0..after.areas.size {
+    every end in 0..after.schedule.size {
       if before.is_stuck(stuck, end) { after.is_stuck(stuck, end) }
     }
   }
@@ -68,27 +68,29 @@ spec fn stays_stuck(before: Rota, after: Rota) -> Bool {
 
 spec fn is_in(area: Size?, set: [Bool]) -> Bool { area is some(at) and at < set.size and set[at] }
 
-spec fn days_among(areas: [Size?], set: [Bool]) -> Int { areas.count(area => is_in(area, set)) }
+spec fn days_among(schedule: [Size?], set: [Bool]) -> Int {
+  schedule.count(area => is_in(area, set))
+}
 
-spec fn days_outside(areas: [Size?], set: [Bool]) -> Int {
-  areas.count(area => area is not none and not is_in(area, set))
+spec fn days_outside(schedule: [Size?], set: [Bool]) -> Int {
+  schedule.count(area => area is not none and not is_in(area, set))
 }
 
 // Another plan can't take more from the stuck areas, and the rota feeds every day that has a
 // choice outside them.
 proof fn stuck_is_fullest(rota: Rota, stuck: [Bool], other: [Size?]) {
   require rota.is_stuck(stuck, other.size), fits(other, rota.pastures)
-  claim fed_days(other) <= fed_days(rota.areas[..other.size])
+  claim fed_days(other) <= fed_days(rota.schedule[..other.size])
 
-  own = rota.areas[..other.size]
+  own = rota.schedule[..other.size]
   no_more_among(other, own, stuck)
   no_more_outside(other, own, stuck)
   fed_days_split(other, stuck)
   fed_days_split(own, stuck)
 }
 
-proof fn fed_days_split(areas: [Size?], set: [Bool]) {
-  claim fed_days(areas) == days_among(areas, set) + days_outside(areas, set)
+proof fn fed_days_split(schedule: [Size?], set: [Bool]) {
+  claim fed_days(schedule) == days_among(schedule, set) + days_outside(schedule, set)
 }
 
 proof fn no_more_outside(a: [Size?], b: [Size?], set: [Bool]) {
@@ -117,13 +119,13 @@ proof fn no_more_among(a: [Size?], b: [Size?], set: [Bool]) {
   }
 }
 
-proof fn last_area_adds(areas: [Size?], set: [Bool]) {
+proof fn last_area_adds(schedule: [Size?], set: [Bool]) {
   require set.size > 0
-  claim days_among(areas, set)
-    == days_among(areas, set[..set.size - 1])
-      + if set[set.size - 1] { days_in(areas, set.size - 1) } else { 0 }
+  claim days_among(schedule, set)
+    == days_among(schedule, set[..set.size - 1])
+      + if set[set.size - 1] { days_in(schedule, set.size - 1) } else { 0 }
 
-  if areas.size > 0 { last_area_adds(areas[..areas.size - 1], set) }
+  if schedule.size > 0 { last_area_adds(schedule[..schedule.size - 1], set) }
 }
 
 proof fn alike_is_as_full(a: [Size?], b: [Size?], pastures: [Pasture], end: Int) {
