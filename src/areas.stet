@@ -3,7 +3,8 @@ import io
 import unicode
 import ./footprint { Bounds, Footprint }
 import ./geojson { Feature }
-import ./grid { Grid, metre }
+import ./grid { Grid }
+import ./lengths { metre }
 import ./mistake { mistake }
 import ./outline { Place, times_in }
 import ./overlap

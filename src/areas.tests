@@ -1,6 +1,7 @@
 import system { FakeDisk }
 import ./fixtures { Far, Hair, any_placing, box, collection, feature, polygon }
-import ./grid { Point, metre }
+import ./hdr
+import ./lengths { Point, metre }
 import ./mistake { Mistake }
 import ./outline { Run }
 
@@ -170,7 +171,7 @@ test "an area has just the cells whose centres are in it, by the files' eight pl
   left: Far,
 ) {
   placing = any_placing()
-  grid = Grid.from_header(placing.header(11_000, 11_000))
+  grid = hdr.parse(placing.header(11_000, 11_000))
   ring = corners.map(
     corner => (
       placing.east + (left + corner.column) * placing.cell_size + corner.east,

@@ -3,7 +3,7 @@
 part proofs/coordinates
 
 import json
-import ./grid { Length, Point, metre }
+import ./lengths { Length, Point, metre }
 import ./outline { Ring }
 
 // `is_multi` says whether it was written as a list of polygons.
@@ -86,7 +86,7 @@ fn plain_number(text: [u8], at: Size) -> (Length, Size)? {
   require at <= text.size
 
   end = text.skip(at, number_bytes)
-  (try grid.length_of(try json.try_decode<F64>(try text[at..end].utf8())), end)
+  (try lengths.length_of(try json.try_decode<F64>(try text[at..end].utf8())), end)
 }
 
 inline fn number(text: [u8], edit at: Size) -> Length? {

@@ -1,5 +1,6 @@
 // Turns an area's forage into days of grazing.
-import ./grid { CellSize, metre }
+import ./grid { CellSize }
+import ./lengths { metre }
 import ./strip { Tally }
 
 pub type Head = Int where 0 <= it <= 100_000_000

@@ -5,7 +5,7 @@ import time { Date }
 import ./areas { Area }
 import ./feeding { Herd, Terms }
 import ./footprint { Footprint }
-import ./grid { metre }
+import ./lengths { metre }
 import ./outline { Run }
 import ./scenes { Archive, Scene }
 

@@ -2,7 +2,8 @@
 import json { Json }
 import ./areas { Area }
 import ./footprint { Footprint }
-import ./grid { Grid, Point, in_metres, max_km_off }
+import ./grid { Grid, max_km_off }
+import ./lengths { Point, in_metres }
 import ./mistake { mistake }
 import ./outline { Place, Ring, Run, times_in }
 import ./overlap

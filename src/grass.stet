@@ -3,7 +3,7 @@ import csv
 import time { Date, days_between }
 import ./calibration { Calibration, Sample }
 import ./cell { Greenness, KgPerHectare, Mask }
-import ./grid { Point }
+import ./lengths { Point }
 import ./mistake { mistake }
 import ./scenes { Archive, Scene }
 import ./sheet

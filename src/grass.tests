@@ -1,6 +1,6 @@
 import system { FakeDisk }
 import ./fixtures { Far, any_placing, date, save_scene, written }
-import ./grid { Grid }
+import ./hdr
 
 with Fs, Disk, FileInfo, FileControl = FakeDisk.new()
 
@@ -89,7 +89,7 @@ test "a note beside a measurement needs no heading" {
 
 test "a plot is in the cell around it, by the files' eight places" (row: Far, column: Far) {
   placing = any_placing()
-  grid = Grid.from_header(placing.header(11_000, 11_000))
+  grid = hdr.parse(placing.header(11_000, 11_000))
 
   // This is the cell's last point to the south-east, and one more step leaves it.
   reach = (placing.cell_size - 1) / 2

@@ -1,7 +1,8 @@
 // Finds the cells that a boundary encloses.
 part proofs/outline
 
-import ./grid { CellSize, Grid, Point, equator }
+import ./grid { CellSize, Grid }
+import ./lengths { Point, equator }
 
 // The cells of one row in the columns `from..to`. They may lie off the grid.
 pub data Run { row: Int, from: Int, to: Int } where from < to

@@ -1,4 +1,4 @@
-import ./grid { metre }
+import ./lengths { metre }
 
 // The centre of the cell at row r and column c is 2c metres east and 2r metres south of (0, 0), so
 // corners at whole metres often put a centre exactly on the line.

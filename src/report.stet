@@ -8,7 +8,7 @@ import ./columns { Table }
 import ./feeding { Herd, Terms }
 import ./frame { Frame }
 import ./grass { LeftOut, TooOld }
-import ./grid
+import ./lengths
 import ./moves { Plan, Shortage, Spell }
 import ./picture
 import ./sweep { Findings }
@@ -168,7 +168,7 @@ fn Report.plan_entry(self, spell: Spell, column: PlanColumn) -> Text {
 }
 
 fn Report.explanation(self) -> Text {
-  cell_metres = (grid.in_metres(@terms.cell_size) * 1000.0).round() / 1000.0
+  cell_metres = (lengths.in_metres(@terms.cell_size) * 1000.0).round() / 1000.0
   daily_kg = F64(@terms.herd.daily_grams()) / 1000.0
   samples = @calibration.sample_count
   var text = """

@@ -4,6 +4,7 @@ import io
 import time { Date }
 import ./cell { Reading }
 import ./grid { Grid }
+import ./hdr
 import ./mistake { in_file, mistake }
 
 type Band = red | infrared
@@ -71,7 +72,7 @@ fn date_in_name(name: Str) -> Date? {
 fn read_header(folder: Path, date: Date, band: Band) -> Grid {
   name = "{stem(date, band)}.hdr"
   text = io.read_text("{folder}/{name}")
-  in_file("scenes/{name}", () => Grid.from_header(text))
+  in_file("scenes/{name}", () => hdr.parse(text))
 }
 
 pub type Scene { pub readonly date: Date, grid: Grid, red: io.File, infrared: io.File }

@@ -1,7 +1,7 @@
 import sim
 import system { FakeDisk }
 import ./fixtures { box, collection, feature, polygon }
-import ./grid { Point, metre }
+import ./lengths { Point, metre }
 import ./outline { Run }
 
 with Fs, Disk, FileInfo, FileControl = FakeDisk.new()
