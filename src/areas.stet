@@ -17,16 +17,7 @@ pub fn bounds_of(areas: [Area]) -> Bounds {
     every run in area.cells.packed { result.holds(run) }
   }
 
-  var bounds = areas.first()?.cells.bounds else panic("there's an area")
-  for done, area in areas {
-    invariant every each in areas[..done] {
-      every run in each.cells.packed { bounds.holds(run) }
-    }
-
-    bounds = bounds.join(area.cells.bounds)
-  }
-
-  bounds
+  Bounds.around(areas.map(area => area.cells.bounds))
 }
 
 // Finds an area's position in the list by its name.
@@ -68,15 +59,17 @@ pub spec fn share_no_cell(areas: [Area]) -> Bool {
   }
 }
 
+spec fn footprints_of(areas: [Area]) -> [Footprint] { areas.map(area => area.cells) }
+
 proof fn two_areas_count_twice(areas: [Area], i: Int, j: Int, row: Int, column: Int) {
   require 0 <= i < j < areas.size
   claim if areas[i].has(row, column) and areas[j].has(row, column) {
-    overlap.times_covered(areas, row, column) > 1
+    overlap.times_covered(footprints_of(areas), row, column) > 1
   }
 }
 
 proof fn no_cell_is_shared(areas: [Area]) {
-  require overlap.covers_no_cell_twice(areas)
+  require overlap.covers_no_cell_twice(footprints_of(areas))
   claim share_no_cell(areas)
 
   prove every j in 0..areas.size {
@@ -95,7 +88,7 @@ proof fn no_cell_is_shared(areas: [Area]) {
 pub fn read(path: Path, grid: Grid) -> List<Area> {
   // No ground has two names, and no area counts a cell twice.
   claim if succeeds {
-    share_no_cell(result) and overlap.covers_no_cell_twice(result)
+    share_no_cell(result) and overlap.covers_no_cell_twice(footprints_of(result))
   }
 
   if skim.features(path, grid) is some(features) { return checked(take features, grid) }
@@ -109,7 +102,7 @@ const earth_surface: i128 = 510_000_000_000_000 * i128(metre) * metre
 
 fn checked(take features: List<Feature>, grid: Grid) -> List<Area> {
   claim if succeeds {
-    share_no_cell(result) and overlap.covers_no_cell_twice(result)
+    share_no_cell(result) and overlap.covers_no_cell_twice(footprints_of(result))
   }
 
   // Each area has its own feature's name and cells.
@@ -121,12 +114,12 @@ fn checked(take features: List<Feature>, grid: Grid) -> List<Area> {
 
   if features.is_empty() { fail mistake("there are no areas") }
 
-  var areas = List<Area>(), names = Set<Text>()
-  areas.reserve(features.size)
+  var names = List<Text>(), footprints = List<Footprint>(), keys = Set<Text>()
+  footprints.reserve(features.size)
   for feature in take features {
     name = unicode.trim(feature.name)
-    if name.is_empty() { fail mistake("area {areas.size + 1} has no name") }
-    if not names.add(unicode.name_key(name)) { fail mistake("two areas are called {name}") }
+    if name.is_empty() { fail mistake("area {names.size + 1} has no name") }
+    if not keys.add(unicode.name_key(name)) { fail mistake("two areas are called {name}") }
 
     cells = take feature.cells else fail mistake("{name} has a corner that's not on Earth")
     if cells.size == 0 {
@@ -137,20 +130,25 @@ fn checked(take features: List<Feature>, grid: Grid) -> List<Area> {
       fail mistake("{name} is larger than the Earth; is it in the grids' metres?")
     }
 
-    areas.push(Area { name, cells })
+    names.push(name)
+    footprints.push(cells)
   }
 
-  check_apart(areas, grid)
+  check_apart(names, footprints, grid)
+
+  var areas = List<Area>()
+  areas.reserve(names.size)
+  for i, cells in take footprints { areas.push(Area { name: names[i], cells }) }
   proof no_cell_is_shared(areas)
   areas
 }
 
 // If areas could overlap, reserved ground could be suggested under another area's name.
-fn check_apart(areas: [Area], grid: Grid) {
-  claim succeeds == overlap.covers_no_cell_twice(areas)
+fn check_apart(names: [Text], footprints: [Footprint], grid: Grid) {
+  claim succeeds == overlap.covers_no_cell_twice(footprints)
 
-  found = overlap.first(areas) else return
-  other = if found.west == found.east { "itself" } else { areas[found.east].name[..] }
+  found = overlap.first(footprints) else return
+  other = if found.west == found.east { "itself" } else { names[found.east][..] }
   place = grid.place_words(found.row, found.column)
-  fail mistake("{areas[found.west].name} overlaps {other} at {place}")
+  fail mistake("{names[found.west]} overlaps {other} at {place}")
 }

@@ -19,9 +19,12 @@ pub fn terms_for(cattle: Int) -> Terms {
 }
 
 // Each run is a row, and the columns that it goes from and to.
+pub fn footprint_of(runs: [(Int, Int, Int)]) -> Footprint {
+  Footprint.of(runs.sorted().map(((row, from, to)) => Run { row, from, to }))
+}
+
 pub fn area_of(name: Str, runs: [(Int, Int, Int)]) -> Area {
-  in_order = runs.sorted().map(((row, from, to)) => Run { row, from, to })
-  Area { name, cells: Footprint.of(in_order) }
+  Area { name, cells: footprint_of(runs) }
 }
 
 pub fn box(west: Int, south: Int, east: Int, north: Int) -> Text {

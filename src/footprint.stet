@@ -20,7 +20,16 @@ pub spec fn Bounds.holds(self, run: Run) -> Bool {
   @top <= run.row < @bottom and @left <= run.from and run.to <= @right
 }
 
-fn bounds_of(run: Run) -> Bounds {
+// There has to be at least one.
+pub fn Bounds.around(all: [Bounds]) -> Bounds {
+  claim every each in all { result.join(each) == result }
+
+  var bounds = all[0]
+  for each in all { bounds = bounds.join(each) }
+  bounds
+}
+
+fn Bounds.of_run(run: Run) -> Bounds {
   Bounds { top: run.row, bottom: run.row + 1, left: run.from, right: run.to }
 }
 
@@ -107,7 +116,7 @@ pub fn Footprint.of(runs: [Run]) -> Footprint {
   claim result.runs() == runs
 
   var size = 0, legs = List<Leg>(), steps = List<Step>(), steps_left = 0
-  var bounds = runs.first().map(run => bounds_of(run))
+  var bounds = runs.first().map(run => Bounds.of_run(run))
     else Bounds { top: 0, bottom: 0, left: 0, right: 0 }
   legs.reserve(runs.size.ceil_div(max_steps))
   steps.reserve(runs.size)
@@ -116,7 +125,7 @@ pub fn Footprint.of(runs: [Run]) -> Footprint {
     invariant is_in_order(runs[..i]) and are_packed(runs[..i], legs, steps)
 
     size += run.width()
-    bounds = bounds.join(bounds_of(run))
+    bounds = bounds.join(Bounds.of_run(run))
     if steps_left > 0 and Step.between(runs[i - 1], run) is some(step) {
       steps.push(step)
       steps_left -= 1
@@ -175,4 +184,12 @@ pub fn Footprint.runs(self) -> List<Run> {
   var runs = List<Run>()
   @unpack(@bounds.top, @bounds.bottom, edit runs)
   runs
+}
+
+pub fn bounds_of(footprints: [Footprint]) -> Bounds {
+  claim every footprint in footprints {
+    every run in footprint.packed { result.holds(run) }
+  }
+
+  Bounds.around(footprints.map(footprint => footprint.bounds))
 }

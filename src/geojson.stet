@@ -1,6 +1,5 @@
 // Reads the features of a GeoJSON file, whose coordinates are in the grid's own metres.
 import json { Json }
-import ./areas { Area }
 import ./footprint { Footprint }
 import ./grid { Grid, max_km_off }
 import ./lengths { Point, in_metres }
@@ -152,14 +151,14 @@ fn runs_in(rings: [Ring], grid: Grid) -> List<Run> {
   runs = outline.enclosed(rings, grid)
   if rings.size <= 1 { return runs }
 
-  var parts: List<Area> = [Area { name: "ground", cells: Footprint.of(runs) }]
+  var parts: List<Footprint> = [Footprint.of(runs)]
   for i in 1..rings.size {
     invariant every place: Place {
       overlap.times_covered(parts, place.row, place.column)
         == Int(place.is_inside(rings, grid)) + place.rings_around(rings[1..i], grid)
     }
 
-    parts.push(Area { name: "hole", cells: Footprint.of(outline.enclosed(rings[i..i + 1], grid)) })
+    parts.push(Footprint.of(outline.enclosed(rings[i..i + 1], grid)))
   }
 
   prove every place: Place {

@@ -1,52 +1,51 @@
-// Finds cells that are in two areas, or twice in one.
+// Finds cells that are in two footprints, or twice in one.
 part proofs/overlap
 
 import masks
 import parallel
-import ./areas { Area, bounds_of }
-import ./footprint { Bounds, in_rows }
+import ./footprint { Bounds, Footprint, bounds_of, in_rows }
 import ./outline { Run, times_in }
 
-// The cell is the first of a run of the area `east`, and is also in `west`.
+// The cell is the first of a run of the footprint `east`, and is also in `west`.
 pub data Overlap { row: Int, column: Int, west: Size, east: Size }
 
 // Sorting a run takes about as long as looking at this many cells' bits.
 const cells_per_run = 2048
 
-// How many runs of all the areas have this cell.
-pub spec fn times_covered(areas: [Area], row: Int, column: Int) -> Int {
+// How many runs of all the footprints have this cell.
+pub spec fn times_covered(footprints: [Footprint], row: Int, column: Int) -> Int {
   claim result >= 0
 
-  areas.sum(area => times_in(area.cells.packed, row, column))
+  footprints.sum(footprint => times_in(footprint.packed, row, column))
 }
 
-pub spec fn covers_no_cell_twice(areas: [Area]) -> Bool {
+pub spec fn covers_no_cell_twice(footprints: [Footprint]) -> Bool {
   every row: Int {
-    every column: Int { times_covered(areas, row, column) <= 1 }
+    every column: Int { times_covered(footprints, row, column) <= 1 }
   }
 }
 
 // Returns the first overlap, from north to south and then from west to east.
-pub fn first(areas: [Area]) -> Overlap? {
+pub fn first(footprints: [Footprint]) -> Overlap? {
   claim if result is some(found) {
-    times_covered(areas, found.row, found.column) > 1
+    times_covered(footprints, found.row, found.column) > 1
   } else {
-    covers_no_cell_twice(areas)
+    covers_no_cell_twice(footprints)
   }
 
-  bounds = bounds_of(areas)
-  is_dense = bounds.cells() / cells_per_run <= areas.sum(area => area.cells.run_count())
-  if is_dense and are_apart(areas, bounds) { none } else { plain_first(areas) }
+  bounds = bounds_of(footprints)
+  is_dense = bounds.cells() / cells_per_run <= footprints.sum(footprint => footprint.run_count())
+  if is_dense and are_apart(footprints, bounds) { none } else { plain_first(footprints) }
 }
 
-fn plain_first(areas: [Area]) -> Overlap? {
+fn plain_first(footprints: [Footprint]) -> Overlap? {
   claim if result is some(found) {
-    times_covered(areas, found.row, found.column) > 1
+    times_covered(footprints, found.row, found.column) > 1
   } else {
-    covers_no_cell_twice(areas)
+    covers_no_cell_twice(footprints)
   }
 
-  owned = sorted_runs(areas)
+  owned = sorted_runs(footprints)
   for i in 1..owned.size {
     // A run that clears the one before it clears all the earlier ones.
     invariant are_in_line(owned[..min(i, owned.size)])
@@ -67,32 +66,32 @@ fn plain_first(areas: [Area]) -> Overlap? {
   none
 }
 
-// Returns every run with its area's position, from north to south and then from west to east.
-fn sorted_runs(areas: [Area]) -> List<(Run, Size)> {
+// Returns every run with its footprint's position, from north to south and then from west to east.
+fn sorted_runs(footprints: [Footprint]) -> List<(Run, Size)> {
   claim every i in 1..result.size {
     (result[i - 1].0.row, result[i - 1].0.from) <= (result[i].0.row, result[i].0.from)
   }
 
   claim every row: Int {
     every column: Int {
-      times_owned(result, row, column) == times_covered(areas, row, column)
+      times_owned(result, row, column) == times_covered(footprints, row, column)
     }
   }
 
   var owned = List<(Run, Size)>()
-  for index, area in areas {
+  for index, footprint in footprints {
     invariant every row: Int {
       every column: Int {
-        times_owned(owned, row, column) == times_covered(areas[..index], row, column)
+        times_owned(owned, row, column) == times_covered(footprints[..index], row, column)
       }
     }
 
-    runs = area.cells.runs()
+    runs = footprint.runs()
     for done, run in runs {
       invariant every row: Int {
         every column: Int {
           times_owned(owned, row, column)
-            == times_covered(areas[..index], row, column) + times_in(runs[..done], row, column)
+            == times_covered(footprints[..index], row, column) + times_in(runs[..done], row, column)
         }
       }
 
@@ -104,63 +103,64 @@ fn sorted_runs(areas: [Area]) -> List<(Run, Size)> {
   owned
 }
 
-// The cells that are in an odd number of runs are as many as the areas' sizes add up to, unless
-// some cell is in more than one. They're counted in belts of whole rows, on all cores.
-fn are_apart(areas: [Area], bounds: Bounds, belt_cells: Size = 1 << 20) -> Bool {
-  proved require every area in areas {
-    every run in area.cells.packed { bounds.holds(run) }
+// The cells that are in an odd number of runs are as many as the footprints' sizes add up to,
+// unless some cell is in more than one. They're counted in belts of whole rows, on all cores.
+fn are_apart(footprints: [Footprint], bounds: Bounds, belt_cells: Size = 1 << 20) -> Bool {
+  proved require every footprint in footprints {
+    every run in footprint.packed { bounds.holds(run) }
   }
 
-  claim if result { covers_no_cell_twice(areas) }
+  claim if result { covers_no_cell_twice(footprints) }
 
   height = max(belt_cells / max(bounds.right - bounds.left, 1), 1)
   counts = parallel.filled_by((bounds.bottom - bounds.top).ceil_div(height), belt => {
     top = bounds.top + belt * height
-    count_odd_cells(areas, Bounds { ..bounds, top, bottom: top + min(height, bounds.bottom - top) })
+    bottom = top + min(height, bounds.bottom - top)
+    count_odd_cells(footprints, Bounds { ..bounds, top, bottom })
   })
 
   proof {
-    belts_add_up(areas, bounds, height, counts, counts.size)
-    all_rows_hold_all_cells(areas, bounds)
+    belts_add_up(footprints, bounds, height, counts, counts.size)
+    all_rows_hold_all_cells(footprints, bounds)
   }
 
-  counts.sum() == areas.sum(area => area.cells.size)
+  counts.sum() == footprints.sum(footprint => footprint.size)
 }
 
 // Each run flips a bit at its two ends. Going through the belt row after row, the cells that are in
 // an odd number of runs then lie between the first and second bits, the third and fourth, and so
 // on.
-fn count_odd_cells(areas: [Area], belt: Bounds) -> Int {
-  proved require every area in areas {
-    every run in area.cells.packed { belt.left <= run.from and run.to <= belt.right }
+fn count_odd_cells(footprints: [Footprint], belt: Bounds) -> Int {
+  proved require every footprint in footprints {
+    every run in footprint.packed { belt.left <= run.from and run.to <= belt.right }
   }
 
-  claim is_telling(result, areas, belt.top, belt.bottom)
+  claim is_telling(result, footprints, belt.top, belt.bottom)
 
   var ends = List.filled(belt.cells() / 64 + 1, u64(0)), runs = List<Run>()
   spec var spans: List<Span> = []
-  for done, area in areas {
-    invariant are_flipped(ends, spans) and stand_for(spans, belt, areas[..done], [])
+  for done, footprint in footprints {
+    invariant are_flipped(ends, spans) and stand_for(spans, belt, footprints[..done], [])
 
-    if area.cells.bounds.bottom <= belt.top or belt.bottom <= area.cells.bounds.top {
-      prove in_rows(area.cells.packed, belt.top, belt.bottom) == []
-      proof area_is_done(spans, belt, areas[..done + 1])
+    if footprint.bounds.bottom <= belt.top or belt.bottom <= footprint.bounds.top {
+      prove in_rows(footprint.packed, belt.top, belt.bottom) == []
+      proof footprint_is_done(spans, belt, footprints[..done + 1])
       continue
     }
 
-    area.cells.unpack(belt.top, belt.bottom, edit runs)
+    footprint.unpack(belt.top, belt.bottom, edit runs)
     for i, run in runs {
-      invariant are_flipped(ends, spans) and stand_for(spans, belt, areas[..done], runs[..i])
+      invariant are_flipped(ends, spans) and stand_for(spans, belt, footprints[..done], runs[..i])
 
       start = (run.row - belt.top) * (belt.right - belt.left) - belt.left
       flip(edit ends, start + run.from)
       flip(edit ends, start + run.to)
-      proof run_is_done(spans, belt, areas[..done], runs[..i + 1])
+      proof run_is_done(spans, belt, footprints[..done], runs[..i + 1])
       spec spans = spans + [Span { from: start + run.from, to: start + run.to }]
     }
   }
 
-  proof odd_cells_tell(ends, spans, belt, areas)
+  proof odd_cells_tell(ends, spans, belt, footprints)
   count_between_bits(ends)
 }
 

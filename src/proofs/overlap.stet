@@ -44,45 +44,45 @@ spec fn are_flipped(ends: [u64], spans: [Span]) -> Bool {
 
 spec fn size_of(runs: [Run]) -> Int { runs.sum(run => run.to - run.from) }
 
-spec fn size_in_rows(areas: [Area], top: Int, bottom: Int) -> Int {
-  areas.sum(area => size_of(in_rows(area.cells.packed, top, bottom)))
+spec fn size_in_rows(footprints: [Footprint], top: Int, bottom: Int) -> Int {
+  footprints.sum(footprint => size_of(in_rows(footprint.packed, top, bottom)))
 }
 
-// Whether the spans are those of the areas' runs in the belt, and of some more runs.
-spec fn stand_for(spans: [Span], belt: Bounds, areas: [Area], more: [Run]) -> Bool {
+// Whether the spans are those of the footprints' runs in the belt, and of some more runs.
+spec fn stand_for(spans: [Span], belt: Bounds, footprints: [Footprint], more: [Run]) -> Bool {
   opaque
 
   spans.sum(span => span.to - span.from)
-      == size_in_rows(areas, belt.top, belt.bottom) + size_of(more)
+      == size_in_rows(footprints, belt.top, belt.bottom) + size_of(more)
     and every row in belt.top..belt.bottom {
       every column: Int {
-        times_covered(areas, row, column) + times_in(more, row, column)
+        times_covered(footprints, row, column) + times_in(more, row, column)
           <= depth(spans, position(belt, row, column))
       }
     }
 }
 
-proof fn run_is_done(spans: [Span], belt: Bounds, areas: [Area], runs: [Run]) {
-  require runs.size > 0, stand_for(spans, belt, areas, runs[..runs.size - 1])
+proof fn run_is_done(spans: [Span], belt: Bounds, footprints: [Footprint], runs: [Run]) {
+  require runs.size > 0, stand_for(spans, belt, footprints, runs[..runs.size - 1])
 
   spec run = runs[runs.size - 1]
   claim stand_for(
     spans + [Span { from: position(belt, run.row, run.from), to: position(belt, run.row, run.to) }],
     belt,
-    areas,
+    footprints,
     runs,
   )
 }
 
-proof fn area_is_done(spans: [Span], belt: Bounds, areas: [Area]) {
-  require areas.size > 0
+proof fn footprint_is_done(spans: [Span], belt: Bounds, footprints: [Footprint]) {
+  require footprints.size > 0
   require stand_for(
     spans,
     belt,
-    areas[..areas.size - 1],
-    in_rows(areas[areas.size - 1].cells.packed, belt.top, belt.bottom),
+    footprints[..footprints.size - 1],
+    in_rows(footprints[footprints.size - 1].packed, belt.top, belt.bottom),
   )
-  claim stand_for(spans, belt, areas, [])
+  claim stand_for(spans, belt, footprints, [])
 }
 
 spec fn is_odd_before(ends: [u64], x: Int) -> Bool {
@@ -132,20 +132,21 @@ proof fn odd_cells_before(ends: [u64], spans: [Span], end: Int) {
   }
 }
 
-// Whether the count is at most the areas' size in these rows, and only that if they're apart there.
-spec fn is_telling(count: Int, areas: [Area], top: Int, bottom: Int) -> Bool {
-  size = size_in_rows(areas, top, bottom)
+// Whether the count is at most the footprints' size in these rows, and only that if they're apart
+// there.
+spec fn is_telling(count: Int, footprints: [Footprint], top: Int, bottom: Int) -> Bool {
+  size = size_in_rows(footprints, top, bottom)
   count <= size
     and if count == size {
       every row in top..bottom {
-        every column: Int { times_covered(areas, row, column) <= 1 }
+        every column: Int { times_covered(footprints, row, column) <= 1 }
       }
     }
 }
 
-proof fn odd_cells_tell(ends: [u64], spans: [Span], belt: Bounds, areas: [Area]) {
-  require are_flipped(ends, spans), stand_for(spans, belt, areas, [])
-  claim is_telling(signed_count(ends, 64 * ends.size), areas, belt.top, belt.bottom)
+proof fn odd_cells_tell(ends: [u64], spans: [Span], belt: Bounds, footprints: [Footprint]) {
+  require are_flipped(ends, spans), stand_for(spans, belt, footprints, [])
+  claim is_telling(signed_count(ends, 64 * ends.size), footprints, belt.top, belt.bottom)
 
   end = 64 * ends.size
   odd_cells_before(ends, spans, end)
@@ -153,15 +154,15 @@ proof fn odd_cells_tell(ends: [u64], spans: [Span], belt: Bounds, areas: [Area])
   prove every x: Int { 0 <= x < end - 1 or depth(spans, x) == 0 }
 }
 
-proof fn rows_split(areas: [Area], top: Int, middle: Int, bottom: Int) {
+proof fn rows_split(footprints: [Footprint], top: Int, middle: Int, bottom: Int) {
   require top <= middle <= bottom
-  claim size_in_rows(areas, top, bottom)
-    == size_in_rows(areas, top, middle) + size_in_rows(areas, middle, bottom)
+  claim size_in_rows(footprints, top, bottom)
+    == size_in_rows(footprints, top, middle) + size_in_rows(footprints, middle, bottom)
 
-  prove every area in areas {
-    size_of(in_rows(area.cells.packed, top, bottom))
-      == size_of(in_rows(area.cells.packed, top, middle))
-        + size_of(in_rows(area.cells.packed, middle, bottom))
+  prove every footprint in footprints {
+    size_of(in_rows(footprint.packed, top, bottom))
+      == size_of(in_rows(footprint.packed, top, middle))
+        + size_of(in_rows(footprint.packed, middle, bottom))
   }
 }
 
@@ -169,24 +170,35 @@ spec fn belt_top(bounds: Bounds, height: Int, belt: Int) -> Int {
   min(bounds.top + belt * height, bounds.bottom)
 }
 
-proof fn belts_add_up(areas: [Area], bounds: Bounds, height: Int, counts: [Int], done: Int) {
+proof fn belts_add_up(
+  footprints: [Footprint],
+  bounds: Bounds,
+  height: Int,
+  counts: [Int],
+  done: Int,
+) {
   require height > 0, 0 <= done <= counts.size
   require every belt, count in counts {
-    is_telling(count, areas, belt_top(bounds, height, belt), belt_top(bounds, height, belt + 1))
+    is_telling(
+      count,
+      footprints,
+      belt_top(bounds, height, belt),
+      belt_top(bounds, height, belt + 1),
+    )
   }
 
   decreases done
   claim is_telling(
     counts[..done].sum(),
-    areas,
+    footprints,
     belt_top(bounds, height, 0),
     belt_top(bounds, height, done),
   )
 
   if done > 0 {
-    belts_add_up(areas, bounds, height, counts, done - 1)
+    belts_add_up(footprints, bounds, height, counts, done - 1)
     rows_split(
-      areas,
+      footprints,
       belt_top(bounds, height, 0),
       belt_top(bounds, height, done - 1),
       belt_top(bounds, height, done),
@@ -194,20 +206,20 @@ proof fn belts_add_up(areas: [Area], bounds: Bounds, height: Int, counts: [Int],
   }
 }
 
-proof fn all_rows_hold_all_cells(areas: [Area], bounds: Bounds) {
-  require every area in areas {
-    every run in area.cells.packed { bounds.holds(run) }
+proof fn all_rows_hold_all_cells(footprints: [Footprint], bounds: Bounds) {
+  require every footprint in footprints {
+    every run in footprint.packed { bounds.holds(run) }
   }
 
   spec top = min(bounds.top, bounds.bottom)
-  claim size_in_rows(areas, top, bounds.bottom) == areas.sum(area => area.cells.size)
+  claim size_in_rows(footprints, top, bounds.bottom) == footprints.sum(footprint => footprint.size)
   claim every row: Int {
     every column: Int {
-      top <= row < bounds.bottom or times_covered(areas, row, column) == 0
+      top <= row < bounds.bottom or times_covered(footprints, row, column) == 0
     }
   }
 
-  prove every area in areas {
-    in_rows(area.cells.packed, top, bounds.bottom) == area.cells.packed
+  prove every footprint in footprints {
+    in_rows(footprint.packed, top, bounds.bottom) == footprint.packed
   }
 }
