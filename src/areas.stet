@@ -1,10 +1,11 @@
 // The committee's areas, each with its own name and its own cells.
 import io
 import unicode
+import ./boundary { Flaw }
 import ./footprint { Bounds, Footprint }
 import ./geojson { Feature }
-import ./grid { Grid }
-import ./lengths { metre }
+import ./grid { Grid, max_km_off }
+import ./lengths { in_metres, metre }
 import ./mistake { mistake }
 import ./outline { Place, times_in }
 import ./overlap
@@ -108,11 +109,18 @@ fn checked(take features: List<Feature>, grid: Grid) -> List<Area> {
   // Each area has its own feature's name and cells.
   claim if succeeds {
     result.size == features.size and every i, area in result {
-      area.name == unicode.trim(features[i].name) and identical(some(area.cells), features[i].cells)
+      area.name == unicode.trim(features[i].name)
+        and features[i].cells is :found(cells)
+        and identical(area.cells, cells)
     }
   }
 
   if features.is_empty() { fail mistake("there are no areas") }
+  for feature in features {
+    if feature.cells is :flawed(flaw) and flaw.is_told_first() {
+      fail mistake("{feature.name} {flaw_words(flaw, grid)}")
+    }
+  }
 
   var names = List<Text>(), footprints = List<Footprint>(), keys = Set<Text>()
   footprints.reserve(features.size)
@@ -121,7 +129,11 @@ fn checked(take features: List<Feature>, grid: Grid) -> List<Area> {
     if name.is_empty() { fail mistake("area {names.size + 1} has no name") }
     if not keys.add(unicode.name_key(name)) { fail mistake("two areas are called {name}") }
 
-    cells = take feature.cells else fail mistake("{name} has a corner that's not on Earth")
+    cells = match take feature.cells {
+      :found(found) => found
+      :flawed(flaw) => fail mistake("{name} {flaw_words(flaw, grid)}")
+    }
+
     if cells.size == 0 {
       fail mistake("{name} covers no cell; is it in the grids' metres?")
     }
@@ -141,6 +153,19 @@ fn checked(take features: List<Feature>, grid: Grid) -> List<Area> {
   for i, cells in take footprints { areas.push(Area { name: names[i], cells }) }
   proof no_cell_is_shared(areas)
   areas
+}
+
+fn flaw_words(flaw: Flaw, grid: Grid) -> Text {
+  match flaw {
+    :off_earth => "has a corner that's not on Earth"
+    :far_corner(corner) => {
+      place = "east {in_metres(corner.east)}, north {in_metres(corner.north)}"
+      hint = "is it in the grids' metres?"
+      "has a corner that's over {max_km_off} km off the grid, at {place}; {hint}"
+    }
+    :stray_hole(row, column) =>
+      "has a hole outside its boundary or in another hole, at {grid.place_words(row, column)}"
+  }
 }
 
 // If areas could overlap, reserved ground could be suggested under another area's name.

@@ -194,6 +194,7 @@ test "an area has just the cells whose centres are in it, by the files' eight pl
     }
   }
 
-  runs = features[0].cells?.runs() else panic("the corners are on Earth")
+  :found(cells) = features[0].cells else panic("the corners are near the grid")
+  runs = cells.runs()
   expect runs.flat_map(run => List.filled_by(run.width(), i => (run.row, run.from + i))) == inside
 }

@@ -6,6 +6,7 @@
 import cores
 import io
 import json { Json }
+import ./boundary
 import ./coordinates
 import ./footprint { Footprint }
 import ./geojson { Feature }
@@ -39,7 +40,7 @@ pub fn features(path: Path, grid: Grid, chunk_size: ChunkSize = 64 * 1024) -> Li
     any skim_file(_, _, _) returned skimmed {
       skimmed is some(whole)
         and whole.shapes.size == found.size
-        and every i, feature in found { feature.cells == whole.shapes[i] }
+        and every i, feature in found { feature.cells == :found(whole.shapes[i]) }
     }
   }
 
@@ -65,7 +66,7 @@ pub fn features(path: Path, grid: Grid, chunk_size: ChunkSize = 64 * 1024) -> Li
   for i, cells in take whole.shapes {
     written = collection.features[i]
     if not written.geometry.matches_its_flag() { return none }
-    found.push(Feature { name: written.properties.name, cells })
+    found.push(Feature { name: written.properties.name, cells: :found(cells) })
   }
 
   found
@@ -164,7 +165,7 @@ fn skim(text: [u8], grid: Grid) -> Skimmed? {
     at += offset + member.size
     shape = try coordinates.read(text, edit at)
     skimmed.rest.extend(if shape.is_multi { ":true" } else { ":false" })
-    skimmed.shapes.push(geojson.cells_in(shape.polygons, grid) catch _ { return none })
+    skimmed.shapes.push(boundary.cells_in(shape.polygons, grid) catch _ { return none })
   }
 
   skimmed.rest.extend(text[at..])

@@ -120,7 +120,7 @@ test "each name gets its own ground, however it's written" (lefts: List<Column>,
     name = "{sim.one_of(["Hill", "Pâture", "\{Orok}", "coordinates of"])} {i}"
     properties = in_any_order("\"name\": \"{name}\"", `"use": null`)
     written.push(in_any_order("\"properties\": {properties}", "\"geometry\": {geometry}"))
-    expected.push(Feature { name, cells: Footprint.of(runs) })
+    expected.push(Feature { name, cells: :found(Footprint.of(runs)) })
   }
 
   text = in_any_order("\"features\": [{written.join(",")}]", `"type": "FeatureCollection"`)
