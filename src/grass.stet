@@ -13,12 +13,15 @@ pub data Measurement { line_number: Size, date: Date, place: Point, weight: KgPe
 data Row { date: Date, east: F64, north: F64, kg_per_ha: KgPerHectare }
 Row is csv.Csv
 
+// Other columns are passed over, even if they have no heading.
 pub fn parse(text: Str) -> List<Measurement> {
-  var measurements = List<Measurement>()
-  sheet.each_row<Row>(text, :allowed, (row, line_number) => {
-    place = Point.from_metres(row.east, row.north) else fail mistake("that's not a place on Earth")
+  var rows = sheet.open<Row>(text), measurements = List<Measurement>()
+  while rows.next_row() {
+    (row, line_number) = (rows.row<Row>(), rows.line_number())
+    place = Point.from_metres(row.east, row.north)
+      else fail rows.mistake_here("that's not a place on Earth")
     measurements.push(Measurement { line_number, date: row.date, place, weight: row.kg_per_ha })
-  })
+  }
 
   measurements
 }

@@ -1,9 +1,9 @@
 // The dates on which the committee has closed an area.
 import csv
 import time { Date, days_between }
+import unicode
 import ./areas { Area, Directory }
-import ./mistake { mistake }
-import ./sheet
+import ./sheet { Sheet }
 
 // `area` is a position in the list of areas. Both dates are included, and with no `to` the reserve
 // lasts until the committee lifts it.
@@ -107,19 +107,45 @@ fn Reserve.cross_out(self, edit is_open: List<Bool>, today: Date) {
 data Row { area: Text, from: Date, to: Date? }
 Row is csv.Csv
 
+// A lost reserve would open the ground that it was meant to close. So whatever may be one is a
+// mistake, and is never passed over: a row among the headings, a cell that has no heading, or a
+// misspelled name. Any sheet also has to have its headings, and no rows inside a quoted cell.
 pub fn parse(text: Str, known: [Area]) -> List<Reserve> {
   claim if succeeds {
     every reserve in result { reserve.area < known.size }
   }
 
+  var rows = sheet.open<Row>(text)
+  check_no_row_in_headings(rows)
+
   directory = Directory.of(known)
   var reserves = List<Reserve>()
-  sheet.each_row<Row>(text, :need_headings, (row, _) => {
-    // Skipping a misspelled name would open the area that it was meant to close.
-    area = directory.find(row.area) else fail mistake("no area is called {row.area}")
-    if row.to is some(last) and last < row.from { fail mistake("it ends before it begins") }
+  while rows.next_row() {
+    check_each_cell_has_a_heading(rows)
+    row = rows.row<Row>()
+    area = directory.find(row.area) else fail rows.mistake_here("no area is called {row.area}")
+    if row.to is some(last) and last < row.from {
+      fail rows.mistake_here("it ends before it begins")
+    }
+
     reserves.push(Reserve { area, from: row.from, to: row.to })
-  })
+  }
 
   reserves
+}
+
+// A row that's joined to the end of the headings would pass for more of them, but for its dates.
+fn check_no_row_in_headings(rows: Sheet) {
+  date =
+    rows.headings().filter_map(heading => Date.parse(unicode.trim(heading))).first() else return
+  fail rows.mistake_here("the heading {date} is a date; is a row joined to it?")
+}
+
+// Such a cell may be a second reserve, typed beside the first.
+fn check_each_cell_has_a_heading(rows: Sheet) {
+  for column, cell in rows.cells() {
+    if rows.headings()[column].is_blank() and not cell.is_blank() {
+      fail rows.mistake_here("column {column + 1} isn't blank, but has no heading")
+    }
+  }
 }
