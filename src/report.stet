@@ -60,14 +60,20 @@ table Column | title: Str | align: Align {
   access     | "Open"     | :left
 }
 
-fn Report.comparison(self) -> Table {
-  var cells = Table.new(Column.all.map(column => column.align))
-  for column in Column.all { cells.add(column.title) }
-  for area in 0..@areas.size {
-    for column in Column.all { cells.add(@entry(area, column)) }
+// Each heading is a column's title and how it's aligned. `entry` takes a row and a column.
+fn table_of(headings: [(Str, Align)], rows: Size, entry: fn(Size, Size) -> Text) -> Table {
+  var cells = Table.new(headings.map(((_, align)) => align))
+  for (title, _) in headings { cells.add(title) }
+  for row in 0..rows {
+    for column in 0..headings.size { cells.add(entry(row, column)) }
   }
 
   cells
+}
+
+fn Report.comparison(self) -> Table {
+  headings = Column.all.map(column => (column.title, column.align))
+  table_of(headings, @areas.size, (area, at) => @entry(area, Column.all[at]))
 }
 
 fn Report.entry(self, area: Size, column: Column) -> Text {
@@ -127,11 +133,10 @@ table PlanColumn | title: Str | align: Align {
 }
 
 fn Report.plan_text(self, plan: Plan) -> Text {
-  var cells = Table.new(PlanColumn.all.map(column => column.align))
-  for column in PlanColumn.all { cells.add(column.title) }
-  for spell in plan.spells {
-    for column in PlanColumn.all { cells.add(@plan_entry(spell, column)) }
-  }
+  headings = PlanColumn.all.map(column => (column.title, column.align))
+  cells = table_of(headings, plan.spells.size, (row, at) => {
+    @plan_entry(plan.spells[row], PlanColumn.all[at])
+  })
 
   var text = "Plan to {@date_in(plan.schedule.size - 1)}\n"
   cells.add_to(edit text)
