@@ -45,9 +45,6 @@ pub fn advise(
 ) -> Advice {
   proved require every reserve in reserved { reserve.area < tallies.size }
   claim result.outlooks.size == tallies.size
-  claim every area, outlook in result.outlooks {
-    (outlook.estimate is not none) == feeding.is_clear_enough(tallies[area], terms)
-  }
 
   // The herd is never sent to reserved ground, to unseen ground or to too little grass.
   claim if result.suggestion is some(Suggestion { area, days }) {

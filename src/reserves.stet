@@ -17,6 +17,8 @@ pub spec fn Reserve.closes(self, area: Int, today: Date, day: Int) -> Bool {
 }
 
 // Returns how many days the area stays open, counting today, or none if no reserve lies ahead.
+// This is the plain version, which only claims and tests call. `open_days_by_area` is measured
+// against it, so the two mustn't be merged.
 pub fn open_days(reserves: [Reserve], area: Size, today: Date) -> Size? {
   claim every day: Size {
     if (if result is some(days) { day < days }) {
