@@ -1,8 +1,7 @@
 // Compares the areas, and suggests one.
-import time { Date }
-import ./feeding { Estimate, Terms }
-import ./reserves { Reserve }
-import ./strip { Tally }
+import ./feeding { Estimate }
+import ./reserves
+import ./season { Season }
 
 // An area with no estimate is unknown, and one with no `open_days` has no reserve ahead.
 pub data Outlook { estimate: Estimate?, open_days: Size? }
@@ -36,46 +35,43 @@ pub spec fn Advice.is_best_from(self, start: Size?) -> Bool {
 }
 
 // `start` is the area that the herd is in, if that's known.
-pub fn advise(
-  tallies: [Tally],
-  reserved: [Reserve],
-  today: Date,
-  terms: Terms,
-  start: Size?,
-) -> Advice {
-  proved require every reserve in reserved { reserve.area < tallies.size }
-  claim result.outlooks.size == tallies.size
+pub fn advise(season: Season, start: Size?) -> Advice {
+  proved require every reserve in season.reserved { reserve.area < season.tallies.size }
+  claim result.outlooks.size == season.tallies.size
 
   // The herd is never sent to reserved ground, to unseen ground or to too little grass.
   claim if result.suggestion is some(Suggestion { area, days }) {
     days > 0 and every day in 0..days {
-      every reserve in reserved { not reserve.closes(area, today, day) }
+      every reserve in season.reserved { not reserve.closes(area, season.today, day) }
     }
   }
 
   claim if result.suggestion is some(Suggestion { area, days }) {
-    area < tallies.size
-      and feeding.is_clear_enough(tallies[area], terms)
-      and feeding.lasts(days, tallies[area].clear + tallies[area].hidden, tallies[area], terms)
+    season.tallies.get(area) is some(tally)
+      and feeding.is_clear_enough(tally, season.terms)
+      and feeding.lasts(days, tally.clear + tally.hidden, tally, season.terms)
   }
 
   claim result.is_best_from(start)
   claim every area, outlook in result.outlooks {
-    outlook.estimate == feeding.estimate(tallies[area], terms)
-      and outlook.open_days == reserves.open_days(reserved, area, today)
+    outlook.estimate == feeding.estimate(season.tallies[area], season.terms)
+      and outlook.open_days == reserves.open_days(season.reserved, area, season.today)
   }
 
-  open_days = reserves.open_days_by_area(reserved, tallies.size, today)
+  open_days = reserves.open_days_by_area(season.reserved, season.tallies.size, season.today)
   var outlooks = List<Outlook>()
-  for area, tally in tallies {
-    outlooks.push(Outlook { estimate: feeding.estimate(tally, terms), open_days: open_days[area] })
+  for area, tally in season.tallies {
+    outlooks.push(Outlook {
+      estimate: feeding.estimate(tally, season.terms),
+      open_days: open_days[area],
+    })
   }
 
   suggestion = stay_on(outlooks, start) else longest_stay(outlooks)
   prove if suggestion is some(Suggestion { area, days }) {
-    feeding.estimate(tallies[area], terms) is some(estimate)
+    feeding.estimate(season.tallies[area], season.terms) is some(estimate)
       and days <= estimate.days
-      and days <= (reserves.open_days(reserved, area, today) else days)
+      and days <= (reserves.open_days(season.reserved, area, season.today) else days)
   }
 
   Advice { outlooks, suggestion }

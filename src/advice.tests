@@ -1,12 +1,14 @@
 import ./fixtures { date, terms_for }
+import ./reserves { Reserve }
+import ./strip { Tally }
 
 fn feeds_for(days: Size) -> Tally { Tally { clear: 10, forage: days * 1000 } }
 
 fn reserve(area: Size, from: Str) -> Reserve { Reserve { area, from: date(from), to: none } }
 
 fn suggested(tallies: [Tally], reserved: [Reserve], start: Size? = none) -> (Int, Int)? {
-  suggestion =
-    try advise(tallies, reserved, date("2027-01-07"), terms_for(cattle: 80), start).suggestion
+  season = Season { tallies, reserved, today: date("2027-01-07"), terms: terms_for(cattle: 80) }
+  suggestion = try advise(season, start).suggestion
   (suggestion.area, suggestion.days)
 }
 

@@ -16,12 +16,13 @@ import ./frame { Frame }
 import ./grass
 import ./ground { Ground }
 import ./mistake { Mistake, in_file, mistake }
-import ./moves { Season }
+import ./moves
 import ./outline
 import ./report { Report }
 import ./reserves
 import ./rota
 import ./scenes { Archive }
+import ./season { Season }
 import ./sweep { Sweep }
 
 // Estimates how many days each area could feed a herd, from satellite readings. FOLDER holds
@@ -256,6 +257,7 @@ fn prepare_report(options: Options, today: Date) -> Report {
   }
 
   tallies = findings.map(each => each.tally)
+  season = Season { tallies, reserved, today, terms }
   Report {
     today,
     terms,
@@ -263,8 +265,8 @@ fn prepare_report(options: Options, today: Date) -> Report {
     findings,
     frame,
     start,
-    advice: advice.advise(tallies, reserved, today, terms, start),
-    plan: options.until.map(until => Season { tallies, reserved, today, terms }.plan(until, start)),
+    advice: advice.advise(season, start),
+    plan: options.until.map(until => moves.plan(season, until, start)),
     calibration: fitted,
     too_old: matches.too_old,
     left_out: matches.left_out,

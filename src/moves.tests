@@ -1,12 +1,17 @@
 import random
 import ./fixtures { date, terms_for }
+import ./reserves { Reserve }
+import ./strip { Tally }
 
 fn day(number: Int) -> Date {
   date("2027-01-07").plus_days(number) else panic("that's near 2027")
 }
 
 fn plan_for(day_count: Size, tallies: [Tally], reserved: [Reserve] = []) -> Plan {
-  Season { tallies, reserved, today: day(0), terms: terms_for(cattle: 80) }.plan(day(day_count - 1))
+  plan(
+    Season { tallies, reserved, today: day(0), terms: terms_for(cattle: 80) },
+    day(day_count - 1),
+  )
 }
 
 test "each share from none to 99% is found, even where the whole herd gets no day" {
@@ -34,7 +39,7 @@ test "the share that's fed is the most cattle in a hundred whose own plan is nev
   })
 
   plans = List.filled_by(100, at => {
-    Season { tallies, reserved, today: day(0), terms: terms_for(cattle: at + 1) }.plan(day(11))
+    plan(Season { tallies, reserved, today: day(0), terms: terms_for(cattle: at + 1) }, day(11))
   })
 
   most_cattle = plans.find_last_where(each => each.fed_days == 12).map(at => at + 1)
