@@ -9,13 +9,13 @@ import time { Date, days_between }
 import unicode
 import zone
 import ./advice { Suggestion }
-import ./areas { Directory }
 import ./cell { Mask, Reflectance }
 import ./feeding { Head, Herd, Percent, Terms }
 import ./frame { Frame }
 import ./grass
+import ./grid { CellSize }
 import ./ground { Ground }
-import ./mistake { Mistake, in_file, mistake }
+import ./mistake { Mistake }
 import ./moves
 import ./outline
 import ./report { Report }
@@ -23,7 +23,7 @@ import ./reserves
 import ./rota
 import ./scenes { Archive }
 import ./season { Season }
-import ./sweep { Sweep }
+import ./survey { NoSuchArea, Survey }
 
 // Estimates how many days each area could feed a herd, from satellite readings. FOLDER holds
 // scenes/, areas.geojson, reserves.csv and grass.csv.
@@ -54,20 +54,20 @@ Options is cli.Cli {
   max_grass_age as "--max-grass-age DAYS"
 }
 
-// No area has the name that `--at` gives.
-data NoSuchArea { name: Text }
+fn Options.mask(self) -> Mask {
+  Mask { cloud_red: @cloud_red, shadow_infrared: @shadow_infrared }
+}
+
+fn Options.terms(self, cell_size: CellSize) -> Terms {
+  herd = Herd { cattle: @cattle, sheep: @sheep, goats: @goats }
+  Terms { herd, eaten: @eaten, min_clear: @min_clear, cell_size }
+}
 
 // No time or memory goes into the cells of a ring that has a corner far off the grid.
 claim before outline.enclosed(rings, grid) {
   every ring in rings {
     every corner in ring { grid.is_near(corner) }
   }
-}
-
-fn read_others(folder: Path, today: Date) -> (Text, Text, Archive) {
-  reserves_text = io.read_text("{folder}/reserves.csv")
-  grass_text = io.read_text("{folder}/grass.csv")
-  (reserves_text, grass_text, Archive.list(folder, today))
 }
 
 // Whether the ground has the options' mask, and a picture for each listed scene that's recent
@@ -88,7 +88,7 @@ fn prepare_report(options: Options, today: Date) -> Report {
     if succeeds
         and ground.was_read()
         and is_asked_for(ground, options, today)
-        and ground.line == result.calibration.line {
+        and ground.line == result.fit.calibration.line {
       result.findings.size == result.areas.size and every i, area in result.areas {
         result.findings[i].are_right(ground, area.cells.packed)
       }
@@ -100,9 +100,9 @@ fn prepare_report(options: Options, today: Date) -> Report {
   claim if succeeds {
     any grass.parse(_) returned measurements {
       recent = measurements.filter(each => days_between(each.date, today) <= options.max_grass_age)
-      result.calibration.sample_count + result.left_out.size == recent.size
-        and result.too_old.count == measurements.size - recent.size
-        and recent.any(each => each.weight == result.calibration.line.heaviest)
+      result.fit.calibration.sample_count + result.fit.left_out.size == recent.size
+        and result.fit.too_old.count == measurements.size - recent.size
+        and recent.any(each => each.weight == result.fit.calibration.line.heaviest)
     }
   }
 
@@ -223,54 +223,17 @@ fn prepare_report(options: Options, today: Date) -> Report {
     }
   }
 
-  folder = options.folder.path()
-  areas_path: Path = "{folder}/areas.geojson"
-  (reserves_text, grass_text, archive) = read_others(folder, today) catch failure {
-    // Reading the areas needs the grid, but if their file can't be read, that's said first.
-    _ = io.read_text(areas_path)
-    fail failure
-  }
+  survey = Survey.read(options.folder.path(), today, options.at)
+  fit = survey.fit(options.mask(), options.max_grass_age)
+  frame = Frame.around(survey.areas)
+  findings = survey.sweep(options.mask(), fit.calibration.line, frame, options.max_age)
 
-  all_areas = areas.read(areas_path, archive.grid) catch Mistake(e) {
-    fail mistake("areas.geojson: {e.message}")
-  }
-
-  start = options.at.map(name => Directory.of(all_areas).find(name) else fail NoSuchArea { name })
-  reserved = in_file("reserves.csv", () => reserves.parse(reserves_text, all_areas))
-  measurements = in_file("grass.csv", () => grass.parse(grass_text))
-
-  mask = Mask { cloud_red: options.cloud_red, shadow_infrared: options.shadow_infrared }
-  matches = grass.match_up(measurements, archive, mask, today, options.max_grass_age)
-  fitted = in_file("grass.csv", () => matches.calibrate())
-
-  recent = archive.open_recent(today, options.max_age)
-  frame = Frame.around(all_areas)
-  view = Sweep { grid: archive.grid, scenes: recent, mask, line: fitted.line, frame }
-
-  findings = view.of_areas(all_areas)
-
-  terms = Terms {
-    herd: Herd { cattle: options.cattle, sheep: options.sheep, goats: options.goats },
-    eaten: options.eaten,
-    min_clear: options.min_clear,
-    cell_size: archive.grid.cell_size,
-  }
-
+  (terms, start) = (options.terms(survey.archive.grid.cell_size), survey.start)
   tallies = findings.map(each => each.tally)
-  season = Season { tallies, reserved, today, terms }
-  Report {
-    today,
-    terms,
-    areas: all_areas,
-    findings,
-    frame,
-    start,
-    advice: advice.advise(season, start),
-    plan: options.until.map(until => moves.plan(season, until, start)),
-    calibration: fitted,
-    too_old: matches.too_old,
-    left_out: matches.left_out,
-  }
+  season = Season { tallies, reserved: survey.reserved, today, terms }
+  advised = advice.advise(season, start)
+  plan = options.until.map(until => moves.plan(season, until, start))
+  Report { today, terms, areas: survey.areas, findings, frame, start, advice: advised, plan, fit }
 }
 
 // A reserve begins at the committee's midnight, and not at UTC's.

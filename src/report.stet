@@ -3,14 +3,13 @@ import time { Date, days_between }
 import unicode { Align }
 import ./advice { Advice, Outlook }
 import ./areas { Area }
-import ./calibration { Calibration }
 import ./columns { Table }
 import ./feeding { Herd, Terms }
 import ./frame { Frame }
-import ./grass { LeftOut, TooOld }
 import ./lengths
 import ./moves { Plan, Shortage, Spell }
 import ./picture
+import ./survey { Fit }
 import ./sweep { Findings }
 
 // `areas`, `findings` and the advice's outlooks are in the same order. `start` is the area that
@@ -24,14 +23,12 @@ pub data Report {
   start: Size?,
   advice: Advice,
   plan: Plan?,
-  calibration: Calibration,
-  too_old: TooOld,
-  left_out: List<LeftOut>,
+  fit: Fit,
 }
 
 pub fn Report.text(self) -> Text {
   title = "Grazing days from {@today} for {herd_words(@terms.herd)}\n"
-  maps = picture.draw(@frame, @findings, @calibration.line.heaviest)
+  maps = picture.draw(@frame, @findings, @fit.calibration.line.heaviest)
   var text = "{title}\n{maps}\n"
   @comparison().add_to(edit text)
   proposal = if @plan is some(plan) { @plan_text(plan) } else { @suggestion() }
@@ -175,21 +172,21 @@ fn Report.plan_entry(self, spell: Spell, column: PlanColumn) -> Text {
 fn Report.explanation(self) -> Text {
   cell_metres = (lengths.in_metres(@terms.cell_size) * 1000.0).round() / 1000.0
   daily_kg = F64(@terms.herd.daily_grams()) / 1000.0
-  samples = @calibration.sample_count
+  samples = @fit.calibration.sample_count
   var text = """
     Days takes hidden ground to be like the rest. Seen counts clear ground alone.
     An area that's under {@terms.min_clear}% clear is unknown. A cell is {cell_metres} m across.
     Age is how many days old an area's oldest reading is.
     The herd eats {daily_kg} kg a day, and takes {@terms.eaten}% of the grass.
-    Greenness fits {samples} grass measurements to about {@calibration.mean_miss} kg/ha.
+    Greenness fits {samples} grass measurements to about {@fit.calibration.mean_miss} kg/ha.
 
     """
-  if @calibration.suspect is some(sample) {
+  if @fit.calibration.suspect is some(sample) {
     text.add("Check line {sample.line_number} of grass.csv, as it's far from the fit.\n")
   }
 
-  if @too_old.words() is some(words) { text.add("{words}.\n") }
-  for each in @left_out {
+  if @fit.too_old.words() is some(words) { text.add("{words}.\n") }
+  for each in @fit.left_out {
     text.add("Line {each.line_number} of grass.csv is left out, as {each.why.reason}.\n")
   }
 
