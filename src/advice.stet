@@ -53,8 +53,11 @@ pub fn advise(season: Season, start: Size?) -> Advice {
   }
 
   claim result.is_best_from(start)
+
+  // `returns` lets a caller use `estimate`'s own claims, such as which areas are unknown.
   claim every area, outlook in result.outlooks {
-    outlook.estimate == feeding.estimate(season.tallies[area], season.terms)
+    feeding.estimate(season.tallies[area], season.terms) returns _
+      and outlook.estimate == feeding.estimate(season.tallies[area], season.terms)
       and outlook.open_days == reserves.open_days(season.reserved, area, season.today)
   }
 
