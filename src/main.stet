@@ -2,6 +2,8 @@
 //
 // Reads a survey's folder, and prints the report. It exits with 1 for a mistake in the survey's
 // files, with 2 for a wrong option or a file that can't be read, and with 3 if output was lost.
+part promises
+
 import cli
 import io
 import system
@@ -9,6 +11,7 @@ import time { Date, days_between }
 import unicode
 import zone
 import ./advice { Suggestion }
+import ./areas { Area }
 import ./cell { Mask, Reflectance }
 import ./feeding { Head, Herd, Percent, Terms }
 import ./frame { Frame }
@@ -16,10 +19,10 @@ import ./grass
 import ./grid { CellSize }
 import ./ground { Ground }
 import ./mistake { Mistake }
-import ./moves
+import ./moves { Plan }
 import ./outline
 import ./report { Report }
-import ./reserves
+import ./reserves { Reserve }
 import ./rota
 import ./scenes { Archive }
 import ./season { Season }
@@ -70,158 +73,23 @@ claim before outline.enclosed(rings, grid) {
   }
 }
 
-// Whether the ground has the options' mask, and a picture for each listed scene that's recent
-// enough.
-spec fn is_asked_for(ground: Ground, options: Options, today: Date) -> Bool {
-  ground.mask.cloud_red == options.cloud_red
-    and ground.mask.shadow_infrared == options.shadow_infrared
-    and every Archive.list(_, _) returned archive {
-      recent = archive.dates.filter(date => days_between(date, today) <= options.max_age)
-      ground.grid == archive.grid and ground.pictures.map(picture => picture.date) == recent
-    }
-}
-
 fn prepare_report(options: Options, today: Date) -> Report {
-  // Each area's findings are those of its cells in the recent scenes, under the options' mask and
-  // the fitted line.
+  // promises.stet spells these out.
   claim every ground: Ground {
-    if succeeds
-        and ground.was_read()
-        and is_asked_for(ground, options, today)
-        and ground.line == result.fit.calibration.line {
-      result.findings.size == result.areas.size and every i, area in result.areas {
-        result.findings[i].are_right(ground, area.cells.packed)
-      }
-    }
+    if succeeds and was_swept(ground, result, options, today) { has_findings_of(ground, result) }
   }
 
-  // Just the measurements that are recent enough are used or named, and one of them is the most
-  // that any cell gets. The rest are counted as too old.
-  claim if succeeds {
-    any grass.parse(_) returned measurements {
-      recent = measurements.filter(each => days_between(each.date, today) <= options.max_grass_age)
-      result.fit.calibration.sample_count + result.fit.left_out.size == recent.size
-        and result.fit.too_old.count == measurements.size - recent.size
-        and recent.any(each => each.weight == result.fit.calibration.line.heaviest)
-    }
-  }
-
-  // Each area's cells add up, and it's unknown exactly when too few of them are clear.
-  claim if succeeds {
-    result.findings.size == result.areas.size
-      and result.advice.outlooks.size == result.areas.size
-      and every i, area in result.areas {
-        tally = result.findings[i].tally
-        tally.clear + tally.hidden == area.cells.size
-          and (result.advice.outlooks[i].estimate is none)
-            == (tally.clear == 0 or 100 * tally.clear < options.min_clear * area.cells.size)
-      }
-  }
-
-  // The days are those of each area's own findings, for the options' herd and the scenes' cells.
-  claim if succeeds {
-    result.terms.herd == Herd { cattle: options.cattle, sheep: options.sheep, goats: options.goats }
-      and result.terms.eaten == options.eaten
-      and result.terms.min_clear == options.min_clear
-      and any Archive.list(_, _) returned archive {
-        result.terms.cell_size == archive.grid.cell_size
-      }
-  }
-
-  claim if succeeds {
-    result.advice.outlooks.size == result.findings.size and every i, found in result.findings {
-      result.advice.outlooks[i].estimate == feeding.estimate(found.tally, result.terms)
-    }
-  }
-
-  // The herd starts in the area that the options name, if they name one.
-  claim if succeeds {
-    if options.at is some(name) {
-      result.start is some(area)
-        and area < result.areas.size
-        and unicode.name_key(result.areas[area].name) == unicode.name_key(name)
-    } else {
-      result.start is none
-    }
-  }
-
-  // The suggestion is to stay on, or else the longest stay that any area offers. Its grass lasts.
-  claim if succeeds { result.advice.is_best_from(result.start) }
-
-  claim if succeeds and result.advice.suggestion is some(Suggestion { area, days }) {
-    result.findings.get(area)?.tally is some(tally)
-      and feeding.is_clear_enough(tally, result.terms)
-      and feeding.lasts(days, tally.clear + tally.hidden, tally, result.terms)
-  }
-
-  // Each area is open until the first of its own reserves.
-  claim if succeeds {
-    any reserves.parse(_, _) returned reserved {
-      every area, outlook in result.advice.outlooks {
-        outlook.open_days == reserves.open_days(reserved, area, today)
-      }
-    }
-  }
-
-  // The herd is never sent to a cell that's reserved, under any area's name, during its stay.
-  claim if succeeds and result.advice.suggestion is some(Suggestion { area, days }) {
-    area < result.areas.size and any reserves.parse(_, known) returned reserved {
-      identical(known, result.areas) and every reserve in reserved {
-        every day in 0..days {
-          if reserve.closes(reserve.area, today, day) {
-            reserve.area < known.size and known[area].is_apart_from(known[reserve.area])
-          }
-        }
-      }
-    }
-  }
-
-  // There's a plan just when one is asked for, and its rows have each of its days exactly once.
-  claim if succeeds {
-    if options.until is some(until) {
-      result.plan is some(plan)
-        and plan.schedule.size == days_between(today, until) + 1
-        and moves.are_spells_of(plan.spells, plan.schedule)
-    } else {
-      result.plan is none
-    }
-  }
-
-  // A plan takes no more than an area's Days, and nothing from one that's unknown.
-  claim if succeeds and result.plan is some(plan) {
-    every area, outlook in result.advice.outlooks {
-      rota.days_in(plan.schedule, area) <= (outlook.estimate?.days else 0)
-    }
-  }
-
-  // A plan never puts the herd on a cell that's reserved that day, under any area's name.
-  claim if succeeds and result.plan is some(plan) {
-    any reserves.parse(_, known) returned reserved {
-      identical(known, result.areas) and every day in 0..plan.schedule.size {
-        if plan.schedule[day] is some(area) {
-          area < known.size and every reserve in reserved {
-            if reserve.closes(reserve.area, today, day) {
-              reserve.area < known.size and known[area].is_apart_from(known[reserve.area])
-            }
-          }
-        }
-      }
-    }
-  }
-
-  // No other plan that the grass and the reserves allow is short for less time, or later. The share
-  // of the herd that's given is the greatest that needn't be short at all.
-  claim if succeeds and result.plan is some(plan) {
-    any reserves.parse(_, _) returned reserved {
-      tallies = result.findings.map(each => each.tally)
-      season = Season { tallies, reserved, today, terms: result.terms }
-      season.is_fed_best_by(plan.schedule)
-        and (plan.shortage is not none) == plan.schedule.has(none)
-        and if plan.shortage is some(short) {
-          season.feeds_up_to(short.fed_share, plan.schedule.size)
-        }
-    }
-  }
+  claim if succeeds { counts_each_measurement(result, options, today) }
+  claim if succeeds { has_terms_from(options, result) }
+  claim if succeeds { estimates_each_area(result) }
+  claim if succeeds { adds_up_each_area(result, options) }
+  claim if succeeds { starts_where_asked(result, options) }
+  claim if succeeds { suggests_the_best_stay(result) }
+  claim if succeeds { says_how_long_areas_are_open(result, today) }
+  claim if succeeds { keeps_off_reserved_cells(result, today) }
+  claim if succeeds { plans_each_day_once(result, options, today) }
+  claim if succeeds and result.plan is some(plan) { keeps_to_the_days(plan, result) }
+  claim if succeeds and result.plan is some(plan) { feeds_all_it_can(plan, result, today) }
 
   survey = Survey.read(options.folder.path(), today, options.at)
   fit = survey.fit(options.mask(), options.max_grass_age)
