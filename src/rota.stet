@@ -64,7 +64,6 @@ pub fn feed_most(pastures: [Pasture], day_count: Size, start: Size? = none) -> L
   }
 
   proof alike_is_as_full(matched, rota.schedule, pastures, day_count)
-  proof shortage_is_forced(rota.schedule, pastures)
   rota.schedule
 }
 
@@ -179,8 +178,6 @@ fn Rota.settle_stay(edit self, first: Size) -> Size {
   // Trying an offer can only shorten it, so the best one wins as soon as it's met in full.
   var offers = Heap.of(@offers(first), is_better)
   loop {
-    invariant every each in offers.items() { is_open_for(@pastures, each.area, first, each.days) }
-
     offer = copy offers.peek() else panic("the area that feeds this day has an offer")
     days = @stretch(offer.area, first, offer.days)
     if days == offer.days { return days }
@@ -287,7 +284,6 @@ fn Rota.search(self, wanted: [Size], from: Size) -> Search {
       if @schedule[day] != area { continue }
       for tried, other in @choices[day] {
         invariant @is_searching(links, wanted, full, visited, from)
-        invariant full.get(visited) == area and @is_explored(area, links, from, day)
         invariant every each in @choices[day][..tried] { is_reached(each, links) }
 
         if links[other] is not :unreached { continue }

@@ -160,6 +160,7 @@ fn Sweep.gather(self, areas: [Area]) -> List<Findings> {
     proof owed_rows_split(areas, first_row, belts[done].top, belts[done].bottom)
   }
 
+  // No area has a cell on the grid outside the belts' rows, so nothing is still owed.
   proof all_rows_are_swept(self, areas, findings, first_row, end_row)
   findings
 }

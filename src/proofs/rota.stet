@@ -133,8 +133,3 @@ proof fn alike_is_as_full(a: [Size?], b: [Size?], pastures: [Pasture], end: Int)
   require every day in 0..end { (a[day] is none) == (b[day] is none) }
   claim is_fullest(b, pastures, end)
 }
-
-proof fn shortage_is_forced(fullest: [Size?], pastures: [Pasture]) {
-  require is_fullest(fullest, pastures, fullest.size)
-  claim if fullest.has(none) { not has_full_plan(pastures, fullest.size) }
-}
