@@ -1,6 +1,6 @@
 // What a survey's folder holds, and the two steps that turn it into each area's forage.
 import io
-import time { Date }
+import time { Date, days_between }
 import ./areas { Area, Directory }
 import ./calibration { Calibration }
 import ./cell { Line, Mask }
@@ -58,6 +58,13 @@ pub data Fit { calibration: Calibration, left_out: List<LeftOut>, too_old: TooOl
 
 // Fits the line from greenness to grass, to the measurements that are at most `max_age` days old.
 pub fn Survey.fit(self, mask: Mask, max_age: Size) -> Fit {
+  claim if succeeds {
+    recent = @measurements.filter(each => days_between(each.date, @today) <= max_age)
+    result.calibration.sample_count + result.left_out.size == recent.size
+      and result.too_old.count == @measurements.size - recent.size
+      and recent.any(each => each.weight == result.calibration.line.heaviest)
+  }
+
   matches = grass.match_up(@measurements, @archive, mask, @today, max_age)
   calibration = in_file("grass.csv", () => matches.calibrate())
   Fit { calibration, left_out: matches.left_out, too_old: matches.too_old }
