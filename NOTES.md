@@ -48,7 +48,6 @@
   clear. Areas after the 62nd share the mark `*`.
 
 **The measurements**
-- Without `--on`, the date is today's in the machine's time zone.
 - A measurement takes the clear reading that's nearest in time, within 10 days, and the earlier of
   two. One that can't be used, or is dated after the report, is named in the report.
 - A measurement that's too old is never named, even if it's off the grid too, but its line still has
