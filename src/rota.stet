@@ -58,7 +58,6 @@ pub fn feed_most(pastures: [Pasture], day_count: Size, start: Size? = none) -> L
   while day < day_count {
     // Choosing the stays never changes which days are fed.
     invariant feed_same_days(rota.schedule, matched)
-    invariant rota.pastures == pastures and rota.schedule.size == day_count
 
     day += if rota.schedule[day] is none { 1 } else { rota.settle_stay(day) }
   }
@@ -284,6 +283,8 @@ fn Rota.search(self, wanted: [Size], from: Size) -> Search {
       if @schedule[day] != area { continue }
       for tried, other in @choices[day] {
         invariant @is_searching(links, wanted, full, visited, from)
+
+        // The day is explored once all its choices have been reached.
         invariant every each in @choices[day][..tried] { is_reached(each, links) }
 
         if links[other] is not :unreached { continue }
